@@ -1,0 +1,57 @@
+# Notes
+
+## Open questions
+The brief leaves these open. Each line says what the app does until the owner says otherwise.
+
+- **May two different threads be paused at once?** Yes. "A time-out can't overlap another" is read as being about one thread.
+- **Are the two time-outs each sibling's, or the family's?** Each sibling's, across all threads. They go by the calendar month in the family's time zone, and don't carry over.
+- **How does a thread get decided?** The brief only says that it has a date. Siblings back proposals, as the rules below say. A care decision is a serious thing, so it takes more than half of all the siblings, and not just of those who answered.
+- **Can the moderator be one of the siblings?** No. The moderator takes no side, so has no time-outs, statements, proposals or vote.
+- **Should a pause stop a sibling from starting a new thread about the same thing?** It doesn't. That is left to the family.
+
+## Rules that must always hold
+Who may do what:
+
+| | Sibling | Moderator | Anyone else |
+|-|-|-|-|
+| Read the threads | yes | yes | no |
+| Start a thread, and reply | yes | yes | no |
+| Call a time-out, and write a statement | yes | no | no |
+| Make a proposal, and back one | yes | no | no |
+| End a pause early | no | yes | no |
+| Write down how an undecided thread was settled | no | yes | no |
+| Invite and remove people, and give out roles | no | yes | no |
+
+Time-outs:
+1. No sibling calls more than two time-outs in a month.
+2. A time-out pauses its thread for a day, and nothing makes it longer.
+3. A time-out never overlaps another on its thread.
+4. A time-out never reaches into the last two days before the deadline.
+5. A time-out that is refused costs nothing.
+6. Only the moderator ends a pause early.
+7. While a thread is paused, nobody adds a reply, a proposal or a vote to it.
+
+Statements:
+
+8. Nobody else reads my statement before the pause ends, not even the moderator. They can't even tell whether I've written one.
+9. I have one statement in each time-out. Only I can write, revise or remove it, and only during the pause.
+10. When the pause ends, all of its statements appear together.
+
+Deadlines and the record:
+
+11. A thread's deadline never moves, and at the deadline the thread closes.
+12. Nobody speaks or votes in someone else's name, and what has been said is never changed or removed.
+13. A decision needs more than half of the siblings behind it, and once it is made it stands.
+
+## Other rules
+- One server is for one family, and people get in only by the moderator's invitation.
+- A day is 24 hours, and two days are 48, even when the clocks change. So the last moment to call a time-out is 72 hours before the deadline.
+- A deadline is the midnight that ends the chosen date in the family's time zone. The date can be from today to a year ahead. Changing the time zone later doesn't move it.
+- A time-out that is ended early is still spent, and another may be called straight after it.
+- Whoever calls a time-out gives no reason, since that would be having the last word.
+- Statements appear in the order of their authors' names, and don't say when they were written.
+- During a pause a sibling may say that they're ready to talk again. Everyone sees that, and it only informs the moderator.
+- A sibling backs one proposal at a time, and can change their mind until the thread closes.
+- A thread closes early once every sibling backs the same proposal. Otherwise, at the deadline, a proposal that more than half of them back is the decision. If there is none, the moderator can write down, once, how the family settled it.
+- A sibling who has been invited counts from then on, even before they accept. One who has been removed, or made a moderator, no longer counts, and what they wrote stays.
+- Whoever started a thread can withdraw it, as after a wrong date, until someone else has taken part or a time-out has been called.
