@@ -1,0 +1,52 @@
+// The first screen, which lists what's still to be decided.
+import icons { Icon }
+import locale
+import time
+import widgets/relative_time { RelativeTime }
+import ../../src/threads { Summary }
+import ./layout { Shell }
+
+view HomeScreen() at "/" in Shell {
+  live open = await Server.threads.open()
+
+  <main class="flow">
+    <header>
+      <hgroup>
+        <h1>"To decide together"</h1>
+        <p>"The most urgent comes first."</p>
+      </hgroup>
+      <a class="button primary" href="/new"><Icon name={icons.plus}/>"Start a thread"</a>
+    </header>
+    if @open.is_empty() {
+      <div class="empty">
+        <h2>"Nothing to decide right now"</h2>
+        <p>"When a cost or a duty needs settling, start a thread and give it a date."</p>
+      </div>
+    }
+    <ul class="cards">
+      for thread in @open { <ThreadCard thread={thread}/> }
+    </ul>
+  </main>
+}
+
+view ThreadCard(thread: Summary) {
+  <li class="card thread-card">
+    <DateTile date={thread.decide_by}/>
+    <div>
+      <h2>{thread.title}</h2>
+      <p class="muted">
+        "Started by {thread.starter} · closes "
+        <RelativeTime at={thread.deadline}/>
+      </p>
+      <div class="row"><span class="badge">{thread.topic.label}</span></div>
+    </div>
+  </li>
+}
+
+view DateTile(date: time.Date) {
+  <div class="date-tile" role="img" aria-label="Decide by {locale.date(date, :full)}">
+    <span>{locale.date(date, :short_month)}</span>
+    <strong>"{date.day}"</strong>
+    <small>{locale.date(date, :short_weekday)}</small>
+  </div>
+}

@@ -1,0 +1,48 @@
+// The form that starts a thread.
+import router
+import ../../src/threads { Topic }
+import ./layout { Field, Shell }
+
+view NewThreadScreen() at "/new" in Shell {
+  <title>"Start a thread"</title>
+  <main class="flow narrow">
+    <hgroup>
+      <h1>"Start a thread"</h1>
+      <p>"One question, and a date by which to settle it."</p>
+    </hgroup>
+    <form
+      class="card"
+      key={1}
+      on.submit={
+        _ = await Server.threads.start(form)
+        router.push("/")
+      }
+    >
+      <Field
+        label="What needs deciding?"
+        name="title"
+        placeholder="How do we share the cost of the night carer?"
+        required
+        autofocus
+      />
+      <fieldset name="topic" class="row">
+        <legend>"It's mostly about"</legend>
+        for topic in Topic.all {
+          <label>
+            <input type="radio" name="topic" value={topic.name} checked={topic is :costs}/>
+            {topic.label}
+          </label>
+        }
+      </fieldset>
+      <div>
+        <label>"What should everyone know?" <textarea name="opening" required></textarea></label>
+      </div>
+      <Field label="Decide by" name="decide_by" type="date" required/>
+      <p class="muted">"The thread closes at the end of that day, and nobody can move the date."</p>
+      <footer>
+        <button class="primary">"Start the thread"</button>
+        <button type="button" class="ghost" on.click={router.push("/")}>"Cancel"</button>
+      </footer>
+    </form>
+  </main>
+}

@@ -1,0 +1,76 @@
+import test_tabs { css }
+import server/scenarios { TestClient, anonymous, kill, wait }
+import ./account { joined }
+import ./main { play }
+
+with scenarios
+
+// A scene starts on Monday 2027-03-01, just after 09:00 UTC.
+pub fn march(day: Int) -> time.Date { time.Date.of(2027, 3, day) else panic("no such day") }
+
+pub fn new_thread(title: Title, decide_by: time.Date) -> NewThread {
+  NewThread { title, topic: :costs, opening: "The bill has come.", decide_by }
+}
+
+// Starts a thread that's to be decided by that day in March, and returns its id.
+pub fn start_thread(starter: TestClient, day: Int = 10, title: Title = "Who pays?") -> Int {
+  starter.send(Server.threads.start(new_thread(title, march(day))))
+}
+
+test "a thread is started from the page, but not with a date that has passed" with test_tabs {
+  play(() => {
+    tab = joined("ann").open_tab("/")
+    expect tab.is_visible("Nothing to decide right now")
+    tab.click("Start a thread")
+    tab.type("What needs deciding?", "Who drives on Fridays?")
+    tab.click("Duties")
+    tab.type("What should everyone know?", "Dialysis is at ten.")
+    tab.type("Decide by", "2027-02-28")
+    tab.click("Start the thread")
+    expect tab.is_visible("That date has passed.")
+    tab.type("Decide by", "2027-03-10")
+    tab.click("Start the thread")
+    expect tab.texts(css(".thread-card h2")) == ["Who drives on Fridays?"]
+    expect tab.texts(css(".thread-card .badge")) == ["Duties"]
+  })
+}
+
+test "the most urgent thread is first, and one leaves the list at its deadline" with test_tabs {
+  play(() => {
+    ann = joined("ann")
+    for (day, title) in [(20, "Stairlift?"), (1, "Tonight?"), (9, "Carer?")] {
+      _ = start_thread(ann, day, Title.of(title) else never)
+    }
+
+    tab = ann.open_tab("/")
+    expect tab.texts(css(".thread-card h2")) == ["Tonight?", "Carer?", "Stairlift?"]
+    expect tab.texts(css(".date-tile strong")) == ["1", "9", "20"]
+    wait(15h)
+    tab.reload()
+    expect tab.texts(css(".thread-card h2")) == ["Carer?", "Stairlift?"]
+  })
+}
+
+test "a date can be up to a year ahead" {
+  play(() => {
+    ann = joined("ann")
+    in_a_year = march(1).plus_months(12) else never
+    _ = ann.send(Server.threads.start(new_thread("Next year?", in_a_year)))
+    too_far = each(in_a_year.plus_days(1), time.Date.of(9999, 12, 31)) else never
+    expect ann.send(Server.threads.start(new_thread("Ever?", too_far))) fails e
+      and e.message == "Choose a date within the next year."
+  })
+}
+
+test "a thread is started once, even if it's sent again after the server is killed" {
+  play(() => {
+    ann = joined("ann")
+    same_call = ann.with_header("idempotency-key", "k1")
+    _ = start_thread(same_call)
+    kill()
+    scenarios.start([])
+    _ = start_thread(same_call)
+    expect ann.send(Server.threads.open()).size == 1
+    expect anonymous().send(Server.threads.open()) fails e and e.kind is :signed_out
+  })
+}
