@@ -12,10 +12,8 @@
 .cards { display: grid; gap: .75rem; margin: 0; padding: 0; list-style: none }
 textarea { min-height: 6.5rem }
 
-.sign-in { width: 100%; max-width: 24rem; margin-inline: auto }
 .signed-out { visibility: hidden }
-.sign-in-again { width: 26rem; border: 0; background: none; box-shadow: none }
-.sign-in-again[open] { display: grid; gap: 1rem }
-.sign-in-again > .row { order: -1 }
-.sign-in-again::backdrop { background: var(--background) }
-fieldset[name=code] { display: contents }
+
+/* A main column, and a narrower one that goes under it on a small screen. */
+.with-aside { display: grid; grid-template-columns: minmax(0, 1fr); gap: 1.5rem; align-items: start }
+@media (min-width: 60rem) { .with-aside { grid-template-columns: minmax(0, 1fr) 22rem; gap: 2rem } }

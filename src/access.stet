@@ -1,6 +1,17 @@
 // Who may see and do what. Queries and mutations get their rows from these functions, and don't
 // test the caller themselves.
+import calls
 import server/backend { User }
+import ./roles { Role }
 import ./state { State, Thread }
 
-pub fn threads(db: State, _user: User) -> List<(Int, Thread)> { db.threads.all().to_list() }
+// A caller who is in the family. Only this module can make one, so no export can skip the check.
+pub check Viewer { pub readonly id: Text, pub readonly role: Role }
+
+pub fn viewer(db: State, user: User) -> Viewer {
+  role = db.role_of(user.id) else fail calls.forbidden("You aren't part of this family's space.")
+  Viewer { id: user.id, role }
+}
+
+// Everyone in the family may read every thread.
+pub fn threads(db: State, _viewer: Viewer) -> List<(Int, Thread)> { db.threads.all().to_list() }

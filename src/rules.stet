@@ -5,16 +5,21 @@ part of state
 pub State is saved_state.Stored {
   keeps_members = true
   keeps_jobs = true
-  staff_role = Role.staff.rank()
+  staff_role = Role.moderator.rank
 
   fn rules(before: State, after: State, edit tx: saved_state.Tx) {
     // A new table won't compile until it's listed here, and then it needs a rule.
-    State { names, threads } = after
+    State { people, threads } = after
 
-    only_own_name = names.all_changes(before.names, (member_id, _, _) => member_id == tx.user_id)
+    only_own_name = people.all_changes(before.people, (id, previous, person) => {
+      id == tx.user_id
+        and previous?.role == person?.role
+        and previous?.is_removed == person?.is_removed
+    })
+
     tx.guard_rule(
-      "only staff can set someone else's name",
-      only_own_name or tx.role >= Role.staff.rank(),
+      "only a moderator adds or removes people, and gives out roles",
+      tx.role >= Role.moderator.rank or only_own_name,
     )
 
     threads_are_fixed = threads.all_changes(before.threads, (_, previous, thread) => {

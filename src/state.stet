@@ -18,6 +18,8 @@ pub type Message = Text
   where not it.is_blank() and it.char_count() <= 10_000,
     "Write something, in up to 10,000 characters."
 
+pub data Person { name: UserName, role: Role, is_removed: Bool = false }
+
 pub table Topic | label: Str {
   costs         | "Costs"
   duties        | "Duties"
@@ -37,8 +39,7 @@ pub data Thread {
 }
 
 pub type State {
-  // By user id. Show these to others, and not email addresses.
-  pub names: store.Table<Text, UserName> = store.Table(),
+  pub people: store.Table<Text, Person> = store.Table(),  // by account id
 
   // Threads are numbered from 1.
   pub threads: store.Table<Int, Thread> = store.Table(),
@@ -53,6 +54,17 @@ pub const store_options: saved_state.Options = saved_state.Options {
   members: members.Options {
     token_transport: :cookie,
     names: :confirmed_emails,
-    top_role: Role.admin.rank(),  // so that an admin who leaves can be removed by another
+    top_role: Role.moderator.rank,  // so that one moderator can hand over to another
   },
+}
+
+// Only someone who never accepted their invitation loses their row, so every author has one.
+pub fn State.person(self, id: Str) -> Person {
+  @people.get(id) else panic("everyone who has signed in has a row")
+}
+
+// Returns none for a stranger, or for someone who has been removed.
+pub fn State.role_of(self, id: Str) -> Role? {
+  person = try @people.get(id)
+  if person.is_removed { none } else { person.role }
 }

@@ -15,26 +15,37 @@ fn thread_by(starter_id: Str) -> Thread {
   }
 }
 
-// Ann has started thread 1.
+// Ann and Bo are siblings, and Rose is the moderator. Ann has started thread 1.
 fn sample() -> State {
   var db = State {}
+  for id in ["ann", "bo"] {
+    db.people.insert(id, Person { name: "A sibling", role: :sibling })
+  }
+
+  db.people.insert("rose", Person { name: "Rose", role: :moderator })
   db.threads.insert(1, thread_by("ann"))
   db
 }
 
 // Returns whether the rules let `user_id` make this edit.
-fn is_allowed(user_id: Str, role: Int = 0, make_edit: fn(edit State)) -> Bool {
+fn is_allowed(user_id: Str, make_edit: fn(edit State)) -> Bool {
   before = sample()
-  var after = copy before, tx = saved_state.fake_tx(user_id, noon, role)
+  var after = copy before
+  var tx = saved_state.fake_tx(user_id, noon, before.role_of(user_id)?.rank else 0)
   make_edit(edit after)
   saved_state.run_rules(before, after, edit tx)
   tx.broken_rule is none
 }
 
-test "only staff can set someone else's name" {
-  expect is_allowed("ann", db => db.names.put("ann", "Ann"))
-  expect not is_allowed("bo", db => db.names.put("ann", "Ann"))
-  expect is_allowed("bo", Role.staff.rank(), db => db.names.put("ann", "Ann"))
+test "only a moderator adds or removes people, and gives out roles" {
+  renamed = Person { name: "Annie", role: :sibling }
+  expect is_allowed("ann", db => db.people.put("ann", renamed))
+  expect not is_allowed("bo", db => db.people.put("ann", renamed))
+  expect not is_allowed("cy", db => db.people.put("cy", renamed))
+
+  changed = each(Person { ..renamed, role: :moderator }, Person { ..renamed, is_removed: true })
+  expect is_allowed("rose", db => db.people.put("ann", changed))
+  expect not is_allowed("ann", db => db.people.put("ann", changed))
 }
 
 test "a thread is in its starter's name, and never changes" {

@@ -3,7 +3,6 @@ import calls
 import time
 import server/backend { Now, Tx, User }
 import ./access
-import ./account
 import ./state { State, Thread }
 
 pub type Title = state.Title
@@ -21,7 +20,7 @@ pub data Summary {
 
 // The threads that are still to be decided, with the most urgent first.
 export query open(user: User, db: State, now: Now) -> List<Summary> {
-  access.threads(db, user)
+  access.threads(db, access.viewer(db, user))
     .filter(((_, thread)) => now < thread.deadline)
     .map(((id, thread)) => summary(db, id, thread))
     .sorted_by(it => it.deadline)
@@ -32,7 +31,7 @@ fn summary(db: State, id: Int, thread: Thread) -> Summary {
     id,
     title: thread.title,
     topic: thread.topic,
-    starter: account.name_of(db, thread.starter_id),
+    starter: db.person(thread.starter_id).name,
     decide_by: thread.decide_by,
     deadline: thread.deadline,
   }
@@ -42,6 +41,7 @@ pub data NewThread { title: Title, topic: Topic, opening: Message, decide_by: ti
 
 // Returns the thread's id.
 export mutation start(user: User, edit db: State, edit tx: Tx, new: NewThread) -> Int {
+  viewer = access.viewer(db, user)
   NewThread { title, topic, opening, decide_by } = new
   check_date(decide_by, today: time.date(tx.now))
   id = db.threads.size() + 1
@@ -49,7 +49,7 @@ export mutation start(user: User, edit db: State, edit tx: Tx, new: NewThread) -
     title,
     topic,
     opening,
-    starter_id: user.id,
+    starter_id: viewer.id,
     started_at: tx.now,
     decide_by,
     deadline: decide_by.start_of_day() + 24h,

@@ -1,7 +1,7 @@
 import test_tabs { css }
 import server/scenarios { TestClient, anonymous, kill, wait }
-import ./account { joined }
 import ./main { play }
+import ./people { invited }
 
 with scenarios
 
@@ -19,7 +19,7 @@ pub fn start_thread(starter: TestClient, day: Int = 10, title: Title = "Who pays
 
 test "a thread is started from the page, but not with a date that has passed" with test_tabs {
   play(() => {
-    tab = joined("ann").open_tab("/")
+    tab = invited("Ann").open_tab("/")
     expect tab.is_visible("Nothing to decide right now")
     tab.click("Start a thread")
     tab.type("What needs deciding?", "Who drives on Fridays?")
@@ -37,7 +37,7 @@ test "a thread is started from the page, but not with a date that has passed" wi
 
 test "the most urgent thread is first, and one leaves the list at its deadline" with test_tabs {
   play(() => {
-    ann = joined("ann")
+    ann = invited("Ann")
     for (day, title) in [(20, "Stairlift?"), (1, "Tonight?"), (9, "Carer?")] {
       _ = start_thread(ann, day, Title.of(title) else never)
     }
@@ -53,7 +53,7 @@ test "the most urgent thread is first, and one leaves the list at its deadline" 
 
 test "a date can be up to a year ahead" {
   play(() => {
-    ann = joined("ann")
+    ann = invited("Ann")
     in_a_year = march(1).plus_months(12) else never
     _ = ann.send(Server.threads.start(new_thread("Next year?", in_a_year)))
     too_far = each(in_a_year.plus_days(1), time.Date.of(9999, 12, 31)) else never
@@ -64,7 +64,7 @@ test "a date can be up to a year ahead" {
 
 test "a thread is started once, even if it's sent again after the server is killed" {
   play(() => {
-    ann = joined("ann")
+    ann = invited("Ann")
     same_call = ann.with_header("idempotency-key", "k1")
     _ = start_thread(same_call)
     kill()

@@ -2,7 +2,9 @@
 import avatar { Avatar }
 import icons { Icon }
 import router
+import widgets/dialog
 import widgets/menus
+import widgets/toasts
 import ../../src/account
 import ./sign_in { SignInAgain }
 
@@ -20,7 +22,7 @@ pub view Layout(children: view()) {
 
 // Goes around the screens that need an account.
 pub view Shell(children: view()) in Layout {
-  live name = await Server.account.my_name()
+  live me = await Server.account.me()
 
   // Shows what the rest of the family has done meanwhile.
   task live { await Server.follow_changes() }
@@ -33,11 +35,19 @@ pub view Shell(children: view()) in Layout {
           <Icon name={icons.messages_square}/>
           "Threads"
         </a>
+        if @me.role is :moderator {
+          <a href="/family" aria-current={if router.segments() == ["family"] { "page" }}>
+            <Icon name={icons.users}/>
+            "Family"
+          </a>
+        }
       </nav>
-      <AccountMenu name={@name}/>
+      <AccountMenu name={@me.name}/>
     </header>
     children()
   </div>
+  <dialog.ConfirmDialog/>
+  <toasts.ToastList/>
 }
 
 view AccountMenu(name: Str) {

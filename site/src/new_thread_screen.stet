@@ -29,7 +29,7 @@ view NewThreadScreen() at "/new" in Shell {
         <legend>"It's mostly about"</legend>
         for topic in Topic.all {
           <label>
-            <input type="radio" name="topic" value={topic.name} checked={topic is :costs}/>
+            <input type="radio" name="topic" value={topic.name} required/>
             {topic.label}
           </label>
         }
