@@ -3,7 +3,7 @@
 import calls
 import server/backend { User }
 import ./roles { Role }
-import ./state { State, Thread }
+import ./state { Settings, State, Thread }
 
 // A caller who is in the family. Only this module can make one, so no export can skip the check.
 pub check Viewer { pub readonly id: Text, pub readonly role: Role }
@@ -12,6 +12,8 @@ pub fn viewer(db: State, user: User) -> Viewer {
   role = db.role_of(user.id) else fail calls.forbidden("You aren't part of this family's space.")
   Viewer { id: user.id, role }
 }
+
+pub fn settings(db: State, _viewer: Viewer) -> Settings { db.settings }
 
 // Everyone in the family may read every thread.
 pub fn threads(db: State, _viewer: Viewer) -> List<(Int, Thread)> { db.threads.all().to_list() }

@@ -40,7 +40,7 @@ fn set_up_people(name: Str) -> Customer {
   Customer {
     people: [sibling],
     staff: [moderator()],
-    staff_only: ["/_calls/people/*"],
+    staff_only: ["/_calls/people/*", "/_calls/family/change_settings", "/_calls/family/time_zones"],
     refused: [(signed_out, all_but_signing_in), (removed, all_but_signing_in)],
   }
 }

@@ -9,7 +9,13 @@ pub State is saved_state.Stored {
 
   fn rules(before: State, after: State, edit tx: saved_state.Tx) {
     // A new table won't compile until it's listed here, and then it needs a rule.
-    State { people, threads } = after
+    State { settings, people, threads } = after
+
+    is_moderator = tx.role >= Role.moderator.rank
+    tx.guard_rule(
+      "only a moderator changes the settings",
+      is_moderator or settings == before.settings,
+    )
 
     only_own_name = people.all_changes(before.people, (id, previous, person) => {
       id == tx.user_id
@@ -19,7 +25,7 @@ pub State is saved_state.Stored {
 
     tx.guard_rule(
       "only a moderator adds or removes people, and gives out roles",
-      tx.role >= Role.moderator.rank or only_own_name,
+      is_moderator or only_own_name,
     )
 
     threads_are_fixed = threads.all_changes(before.threads, (_, previous, thread) => {

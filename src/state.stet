@@ -18,6 +18,8 @@ pub type Message = Text
   where not it.is_blank() and it.char_count() <= 10_000,
     "Write something, in up to 10,000 characters."
 
+pub data Settings { name: UserName = "A Family Time-Out", time_zone: Text = "UTC" }
+
 pub data Person { name: UserName, role: Role, is_removed: Bool = false }
 
 pub table Topic | label: Str {
@@ -27,7 +29,7 @@ pub table Topic | label: Str {
   home          | "Home"
 }
 
-// `deadline` is the midnight that ends the day `decide_by`.
+// `deadline` is the midnight that ends the day `decide_by`, in the family's time zone.
 pub data Thread {
   title: Title,
   topic: Topic,
@@ -39,6 +41,7 @@ pub data Thread {
 }
 
 pub type State {
+  pub settings: Settings = Settings {},
   pub people: store.Table<Text, Person> = store.Table(),  // by account id
 
   // Threads are numbered from 1.

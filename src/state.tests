@@ -48,6 +48,11 @@ test "only a moderator adds or removes people, and gives out roles" {
   expect not is_allowed("ann", db => db.people.put("ann", changed))
 }
 
+test "only a moderator changes the settings" {
+  expect is_allowed("rose", db => { db.settings.time_zone = "Asia/Tokyo" })
+  expect not is_allowed("ann", db => { db.settings.time_zone = "Asia/Tokyo" })
+}
+
 test "a thread is in its starter's name, and never changes" {
   expect is_allowed("bo", db => db.threads.put(2, thread_by("bo")))
   expect not is_allowed("bo", db => db.threads.put(2, thread_by("ann")))

@@ -3,6 +3,7 @@ import calls
 import time
 import server/backend { Now, Tx, User }
 import ./access
+import ./calendar
 import ./state { State, Thread }
 
 pub type Title = state.Title
@@ -43,7 +44,7 @@ pub data NewThread { title: Title, topic: Topic, opening: Message, decide_by: ti
 export mutation start(user: User, edit db: State, edit tx: Tx, new: NewThread) -> Int {
   viewer = access.viewer(db, user)
   NewThread { title, topic, opening, decide_by } = new
-  check_date(decide_by, today: time.date(tx.now))
+  check_date(decide_by, today: calendar.date_at(db.settings.time_zone, tx.now))
   id = db.threads.size() + 1
   db.threads.insert(id, Thread {
     title,
@@ -52,7 +53,7 @@ export mutation start(user: User, edit db: State, edit tx: Tx, new: NewThread) -
     starter_id: viewer.id,
     started_at: tx.now,
     decide_by,
-    deadline: decide_by.start_of_day() + 24h,
+    deadline: calendar.end_of(db.settings.time_zone, decide_by),
   })
 
   id

@@ -4,12 +4,16 @@ import icons { Icon }
 import widgets/dialog
 import widgets/menus
 import widgets/toasts
+import ../../src/family
 import ../../src/people { Account }
 import ../../src/roles { Role }
 import ./layout { Field, Shell }
+import ./settings_form { SettingsForm }
 
 view FamilyScreen() at "/family" in Shell {
   live everyone = await Server.people.list()
+  live settings = await Server.family.settings()
+  live time_zones = await Server.family.time_zones()
 
   <title>"Family"</title>
   <main class="flow">
@@ -24,6 +28,7 @@ view FamilyScreen() at "/family" in Shell {
         <ul class="card list people">
           for account in @everyone { <AccountRow account={account}/> }
         </ul>
+        <SettingsForm settings={@settings} time_zones={@time_zones}/>
       </div>
       <InviteForm/>
     </div>

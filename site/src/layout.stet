@@ -6,6 +6,7 @@ import widgets/dialog
 import widgets/menus
 import widgets/toasts
 import ../../src/account
+import ../../src/family
 import ./sign_in { SignInAgain }
 
 // Goes around every screen, including the sign-in form.
@@ -23,13 +24,16 @@ pub view Layout(children: view()) {
 // Goes around the screens that need an account.
 pub view Shell(children: view()) in Layout {
   live me = await Server.account.me()
+  live settings = await Server.family.settings()
 
   // Shows what the rest of the family has done meanwhile.
   task live { await Server.follow_changes() }
 
   <div class="shell">
     <header>
-      <a class="brand" href="/"><Icon name={icons.heart_handshake}/>"A Family Time-Out"</a>
+      <a class="brand" href="/">
+        <Icon name={icons.heart_handshake}/><span>{@settings.name}</span>
+      </a>
       <nav>
         <a href="/" aria-current={if router.segments().is_empty() { "page" }}>
           <Icon name={icons.messages_square}/>

@@ -1,0 +1,17 @@
+// Days and months as the family counts them. Each function takes the name of their time zone.
+import time
+import tzdata
+import zone { Zone }
+
+fn load(time_zone: Str) -> Zone {
+  tzdata.load(time_zone) else panic("only a known time zone is saved")
+}
+
+pub fn date_at(time_zone: Str, moment: Moment) -> time.Date {
+  load(time_zone).to_local(moment).date
+}
+
+// The midnight that ends this date.
+pub fn end_of(time_zone: Str, date: time.Date) -> Moment {
+  load(time_zone).start_of_day(date.plus_days(1) else panic("a deadline is within a year"))
+}
