@@ -10,6 +10,7 @@
 }
 
 .cards { display: grid; gap: .75rem; margin: 0; padding: 0; list-style: none }
+.prose { white-space: pre-wrap; overflow-wrap: anywhere; line-height: 1.55 }
 textarea { min-height: 6.5rem }
 
 .signed-out { visibility: hidden }

@@ -9,7 +9,7 @@ pub State is saved_state.Stored {
 
   fn rules(before: State, after: State, edit tx: saved_state.Tx) {
     // A new table won't compile until it's listed here, and then it needs a rule.
-    State { settings, people, threads } = after
+    State { settings, people, threads, replies } = after
 
     is_moderator = tx.role >= Role.moderator.rank
     tx.guard_rule(
@@ -35,5 +35,15 @@ pub State is saved_state.Stored {
     kept_threads =
       tx.keeps_rule("a thread is in its starter's name, and never changes", threads_are_fixed)
     proved require kept_threads
+
+    replies_are_fixed = replies.all_changes(before.replies, ((thread_id, _), previous, reply) => {
+      previous is none and reply?.author_id == tx.user_id and before.is_open(thread_id, tx.now)
+    })
+
+    kept_replies = tx.keeps_rule(
+      "a reply is in its author's name, goes in an open thread, and never changes",
+      replies_are_fixed,
+    )
+    proved require kept_replies
   }
 }

@@ -40,12 +40,18 @@ pub data Thread {
   deadline: Moment,
 }
 
+pub fn Thread.is_closed(self, now: Moment) -> Bool { now >= @deadline }
+
+pub data Post { author_id: Text, text: Message, at: Moment }
+
+// A thread's id, and a row's number within that thread. Both count from 1.
+pub type InThread = (Int, Int)
+
 pub type State {
   pub settings: Settings = Settings {},
   pub people: store.Table<Text, Person> = store.Table(),  // by account id
-
-  // Threads are numbered from 1.
   pub threads: store.Table<Int, Thread> = store.Table(),
+  pub replies: store.Table<InThread, Post> = store.Table(),
 }
 
 pub State is store.Tables
@@ -70,4 +76,9 @@ pub fn State.person(self, id: Str) -> Person {
 pub fn State.role_of(self, id: Str) -> Role? {
   person = try @people.get(id)
   if person.is_removed { none } else { person.role }
+}
+
+// Whether people can add to this thread.
+pub fn State.is_open(self, thread_id: Int, now: Moment) -> Bool {
+  @threads.get(thread_id) is some(thread) and not thread.is_closed(now)
 }

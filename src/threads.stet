@@ -22,7 +22,7 @@ pub data Summary {
 // The threads that are still to be decided, with the most urgent first.
 export query open(user: User, db: State, now: Now) -> List<Summary> {
   access.threads(db, access.viewer(db, user))
-    .filter(((_, thread)) => now < thread.deadline)
+    .filter(((_, thread)) => not thread.is_closed(now))
     .map(((id, thread)) => summary(db, id, thread))
     .sorted_by(it => it.deadline)
 }

@@ -30,6 +30,9 @@ test "a thread is started from the page, but not with a date that has passed" wi
     expect tab.is_visible("That date has passed.")
     tab.type("Decide by", "2027-03-10")
     tab.click("Start the thread")
+    expect tab.is_visible("Dialysis is at ten.")
+    expect tab.has_text(css(".heading"), "Decide by Wednesday, March 10, 2027")
+    tab.click("All threads")
     expect tab.texts(css(".thread-card h2")) == ["Who drives on Fridays?"]
     expect tab.texts(css(".thread-card .badge")) == ["Duties"]
   })

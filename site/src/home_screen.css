@@ -1,6 +1,9 @@
 .thread-card { position: relative; display: flex; gap: 1.1rem; align-items: start }
 .thread-card > div:last-child { display: grid; gap: .4rem; flex: 1; min-width: 0 }
 .thread-card h2 { font-size: 1.2rem; overflow-wrap: anywhere }
+.thread-card h2 a { color: inherit; text-decoration: none }
+.thread-card h2 a::after { content: ""; position: absolute; inset: 0 }
+.thread-card:hover { border-color: var(--ring) }
 .thread-card .row { --gap: .4rem }
 
 .date-tile { flex: none; display: grid; width: 3.6rem; overflow: hidden; text-align: center; border-radius: var(--radius); background: var(--selected) }

@@ -33,7 +33,7 @@ view ThreadCard(thread: Summary) {
   <li class="card thread-card">
     <DateTile date={thread.decide_by}/>
     <div>
-      <h2>{thread.title}</h2>
+      <h2><a href="/threads/{thread.id}">{thread.title}</a></h2>
       <p class="muted">
         "Started by {thread.starter} · closes "
         <RelativeTime at={thread.deadline}/>

@@ -14,8 +14,8 @@ view NewThreadScreen() at "/new" in Shell {
       class="card"
       key={1}
       on.submit={
-        _ = await Server.threads.start(form)
-        router.push("/")
+        id = await Server.threads.start(form)
+        router.replace("/threads/{id}")
       }
     >
       <Field

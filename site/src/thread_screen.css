@@ -1,0 +1,4 @@
+.heading { display: grid; gap: .5rem }
+.heading h1 { overflow-wrap: anywhere }
+.back { display: inline-flex; gap: .3rem; align-items: center; justify-self: start; font-size: .9rem; text-decoration: none }
+.conversation { display: grid; grid-template-columns: minmax(0, 1fr); gap: 1.1rem }

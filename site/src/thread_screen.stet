@@ -1,0 +1,44 @@
+// One thread: its conversation, and beside that, where it stands.
+import icons { Icon }
+import locale
+import widgets/relative_time { RelativeTime }
+import ../../src/conversation { Conversation }
+import ./layout { Shell }
+import ./posts { PostView, ReplyForm }
+
+view ThreadScreen(id: Int) at "/threads/{id}" in Shell {
+  live thread = await Server.conversation.read(id)
+
+  <title>{@thread.title}</title>
+  <main class="flow">
+    <Heading thread={@thread}/>
+    <div class="with-aside">
+      <div class="conversation">
+        <PostView post={@thread.opening}/>
+        for i, entry in @thread.entries key i {
+          match entry {
+            :reply(post) => <PostView post={post}/>
+          }
+        }
+        if not @thread.is_closed { <ReplyForm thread_id={id}/> }
+      </div>
+    </div>
+  </main>
+}
+
+view Heading(thread: Conversation) {
+  <div class="heading">
+    <a href="/" class="back"><Icon name={icons.arrow_left}/>"All threads"</a>
+    <h1>{thread.title}</h1>
+    <p class="row muted">
+      <span class="badge">{thread.topic.label}</span>
+      <span>
+        "Decide by {locale.date(thread.decide_by, :full)}"
+        if not thread.is_closed {
+          " · closes "
+          <RelativeTime at={thread.deadline}/>
+        }
+      </span>
+    </p>
+  </div>
+}

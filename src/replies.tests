@@ -1,0 +1,64 @@
+import test_tabs { css }
+import server/scenarios { becomes_true, wait }
+import ./account { moderator }
+import ./conversation
+import ./main { play }
+import ./people { invited }
+import ./threads { start_thread }
+
+with scenarios
+
+test "replies reach everyone's screen, in order and under the right names" with test_tabs {
+  play(() => {
+    (ann, bo) = (invited("Ann"), invited("Bo"))
+    (id, other_id) = (start_thread(ann), start_thread(bo, title: "Who drives?"))
+    tab = bo.open_tab("/")
+    tab.click("Who pays?")
+    tab.type("Your reply", "I can do a third.")
+    tab.click("Send reply")
+    expect tab.value("Your reply") == ""
+    ann.send(Server.replies.add(other_id, "Not me."))
+    moderator().send(Server.replies.add(id, "Thank you, Bo."))
+
+    expect becomes_true(15s, () => tab.count(css(".post")) == 3)
+    expect tab.texts(css(".post strong")) == ["Ann", "Bo", "Moderator"]
+    expect tab.texts(css(".post .prose"))
+      == ["The bill has come.", "I can do a third.", "Thank you, Bo."]
+    expect tab.texts(css(".post.mine strong")) == ["Bo"]
+  })
+}
+
+test "a reply is saved once, whatever the network does" with test_tabs {
+  play(() => {
+    ann = invited("Ann")
+    id = start_thread(ann)
+    tab = ann.open_tab("/threads/{id}")
+    tab.type("Your reply", "Anyone?")
+    tab.set_network(each(:lost_request(1), :lost_reply(1), :repeat(5s)))
+    tab.click("Send reply")
+    wait(45s)
+    expect ann.send(Server.conversation.read(id)).entries.size == 1
+    expect tab.value("Your reply") == ""
+  })
+}
+
+test "a thread takes replies until its deadline, and none after" with test_tabs {
+  play(() => {
+    ann = invited("Ann")
+    id = start_thread(ann, 1)
+    wait(14h + 59m)
+    ann.send(Server.replies.add(id, "Just in time."))
+    wait(1m)
+    expect ann.send(Server.replies.add(id, "Too late.")) fails e
+      and e.message == "This thread has closed."
+    expect ann.open_tab("/threads/{id}").count(css("textarea")) == 0
+  })
+}
+
+test "a thread that doesn't exist can't be read or replied to" with test_tabs {
+  play(() => {
+    ann = invited("Ann")
+    expect ann.open_tab("/threads/7").is_visible("There's no such thread.")
+    expect ann.send(Server.replies.add(7, "Hello?")) fails e and e.kind is :not_found
+  })
+}
