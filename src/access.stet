@@ -1,7 +1,8 @@
 // Who may see and do what. Queries and mutations get their rows from these functions, and don't
 // test the caller themselves.
-import calls
-import server/backend { User }
+import calls { CallError }
+import server/backend { Now, User }
+import ./pauses
 import ./roles { Role }
 import ./state { Post, Settings, State, Thread }
 
@@ -28,5 +29,24 @@ pub fn replies(db: State, _viewer: Viewer, thread_id: Int) -> List<Post> {
 
 // Refuses unless people can add to this thread now.
 pub fn check_open(db: State, viewer: Viewer, thread_id: Int, now: Moment) {
-  if thread(db, viewer, thread_id).is_closed(now) { fail calls.invalid("This thread has closed.") }
+  if thread(db, viewer, thread_id).is_closed(now) { fail calls.invalid(closed) }
+  if db.is_paused(thread_id, now) {
+    fail calls.invalid("This thread is paused for a time-out, so that wasn't sent.")
+  }
+}
+
+const closed = "This thread has closed."
+
+// Returns why the viewer can't call a time-out now, or none if they can. The thread's screen asks
+// too, so that it offers just what the server would allow.
+pub fn time_out_refusal(db: State, viewer: Viewer, thread_id: Int, now: Now) -> CallError? {
+  found = thread(db, viewer, thread_id)
+  if viewer.role is not :sibling {
+    return calls.forbidden("Only a sibling can call a time-out.")
+  }
+
+  if found.is_closed(now) { return calls.invalid(closed) }
+  used = db.time_outs_used(viewer.id, db.month_at(now))
+  refusal = try pauses.refusal(db.time_outs_in(thread_id), found.deadline, used, now)
+  calls.invalid(refusal.message)
 }

@@ -1,6 +1,7 @@
 // The server's routes.
 import server/backend
 import server/http
+import server/jobs
 import ./account
 import ./account_mail
 import ./conversation
@@ -10,6 +11,7 @@ import ./replies
 import ./reset
 import ./state { database }
 import ./threads
+import ./time_outs
 
 // To keep one user from filling the server, add `calls_per_tenant` (`stet doc OVERLOAD`).
 pub fn config() -> http.Config {
@@ -27,8 +29,12 @@ pub fn add(edit router: backend.Router) {
   replies.add_routes(edit router)
   reset.add_routes(edit router)
   threads.add_routes(edit router)
+  time_outs.add_routes(edit router)
   backend.add_sign_out(edit router, database)
   router.background(() => account_mail.send_links(database))
+  router.background(() => {
+    jobs.when_due(database, db => db.time_outs.times(it => it.ends), time_outs.run_out)
+  })
 }
 
 // Says who sent each request.

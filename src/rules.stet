@@ -7,43 +7,127 @@ pub State is saved_state.Stored {
   keeps_jobs = true
   staff_role = Role.moderator.rank
 
-  fn rules(before: State, after: State, edit tx: saved_state.Tx) {
+  fn rules(before: State, after: State, edit tx: Tx) {
     // A new table won't compile until it's listed here, and then it needs a rule.
-    State { settings, people, threads, replies } = after
+    State { settings: _, people: _, threads: _, replies: _, time_outs: _ } = after
 
     is_moderator = tx.role >= Role.moderator.rank
     tx.guard_rule(
       "only a moderator changes the settings",
-      is_moderator or settings == before.settings,
+      is_moderator or after.settings == before.settings,
     )
-
-    only_own_name = people.all_changes(before.people, (id, previous, person) => {
-      id == tx.user_id
-        and previous?.role == person?.role
-        and previous?.is_removed == person?.is_removed
-    })
 
     tx.guard_rule(
       "only a moderator adds or removes people, and gives out roles",
-      is_moderator or only_own_name,
+      is_moderator or only_renames_self(before, after, tx),
     )
 
-    threads_are_fixed = threads.all_changes(before.threads, (_, previous, thread) => {
-      previous is none and thread?.starter_id == tx.user_id
-    })
-
-    kept_threads =
-      tx.keeps_rule("a thread is in its starter's name, and never changes", threads_are_fixed)
+    kept_threads = tx.keeps_rule(
+      "a thread is in its starter's name, and never changes",
+      threads_are_fixed(before, after, tx),
+    )
     proved require kept_threads
-
-    replies_are_fixed = replies.all_changes(before.replies, ((thread_id, _), previous, reply) => {
-      previous is none and reply?.author_id == tx.user_id and before.is_open(thread_id, tx.now)
-    })
 
     kept_replies = tx.keeps_rule(
       "a reply is in its author's name, goes in an open thread, and never changes",
-      replies_are_fixed,
+      replies_are_fixed(before, after, tx),
     )
     proved require kept_replies
+
+    kept_allowance = tx.keeps_rule(
+      "a sibling spends one of their two time-outs for the month",
+      time_outs_are_paid_for(before, after, tx),
+    )
+    proved require kept_allowance
+
+    kept_length = tx.keeps_rule(
+      "a time-out pauses its thread for a day",
+      time_outs_last_a_day(before, after, tx),
+    )
+    proved require kept_length
+
+    kept_apart =
+      tx.keeps_rule("a time-out never overlaps another", time_outs_are_apart(before, after, tx))
+    proved require kept_apart
+
+    kept_final_days = tx.keeps_rule(
+      "a time-out leaves the last two days free",
+      time_outs_leave_two_days(before, after),
+    )
+    proved require kept_final_days
+
+    kept_endings = tx.keeps_rule(
+      "all that happens to a time-out is that it ends",
+      time_outs_only_end(before, after, tx),
+    )
+    proved require kept_endings
   }
+}
+
+// ## People and threads
+
+fn only_renames_self(before: State, after: State, tx: Tx) -> Bool {
+  after.people.all_changes(before.people, (id, previous, person) => {
+    id == tx.user_id
+      and previous?.role == person?.role
+      and previous?.is_removed == person?.is_removed
+  })
+}
+
+fn threads_are_fixed(before: State, after: State, tx: Tx) -> Bool {
+  after.threads.all_changes(before.threads, (_, previous, thread) => {
+    previous is none and thread?.starter_id == tx.user_id
+  })
+}
+
+fn replies_are_fixed(before: State, after: State, tx: Tx) -> Bool {
+  after.replies.all_changes(before.replies, ((thread_id, _), previous, reply) => {
+    previous is none and reply?.author_id == tx.user_id and before.is_open(thread_id, tx.now)
+  })
+}
+
+// ## Time-outs
+// The limits are written out here, so that a slip in share/limits.stet can't change them too.
+
+fn all_new_time_outs(before: State, after: State, rule: fn(InThread, TimeOut) -> Bool) -> Bool {
+  after.time_outs.all_changes(before.time_outs, (key, previous, time_out) => {
+    previous is not none or (time_out is some(added) and rule(key, added))
+  })
+}
+
+fn time_outs_are_paid_for(before: State, after: State, tx: Tx) -> Bool {
+  all_new_time_outs(before, after, (_, time_out) => {
+    before.role_of(tx.user_id) is some(:sibling)
+      and time_out.caller_id == tx.user_id
+      and time_out.month == before.month_at(tx.now)
+      and after.time_outs_used(tx.user_id, time_out.month) <= 2
+  })
+}
+
+fn time_outs_last_a_day(before: State, after: State, tx: Tx) -> Bool {
+  all_new_time_outs(before, after, (_, time_out) => {
+    time_out.stage is :running
+      and time_out.started_at == tx.now
+      and time_out.ends_at == tx.now + 24h
+  })
+}
+
+// Taking the next number keeps one change from adding two.
+fn time_outs_are_apart(before: State, after: State, tx: Tx) -> Bool {
+  all_new_time_outs(before, after, ((thread_id, number), _) => {
+    before.is_open(thread_id, tx.now) and number == before.time_outs.count_under(thread_id) + 1
+  })
+}
+
+fn time_outs_leave_two_days(before: State, after: State) -> Bool {
+  all_new_time_outs(before, after, ((thread_id, _), time_out) => {
+    before.threads.get(thread_id) is some(thread) and thread.deadline - time_out.ends_at >= 48h
+  })
+}
+
+fn time_outs_only_end(before: State, after: State, tx: Tx) -> Bool {
+  after.time_outs.all_changes(before.time_outs, (_, previous, time_out) => {
+    was = previous else return true
+    tx.now >= was.ends_at and time_out == TimeOut { ..was, stage: :ran_out }
+  })
 }

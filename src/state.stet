@@ -3,8 +3,10 @@ part rules
 
 import time
 import server/members
-import server/saved_state
+import server/saved_state { Tx }
 import server/store
+import ./calendar
+import ./pauses { TimeOut }
 import ./roles { Role }
 
 // A form shows the message that follows each `where`.
@@ -47,11 +49,21 @@ pub data Post { author_id: Text, text: Message, at: Moment }
 // A thread's id, and a row's number within that thread. Both count from 1.
 pub type InThread = (Int, Int)
 
+pub data TimeOutIndexes { charged_to: store.Index<(Text, time.Date)>, ends: store.Due }
+
+pub TimeOutIndexes is store.Indexes<InThread, TimeOut> {
+  fn add_keys(edit self, _key: InThread, time_out: TimeOut) {
+    @charged_to.add((time_out.caller_id, time_out.month))
+    if time_out.stage is :running { @ends.add(time_out.ends_at) }
+  }
+}
+
 pub type State {
   pub settings: Settings = Settings {},
   pub people: store.Table<Text, Person> = store.Table(),  // by account id
   pub threads: store.Table<Int, Thread> = store.Table(),
   pub replies: store.Table<InThread, Post> = store.Table(),
+  pub time_outs: store.Table<InThread, TimeOut, store.InMemory, TimeOutIndexes> = store.Table(),
 }
 
 pub State is store.Tables
@@ -80,5 +92,25 @@ pub fn State.role_of(self, id: Str) -> Role? {
 
 // Whether people can add to this thread.
 pub fn State.is_open(self, thread_id: Int, now: Moment) -> Bool {
-  @threads.get(thread_id) is some(thread) and not thread.is_closed(now)
+  @threads.get(thread_id) is some(thread)
+    and not thread.is_closed(now)
+    and not @is_paused(thread_id, now)
+}
+
+pub fn State.is_paused(self, thread_id: Int, now: Moment) -> Bool {
+  @time_outs_in(thread_id).any(time_out => time_out.is_running(now))
+}
+
+// Gives them in the order of their numbers.
+pub fn State.time_outs_in(self, thread_id: Int) -> List<TimeOut> {
+  @time_outs.all().under(thread_id).values()
+}
+
+// The first day of the month that the family is in.
+pub fn State.month_at(self, now: Moment) -> time.Date {
+  calendar.date_at(@settings.time_zone, now).with_day(1)
+}
+
+pub fn State.time_outs_used(self, sibling_id: Str, month: time.Date) -> Int {
+  @time_outs.count_by(it => it.charged_to, (sibling_id, month))
 }

@@ -1,7 +1,8 @@
 // These tests break each rule on purpose. The mutations never do, so nothing else would notice if a
 // rule were weakened or removed.
+import server/backend
 
-const noon = Moment.from_seconds(1_803_902_400)  // on 2027-03-01
+const noon: backend.Now = Moment.from_seconds(1_803_902_400)  // on 2027-03-01
 
 fn thread_by(starter_id: Str) -> Thread {
   Thread {
@@ -31,8 +32,12 @@ fn sample() -> State {
 fn post_by(author_id: Str) -> Post { Post { author_id, text: "Well?", at: noon } }
 
 // Returns whether the rules let `user_id` make this edit.
-fn is_allowed(user_id: Str, now: Moment = noon, make_edit: fn(edit State)) -> Bool {
-  before = sample()
+fn is_allowed(
+  user_id: Str,
+  now: Moment = noon,
+  before: State = sample(),
+  make_edit: fn(edit State),
+) -> Bool {
   var after = copy before
   var tx = saved_state.fake_tx(user_id, now, before.role_of(user_id)?.rank else 0)
   make_edit(edit after)
@@ -71,4 +76,61 @@ test "a reply is in its author's name, goes in an open thread, and never changes
   expect not is_allowed("bo", noon + 228h, db => db.replies.put((1, 2), post_by("bo")))
   expect not is_allowed("ann", db => db.replies.put((1, 1), Post { ..post_by("ann"), text: "No." }))
   expect not is_allowed("ann", db => db.replies.remove((1, 1)))
+}
+
+fn time_out_by(caller_id: Str, now: backend.Now = noon) -> TimeOut {
+  TimeOut(caller_id, time.date(now).with_day(1), now)
+}
+
+// The sample, after Ann has paused thread 1 at noon.
+fn paused() -> State {
+  var db = sample()
+  db.time_outs.insert((1, 1), time_out_by("ann"))
+  db
+}
+
+test "nobody replies during a pause" {
+  expect not is_allowed("bo", noon + 23h, paused(), db => db.replies.put((1, 2), post_by("bo")))
+  expect is_allowed("bo", noon + 24h, paused(), db => db.replies.put((1, 2), post_by("bo")))
+}
+
+test "a sibling spends one of their two time-outs for the month" {
+  expect is_allowed("bo", db => db.time_outs.put((1, 1), time_out_by("bo")))
+  expect not is_allowed("bo", db => db.time_outs.put((1, 1), time_out_by("ann")))
+  expect not is_allowed("rose", db => db.time_outs.put((1, 1), time_out_by("rose")))
+  borrowed = TimeOut { ..time_out_by("bo"), month: time.date(noon + 31 * 24h) }
+  expect not is_allowed("bo", db => db.time_outs.put((1, 1), borrowed))
+
+  var spent = sample()
+  for thread_id in [8, 9] { spent.time_outs.insert((thread_id, 1), time_out_by("bo")) }
+  expect not is_allowed("bo", noon, spent, db => db.time_outs.put((1, 1), time_out_by("bo")))
+}
+
+test "a time-out pauses its thread for a day" {
+  uneven = TimeOut { ..time_out_by("bo"), ends_at: noon + each(23h, 25h) }
+  expect not is_allowed("bo", db => db.time_outs.put((1, 1), uneven))
+}
+
+test "a time-out never overlaps another" {
+  now = noon + each(23h, 24h)
+  expect is_allowed("bo", now, paused(), db => db.time_outs.put((1, 2), time_out_by("bo", now)))
+    == (now == noon + 24h)
+  expect not is_allowed("bo", db => {
+    for number in [1, 2] { db.time_outs.put((1, number), time_out_by("bo")) }
+  })
+}
+
+test "a time-out leaves the last two days free" {
+  now = noon + 156h + each(0ms, 1ms)
+  expect is_allowed("bo", now, db => db.time_outs.put((1, 1), time_out_by("bo", now)))
+    == (now == noon + 156h)
+}
+
+test "all that happens to a time-out is that it ends" {
+  over = TimeOut { ..time_out_by("ann"), stage: :ran_out }
+  expect is_allowed("", noon + 24h, paused(), db => db.time_outs.put((1, 1), over))
+  expect not is_allowed("ann", noon + 23h, paused(), db => db.time_outs.put((1, 1), over))
+  expect not is_allowed("ann", noon, paused(), db => db.time_outs.remove((1, 1)))
+  longer = TimeOut { ..time_out_by("ann"), ends_at: noon + 25h }
+  expect not is_allowed(each("ann", "rose"), noon, paused(), db => db.time_outs.put((1, 1), longer))
 }

@@ -1,0 +1,10 @@
+// The numbers behind time-outs, which the server enforces and the page explains.
+
+pub const monthly_time_outs = 2
+pub const pause_length = 24h
+
+// No pause may reach into this much time before a deadline.
+pub const final_stretch = 48h
+
+// The last moment at which a time-out can be called in a thread with this deadline.
+pub fn last_call(deadline: Moment) -> Moment { deadline - final_stretch - pause_length }

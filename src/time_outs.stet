@@ -1,0 +1,23 @@
+// Calling a time-out, and ending one.
+import calls
+import server/backend { Tx, User }
+import ./access
+import ./pauses { TimeOut }
+import ./state { State }
+
+// Returns the time-out's number in its thread.
+export mutation call(user: User, edit db: State, edit tx: Tx, thread_id: Int) -> Int {
+  viewer = access.viewer(db, user)
+  if access.time_out_refusal(db, viewer, thread_id, tx.now) is some(refusal) { fail refusal }
+  number = db.time_outs.count_under(thread_id) + 1
+  db.time_outs.insert((thread_id, number), TimeOut(viewer.id, db.month_at(tx.now), tx.now))
+  number
+}
+
+// A job calls this when a pause's day is up. Saving something is what refreshes the open screens.
+pub fn run_out(edit db: State, edit tx: Tx, key: state.InThread) {
+  time_out = db.time_outs.get(key) else return
+  if time_out.stage is :running and tx.now >= time_out.ends_at {
+    db.time_outs.put(key, TimeOut { ..time_out, stage: :ran_out })
+  }
+}
