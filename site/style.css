@@ -7,9 +7,14 @@
   --font-size: 1rem;
   --font-heading: "Iowan Old Style", "Palatino Linotype", Palatino, Georgia, serif;
   --background: light-dark(#fbf8f3, #171512);
+
+  /* Everything about a time-out has this cool color, and nothing else does. */
+  --pause: light-dark(#4a5596, #aab4f2);
+  --pause-soft: light-dark(#eef0fa, #21233a);
 }
 
 .cards { display: grid; gap: .75rem; margin: 0; padding: 0; list-style: none }
+.badge.paused { background: var(--pause-soft); color: var(--pause) }
 .prose { white-space: pre-wrap; overflow-wrap: anywhere; line-height: 1.55 }
 textarea { min-height: 6.5rem }
 

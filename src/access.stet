@@ -1,10 +1,11 @@
 // Who may see and do what. Queries and mutations get their rows from these functions, and don't
 // test the caller themselves.
 import calls { CallError }
+import text_search
 import server/backend { Now, User }
-import ./pauses
+import ./pauses { TimeOut }
 import ./roles { Role }
-import ./state { Post, Settings, State, Thread }
+import ./state { InThread, Person, Post, Settings, State, Thread }
 
 // A caller who is in the family. Only this module can make one, so no export can skip the check.
 pub check Viewer { pub readonly id: Text, pub readonly role: Role }
@@ -16,6 +17,11 @@ pub fn viewer(db: State, user: User) -> Viewer {
 
 pub fn settings(db: State, _viewer: Viewer) -> Settings { db.settings }
 
+// Gives everyone with their id, in the order of their names. That includes those who were removed.
+pub fn people(db: State, _viewer: Viewer) -> List<(Text, Person)> {
+  db.people.all().to_list().sorted_by(((_, person)) => text_search.fold(person.name))
+}
+
 // Everyone in the family may read every thread.
 pub fn threads(db: State, _viewer: Viewer) -> List<(Int, Thread)> { db.threads.all().to_list() }
 
@@ -25,6 +31,10 @@ pub fn thread(db: State, _viewer: Viewer, id: Int) -> Thread {
 
 pub fn replies(db: State, _viewer: Viewer, thread_id: Int) -> List<Post> {
   db.replies.all().under(thread_id).values()
+}
+
+pub fn time_outs(db: State, _viewer: Viewer, thread_id: Int) -> List<(InThread, TimeOut)> {
+  db.time_outs.all().under(thread_id).to_list()
 }
 
 // Refuses unless people can add to this thread now.

@@ -3,11 +3,22 @@ import time
 import server/backend { Now, User }
 import ./access
 import ./access { Viewer }
-import ./state { Post, State, Topic }
+import ./pauses { TimeOut }
+import ./roles { Role }
+import ./state { InThread, Post, State, Topic }
 
 pub data Said { author: Text, is_mine: Bool, text: Text, at: Moment }
 
-pub type Entry = reply(Said)
+pub data Pause { number: Int, caller: Text, started_at: Moment, ends_at: Moment, is_running: Bool }
+
+pub type Entry = reply(Said) | time_out(Pause)
+
+fn Entry.at(self) -> Moment {
+  match self {
+    :reply(post) => post.at
+    :time_out(time_out) => time_out.started_at
+  }
+}
 
 pub data Conversation {
   id: Int,
@@ -18,6 +29,10 @@ pub data Conversation {
   opening: Said,
   entries: List<Entry>,
   is_closed: Bool,
+  is_paused: Bool,
+  my_role: Role,
+  time_outs_left: Int,
+  time_out_refusal: Text?,
 }
 
 export query read(user: User, db: State, now: Now, id: Int) -> Conversation {
@@ -31,8 +46,30 @@ export query read(user: User, db: State, now: Now, id: Int) -> Conversation {
     decide_by: thread.decide_by,
     deadline: thread.deadline,
     opening: said(db, viewer, opening),
-    entries: access.replies(db, viewer, id).map(post => :reply(said(db, viewer, post))),
+    entries: entries(db, viewer, id, now),
     is_closed: thread.is_closed(now),
+    is_paused: db.is_paused(id, now),
+    my_role: viewer.role,
+    time_outs_left: db.time_outs_left(viewer.id, now),
+    time_out_refusal: access.time_out_refusal(db, viewer, id, now)?.message,
+  }
+}
+
+// The sort is stable, so a reply stays ahead of a time-out that was called in the same instant.
+fn entries(db: State, viewer: Viewer, thread_id: Int, now: Moment) -> List<Entry> {
+  replies = access.replies(db, viewer, thread_id).map(post => Entry.reply(said(db, viewer, post)))
+  time_outs = access.time_outs(db, viewer, thread_id)
+    .map(((key, time_out)) => Entry.time_out(pause(db, key, time_out, now)))
+  (replies + time_outs).sorted_by(entry => entry.at())
+}
+
+fn pause(db: State, key: InThread, time_out: TimeOut, now: Moment) -> Pause {
+  Pause {
+    number: key.1,
+    caller: db.person(time_out.caller_id).name,
+    started_at: time_out.started_at,
+    ends_at: time_out.ends_at,
+    is_running: time_out.is_running(now),
   }
 }
 

@@ -1,9 +1,28 @@
-// The family's settings.
+// Who is in the family, and its settings.
 import calls { Edit }
+import time
 import tzdata
-import server/backend { Staff, User }
+import server/backend { Now, Staff, User }
 import ./access
+import ./roles { Role }
 import ./state { State }
+
+pub data Relative { key id: Text, name: Text, role: Role, time_outs_left: Int }
+pub data Roster { month: time.Date, relatives: List<Relative> }
+
+// Lists the siblings, and then the moderator.
+export query roster(user: User, db: State, now: Now) -> Roster {
+  relatives = access.people(db, access.viewer(db, user))
+    .filter(((_, person)) => not person.is_removed)
+    .map(((id, person)) => Relative {
+      id,
+      name: person.name,
+      role: person.role,
+      time_outs_left: db.time_outs_left(id, now),
+    })
+
+  Roster { month: db.month_at(now), relatives: relatives.sorted_by(it => it.role.rank) }
+}
 
 pub data Settings { name: state.UserName, time_zone: Text }
 

@@ -1,7 +1,9 @@
 // Ordinary replies.
 import server/backend { Tx, User }
 import ./access
-import ./state { Message, Post, State }
+import ./state { Post, State }
+
+pub type Message = state.Message
 
 export mutation add(user: User, edit db: State, edit tx: Tx, thread_id: Int, text: Message) {
   viewer = access.viewer(db, user)

@@ -5,6 +5,7 @@ import time
 import server/members
 import server/saved_state { Tx }
 import server/store
+import ../share/limits { monthly_time_outs }
 import ./calendar
 import ./pauses { TimeOut }
 import ./roles { Role }
@@ -113,4 +114,8 @@ pub fn State.month_at(self, now: Moment) -> time.Date {
 
 pub fn State.time_outs_used(self, sibling_id: Str, month: time.Date) -> Int {
   @time_outs.count_by(it => it.charged_to, (sibling_id, month))
+}
+
+pub fn State.time_outs_left(self, sibling_id: Str, now: Moment) -> Int {
+  monthly_time_outs - @time_outs_used(sibling_id, @month_at(now))
 }

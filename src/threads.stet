@@ -17,17 +17,18 @@ pub data Summary {
   starter: Text,
   decide_by: time.Date,
   deadline: Moment,
+  is_paused: Bool,
 }
 
 // The threads that are still to be decided, with the most urgent first.
 export query open(user: User, db: State, now: Now) -> List<Summary> {
   access.threads(db, access.viewer(db, user))
     .filter(((_, thread)) => not thread.is_closed(now))
-    .map(((id, thread)) => summary(db, id, thread))
+    .map(((id, thread)) => summary(db, id, thread, now))
     .sorted_by(it => it.deadline)
 }
 
-fn summary(db: State, id: Int, thread: Thread) -> Summary {
+fn summary(db: State, id: Int, thread: Thread, now: Moment) -> Summary {
   Summary {
     id,
     title: thread.title,
@@ -35,6 +36,7 @@ fn summary(db: State, id: Int, thread: Thread) -> Summary {
     starter: db.person(thread.starter_id).name,
     decide_by: thread.decide_by,
     deadline: thread.deadline,
+    is_paused: db.is_paused(id, now),
   }
 }
 

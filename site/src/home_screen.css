@@ -10,3 +10,7 @@
 .date-tile span { padding: .15rem; font-size: .72rem; font-weight: 600; letter-spacing: .06em; text-transform: uppercase; background: var(--primary); color: var(--primary-foreground) }
 .date-tile strong { font: 600 1.6rem / 1.3 var(--font-heading) }
 .date-tile small { padding-bottom: .25rem; font-size: .72rem; color: var(--muted-foreground) }
+
+.how-it-works { display: grid; gap: .5rem; padding: .5rem 1rem; font-size: .92rem; color: var(--muted-foreground) }
+.how-it-works h2 { color: var(--foreground) }
+.how-it-works ol { display: grid; gap: .35rem; margin: 0; padding-inline-start: 1.2rem }

@@ -3,11 +3,14 @@ import icons { Icon }
 import locale
 import time
 import widgets/relative_time { RelativeTime }
+import ../../src/family
 import ../../src/threads { Summary }
 import ./layout { Shell }
+import ./roster { RosterCard }
 
 view HomeScreen() at "/" in Shell {
   live open = await Server.threads.open()
+  live roster = await Server.family.roster()
 
   <main class="flow">
     <header>
@@ -17,15 +20,22 @@ view HomeScreen() at "/" in Shell {
       </hgroup>
       <a class="button primary" href="/new"><Icon name={icons.plus}/>"Start a thread"</a>
     </header>
-    if @open.is_empty() {
-      <div class="empty">
-        <h2>"Nothing to decide right now"</h2>
-        <p>"When a cost or a duty needs settling, start a thread and give it a date."</p>
-      </div>
-    }
-    <ul class="cards">
-      for thread in @open { <ThreadCard thread={thread}/> }
-    </ul>
+    <div class="with-aside">
+      if @open.is_empty() {
+        <div class="card empty">
+          <h2>"Nothing to decide right now"</h2>
+          <p>"When a cost or a duty needs settling, start a thread and give it a date."</p>
+        </div>
+      } else {
+        <ul class="cards">
+          for thread in @open { <ThreadCard thread={thread}/> }
+        </ul>
+      }
+      <aside class="stack">
+        <RosterCard roster={@roster}/>
+        <HowItWorks/>
+      </aside>
+    </div>
   </main>
 }
 
@@ -38,7 +48,12 @@ view ThreadCard(thread: Summary) {
         "Started by {thread.starter} · closes "
         <RelativeTime at={thread.deadline}/>
       </p>
-      <div class="row"><span class="badge">{thread.topic.label}</span></div>
+      <div class="row">
+        <span class="badge">{thread.topic.label}</span>
+        if thread.is_paused {
+          <span class="badge paused"><Icon name={icons.pause}/>"Paused"</span>
+        }
+      </div>
     </div>
   </li>
 }
@@ -49,4 +64,16 @@ view DateTile(date: time.Date) {
     <strong>"{date.day}"</strong>
     <small>{locale.date(date, :short_weekday)}</small>
   </div>
+}
+
+view HowItWorks() {
+  <section class="how-it-works">
+    <h2>"When it gets heated"</h2>
+    <ol>
+      <li>"Any sibling can call a time-out, which stops a thread's replies for a day."</li>
+      <li>"Meanwhile, each of you may write one statement, which nobody else can read."</li>
+      <li>"When the pause ends, they all appear together."</li>
+    </ol>
+    <p>"A time-out can't reach into the last two days before a deadline."</p>
+  </section>
 }

@@ -1,5 +1,6 @@
 // The frame around the screens.
 import avatar { Avatar }
+import drafts
 import icons { Icon }
 import router
 import widgets/dialog
@@ -29,6 +30,16 @@ pub view Shell(children: view()) in Layout {
   // Shows what the rest of the family has done meanwhile.
   task live { await Server.follow_changes() }
 
+  // Some things change with the clock alone, as when it gets too late for a time-out or a new month
+  // begins. Those go by the family's midnight, which in any time zone is on a quarter of an hour.
+  task keep_time {
+    loop {
+      now = Clock.now()
+      await sleep(now.round_up(15m) - now + 5s)
+      Server.refresh()
+    }
+  }
+
   <div class="shell">
     <header>
       <a class="brand" href="/">
@@ -49,6 +60,7 @@ pub view Shell(children: view()) in Layout {
       <AccountMenu name={@me.name}/>
     </header>
     children()
+    <drafts.UnsavedDrafts/>
   </div>
   <dialog.ConfirmDialog/>
   <toasts.ToastList/>

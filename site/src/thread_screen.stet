@@ -4,6 +4,7 @@ import locale
 import widgets/relative_time { RelativeTime }
 import ../../src/conversation { Conversation }
 import ./layout { Shell }
+import ./pauses { PastPause, RunningPause }
 import ./posts { PostView, ReplyForm }
 
 view ThreadScreen(id: Int) at "/threads/{id}" in Shell {
@@ -18,9 +19,11 @@ view ThreadScreen(id: Int) at "/threads/{id}" in Shell {
         for i, entry in @thread.entries key i {
           match entry {
             :reply(post) => <PostView post={post}/>
+            :time_out(pause) if pause.is_running => <RunningPause pause={pause}/>
+            :time_out(pause) => <PastPause pause={pause}/>
           }
         }
-        if not @thread.is_closed { <ReplyForm thread_id={id}/> }
+        if not @thread.is_closed { <ReplyForm thread={@thread}/> }
       </div>
     </div>
   </main>
