@@ -5,7 +5,7 @@ import text_search
 import server/backend { Now, User }
 import ./pauses { TimeOut }
 import ./roles { Role }
-import ./state { InThread, Person, Post, Settings, State, Thread }
+import ./state { InPause, InThread, Person, Post, Settings, State, Thread }
 
 // A caller who is in the family. Only this module can make one, so no export can skip the check.
 pub check Viewer { pub readonly id: Text, pub readonly role: Role }
@@ -17,9 +17,24 @@ pub fn viewer(db: State, user: User) -> Viewer {
 
 pub fn settings(db: State, _viewer: Viewer) -> Settings { db.settings }
 
+// Like `viewer`, for what only one role may do.
+pub fn viewer_as(db: State, user: User, role: Role) -> Viewer {
+  found = viewer(db, user)
+  if found.role == role { return found }
+  fail calls.forbidden(match role {
+    :sibling => "Only a sibling can do that."
+    :moderator => "Only the moderator can do that."
+  })
+}
+
 // Gives everyone with their id, in the order of their names. That includes those who were removed.
 pub fn people(db: State, _viewer: Viewer) -> List<(Text, Person)> {
   db.people.all().to_list().sorted_by(((_, person)) => text_search.fold(person.name))
+}
+
+// The siblings who count now, in the order of their names.
+pub fn siblings(db: State, viewer: Viewer) -> List<(Text, Person)> {
+  people(db, viewer).filter(((id, _)) => db.role_of(id) is some(:sibling))
 }
 
 // Everyone in the family may read every thread.
@@ -36,6 +51,14 @@ pub fn replies(db: State, _viewer: Viewer, thread_id: Int) -> List<Post> {
 pub fn time_outs(db: State, _viewer: Viewer, thread_id: Int) -> List<(InThread, TimeOut)> {
   db.time_outs.all().under(thread_id).to_list()
 }
+
+// A request names the pause that it's for, so one that arrives late can't land in the next.
+pub fn running_time_out(db: State, _viewer: Viewer, key: InThread, now: Moment) -> TimeOut {
+  if db.time_outs.get(key) is some(time_out) and time_out.is_running(now) { return time_out }
+  fail calls.invalid("That pause is already over.")
+}
+
+pub fn is_ready(db: State, _viewer: Viewer, key: InPause) -> Bool { db.ready.get(key) else false }
 
 // Refuses unless people can add to this thread now.
 pub fn check_open(db: State, viewer: Viewer, thread_id: Int, now: Moment) {

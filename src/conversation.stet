@@ -9,7 +9,18 @@ import ./state { InThread, Post, State, Topic }
 
 pub data Said { author: Text, is_mine: Bool, text: Text, at: Moment }
 
-pub data Pause { number: Int, caller: Text, started_at: Moment, ends_at: Moment, is_running: Bool }
+// `ready` has the names of the siblings who are ready to talk again.
+pub data Pause {
+  thread_id: Int,
+  number: Int,
+  caller: Text,
+  started_at: Moment,
+  ends_at: Moment,
+  is_running: Bool,
+  ended_early_by: Text?,
+  ready: List<Text>,
+  am_ready: Bool,
+}
 
 pub type Entry = reply(Said) | time_out(Pause)
 
@@ -31,6 +42,7 @@ pub data Conversation {
   is_closed: Bool,
   is_paused: Bool,
   my_role: Role,
+  sibling_count: Int,
   time_outs_left: Int,
   time_out_refusal: Text?,
 }
@@ -50,6 +62,7 @@ export query read(user: User, db: State, now: Now, id: Int) -> Conversation {
     is_closed: thread.is_closed(now),
     is_paused: db.is_paused(id, now),
     my_role: viewer.role,
+    sibling_count: access.siblings(db, viewer).size,
     time_outs_left: db.time_outs_left(viewer.id, now),
     time_out_refusal: access.time_out_refusal(db, viewer, id, now)?.message,
   }
@@ -59,17 +72,24 @@ export query read(user: User, db: State, now: Now, id: Int) -> Conversation {
 fn entries(db: State, viewer: Viewer, thread_id: Int, now: Moment) -> List<Entry> {
   replies = access.replies(db, viewer, thread_id).map(post => Entry.reply(said(db, viewer, post)))
   time_outs = access.time_outs(db, viewer, thread_id)
-    .map(((key, time_out)) => Entry.time_out(pause(db, key, time_out, now)))
+    .map(((key, time_out)) => Entry.time_out(pause(db, viewer, key, time_out, now)))
   (replies + time_outs).sorted_by(entry => entry.at())
 }
 
-fn pause(db: State, key: InThread, time_out: TimeOut, now: Moment) -> Pause {
+fn pause(db: State, viewer: Viewer, key: InThread, time_out: TimeOut, now: Moment) -> Pause {
+  (thread_id, number) = key
+  ready = access.siblings(db, viewer)
+    .filter(((id, _)) => access.is_ready(db, viewer, (thread_id, number, id)))
   Pause {
-    number: key.1,
+    thread_id,
+    number,
     caller: db.person(time_out.caller_id).name,
     started_at: time_out.started_at,
     ends_at: time_out.ends_at,
     is_running: time_out.is_running(now),
+    ended_early_by: if time_out.stage is :ended_early(id) { db.person(id).name } else { none },
+    ready: ready.map(((_, person)) => person.name),
+    am_ready: ready.any(((id, _)) => id == viewer.id),
   }
 }
 

@@ -99,3 +99,23 @@ test "the first screen shows what's paused, and each sibling's time-outs" with t
     }
   })
 }
+
+test "siblings say that they're ready, and the moderator ends the pause early" with test_tabs {
+  play(() => {
+    (ann, bo, _) = (invited("Ann"), invited("Bo"), invited("Cy"))
+    id = start_thread(ann)
+    number = ann.send(Server.time_outs.call(id))
+    (bos, roses) = (bo.open_tab("/threads/{id}"), moderator().open_tab("/threads/{id}"))
+    expect not bos.is_visible("End the pause now") and roses.count(css("[role=switch]")) == 0
+    bos.click("I'm ready to talk again")
+    ann.send(Server.time_outs.set_ready(id, number, true))
+    expect becomes_true(15s, () => roses.is_visible("Ready to talk again: Ann and Bo (2 of 3)."))
+    bos.click("I'm ready to talk again")
+    expect becomes_true(15s, () => roses.is_visible("Ready to talk again: Ann (1 of 3)."))
+
+    roses.click("End the pause now")
+    roses.click("End it for everyone")
+    expect becomes_true(15s, () => bos.is_enabled("Send reply"))
+    expect bos.has_text(css(".pause.past"), "Moderator ended it early, on Mon, Mar 1 at 9:00")
+  })
+}

@@ -3,7 +3,7 @@ import time
 import server/backend { Now }
 import ../share/limits { last_call, monthly_time_outs, pause_length }
 
-pub type Stage = running | ran_out
+pub type Stage = running | ran_out | ended_early(moderator_id: Text)
 
 // A sibling's allowance is a count of these rows, so only a time-out that's saved costs anything.
 // `month` is the first day of the month that it counts toward.

@@ -9,7 +9,7 @@ pub State is saved_state.Stored {
 
   fn rules(before: State, after: State, edit tx: Tx) {
     // A new table won't compile until it's listed here, and then it needs a rule.
-    State { settings: _, people: _, threads: _, replies: _, time_outs: _ } = after
+    State { settings: _, people: _, threads: _, replies: _, time_outs: _, ready: _ } = after
 
     is_moderator = tx.role >= Role.moderator.rank
     tx.guard_rule(
@@ -57,10 +57,16 @@ pub State is saved_state.Stored {
     proved require kept_final_days
 
     kept_endings = tx.keeps_rule(
-      "all that happens to a time-out is that it ends",
+      "a pause ends when its day is up, or earlier if the moderator ends it",
       time_outs_only_end(before, after, tx),
     )
     proved require kept_endings
+
+    kept_ready = tx.keeps_rule(
+      "a sibling says only for themselves that they're ready",
+      after.ready.all_changes(before.ready, ((_, _, sibling_id), _, _) => sibling_id == tx.user_id),
+    )
+    proved require kept_ready
   }
 }
 
@@ -128,6 +134,8 @@ fn time_outs_leave_two_days(before: State, after: State) -> Bool {
 fn time_outs_only_end(before: State, after: State, tx: Tx) -> Bool {
   after.time_outs.all_changes(before.time_outs, (_, previous, time_out) => {
     was = previous else return true
-    tx.now >= was.ends_at and time_out == TimeOut { ..was, stage: :ran_out }
+    if tx.now >= was.ends_at { return time_out == TimeOut { ..was, stage: :ran_out } }
+    before.role_of(tx.user_id) is some(:moderator)
+      and time_out == TimeOut { ..was, ends_at: tx.now, stage: :ended_early(tx.user_id) }
   })
 }

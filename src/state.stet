@@ -50,6 +50,9 @@ pub data Post { author_id: Text, text: Message, at: Moment }
 // A thread's id, and a row's number within that thread. Both count from 1.
 pub type InThread = (Int, Int)
 
+// A thread's id, the number of one of its time-outs, and a sibling's id.
+pub type InPause = (Int, Int, Text)
+
 pub data TimeOutIndexes { charged_to: store.Index<(Text, time.Date)>, ends: store.Due }
 
 pub TimeOutIndexes is store.Indexes<InThread, TimeOut> {
@@ -65,6 +68,7 @@ pub type State {
   pub threads: store.Table<Int, Thread> = store.Table(),
   pub replies: store.Table<InThread, Post> = store.Table(),
   pub time_outs: store.Table<InThread, TimeOut, store.InMemory, TimeOutIndexes> = store.Table(),
+  pub ready: store.Table<InPause, Bool> = store.Table(),  // whether they're ready to talk again
 }
 
 pub State is store.Tables

@@ -126,11 +126,23 @@ test "a time-out leaves the last two days free" {
     == (now == noon + 156h)
 }
 
-test "all that happens to a time-out is that it ends" {
+test "a pause ends when its day is up, and is never extended or removed" {
   over = TimeOut { ..time_out_by("ann"), stage: :ran_out }
   expect is_allowed("", noon + 24h, paused(), db => db.time_outs.put((1, 1), over))
   expect not is_allowed("ann", noon + 23h, paused(), db => db.time_outs.put((1, 1), over))
   expect not is_allowed("ann", noon, paused(), db => db.time_outs.remove((1, 1)))
   longer = TimeOut { ..time_out_by("ann"), ends_at: noon + 25h }
   expect not is_allowed(each("ann", "rose"), noon, paused(), db => db.time_outs.put((1, 1), longer))
+}
+
+test "only the moderator ends a pause early" {
+  user_id = each("ann", "bo", "rose", "")
+  ended = TimeOut { ..time_out_by("ann"), ends_at: noon + 1h, stage: :ended_early(user_id) }
+  expect is_allowed(user_id, noon + 1h, paused(), db => db.time_outs.put((1, 1), ended))
+    == (user_id == "rose")
+}
+
+test "a sibling says only for themselves that they're ready" {
+  expect is_allowed("bo", noon, paused(), db => db.ready.put((1, 1, "bo"), true))
+  expect not is_allowed("ann", noon, paused(), db => db.ready.put((1, 1, "bo"), true))
 }

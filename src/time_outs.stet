@@ -14,6 +14,26 @@ export mutation call(user: User, edit db: State, edit tx: Tx, thread_id: Int) ->
   number
 }
 
+export mutation set_ready(
+  user: User,
+  edit db: State,
+  edit tx: Tx,
+  thread_id: Int,
+  number: Int,
+  is_ready: Bool,
+) {
+  sibling = access.viewer_as(db, user, :sibling)
+  _ = access.running_time_out(db, sibling, (thread_id, number), tx.now)
+  db.ready.put((thread_id, number, sibling.id), is_ready)
+}
+
+export mutation end_early(user: User, edit db: State, edit tx: Tx, thread_id: Int, number: Int) {
+  moderator = access.viewer_as(db, user, :moderator)
+  key = (thread_id, number)
+  time_out = access.running_time_out(db, moderator, key, tx.now)
+  db.time_outs.put(key, TimeOut { ..time_out, ends_at: tx.now, stage: :ended_early(moderator.id) })
+}
+
 // A job calls this when a pause's day is up. Saving something is what refreshes the open screens.
 pub fn run_out(edit db: State, edit tx: Tx, key: state.InThread) {
   time_out = db.time_outs.get(key) else return

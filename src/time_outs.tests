@@ -146,3 +146,39 @@ test "a pause outlasts a restart, and ends on time even if the server was down" 
     ann.send(Server.replies.add(id, "Now?"))
   })
 }
+
+test "only the moderator ends a pause early, and it's still spent" {
+  play(() => {
+    (ann, bo) = (invited("Ann"), invited("Bo"))
+    id = start_thread(ann)
+    for _ in 0..2 {
+      ending = Server.time_outs.end_early(id, ann.send(Server.time_outs.call(id)))
+      for sibling in [copy ann, copy bo] {
+        expect sibling.send(ending) fails e and e.message == "Only the moderator can do that."
+      }
+
+      moderator().send(ending)
+      bo.send(Server.replies.add(id, "Thank you."))
+    }
+
+    expect try_time_out(ann, id) == none_left
+  })
+}
+
+test "a late request to end one pause doesn't end the next" {
+  play(() => {
+    ann = invited("Ann")
+    id = start_thread(ann)
+    first = ann.send(Server.time_outs.call(id))
+    wait(24h)
+    expect try_time_out(ann, id) == ""
+    for call in [Server.time_outs.end_early(id, first), Server.time_outs.end_early(id, 9)] {
+      expect moderator().send(call) fails e and e.message == "That pause is already over."
+    }
+
+    expect ann.send(Server.time_outs.set_ready(id, first, true)) fails _
+    expect moderator().send(Server.time_outs.set_ready(id, first + 1, true)) fails e
+      and e.kind is :forbidden
+    expect ann.send(Server.replies.add(id, "Now?")) fails _
+  })
+}

@@ -1,5 +1,6 @@
 // Calling a time-out, and how one looks while it runs and afterward.
 import icons { Icon }
+import locale
 import widgets/dialog
 import widgets/relative_time { RelativeTime }
 import ../../src/conversation { Conversation, Pause }
@@ -31,7 +32,7 @@ pub view TimeOutButton(thread: Conversation) {
   </small>
 }
 
-pub view RunningPause(pause: Pause) {
+pub view RunningPause(pause: Pause, thread: Conversation) {
   <section class="pause running" aria-label="Time-out">
     <header>
       <span class="pause-mark"><Icon name={icons.pause}/></span>
@@ -44,7 +45,46 @@ pub view RunningPause(pause: Pause) {
         </p>
       </div>
     </header>
+    <footer class="row">
+      if thread.my_role is :sibling {
+        <ReadySwitch pause={pause}/>
+      } else {
+        <EndButton pause={pause}/>
+      }
+      if not pause.ready.is_empty() {
+        <small class="muted end">
+          "Ready to talk again: {locale.list(pause.ready)} ({pause.ready.size} of {thread.sibling_count})."
+        </small>
+      }
+    </footer>
   </section>
+}
+
+view ReadySwitch(pause: Pause) {
+  // The switch shows the value that's being saved until the server replies.
+  live is_ready =
+    Server.time_outs.set_ready.pending_for(pause.thread_id)?.is_ready else pause.am_ready
+
+  <label>
+    <input
+      type="checkbox"
+      role="switch"
+      checked={@is_ready}
+      on.change={Server.time_outs.set_ready(pause.thread_id, pause.number, checked)}
+    />
+    "I'm ready to talk again"
+  </label>
+}
+
+view EndButton(pause: Pause) {
+  fn end() {
+    detail = "Every statement appears as it was last saved, and replies open again. Someone may still be writing."
+    if await dialog.confirm("End the pause now?", detail, accept: "End it for everyone") {
+      await Server.time_outs.end_early(pause.thread_id, pause.number)
+    }
+  }
+
+  <button on.click={await end()}><Icon name={icons.play}/>"End the pause now"</button>
 }
 
 pub view PastPause(pause: Pause) {
@@ -53,7 +93,10 @@ pub view PastPause(pause: Pause) {
       <span class="pause-mark"><Icon name={icons.pause}/></span>
       <div>
         <h2>"{pause.caller} called a time-out"</h2>
-        <p>"It ended on {moments.day_and_time(pause.ends_at)}."</p>
+        <p>
+          if pause.ended_early_by is some(name) { "{name} ended it early, " } else { "It ended " }
+          "on {moments.day_and_time(pause.ends_at)}."
+        </p>
       </div>
     </header>
   </section>

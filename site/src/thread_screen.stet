@@ -19,7 +19,7 @@ view ThreadScreen(id: Int) at "/threads/{id}" in Shell {
         for i, entry in @thread.entries key i {
           match entry {
             :reply(post) => <PostView post={post}/>
-            :time_out(pause) if pause.is_running => <RunningPause pause={pause}/>
+            :time_out(pause) if pause.is_running => <RunningPause pause={pause} thread={@thread}/>
             :time_out(pause) => <PastPause pause={pause}/>
           }
         }
