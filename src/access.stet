@@ -3,9 +3,10 @@
 import calls { CallError }
 import text_search
 import server/backend { Now, User }
+import server/private_rows
 import ./pauses { TimeOut }
 import ./roles { Role }
-import ./state { InPause, InThread, Person, Post, Settings, State, Thread }
+import ./state { InPause, InThread, Message, Person, Post, Settings, State, Thread }
 
 // A caller who is in the family. Only this module can make one, so no export can skip the check.
 pub check Viewer { pub readonly id: Text, pub readonly role: Role }
@@ -56,6 +57,24 @@ pub fn time_outs(db: State, _viewer: Viewer, thread_id: Int) -> List<(InThread, 
 pub fn running_time_out(db: State, _viewer: Viewer, key: InThread, now: Moment) -> TimeOut {
   if db.time_outs.get(key) is some(time_out) and time_out.is_running(now) { return time_out }
   fail calls.invalid("That pause is already over.")
+}
+
+// The only way to look inside a statement. Its author always may, and everyone else once its pause
+// is over. Until then they get none, just as if it hadn't been written.
+pub fn statement(db: State, viewer: Viewer, key: InPause, now: Moment) -> Message? {
+  spec is_over = db.time_outs.row((key.0, key.1)) is some(pause)
+    and (now >= pause.ends_at or pause.stage is not :running)
+  claim (result is not none)
+    == (db.statements.row(key)?.owner == key.2 and (viewer.id == key.2 or is_over))
+
+  (thread_id, number, author_id) = key
+  if viewer.id != author_id {
+    time_out = try db.time_outs.get((thread_id, number))
+    if time_out.is_running(now) { return none }
+  }
+
+  stored = try db.statements.get(key)
+  stored.read(private_rows.read_as(author_id))?.text
 }
 
 pub fn is_ready(db: State, _viewer: Viewer, key: InPause) -> Bool { db.ready.get(key) else false }

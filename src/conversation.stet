@@ -5,11 +5,14 @@ import ./access
 import ./access { Viewer }
 import ./pauses { TimeOut }
 import ./roles { Role }
-import ./state { InThread, Post, State, Topic }
+import ./state { InThread, Message, Post, State, Topic }
 
 pub data Said { author: Text, is_mine: Bool, text: Text, at: Moment }
 
-// `ready` has the names of the siblings who are ready to talk again.
+pub data Statement { key author_id: Text, author: Text, is_mine: Bool, text: Message }
+
+// While it's running, `statements` has at most the viewer's own. `ready` has the names of the
+// siblings who are ready to talk again.
 pub data Pause {
   thread_id: Int,
   number: Int,
@@ -18,6 +21,7 @@ pub data Pause {
   ends_at: Moment,
   is_running: Bool,
   ended_early_by: Text?,
+  statements: List<Statement>,
   ready: List<Text>,
   am_ready: Bool,
 }
@@ -88,9 +92,18 @@ fn pause(db: State, viewer: Viewer, key: InThread, time_out: TimeOut, now: Momen
     ends_at: time_out.ends_at,
     is_running: time_out.is_running(now),
     ended_early_by: if time_out.stage is :ended_early(id) { db.person(id).name } else { none },
+    statements: statements(db, viewer, key, now),
     ready: ready.map(((_, person)) => person.name),
     am_ready: ready.any(((id, _)) => id == viewer.id),
   }
+}
+
+// These go by name, so that nobody's comes first for having been written first.
+fn statements(db: State, viewer: Viewer, key: InThread, now: Moment) -> List<Statement> {
+  access.people(db, viewer).filter_map(((author_id, author)) => {
+    text = try access.statement(db, viewer, (key.0, key.1, author_id), now)
+    Statement { author_id, author: author.name, is_mine: author_id == viewer.id, text }
+  })
 }
 
 fn said(db: State, viewer: Viewer, post: Post) -> Said {

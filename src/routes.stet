@@ -10,6 +10,7 @@ import ./people
 import ./replies
 import ./reset
 import ./state { database }
+import ./statements
 import ./threads
 import ./time_outs
 
@@ -28,6 +29,7 @@ pub fn add(edit router: backend.Router) {
   people.add_routes(edit router)
   replies.add_routes(edit router)
   reset.add_routes(edit router)
+  statements.add_routes(edit router)
   threads.add_routes(edit router)
   time_outs.add_routes(edit router)
   backend.add_sign_out(edit router, database)

@@ -9,7 +9,15 @@ pub State is saved_state.Stored {
 
   fn rules(before: State, after: State, edit tx: Tx) {
     // A new table won't compile until it's listed here, and then it needs a rule.
-    State { settings: _, people: _, threads: _, replies: _, time_outs: _, ready: _ } = after
+    State {
+      settings: _,
+      people: _,
+      threads: _,
+      replies: _,
+      time_outs: _,
+      statements: _,
+      ready: _,
+    } = after
 
     is_moderator = tx.role >= Role.moderator.rank
     tx.guard_rule(
@@ -61,6 +69,12 @@ pub State is saved_state.Stored {
       time_outs_only_end(before, after, tx),
     )
     proved require kept_endings
+
+    kept_statements = tx.keeps_rule(
+      "only its author changes a statement, and only during its pause",
+      statements_are_own(before, after, tx),
+    )
+    proved require kept_statements
 
     kept_ready = tx.keeps_rule(
       "a sibling says only for themselves that they're ready",
@@ -138,4 +152,17 @@ fn time_outs_only_end(before: State, after: State, tx: Tx) -> Bool {
     before.role_of(tx.user_id) is some(:moderator)
       and time_out == TimeOut { ..was, ends_at: tx.now, stage: :ended_early(tx.user_id) }
   })
+}
+
+fn statements_are_own(before: State, after: State, tx: Tx) -> Bool {
+  after.statements.all_changes(
+    before.statements,
+    ((thread_id, number, author_id), _, statement) => {
+      author_id == tx.user_id
+        and (statement is none or statement?.owner == author_id)
+        and before.role_of(author_id) is some(:sibling)
+        and before.time_outs.get((thread_id, number)) is some(time_out)
+        and time_out.is_running(tx.now)
+    },
+  )
 }

@@ -3,6 +3,7 @@ part rules
 
 import time
 import server/members
+import server/private_rows { Private }
 import server/saved_state { Tx }
 import server/store
 import ../share/limits { monthly_time_outs }
@@ -47,6 +48,8 @@ pub fn Thread.is_closed(self, now: Moment) -> Bool { now >= @deadline }
 
 pub data Post { author_id: Text, text: Message, at: Moment }
 
+pub data Statement { text: Message }
+
 // A thread's id, and a row's number within that thread. Both count from 1.
 pub type InThread = (Int, Int)
 
@@ -68,6 +71,7 @@ pub type State {
   pub threads: store.Table<Int, Thread> = store.Table(),
   pub replies: store.Table<InThread, Post> = store.Table(),
   pub time_outs: store.Table<InThread, TimeOut, store.InMemory, TimeOutIndexes> = store.Table(),
+  pub statements: store.Table<InPause, Private<Statement>> = store.Table(),
   pub ready: store.Table<InPause, Bool> = store.Table(),  // whether they're ready to talk again
 }
 

@@ -146,3 +146,30 @@ test "a sibling says only for themselves that they're ready" {
   expect is_allowed("bo", noon, paused(), db => db.ready.put((1, 1, "bo"), true))
   expect not is_allowed("ann", noon, paused(), db => db.ready.put((1, 1, "bo"), true))
 }
+
+fn statement_by(author_id: Str) -> Private<Statement> {
+  Private(author_id, Statement { text: "I'm tired." })
+}
+
+test "only its author changes a statement, and only during its pause" {
+  expect is_allowed("bo", noon, paused(), db => db.statements.put((1, 1, "bo"), statement_by("bo")))
+  for (user_id, key, author_id) in [
+    ("ann", (1, 1, "bo"), "bo"),
+    ("bo", (1, 1, "bo"), "ann"),
+    ("bo", (1, 2, "bo"), "bo"),
+    ("rose", (1, 1, "rose"), "rose"),
+  ] {
+    expect not is_allowed(
+      user_id,
+      noon,
+      paused(),
+      db => db.statements.put(key, statement_by(author_id)),
+    )
+  }
+
+  var written = paused()
+  written.statements.insert((1, 1, "bo"), statement_by("bo"))
+  expect is_allowed("bo", noon + 23h, written, db => db.statements.remove((1, 1, "bo")))
+  expect not is_allowed("bo", noon + 24h, written, db => db.statements.remove((1, 1, "bo")))
+  expect not is_allowed("rose", noon, written, db => db.statements.remove((1, 1, "bo")))
+}

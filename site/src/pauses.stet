@@ -6,6 +6,7 @@ import widgets/relative_time { RelativeTime }
 import ../../src/conversation { Conversation, Pause }
 import ../../src/time_outs
 import ./moments
+import ./statements { StatementForm, Statements }
 
 pub view TimeOutButton(thread: Conversation) {
   fn call() {
@@ -45,6 +46,11 @@ pub view RunningPause(pause: Pause, thread: Conversation) {
         </p>
       </div>
     </header>
+    if thread.my_role is :sibling {
+      <StatementForm pause={pause}/>
+    } else {
+      <p>"Each sibling may be writing a statement. You'll see them when everyone else does."</p>
+    }
     <footer class="row">
       if thread.my_role is :sibling {
         <ReadySwitch pause={pause}/>
@@ -99,5 +105,6 @@ pub view PastPause(pause: Pause) {
         </p>
       </div>
     </header>
+    <Statements pause={pause}/>
   </section>
 }

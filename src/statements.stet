@@ -1,0 +1,32 @@
+// The one private statement that each sibling may write during a pause. conversation.stet shows
+// them, and access.stet says to whom.
+import calls { Edit }
+import server/backend { Tx, User }
+import server/private_rows { Private }
+import ./access
+import ./state { State, Statement }
+
+pub type Message = state.Message
+
+// Writes the caller's statement, revises it, or with no text removes it. An Edit can't overwrite a
+// revision that they've made on another device.
+export mutation save(
+  user: User,
+  edit db: State,
+  edit tx: Tx,
+  thread_id: Int,
+  number: Int,
+  change: Edit<Message?>,
+) -> Message? {
+  sibling = access.viewer_as(db, user, :sibling)
+  _ = access.running_time_out(db, sibling, (thread_id, number), tx.now)
+  key = (thread_id, number, sibling.id)
+  revised = change.over(access.statement(db, sibling, key, tx.now))
+  if revised is some(text) {
+    db.statements.put(key, Private(sibling.id, Statement { text }))
+  } else {
+    db.statements.remove(key)
+  }
+
+  revised
+}

@@ -1,0 +1,180 @@
+import test_tabs { css }
+import server/scenarios {
+  Reply, TestClient, anonymous, becomes_true, kill, move_clock, start, wait,
+}
+import server/two_worlds
+import ./account { moderator }
+import ./conversation
+import ./main { play }
+import ./people { id_of, invited }
+import ./threads { start_thread }
+import ./time_outs
+
+with scenarios
+
+// Starts a thread and calls its first time-out. Returns the thread's id.
+fn paused_thread(sibling: TestClient) -> Int {
+  id = start_thread(sibling)
+  _ = sibling.send(Server.time_outs.call(id))
+  id
+}
+
+pub fn writing(
+  thread_id: Int,
+  text: Message?,
+  was: Message? = none,
+  number: Int = 1,
+) -> calls.ExportCall<Message?> {
+  Server.statements.save(thread_id, number, Edit.of(was, text))
+}
+
+// The statements that someone is sent, by time-out.
+fn statements_for(reader: TestClient, thread_id: Int) -> List<List<Text>> {
+  reader.send(Server.conversation.read(thread_id)).entries.filter_map(entry => {
+    :time_out(pause) = entry else return none
+    pause.statements.map(it => "{it.author}: {it.text}")
+  })
+}
+
+test "statements are written and revised in private, and then appear together" with test_tabs {
+  play(() => {
+    (cy, ann, bo) = (invited("Cy"), invited("Ann"), invited("Bo"))
+    id = paused_thread(ann)
+    _ = cy.send(writing(id, "I feel left out."))
+    (anns, bos) = (ann.open_tab("/threads/{id}"), bo.open_tab("/threads/{id}"))
+    roses = moderator().open_tab("/threads/{id}")
+    for text in ["I'm furious.", "I'm exhausted."] {
+      anns.type("Your private statement", text)
+      expect anns.is_visible("Not saved yet")
+      anns.click("Save statement")
+      expect anns.is_visible("Saved and sealed")
+    }
+
+    anns.reload()
+    expect anns.value("Your private statement") == "I'm exhausted."
+    expect bos.value("Your private statement") == "" and not roses.is_visible("Save statement")
+    for tab in [bos, roses] {
+      expect not ["left out", "furious", "exhausted"].any(it => tab.received_text().contains(it))
+    }
+
+    move_clock(24h)
+    for tab in [anns, bos, roses] {
+      expect becomes_true(15s, () => tab.count(css(".statement")) > 0)
+      expect tab.texts(css(".statement strong")) == ["Ann", "Cy"]
+      expect tab.texts(css(".statement .prose")) == ["I'm exhausted.", "I feel left out."]
+    }
+  })
+}
+
+test "a statement that's taken back never appears" with test_tabs {
+  play(() => {
+    ann = invited("Ann")
+    id = paused_thread(ann)
+    _ = ann.send(writing(id, "I'm furious."))
+    tab = ann.open_tab("/threads/{id}")
+    tab.type("Your private statement", "")
+    tab.click("Save statement")
+    moderator().send(Server.time_outs.end_early(id, 1))
+    expect becomes_true(15s, () => tab.is_visible("Nobody wrote a statement."))
+  })
+}
+
+test "if the pause is ended while someone is typing, only they see what wasn't saved"
+    with test_tabs {
+  play(() => {
+    ann = invited("Ann")
+    id = paused_thread(ann)
+    _ = ann.send(writing(id, "First thoughts."))
+    tab = ann.open_tab("/threads/{id}")
+    tab.type("Your private statement", "Second thoughts.")
+    moderator().send(Server.time_outs.end_early(id, 1))
+    expect becomes_true(15s, () => tab.texts(css(".statement .prose")) == ["First thoughts."])
+    expect tab.has_text(css("body"), "Second thoughts.")
+  })
+}
+
+test "statements stay sealed to the last minute, and through a restart" {
+  play(() => {
+    (ann, bo) = (invited("Ann"), invited("Bo"))
+    id = paused_thread(ann)
+    _ = ann.send(writing(id, "I'm tired."))
+    _ = bo.send(writing(id, "I'm broke."))
+    kill()
+    start([])
+    wait(23h + 59m)
+    expect statements_for(bo, id) == [["Bo: I'm broke."]]
+    expect statements_for(moderator(), id) == [[]]
+    wait(1m)
+    expect statements_for(moderator(), id) == [["Ann: I'm tired.", "Bo: I'm broke."]]
+  })
+}
+
+test "a statement can't be changed once it has appeared, or slip into the next pause" {
+  play(() => {
+    (ann, bo) = (invited("Ann"), invited("Bo"))
+    id = paused_thread(ann)
+    _ = ann.send(writing(id, "First."))
+    if each(true, false) { wait(24h) } else { moderator().send(Server.time_outs.end_early(id, 1)) }
+    _ = bo.send(Server.time_outs.call(id))
+    for late in [writing(id, "Revised.", was: "First."), writing(id, none, was: "First.")] {
+      expect ann.send(late) fails e and e.message == "That pause is already over."
+    }
+
+    _ = ann.send(writing(id, "Second.", number: 2))
+    expect statements_for(bo, id) == [["Ann: First."], []]
+  })
+}
+
+test "only a sibling writes a statement, and only during a pause" {
+  play(() => {
+    ann = invited("Ann")
+    expect ann.send(writing(start_thread(ann), "Early.")) fails e and e.kind is :invalid
+    expect moderator().send(writing(paused_thread(ann), "Me too.")) fails e and e.kind is :forbidden
+  })
+}
+
+test "a revision from one device doesn't overwrite one from another" {
+  play(() => {
+    ann = invited("Ann")
+    id = paused_thread(ann)
+    _ = ann.send(writing(id, "From my phone."))
+    expect ann.send(writing(id, "From my laptop.")) fails e and e.code == "changed_elsewhere"
+    expect statements_for(ann, id) == [["Ann: From my phone."]]
+  })
+}
+
+test "a statement keeps its seal, and still appears, if its author is removed" {
+  play(() => {
+    (ann, bo) = (invited("Ann"), invited("Bo"))
+    id = paused_thread(ann)
+    _ = ann.send(writing(id, "Goodbye."))
+    moderator().send(Server.people.set_removed(id_of("Ann"), true))
+    expect statements_for(bo, id) == [[]]
+    wait(24h)
+    expect statements_for(bo, id) == [["Ann: Goodbye."]]
+  })
+}
+
+// This runs once with Ann's statement and once without. The others then make every call, including
+// any that's added later, and the test fails if any of their replies differ.
+test "during the pause, nobody else can even tell whether Ann has written a statement" {
+  set_time_limit(5m)
+  two_worlds.run(
+    play,
+    worlds => {
+      (ann, bo, rose) = (invited("Ann"), invited("Bo"), moderator())
+      id = paused_thread(ann)
+      _ = worlds.secretly(
+        owner: ann,
+        outsiders: [copy bo, copy rose, anonymous()],
+        () => ann.post_call(writing(id, "I'm exhausted.")),
+      )
+
+      _ = bo.post_call(writing(id, "Is this it?", was: "I'm exhausted."))
+      _ = bo.send(writing(id, "I'm sorry."))
+      bo.send(Server.time_outs.set_ready(id, 1, true))
+      for outsider in [bo, rose] { _ = outsider.send(Server.conversation.read(id)) }
+    },
+    except: ["POST /_calls/time_outs/end_early"],
+  )
+}
