@@ -6,7 +6,7 @@ import server/backend { Now, User }
 import server/private_rows
 import ./pauses { TimeOut }
 import ./roles { Role }
-import ./state { InPause, InThread, Message, Person, Post, Settings, State, Thread }
+import ./state { InPause, InThread, Message, Person, Post, Proposal, Settings, State, Thread }
 
 // A caller who is in the family. Only this module can make one, so no export can skip the check.
 pub check Viewer { pub readonly id: Text, pub readonly role: Role }
@@ -47,6 +47,15 @@ pub fn thread(db: State, _viewer: Viewer, id: Int) -> Thread {
 
 pub fn replies(db: State, _viewer: Viewer, thread_id: Int) -> List<Post> {
   db.replies.all().under(thread_id).values()
+}
+
+pub fn proposals(db: State, _viewer: Viewer, thread_id: Int) -> List<(InThread, Proposal)> {
+  db.proposals.all().under(thread_id).to_list()
+}
+
+// Votes aren't secret.
+pub fn vote(db: State, _viewer: Viewer, thread_id: Int, sibling_id: Str) -> Int? {
+  db.votes.get((thread_id, sibling_id))
 }
 
 pub fn time_outs(db: State, _viewer: Viewer, thread_id: Int) -> List<(InThread, TimeOut)> {

@@ -26,11 +26,21 @@ pub data Pause {
   am_ready: Bool,
 }
 
-pub type Entry = reply(Said) | time_out(Pause)
+pub data Proposal {
+  key number: Int,
+  author: Text,
+  terms: Text,
+  at: Moment,
+  backers: List<Text>,
+  is_backed_by_me: Bool,
+}
+
+pub type Entry = reply(Said) | proposal(Proposal) | time_out(Pause)
 
 fn Entry.at(self) -> Moment {
   match self {
     :reply(post) => post.at
+    :proposal(proposal) => proposal.at
     :time_out(time_out) => time_out.started_at
   }
 }
@@ -43,6 +53,7 @@ pub data Conversation {
   deadline: Moment,
   opening: Said,
   entries: List<Entry>,
+  proposals: List<Proposal>,
   is_closed: Bool,
   is_paused: Bool,
   my_role: Role,
@@ -63,6 +74,7 @@ export query read(user: User, db: State, now: Now, id: Int) -> Conversation {
     deadline: thread.deadline,
     opening: said(db, viewer, opening),
     entries: entries(db, viewer, id, now),
+    proposals: proposals(db, viewer, id),
     is_closed: thread.is_closed(now),
     is_paused: db.is_paused(id, now),
     my_role: viewer.role,
@@ -77,7 +89,8 @@ fn entries(db: State, viewer: Viewer, thread_id: Int, now: Moment) -> List<Entry
   replies = access.replies(db, viewer, thread_id).map(post => Entry.reply(said(db, viewer, post)))
   time_outs = access.time_outs(db, viewer, thread_id)
     .map(((key, time_out)) => Entry.time_out(pause(db, viewer, key, time_out, now)))
-  (replies + time_outs).sorted_by(entry => entry.at())
+  made = proposals(db, viewer, thread_id).map(proposal => Entry.proposal(proposal))
+  (replies + made + time_outs).sorted_by(entry => entry.at())
 }
 
 fn pause(db: State, viewer: Viewer, key: InThread, time_out: TimeOut, now: Moment) -> Pause {
@@ -103,6 +116,21 @@ fn statements(db: State, viewer: Viewer, key: InThread, now: Moment) -> List<Sta
   access.people(db, viewer).filter_map(((author_id, author)) => {
     text = try access.statement(db, viewer, (key.0, key.1, author_id), now)
     Statement { author_id, author: author.name, is_mine: author_id == viewer.id, text }
+  })
+}
+
+fn proposals(db: State, viewer: Viewer, thread_id: Int) -> List<Proposal> {
+  siblings = access.siblings(db, viewer)
+  access.proposals(db, viewer, thread_id).map((((_, number), proposal)) => {
+    backers = siblings.filter(((id, _)) => access.vote(db, viewer, thread_id, id) == number)
+    Proposal {
+      number,
+      author: db.person(proposal.author_id).name,
+      terms: proposal.terms,
+      at: proposal.at,
+      backers: backers.map(((_, person)) => person.name),
+      is_backed_by_me: backers.any(((id, _)) => id == viewer.id),
+    }
   })
 }
 

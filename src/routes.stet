@@ -7,6 +7,7 @@ import ./account_mail
 import ./conversation
 import ./family
 import ./people
+import ./proposals
 import ./replies
 import ./reset
 import ./state { database }
@@ -27,6 +28,7 @@ pub fn add(edit router: backend.Router) {
   conversation.add_routes(edit router)
   family.add_routes(edit router)
   people.add_routes(edit router)
+  proposals.add_routes(edit router)
   replies.add_routes(edit router)
   reset.add_routes(edit router)
   statements.add_routes(edit router)

@@ -17,6 +17,8 @@ pub State is saved_state.Stored {
       time_outs: _,
       statements: _,
       ready: _,
+      proposals: _,
+      votes: _,
     } = after
 
     is_moderator = tx.role >= Role.moderator.rank
@@ -81,6 +83,18 @@ pub State is saved_state.Stored {
       after.ready.all_changes(before.ready, ((_, _, sibling_id), _, _) => sibling_id == tx.user_id),
     )
     proved require kept_ready
+
+    kept_proposals = tx.keeps_rule(
+      "a proposal is in a sibling's own name, goes in an open thread, and never changes",
+      proposals_are_fixed(before, after, tx),
+    )
+    proved require kept_proposals
+
+    kept_votes = tx.keeps_rule(
+      "a sibling casts only their own vote, for a proposal in an open thread",
+      votes_are_own(before, after, tx),
+    )
+    proved require kept_votes
   }
 }
 
@@ -165,4 +179,24 @@ fn statements_are_own(before: State, after: State, tx: Tx) -> Bool {
         and time_out.is_running(tx.now)
     },
   )
+}
+
+// ## Deciding
+
+fn proposals_are_fixed(before: State, after: State, tx: Tx) -> Bool {
+  after.proposals.all_changes(before.proposals, ((thread_id, _), previous, proposal) => {
+    previous is none
+      and proposal?.author_id == tx.user_id
+      and before.role_of(tx.user_id) is some(:sibling)
+      and before.is_open(thread_id, tx.now)
+  })
+}
+
+fn votes_are_own(before: State, after: State, tx: Tx) -> Bool {
+  after.votes.all_changes(before.votes, ((thread_id, sibling_id), _, vote) => {
+    if vote is some(number) and not before.proposals.has((thread_id, number)) { return false }
+    sibling_id == tx.user_id
+      and before.role_of(sibling_id) is some(:sibling)
+      and before.is_open(thread_id, tx.now)
+  })
 }

@@ -22,6 +22,9 @@ pub type Message = Text
   where not it.is_blank() and it.char_count() <= 10_000,
     "Write something, in up to 10,000 characters."
 
+pub type Terms = Text
+  where not it.is_blank() and it.char_count() <= 600, "Put the proposal in up to 600 characters."
+
 pub data Settings { name: UserName = "A Family Time-Out", time_zone: Text = "UTC" }
 
 pub data Person { name: UserName, role: Role, is_removed: Bool = false }
@@ -48,6 +51,7 @@ pub fn Thread.is_closed(self, now: Moment) -> Bool { now >= @deadline }
 
 pub data Post { author_id: Text, text: Message, at: Moment }
 
+pub data Proposal { author_id: Text, terms: Terms, at: Moment }
 pub data Statement { text: Message }
 
 // A thread's id, and a row's number within that thread. Both count from 1.
@@ -73,6 +77,10 @@ pub type State {
   pub time_outs: store.Table<InThread, TimeOut, store.InMemory, TimeOutIndexes> = store.Table(),
   pub statements: store.Table<InPause, Private<Statement>> = store.Table(),
   pub ready: store.Table<InPause, Bool> = store.Table(),  // whether they're ready to talk again
+  pub proposals: store.Table<InThread, Proposal> = store.Table(),
+
+  // The number of the proposal that a sibling backs, by thread and sibling.
+  pub votes: store.Table<(Int, Text), Int> = store.Table(),
 }
 
 pub State is store.Tables

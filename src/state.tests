@@ -16,7 +16,8 @@ fn thread_by(starter_id: Str) -> Thread {
   }
 }
 
-// Ann and Bo are siblings, and Rose is the moderator. Ann has started thread 1, and replied.
+// Ann and Bo are siblings, and Rose is the moderator. Ann has started thread 1, replied, and made a
+// proposal.
 fn sample() -> State {
   var db = State {}
   for id in ["ann", "bo"] {
@@ -26,6 +27,7 @@ fn sample() -> State {
   db.people.insert("rose", Person { name: "Rose", role: :moderator })
   db.threads.insert(1, thread_by("ann"))
   db.replies.insert((1, 1), post_by("ann"))
+  db.proposals.insert((1, 1), proposal_by("ann"))
   db
 }
 
@@ -172,4 +174,22 @@ test "only its author changes a statement, and only during its pause" {
   expect is_allowed("bo", noon + 23h, written, db => db.statements.remove((1, 1, "bo")))
   expect not is_allowed("bo", noon + 24h, written, db => db.statements.remove((1, 1, "bo")))
   expect not is_allowed("rose", noon, written, db => db.statements.remove((1, 1, "bo")))
+}
+
+fn proposal_by(author_id: Str) -> Proposal { Proposal { author_id, terms: "Split it.", at: noon } }
+
+test "a proposal is in a sibling's own name, goes in an open thread, and never changes" {
+  expect is_allowed("bo", db => db.proposals.put((1, 2), proposal_by("bo")))
+  expect not is_allowed("bo", db => db.proposals.put((1, 2), proposal_by("ann")))
+  expect not is_allowed("rose", db => db.proposals.put((1, 2), proposal_by("rose")))
+  expect not is_allowed("bo", noon, paused(), db => db.proposals.put((1, 2), proposal_by("bo")))
+  expect not is_allowed("bo", db => db.proposals.put((1, 1), proposal_by("bo")))
+}
+
+test "a sibling casts only their own vote, for a proposal in an open thread" {
+  expect is_allowed("bo", db => db.votes.put((1, "bo"), 1))
+  expect not is_allowed("ann", db => db.votes.put((1, "bo"), 1))
+  expect not is_allowed("rose", db => db.votes.put((1, "rose"), 1))
+  expect not is_allowed("bo", db => db.votes.put((1, "bo"), 2))
+  expect not is_allowed("bo", noon, paused(), db => db.votes.put((1, "bo"), 1))
 }

@@ -6,6 +6,7 @@ import ../../src/conversation { Conversation }
 import ./layout { Shell }
 import ./pauses { PastPause, RunningPause }
 import ./posts { PostView, ReplyForm }
+import ./proposals { ProposalNote, ProposalsCard }
 
 view ThreadScreen(id: Int) at "/threads/{id}" in Shell {
   live thread = await Server.conversation.read(id)
@@ -19,12 +20,16 @@ view ThreadScreen(id: Int) at "/threads/{id}" in Shell {
         for i, entry in @thread.entries key i {
           match entry {
             :reply(post) => <PostView post={post}/>
+            :proposal(proposal) => <ProposalNote proposal={proposal}/>
             :time_out(pause) if pause.is_running => <RunningPause pause={pause} thread={@thread}/>
             :time_out(pause) => <PastPause pause={pause}/>
           }
         }
         if not @thread.is_closed { <ReplyForm thread={@thread}/> }
       </div>
+      <aside class="stack">
+        <ProposalsCard thread={@thread}/>
+      </aside>
     </div>
   </main>
 }

@@ -1,0 +1,12 @@
+.proposal { display: grid; gap: .45rem; padding: .8rem; border: 1px solid var(--border); border-radius: var(--radius) }
+.proposal.backed { border-color: var(--ring); background: color-mix(in oklab, var(--selected) 55%, var(--card)) }
+.proposal footer { display: flex; gap: .5rem; align-items: center; justify-content: space-between }
+.proposal footer button { flex: none }
+.meter { display: flex; gap: 3px }
+.meter span { flex: 1; height: .4rem; border-radius: 1rem; background: var(--accent) }
+.meter .filled { background: var(--ring) }
+
+form { gap: .6rem }
+textarea { width: 100%; min-height: 4.2rem }
+
+.proposal-note { display: flex; gap: .5rem; align-items: center; padding-inline-start: 3.2rem; font-size: .9rem }

@@ -1,0 +1,95 @@
+// The proposals beside a conversation, with who backs each.
+import editing { Draft }
+import icons { Icon }
+import locale
+import ../../src/conversation { Conversation, Proposal }
+import ../../src/proposals { Terms }
+
+pub view ProposalsCard(thread: Conversation) {
+  live may_vote = thread.my_role is :sibling and not thread.is_closed and not thread.is_paused
+
+  <section id="proposals" class="card stack" aria-label="Proposals">
+    <hgroup>
+      <h2>"Proposals"</h2>
+      if thread.is_paused {
+        <p>"These wait until the pause is over."</p>
+      } else if not thread.is_closed {
+        <p>
+          "It's decided as soon as every sibling backs the same one. At the deadline, {thread.sibling_count / 2 + 1} of {thread.sibling_count} is enough."
+        </p>
+      }
+    </hgroup>
+    if thread.proposals.is_empty() { <p class="muted">"Nothing has been proposed."</p> }
+    for proposal in thread.proposals {
+      <ProposalView proposal={proposal} thread={thread} may_vote={@may_vote}/>
+    }
+    if thread.my_role is :sibling and not thread.is_closed { <ProposalForm thread={thread}/> }
+  </section>
+}
+
+view ProposalView(proposal: Proposal, thread: Conversation, may_vote: Bool) {
+  fn back() { await Server.proposals.back(thread.id, proposal.number) }
+
+  <article class="proposal" class.backed={proposal.is_backed_by_me}>
+    <p class="prose">{proposal.terms}</p>
+    <small class="muted">"Proposal {proposal.number}, from {proposal.author}"</small>
+    <div class="meter" aria-hidden="true">
+      for i in 0..thread.sibling_count { <span class.filled={i < proposal.backers.size}></span> }
+    </div>
+    <footer>
+      <small class="backers">
+        if proposal.backers.is_empty() {
+          "No backers"
+        } else {
+          "{proposal.backers.size} of {thread.sibling_count}: {locale.list(proposal.backers)}"
+        }
+      </small>
+      if may_vote and proposal.is_backed_by_me {
+        <button
+          class="small ghost"
+          aria-label="Stop backing proposal {proposal.number}"
+          on.click={await Server.proposals.back(thread.id, none)}
+        >
+          "Stop backing"
+        </button>
+      } else if may_vote {
+        <button class="small" aria-label="Back proposal {proposal.number}" on.click={await back()}>
+          <Icon name={icons.check}/>
+          "Back"
+        </button>
+      }
+    </footer>
+  </article>
+}
+
+view ProposalForm(thread: Conversation) {
+  var draft = Draft<Terms>.blank()
+
+  <form
+    hidden={thread.is_paused and @draft.text().is_empty()}
+    edits={edit @draft}
+    key={thread.id}
+    on.submit={
+      _ = await Server.proposals.add(thread.id, form)
+      form.reset()
+    }
+  >
+    <div>
+      <textarea
+        aria-label="Your proposal"
+        placeholder="Who does what, and who pays how much?"
+        value={edit @draft}
+        required
+      ></textarea>
+    </div>
+    <button disabled={thread.is_paused}>"Propose"</button>
+  </form>
+}
+
+// Marks the point in the conversation at which a proposal was made.
+pub view ProposalNote(proposal: Proposal) {
+  <p class="proposal-note muted">
+    <Icon name={icons.lightbulb}/>
+    <span>"{proposal.author} made " <a href="#proposals">"proposal {proposal.number}"</a></span>
+  </p>
+}

@@ -1,0 +1,78 @@
+import test_tabs { css }
+import server/scenarios { TestClient, becomes_true, wait }
+import ./account { moderator }
+import ./main { play }
+import ./people { id_of, invited }
+import ./threads { start_thread }
+import ./time_outs
+
+with scenarios
+
+// Starts a thread in which proposal 1 is "Split it evenly." and proposal 2 is "Split it by income."
+pub fn thread_with_proposals(sibling: TestClient, day: Int = 10) -> Int {
+  id = start_thread(sibling, day)
+  _ = sibling.send(Server.proposals.add(id, "Split it evenly."))
+  _ = sibling.send(Server.proposals.add(id, "Split it by income."))
+  id
+}
+
+test "a sibling proposes, backs one proposal at a time, and changes their mind" with test_tabs {
+  play(() => {
+    (ann, bo, _, _) = (invited("Ann"), invited("Bo"), invited("Cy"), invited("Di"))
+    id = thread_with_proposals(bo)
+    bo.send(Server.proposals.back(id, 2))
+    tab = ann.open_tab("/threads/{id}")
+    expect tab.has_text(css("#proposals"), "At the deadline, 3 of 4 is enough.")
+    tab.type("Your proposal", "Sell the car.")
+    tab.click("Propose")
+    expect tab.texts(css(".proposal .prose"))
+      == ["Split it evenly.", "Split it by income.", "Sell the car."]
+    expect tab.texts(css(".proposal-note"))
+      == ["Bo made proposal 1", "Bo made proposal 2", "Ann made proposal 3"]
+
+    tab.click("Back proposal 3")
+    expect tab.texts(css(".backers")) == ["No backers", "1 of 4: Bo", "1 of 4: Ann"]
+    tab.click("Back proposal 2")
+    expect tab.texts(css(".backers")) == ["No backers", "2 of 4: Ann and Bo", "No backers"]
+    expect tab.count(css(".backed .meter span")) == 4 and tab.count(css(".meter .filled")) == 2
+    tab.click("Stop backing proposal 2")
+    expect tab.texts(css(".backers")) == ["No backers", "1 of 4: Bo", "No backers"]
+  })
+}
+
+test "someone who is no longer a sibling no longer counts" with test_tabs {
+  play(() => {
+    (ann, bo, _) = (invited("Ann"), invited("Bo"), invited("Cy"))
+    id = thread_with_proposals(ann)
+    for sibling in [copy ann, bo] { sibling.send(Server.proposals.back(id, 1)) }
+    bo_id = id_of("Bo")
+    moderator()
+      .send(each(Server.people.set_removed(bo_id, true), Server.people.set_role(bo_id, :moderator)))
+    expect ann.open_tab("/threads/{id}").texts(css(".backers")) == ["1 of 2: Ann", "No backers"]
+  })
+}
+
+test "nobody proposes or votes during a pause, or after the deadline" with test_tabs {
+  play(() => {
+    (ann, bo) = (invited("Ann"), invited("Bo"))
+    id = thread_with_proposals(ann)
+    bo.send(Server.proposals.back(id, 1))
+    if each(true, false) { _ = ann.send(Server.time_outs.call(id)) } else { wait(10 * 24h) }
+    expect bo.send(Server.proposals.add(id, "You never visit.")) fails e and e.kind is :invalid
+    expect bo.send(Server.proposals.back(id, 2)) fails e and e.kind is :invalid
+    expect bo.send(Server.proposals.back(id, none)) fails e and e.kind is :invalid
+    tab = bo.open_tab("/threads/{id}")
+    expect tab.count(css(".proposal button")) == 0 and not tab.is_visible("Propose")
+  })
+}
+
+test "the moderator has no say, and nobody backs a proposal that isn't there" with test_tabs {
+  play(() => {
+    (ann, rose) = (invited("Ann"), moderator())
+    id = thread_with_proposals(ann)
+    expect rose.send(Server.proposals.add(id, "Do as I say.")) fails e and e.kind is :forbidden
+    expect rose.send(Server.proposals.back(id, 1)) fails e and e.kind is :forbidden
+    expect rose.open_tab("/threads/{id}").count(css("#proposals button")) == 0
+    expect ann.send(Server.proposals.back(id, 3)) fails e and e.kind is :not_found
+  })
+}
