@@ -33,9 +33,11 @@ pub fn people(db: State, _viewer: Viewer) -> List<(Text, Person)> {
   db.people.all().to_list().sorted_by(((_, person)) => text_search.fold(person.name))
 }
 
-// The siblings who count now, in the order of their names.
-pub fn siblings(db: State, viewer: Viewer) -> List<(Text, Person)> {
-  people(db, viewer).filter(((id, _)) => db.role_of(id) is some(:sibling))
+// The siblings who count in a thread, in the order of their names. Once it has closed, that's those
+// who counted then.
+pub fn siblings(db: State, viewer: Viewer, thread_id: Int) -> List<(Text, Person)> {
+  ids = db.threads.get(thread_id)?.closing?.sibling_ids else db.sibling_ids()
+  people(db, viewer).filter(((id, _)) => ids.has(id))
 }
 
 // Everyone in the family may read every thread.

@@ -3,6 +3,7 @@ import time
 import server/backend { Now, User }
 import ./access
 import ./access { Viewer }
+import ./closing { Ending }
 import ./pauses { TimeOut }
 import ./roles { Role }
 import ./state { InThread, Message, Post, State, Topic }
@@ -54,6 +55,7 @@ pub data Conversation {
   opening: Said,
   entries: List<Entry>,
   proposals: List<Proposal>,
+  ending: Ending?,
   is_closed: Bool,
   is_paused: Bool,
   my_role: Role,
@@ -75,10 +77,11 @@ export query read(user: User, db: State, now: Now, id: Int) -> Conversation {
     opening: said(db, viewer, opening),
     entries: entries(db, viewer, id, now),
     proposals: proposals(db, viewer, id),
+    ending: closing.ending(db, id, thread),
     is_closed: thread.is_closed(now),
     is_paused: db.is_paused(id, now),
     my_role: viewer.role,
-    sibling_count: access.siblings(db, viewer).size,
+    sibling_count: access.siblings(db, viewer, id).size,
     time_outs_left: db.time_outs_left(viewer.id, now),
     time_out_refusal: access.time_out_refusal(db, viewer, id, now)?.message,
   }
@@ -95,7 +98,7 @@ fn entries(db: State, viewer: Viewer, thread_id: Int, now: Moment) -> List<Entry
 
 fn pause(db: State, viewer: Viewer, key: InThread, time_out: TimeOut, now: Moment) -> Pause {
   (thread_id, number) = key
-  ready = access.siblings(db, viewer)
+  ready = access.siblings(db, viewer, thread_id)
     .filter(((id, _)) => access.is_ready(db, viewer, (thread_id, number, id)))
   Pause {
     thread_id,
@@ -120,7 +123,7 @@ fn statements(db: State, viewer: Viewer, key: InThread, now: Moment) -> List<Sta
 }
 
 fn proposals(db: State, viewer: Viewer, thread_id: Int) -> List<Proposal> {
-  siblings = access.siblings(db, viewer)
+  siblings = access.siblings(db, viewer, thread_id)
   access.proposals(db, viewer, thread_id).map((((_, number), proposal)) => {
     backers = siblings.filter(((id, _)) => access.vote(db, viewer, thread_id, id) == number)
     Proposal {

@@ -4,6 +4,7 @@ import server/http
 import server/jobs
 import ./account
 import ./account_mail
+import ./closing
 import ./conversation
 import ./family
 import ./people
@@ -25,6 +26,7 @@ pub fn config() -> http.Config {
 // A file's add_routes serves its queries and mutations.
 pub fn add(edit router: backend.Router) {
   account.add_routes(edit router)
+  closing.add_routes(edit router)
   conversation.add_routes(edit router)
   family.add_routes(edit router)
   people.add_routes(edit router)
@@ -38,6 +40,10 @@ pub fn add(edit router: backend.Router) {
   router.background(() => account_mail.send_links(database))
   router.background(() => {
     jobs.when_due(database, db => db.time_outs.times(it => it.ends), time_outs.run_out)
+  })
+
+  router.background(() => {
+    jobs.when_due(database, db => db.threads.times(it => it.closes), closing.close_at_deadline)
   })
 }
 

@@ -33,7 +33,7 @@ pub State is saved_state.Stored {
     )
 
     kept_threads = tx.keeps_rule(
-      "a thread is in its starter's name, and never changes",
+      "a thread is in its starter's name, and its words and deadline never change",
       threads_are_fixed(before, after, tx),
     )
     proved require kept_threads
@@ -95,6 +95,12 @@ pub State is saved_state.Stored {
       votes_are_own(before, after, tx),
     )
     proved require kept_votes
+
+    kept_outcomes = tx.keeps_rule(
+      "a thread closes as its votes say, and a decision stands",
+      closings_are_fair(before, after, tx),
+    )
+    proved require kept_outcomes
   }
 }
 
@@ -110,7 +116,9 @@ fn only_renames_self(before: State, after: State, tx: Tx) -> Bool {
 
 fn threads_are_fixed(before: State, after: State, tx: Tx) -> Bool {
   after.threads.all_changes(before.threads, (_, previous, thread) => {
-    previous is none and thread?.starter_id == tx.user_id
+    saved = thread else return false
+    was = previous else return saved.starter_id == tx.user_id and saved.closing is none
+    saved == Thread { ..was, closing: saved.closing }
   })
 }
 
@@ -198,5 +206,22 @@ fn votes_are_own(before: State, after: State, tx: Tx) -> Bool {
     sibling_id == tx.user_id
       and before.role_of(sibling_id) is some(:sibling)
       and before.is_open(thread_id, tx.now)
+  })
+}
+
+fn closings_are_fair(before: State, after: State, tx: Tx) -> Bool {
+  after.threads.all_changes(before.threads, (id, previous, thread) => {
+    was = previous else return true
+    closing = thread?.closing else return false
+    if was.closing is not none or closing.sibling_ids != before.sibling_ids() { return false }
+    ballots = after.ballots(id, closing.sibling_ids)
+    is_due = tx.now >= was.deadline
+    match closing.outcome {
+      :decided(winner) => {
+        backers = ballots.count(it => it == winner)
+        backers > ballots.size / 2 and (is_due or backers == ballots.size)
+      }
+      :undecided => is_due and tally.majority(ballots) is none
+    }
   })
 }

@@ -10,6 +10,7 @@ import ../share/limits { monthly_time_outs }
 import ./calendar
 import ./pauses { TimeOut }
 import ./roles { Role }
+import ./tally
 
 // A form shows the message that follows each `where`.
 pub type UserName = Text
@@ -36,6 +37,11 @@ pub table Topic | label: Str {
   home          | "Home"
 }
 
+pub type Outcome = decided(proposal: Int) | undecided
+
+// `sibling_ids` has those whose votes counted, so that later changes to the family don't alter it.
+pub data Closing { outcome: Outcome, at: Moment, sibling_ids: List<Text> }
+
 // `deadline` is the midnight that ends the day `decide_by`, in the family's time zone.
 pub data Thread {
   title: Title,
@@ -45,9 +51,18 @@ pub data Thread {
   started_at: Moment,
   decide_by: time.Date,
   deadline: Moment,
+  closing: Closing? = none,
 }
 
-pub fn Thread.is_closed(self, now: Moment) -> Bool { now >= @deadline }
+pub fn Thread.is_closed(self, now: Moment) -> Bool { @closing is not none or now >= @deadline }
+
+pub data ThreadIndexes { closes: store.Due }
+
+pub ThreadIndexes is store.Indexes<Int, Thread> {
+  fn add_keys(edit self, _id: Int, thread: Thread) {
+    if thread.closing is none { @closes.add(thread.deadline) }
+  }
+}
 
 pub data Post { author_id: Text, text: Message, at: Moment }
 
@@ -72,7 +87,7 @@ pub TimeOutIndexes is store.Indexes<InThread, TimeOut> {
 pub type State {
   pub settings: Settings = Settings {},
   pub people: store.Table<Text, Person> = store.Table(),  // by account id
-  pub threads: store.Table<Int, Thread> = store.Table(),
+  pub threads: store.Table<Int, Thread, store.InMemory, ThreadIndexes> = store.Table(),
   pub replies: store.Table<InThread, Post> = store.Table(),
   pub time_outs: store.Table<InThread, TimeOut, store.InMemory, TimeOutIndexes> = store.Table(),
   pub statements: store.Table<InPause, Private<Statement>> = store.Table(),
@@ -134,4 +149,16 @@ pub fn State.time_outs_used(self, sibling_id: Str, month: time.Date) -> Int {
 
 pub fn State.time_outs_left(self, sibling_id: Str, now: Moment) -> Int {
   monthly_time_outs - @time_outs_used(sibling_id, @month_at(now))
+}
+
+pub fn State.sibling_ids(self) -> List<Text> {
+  @people.all()
+    .to_list()
+    .filter(((_, person)) => person.role is :sibling and not person.is_removed)
+    .map(((id, _)) => id)
+}
+
+// What each of these siblings backs in a thread.
+pub fn State.ballots(self, thread_id: Int, sibling_ids: [Text]) -> List<Int?> {
+  sibling_ids.map(id => @votes.get((thread_id, id)))
 }

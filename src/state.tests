@@ -63,7 +63,7 @@ test "only a moderator changes the settings" {
   expect not is_allowed("ann", db => { db.settings.time_zone = "Asia/Tokyo" })
 }
 
-test "a thread is in its starter's name, and never changes" {
+test "a thread is in its starter's name, and its words and deadline never change" {
   expect is_allowed("bo", db => db.threads.put(2, thread_by("bo")))
   expect not is_allowed("bo", db => db.threads.put(2, thread_by("ann")))
   expect not is_allowed("ann", db => db.threads.remove(1))
@@ -192,4 +192,40 @@ test "a sibling casts only their own vote, for a proposal in an open thread" {
   expect not is_allowed("rose", db => db.votes.put((1, "rose"), 1))
   expect not is_allowed("bo", db => db.votes.put((1, "bo"), 2))
   expect not is_allowed("bo", noon, paused(), db => db.votes.put((1, "bo"), 1))
+}
+
+fn close(edit db: State, take outcome: Outcome, take sibling_ids: List<Text> = ["ann", "bo"]) {
+  db.threads.put(1, Thread {
+    ..thread_by("ann"),
+    closing: Closing { outcome, at: noon, sibling_ids },
+  })
+}
+
+// The sample, with these siblings behind proposal 1.
+fn backed_by(sibling_ids: [Str]) -> State {
+  var db = sample()
+  for id in sibling_ids { db.votes.insert((1, id), 1) }
+  db
+}
+
+const deadline = noon + 228h
+
+test "a decision needs everyone before the deadline, and more than half at it" {
+  expect is_allowed("bo", noon, backed_by(["ann", "bo"]), db => close(edit db, :decided(1)))
+  expect not is_allowed("", deadline, backed_by(["ann"]), db => close(edit db, :decided(1)))
+  expect not is_allowed("ann", noon, backed_by(["ann"]), db => close(edit db, :decided(1), ["ann"]))
+
+  var two_of_three = backed_by(["ann", "bo"])
+  two_of_three.people.insert("cy", Person { name: "Cy", role: :sibling })
+  (now, outcome) = (each(noon, deadline), each(Outcome.decided(1), Outcome.undecided))
+  expect is_allowed("", now, two_of_three, db => close(edit db, outcome, ["ann", "bo", "cy"]))
+    == (now == deadline and outcome is :decided(_))
+}
+
+test "a decision stands" {
+  var decided = backed_by(["ann", "bo"])
+  close(edit decided, :decided(1))
+  expect not is_allowed("rose", deadline, decided, db => close(edit db, :undecided))
+  expect not is_allowed("ann", noon, decided, db => db.threads.put(1, thread_by("ann")))
+  expect not is_allowed("bo", noon, decided, db => db.votes.remove((1, "bo")))
 }

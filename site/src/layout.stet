@@ -50,6 +50,10 @@ pub view Shell(children: view()) in Layout {
           <Icon name={icons.messages_square}/>
           "Threads"
         </a>
+        <a href="/decisions" aria-current={if router.segments() == ["decisions"] { "page" }}>
+          <Icon name={icons.book_check}/>
+          "Decisions"
+        </a>
         if @me.role is :moderator {
           <a href="/family" aria-current={if router.segments() == ["family"] { "page" }}>
             <Icon name={icons.users}/>

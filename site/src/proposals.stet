@@ -2,6 +2,7 @@
 import editing { Draft }
 import icons { Icon }
 import locale
+import widgets/dialog
 import ../../src/conversation { Conversation, Proposal }
 import ../../src/proposals { Terms }
 
@@ -28,7 +29,15 @@ pub view ProposalsCard(thread: Conversation) {
 }
 
 view ProposalView(proposal: Proposal, thread: Conversation, may_vote: Bool) {
-  fn back() { await Server.proposals.back(thread.id, proposal.number) }
+  fn back() {
+    if proposal.backers.size + 1 == thread.sibling_count {
+      question = "Yours is the last vote that it needs"
+      detail = "“{proposal.terms}” becomes the family's decision, and the thread closes."
+      if not await dialog.confirm(question, detail, accept: "Agree and close") { return }
+    }
+
+    await Server.proposals.back(thread.id, proposal.number)
+  }
 
   <article class="proposal" class.backed={proposal.is_backed_by_me}>
     <p class="prose">{proposal.terms}</p>

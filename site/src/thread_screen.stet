@@ -7,6 +7,7 @@ import ./layout { Shell }
 import ./pauses { PastPause, RunningPause }
 import ./posts { PostView, ReplyForm }
 import ./proposals { ProposalNote, ProposalsCard }
+import ./verdicts { VerdictView }
 
 view ThreadScreen(id: Int) at "/threads/{id}" in Shell {
   live thread = await Server.conversation.read(id)
@@ -14,6 +15,7 @@ view ThreadScreen(id: Int) at "/threads/{id}" in Shell {
   <title>{@thread.title}</title>
   <main class="flow">
     <Heading thread={@thread}/>
+    if @thread.ending is some(ending) { <VerdictView ending={ending}/> }
     <div class="with-aside">
       <div class="conversation">
         <PostView post={@thread.opening}/>

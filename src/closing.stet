@@ -1,0 +1,64 @@
+// How a thread comes to an end, and the record of those that have.
+import time
+import server/backend { Tx, User }
+import ./access
+import ./calendar
+import ./state { Closing, Outcome, State, Thread, Topic }
+import ./tally
+
+// Call this after a vote.
+pub fn close_if_agreed(edit db: State, thread_id: Int, now: Moment) {
+  winner = tally.unanimous(db.ballots(thread_id, db.sibling_ids())) else return
+  close(edit db, thread_id, :decided(winner), now)
+}
+
+// A job calls this at the deadline. The thread takes nothing after that, even if the job is late.
+pub fn close_at_deadline(edit db: State, edit tx: Tx, thread_id: Int) {
+  thread = db.threads.get(thread_id) else return
+  if thread.closing is not none or tx.now < thread.deadline { return }
+  outcome: Outcome = match tally.majority(db.ballots(thread_id, db.sibling_ids())) {
+    some(winner) => :decided(winner)
+    none => :undecided
+  }
+
+  close(edit db, thread_id, outcome, thread.deadline)
+}
+
+fn close(edit db: State, thread_id: Int, take outcome: Outcome, at: Moment) {
+  thread = db.threads.get(thread_id) else panic("the caller has just found it")
+  closing = Closing { outcome, at, sibling_ids: db.sibling_ids() }
+  db.threads.put(thread_id, Thread { ..thread, closing })
+}
+
+// An outcome as the page shows it.
+pub type Verdict = decided(terms: Text, backer_count: Int, sibling_count: Int) | undecided
+
+// `day` is the day that it closed, in the family's time zone.
+pub data Ending { verdict: Verdict, at: Moment, day: time.Date }
+
+// Returns none until the thread's closing has been saved.
+pub fn ending(db: State, thread_id: Int, thread: Thread) -> Ending? {
+  closing = try thread.closing
+  verdict: Verdict = match closing.outcome {
+    :decided(winner) => {
+      proposal = db.proposals.get((thread_id, winner)) else panic("a vote is for a proposal")
+      ballots = db.ballots(thread_id, closing.sibling_ids)
+      :decided(proposal.terms, ballots.count(it => it == winner), ballots.size)
+    }
+    :undecided => :undecided
+  }
+
+  day = min(calendar.date_at(db.settings.time_zone, closing.at), thread.decide_by)
+  Ending { verdict, at: closing.at, day }
+}
+
+pub data Record { key id: Int, title: Text, topic: Topic, ending: Ending }
+
+// The threads that have closed, with the latest first.
+export query records(user: User, db: State) -> List<Record> {
+  closed = access.threads(db, access.viewer(db, user)).filter_map(((id, thread)) => {
+    Record { id, title: thread.title, topic: thread.topic, ending: try ending(db, id, thread) }
+  })
+
+  closed.sorted_by(record => record.ending.at).reversed()
+}

@@ -1,0 +1,115 @@
+import tasks
+import test_tabs { css }
+import server/scenarios { TestClient, becomes_true, kill, move_clock, start, wait }
+import ./account { moderator }
+import ./conversation
+import ./main { play }
+import ./people { id_of, invited }
+import ./proposals { thread_with_proposals }
+import ./replies
+import ./threads { start_thread }
+import ./time_outs
+
+with scenarios
+
+fn verdicts(reader: TestClient) -> List<Verdict> {
+  reader.send(Server.closing.records()).map(record => record.ending.verdict)
+}
+
+test "a thread is decided as soon as every sibling backs the same proposal" with test_tabs {
+  play(() => {
+    (ann, bo) = (invited("Ann"), invited("Bo"))
+    id = thread_with_proposals(ann)
+    bo.send(Server.proposals.back(id, 2))
+    tab = ann.open_tab("/threads/{id}")
+    tab.click("Back proposal 1")
+    expect verdicts(ann).is_empty()
+    tab.click("Back proposal 2")
+    tab.click("Agree and close")
+    expect tab.texts(css(".verdict p")) == ["Agreed by everyone", "Split it by income."]
+    expect ann.send(Server.threads.open()).is_empty()
+
+    for call in [Server.proposals.back(id, 1), Server.replies.add(id, "Wait!")] {
+      expect bo.send(call) fails e and e.message == "This thread has closed."
+    }
+
+    expect bo.send(Server.time_outs.call(id)) fails e and e.message == "This thread has closed."
+  })
+}
+
+test "a sibling who stays silent can't stall a thread past its deadline" with test_tabs {
+  play(() => {
+    (ann, bo, _) = (invited("Ann"), invited("Bo"), invited("Cy"))
+    id = thread_with_proposals(ann, 1)
+    for sibling in [copy ann, bo] { sibling.send(Server.proposals.back(id, 1)) }
+    tab = ann.open_tab("/threads/{id}")
+    expect tab.count(css(".verdict")) == 0
+    move_clock(15h)
+    expect becomes_true(15s, () => tab.is_visible("Decided at the deadline, by 2 of 3"))
+    expect tab.texts(css(".verdict .prose")) == ["Split it evenly."]
+  })
+}
+
+test "a tie decides nothing, and a thread closes even if the server was down at its deadline" {
+  play(() => {
+    (ann, bo) = (invited("Ann"), invited("Bo"))
+    id = thread_with_proposals(ann, 1)
+    ann.send(Server.proposals.back(id, 1))
+    bo.send(Server.proposals.back(id, 2))
+    kill()
+    wait(48h)
+    start([])
+    expect bo.send(Server.proposals.back(id, 1)) fails e and e.message == "This thread has closed."
+    expect becomes_true(15s, () => verdicts(ann) == [:undecided])
+  })
+}
+
+test "a decision stands as it was made, whoever comes or goes afterward" {
+  play(() => {
+    (ann, bo) = (invited("Ann"), invited("Bo"))
+    id = thread_with_proposals(ann)
+    for sibling in [copy ann, bo] { sibling.send(Server.proposals.back(id, 1)) }
+    moderator().send(Server.people.set_removed(id_of("Bo"), true))
+    (_, _) = (invited("Cy"), invited("Di"))
+    expect verdicts(ann) == [:decided("Split it evenly.", 2, 2)]
+    thread = ann.send(Server.conversation.read(id))
+    expect thread.sibling_count == 2 and thread.proposals[0].backers == ["Ann", "Bo"]
+  })
+}
+
+test "if the last vote races a time-out, the thread is decided or paused, and never both" {
+  play(() => {
+    (ann, bo) = (invited("Ann"), invited("Bo"))
+    id = thread_with_proposals(ann)
+    ann.send(Server.proposals.back(id, 1))
+    simulate(only: [], () => {
+      _ = tasks.map_index(2, i => match i {
+        0 => bo.post_call(Server.proposals.back(id, 1))
+        else => ann.post_call(Server.time_outs.call(id))
+      })
+
+      thread = ann.send(Server.conversation.read(id))
+      expect thread.is_paused != thread.is_closed
+      expect thread.time_outs_left == if thread.is_paused { 1 } else { 2 }
+    })
+  })
+}
+
+test "the record has the latest first, leaves out open threads, and can be searched"
+    with test_tabs {
+  play(() => {
+    ann = invited("Ann")
+    expect ann.send(Server.closing.records()).is_empty()
+    (_, _) = (start_thread(ann, 2, "Who drives?"), start_thread(ann, 20, "Still open?"))
+    ann.send(Server.proposals.back(thread_with_proposals(ann), 2))
+    wait(48h)
+    tab = ann.open_tab("/decisions")
+    expect tab.texts(css(".record h2")) == ["Who drives?", "Who pays?"]
+    expect tab.texts(css(".record hgroup p")) == ["Costs · Mar 2, 2027", "Costs · Mar 1, 2027"]
+    expect tab.texts(css(".how")) == ["Closed without a decision", "Agreed by everyone"]
+    tab.type("Search", "INCOME")
+    expect tab.texts(css(".record h2")) == ["Who pays?"]
+    tab.type("Search", "piano")
+    expect tab.is_visible("Nothing matches that search.")
+  })
+}
