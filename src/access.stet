@@ -113,3 +113,15 @@ pub fn time_out_refusal(db: State, viewer: Viewer, thread_id: Int, now: Now) -> 
   refusal = try pauses.refusal(db.time_outs_in(thread_id), found.deadline, used, now)
   calls.invalid(refusal.message)
 }
+
+// Returns why the viewer can't withdraw a thread, or none if they can.
+pub fn withdrawal_refusal(db: State, viewer: Viewer, thread_id: Int, now: Moment) -> CallError? {
+  found = thread(db, viewer, thread_id)
+  if found.starter_id != viewer.id {
+    return calls.forbidden("Only whoever started a thread can withdraw it.")
+  }
+
+  if found.is_closed(now) { return calls.invalid(closed) }
+  if db.is_only_by(thread_id, viewer.id) { return none }
+  calls.invalid("This thread is under way, so it can no longer be withdrawn.")
+}

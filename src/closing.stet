@@ -1,9 +1,10 @@
 // How a thread comes to an end, and the record of those that have.
+import calls
 import time
 import server/backend { Tx, User }
 import ./access
 import ./calendar
-import ./state { Closing, Outcome, State, Thread, Topic }
+import ./state { Closing, Outcome, State, Terms, Thread, Topic }
 import ./tally
 
 // Call this after a vote.
@@ -24,6 +25,24 @@ pub fn close_at_deadline(edit db: State, edit tx: Tx, thread_id: Int) {
   close(edit db, thread_id, outcome, thread.deadline)
 }
 
+// This is the cure for a wrong date, since a deadline can't be moved.
+export mutation withdraw(user: User, edit db: State, edit tx: Tx, thread_id: Int) {
+  viewer = access.viewer(db, user)
+  if access.withdrawal_refusal(db, viewer, thread_id, tx.now) is some(refusal) { fail refusal }
+  close(edit db, thread_id, :withdrawn, tx.now)
+}
+
+// Writes down how the family settled a thread that had closed without a decision.
+export mutation settle(user: User, edit db: State, thread_id: Int, terms: Terms) {
+  moderator = access.viewer_as(db, user, :moderator)
+  thread = access.thread(db, moderator, thread_id)
+  was = thread.closing
+    else fail calls.invalid("The siblings have until the deadline to decide this.")
+  if was.outcome is not :undecided { fail calls.invalid("This thread already has its outcome.") }
+  closing = Closing { ..was, outcome: :settled(moderator.id, terms) }
+  db.threads.put(thread_id, Thread { ..thread, closing })
+}
+
 fn close(edit db: State, thread_id: Int, take outcome: Outcome, at: Moment) {
   thread = db.threads.get(thread_id) else panic("the caller has just found it")
   closing = Closing { outcome, at, sibling_ids: db.sibling_ids() }
@@ -31,7 +50,11 @@ fn close(edit db: State, thread_id: Int, take outcome: Outcome, at: Moment) {
 }
 
 // An outcome as the page shows it.
-pub type Verdict = decided(terms: Text, backer_count: Int, sibling_count: Int) | undecided
+pub type Verdict =
+  | decided(terms: Text, backer_count: Int, sibling_count: Int)
+  | undecided
+  | settled(terms: Text, moderator: Text)
+  | withdrawn
 
 // `day` is the day that it closed, in the family's time zone.
 pub data Ending { verdict: Verdict, at: Moment, day: time.Date }
@@ -46,6 +69,8 @@ pub fn ending(db: State, thread_id: Int, thread: Thread) -> Ending? {
       :decided(proposal.terms, ballots.count(it => it == winner), ballots.size)
     }
     :undecided => :undecided
+    :settled(moderator_id, terms) => :settled(terms, db.person(moderator_id).name)
+    :withdrawn => :withdrawn
   }
 
   day = min(calendar.date_at(db.settings.time_zone, closing.at), thread.decide_by)

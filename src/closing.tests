@@ -113,3 +113,62 @@ test "the record has the latest first, leaves out open threads, and can be searc
     expect tab.is_visible("Nothing matches that search.")
   })
 }
+
+test "the moderator writes down, once, how an undecided thread was settled" with test_tabs {
+  play(() => {
+    (ann, rose) = (invited("Ann"), moderator())
+    id = start_thread(ann, 1)
+    settling = Server.closing.settle(id, "Do as I say.")
+    expect rose.send(settling) fails e and e.message.contains("have until the deadline")
+    wait(16h)
+    expect ann.send(settling) fails e and e.kind is :forbidden
+    expect not ann.open_tab("/threads/{id}").is_visible("Write it down")
+
+    tab = rose.open_tab("/threads/{id}")
+    tab.type("How did the family settle it?", "Ann pays until June.")
+    tab.click("Write it down")
+    expect tab.texts(css(".verdict p"))
+      == ["Settled after the deadline, as written down by Moderator", "Ann pays until June."]
+    expect rose.send(settling) fails e and e.message == "This thread already has its outcome."
+  })
+}
+
+test "the moderator can't overrule a decision" {
+  play(() => {
+    ann = invited("Ann")
+    id = thread_with_proposals(ann)
+    ann.send(Server.proposals.back(id, 1))
+    expect moderator().send(Server.closing.settle(id, "No.")) fails e and e.kind is :invalid
+  })
+}
+
+test "only its starter withdraws a thread" with test_tabs {
+  play(() => {
+    (ann, bo) = (invited("Ann"), invited("Bo"))
+    id = thread_with_proposals(ann)
+    ann.send(Server.replies.add(id, "That's the wrong date."))
+    expect bo.send(Server.closing.withdraw(id)) fails e and e.kind is :forbidden
+    tab = ann.open_tab("/threads/{id}")
+    tab.click("Withdraw this thread")
+    tab.click("Withdraw")
+    expect tab.texts(css(".verdict p")) == ["Withdrawn"]
+      and ann.send(Server.threads.open()).is_empty()
+    expect ann.send(Server.closing.withdraw(id)) fails e and e.message == "This thread has closed."
+  })
+}
+
+test "a thread that's under way can't be withdrawn to get out of its deadline" {
+  play(() => {
+    (ann, bo) = (invited("Ann"), invited("Bo"))
+    id = thread_with_proposals(ann)
+    match each(0..4) {
+      0 => bo.send(Server.replies.add(id, "Yes, let's."))
+      1 => _ = bo.send(Server.proposals.add(id, "Ann pays."))
+      2 => bo.send(Server.proposals.back(id, 1))
+      else => _ = ann.send(Server.time_outs.call(id))
+    }
+
+    expect not ann.send(Server.conversation.read(id)).may_withdraw
+    expect ann.send(Server.closing.withdraw(id)) fails e and e.message.contains("under way")
+  })
+}

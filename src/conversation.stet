@@ -60,6 +60,7 @@ pub data Conversation {
   is_paused: Bool,
   my_role: Role,
   sibling_count: Int,
+  may_withdraw: Bool,
   time_outs_left: Int,
   time_out_refusal: Text?,
 }
@@ -82,6 +83,7 @@ export query read(user: User, db: State, now: Now, id: Int) -> Conversation {
     is_paused: db.is_paused(id, now),
     my_role: viewer.role,
     sibling_count: access.siblings(db, viewer, id).size,
+    may_withdraw: access.withdrawal_refusal(db, viewer, id, now) is none,
     time_outs_left: db.time_outs_left(viewer.id, now),
     time_out_refusal: access.time_out_refusal(db, viewer, id, now)?.message,
   }

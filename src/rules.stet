@@ -213,7 +213,8 @@ fn closings_are_fair(before: State, after: State, tx: Tx) -> Bool {
   after.threads.all_changes(before.threads, (id, previous, thread) => {
     was = previous else return true
     closing = thread?.closing else return false
-    if was.closing is not none or closing.sibling_ids != before.sibling_ids() { return false }
+    if was.closing is some(earlier) { return is_settled_by_moderator(before, tx, earlier, closing) }
+    if closing.sibling_ids != before.sibling_ids() { return false }
     ballots = after.ballots(id, closing.sibling_ids)
     is_due = tx.now >= was.deadline
     match closing.outcome {
@@ -222,6 +223,17 @@ fn closings_are_fair(before: State, after: State, tx: Tx) -> Bool {
         backers > ballots.size / 2 and (is_due or backers == ballots.size)
       }
       :undecided => is_due and tally.majority(ballots) is none
+      :withdrawn =>
+        not is_due and was.starter_id == tx.user_id and before.is_only_by(id, tx.user_id)
+      :settled(_, _) => false
     }
   })
+}
+
+fn is_settled_by_moderator(before: State, tx: Tx, earlier: Closing, closing: Closing) -> Bool {
+  earlier.outcome is :undecided
+    and closing.outcome is :settled(moderator_id, _)
+    and moderator_id == tx.user_id
+    and before.role_of(tx.user_id) is some(:moderator)
+    and closing.sibling_ids == earlier.sibling_ids
 }

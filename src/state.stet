@@ -24,7 +24,7 @@ pub type Message = Text
     "Write something, in up to 10,000 characters."
 
 pub type Terms = Text
-  where not it.is_blank() and it.char_count() <= 600, "Put the proposal in up to 600 characters."
+  where not it.is_blank() and it.char_count() <= 600, "Say it in up to 600 characters."
 
 pub data Settings { name: UserName = "A Family Time-Out", time_zone: Text = "UTC" }
 
@@ -37,7 +37,11 @@ pub table Topic | label: Str {
   home          | "Home"
 }
 
-pub type Outcome = decided(proposal: Int) | undecided
+pub type Outcome =
+  | decided(proposal: Int)
+  | undecided
+  | settled(moderator_id: Text, terms: Terms)  // It was undecided, until the moderator wrote this.
+  | withdrawn
 
 // `sibling_ids` has those whose votes counted, so that later changes to the family don't alter it.
 pub data Closing { outcome: Outcome, at: Moment, sibling_ids: List<Text> }
@@ -161,4 +165,12 @@ pub fn State.sibling_ids(self) -> List<Text> {
 // What each of these siblings backs in a thread.
 pub fn State.ballots(self, thread_id: Int, sibling_ids: [Text]) -> List<Int?> {
   sibling_ids.map(id => @votes.get((thread_id, id)))
+}
+
+// Whether no time-out has been called in this thread, and nobody but this person has taken part.
+pub fn State.is_only_by(self, thread_id: Int, person_id: Str) -> Bool {
+  @time_outs.count_under(thread_id) == 0
+    and @replies.all().under(thread_id).values().all(it => it.author_id == person_id)
+    and @proposals.all().under(thread_id).values().all(it => it.author_id == person_id)
+    and @votes.all().under(thread_id).keys().all(((_, voter_id)) => voter_id == person_id)
 }

@@ -229,3 +229,18 @@ test "a decision stands" {
   expect not is_allowed("ann", noon, decided, db => db.threads.put(1, thread_by("ann")))
   expect not is_allowed("bo", noon, decided, db => db.votes.remove((1, "bo")))
 }
+
+test "only the moderator settles a thread, and only one that was undecided" {
+  var closed = backed_by(["ann", "bo"])
+  (user_id, outcome) = (each("ann", "rose"), each(Outcome.undecided, Outcome.decided(1)))
+  close(edit closed, outcome)
+  expect is_allowed(user_id, deadline, closed, db => close(edit db, :settled(user_id, "Ann pays.")))
+    == (user_id == "rose" and outcome is :undecided)
+  expect not is_allowed("rose", db => close(edit db, :settled("rose", "Ann pays.")))
+}
+
+test "only its starter withdraws a thread, before anyone else takes part" {
+  expect is_allowed("ann", db => close(edit db, :withdrawn))
+  expect not is_allowed("bo", db => close(edit db, :withdrawn))
+  expect not is_allowed("ann", noon, backed_by(["bo"]), db => close(edit db, :withdrawn))
+}

@@ -34,7 +34,7 @@ view DecisionsScreen(edit search: Text = "") at "/decisions" in Shell {
 
 fn words_of(record: Record) -> Text {
   terms = match record.ending.verdict {
-    :decided(terms, _, _) => terms
+    :decided(terms, _, _) | :settled(terms, _) => terms
     else => ""
   }
 

@@ -7,7 +7,7 @@ import ./layout { Shell }
 import ./pauses { PastPause, RunningPause }
 import ./posts { PostView, ReplyForm }
 import ./proposals { ProposalNote, ProposalsCard }
-import ./verdicts { VerdictView }
+import ./verdicts { SettleForm, VerdictView, WithdrawButton }
 
 view ThreadScreen(id: Int) at "/threads/{id}" in Shell {
   live thread = await Server.conversation.read(id)
@@ -15,7 +15,12 @@ view ThreadScreen(id: Int) at "/threads/{id}" in Shell {
   <title>{@thread.title}</title>
   <main class="flow">
     <Heading thread={@thread}/>
-    if @thread.ending is some(ending) { <VerdictView ending={ending}/> }
+    if @thread.ending is some(ending) {
+      <VerdictView ending={ending}/>
+      if ending.verdict is :undecided and @thread.my_role is :moderator {
+        <SettleForm thread_id={id}/>
+      }
+    }
     <div class="with-aside">
       <div class="conversation">
         <PostView post={@thread.opening}/>
@@ -31,6 +36,7 @@ view ThreadScreen(id: Int) at "/threads/{id}" in Shell {
       </div>
       <aside class="stack">
         <ProposalsCard thread={@thread}/>
+        if @thread.may_withdraw { <WithdrawButton thread_id={id}/> }
       </aside>
     </div>
   </main>

@@ -1,5 +1,6 @@
-// How a thread ended.
+// How a thread ended, and the ways to end one that aren't a vote.
 import icons { Icon }
+import widgets/dialog
 import ../../src/closing { Ending }
 
 pub view VerdictView(ending: Ending) {
@@ -23,5 +24,55 @@ pub view VerdictView(ending: Ending) {
         <p>"No proposal had more than half of the siblings behind it at the deadline."</p>
       </div>
     }
+    :settled(terms, moderator) => {
+      <div class="verdict decided">
+        <p class="how">
+          <Icon name={icons.notebook_pen}/>
+          "Settled after the deadline, as written down by {moderator}"
+        </p>
+        <p class="prose">{terms}</p>
+      </div>
+    }
+    :withdrawn => {
+      <div class="verdict"><p class="how"><Icon name={icons.undo_2}/>"Withdrawn"</p></div>
+    }
   }
+}
+
+pub view SettleForm(thread_id: Int) {
+  <form
+    class="card settle"
+    key={thread_id}
+    on.submit={await Server.closing.settle(thread_id, form)}
+  >
+    <div>
+      <label>
+        "How did the family settle it?"
+        <textarea name="terms" required></textarea>
+      </label>
+    </div>
+    <footer>
+      <small class="muted">"This goes in the record under your name, and can't be changed."</small>
+      <button class="primary">"Write it down"</button>
+    </footer>
+  </form>
+}
+
+pub view WithdrawButton(thread_id: Int) {
+  fn withdraw() {
+    detail = "It closes without a decision. If its date was wrong, start a new one."
+    if await dialog.confirm(
+      "Withdraw this thread?",
+      detail,
+      accept: "Withdraw",
+      is_destructive: true,
+    ) {
+      await Server.closing.withdraw(thread_id)
+    }
+  }
+
+  <button class="ghost" on.click={await withdraw()}>
+    <Icon name={icons.undo_2}/>
+    "Withdraw this thread"
+  </button>
 }
