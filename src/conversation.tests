@@ -119,3 +119,34 @@ test "siblings say that they're ready, and the moderator ends the pause early" w
     expect bos.has_text(css(".pause.past"), "Moderator ended it early, on Mon, Mar 1 at 9:00")
   })
 }
+
+// Where a part of the timeline begins, and how wide it is.
+fn span(tab: BrowserTab, part: Str) -> List<Text> {
+  ["x", "width"].map(name => tab.attribute(css("rect.{part}"), name) else "")
+}
+
+test "the timeline shows the pause, the last two days and now, in proportion" with test_tabs {
+  play(() => {
+    ann = invited("Ann")
+    wait(15h)
+    id = start_thread(ann, 11)  // so that it runs for ten days
+    wait(72h)
+    _ = ann.send(Server.time_outs.call(id))
+    wait(48h)
+    tab = ann.open_tab("/threads/{id}")
+    expect span(tab, "paused") == ["30.0%", "10.0%"] and span(tab, "final") == ["80.0%", "20.0%"]
+    expect span(tab, "elapsed") == ["0.0%", "50.0%"]
+    expect tab.attribute(css("circle.today"), "cx") == "50.0%"
+    expect tab.has_text(css(".timeline hgroup"), "Thu, Mar 11 at 11:59")
+    expect tab.has_text(css(".timeline small"), "can be called until Mon, Mar 8 at 11:59")
+  })
+}
+
+test "a thread that's due today is all in its last two days" with test_tabs {
+  play(() => {
+    ann = invited("Ann")
+    tab = ann.open_tab("/threads/{start_thread(ann, 1)}")
+    expect span(tab, "final") == ["0.0%", "100.0%"]
+    expect tab.is_visible("It's too close to the deadline for a new time-out.")
+  })
+}

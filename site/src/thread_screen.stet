@@ -7,6 +7,7 @@ import ./layout { Shell }
 import ./pauses { PastPause, RunningPause }
 import ./posts { PostView, ReplyForm }
 import ./proposals { ProposalNote, ProposalsCard }
+import ./timeline { TimelineCard }
 import ./verdicts { SettleForm, VerdictView, WithdrawButton }
 
 view ThreadScreen(id: Int) at "/threads/{id}" in Shell {
@@ -35,6 +36,7 @@ view ThreadScreen(id: Int) at "/threads/{id}" in Shell {
         if not @thread.is_closed { <ReplyForm thread={@thread}/> }
       </div>
       <aside class="stack">
+        if not @thread.is_closed { <TimelineCard thread={@thread}/> }
         <ProposalsCard thread={@thread}/>
         if @thread.may_withdraw { <WithdrawButton thread_id={id}/> }
       </aside>
