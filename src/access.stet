@@ -88,6 +88,10 @@ pub fn statement(db: State, viewer: Viewer, key: InPause, now: Moment) -> Messag
   stored.read(private_rows.read_as(author_id))?.text
 }
 
+pub fn events_seen(db: State, viewer: Viewer, thread_id: Int) -> Int {
+  db.events_seen.get((thread_id, viewer.id)) else 0
+}
+
 pub fn is_ready(db: State, _viewer: Viewer, key: InPause) -> Bool { db.ready.get(key) else false }
 
 // Refuses unless people can add to this thread now.

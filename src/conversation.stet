@@ -5,6 +5,7 @@ import ./access
 import ./access { Viewer }
 import ./closing { Ending }
 import ./pauses { TimeOut }
+import ./reading
 import ./roles { Role }
 import ./state { InThread, Message, Post, State, Topic }
 
@@ -54,6 +55,7 @@ pub data Conversation {
   deadline: Moment,
   opening: Said,
   entries: List<Entry>,
+  event_count: Int,
   proposals: List<Proposal>,
   ending: Ending?,
   is_closed: Bool,
@@ -77,6 +79,7 @@ export query read(user: User, db: State, now: Now, id: Int) -> Conversation {
     deadline: thread.deadline,
     opening: said(db, viewer, opening),
     entries: entries(db, viewer, id, now),
+    event_count: reading.event_count(db, id, now),
     proposals: proposals(db, viewer, id),
     ending: closing.ending(db, id, thread),
     is_closed: thread.is_closed(now),

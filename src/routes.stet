@@ -9,6 +9,7 @@ import ./conversation
 import ./family
 import ./people
 import ./proposals
+import ./reading
 import ./replies
 import ./reset
 import ./state { database }
@@ -31,6 +32,7 @@ pub fn add(edit router: backend.Router) {
   family.add_routes(edit router)
   people.add_routes(edit router)
   proposals.add_routes(edit router)
+  reading.add_routes(edit router)
   replies.add_routes(edit router)
   reset.add_routes(edit router)
   statements.add_routes(edit router)

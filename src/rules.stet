@@ -19,6 +19,7 @@ pub State is saved_state.Stored {
       ready: _,
       proposals: _,
       votes: _,
+      events_seen: _,  // Nothing depends on these but a count of what's new.
     } = after
 
     is_moderator = tx.role >= Role.moderator.rank

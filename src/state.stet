@@ -100,6 +100,9 @@ pub type State {
 
   // The number of the proposal that a sibling backs, by thread and sibling.
   pub votes: store.Table<(Int, Text), Int> = store.Table(),
+
+  // How far someone has read, by thread and person.
+  pub events_seen: store.Table<(Int, Text), Int> = store.Table(),
 }
 
 pub State is store.Tables

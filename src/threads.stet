@@ -2,14 +2,16 @@
 import calls
 import time
 import server/backend { Now, Tx, User }
-import ./access
+import ./access { Viewer }
 import ./calendar
+import ./reading
 import ./state { State, Thread }
 
 pub type Title = state.Title
 pub type Message = state.Message
 pub type Topic = state.Topic
 
+// `most_backers` is how many siblings are behind the leading proposal.
 pub data Summary {
   key id: Int,
   title: Text,
@@ -18,17 +20,26 @@ pub data Summary {
   decide_by: time.Date,
   deadline: Moment,
   is_paused: Bool,
+  new_count: Int,
+  proposal_count: Int,
+  most_backers: Int,
+  sibling_count: Int,
+  needs_my_vote: Bool,
 }
 
 // The threads that are still to be decided, with the most urgent first.
 export query open(user: User, db: State, now: Now) -> List<Summary> {
-  access.threads(db, access.viewer(db, user))
+  viewer = access.viewer(db, user)
+  access.threads(db, viewer)
     .filter(((_, thread)) => not thread.is_closed(now))
-    .map(((id, thread)) => summary(db, id, thread, now))
+    .map(((id, thread)) => summary(db, viewer, id, thread, now))
     .sorted_by(it => it.deadline)
 }
 
-fn summary(db: State, id: Int, thread: Thread, now: Moment) -> Summary {
+fn summary(db: State, viewer: Viewer, id: Int, thread: Thread, now: Moment) -> Summary {
+  numbers = access.proposals(db, viewer, id).map((((_, number), _)) => number)
+  ballots = db.ballots(id, db.sibling_ids())
+  may_vote = viewer.role is :sibling and not numbers.is_empty() and db.is_open(id, now)
   Summary {
     id,
     title: thread.title,
@@ -37,6 +48,11 @@ fn summary(db: State, id: Int, thread: Thread, now: Moment) -> Summary {
     decide_by: thread.decide_by,
     deadline: thread.deadline,
     is_paused: db.is_paused(id, now),
+    new_count: reading.event_count(db, id, now) - access.events_seen(db, viewer, id),
+    proposal_count: numbers.size,
+    most_backers: numbers.map(number => ballots.count(it => it == number)).max() else 0,
+    sibling_count: ballots.size,
+    needs_my_vote: may_vote and access.vote(db, viewer, id, viewer.id) is none,
   }
 }
 

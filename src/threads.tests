@@ -1,7 +1,9 @@
 import test_tabs { css }
 import server/scenarios { TestClient, anonymous, kill, wait }
+import ./account { moderator }
 import ./main { play }
 import ./people { invited }
+import ./proposals { thread_with_proposals }
 
 with scenarios
 
@@ -34,7 +36,7 @@ test "a thread is started from the page, but not with a date that has passed" wi
     expect tab.has_text(css(".heading"), "Decide by Wednesday, March 10, 2027")
     tab.click("All threads")
     expect tab.texts(css(".thread-card h2")) == ["Who drives on Fridays?"]
-    expect tab.texts(css(".thread-card .badge")) == ["Duties"]
+    expect tab.texts(css(".thread-card p")) == ["Duties · started by Ann · closes in 1 week"]
   })
 }
 
@@ -75,5 +77,27 @@ test "a thread is started once, even if it's sent again after the server is kill
     _ = start_thread(same_call)
     expect ann.send(Server.threads.open()).size == 1
     expect anonymous().send(Server.threads.open()) fails e and e.kind is :signed_out
+  })
+}
+
+test "the list says how close each thread is to a decision, and what it's waiting for"
+    with test_tabs {
+  play(() => {
+    (ann, bo, cy, di) = (invited("Ann"), invited("Bo"), invited("Cy"), invited("Di"))
+    _ = start_thread(ann, 2, "Urgent?")
+    (split, _) = (thread_with_proposals(ann, 3), thread_with_proposals(ann, 12))
+    for (sibling, number) in [(copy ann, 1), (bo, 2), (cy, 2)] {
+      sibling.send(Server.proposals.back(split, number))
+    }
+
+    tab = ann.open_tab("/")
+    expect tab.texts(css(".progress")) == [
+      "No proposals yet",
+      "2 proposals, the leading one with 2 of 4 behind it",
+      "2 proposals, with no backers yet",
+    ]
+    expect tab.texts(css(".badge.warning")) == ["Last two days", "You haven't backed a proposal"]
+    expect di.send(Server.threads.open()).map(it => it.needs_my_vote) == [false, true, true]
+    expect not moderator().send(Server.threads.open()).any(it => it.needs_my_vote)
   })
 }

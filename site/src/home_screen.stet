@@ -3,9 +3,11 @@ import icons { Icon }
 import locale
 import time
 import widgets/relative_time { RelativeTime }
+import ../../share/limits { final_stretch }
 import ../../src/family
 import ../../src/threads { Summary }
 import ./layout { Shell }
+import ./moments
 import ./roster { RosterCard }
 
 view HomeScreen() at "/" in Shell {
@@ -45,17 +47,34 @@ view ThreadCard(thread: Summary) {
     <div>
       <h2><a href="/threads/{thread.id}">{thread.title}</a></h2>
       <p class="muted">
-        "Started by {thread.starter} · closes "
+        "{thread.topic.label} · started by {thread.starter} · closes "
         <RelativeTime at={thread.deadline}/>
       </p>
       <div class="row">
-        <span class="badge">{thread.topic.label}</span>
+        if thread.new_count > 0 {
+          <span class="badge primary new">"{thread.new_count} new"</span>
+        }
         if thread.is_paused {
           <span class="badge paused"><Icon name={icons.pause}/>"Paused"</span>
         }
+        if thread.deadline - moments.now <= final_stretch {
+          <span class="badge warning">"Last two days"</span>
+        }
+        if thread.needs_my_vote {
+          <span class="badge warning">"You haven't backed a proposal"</span>
+        }
+        <small class="progress">{progress(thread)}</small>
       </div>
     </div>
   </li>
+}
+
+fn progress(thread: Summary) -> Text {
+  if thread.proposal_count == 0 { return "No proposals yet" }
+  proposals = thread.proposal_count.with_noun("proposal", "proposals")
+  if thread.most_backers == 0 { return "{proposals}, with no backers yet" }
+  leader = if thread.proposal_count == 1 { "with" } else { "the leading one with" }
+  "{proposals}, {leader} {thread.most_backers} of {thread.sibling_count} behind it"
 }
 
 view DateTile(date: time.Date) {

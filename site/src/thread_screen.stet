@@ -3,6 +3,7 @@ import icons { Icon }
 import locale
 import widgets/relative_time { RelativeTime }
 import ../../src/conversation { Conversation }
+import ../../src/reading
 import ./layout { Shell }
 import ./pauses { PastPause, RunningPause }
 import ./posts { PostView, ReplyForm }
@@ -12,6 +13,13 @@ import ./verdicts { SettleForm, VerdictView, WithdrawButton }
 
 view ThreadScreen(id: Int) at "/threads/{id}" in Shell {
   live thread = await Server.conversation.read(id)
+
+  task mark_as_read {
+    restart on @thread.event_count
+
+    // A mark that isn't saved only leaves the thread looking new, which isn't worth a notice.
+    await Server.reading.mark(id, @thread.event_count) catch _ {}
+  }
 
   <title>{@thread.title}</title>
   <main class="flow">
