@@ -7,11 +7,12 @@ import ./state { database, State }
 
 pub type UserName = state.UserName
 
-pub data Me { name: UserName, role: Role }
+pub data Me { name: UserName, role: Role, wants_mail: Bool }
 
 export query me(user: User, db: State) -> Me {
   viewer = access.viewer(db, user)
-  Me { name: db.person(viewer.id).name, role: viewer.role }
+  person = db.person(viewer.id)
+  Me { name: person.name, role: viewer.role, wants_mail: person.wants_mail }
 }
 
 export mutation rename(user: User, edit db: State, name: Edit<UserName>) -> UserName {
@@ -20,6 +21,11 @@ export mutation rename(user: User, edit db: State, name: Edit<UserName>) -> User
   person.name = name.over(person.name)
   db.people.put(viewer.id, person)
   person.name
+}
+
+export mutation set_wants_mail(user: User, edit db: State, wants_mail: Bool) {
+  viewer = access.viewer(db, user)
+  db.people.put(viewer.id, state.Person { ..db.person(viewer.id), wants_mail })
 }
 
 export mutation sign_in(edit session: Session, email: Text, password: Password) by anyone {

@@ -15,3 +15,8 @@ pub fn date_at(time_zone: Str, moment: Moment) -> time.Date {
 pub fn end_of(time_zone: Str, date: time.Date) -> Moment {
   load(time_zone).start_of_day(date.plus_days(1) else panic("a deadline is within a year"))
 }
+
+// As in "Tuesday, March 2 at 9:00 AM CET".
+pub fn in_words(time_zone: Str, moment: Moment) -> Text {
+  load(time_zone).format("%A, %B %-d at %-I:%M %p %Z", moment)
+}

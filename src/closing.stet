@@ -4,13 +4,14 @@ import time
 import server/backend { Tx, User }
 import ./access
 import ./calendar
+import ./news
 import ./state { Closing, Outcome, State, Terms, Thread, Topic }
 import ./tally
 
 // Call this after a vote.
-pub fn close_if_agreed(edit db: State, thread_id: Int, now: Moment) {
+pub fn close_if_agreed(edit db: State, edit tx: Tx, thread_id: Int) {
   winner = tally.unanimous(db.ballots(thread_id, db.sibling_ids())) else return
-  close(edit db, thread_id, :decided(winner), now)
+  close(edit db, edit tx, thread_id, :decided(winner), tx.now)
 }
 
 // A job calls this at the deadline. The thread takes nothing after that, even if the job is late.
@@ -22,14 +23,14 @@ pub fn close_at_deadline(edit db: State, edit tx: Tx, thread_id: Int) {
     none => :undecided
   }
 
-  close(edit db, thread_id, outcome, thread.deadline)
+  close(edit db, edit tx, thread_id, outcome, thread.deadline)
 }
 
 // This is the cure for a wrong date, since a deadline can't be moved.
 export mutation withdraw(user: User, edit db: State, edit tx: Tx, thread_id: Int) {
   viewer = access.viewer(db, user)
   if access.withdrawal_refusal(db, viewer, thread_id, tx.now) is some(refusal) { fail refusal }
-  close(edit db, thread_id, :withdrawn, tx.now)
+  close(edit db, edit tx, thread_id, :withdrawn, tx.now)
 }
 
 // Writes down how the family settled a thread that had closed without a decision.
@@ -43,10 +44,11 @@ export mutation settle(user: User, edit db: State, thread_id: Int, terms: Terms)
   db.threads.put(thread_id, Thread { ..thread, closing })
 }
 
-fn close(edit db: State, thread_id: Int, take outcome: Outcome, at: Moment) {
+fn close(edit db: State, edit tx: Tx, thread_id: Int, take outcome: Outcome, at: Moment) {
   thread = db.threads.get(thread_id) else panic("the caller has just found it")
   closing = Closing { outcome, at, sibling_ids: db.sibling_ids() }
   db.threads.put(thread_id, Thread { ..thread, closing })
+  news.tell(db, edit tx, thread_id, :closed)
 }
 
 // An outcome as the page shows it.

@@ -24,5 +24,5 @@ export mutation back(user: User, edit db: State, edit tx: Tx, thread_id: Int, ch
   number = choice else return db.votes.remove((thread_id, sibling.id))
   if not db.proposals.has((thread_id, number)) { fail calls.not_found("There's no such proposal.") }
   db.votes.put((thread_id, sibling.id), number)
-  closing.close_if_agreed(edit db, thread_id, tx.now)
+  closing.close_if_agreed(edit db, edit tx, thread_id)
 }

@@ -7,6 +7,7 @@ import ./account_mail
 import ./closing
 import ./conversation
 import ./family
+import ./news
 import ./people
 import ./proposals
 import ./reading
@@ -39,7 +40,16 @@ pub fn add(edit router: backend.Router) {
   threads.add_routes(edit router)
   time_outs.add_routes(edit router)
   backend.add_sign_out(edit router, database)
+  add_jobs(edit router)
+}
+
+fn add_jobs(edit router: backend.Router) {
   router.background(() => account_mail.send_links(database))
+  router.background(() => news.send_letters())
+  router.background(() => {
+    jobs.when_due(database, db => db.reminders.times(it => it.due), news.remind)
+  })
+
   router.background(() => {
     jobs.when_due(database, db => db.time_outs.times(it => it.ends), time_outs.run_out)
   })

@@ -20,6 +20,7 @@ pub State is saved_state.Stored {
       proposals: _,
       votes: _,
       events_seen: _,  // Nothing depends on these but a count of what's new.
+      reminders: _,    // These only send mail.
     } = after
 
     is_moderator = tx.role >= Role.moderator.rank

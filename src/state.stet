@@ -28,7 +28,7 @@ pub type Terms = Text
 
 pub data Settings { name: UserName = "A Family Time-Out", time_zone: Text = "UTC" }
 
-pub data Person { name: UserName, role: Role, is_removed: Bool = false }
+pub data Person { name: UserName, role: Role, is_removed: Bool = false, wants_mail: Bool = true }
 
 pub table Topic | label: Str {
   costs         | "Costs"
@@ -88,6 +88,12 @@ pub TimeOutIndexes is store.Indexes<InThread, TimeOut> {
   }
 }
 
+pub data ReminderIndexes { due: store.Due }
+
+pub ReminderIndexes is store.Indexes<Int, Moment> {
+  fn add_keys(edit self, _thread_id: Int, at: Moment) { @due.add(at) }
+}
+
 pub type State {
   pub settings: Settings = Settings {},
   pub people: store.Table<Text, Person> = store.Table(),  // by account id
@@ -103,6 +109,9 @@ pub type State {
 
   // How far someone has read, by thread and person.
   pub events_seen: store.Table<(Int, Text), Int> = store.Table(),
+
+  // When to remind the family of a deadline, by thread.
+  pub reminders: store.Table<Int, Moment, store.InMemory, ReminderIndexes> = store.Table(),
 }
 
 pub State is store.Tables

@@ -2,8 +2,10 @@
 import calls
 import time
 import server/backend { Now, Tx, User }
+import ../share/limits { final_stretch }
 import ./access { Viewer }
 import ./calendar
+import ./news
 import ./reading
 import ./state { State, Thread }
 
@@ -64,6 +66,7 @@ export mutation start(user: User, edit db: State, edit tx: Tx, new: NewThread) -
   NewThread { title, topic, opening, decide_by } = new
   check_date(decide_by, today: calendar.date_at(db.settings.time_zone, tx.now))
   id = db.threads.size() + 1
+  deadline = calendar.end_of(db.settings.time_zone, decide_by)
   db.threads.insert(id, Thread {
     title,
     topic,
@@ -71,9 +74,12 @@ export mutation start(user: User, edit db: State, edit tx: Tx, new: NewThread) -
     starter_id: viewer.id,
     started_at: tx.now,
     decide_by,
-    deadline: calendar.end_of(db.settings.time_zone, decide_by),
+    deadline,
   })
 
+  reminder = deadline - final_stretch
+  if reminder > tx.now { db.reminders.put(id, reminder) }
+  news.tell(db, edit tx, id, :started)
   id
 }
 

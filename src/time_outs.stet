@@ -2,6 +2,7 @@
 import calls
 import server/backend { Tx, User }
 import ./access
+import ./news
 import ./pauses { TimeOut }
 import ./state { State }
 
@@ -10,7 +11,9 @@ export mutation call(user: User, edit db: State, edit tx: Tx, thread_id: Int) ->
   viewer = access.viewer(db, user)
   if access.time_out_refusal(db, viewer, thread_id, tx.now) is some(refusal) { fail refusal }
   number = db.time_outs.count_under(thread_id) + 1
-  db.time_outs.insert((thread_id, number), TimeOut(viewer.id, db.month_at(tx.now), tx.now))
+  time_out = TimeOut(viewer.id, db.month_at(tx.now), tx.now)
+  db.time_outs.insert((thread_id, number), time_out)
+  news.tell(db, edit tx, thread_id, :paused(time_out.ends_at))
   number
 }
 
@@ -32,6 +35,7 @@ export mutation end_early(user: User, edit db: State, edit tx: Tx, thread_id: In
   key = (thread_id, number)
   time_out = access.running_time_out(db, moderator, key, tx.now)
   db.time_outs.put(key, TimeOut { ..time_out, ends_at: tx.now, stage: :ended_early(moderator.id) })
+  news.tell(db, edit tx, thread_id, :resumed)
 }
 
 // A job calls this when a pause's day is up. Saving something is what refreshes the open screens.
@@ -39,5 +43,6 @@ pub fn run_out(edit db: State, edit tx: Tx, key: state.InThread) {
   time_out = db.time_outs.get(key) else return
   if time_out.stage is :running and tx.now >= time_out.ends_at {
     db.time_outs.put(key, TimeOut { ..time_out, stage: :ran_out })
+    news.tell(db, edit tx, key.0, :resumed)
   }
 }

@@ -11,6 +11,7 @@ view AccountScreen() at "/account" in Shell {
   <main class="flow narrow">
     <h1>"Your account"</h1>
     <NameForm name={@me.name}/>
+    <MailSwitch wants_mail={@me.wants_mail}/>
     <PasswordForm/>
   </main>
 }
@@ -30,6 +31,25 @@ view NameForm(name: account.UserName) {
     <Field label="Your name" value={edit @draft} required autocomplete="nickname"/>
     <footer><button>"Save name"</button></footer>
   </form>
+}
+
+view MailSwitch(wants_mail: Bool) {
+  live is_on = Server.account.set_wants_mail.pending.last()?.args.wants_mail else wants_mail
+
+  <div class="card stack">
+    <label>
+      <input
+        type="checkbox"
+        role="switch"
+        checked={@is_on}
+        on.change={Server.account.set_wants_mail(checked)}
+      />
+      "Email me when a thread needs me"
+    </label>
+    <small class="muted">
+      "That's when one starts, is paused, reopens, has two days left or closes. Replies send no email."
+    </small>
+  </div>
 }
 
 view PasswordForm() {

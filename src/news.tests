@@ -1,0 +1,89 @@
+import test_tabs
+import server/scenarios { Checkpoint, checkpoint, last_as_reply, set_peer, wait }
+import ./account { moderator }
+import ./family { move_family_to }
+import ./main { play }
+import ./people { id_of, invited }
+import ./proposals { thread_with_proposals }
+import ./statements { writing }
+import ./threads { start_thread }
+import ./time_outs
+
+with scenarios
+
+// The subjects of the mail that has gone to someone, once the queue has had time to send it.
+fn subjects(name: Str, since: Checkpoint) -> List<Text> {
+  wait(10s)
+  since.outgoing_calls("MAIL {name}@example.com").map(call => {
+    line = call.text.lines().first_where(it => it.lower_ascii().starts_with("subject: ")) else never
+    Text(line[9..])
+  })
+}
+
+test "the family hears as a thread starts, pauses, resumes, runs short of time and closes" {
+  play(() => {
+    (ann, _) = (invited("Ann"), invited("Bo"))
+    move_family_to("Europe/Berlin")
+    since = checkpoint()
+    id = start_thread(ann)
+    wait(1m)
+    _ = ann.send(Server.time_outs.call(id))
+    _ = ann.send(writing(id, "I'm exhausted."))
+    expect subjects("bo", since) == ["To decide: Who pays?", "Time-out: Who pays?"]
+    letter = last_as_reply(since.outgoing_calls("MAIL bo@example.com"))
+    expect letter.contains("until Tuesday, March 2 at 10:01 AM CET")
+    expect letter.contains("https://app.example/threads/{id}")
+
+    wait(7 * 24h + 13h)  // The last two days begin in under an hour.
+    expect subjects("ann", since) == ["The pause is over: Who pays?"]
+    wait(1h)
+    expect subjects("ann", since)[1..] == ["Two days left: Who pays?"]
+    wait(48h)
+    expect subjects("ann", since)[2..] == ["Closed: Who pays?"]
+    expect not since.outgoing_calls("MAIL").any(call => call.text.contains("exhausted"))
+  })
+}
+
+test "a pause that's ended early is announced once, and a decided thread needs no reminder" {
+  play(() => {
+    ann = invited("Ann")
+    id = thread_with_proposals(ann)
+    since = checkpoint()
+    moderator().send(Server.time_outs.end_early(id, ann.send(Server.time_outs.call(id))))
+    wait(1m)
+    ann.send(Server.proposals.back(id, 1))
+    wait(11 * 24h)
+    expect subjects("ann", since) == ["The pause is over: Who pays?"]
+    expect subjects("admin", since).count(it => it == "Closed: Who pays?") == 1
+  })
+}
+
+test "nothing goes to someone who has turned it off, been removed or not yet accepted"
+    with test_tabs {
+  play(() => {
+    (ann, bo, _) = (invited("Ann"), invited("Bo"), invited("Cy"))
+    bo.open_tab("/account").click("Email me when a thread needs me")
+    moderator().send(Server.people.set_removed(id_of("Cy"), true))
+    moderator().send(Server.people.invite("Di", "di@example.com", :sibling))
+    wait(20s)
+    since = checkpoint()
+    _ = start_thread(ann, title: "Who\r\nBcc: pays?")
+    expect subjects("admin", since) == ["To decide: Who Bcc: pays?"]
+    expect since.outgoing_calls("MAIL").size == 1
+  })
+}
+
+test "a time-out works while the mail relay is down, and its news goes out later" {
+  play(() => {
+    ann = invited("Ann")
+    id = start_thread(ann)
+    wait(20s)
+    set_peer("smtp", :down)
+    _ = ann.send(Server.time_outs.call(id))
+    wait(1m)
+    since = checkpoint()
+    set_peer("smtp", :ok)
+    wait(11m)
+    expect subjects("admin", since) == ["Time-out: Who pays?"]
+  })
+}
