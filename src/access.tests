@@ -1,9 +1,14 @@
 import server/access_test { Customer }
+import server/request_search
 import server/scenarios { anonymous }
 import server/two_worlds
 import ./account { moderator }
 import ./main { play }
 import ./people { id_of, invited }
+import ./proposals { thread_with_proposals }
+import ./statements { writing }
+import ./time_outs
+import ./closing
 
 with scenarios
 
@@ -12,6 +17,13 @@ with scenarios
 test "each route refuses those whom it isn't for" {
   set_time_limit(5m)
   access_test.run(play, set_up_people, [:shared("/*")])
+}
+
+// This sends generated requests, moves the clock and restarts the server. Setting a password takes
+// a mailed code, so reset.tests has that.
+test "no request breaks a rule or panics" (seed: request_search.Seed) {
+  set_time_limit(10m)
+  request_search.run(play, seed, set_up_people, except: ["POST /_calls/reset/set_password"])
 }
 
 // This plays a scene twice, changing only a secret, and fails if any route then sends an outsider
@@ -26,6 +38,14 @@ test "only a moderator can tell what someone's email address is" {
       () => rose.post_call(Server.people.invite("Ann", "ann@example.com", :sibling)),
       () => rose.post_call(Server.people.invite("Ann", "amy@example.com", :sibling)),
     )
+
+    // It can't work out the arguments for these by itself.
+    id = thread_with_proposals(bo)
+    number = bo.send(Server.time_outs.call(id))
+    _ = bo.send(writing(id, "I'm sorry."))
+    bo.send(Server.time_outs.set_ready(id, number, true))
+    _ = bo.post_call(Server.time_outs.end_early(id, number))
+    _ = bo.post_call(Server.closing.settle(id, "Bo pays."))
   })
 }
 
@@ -37,6 +57,12 @@ fn set_up_people(name: Str) -> Customer {
   (sibling, signed_out, removed) = (invited(name), invited("old-{name}"), invited("left-{name}"))
   expect signed_out.post("/_calls/sign_out", "").status() == 204
   moderator().send(Server.people.set_removed(id_of("left-{name}"), true))
+  moderator().send(Server.people.invite("typo-{name}", "typo-{name}@example.com", :sibling))
+  moderator().send(Server.people.withdraw(id_of("typo-{name}")))
+  sibling.send(Server.proposals.back(thread_with_proposals(sibling), 1))
+  paused_id = thread_with_proposals(sibling)
+  _ = sibling.send(Server.time_outs.call(paused_id))
+  _ = sibling.send(writing(paused_id, "I'm tired."))
   Customer {
     people: [sibling],
     staff: [moderator()],
