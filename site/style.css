@@ -13,6 +13,12 @@
   --pause-soft: light-dark(#eef0fa, #21233a);
 }
 
+/* Boxes space what's in them with `gap`, so the look's margins would come on top of that. */
+:is(.card, .conversation, .heading, .verdict, .how-it-works) :is(h1, h2, p, ol, ul, article, form, header, footer) { margin-block: 0 }
+
+main.narrow { max-width: 40rem; margin-inline: auto }
+main.narrow > * { max-width: none }
+form > footer { align-items: center; padding-top: 0; border-top: 0 }
 .cards { display: grid; gap: .75rem; margin: 0; padding: 0; list-style: none }
 .badge.paused { background: var(--pause-soft); color: var(--pause) }
 .prose { white-space: pre-wrap; overflow-wrap: anywhere; line-height: 1.55 }

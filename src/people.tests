@@ -22,12 +22,14 @@ pub fn id_of(name: Str) -> Text {
 test "the moderator invites a sibling, changes their role, and removes them" with test_tabs {
   play(() => {
     (tab, since) = (moderator().open_tab("/"), checkpoint())
-    tab.click("Family")
+    tab.click("Invite the siblings")
     tab.type("Their name", "Ann")
     tab.type("Their email", "ann@example.com")
     tab.click("Send the invitation")
     expect tab.texts(css(".people .badge")) == ["Moderator", "Invited", "Sibling"]
     anonymous().send(Server.reset.set_password(mailed_code("Ann", since), "a-password"))
+
+    expect moderator().open_tab("/").count(css(".first-steps")) == 0
 
     ann = signed_in("Ann")
     expect ann.send(Server.account.me()).role is :sibling

@@ -45,7 +45,13 @@ view AccountRow(account: Account) {
       <span class="badge warning">"Invited"</span>
     }
     <span class="badge">{account.role.label}</span>
-    if not account.is_me { <AccountMenu account={account}/> }
+    if account.is_me {
+      <a class="button ghost icon" href="/account" aria-label="Change your name">
+        <Icon name={icons.pencil}/>
+      </a>
+    } else {
+      <AccountMenu account={account}/>
+    }
   </li>
 }
 

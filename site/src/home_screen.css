@@ -5,6 +5,7 @@
 .thread-card h2 a::after { content: ""; position: absolute; inset: 0 }
 .thread-card:hover { border-color: var(--ring) }
 .thread-card .row { --gap: .4rem }
+.thread-card p { font-size: .92rem }
 
 .date-tile { flex: none; display: grid; width: 3.6rem; overflow: hidden; text-align: center; border-radius: var(--radius); background: var(--selected) }
 .date-tile span { padding: .15rem; font-size: .72rem; font-weight: 600; letter-spacing: .06em; text-transform: uppercase; background: var(--primary); color: var(--primary-foreground) }
@@ -14,3 +15,4 @@
 .how-it-works { display: grid; gap: .5rem; padding: .5rem 1rem; font-size: .92rem; color: var(--muted-foreground) }
 .how-it-works h2 { color: var(--foreground) }
 .how-it-works ol { display: grid; gap: .35rem; margin: 0; padding-inline-start: 1.2rem }
+.first-steps { --gap: .5rem; margin-bottom: 1.5rem; background: var(--selected) }

@@ -22,6 +22,7 @@ view HomeScreen() at "/" in Shell {
       </hgroup>
       <a class="button primary" href="/new"><Icon name={icons.plus}/>"Start a thread"</a>
     </header>
+    if not @roster.relatives.any(it => it.role is :sibling) { <FirstSteps/> }
     <div class="with-aside">
       if @open.is_empty() {
         <div class="card empty">
@@ -39,6 +40,19 @@ view HomeScreen() at "/" in Shell {
       </aside>
     </div>
   </main>
+}
+
+// With no siblings yet, whoever sees this is the moderator.
+view FirstSteps() {
+  <div class="card stack first-steps">
+    <h2>"Welcome. You're the moderator."</h2>
+    <p>"You take no side. You look after who is here, and can end a pause early."</p>
+    <ol>
+      <li><a href="/account">"Give your name"</a></li>
+      <li><a href="/family">"Choose the family's time zone"</a></li>
+      <li><a href="/family">"Invite the siblings"</a></li>
+    </ol>
+  </div>
 }
 
 view ThreadCard(thread: Summary) {

@@ -46,7 +46,7 @@ pub view Shell(children: view()) in Layout {
         <Icon name={icons.heart_handshake}/><span>{@settings.name}</span>
       </a>
       <nav>
-        <a href="/" aria-current={if router.segments().is_empty() { "page" }}>
+        <a href="/" aria-current={if router.segments() is [] | ["threads", ..] { "page" }}>
           <Icon name={icons.messages_square}/>
           "Threads"
         </a>

@@ -38,7 +38,9 @@ view NewThreadScreen() at "/new" in Shell {
         <label>"What should everyone know?" <textarea name="opening" required></textarea></label>
       </div>
       <Field label="Decide by" name="decide_by" type="date" required/>
-      <p class="muted">"The thread closes at the end of that day, and nobody can move the date."</p>
+      <p class="muted">
+        "The thread closes at the end of that day, and nobody can move the date. Allow four days or more, to leave room for a time-out."
+      </p>
       <footer>
         <button class="primary">"Start the thread"</button>
         <button type="button" class="ghost" on.click={router.push("/")}>"Cancel"</button>

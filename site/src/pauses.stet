@@ -10,7 +10,13 @@ import ./statements { StatementForm, Statements }
 
 pub view TimeOutButton(thread: Conversation) {
   fn call() {
-    detail = "Nobody can reply for a day, and each sibling may write one private statement. This uses {if thread.time_outs_left == 1 { "your last time-out" } else { "one of your two time-outs" }} for the month."
+    cost = if thread.time_outs_left == 1 {
+      "your last time-out"
+    } else {
+      "one of your two time-outs"
+    }
+
+    detail = "Nobody can reply for a day, and each sibling may write one private statement. This uses {cost} for the month."
     if await dialog.confirm("Call a time-out?", detail, accept: "Pause for a day") {
       _ = await Server.time_outs.call(thread.id)
     }
@@ -33,8 +39,16 @@ pub view TimeOutButton(thread: Conversation) {
   </small>
 }
 
+// The pause itself is at the end of the conversation, which may be a long way down.
+pub view PauseNotice() {
+  <div class="pause-notice">
+    <Icon name={icons.pause}/>
+    <span>"This thread is paused. " <a href="#pause">"Go to the time-out"</a></span>
+  </div>
+}
+
 pub view RunningPause(pause: Pause, thread: Conversation) {
-  <section class="pause running" aria-label="Time-out">
+  <section id="pause" class="pause running" aria-label="Time-out">
     <header>
       <span class="pause-mark"><Icon name={icons.pause}/></span>
       <div>
@@ -90,7 +104,9 @@ view EndButton(pause: Pause) {
     }
   }
 
-  <button on.click={await end()}><Icon name={icons.play}/>"End the pause now"</button>
+  <button class="primary" on.click={await end()}>
+    <Icon name={icons.play}/>"End the pause now"
+  </button>
 }
 
 pub view PastPause(pause: Pause) {

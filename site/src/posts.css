@@ -5,6 +5,5 @@
 .bubble header :global(time) { font-size: .85rem }
 .mine .bubble { background: color-mix(in oklab, var(--selected) 55%, var(--card)) }
 
-.reply-form { max-width: none; margin-top: .5rem }
+.reply-form { gap: .7rem; max-width: none }
 .reply-form textarea { width: 100% }
-.reply-form footer { align-items: center }

@@ -1,3 +1,4 @@
+#proposals { scroll-margin-top: 5rem }
 .proposal { display: grid; gap: .45rem; padding: .8rem; border: 1px solid var(--border); border-radius: var(--radius) }
 .proposal.backed { border-color: var(--ring); background: color-mix(in oklab, var(--selected) 55%, var(--card)) }
 .proposal footer { display: flex; gap: .5rem; align-items: center; justify-content: space-between }

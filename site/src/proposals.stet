@@ -64,7 +64,7 @@ view ProposalView(proposal: Proposal, thread: Conversation, may_vote: Bool) {
       } else if may_vote {
         <button class="small" aria-label="Back proposal {proposal.number}" on.click={await back()}>
           <Icon name={icons.check}/>
-          "Back"
+          "Back this"
         </button>
       }
     </footer>

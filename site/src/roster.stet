@@ -9,7 +9,7 @@ pub view RosterCard(roster: Roster) {
   <section class="card stack" aria-label="Time-outs left">
     <hgroup>
       <h2>"Time-outs left in {locale.date(roster.month, :month)}"</h2>
-      <p>"Each sibling gets two more on the 1st."</p>
+      <p>"Each sibling is back to two on the 1st."</p>
     </hgroup>
     <ul class="roster">
       for relative in roster.relatives {

@@ -1,7 +1,7 @@
 .statement-form, .statement { padding: 1rem; border-radius: var(--radius); background: var(--card) }
 .statement-form { max-width: none }
 .statement-form textarea { width: 100%; min-height: 9rem }
-.statement-form footer { align-items: center }
+.statement-form footer { justify-content: start }
 .sealed { display: flex; gap: .4rem; align-items: center; color: var(--pause) }
 
 /* Side by side and the same size, since none of them came first. */

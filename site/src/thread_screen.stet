@@ -5,7 +5,7 @@ import widgets/relative_time { RelativeTime }
 import ../../src/conversation { Conversation }
 import ../../src/reading
 import ./layout { Shell }
-import ./pauses { PastPause, RunningPause }
+import ./pauses { PastPause, PauseNotice, RunningPause }
 import ./posts { PostView, ReplyForm }
 import ./proposals { ProposalNote, ProposalsCard }
 import ./timeline { TimelineCard }
@@ -24,6 +24,7 @@ view ThreadScreen(id: Int) at "/threads/{id}" in Shell {
   <title>{@thread.title}</title>
   <main class="flow">
     <Heading thread={@thread}/>
+    if @thread.is_paused { <PauseNotice/> }
     if @thread.ending is some(ending) {
       <VerdictView ending={ending}/>
       if ending.verdict is :undecided and @thread.my_role is :moderator {
@@ -56,7 +57,7 @@ view Heading(thread: Conversation) {
   <div class="heading">
     <a href="/" class="back"><Icon name={icons.arrow_left}/>"All threads"</a>
     <h1>{thread.title}</h1>
-    <p class="row muted">
+    <p class="muted">
       <span class="badge">{thread.topic.label}</span>
       <span>
         "Decide by {locale.date(thread.decide_by, :full)}"
@@ -66,5 +67,6 @@ view Heading(thread: Conversation) {
         }
       </span>
     </p>
+    <a href="#proposals" class="narrow-only">"Proposals ({thread.proposals.size})"</a>
   </div>
 }

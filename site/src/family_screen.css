@@ -1,0 +1,1 @@
+.people li { gap: .6rem; align-items: center }
