@@ -85,3 +85,41 @@ test "one moderator can hand over to another, but can't leave the family without
     expect rose.send(Server.people.set_removed(rose_id, true)) fails e and e.kind is :forbidden
   })
 }
+
+test "nobody can go by someone else's name" with test_tabs {
+  play(() => {
+    (_, bo) = (invited("Ann"), invited("Bo"))
+    taken = "Someone in the family already goes by that name."
+    expect moderator().send(Server.people.invite("ann", "amy@example.com", :sibling)) fails e
+      and e.message == taken
+    tab = bo.open_tab("/account")
+    tab.type("Your name", " ANN")
+    tab.click("Save name")
+    expect tab.has_text(css("body"), taken) and bo.send(Server.account.me()).name == "Bo"
+  })
+}
+
+test "an invitation that has expired can be sent again" with test_tabs {
+  play(() => {
+    moderator().send(Server.people.invite("Ann", "ann@example.com", each(Role.all)))
+    scenarios.wait(8 * 24h)
+    (tab, since) = (moderator().open_tab("/family"), checkpoint())
+    tab.click("Change Ann")
+    tab.click("Send the invitation again")
+    anonymous().send(Server.reset.set_password(mailed_code("Ann", since), "a-password"))
+    expect signed_in("Ann").send(Server.account.me()).name == "Ann"
+  })
+}
+
+test "the moderator's mistakes are explained" {
+  play(() => {
+    _ = invited("Ann")
+    for (call, words) in [
+      (Server.people.invite("Amy", "ann@example.com", :sibling), "already has an account"),
+      (Server.people.invite("Amy", "amy", :sibling), "isn't a valid name or email address"),
+      (Server.people.withdraw(id_of("Ann")), "can't be withdrawn"),
+    ] {
+      expect moderator().send(call) fails e and e.message.contains(words)
+    }
+  })
+}

@@ -63,6 +63,11 @@ view AccountMenu(account: Account) {
     }
   }
 
+  fn invite_again() {
+    await Server.people.invite(account.name, account.email, account.role)
+    toasts.show("A new invitation is on its way.", kind: :success)
+  }
+
   fn remove() {
     detail = "They'll be signed out, and their vote will no longer count. What they wrote stays."
     if await dialog.confirm(
@@ -85,6 +90,7 @@ view AccountMenu(account: Account) {
       </menus.MenuItem>
     }
     if account.is_invited {
+      <menus.MenuItem on.click={await invite_again()}>"Send the invitation again"</menus.MenuItem>
       <menus.MenuItem on.click={await Server.people.withdraw(account.id)}>
         "Take back the invitation"
       </menus.MenuItem>
