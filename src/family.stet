@@ -24,7 +24,8 @@ export query roster(user: User, db: State, now: Now) -> Roster {
   Roster { month: db.month_at(now), relatives: relatives.sorted_by(it => it.role.rank) }
 }
 
-pub data Settings { name: state.UserName, time_zone: Text }
+// `time_zone` is optional because its field can be left blank.
+pub data Settings { name: state.UserName, time_zone: Text? }
 
 fn shown(saved: state.Settings) -> Settings {
   Settings { name: saved.name, time_zone: saved.time_zone }
@@ -38,10 +39,11 @@ export query time_zones(_: Staff) -> List<Text> { tzdata.names() }
 
 export mutation change_settings(_: Staff, edit db: State, change: Edit<Settings>) -> Settings {
   changed = change.over(shown(db.settings))
-  if tzdata.load(changed.time_zone) is none {
+  time_zone = changed.time_zone else ""
+  if tzdata.load(time_zone) is none {
     fail calls.invalid("Choose a time zone from the list.", field: "time_zone")
   }
 
-  db.settings = state.Settings { name: changed.name, time_zone: changed.time_zone }
+  db.settings = state.Settings { name: changed.name, time_zone }
   changed
 }

@@ -23,6 +23,12 @@ test "the moderator names the space, and is offered their own time zone" with te
     tab.click("Save settings")
     expect tab.texts(css(".brand")) == ["Mom's care"]
     expect moderator().send(Server.family.settings()).time_zone == "Europe/Berlin"
+    expect tab.value("Time zone") == "Europe/Berlin"
+
+    tab.type("Time zone", "new york")
+    tab.click("America/New York")
+    tab.click("Save settings")
+    expect moderator().send(Server.family.settings()).time_zone == "America/New_York"
   })
 }
 

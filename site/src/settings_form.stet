@@ -1,12 +1,20 @@
 // The form in which the moderator names the space and chooses the family's time zone.
 import editing { Draft }
 import locale
+import text_search
+import widgets/combobox
 import widgets/toasts
 import ../../src/family { Settings }
 import ./layout { Field }
 
+fn option(time_zone: Str) -> combobox.Option {
+  combobox.Option { value: time_zone, label: time_zone.replace("_", " ") }
+}
+
 pub view SettingsForm(settings: Settings, time_zones: List<Text>) {
   var draft = Draft.of(settings)
+  var typed = ""
+  live offered = time_zones.map(name => option(name)).filter(it => text_search.contains(it.label, @typed))
 
   <form
     class="card"
@@ -26,11 +34,14 @@ pub view SettingsForm(settings: Settings, time_zones: List<Text>) {
     />
     <label>
       "Time zone"
-      <select value={edit @draft.time_zone}>
-        for name in time_zones {
-          <option value={name}>{name}</option>
-        }
-      </select>
+      <combobox.SelectField
+        aria-label="Time zone"
+        value={edit @draft.time_zone}
+        options={@offered}
+        saved={settings.time_zone.map(name => option(name))}
+        on.search={@typed = value}
+        required
+      />
       <small>"New deadlines, and each month's time-outs, go by midnight here."</small>
     </label>
     <footer>
