@@ -33,10 +33,9 @@ pub fn people(db: State, _viewer: Viewer) -> List<(Text, Person)> {
   db.people.all().to_list().sorted_by(((_, person)) => text_search.fold(person.name))
 }
 
-// The siblings who count in a thread, in the order of their names. Once it has closed, that's those
-// who counted then.
+// The siblings who count in a thread, in the order of their names.
 pub fn siblings(db: State, viewer: Viewer, thread_id: Int) -> List<(Text, Person)> {
-  ids = db.threads.get(thread_id)?.closing?.sibling_ids else db.sibling_ids()
+  ids = db.voters_in(thread_id)
   people(db, viewer).filter(((id, _)) => ids.has(id))
 }
 

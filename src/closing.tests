@@ -172,3 +172,16 @@ test "a thread that's under way can't be withdrawn to get out of its deadline" {
     expect ann.send(Server.closing.withdraw(id)) fails e and e.message.contains("under way")
   })
 }
+
+test "an invitee who counted at the deadline still does once their invitation is taken back" {
+  play(() => {
+    (ann, bo) = (invited("Ann"), invited("Bo"))
+    moderator().send(Server.people.invite("Cy", "cy@example.com", :sibling))
+    id = thread_with_proposals(ann, 1)
+    for sibling in [copy ann, bo] { sibling.send(Server.proposals.back(id, 1)) }
+    wait(16h)
+    moderator().send(Server.people.withdraw(id_of("Cy")))
+    expect verdicts(ann) == [:decided("Split it evenly.", 2, 3)]
+    expect ann.send(Server.conversation.read(id)).sibling_count == 3
+  })
+}

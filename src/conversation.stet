@@ -85,7 +85,7 @@ export query read(user: User, db: State, now: Now, id: Int) -> Conversation {
     is_closed: thread.is_closed(now),
     is_paused: db.is_paused(id, now),
     my_role: viewer.role,
-    sibling_count: access.siblings(db, viewer, id).size,
+    sibling_count: db.voters_in(id).size,
     may_withdraw: access.withdrawal_refusal(db, viewer, id, now) is none,
     time_outs_left: db.time_outs_left(viewer.id, now),
     time_out_refusal: access.time_out_refusal(db, viewer, id, now)?.message,

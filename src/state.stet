@@ -174,6 +174,11 @@ pub fn State.sibling_ids(self) -> List<Text> {
     .map(((id, _)) => id)
 }
 
+// The siblings who count in a thread. Once it has closed, that's those who counted then.
+pub fn State.voters_in(self, thread_id: Int) -> List<Text> {
+  @threads.get(thread_id)?.closing?.sibling_ids else @sibling_ids()
+}
+
 // What each of these siblings backs in a thread.
 pub fn State.ballots(self, thread_id: Int, sibling_ids: [Text]) -> List<Int?> {
   sibling_ids.map(id => @votes.get((thread_id, id)))
