@@ -51,6 +51,7 @@ Deadlines and the record:
 - A time-out that is ended early is still spent, and another may be called straight after it.
 - Whoever calls a time-out gives no reason, since that would be having the last word.
 - Statements appear in the order of their authors' names, and don't say when they were written.
+- Only what was saved appears. Unsaved typing is kept on its writer's device until they sign out.
 - During a pause a sibling may say that they're ready to talk again. Everyone sees that, and it only informs the moderator.
 - A sibling backs one proposal at a time, and can change their mind until the thread closes.
 - A thread closes early once every sibling backs the same proposal. Otherwise, at the deadline, a proposal that more than half of them back is the decision. If there is none, the moderator can write down, once, how the family settled it.

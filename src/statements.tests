@@ -3,7 +3,7 @@ import server/scenarios {
   Reply, TestClient, anonymous, becomes_true, kill, move_clock, start, wait,
 }
 import server/two_worlds
-import ./account { moderator }
+import ./account { moderator, sign_in_by_form }
 import ./conversation
 import ./main { play }
 import ./people { id_of, invited }
@@ -152,6 +152,22 @@ test "a statement keeps its seal, and still appears, if its author is removed" {
     expect statements_for(bo, id) == [[]]
     wait(24h)
     expect statements_for(bo, id) == [["Ann: Goodbye."]]
+  })
+}
+
+test "a half-written statement outlasts a reload, but not a sign-out" with test_tabs {
+  play(() => {
+    ann = invited("Ann")
+    address = "/threads/{paused_thread(ann)}"
+    tab = ann.open_tab(address)
+    tab.type("Your private statement", "I'm exhau")
+    tab.reload()
+    expect tab.value("Your private statement") == "I'm exhau"
+    tab.click("Your menu")
+    tab.click("Sign out")
+    sign_in_by_form(tab, "ann", "a-password")
+    tab.visit(address)
+    expect tab.value("Your private statement") == "" and not tab.screen().contains("exhau")
   })
 }
 

@@ -1,5 +1,6 @@
 // The page. Each screen is a view with an address, in one of the files that's imported here.
 import calls { CallError }
+import site
 import ./account_screen
 import ./decisions_screen
 import ./family_screen
@@ -9,6 +10,9 @@ import ./new_thread_screen
 import ./reset_screens
 import ./sign_in { Welcome }
 import ./thread_screen
+
+// A family may share a computer, so a half-written statement mustn't outlast a sign-out.
+const config = site.Config { erase_unsent_at_sign_out: true }
 
 // This takes a screen's place if there's no such address, or if a query that the screen awaits is
 // refused.
