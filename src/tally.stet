@@ -22,6 +22,8 @@ pub fn majority(ballots: [Int?]) -> Int? {
 pub fn unanimous(ballots: [Int?]) -> Int? {
   claim if result is some(winner) {
     ballots.size > 0 and ballots.count(it => it == winner) == ballots.size
+  } else {
+    ballots.is_empty() or any ballot in ballots { ballot is none or ballot != ballots[0] }
   }
 
   winner = try majority(ballots)

@@ -8,6 +8,9 @@ import ./state { State }
 
 // Returns the time-out's number in its thread.
 export mutation call(user: User, edit db: State, edit tx: Tx, thread_id: Int) -> Int {
+  // A time-out that is refused costs nothing.
+  claim if fails { identical(db, old db) }
+
   viewer = access.viewer(db, user)
   if access.time_out_refusal(db, viewer, thread_id, tx.now) is some(refusal) { fail refusal }
   number = db.time_outs.count_under(thread_id) + 1

@@ -14,7 +14,8 @@ fn option(time_zone: Str) -> combobox.Option {
 pub view SettingsForm(settings: Settings, time_zones: List<Text>) {
   var draft = Draft.of(settings)
   var typed = ""
-  live offered = time_zones.map(name => option(name)).filter(it => text_search.contains(it.label, @typed))
+  live offered =
+    time_zones.map(name => option(name)).filter(it => text_search.contains(it.label, @typed))
 
   <form
     class="card"
