@@ -16,8 +16,6 @@ pub fn viewer(db: State, user: User) -> Viewer {
   Viewer { id: user.id, role }
 }
 
-pub fn settings(db: State, _viewer: Viewer) -> Settings { db.settings }
-
 // Like `viewer`, for what only one role may do.
 pub fn viewer_as(db: State, user: User, role: Role) -> Viewer {
   found = viewer(db, user)
@@ -27,6 +25,10 @@ pub fn viewer_as(db: State, user: User, role: Role) -> Viewer {
     :moderator => "Only the moderator can do that."
   })
 }
+
+// ## The family
+
+pub fn settings(db: State, _viewer: Viewer) -> Settings { db.settings }
 
 // Gives everyone with their id, in the order of their names. That includes those who were removed.
 pub fn people(db: State, _viewer: Viewer) -> List<(Text, Person)> {
@@ -38,6 +40,8 @@ pub fn siblings(db: State, viewer: Viewer, thread_id: Int) -> List<(Text, Person
   ids = db.voters_in(thread_id)
   people(db, viewer).filter(((id, _)) => ids.has(id))
 }
+
+// ## Threads
 
 // Everyone in the family may read every thread.
 pub fn threads(db: State, _viewer: Viewer) -> List<(Int, Thread)> { db.threads.all().to_list() }
@@ -59,8 +63,50 @@ pub fn vote(db: State, _viewer: Viewer, thread_id: Int, sibling_id: Str) -> Int?
   db.votes.get((thread_id, sibling_id))
 }
 
+pub fn events_seen(db: State, viewer: Viewer, thread_id: Int) -> Int {
+  db.events_seen.get((thread_id, viewer.id)) else 0
+}
+
+const closed = "This thread has closed."
+
+// Refuses unless people can add to this thread now.
+pub fn check_open(db: State, viewer: Viewer, thread_id: Int, now: Moment) {
+  if thread(db, viewer, thread_id).is_closed(now) { fail calls.invalid(closed) }
+  if db.is_paused(thread_id, now) {
+    fail calls.invalid("This thread is paused for a time-out, so that wasn't sent.")
+  }
+}
+
+// Returns why the viewer can't withdraw a thread, or none if they can.
+pub fn withdrawal_refusal(db: State, viewer: Viewer, thread_id: Int, now: Moment) -> CallError? {
+  found = thread(db, viewer, thread_id)
+  if found.starter_id != viewer.id {
+    return calls.forbidden("Only whoever started a thread can withdraw it.")
+  }
+
+  if found.is_closed(now) { return calls.invalid(closed) }
+  if db.is_only_by(thread_id, viewer.id) { return none }
+  calls.invalid("This thread is under way, so it can no longer be withdrawn.")
+}
+
+// ## Time-outs and statements
+
 pub fn time_outs(db: State, _viewer: Viewer, thread_id: Int) -> List<(InThread, TimeOut)> {
   db.time_outs.all().under(thread_id).to_list()
+}
+
+// Returns why the viewer can't call a time-out now, or none if they can. The thread's screen asks
+// too, so that it offers just what the server would allow.
+pub fn time_out_refusal(db: State, viewer: Viewer, thread_id: Int, now: Now) -> CallError? {
+  found = thread(db, viewer, thread_id)
+  if viewer.role is not :sibling {
+    return calls.forbidden("Only a sibling can call a time-out.")
+  }
+
+  if found.is_closed(now) { return calls.invalid(closed) }
+  used = db.time_outs_used(viewer.id, db.month_at(now))
+  refusal = try pauses.refusal(db.time_outs_in(thread_id), found.deadline, used, now)
+  calls.invalid(refusal.message)
 }
 
 // A request names the pause that it's for, so one that arrives late can't land in the next.
@@ -68,6 +114,8 @@ pub fn running_time_out(db: State, _viewer: Viewer, key: InThread, now: Moment) 
   if db.time_outs.get(key) is some(time_out) and time_out.is_running(now) { return time_out }
   fail calls.invalid("That pause is already over.")
 }
+
+pub fn is_ready(db: State, _viewer: Viewer, key: InPause) -> Bool { db.ready.get(key) else false }
 
 // The only way to look inside a statement. Its author always may, and everyone else once its pause
 // is over. Until then they get none, just as if it hadn't been written.
@@ -85,46 +133,4 @@ pub fn statement(db: State, viewer: Viewer, key: InPause, now: Moment) -> Messag
 
   stored = try db.statements.get(key)
   stored.read(private_rows.read_as(author_id))?.text
-}
-
-pub fn events_seen(db: State, viewer: Viewer, thread_id: Int) -> Int {
-  db.events_seen.get((thread_id, viewer.id)) else 0
-}
-
-pub fn is_ready(db: State, _viewer: Viewer, key: InPause) -> Bool { db.ready.get(key) else false }
-
-// Refuses unless people can add to this thread now.
-pub fn check_open(db: State, viewer: Viewer, thread_id: Int, now: Moment) {
-  if thread(db, viewer, thread_id).is_closed(now) { fail calls.invalid(closed) }
-  if db.is_paused(thread_id, now) {
-    fail calls.invalid("This thread is paused for a time-out, so that wasn't sent.")
-  }
-}
-
-const closed = "This thread has closed."
-
-// Returns why the viewer can't call a time-out now, or none if they can. The thread's screen asks
-// too, so that it offers just what the server would allow.
-pub fn time_out_refusal(db: State, viewer: Viewer, thread_id: Int, now: Now) -> CallError? {
-  found = thread(db, viewer, thread_id)
-  if viewer.role is not :sibling {
-    return calls.forbidden("Only a sibling can call a time-out.")
-  }
-
-  if found.is_closed(now) { return calls.invalid(closed) }
-  used = db.time_outs_used(viewer.id, db.month_at(now))
-  refusal = try pauses.refusal(db.time_outs_in(thread_id), found.deadline, used, now)
-  calls.invalid(refusal.message)
-}
-
-// Returns why the viewer can't withdraw a thread, or none if they can.
-pub fn withdrawal_refusal(db: State, viewer: Viewer, thread_id: Int, now: Moment) -> CallError? {
-  found = thread(db, viewer, thread_id)
-  if found.starter_id != viewer.id {
-    return calls.forbidden("Only whoever started a thread can withdraw it.")
-  }
-
-  if found.is_closed(now) { return calls.invalid(closed) }
-  if db.is_only_by(thread_id, viewer.id) { return none }
-  calls.invalid("This thread is under way, so it can no longer be withdrawn.")
 }

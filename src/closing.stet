@@ -75,6 +75,7 @@ pub fn ending(db: State, thread_id: Int, thread: Thread) -> Ending? {
     :withdrawn => :withdrawn
   }
 
+  // A deadline is the first instant of the next day, which isn't the day that people have in mind.
   day = min(calendar.date_at(db.settings.time_zone, closing.at), thread.decide_by)
   Ending { verdict, at: closing.at, day }
 }

@@ -1,4 +1,5 @@
 // What the server saves. rules.stet has the rules that every change to it has to follow.
+part lookups
 part rules
 
 import time
@@ -125,98 +126,4 @@ pub const store_options: saved_state.Options = saved_state.Options {
     names: :confirmed_emails,
     top_role: Role.moderator.rank,  // so that one moderator can hand over to another
   },
-}
-
-// ## Reading the rows
-// The rules and the mutations share these, so only their claims would notice a slip in one.
-
-// Only someone who never accepted their invitation loses their row, so every author has one.
-pub fn State.person(self, id: Str) -> Person {
-  @people.get(id) else panic("everyone who has signed in has a row")
-}
-
-// Returns none for a stranger, or for someone who has been removed.
-pub fn State.role_of(self, id: Str) -> Role? {
-  claim if @people.row(id) is some(row) and not row.is_removed {
-    result == row.role
-  } else {
-    result is none
-  }
-
-  person = try @people.get(id)
-  if person.is_removed { none } else { person.role }
-}
-
-// Whether people can add to this thread.
-pub fn State.is_open(self, thread_id: Int, now: Moment) -> Bool {
-  claim result
-    == (@threads.row(thread_id) is some(row)
-      and row.closing is none
-      and now < row.deadline
-      and not @is_paused(thread_id, now))
-
-  @threads.get(thread_id) is some(thread)
-    and not thread.is_closed(now)
-    and not @is_paused(thread_id, now)
-}
-
-pub fn State.is_paused(self, thread_id: Int, now: Moment) -> Bool {
-  claim result
-    == any key, row in @time_outs.contents() { key.0 == thread_id and row.is_running(now) }
-
-  @time_outs_in(thread_id).any(time_out => time_out.is_running(now))
-}
-
-// Gives them in the order of their numbers.
-pub fn State.time_outs_in(self, thread_id: Int) -> List<TimeOut> {
-  @time_outs.all().under(thread_id).values()
-}
-
-// The first day of the month that the family is in.
-pub fn State.month_at(self, now: Moment) -> time.Date {
-  calendar.date_at(@settings.time_zone, now).with_day(1)
-}
-
-pub fn State.time_outs_used(self, sibling_id: Str, month: time.Date) -> Int {
-  spec counted = @time_outs.rows_with(it => it.charged_to, (sibling_id, month))
-  claim result == min(counted.size(), 1 << 50)
-  claim every key, row in @time_outs.contents() {
-    counted.has(key) == (row.caller_id == sibling_id and row.month == month)
-  }
-
-  @time_outs.count_by(it => it.charged_to, (sibling_id, month))
-}
-
-pub fn State.time_outs_left(self, sibling_id: Str, now: Moment) -> Int {
-  monthly_time_outs - @time_outs_used(sibling_id, @month_at(now))
-}
-
-pub fn State.sibling_ids(self) -> List<Text> {
-  claim every id: Text { result.has(id) == (@role_of(id) is some(:sibling)) }
-
-  @people.all()
-    .to_list()
-    .filter(((_, person)) => person.role is :sibling and not person.is_removed)
-    .map(((id, _)) => id)
-}
-
-// The siblings who count in a thread. Once it has closed, that's those who counted then.
-pub fn State.voters_in(self, thread_id: Int) -> List<Text> {
-  @threads.get(thread_id)?.closing?.sibling_ids else @sibling_ids()
-}
-
-// What each of these siblings backs in a thread.
-pub fn State.ballots(self, thread_id: Int, sibling_ids: [Text]) -> List<Int?> {
-  claim result.size == sibling_ids.size
-  claim every i, id in sibling_ids { result[i] == @votes.row((thread_id, id)) }
-
-  sibling_ids.map(id => @votes.get((thread_id, id)))
-}
-
-// Whether no time-out has been called in this thread, and nobody but this person has taken part.
-pub fn State.is_only_by(self, thread_id: Int, person_id: Str) -> Bool {
-  @time_outs.count_under(thread_id) == 0
-    and @replies.all().under(thread_id).values().all(it => it.author_id == person_id)
-    and @proposals.all().under(thread_id).values().all(it => it.author_id == person_id)
-    and @votes.all().under(thread_id).keys().all(((_, voter_id)) => voter_id == person_id)
 }
