@@ -1,6 +1,5 @@
 // The frame around the screens.
 import avatar { Avatar }
-import drafts
 import icons { Icon }
 import router
 import widgets/dialog
@@ -64,7 +63,6 @@ pub view Shell(children: view()) in Layout {
       <AccountMenu name={@me.name}/>
     </header>
     children()
-    <drafts.UnsavedDrafts/>
   </div>
   <dialog.ConfirmDialog/>
   <toasts.ToastList/>

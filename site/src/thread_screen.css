@@ -3,3 +3,6 @@
 .heading .badge { margin-inline-end: .5rem }
 .back { display: inline-flex; gap: .3rem; align-items: center; justify-self: start; font-size: .9rem; text-decoration: none }
 .conversation { display: grid; grid-template-columns: minmax(0, 1fr); gap: 1.1rem }
+
+.unsaved { padding: 1rem; border-radius: var(--radius); background: var(--warning-soft); overflow-wrap: anywhere }
+.unsaved:not(:has(:global(button))) { display: none }

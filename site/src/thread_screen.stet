@@ -1,4 +1,5 @@
 // One thread: its conversation, and beside that, where it stands.
+import drafts
 import icons { Icon }
 import locale
 import widgets/relative_time { RelativeTime }
@@ -42,6 +43,8 @@ view ThreadScreen(id: Int) at "/threads/{id}" in Shell {
             :time_out(pause) => <PastPause pause={pause}/>
           }
         }
+        // This has what someone was still typing when a pause ended or the thread closed.
+        <div class="unsaved"><drafts.UnsavedDrafts/></div>
         if not @thread.is_closed { <ReplyForm thread={@thread}/> }
       </div>
       <aside class="stack">
