@@ -4,17 +4,12 @@ import test_tabs { BrowserTab, css }
 import server/scenarios { becomes_true, move_clock, wait }
 import ./account { moderator }
 import ./main { play }
-import ./people { invited }
+import ./people { id_of, invited }
 import ./replies
 import ./threads { start_thread }
 import ./time_outs
 
 with scenarios
-
-pub fn call_time_out(tab: BrowserTab) {
-  tab.click("Call a time-out")
-  tab.click("Pause for a day")
-}
 
 test "a time-out shows on everyone's screen, and the thread reopens by itself" with test_tabs {
   play(() => {
@@ -22,7 +17,9 @@ test "a time-out shows on everyone's screen, and the thread reopens by itself" w
     address = "/threads/{start_thread(ann)}"
     (anns, bos) = (ann.open_tab(address), bo.open_tab(address))
     expect anns.is_visible("You have 2 time-outs left this month.")
-    call_time_out(anns)
+    anns.click("Call a time-out")
+    expect anns.has_text(css("dialog"), "This uses one of your two time-outs for the month.")
+    anns.click("Pause for a day")
     expect becomes_true(15s, () => bos.is_visible("Ann called a time-out"))
     expect bos.has_text(css(".pause.running"), "on Tue, Mar 2 at 9:00")
     expect not bos.is_visible("Send reply")
@@ -32,6 +29,8 @@ test "a time-out shows on everyone's screen, and the thread reopens by itself" w
     expect bos.has_text(css(".pause.past"), "It ended on Tue, Mar 2 at 9:00")
     expect bos.is_visible("You have 2 time-outs left this month.")
     expect becomes_true(15s, () => anns.is_visible("You have 1 time-out left this month."))
+    anns.click("Call a time-out")
+    expect anns.has_text(css("dialog"), "This uses your last time-out for the month.")
   })
 }
 
@@ -83,6 +82,8 @@ test "the button goes off, and says why, once it's too late for a time-out" with
 test "the first screen shows what's paused, and each sibling's time-outs" with test_tabs {
   play(() => {
     (cy, ann, _) = (invited("Cy"), invited("Ann"), invited("Bo"))
+    _ = invited("Di")
+    moderator().send(Server.people.set_removed(id_of("Di"), true))
     for sibling in [copy ann, copy ann] {
       _ = sibling.send(Server.time_outs.call(start_thread(ann)))
     }
@@ -112,6 +113,7 @@ test "siblings say that they're ready, and the moderator ends the pause early" w
     expect becomes_true(15s, () => roses.is_visible("Ready to talk again: Ann and Bo (2 of 3)."))
     bos.click("I'm ready to talk again")
     expect becomes_true(15s, () => roses.is_visible("Ready to talk again: Ann (1 of 3)."))
+    expect not bos.is_checked("I'm ready to talk again")
 
     roses.click("End the pause now")
     roses.click("End it for everyone")
