@@ -45,7 +45,8 @@ Deadlines and the record:
 
 ## Other rules
 - One server is for one family, and people get in only by the moderator's invitation.
-- No two people go by the same name, whatever its capitals.
+- No two people go by names that look alike. Capitals, spaces and punctuation make no difference, and nor do Greek or Cyrillic letters that look Latin, or I for l, 0 for O and rn for m. Accents do.
+- A name needs a letter or a digit. It can't have a hidden character, or mix Latin letters with another alphabet's in one word.
 - A day is 24 hours, and two days are 48, even when the clocks change. So the last moment to call a time-out is 72 hours before the deadline.
 - A deadline is the midnight that ends the chosen date in the family's time zone. The date can be from today to a year ahead. Changing the time zone later doesn't move it.
 - A time-out that is ended early is still spent, and another may be called straight after it.

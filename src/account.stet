@@ -1,8 +1,8 @@
 // Signing in, and a person's own account. Nobody joins by themselves: see people.stet.
 import calls { Edit }
-import unicode
 import server/backend { Password, Session, User }
 import ./access
+import ./names
 import ./roles { Role }
 import ./state { database, State }
 
@@ -16,10 +16,14 @@ export query me(user: User, db: State) -> Me {
   Me { name: person.name, role: viewer.role, wants_mail: person.wants_mail }
 }
 
-// The page shows people by name alone, so two with the same name could speak for each other.
-pub fn check_name_is_free(db: State, person_id: Str, name: Str) {
+// Refuses a name that a reader could take for someone else's.
+pub fn check_name(db: State, person_id: Str, name: Str) {
+  if not names.is_plain(name) {
+    fail calls.invalid("Write it in plain letters, with one alphabet in each word.", field: "name")
+  }
+
   for id, person in db.people.all().to_map() {
-    if id != person_id and unicode.name_key(person.name) == unicode.name_key(name) {
+    if id != person_id and names.look_alike(person.name, name) {
       fail calls.invalid("Someone in the family already goes by that name.", field: "name")
     }
   }
@@ -29,7 +33,7 @@ export mutation rename(user: User, edit db: State, name: Edit<UserName>) -> User
   viewer = access.viewer(db, user)
   var person = db.person(viewer.id)
   person.name = name.over(person.name)
-  check_name_is_free(db, viewer.id, person.name)
+  check_name(db, viewer.id, person.name)
   db.people.put(viewer.id, person)
   person.name
 }

@@ -64,7 +64,7 @@ data Invitation { name: UserName, email: Text, role: Role }
 Invitation is backend.Change {
   fn save(self, staff: Staff, edit db: State, edit tx: Tx) {
     member = password_reset.invite(edit tx, @email, members.as_staff(staff), database)
-    account.check_name_is_free(db, member.id, @name)
+    account.check_name(db, member.id, @name)
     members.set_role(edit tx, member.id, @role.rank, members.as_staff(staff), database)
     db.people.put(member.id, Person { name: @name, role: @role })
   }

@@ -1,3 +1,4 @@
+import calls { Edit }
 import test_tabs { css }
 import server/scenarios { TestClient, anonymous, checkpoint }
 import ./account { mailed_code, moderator, signed_in }
@@ -96,6 +97,25 @@ test "nobody can go by someone else's name" with test_tabs {
     tab.type("Your name", " ANN")
     tab.click("Save name")
     expect tab.has_text(css("body"), taken) and bo.send(Server.account.me()).name == "Bo"
+  })
+}
+
+test "nobody can take a name that only looks like someone else's" {
+  play(() => {
+    (ann, _) = (invited("Ann"), invited("Bo"))
+    not_plain = "Write it in plain letters, with one alphabet in each word."
+    for (disguise, refusal) in [
+      ("B\u{200b}o", not_plain),
+      ("\u{202e}oB", not_plain),
+      ("\u{412}\u{43e}", "Someone in the family already goes by that name."),
+    ] {
+      name = UserName.of(disguise) else never
+      expect ann.send(Server.account.rename(Edit.of("Ann", name))) fails e and e.message == refusal
+      expect moderator().send(Server.people.invite(name, "cy@example.com", :sibling)) fails e
+        and e.message == refusal
+    }
+
+    expect ann.send(Server.account.rename(Edit.of("Ann", "ANN"))) == "ANN"
   })
 }
 
