@@ -46,6 +46,8 @@ Deadlines and the record:
 ## Other rules
 - One server is for one family, and people get in only by the moderator's invitation.
 - No two people go by names that look alike. Capitals, spaces and punctuation make no difference, and nor do Greek or Cyrillic letters that look Latin, or I for l, 0 for O and rn for m. Accents do.
+- A name that someone gives up stays theirs, and they can go back to it. So does the name of someone who has been removed. An invitation that's taken back frees its name.
+- A moderator whom the server adds is called "Moderator", or "Moderator 2" and so on if that's taken, until they choose a name.
 - A name needs a letter or a digit. It can't have a hidden character, or mix Latin letters with another alphabet's in one word.
 - A day is 24 hours, and two days are 48, even when the clocks change. So the last moment to call a time-out is 72 hours before the deadline.
 - A deadline is the midnight that ends the chosen date in the family's time zone. The date can be from today to a year ahead. Changing the time zone later doesn't move it.

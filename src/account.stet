@@ -1,6 +1,6 @@
 // Signing in, and a person's own account. Nobody joins by themselves: see people.stet.
 import calls { Edit }
-import server/backend { Password, Session, User }
+import server/backend { Password, Session, Tx, User }
 import ./access
 import ./names
 import ./roles { Role }
@@ -22,20 +22,19 @@ pub fn check_name(db: State, person_id: Str, name: Str) {
     fail calls.invalid("Write it in plain letters, with one alphabet in each word.", field: "name")
   }
 
-  for id, person in db.people.all().to_map() {
-    if id != person_id and names.look_alike(person.name, name) {
-      fail calls.invalid("Someone in the family already goes by that name.", field: "name")
-    }
+  if not db.is_name_free(person_id, name) {
+    fail calls.invalid("Someone in the family goes by that name, or used to.", field: "name")
   }
 }
 
-export mutation rename(user: User, edit db: State, name: Edit<UserName>) -> UserName {
+export mutation rename(user: User, edit db: State, edit tx: Tx, name: Edit<UserName>) -> UserName {
   viewer = access.viewer(db, user)
-  var person = db.person(viewer.id)
-  person.name = name.over(person.name)
-  check_name(db, viewer.id, person.name)
-  db.people.put(viewer.id, person)
-  person.name
+  was = db.person(viewer.id)
+  new_name = name.over(was.name)
+  check_name(db, viewer.id, new_name)
+  if new_name != was.name { db.former_names.put((viewer.id, was.name), tx.now) }
+  db.people.put(viewer.id, state.Person { ..was, name: new_name })
+  new_name
 }
 
 export mutation set_wants_mail(user: User, edit db: State, wants_mail: Bool) {

@@ -19,6 +19,22 @@ pub fn State.role_of(self, id: Str) -> Role? {
   if person.is_removed { none } else { person.role }
 }
 
+// Whether nobody else goes by a name that looks like this one, or ever has.
+pub fn State.is_name_free(self, person_id: Str, name: Str) -> Bool {
+  claim result
+    == (every id, person in @people.contents() {
+      id == person_id or not names.look_alike(person.name, name)
+    }
+      and every key, _ in @former_names.contents() {
+        key.0 == person_id or not names.look_alike(key.1, name)
+      })
+
+  current = @people.all().to_list()
+  former = @former_names.all().keys()
+  current.all(((id, person)) => id == person_id or not names.look_alike(person.name, name))
+    and former.all(((id, was)) => id == person_id or not names.look_alike(was, name))
+}
+
 // Whether people can add to this thread.
 pub fn State.is_open(self, thread_id: Int, now: Moment) -> Bool {
   claim result

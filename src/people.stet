@@ -21,9 +21,23 @@ pub fn add_first_moderator() {
     database,
     Role.moderator.rank,
     (draft, admin) => {
-      draft.state.people.insert(admin.id, Person { name: "Moderator", role: :moderator })
+      name = placeholder_name(draft.state, admin.id)
+      draft.state.people.insert(admin.id, Person { name, role: :moderator })
     },
   )
+}
+
+// The first of "Moderator", "Moderator 2" and so on that's free.
+fn placeholder_name(db: State, id: Str) -> UserName {
+  claim db.is_name_free(id, result)
+
+  var name: UserName = "Moderator", number = 1
+  while not db.is_name_free(id, name) {
+    number += 1
+    name = UserName.of("Moderator {number}") else panic("a number has at most 19 digits")
+  }
+
+  name
 }
 
 pub data Account {
@@ -64,6 +78,7 @@ data Invitation { name: UserName, email: Text, role: Role }
 Invitation is backend.Change {
   fn save(self, staff: Staff, edit db: State, edit tx: Tx) {
     member = password_reset.invite(edit tx, @email, members.as_staff(staff), database)
+    if member.id == tx.user_id { panic("someone who is signed in can't be invited") }
     account.check_name(db, member.id, @name)
     members.set_role(edit tx, member.id, @role.rank, members.as_staff(staff), database)
     db.people.put(member.id, Person { name: @name, role: @role })

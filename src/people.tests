@@ -1,6 +1,7 @@
 import calls { Edit }
+import tasks
 import test_tabs { css }
-import server/scenarios { TestClient, anonymous, checkpoint }
+import server/scenarios { TestClient, anonymous, checkpoint, kill, start }
 import ./account { mailed_code, moderator, signed_in }
 import ./main { play }
 import ./reset
@@ -87,10 +88,11 @@ test "one moderator can hand over to another, but can't leave the family without
   })
 }
 
+const taken = "Someone in the family goes by that name, or used to."
+
 test "nobody can go by someone else's name" with test_tabs {
   play(() => {
     (_, bo) = (invited("Ann"), invited("Bo"))
-    taken = "Someone in the family already goes by that name."
     expect moderator().send(Server.people.invite("ann", "amy@example.com", :sibling)) fails e
       and e.message == taken
     tab = bo.open_tab("/account")
@@ -107,16 +109,71 @@ test "nobody can take a name that only looks like someone else's" {
     for (disguise, refusal) in [
       ("B\u{200b}o", not_plain),
       ("\u{202e}oB", not_plain),
-      ("\u{412}\u{43e}", "Someone in the family already goes by that name."),
+      ("\u{412}\u{43e}", taken),
     ] {
       name = UserName.of(disguise) else never
-      expect ann.send(Server.account.rename(Edit.of("Ann", name))) fails e and e.message == refusal
+      expect ann.send(renaming("Ann", name)) fails e and e.message == refusal
       expect moderator().send(Server.people.invite(name, "cy@example.com", :sibling)) fails e
         and e.message == refusal
     }
 
-    expect ann.send(Server.account.rename(Edit.of("Ann", "ANN"))) == "ANN"
+    expect ann.send(renaming("Ann", "ANN")) == "ANN"
   })
+}
+
+fn renaming(was: UserName, name: UserName) -> calls.ExportCall<UserName> {
+  Server.account.rename(Edit.of(was, name))
+}
+
+test "a name that Bo has given up is still only his, even after a restart or his removal" {
+  play(() => {
+    (ann, bo) = (invited("Ann"), invited("Bo"))
+    _ = bo.send(renaming("Bo", "Bob"))
+    expect bo.send(renaming("Bob", "Bo")) == "Bo"
+    _ = bo.send(renaming("Bo", "Robert"))
+    if each(false, true) {
+      moderator().send(Server.people.set_removed(id_of("Robert"), true))
+    }
+
+    kill()
+    start([])
+    his_names: List<UserName> = ["Bo", "BOB", "Robert"]
+    for name in his_names {
+      expect ann.send(renaming("Ann", name)) fails e and e.message == taken
+      expect moderator().send(Server.people.invite(name, "cy@example.com", :sibling)) fails e
+        and e.message == taken
+    }
+  })
+}
+
+test "the longest name can be given up too" {
+  play(() => {
+    (ann, longest) = (invited("Ann"), UserName.of("\u{20bb7}".repeat(100)) else never)
+    _ = ann.send(renaming("Ann", longest))
+    expect ann.send(renaming(longest, "Ann")) == "Ann"
+  })
+}
+
+test "of two siblings who take one name at once, one gets it" {
+  play(() => {
+    (ann, bo) = (invited("Ann"), invited("Bo"))
+    simulate(only: [], () => {
+      _ = tasks.map_index(2, i => match i {
+        0 => ann.post_call(renaming("Ann", "Sam"))
+        else => bo.post_call(renaming("Bo", "Sam"))
+      })
+
+      expect moderator().send(Server.people.list()).count(it => it.name == "Sam") == 1
+    })
+  })
+}
+
+test "a moderator whom the server adds later gets a name of their own" {
+  var db = State {}
+  expect placeholder_name(db, "new") == "Moderator"
+  db.former_names.insert(("rose", "Moderator"), Moment.epoch())
+  db.people.insert("ann", Person { name: "moderator 2", role: :sibling })
+  expect placeholder_name(db, "new") == "Moderator 3"
 }
 
 test "an invitation that has expired can be sent again" with test_tabs {
@@ -136,6 +193,7 @@ test "the moderator's mistakes are explained" {
     _ = invited("Ann")
     for (call, words) in [
       (Server.people.invite("Amy", "ann@example.com", :sibling), "already has an account"),
+      (Server.people.invite("Amy", "admin@example.com", :sibling), "already has an account"),
       (Server.people.invite("Amy", "amy", :sibling), "isn't a valid name or email address"),
       (Server.people.withdraw(id_of("Ann")), "can't be withdrawn"),
     ] {

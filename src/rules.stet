@@ -12,6 +12,7 @@ pub State is saved_state.Stored {
     State {
       settings: _,
       people: _,
+      former_names: _,
       threads: _,
       replies: _,
       time_outs: _,
@@ -33,6 +34,18 @@ pub State is saved_state.Stored {
       "only a moderator adds or removes people, and gives out roles",
       is_moderator or only_renames_self(before, after, tx),
     )
+
+    kept_names = tx.keeps_rule(
+      "nobody takes a name that looks like one that someone else has or had",
+      new_names_are_free(before, after),
+    )
+    proved require kept_names
+
+    kept_former_names = tx.keeps_rule(
+      "a name that someone gives up stays theirs",
+      former_names_are_kept(before, after, tx),
+    )
+    proved require kept_former_names
 
     kept_threads = tx.keeps_rule(
       "a thread is in its starter's name, and its words and deadline never change",
@@ -113,6 +126,24 @@ fn only_renames_self(before: State, after: State, tx: Tx) -> Bool {
     id == tx.user_id
       and previous?.role == person?.role
       and previous?.is_removed == person?.is_removed
+  })
+}
+
+fn new_names_are_free(before: State, after: State) -> Bool {
+  after.people.all_changes(before.people, (id, previous, person) => {
+    name = person?.name else return true
+    previous?.name == name or after.is_name_free(id, name)
+  })
+}
+
+fn former_names_are_kept(before: State, after: State, tx: Tx) -> Bool {
+  is_recorded = after.people.all_changes(before.people, (id, previous, person) => {
+    (some(was), some(name)) = (previous?.name, person?.name) else return true
+    id != tx.user_id or name == was or after.former_names.has((id, was))
+  })
+
+  is_recorded and after.former_names.all_changes(before.former_names, ((id, name), _, given_up) => {
+    given_up is not none and before.people.get(id)?.name == name
   })
 }
 

@@ -9,6 +9,7 @@ import server/saved_state { Tx }
 import server/store
 import ../share/limits { monthly_time_outs }
 import ./calendar
+import ./names
 import ./pauses { TimeOut }
 import ./roles { Role }
 import ./tally
@@ -104,6 +105,9 @@ pub type State {
   pub statements: store.Table<InPause, Private<Statement>> = store.Table(),
   pub ready: store.Table<InPause, Bool> = store.Table(),  // whether they're ready to talk again
   pub proposals: store.Table<InThread, Proposal> = store.Table(),
+
+  // When someone gave up a name, by person and name. It stays theirs, since readers remember it.
+  pub former_names: store.Table<(Text, Text), Moment> = store.Table(),
 
   // The number of the proposal that a sibling backs, by thread and sibling.
   pub votes: store.Table<(Int, Text), Int> = store.Table(),

@@ -20,10 +20,8 @@ fn thread_by(starter_id: Str) -> Thread {
 // proposal.
 fn sample() -> State {
   var db = State {}
-  for id in ["ann", "bo"] {
-    db.people.insert(id, Person { name: "A sibling", role: :sibling })
-  }
-
+  db.people.insert("ann", Person { name: "Ann", role: :sibling })
+  db.people.insert("bo", Person { name: "Bo", role: :sibling })
   db.people.insert("rose", Person { name: "Rose", role: :moderator })
   db.threads.insert(1, thread_by("ann"))
   db.replies.insert((1, 1), post_by("ann"))
@@ -47,13 +45,40 @@ fn is_allowed(
   tx.broken_rule is none
 }
 
-test "only a moderator adds or removes people, and gives out roles" {
-  renamed = Person { name: "Annie", role: :sibling }
-  expect is_allowed("ann", db => db.people.put("ann", renamed))
-  expect not is_allowed("bo", db => db.people.put("ann", renamed))
-  expect not is_allowed("cy", db => db.people.put("cy", renamed))
+fn rename(edit db: State, id: Str, name: UserName) {
+  was = db.person(id)
+  db.former_names.put((id, was.name), noon)
+  db.people.put(id, Person { ..was, name })
+}
 
-  changed = each(Person { ..renamed, role: :moderator }, Person { ..renamed, is_removed: true })
+test "nobody takes a name that looks like one that someone else has or had" {
+  expect not is_allowed("ann", db => rename(edit db, "ann", "B\u{200b}o"))
+  var renamed = sample()
+  rename(edit renamed, "bo", "Bob")
+  expect not is_allowed("ann", noon, renamed, db => rename(edit db, "ann", "Bo"))
+  expect is_allowed("bo", noon, renamed, db => rename(edit db, "bo", "Bo"))
+}
+
+test "a name that someone gives up stays theirs" {
+  expect not is_allowed("bo", db => db.people.put("bo", Person { name: "Bob", role: :sibling }))
+  expect not is_allowed("bo", db => db.former_names.put(("bo", "Ann"), noon))
+  var renamed = sample()
+  rename(edit renamed, "bo", "Bob")
+  expect not is_allowed(
+    each("bo", "rose"),
+    noon,
+    renamed,
+    db => db.former_names.remove(("bo", "Bo")),
+  )
+}
+
+test "only a moderator adds or removes people, and gives out roles" {
+  expect is_allowed("ann", db => rename(edit db, "ann", "Annie"))
+  expect not is_allowed("bo", db => rename(edit db, "ann", "Annie"))
+  expect not is_allowed("cy", db => db.people.put("cy", Person { name: "Cy", role: :sibling }))
+
+  ann = sample().person("ann")
+  changed = each(Person { ..ann, role: :moderator }, Person { ..ann, is_removed: true })
   expect is_allowed("rose", db => db.people.put("ann", changed))
   expect not is_allowed("ann", db => db.people.put("ann", changed))
 }
