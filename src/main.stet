@@ -10,6 +10,7 @@ import server/compression
 import server/config
 import server/earlier_pages
 import server/http
+import server/members
 import server/private_rows
 import server/saved_state
 import ./access
@@ -19,6 +20,11 @@ import ./state { database }
 
 // Only access.statement can look inside a saved statement.
 claim never uses private_rows.read_as except [access.statement]
+
+// The rules can't see these edits to an account, so each is made only where its row changes too.
+claim never uses members.disable except [people.set_removed]
+claim never uses members.enable except [people.set_removed]
+claim never uses members.withdraw_invitation except [people.withdraw]
 
 fn main() {
   system.private_file_modes()  // so that this machine's other users can't read what it saves

@@ -21,6 +21,8 @@ pub fn add_first_moderator() {
     database,
     Role.moderator.rank,
     (draft, admin) => {
+      // The library promises this, and the rules' proofs need to see it.
+      if draft.tx.role != Role.moderator.rank { panic("this change is the new moderator's own") }
       name = placeholder_name(draft.state, admin.id)
       draft.state.people.insert(admin.id, Person { name, role: :moderator })
     },

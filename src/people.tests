@@ -188,6 +188,21 @@ test "an invitation that has expired can be sent again" with test_tabs {
   })
 }
 
+test "inviting someone again changes their role everywhere, and doesn't undo their removal" {
+  play(() => {
+    moderator().send(Server.people.invite("Anne", "ann@example.com", :moderator))
+    scenarios.wait(20s)
+    ann = invited("Ann")
+    expect ann.send(Server.account.me()).role is :sibling
+    expect ann.send(Server.people.list()) fails e and e.kind is :forbidden
+
+    invitation = Server.people.invite("Bo", "bo@example.com", :sibling)
+    moderator().send(invitation)
+    moderator().send(Server.people.set_removed(id_of("Bo"), true))
+    expect moderator().send(invitation) fails e and e.code == "taken"
+  })
+}
+
 test "the moderator's mistakes are explained" {
   play(() => {
     _ = invited("Ann")

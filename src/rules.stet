@@ -25,14 +25,31 @@ pub State is saved_state.Stored {
     } = after
 
     is_moderator = tx.role >= Role.moderator.rank
-    tx.guard_rule(
+    kept_settings = tx.keeps_rule(
       "only a moderator changes the settings",
       is_moderator or after.settings == before.settings,
     )
+    proved require kept_settings
 
-    tx.guard_rule(
+    kept_people = tx.keeps_rule(
       "only a moderator adds or removes people, and gives out roles",
       is_moderator or only_renames_self(before, after, tx),
+    )
+    proved require kept_people
+
+    // These three depend on the accounts, which a proof can't follow.
+    tx.guard_rule(
+      "an account is only given the rank of its person's role",
+      tx.members.new_roles().all(it => after.people.get(it.id)?.role.rank == it.role),
+    )
+
+    tx.guard_rule(
+      "a person's row agrees with their account",
+      rows_match_accounts(before, after, tx),
+    )
+    tx.guard_rule(
+      "whoever has taken part keeps their row, and only they change their name",
+      authors_keep_names(before, after, tx),
     )
 
     kept_names = tx.keeps_rule(
@@ -127,6 +144,37 @@ fn only_renames_self(before: State, after: State, tx: Tx) -> Bool {
       and previous?.role == person?.role
       and previous?.is_removed == person?.is_removed
   })
+}
+
+fn rows_match_accounts(before: State, after: State, tx: Tx) -> Bool {
+  after.people.all_changes(before.people, (id, previous, person) => {
+    if previous?.role == person?.role and previous?.is_removed == person?.is_removed { return true }
+    account = tx.members.get(id)
+    account?.role == person?.role.rank and account?.disabled == person?.is_removed
+  })
+}
+
+fn authors_keep_names(before: State, after: State, tx: Tx) -> Bool {
+  after.people.all_changes(before.people, (id, previous, person) => {
+    previous is none
+      or previous?.name == person?.name
+      or (id == tx.user_id and person is not none)
+      or not has_taken_part(before, id)
+  })
+}
+
+// This reads every row, but only when an invitation is taken back or corrected.
+fn has_taken_part(db: State, id: Str) -> Bool {
+  is_in_thread = db.threads.all().values().any(thread => {
+    thread.starter_id == id or (thread.closing?.outcome is some(:settled(by, _)) and by == id)
+  })
+
+  is_in_thread
+    or db.replies.all().values().any(it => it.author_id == id)
+    or db.time_outs.all().values().any(it => it.caller_id == id or it.stage == :ended_early(id))
+    or db.statements.all().keys().any(((_, _, author_id)) => author_id == id)
+    or db.proposals.all().values().any(it => it.author_id == id)
+    or db.votes.all().keys().any(((_, voter_id)) => voter_id == id)
 }
 
 fn new_names_are_free(before: State, after: State) -> Bool {

@@ -77,10 +77,66 @@ test "only a moderator adds or removes people, and gives out roles" {
   expect not is_allowed("bo", db => rename(edit db, "ann", "Annie"))
   expect not is_allowed("cy", db => db.people.put("cy", Person { name: "Cy", role: :sibling }))
 
-  ann = sample().person("ann")
-  changed = each(Person { ..ann, role: :moderator }, Person { ..ann, is_removed: true })
-  expect is_allowed("rose", db => db.people.put("ann", changed))
-  expect not is_allowed("ann", db => db.people.put("ann", changed))
+  changed = each(Person { ..cy, role: :moderator }, Person { ..cy, is_removed: true })
+  expect may_change_cy(:moderator, row: changed, account: changed)
+  expect not may_change_cy(:sibling, row: changed, account: changed)
+}
+
+const cy = Person { name: "Cy", role: :sibling }
+
+// Returns whether Cy's row and account may be changed to these, by a moderator or by Cy.
+fn may_change_cy(caller: Role, row: Person?, account: Person?) -> Bool {
+  var tx = saved_state.fake_tx("rose", noon, caller.rank), before = sample()
+  id = members.add_account(edit tx, "cy", members.no_password(), database).id
+  if caller is :sibling { saved_state.act_as(edit tx, id) }
+  before.people.insert(id, cy)
+  var after = copy before
+  if row is some(person) { after.people.put(id, person) } else { after.people.remove(id) }
+
+  permission = members.allowed_by_app()
+  if account is some(person) {
+    if person.role != cy.role {
+      members.set_role(edit tx, id, person.role.rank, permission, database)
+    }
+
+    if person.is_removed { members.disable(edit tx, id, permission, database) }
+  } else {
+    members.remove_account(edit tx, id, permission, database)
+  }
+
+  saved_state.run_rules(before, after, edit tx)
+  tx.broken_rule is none
+}
+
+test "a role is changed in the row and the account together, and so is a removal" {
+  changed = each(some(Person { ..cy, role: :moderator }), Person { ..cy, is_removed: true }, none)
+  expect may_change_cy(:moderator, row: changed, account: changed)
+  expect not may_change_cy(:moderator, row: changed, account: cy)
+}
+
+test "an account is only given the rank of its person's role" {
+  expect not may_change_cy(:moderator, row: cy, account: Person { ..cy, role: :moderator })
+}
+
+test "whoever has taken part keeps their row, and only they change their name" {
+  expect is_allowed("rose", db => db.people.remove("bo"))
+  expect is_allowed("rose", db => rename(edit db, "bo", "Bob"))
+
+  var db = paused()
+  match each(0..8) {
+    0 => db.threads.insert(2, thread_by("bo"))
+    1 => db.replies.insert((1, 2), post_by("bo"))
+    2 => db.time_outs.put((1, 1), time_out_by("bo"))
+    3 => db.time_outs.put((1, 1), TimeOut { ..time_out_by("ann"), stage: :ended_early("bo") })
+    4 => db.statements.insert((1, 1, "bo"), statement_by("bo"))
+    5 => db.proposals.insert((1, 2), proposal_by("bo"))
+    6 => db.votes.insert((1, "bo"), 1)
+    else => close(edit db, :settled("bo", "Ann pays."))
+  }
+
+  expect not is_allowed(each("rose", "bo"), noon, db, after => after.people.remove("bo"))
+  expect not is_allowed("rose", noon, db, after => rename(edit after, "bo", "Bob"))
+  expect is_allowed("bo", noon, db, after => rename(edit after, "bo", "Bob"))
 }
 
 test "only a moderator changes the settings" {
