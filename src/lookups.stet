@@ -62,6 +62,9 @@ pub fn State.time_outs_in(self, thread_id: Int) -> List<TimeOut> {
 
 // The first day of the month that the family is in.
 pub fn State.month_at(self, now: Moment) -> time.Date {
+  spec today = calendar.date_at(@settings.time_zone, now)
+  claim result.year == today.year and result.month == today.month and result.day == 1
+
   calendar.date_at(@settings.time_zone, now).with_day(1)
 }
 
@@ -76,11 +79,14 @@ pub fn State.time_outs_used(self, sibling_id: Str, month: time.Date) -> Int {
 }
 
 pub fn State.time_outs_left(self, sibling_id: Str, now: Moment) -> Int {
+  claim result == 2 - @time_outs_used(sibling_id, @month_at(now))
+
   monthly_time_outs - @time_outs_used(sibling_id, @month_at(now))
 }
 
 pub fn State.sibling_ids(self) -> List<Text> {
   claim every id: Text { result.has(id) == (@role_of(id) is some(:sibling)) }
+  claim result.all_distinct(id => id)  // so that nobody's vote counts twice
 
   @people.all()
     .to_list()
@@ -103,8 +109,20 @@ pub fn State.ballots(self, thread_id: Int, sibling_ids: [Text]) -> List<Int?> {
 
 // Whether no time-out has been called in this thread, and nobody but this person has taken part.
 pub fn State.is_only_by(self, thread_id: Int, person_id: Str) -> Bool {
-  @time_outs.count_under(thread_id) == 0
+  spec has_time_out = any key, _ in @time_outs.contents() { key.0 == thread_id }
+  spec has_reply = any key, row in @replies.contents() {
+    key.0 == thread_id and row.author_id != person_id
+  }
+
+  spec has_proposal = any key, row in @proposals.contents() {
+    key.0 == thread_id and row.author_id != person_id
+  }
+
+  spec has_vote = any key, _ in @votes.contents() { key.0 == thread_id and key.1 != person_id }
+  claim result == not (has_time_out or has_reply or has_proposal or has_vote)
+
+  @time_outs_in(thread_id).is_empty()
     and @replies.all().under(thread_id).values().all(it => it.author_id == person_id)
     and @proposals.all().under(thread_id).values().all(it => it.author_id == person_id)
-    and @votes.all().under(thread_id).keys().all(((_, voter_id)) => voter_id == person_id)
+    and @votes.all().under(thread_id).to_list().all((((_, voter_id), _)) => voter_id == person_id)
 }
