@@ -111,8 +111,8 @@ pub State is saved_state.Stored {
     proved require kept_statements
 
     kept_ready = tx.keeps_rule(
-      "a sibling says only for themselves that they're ready",
-      after.ready.all_changes(before.ready, ((_, _, sibling_id), _, _) => sibling_id == tx.user_id),
+      "a sibling says only for themselves that they're ready, and only during the pause",
+      after.ready.all_changes(before.ready, (key, _, _) => is_own_in_pause(before, tx, key)),
     )
     proved require kept_ready
 
@@ -198,14 +198,22 @@ fn former_names_are_kept(before: State, after: State, tx: Tx) -> Bool {
 fn threads_are_fixed(before: State, after: State, tx: Tx) -> Bool {
   after.threads.all_changes(before.threads, (_, previous, thread) => {
     saved = thread else return false
-    was = previous else return saved.starter_id == tx.user_id and saved.closing is none
-    saved == Thread { ..was, closing: saved.closing }
+    if previous is some(was) { return saved == Thread { ..was, closing: saved.closing } }
+    saved.starter_id == tx.user_id
+      and before.role_of(tx.user_id) is not none
+      and saved.started_at == tx.now
+      and saved.deadline == calendar.end_of(before.settings.time_zone, saved.decide_by)
+      and saved.closing is none
   })
 }
 
 fn replies_are_fixed(before: State, after: State, tx: Tx) -> Bool {
   after.replies.all_changes(before.replies, ((thread_id, _), previous, reply) => {
-    previous is none and reply?.author_id == tx.user_id and before.is_open(thread_id, tx.now)
+    previous is none
+      and reply?.author_id == tx.user_id
+      and reply?.at == tx.now
+      and before.role_of(tx.user_id) is not none
+      and before.is_open(thread_id, tx.now)
   })
 }
 
@@ -251,6 +259,7 @@ fn time_outs_leave_two_days(before: State, after: State) -> Bool {
 fn time_outs_only_end(before: State, after: State, tx: Tx) -> Bool {
   after.time_outs.all_changes(before.time_outs, (_, previous, time_out) => {
     was = previous else return true
+    if was.stage is not :running { return false }
     if tx.now >= was.ends_at { return time_out == TimeOut { ..was, stage: :ran_out } }
     before.role_of(tx.user_id) is some(:moderator)
       and time_out == TimeOut { ..was, ends_at: tx.now, stage: :ended_early(tx.user_id) }
@@ -258,16 +267,17 @@ fn time_outs_only_end(before: State, after: State, tx: Tx) -> Bool {
 }
 
 fn statements_are_own(before: State, after: State, tx: Tx) -> Bool {
-  after.statements.all_changes(
-    before.statements,
-    ((thread_id, number, author_id), _, statement) => {
-      author_id == tx.user_id
-        and (statement is none or statement?.owner == author_id)
-        and before.role_of(author_id) is some(:sibling)
-        and before.time_outs.get((thread_id, number)) is some(time_out)
-        and time_out.is_running(tx.now)
-    },
-  )
+  after.statements.all_changes(before.statements, (key, _, statement) => {
+    is_own_in_pause(before, tx, key) and (statement is none or statement?.owner == tx.user_id)
+  })
+}
+
+fn is_own_in_pause(before: State, tx: Tx, key: InPause) -> Bool {
+  (thread_id, number, sibling_id) = key
+  sibling_id == tx.user_id
+    and before.role_of(sibling_id) is some(:sibling)
+    and before.time_outs.get((thread_id, number)) is some(time_out)
+    and time_out.is_running(tx.now)
 }
 
 // ## Deciding
@@ -276,6 +286,7 @@ fn proposals_are_fixed(before: State, after: State, tx: Tx) -> Bool {
   after.proposals.all_changes(before.proposals, ((thread_id, _), previous, proposal) => {
     previous is none
       and proposal?.author_id == tx.user_id
+      and proposal?.at == tx.now
       and before.role_of(tx.user_id) is some(:sibling)
       and before.is_open(thread_id, tx.now)
   })
@@ -296,6 +307,7 @@ fn closings_are_fair(before: State, after: State, tx: Tx) -> Bool {
     closing = thread?.closing else return false
     if was.closing is some(earlier) { return is_settled_by_moderator(before, tx, earlier, closing) }
     if closing.sibling_ids != before.sibling_ids() { return false }
+    if closing.at != min(tx.now, was.deadline) { return false }
     ballots = after.ballots(id, closing.sibling_ids)
     is_due = tx.now >= was.deadline
     match closing.outcome {
@@ -317,4 +329,5 @@ fn is_settled_by_moderator(before: State, tx: Tx, earlier: Closing, closing: Clo
     and moderator_id == tx.user_id
     and before.role_of(tx.user_id) is some(:moderator)
     and closing.sibling_ids == earlier.sibling_ids
+    and closing.at == earlier.at
 }

@@ -29,7 +29,7 @@ fn sample() -> State {
   db
 }
 
-fn post_by(author_id: Str) -> Post { Post { author_id, text: "Well?", at: noon } }
+fn post_by(author_id: Str, at: Moment = noon) -> Post { Post { author_id, text: "Well?", at } }
 
 // Returns whether the rules let `user_id` make this edit.
 fn is_allowed(
@@ -150,13 +150,29 @@ test "a thread is in its starter's name, and its words and deadline never change
   expect not is_allowed("ann", db => db.threads.remove(1))
   postponed = Thread { ..thread_by("ann"), deadline: noon + 999h }
   expect not is_allowed("ann", db => db.threads.put(1, postponed))
+  expect not is_allowed("ann", db => db.threads.put(2, postponed))
+}
+
+test "a stranger, or someone who has been removed, starts no thread and sends no reply" {
+  var db = sample()
+  db.people.insert("cy", Person { ..cy, is_removed: true })
+  id = each("rose", "cy", "stranger")
+  expect is_allowed(id, noon, db, after => after.threads.put(2, thread_by(id))) == (id == "rose")
+  expect is_allowed(id, noon, db, after => after.replies.put((1, 2), post_by(id))) == (id == "rose")
+}
+
+test "nothing is backdated" {
+  expect not is_allowed("bo", noon + 1h, db => db.threads.put(2, thread_by("bo")))
+  expect not is_allowed("bo", noon + 1h, db => db.replies.put((1, 2), post_by("bo")))
+  expect not is_allowed("bo", noon + 1h, db => db.proposals.put((1, 2), proposal_by("bo")))
+  expect not is_allowed("ann", noon + 1h, db => close(edit db, :withdrawn))
 }
 
 test "a reply is in its author's name, goes in an open thread, and never changes" {
   expect is_allowed("bo", db => db.replies.put((1, 2), post_by("bo")))
   expect not is_allowed("bo", db => db.replies.put((1, 2), post_by("ann")))
   expect not is_allowed("bo", db => db.replies.put((7, 1), post_by("bo")))
-  expect not is_allowed("bo", noon + 228h, db => db.replies.put((1, 2), post_by("bo")))
+  expect not is_allowed("bo", deadline, db => db.replies.put((1, 2), post_by("bo", deadline)))
   expect not is_allowed("ann", db => db.replies.put((1, 1), Post { ..post_by("ann"), text: "No." }))
   expect not is_allowed("ann", db => db.replies.remove((1, 1)))
 }
@@ -173,8 +189,9 @@ fn paused() -> State {
 }
 
 test "nobody replies during a pause" {
-  expect not is_allowed("bo", noon + 23h, paused(), db => db.replies.put((1, 2), post_by("bo")))
-  expect is_allowed("bo", noon + 24h, paused(), db => db.replies.put((1, 2), post_by("bo")))
+  now = noon + each(23h, 24h)
+  expect is_allowed("bo", now, paused(), db => db.replies.put((1, 2), post_by("bo", now)))
+    == (now == noon + 24h)
 }
 
 test "a sibling spends one of their two time-outs for the month" {
@@ -225,7 +242,17 @@ test "only the moderator ends a pause early" {
     == (user_id == "rose")
 }
 
-test "a sibling says only for themselves that they're ready" {
+test "who ended a pause early stays on the record" {
+  var db = paused()
+  ended = TimeOut { ..time_out_by("ann"), ends_at: noon + 1h, stage: :ended_early("rose") }
+  db.time_outs.put((1, 1), ended)
+  rewritten = TimeOut { ..ended, stage: :ran_out }
+  expect not is_allowed("", noon + 24h, db, after => after.time_outs.put((1, 1), rewritten))
+}
+
+test "a sibling says only for themselves that they're ready, and only during the pause" {
+  expect not is_allowed("bo", noon + 24h, paused(), db => db.ready.put((1, 1, "bo"), true))
+  expect not is_allowed("rose", noon, paused(), db => db.ready.put((1, 1, "rose"), true))
   expect is_allowed("bo", noon, paused(), db => db.ready.put((1, 1, "bo"), true))
   expect not is_allowed("ann", noon, paused(), db => db.ready.put((1, 1, "bo"), true))
 }
@@ -275,11 +302,13 @@ test "a sibling casts only their own vote, for a proposal in an open thread" {
   expect not is_allowed("bo", noon, paused(), db => db.votes.put((1, "bo"), 1))
 }
 
-fn close(edit db: State, take outcome: Outcome, take sibling_ids: List<Text> = ["ann", "bo"]) {
-  db.threads.put(1, Thread {
-    ..thread_by("ann"),
-    closing: Closing { outcome, at: noon, sibling_ids },
-  })
+fn close(
+  edit db: State,
+  take outcome: Outcome,
+  take sibling_ids: List<Text> = ["ann", "bo"],
+  at: Moment = noon,
+) {
+  db.threads.put(1, Thread { ..thread_by("ann"), closing: Closing { outcome, at, sibling_ids } })
 }
 
 // The sample, with these siblings behind proposal 1.
@@ -293,14 +322,23 @@ const deadline = noon + 228h
 
 test "a decision needs everyone before the deadline, and more than half at it" {
   expect is_allowed("bo", noon, backed_by(["ann", "bo"]), db => close(edit db, :decided(1)))
-  expect not is_allowed("", deadline, backed_by(["ann"]), db => close(edit db, :decided(1)))
+  expect not is_allowed(
+    "",
+    deadline,
+    backed_by(["ann"]),
+    db => close(edit db, :decided(1), at: deadline),
+  )
   expect not is_allowed("ann", noon, backed_by(["ann"]), db => close(edit db, :decided(1), ["ann"]))
 
   var two_of_three = backed_by(["ann", "bo"])
   two_of_three.people.insert("cy", Person { name: "Cy", role: :sibling })
   (now, outcome) = (each(noon, deadline), each(Outcome.decided(1), Outcome.undecided))
-  expect is_allowed("", now, two_of_three, db => close(edit db, outcome, ["ann", "bo", "cy"]))
-    == (now == deadline and outcome is :decided(_))
+  expect is_allowed(
+    "",
+    now,
+    two_of_three,
+    db => close(edit db, outcome, ["ann", "bo", "cy"], at: now),
+  ) == (now == deadline and outcome is :decided(_))
 }
 
 test "a decision stands" {
@@ -318,6 +356,9 @@ test "only the moderator settles a thread, and only one that was undecided" {
   expect is_allowed(user_id, deadline, closed, db => close(edit db, :settled(user_id, "Ann pays.")))
     == (user_id == "rose" and outcome is :undecided)
   expect not is_allowed("rose", db => close(edit db, :settled("rose", "Ann pays.")))
+  expect not is_allowed("rose", deadline, closed, db => {
+    close(edit db, :settled("rose", "Ann pays."), at: deadline)
+  })
 }
 
 test "only its starter withdraws a thread, before anyone else takes part" {
