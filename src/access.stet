@@ -12,6 +12,9 @@ import ./state { InPause, InThread, Message, Person, Post, Proposal, Settings, S
 pub check Viewer { pub readonly id: Text, pub readonly role: Role }
 
 pub fn viewer(db: State, user: User) -> Viewer {
+  claim succeeds == (db.role_of(user.id) is not none)
+  claim if succeeds { result.id == user.id and db.role_of(user.id) == result.role }
+
   role = db.role_of(user.id) else fail calls.forbidden("You aren't part of this family's space.")
   Viewer { id: user.id, role }
 }
@@ -95,9 +98,21 @@ pub fn time_outs(db: State, _viewer: Viewer, thread_id: Int) -> List<(InThread, 
   db.time_outs.all().under(thread_id).to_list()
 }
 
+// When the brief lets a sibling call a time-out.
+pub spec fn is_time_out_allowed(db: State, sibling_id: Str, thread_id: Int, now: Now) -> Bool {
+  db.threads.row(thread_id) is some(row)
+    and row.closing is none
+    and now + 24h <= row.deadline - 48h
+    and not db.is_paused(thread_id, now)
+    and db.time_outs_used(sibling_id, db.month_at(now)) < 2
+}
+
 // Returns why the viewer can't call a time-out now, or none if they can. The thread's screen asks
 // too, so that it offers just what the server would allow.
 pub fn time_out_refusal(db: State, viewer: Viewer, thread_id: Int, now: Now) -> CallError? {
+  claim (succeeds and result is none)
+    == (viewer.role is :sibling and is_time_out_allowed(db, viewer.id, thread_id, now))
+
   found = thread(db, viewer, thread_id)
   if viewer.role is not :sibling {
     return calls.forbidden("Only a sibling can call a time-out.")

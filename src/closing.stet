@@ -16,6 +16,11 @@ pub fn close_if_agreed(edit db: State, edit tx: Tx, thread_id: Int) {
 
 // A job calls this at the deadline. The thread takes nothing after that, even if the job is late.
 pub fn close_at_deadline(edit db: State, edit tx: Tx, thread_id: Int) {
+  // Nothing that anyone has done can keep a thread open past its deadline.
+  claim if (old db).threads.row(thread_id) is some(row) and old tx.now >= row.deadline {
+    succeeds and db.threads.row(thread_id)?.closing is not none
+  }
+
   thread = db.threads.get(thread_id) else return
   if thread.closing is not none or tx.now < thread.deadline { return }
   outcome: Outcome = match tally.majority(db.ballots(thread_id, db.sibling_ids())) {

@@ -55,6 +55,11 @@ pub fn State.is_paused(self, thread_id: Int, now: Moment) -> Bool {
   @time_outs_in(thread_id).any(time_out => time_out.is_running(now))
 }
 
+// Whether this is a time-out, and its pause isn't over.
+pub spec fn State.is_running(self, key: InThread, now: Moment) -> Bool {
+  @time_outs.row(key) is some(row) and row.stage is :running and now < row.ends_at
+}
+
 // Gives them in the order of their numbers.
 pub fn State.time_outs_in(self, thread_id: Int) -> List<TimeOut> {
   @time_outs.all().under(thread_id).values()

@@ -9,6 +9,11 @@ pub type Terms = state.Terms
 
 // Returns the proposal's number in its thread.
 export mutation add(user: User, edit db: State, edit tx: Tx, thread_id: Int, terms: Terms) -> Int {
+  spec was = old db
+  spec now = old tx.now
+  claim succeeds == (was.role_of(user.id) is some(:sibling) and was.is_open(thread_id, now))
+  claim if succeeds { db.proposals.row((thread_id, result))?.terms == terms }
+
   sibling = access.viewer_as(db, user, :sibling)
   access.check_open(db, sibling, thread_id, tx.now)
   number = db.proposals.count_under(thread_id) + 1
@@ -19,6 +24,13 @@ export mutation add(user: User, edit db: State, edit tx: Tx, thread_id: Int, ter
 // Backs a proposal in place of any other, or with none takes the caller's backing away. A proposal
 // never changes, so its number says all that they're agreeing to.
 export mutation back(user: User, edit db: State, edit tx: Tx, thread_id: Int, choice: Int?) {
+  spec was = old db
+  spec now = old tx.now
+  spec is_on_offer = if choice is some(it) { was.proposals.row((thread_id, it)) is not none }
+  claim succeeds
+    == (was.role_of(user.id) is some(:sibling) and was.is_open(thread_id, now) and is_on_offer)
+  claim if succeeds { db.votes.row((thread_id, user.id)) == choice }
+
   sibling = access.viewer_as(db, user, :sibling)
   access.check_open(db, sibling, thread_id, tx.now)
   number = choice else return db.votes.remove((thread_id, sibling.id))

@@ -6,6 +6,17 @@ import ./state { Post, State }
 pub type Message = state.Message
 
 export mutation add(user: User, edit db: State, edit tx: Tx, thread_id: Int, text: Message) {
+  spec was = old db
+  spec now = old tx.now
+  claim succeeds == (was.role_of(user.id) is not none and was.is_open(thread_id, now))
+  claim if succeeds {
+    any key, row in db.replies.contents() {
+      key.0 == thread_id
+        and was.replies.row(key) is none
+        and row == Post { author_id: user.id, text, at: now }
+    }
+  }
+
   viewer = access.viewer(db, user)
   access.check_open(db, viewer, thread_id, tx.now)
   number = db.replies.count_under(thread_id) + 1

@@ -8,6 +8,16 @@ import ./state { State }
 
 // Returns the time-out's number in its thread.
 export mutation call(user: User, edit db: State, edit tx: Tx, thread_id: Int) -> Int {
+  spec was = old db
+  spec now = old tx.now
+  claim succeeds
+    == (was.role_of(user.id) is some(:sibling)
+      and access.is_time_out_allowed(was, user.id, thread_id, now))
+  claim if succeeds {
+    db.time_outs.row((thread_id, result)) == TimeOut(user.id, was.month_at(now), now)
+      and db.time_outs.differs_only_at(was.time_outs, (thread_id, result))
+  }
+
   // A time-out that is refused costs nothing.
   claim if fails { identical(db, old db) }
 
@@ -34,6 +44,13 @@ export mutation set_ready(
 }
 
 export mutation end_early(user: User, edit db: State, edit tx: Tx, thread_id: Int, number: Int) {
+  claim succeeds
+    == ((old db).role_of(user.id) is some(:moderator)
+      and (old db).is_running((thread_id, number), old tx.now))
+  claim if succeeds {
+    db.time_outs.row((thread_id, number))?.stage == :ended_early(user.id)
+  }
+
   moderator = access.viewer_as(db, user, :moderator)
   key = (thread_id, number)
   time_out = access.running_time_out(db, moderator, key, tx.now)
