@@ -149,3 +149,16 @@ pub fn statement(db: State, viewer: Viewer, key: InPause, now: Moment) -> Messag
   stored = try db.statements.get(key)
   stored.read(private_rows.read_as(author_id))?.text
 }
+
+// What `statement` gives for each person in each of a thread's pauses. They go by name, so that
+// nobody's comes first for having been written first.
+pub fn statements(
+  db: State,
+  viewer: Viewer,
+  thread_id: Int,
+  now: Moment,
+) -> List<(InPause, Message?)> {
+  ids = people(db, viewer).map(((id, _)) => id)
+  keys = time_outs(db, viewer, thread_id).flat_map(((key, _)) => ids.map(id => (key.0, key.1, id)))
+  keys.map(key => (key, statement(db, viewer, key, now)))
+}

@@ -7,7 +7,7 @@ import ./closing { Ending }
 import ./pauses { TimeOut }
 import ./reading
 import ./roles { Role }
-import ./state { InThread, Message, Post, State, Topic }
+import ./state { InPause, InThread, Message, Post, State, Topic }
 
 pub data Said { author: Text, is_mine: Bool, text: Text, at: Moment }
 
@@ -69,6 +69,17 @@ pub data Conversation {
 
 export query read(user: User, db: State, now: Now, id: Int) -> Conversation {
   viewer = access.viewer(db, user)
+  conversation(db, viewer, id, access.statements(db, viewer, id, now), now)
+}
+
+// `readable` is passed down, so that secrecy.stet can prove that nothing below reads a statement.
+fn conversation(
+  db: State,
+  viewer: Viewer,
+  id: Int,
+  readable: [(InPause, Message?)],
+  now: Now,
+) -> Conversation {
   thread = access.thread(db, viewer, id)
   opening = Post { author_id: thread.starter_id, text: thread.opening, at: thread.started_at }
   Conversation {
@@ -78,7 +89,7 @@ export query read(user: User, db: State, now: Now, id: Int) -> Conversation {
     decide_by: thread.decide_by,
     deadline: thread.deadline,
     opening: said(db, viewer, opening),
-    entries: entries(db, viewer, id, now),
+    entries: entries(db, viewer, id, readable, now),
     event_count: reading.event_count(db, id, now),
     proposals: proposals(db, viewer, id),
     ending: closing.ending(db, id, thread),
@@ -93,15 +104,28 @@ export query read(user: User, db: State, now: Now, id: Int) -> Conversation {
 }
 
 // The sort is stable, so a reply stays ahead of a time-out that was called in the same instant.
-fn entries(db: State, viewer: Viewer, thread_id: Int, now: Moment) -> List<Entry> {
+fn entries(
+  db: State,
+  viewer: Viewer,
+  thread_id: Int,
+  readable: [(InPause, Message?)],
+  now: Moment,
+) -> List<Entry> {
   replies = access.replies(db, viewer, thread_id).map(post => Entry.reply(said(db, viewer, post)))
   time_outs = access.time_outs(db, viewer, thread_id)
-    .map(((key, time_out)) => Entry.time_out(pause(db, viewer, key, time_out, now)))
+    .map(((key, time_out)) => Entry.time_out(pause(db, viewer, key, time_out, readable, now)))
   made = proposals(db, viewer, thread_id).map(proposal => Entry.proposal(proposal))
   (replies + made + time_outs).sorted_by(entry => entry.at())
 }
 
-fn pause(db: State, viewer: Viewer, key: InThread, time_out: TimeOut, now: Moment) -> Pause {
+fn pause(
+  db: State,
+  viewer: Viewer,
+  key: InThread,
+  time_out: TimeOut,
+  readable: [(InPause, Message?)],
+  now: Moment,
+) -> Pause {
   (thread_id, number) = key
   ready = access.siblings(db, viewer, thread_id)
     .filter(((id, _)) => access.is_ready(db, viewer, (thread_id, number, id)))
@@ -113,17 +137,26 @@ fn pause(db: State, viewer: Viewer, key: InThread, time_out: TimeOut, now: Momen
     ends_at: time_out.ends_at,
     is_running: time_out.is_running(now),
     ended_early_by: if time_out.stage is :ended_early(id) { db.person(id).name } else { none },
-    statements: statements(db, viewer, key, now),
+    statements: statements(db, viewer, key, readable),
     ready: ready.map(((_, person)) => person.name),
     am_ready: ready.any(((id, _)) => id == viewer.id),
   }
 }
 
-// These go by name, so that nobody's comes first for having been written first.
-fn statements(db: State, viewer: Viewer, key: InThread, now: Moment) -> List<Statement> {
-  access.people(db, viewer).filter_map(((author_id, author)) => {
-    text = try access.statement(db, viewer, (key.0, key.1, author_id), now)
-    Statement { author_id, author: author.name, is_mine: author_id == viewer.id, text }
+fn statements(
+  db: State,
+  viewer: Viewer,
+  key: InThread,
+  readable: [(InPause, Message?)],
+) -> List<Statement> {
+  readable.filter_map((((_, number, author_id), text)) => {
+    if number != key.1 { return none }
+    Statement {
+      author_id,
+      author: db.person(author_id).name,
+      is_mine: author_id == viewer.id,
+      text: try text,
+    }
   })
 }
 

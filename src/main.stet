@@ -14,12 +14,19 @@ import server/members
 import server/private_rows
 import server/saved_state
 import ./access
+import ./conversation
 import ./people
 import ./routes
+import ./secrecy
 import ./state { database }
+import ./statements
 
 // Only access.statement can look inside a saved statement.
 claim never uses private_rows.read_as except [access.statement]
+
+// Only the thread's query is given other people's statements, and secrecy.stet covers that.
+claim never uses access.statement except [access.statements, statements.save]
+claim never uses access.statements except [conversation.read]
 
 // The rules can't see these edits to an account, so each is made only where its row changes too.
 claim never uses members.disable except [people.set_removed]
