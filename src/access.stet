@@ -132,13 +132,19 @@ pub fn running_time_out(db: State, _viewer: Viewer, key: InThread, now: Moment) 
 
 pub fn is_ready(db: State, _viewer: Viewer, key: InPause) -> Bool { db.ready.get(key) else false }
 
-// The only way to look inside a statement. Its author always may, and everyone else once its pause
-// is over. Until then they get none, just as if it hadn't been written.
-pub fn statement(db: State, viewer: Viewer, key: InPause, now: Moment) -> Message? {
-  spec is_over = db.time_outs.row((key.0, key.1)) is some(pause)
+// Its author may always read a statement, and everyone else once its pause is over. Until then they
+// get none, just as if it hadn't been written.
+pub spec fn statement_for(db: State, reader_id: Str, key: InPause, now: Moment) -> Message? {
+  is_over = db.time_outs.row((key.0, key.1)) is some(pause)
     and (now >= pause.ends_at or pause.stage is not :running)
-  claim (result is not none)
-    == (db.statements.row(key)?.owner == key.2 and (viewer.id == key.2 or is_over))
+  if reader_id != key.2 and not is_over { return none }
+  stored = try db.statements.row(key)
+  stored.read(private_rows.read_as(key.2))?.text
+}
+
+// The only way to look inside a statement.
+pub fn statement(db: State, viewer: Viewer, key: InPause, now: Moment) -> Message? {
+  claim result == statement_for(db, viewer.id, key, now)
 
   (thread_id, number, author_id) = key
   if viewer.id != author_id {
@@ -158,7 +164,33 @@ pub fn statements(
   thread_id: Int,
   now: Moment,
 ) -> List<(InPause, Message?)> {
+  claim every (key, text) in result {
+    key.0 == thread_id and text == statement_for(db, viewer.id, key, now)
+  }
+
+  claim every key, _ in db.time_outs.contents() {
+    every id, _ in db.people.contents() {
+      if key.0 == thread_id {
+        any (listed, _) in result { listed == (key.0, key.1, id) }
+      }
+    }
+  }
+
   ids = people(db, viewer).map(((id, _)) => id)
-  keys = time_outs(db, viewer, thread_id).flat_map(((key, _)) => ids.map(id => (key.0, key.1, id)))
-  keys.map(key => (key, statement(db, viewer, key, now)))
+  pause_keys = time_outs(db, viewer, thread_id).map(((key, _)) => key)
+  keys = pause_keys.flat_map(key => ids.map(id => (key.0, key.1, id)))
+  listed = keys.map(key => (key, statement(db, viewer, key, now)))
+  prove every key in pause_keys { key.0 == thread_id }
+  prove every key in keys { key.0 == thread_id }
+  prove every id, _ in db.people.contents() { ids.has(id) }
+  prove every key, _ in db.time_outs.contents() { key.0 != thread_id or pause_keys.has(key) }
+  prove every key in pause_keys {
+    every id in ids { keys.has((key.0, key.1, id)) }
+  }
+
+  prove every key in keys {
+    any (found, _) in listed { found == key }
+  }
+
+  listed
 }

@@ -67,7 +67,35 @@ pub data Conversation {
   time_out_refusal: Text?,
 }
 
+// Whether a pause has just the statements that its reader may see, as saved and under their names.
+spec fn Pause.is_faithful(self, db: State, reader_id: Str, now: Moment) -> Bool {
+  is_true = every shown in @statements {
+    access.statement_for(db, reader_id, (@thread_id, @number, shown.author_id), now) == shown.text
+      and db.people.row(shown.author_id)?.name == shown.author
+  }
+
+  is_complete = every id, _ in db.people.contents() {
+    access.statement_for(db, reader_id, (@thread_id, @number, id), now) is none
+      or any shown in @statements { shown.author_id == id }
+  }
+
+  is_true and is_complete
+}
+
 export query read(user: User, db: State, now: Now, id: Int) -> Conversation {
+  claim succeeds == (db.role_of(user.id) is not none and db.threads.row(id) is not none)
+  claim if succeeds {
+    every entry in result.entries {
+      if entry is :time_out(it) { it.thread_id == id and it.is_faithful(db, user.id, now) }
+    }
+  }
+
+  claim if succeeds {
+    every key, _ in db.time_outs.contents() {
+      key.0 != id or any entry in result.entries { entry is :time_out(it) and it.number == key.1 }
+    }
+  }
+
   viewer = access.viewer(db, user)
   conversation(db, viewer, id, access.statements(db, viewer, id, now), now)
 }
@@ -111,6 +139,18 @@ fn entries(
   readable: [(InPause, Message?)],
   now: Moment,
 ) -> List<Entry> {
+  claim every entry in result {
+    if entry is :time_out(it) {
+      it.thread_id == thread_id
+        and db.time_outs.row((thread_id, it.number)) is not none
+        and are_taken_from(it.statements, db, it.number, readable)
+    }
+  }
+
+  claim every key, _ in db.time_outs.contents() {
+    key.0 != thread_id or any entry in result { entry is :time_out(it) and it.number == key.1 }
+  }
+
   replies = access.replies(db, viewer, thread_id).map(post => Entry.reply(said(db, viewer, post)))
   time_outs = access.time_outs(db, viewer, thread_id)
     .map(((key, time_out)) => Entry.time_out(pause(db, viewer, key, time_out, readable, now)))
@@ -126,6 +166,9 @@ fn pause(
   readable: [(InPause, Message?)],
   now: Moment,
 ) -> Pause {
+  claim (result.thread_id, result.number) == key
+  claim are_taken_from(result.statements, db, key.1, readable)
+
   (thread_id, number) = key
   ready = access.siblings(db, viewer, thread_id)
     .filter(((id, _)) => access.is_ready(db, viewer, (thread_id, number, id)))
@@ -143,12 +186,33 @@ fn pause(
   }
 }
 
+spec fn are_taken_from(
+  shown: [Statement],
+  db: State,
+  number: Int,
+  readable: [(InPause, Message?)],
+) -> Bool {
+  is_true = every it in shown {
+    db.people.row(it.author_id)?.name == it.author and any (key, text) in readable {
+      key.1 == number and key.2 == it.author_id and text == it.text
+    }
+  }
+
+  is_complete = every (key, text) in readable {
+    key.1 != number or text is none or any it in shown { it.author_id == key.2 }
+  }
+
+  is_true and is_complete
+}
+
 fn statements(
   db: State,
   viewer: Viewer,
   key: InThread,
   readable: [(InPause, Message?)],
 ) -> List<Statement> {
+  claim are_taken_from(result, db, key.1, readable)
+
   readable.filter_map((((_, number, author_id), text)) => {
     if number != key.1 { return none }
     Statement {

@@ -18,6 +18,18 @@ export mutation save(
   number: Int,
   change: Edit<Message?>,
 ) -> Message? {
+  spec was = old db
+  spec now = old tx.now
+  spec own = (thread_id, number, user.id)
+  spec may_write =
+    was.role_of(user.id) is some(:sibling) and was.is_running((thread_id, number), now)
+  claim may_write or fails
+  claim if change.over(access.statement_for(was, user.id, own, now)) returns written {
+    if may_write {
+      succeeds and access.statement_for(db, user.id, own, now) == written
+    }
+  }
+
   sibling = access.viewer_as(db, user, :sibling)
   _ = access.running_time_out(db, sibling, (thread_id, number), tx.now)
   key = (thread_id, number, sibling.id)
