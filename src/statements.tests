@@ -1,6 +1,6 @@
 import test_tabs { css }
 import server/scenarios {
-  Reply, TestClient, anonymous, becomes_true, kill, move_clock, start, wait,
+  Reply, TestClient, anonymous, becomes_true, checkpoint, kill, move_clock, start, wait,
 }
 import server/two_worlds
 import ./account { moderator, sign_in_by_form }
@@ -193,4 +193,81 @@ test "during the pause, nobody else can even tell whether Ann has written a stat
     },
     except: ["POST /_calls/time_outs/end_early"],
   )
+}
+
+// The first pause's statements are out by now, which mustn't let the second's through.
+test "in a second pause, nobody else can tell whether Ann has written, revised or removed hers" {
+  set_time_limit(5m)
+  (furious, exhausted) = (Message.of("I'm furious."), Message.of("I'm exhausted."))
+  edits: List<(Message?, Message?)> = [(none, exhausted), (furious, exhausted), (furious, none)]
+  (was, text) = each(edits)
+  two_worlds.run(
+    play,
+    worlds => {
+      (ann, bo, rose) = (invited("Ann"), invited("Bo"), moderator())
+      id = paused_thread(ann)
+      _ = ann.send(writing(id, "Last time."))
+      rose.send(Server.time_outs.end_early(id, 1))
+      number = bo.send(Server.time_outs.call(id))
+      _ = ann.send(writing(id, was, number: number))
+      _ = worlds.secretly(
+        owner: ann,
+        outsiders: [copy bo, copy rose, anonymous()],
+        () => ann.post_call(writing(id, text, was: was, number: number)),
+      )
+
+      _ = bo.post_call(writing(id, "Is this it?", was: furious, number: number))
+      _ = bo.send(writing(id, "I'm sorry.", number: number))
+      bo.send(Server.time_outs.set_ready(id, number, true))
+      move_clock(23h + 50m)
+      for outsider in [bo, rose] { _ = outsider.send(Server.conversation.read(id)) }
+    },
+    except: ["POST /_calls/time_outs/end_early"],
+  )
+}
+
+// two_worlds doesn't compare the mail, the log, or what's pushed to an open tab.
+test "writing, revising or removing a statement sends nothing to anyone else" with test_tabs {
+  play(() => {
+    (ann, bo) = (invited("Ann"), invited("Bo"))
+    id = paused_thread(ann)
+    tabs = [bo.open_tab("/threads/{id}"), moderator().open_tab("/")]
+    wait(27s)  // A tab gets a heartbeat every 25 seconds, so the rest of this falls between two.
+    (since, received) = (checkpoint(), tabs.map(tab => tab.received_text()))
+    _ = ann.send(writing(id, "I'm furious."))
+    wait(5s)
+    _ = ann.send(writing(id, "I'm exhausted.", was: "I'm furious."))
+    wait(5s)
+    _ = ann.send(writing(id, none, was: "I'm exhausted."))
+    wait(5s)
+    expect tabs.map(tab => tab.received_text()) == received
+    ann.send(Server.time_outs.set_ready(id, 1, true))  // which isn't a secret
+    wait(5s)
+    expect tabs[0].received_text() != received[0]
+
+    wait(20s)
+    expect since.outgoing_calls("MAIL").is_empty()
+    expect ["furious", "exhausted"].all(word => since.places_reached(word).is_empty())
+  })
+}
+
+test "the mail that goes out during a pause, and at its end, is the same with a statement or none" {
+  play(() => {
+    (ann, bo) = (invited("Ann"), invited("Bo"))
+    id = start_thread(ann)
+    wait(20s)
+    since = checkpoint()
+    _ = ann.send(Server.time_outs.call(id))
+    if each(true, false) { _ = ann.send(writing(id, "I'm exhausted.")) }
+    wait(20s)
+    _ = start_thread(ann, title: "Who drives?")
+    wait(25h)
+    letters = since.outgoing_calls("MAIL bo@example.com").map(it => copy it.body.lines()[0])
+    expect letters == [
+      "This thread is paused until Tuesday, March 2 at 9:00 AM UTC. Meanwhile, each sibling may write one private statement.",
+      "There's a new thread, which closes on Wednesday, March 10 at 11:59 PM UTC.",
+      "Any statements have appeared, and replies are open again.",
+    ]
+    expect since.places_reached("exhausted").is_empty()
+  })
 }
