@@ -138,7 +138,7 @@ pub spec fn statement_for(db: State, reader_id: Str, key: InPause, now: Moment) 
   is_over = db.time_outs.row((key.0, key.1)) is some(pause)
     and (now >= pause.ends_at or pause.stage is not :running)
   if reader_id != key.2 and not is_over { return none }
-  stored = try db.statements.row(key)
+  stored = try db.stored_statement(key)
   stored.read(private_rows.read_as(key.2))?.text
 }
 
@@ -152,7 +152,7 @@ pub fn statement(db: State, viewer: Viewer, key: InPause, now: Moment) -> Messag
     if time_out.is_running(now) { return none }
   }
 
-  stored = try db.statements.get(key)
+  stored = try db.stored_statement(key)
   stored.read(private_rows.read_as(author_id))?.text
 }
 

@@ -21,7 +21,8 @@ import ./secrecy
 import ./state { database }
 import ./statements
 
-// Only access.statement can look inside a saved statement.
+// Only access.statement can find a saved statement, or look inside one.
+claim never uses state.State.stored_statement except [access.statement]
 claim never uses private_rows.read_as except [access.statement]
 
 // Only the thread's query is given other people's statements, and secrecy.stet covers that.

@@ -169,10 +169,10 @@ test "of two siblings who take one name at once, one gets it" {
 }
 
 test "a moderator whom the server adds later gets a name of their own" {
-  var db = State {}
+  var db = state.sample()
   expect placeholder_name(db, "new") == "Moderator"
   db.former_names.insert(("rose", "Moderator"), Moment.epoch())
-  db.people.insert("ann", Person { name: "moderator 2", role: :sibling })
+  db.people.insert("cy", Person { name: "moderator 2", role: :sibling })
   expect placeholder_name(db, "new") == "Moderator 3"
 }
 

@@ -13,10 +13,6 @@ import ./threads
 // Writing a statement, revising it, or with no row, removing it.
 pub data Change { key: InPause, row: Private<Statement>? }
 
-fn Change.make(self, edit db: State) {
-  if @row is some(row) { db.statements.put(@key, row) } else { db.statements.remove(@key) }
-}
-
 type Outcome<T, E> = replied(T) | refused(E)
 
 // A refusal could give something away too.
@@ -42,7 +38,7 @@ pub fn thread_keeps_the_seal(
 
   before = outcome(() => conversation.read(user, db, now, id))
   readable = outcome(() => access.statements(db, access.viewer(db, user), id, now))
-  change.make(edit db)
+  db.store_statement(change.key, change.row)
   after = outcome(() => conversation.read(user, db, now, id))
   still_readable = outcome(() => access.statements(db, access.viewer(db, user), id, now))
 
@@ -67,7 +63,7 @@ pub fn other_queries_ignore_statements(
     outcome(() => family.settings(user, db)),
     outcome(() => threads.open(user, db, now)),
   )
-  change.make(edit db)
+  db.store_statement(change.key, change.row)
   after = (
     outcome(() => account.me(user, db)),
     outcome(() => closing.records(user, db)),

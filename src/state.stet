@@ -102,7 +102,7 @@ pub type State {
   pub threads: store.Table<Int, Thread, store.InMemory, ThreadIndexes> = store.Table(),
   pub replies: store.Table<InThread, Post> = store.Table(),
   pub time_outs: store.Table<InThread, TimeOut, store.InMemory, TimeOutIndexes> = store.Table(),
-  pub statements: store.Table<InPause, Private<Statement>> = store.Table(),
+  statements: store.Table<InPause, Private<Statement>> = store.Table(),
   pub ready: store.Table<InPause, Bool> = store.Table(),  // whether they're ready to talk again
   pub proposals: store.Table<InThread, Proposal> = store.Table(),
 
@@ -120,6 +120,18 @@ pub type State {
 }
 
 pub State is store.Tables
+
+// `statements` is private, so that other modules can't count them or look for one. They have only
+// these two functions, and main.stet says who may call the first.
+pub fn State.stored_statement(self, key: InPause) -> Private<Statement>? {
+  claim identical(result, @statements.row(key))
+
+  @statements.get(key)
+}
+
+pub fn State.store_statement(edit self, key: InPause, statement: Private<Statement>?) {
+  if statement is some(row) { @statements.put(key, row) } else { @statements.remove(key) }
+}
 
 pub const database = saved_state.Database<State>.new()
 

@@ -18,7 +18,7 @@ fn thread_by(starter_id: Str) -> Thread {
 
 // Ann and Bo are siblings, and Rose is the moderator. Ann has started thread 1, replied, and made a
 // proposal.
-fn sample() -> State {
+pub fn sample() -> State {
   var db = State {}
   db.people.insert("ann", Person { name: "Ann", role: :sibling })
   db.people.insert("bo", Person { name: "Bo", role: :sibling })

@@ -34,11 +34,6 @@ export mutation save(
   _ = access.running_time_out(db, sibling, (thread_id, number), tx.now)
   key = (thread_id, number, sibling.id)
   revised = change.over(access.statement(db, sibling, key, tx.now))
-  if revised is some(text) {
-    db.statements.put(key, Private(sibling.id, Statement { text }))
-  } else {
-    db.statements.remove(key)
-  }
-
+  db.store_statement(key, revised.map(text => Private(sibling.id, Statement { text })))
   revised
 }
