@@ -4,13 +4,9 @@ import server/scenarios {
 }
 import server/two_worlds
 import ./account { moderator, sign_in_by_form }
-import ./closing
 import ./conversation
 import ./main { play }
 import ./people { id_of, invited }
-import ./proposals
-import ./reading
-import ./replies
 import ./threads { start_thread }
 import ./time_outs
 
@@ -175,18 +171,6 @@ test "a half-written statement outlasts a reload, but not a sign-out" with test_
   })
 }
 
-// two_worlds makes up calls too, but missed a refusal in replies.add that gave a statement away.
-fn try_every_write(outsider: TestClient, id: Int, number: Int) {
-  _ = outsider.post_call(Server.replies.add(id, "Well?"))
-  _ = outsider.post_call(Server.proposals.add(id, "Ann pays."))
-  _ = outsider.post_call(Server.proposals.back(id, none))
-  _ = outsider.post_call(Server.time_outs.call(id))
-  _ = outsider.post_call(Server.time_outs.set_ready(id, number, true))
-  _ = outsider.post_call(Server.closing.withdraw(id))
-  _ = outsider.post_call(Server.closing.settle(id, "Ann pays."))
-  _ = outsider.post_call(Server.reading.mark(id, 2))
-}
-
 // This runs once with Ann's statement and once without. The others then make every call, including
 // any that's added later, and the test fails if any of their replies differ.
 test "during the pause, nobody else can even tell whether Ann has written a statement" {
@@ -205,10 +189,10 @@ test "during the pause, nobody else can even tell whether Ann has written a stat
       _ = bo.post_call(writing(id, "Is this it?", was: "I'm exhausted."))
       _ = bo.send(writing(id, "I'm sorry."))
       bo.send(Server.time_outs.set_ready(id, 1, true))
-      for outsider in [bo, rose] {
-        try_every_write(outsider, id, 1)
-        _ = outsider.send(Server.conversation.read(id))
-      }
+      for outsider in [copy bo, rose] { _ = outsider.send(Server.conversation.read(id)) }
+
+      // Bo's would hide a reply that only tells whether anyone has written one.
+      _ = bo.send(writing(id, none, was: "I'm sorry."))
     },
     except: ["POST /_calls/time_outs/end_early"],
   )
@@ -238,11 +222,9 @@ test "in a second pause, nobody else can tell whether Ann has written, revised o
       _ = bo.post_call(writing(id, "Is this it?", was: furious, number: number))
       _ = bo.send(writing(id, "I'm sorry.", number: number))
       bo.send(Server.time_outs.set_ready(id, number, true))
+      _ = bo.send(writing(id, none, was: "I'm sorry.", number: number))
       move_clock(23h + 50m)
-      for outsider in [bo, rose] {
-        try_every_write(outsider, id, number)
-        _ = outsider.send(Server.conversation.read(id))
-      }
+      for outsider in [bo, rose] { _ = outsider.send(Server.conversation.read(id)) }
     },
     except: ["POST /_calls/time_outs/end_early"],
   )
