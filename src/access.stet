@@ -180,6 +180,8 @@ pub fn statements(
   pause_keys = time_outs(db, viewer, thread_id).map(((key, _)) => key)
   keys = pause_keys.flat_map(key => ids.map(id => (key.0, key.1, id)))
   listed = keys.map(key => (key, statement(db, viewer, key, now)))
+
+  // These follow a key through each list above.
   prove every key in pause_keys { key.0 == thread_id }
   prove every key in keys { key.0 == thread_id }
   prove every id, _ in db.people.contents() { ids.has(id) }

@@ -1,5 +1,5 @@
-// Proves that no query gives away anything about a sealed statement, not even that it exists. Each
-// function asks, changes a statement, and asks again. Nothing calls them.
+// Proves that these queries give away nothing about a sealed statement, not even that it exists.
+// Each function asks, changes a statement, and asks again. Nothing calls them.
 import server/backend { Now, User }
 import server/private_rows { Private }
 import ./access

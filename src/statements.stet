@@ -24,6 +24,7 @@ export mutation save(
   spec may_write =
     was.role_of(user.id) is some(:sibling) and was.is_running((thread_id, number), now)
   claim may_write or fails
+  claim before access.statement(_, _, asked, _) { asked.2 == user.id }
   claim if change.over(access.statement_for(was, user.id, own, now)) returns written {
     if may_write {
       succeeds and access.statement_for(db, user.id, own, now) == written
