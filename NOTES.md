@@ -8,6 +8,7 @@ The brief leaves these open. Each line says what the app does until the owner sa
 - **How does a thread get decided?** The brief only says that it has a date. Siblings back proposals, as the rules below say. A care decision is a serious thing, so it takes more than half of all the siblings, and not just of those who answered.
 - **Can the moderator be one of the siblings?** No. The moderator takes no side, so has no time-outs, statements, proposals or vote.
 - **Should a pause stop a sibling from starting a new thread about the same thing?** It doesn't. That is left to the family.
+- **Can a name pass from one person to another?** Never, since readers see only names and remember them. A newcomer whose name someone once used has to add to it, as in "Bo K."
 
 ## Rules that must always hold
 Who may do what:
@@ -40,17 +41,22 @@ Statements:
 Deadlines and the record:
 
 11. A thread's deadline never moves, and at the deadline the thread closes.
-12. Nobody speaks or votes in someone else's name, and what has been said is never changed or removed.
+12. Nobody speaks or votes in someone else's name, or goes by a name that looks like one that someone else has or had. What has been said is never changed or removed.
 13. A decision needs more than half of the siblings behind it, and once it is made it stands.
+
+Roles:
+
+14. What someone's account lets them do always matches the role that the family sees.
 
 ## Other rules
 - One server is for one family, and people get in only by the moderator's invitation.
-- No two people go by names that look alike. Capitals, spaces and punctuation make no difference, and nor do Greek or Cyrillic letters that look Latin, or I for l, 0 for O and rn for m. Accents do.
-- A name that someone gives up stays theirs, and they can go back to it. So does the name of someone who has been removed. An invitation that's taken back frees its name.
+- No two people go by names that look alike. Capitals, spaces and punctuation make no difference, and nor do the common Greek and Cyrillic letters that look Latin, or I for l, 0 for O and rn for m. Accents do.
+- Someone can go back to a name that they gave up. One who has been removed keeps theirs. An invitation that's taken back frees its name.
 - A moderator whom the server adds is called "Moderator", or "Moderator 2" and so on if that's taken, until they choose a name.
 - A name needs a letter or a digit. It can't have a hidden character, or mix Latin letters with another alphabet's in one word.
 - A day is 24 hours, and two days are 48, even when the clocks change. So the last moment to call a time-out is 72 hours before the deadline.
 - A deadline is the midnight that ends the chosen date in the family's time zone. The date can be from today to a year ahead. Changing the time zone later doesn't move it.
+- A time-out counts toward the month that it was in the family's time zone when it was called. Changing the time zone later doesn't move it.
 - A time-out that is ended early is still spent, and another may be called straight after it.
 - Whoever calls a time-out gives no reason, since that would be having the last word.
 - Statements appear in the order of their authors' names, and don't say when they were written.

@@ -16,27 +16,46 @@ Start reading at src/state.stet (the data), src/rules.stet (how it may change) a
 
 ## What's proved
 These are proved for every mutation and job, and are also checked on each save:
-- No sibling calls more than two time-outs in a month. Working out the month in the family's time zone is only tested.
+- No sibling calls more than two time-outs in a month, by the family's time zone when each was called.
 - A time-out lasts 24 hours, never overlaps another on its thread, and ends at least 48 hours before the deadline. Only a moderator can shorten it, and nobody can extend it.
-- No reply, proposal or vote is saved while its thread is paused, or once it has closed or reached its deadline. The deadline never moves. That it's the right midnight is only tested.
+- No reply, proposal or vote is saved while its thread is paused, or once it has closed or reached its deadline. The deadline is the midnight that ends the chosen date, and never moves.
 - Only its author changes a statement, and only during its pause.
-- Threads, replies, proposals and votes are saved under the caller's own account, and what was said is never changed.
-- A proposal becomes the decision only if every sibling backs it, or more than half do at the deadline, and then it stands. Only a moderator can write down how an undecided thread was settled.
+- Threads, replies, proposals and votes are saved under the caller's own account, and only for someone who is in the family. What was said is never changed or backdated.
+- Nobody takes a name that looks like one that someone else has, or has given up. Judging which names look alike is only tested, and knows only the disguises that NOTES.md lists. Names that were saved or given up before this rule aren't looked at again.
+- A proposal becomes the decision only if every sibling backs it, or more than half do at the deadline, with each counted once, and then it stands. Only a moderator can write down how an undecided thread was settled.
+- Only an account with a moderator's rank changes the settings, adds or removes people, or gives out roles. For a moderator whom ADMIN_EMAIL adds, that rank is checked as they're added.
 
-These are proved of one function each:
-- `access.statement` gives out a statement to its author, to everyone once its pause is over, and otherwise to nobody. The compiler checks that no other code can look inside a saved one. That its callers pass the right time, and then show every statement, is only tested.
-- `pauses.refusal` refuses a time-out only for the brief's three reasons, and a refused `time_outs.call` changes nothing. That an allowed one is then saved is only tested.
+These are proved of sealed statements:
+- Writing, revising or removing one makes no difference to what anyone else gets from the thread's query while the pause runs, whether that's a reply or a refusal. It never makes any to the list of threads, the record, the roster, the settings or their own account. src/secrecy.stet has the proof.
+- Once a pause is over, the thread's query gives everyone in the family each of its statements, as last saved and under its author's name. That rests on the author's still having a row, which is checked on each save.
+- The compiler checks that only that query, and an author who is saving their own, can find a statement. So no other mutation, job or mail can depend on one. It doesn't check this inside state.stet and its parts, where the rules read the table.
 
-The proofs take the store's word for what its tables do.
+These are proved to be accepted and saved, so that a server which refused everything wouldn't pass:
+- A time-out, just when the brief allows it. One that's refused changes nothing.
+- A reply, a proposal or a vote in an open thread, and a moderator's ending of a pause, from anyone who may send it.
+- A sibling's statement during the pause, unless they've revised it on another device meanwhile.
+- A thread's closing, when its job runs at or after the deadline.
+
+Where the proofs stop:
+- They say nothing of a call that panics, or of how long a reply takes.
+- They take Stet's word for what the store's tables do, who is signed in, what time it is, and the date in a time zone.
+- The rules are about changes, so they don't cover rows that another release saved.
+
+## What's checked on each save, but not proved
+- A person's role, and whether they've been removed, are the same in their row and their account. The compiler checks that only src/people.stet disables, enables or withdraws an account, and that no code sets someone's password or address for them.
+- Whoever has taken part keeps their row, and only they change their name.
 
 ## What's only tested
-- Nobody can tell from any reply whether someone else has written a sealed statement. How long replies take isn't compared.
-- Only a moderator manages people and settings, which is checked on each save. Visitors, and people who were removed, can read nothing.
-- A thread's outcome is recorded at its deadline, and the mail goes out.
+- No route tells anyone else that a statement was written, revised or removed, in a first pause or a later one. Nor does the mail, or what's pushed to an open tab.
+- Visitors, and people who were removed, can read nothing. That's proved only of the thread's query, for someone who is signed in.
+- Starting, withdrawing and settling a thread work, and so does managing people. A thread closes early when everyone agrees.
+- The jobs run on time, and the mail goes out.
+- Replies, proposals and decisions are shown with the right names and counts, and statements in the order of their authors' names.
+- The whole server agrees with a plain model of time-outs, statements and votes, through a month's end and restarts.
 - Races, lost replies, crashes and restarts, and everything that the page shows.
 
 ## Whom you have to trust
-Whoever runs the server can read its files, which hold sealed statements unencrypted, so that shouldn't be one of the siblings. A moderator can't read a sealed statement, but chooses who counts as a sibling, and can demote or remove another moderator.
+Whoever runs the server can read its files, which hold sealed statements unencrypted, so that shouldn't be one of the siblings. Its log shows who saved one, and when. A moderator can't read a sealed statement, but chooses who counts as a sibling, and can demote or remove another moderator.
 
 ## Stet's parts
 The page uses the starter's look, with its dialogs, menus, toasts, combobox, avatars, icons, relative times and drafts. It leaves out extra/data_table, since the threads and decisions are cards of prose in one order, and the family is a few names with no columns to compare.
