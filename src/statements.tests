@@ -1,6 +1,8 @@
+import tasks
 import test_tabs { css }
 import server/scenarios {
-  Reply, TestClient, anonymous, becomes_true, checkpoint, kill, move_clock, start, wait,
+  Reply, TestClient, anonymous, becomes_true, checkpoint, kill, move_clock, set_disk_fault, start,
+  wait,
 }
 import server/two_worlds
 import ./account { moderator, sign_in_by_form }
@@ -122,6 +124,38 @@ test "a statement can't be changed once it has appeared, or slip into the next p
 
     _ = ann.send(writing(id, "Second.", number: 2))
     expect statements_for(bo, id) == [["Ann: First."], []]
+  })
+}
+
+test "a statement that's taken back at the last moment isn't shown while the disk catches up" {
+  play(() => {
+    (ann, bo) = (invited("Ann"), invited("Bo"))
+    id = paused_thread(ann)
+    _ = ann.send(writing(id, "I'm furious."))
+    wait(24h - 2s)
+    set_disk_fault(:slow(4s))
+    _ = tasks.map_index(2, i => {
+      if i == 0 {
+        expect ann.send(writing(id, none, was: "I'm furious.")) is none
+      } else {
+        wait(3s)
+        expect statements_for(bo, id) == [[]]
+      }
+    })
+  })
+}
+
+test "if the clock is set back, nobody who has read the statements can still write their own" {
+  play(() => {
+    (ann, bo) = (invited("Ann"), invited("Bo"))
+    id = paused_thread(ann)
+    _ = ann.send(writing(id, "I'm furious."))
+    move_clock(24h)
+    wait(each(0s, 5s))  // The job that ends the pause comes between these.
+    has_read = statements_for(bo, id) == [["Ann: I'm furious."]]
+    move_clock(-10m)
+    has_written = bo.post_call(writing(id, "So am I.")).status() == 200
+    expect has_read != has_written
   })
 }
 
