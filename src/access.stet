@@ -146,6 +146,11 @@ pub spec fn statement_for(db: State, reader_id: Str, key: InPause, now: Moment) 
 pub fn statement(db: State, viewer: Viewer, key: InPause, now: Moment) -> Message? {
   claim result == statement_for(db, viewer.id, key, now)
 
+  // What someone else can read is final, whatever time a change that's saved later may have.
+  claim if viewer.id != key.2 and result is not none {
+    every at: Moment { not db.is_running((key.0, key.1), at) }
+  }
+
   (thread_id, number, author_id) = key
   if viewer.id != author_id {
     time_out = try db.time_outs.get((thread_id, number))
