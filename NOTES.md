@@ -36,7 +36,7 @@ Statements:
 
 8. Nobody else reads my statement before the pause ends, not even the moderator. They can't even tell whether I've written one.
 9. I have one statement in each time-out. Only I can write, revise or remove it, and only during the pause.
-10. When the pause ends, all of its statements appear together.
+10. When the pause ends, all of its statements appear together, and from then on none can change.
 
 Deadlines and the record:
 
@@ -59,6 +59,7 @@ Roles:
 - A time-out counts toward the month that it was in the family's time zone when it was called. Changing the time zone later doesn't move it.
 - A time-out that is ended early is still spent, and another may be called straight after it.
 - Whoever calls a time-out gives no reason, since that would be having the last word.
+- Statements appear once the pause's end has been saved, which normally takes a moment. Replies open by the clock.
 - Statements appear in the order of their authors' names, and don't say when they were written.
 - Only what was saved appears. Unsaved typing is kept on its writer's device until they sign out.
 - During a pause a sibling may say that they're ready to talk again. Everyone sees that, and it only informs the moderator.

@@ -27,14 +27,15 @@ These are proved for every mutation and job, and are also checked on each save:
 
 These are proved of sealed statements:
 - Writing, revising or removing one makes no difference to what anyone else gets from the thread's query while the pause runs, whether that's a reply or a refusal. It never makes any to the list of threads, the record, the roster, the settings or their own account. src/secrecy.stet has the proof.
-- Once a pause is over, the thread's query gives everyone in the family each of its statements, as last saved and under its author's name. That rests on the author's still having a row, which is checked on each save.
+- A statement that anyone else can read can no longer be changed, even if the disk is slow or the clock is set back.
+- Once a pause's end is saved, the thread's query gives everyone in the family each of its statements, as last saved and under its author's name. That rests on the author's still having a row, which is checked on each save.
 - The compiler checks that only that query, and an author who is saving their own, can find a statement. So no other mutation, job or mail can depend on one. It doesn't check this inside state.stet and its parts, where the rules read the table.
 
 These are proved to be accepted and saved, so that a server which refused everything wouldn't pass:
 - A time-out, just when the brief allows it. One that's refused changes nothing.
 - A reply, a proposal or a vote in an open thread, and a moderator's ending of a pause, from anyone who may send it.
 - A sibling's statement during the pause, unless they've revised it on another device meanwhile.
-- A thread's closing, when its job runs at or after the deadline.
+- A pause's end and a thread's closing, when the job for each runs at or after its time.
 
 Where the proofs stop:
 - They say nothing of a call that panics, or of how long a reply takes.

@@ -132,19 +132,18 @@ pub fn running_time_out(db: State, _viewer: Viewer, key: InThread, now: Moment) 
 
 pub fn is_ready(db: State, _viewer: Viewer, key: InPause) -> Bool { db.ready.get(key) else false }
 
-// Its author may always read a statement, and everyone else once its pause is over. Until then they
-// get none, just as if it hadn't been written.
-pub spec fn statement_for(db: State, reader_id: Str, key: InPause, now: Moment) -> Message? {
-  is_over = db.time_outs.row((key.0, key.1)) is some(pause)
-    and (now >= pause.ends_at or pause.stage is not :running)
+// Its author may always read a statement, and everyone else once its pause's end has been saved.
+// Until then they get none, just as if it hadn't been written.
+pub spec fn statement_for(db: State, reader_id: Str, key: InPause) -> Message? {
+  is_over = db.time_outs.row((key.0, key.1)) is some(pause) and pause.stage is not :running
   if reader_id != key.2 and not is_over { return none }
   stored = try db.stored_statement(key)
   stored.read(private_rows.read_as(key.2))?.text
 }
 
 // The only way to look inside a statement.
-pub fn statement(db: State, viewer: Viewer, key: InPause, now: Moment) -> Message? {
-  claim result == statement_for(db, viewer.id, key, now)
+pub fn statement(db: State, viewer: Viewer, key: InPause) -> Message? {
+  claim result == statement_for(db, viewer.id, key)
 
   // What someone else can read is final, whatever time a change that's saved later may have.
   claim if viewer.id != key.2 and result is not none {
@@ -154,7 +153,7 @@ pub fn statement(db: State, viewer: Viewer, key: InPause, now: Moment) -> Messag
   (thread_id, number, author_id) = key
   if viewer.id != author_id {
     time_out = try db.time_outs.get((thread_id, number))
-    if time_out.is_running(now) { return none }
+    if time_out.is_sealed() { return none }
   }
 
   stored = try db.stored_statement(key)
@@ -163,14 +162,9 @@ pub fn statement(db: State, viewer: Viewer, key: InPause, now: Moment) -> Messag
 
 // What `statement` gives for each person in each of a thread's pauses. They go by name, so that
 // nobody's comes first for having been written first.
-pub fn statements(
-  db: State,
-  viewer: Viewer,
-  thread_id: Int,
-  now: Moment,
-) -> List<(InPause, Message?)> {
+pub fn statements(db: State, viewer: Viewer, thread_id: Int) -> List<(InPause, Message?)> {
   claim every (key, text) in result {
-    key.0 == thread_id and text == statement_for(db, viewer.id, key, now)
+    key.0 == thread_id and text == statement_for(db, viewer.id, key)
   }
 
   claim every key, _ in db.time_outs.contents() {
@@ -184,7 +178,7 @@ pub fn statements(
   ids = people(db, viewer).map(((id, _)) => id)
   pause_keys = time_outs(db, viewer, thread_id).map(((key, _)) => key)
   keys = pause_keys.flat_map(key => ids.map(id => (key.0, key.1, id)))
-  listed = keys.map(key => (key, statement(db, viewer, key, now)))
+  listed = keys.map(key => (key, statement(db, viewer, key)))
 
   // These follow a key through each list above.
   prove every key in pause_keys { key.0 == thread_id }

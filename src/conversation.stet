@@ -13,8 +13,9 @@ pub data Said { author: Text, is_mine: Bool, text: Text, at: Moment }
 
 pub data Statement { key author_id: Text, author: Text, is_mine: Bool, text: Message }
 
-// While it's running, `statements` has at most the viewer's own. `ready` has the names of the
-// siblings who are ready to talk again.
+// It's sealed while it's running, and then for the moment that its end takes to save. Meanwhile,
+// `statements` has at most the viewer's own. `ready` names the siblings who are ready to talk
+// again.
 pub data Pause {
   thread_id: Int,
   number: Int,
@@ -22,6 +23,7 @@ pub data Pause {
   started_at: Moment,
   ends_at: Moment,
   is_running: Bool,
+  is_sealed: Bool,
   ended_early_by: Text?,
   statements: List<Statement>,
   ready: List<Text>,
@@ -68,14 +70,14 @@ pub data Conversation {
 }
 
 // Whether a pause has just the statements that its reader may see, as saved and under their names.
-spec fn Pause.is_faithful(self, db: State, reader_id: Str, now: Moment) -> Bool {
+spec fn Pause.is_faithful(self, db: State, reader_id: Str) -> Bool {
   is_true = every shown in @statements {
-    access.statement_for(db, reader_id, (@thread_id, @number, shown.author_id), now) == shown.text
+    access.statement_for(db, reader_id, (@thread_id, @number, shown.author_id)) == shown.text
       and db.people.row(shown.author_id)?.name == shown.author
   }
 
   is_complete = every id, _ in db.people.contents() {
-    access.statement_for(db, reader_id, (@thread_id, @number, id), now) is none
+    access.statement_for(db, reader_id, (@thread_id, @number, id)) is none
       or any shown in @statements { shown.author_id == id }
   }
 
@@ -86,7 +88,7 @@ export query read(user: User, db: State, now: Now, id: Int) -> Conversation {
   claim succeeds == (db.role_of(user.id) is not none and db.threads.row(id) is not none)
   claim if succeeds {
     every entry in result.entries {
-      if entry is :time_out(it) { it.thread_id == id and it.is_faithful(db, user.id, now) }
+      if entry is :time_out(it) { it.thread_id == id and it.is_faithful(db, user.id) }
     }
   }
 
@@ -97,7 +99,7 @@ export query read(user: User, db: State, now: Now, id: Int) -> Conversation {
   }
 
   viewer = access.viewer(db, user)
-  conversation(db, viewer, id, access.statements(db, viewer, id, now), now)
+  conversation(db, viewer, id, access.statements(db, viewer, id), now)
 }
 
 // `readable` is passed down, so that secrecy.stet can prove that nothing below reads a statement.
@@ -179,6 +181,7 @@ fn pause(
     started_at: time_out.started_at,
     ends_at: time_out.ends_at,
     is_running: time_out.is_running(now),
+    is_sealed: time_out.is_sealed(),
     ended_early_by: if time_out.stage is :ended_early(id) { db.person(id).name } else { none },
     statements: statements(db, viewer, key, readable),
     ready: ready.map(((_, person)) => person.name),

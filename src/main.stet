@@ -28,7 +28,7 @@ claim never uses private_rows.read_as except [access.statement]
 // Only the thread's query is given other people's statements, and secrecy.stet covers that.
 claim never uses access.statement except [access.statements, statements.save]
 claim never uses access.statements except [conversation.read]
-claim never uses conversation.read except [conversation.add_routes]  // so it gets the true time
+claim never uses conversation.read except [conversation.add_routes]
 
 // The rules can't see these edits to an account, so each is made only where its row changes too.
 claim never uses members.disable except [people.set_removed]

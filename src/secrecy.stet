@@ -20,7 +20,7 @@ fn outcome<T, E>(query: fn() -> T fails E) -> Outcome<T, E> {
   :replied(query() catch refusal { return :refused(refusal) })
 }
 
-// While its pause runs, a statement makes no difference to any thread as anyone else reads it.
+// Until its pause's end is saved, a statement makes no difference to any thread as others read it.
 pub fn thread_keeps_the_seal(
   edit db: State,
   change: Change,
@@ -31,16 +31,14 @@ pub fn thread_keeps_the_seal(
   claim result
 
   (thread_id, number, author_id) = change.key
-  is_sealed = db.time_outs.get((thread_id, number)) is some(pause)
-    and pause.stage is :running
-    and now < pause.ends_at
+  is_sealed = db.time_outs.get((thread_id, number)) is some(pause) and pause.stage is :running
   if user.id == author_id or not is_sealed { return proof_only(true) }
 
   before = outcome(() => conversation.read(user, db, now, id))
-  readable = outcome(() => access.statements(db, access.viewer(db, user), id, now))
+  readable = outcome(() => access.statements(db, access.viewer(db, user), id))
   db.store_statement(change.key, change.row)
   after = outcome(() => conversation.read(user, db, now, id))
-  still_readable = outcome(() => access.statements(db, access.viewer(db, user), id, now))
+  still_readable = outcome(() => access.statements(db, access.viewer(db, user), id))
 
   // This is the only part of the query that reads the table.
   prove identical(readable, still_readable)

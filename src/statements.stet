@@ -24,17 +24,17 @@ export mutation save(
   spec may_write =
     was.role_of(user.id) is some(:sibling) and was.is_running((thread_id, number), now)
   claim may_write or fails
-  claim before access.statement(_, _, asked, _) { asked.2 == user.id }
-  claim if change.over(access.statement_for(was, user.id, own, now)) returns written {
+  claim before access.statement(_, _, asked) { asked.2 == user.id }
+  claim if change.over(access.statement_for(was, user.id, own)) returns written {
     if may_write {
-      succeeds and access.statement_for(db, user.id, own, now) == written
+      succeeds and access.statement_for(db, user.id, own) == written
     }
   }
 
   sibling = access.viewer_as(db, user, :sibling)
   _ = access.running_time_out(db, sibling, (thread_id, number), tx.now)
   key = (thread_id, number, sibling.id)
-  revised = change.over(access.statement(db, sibling, key, tx.now))
+  revised = change.over(access.statement(db, sibling, key))
   db.store_statement(key, revised.map(text => Private(sibling.id, Statement { text })))
   revised
 }

@@ -145,6 +145,21 @@ test "a statement that's taken back at the last moment isn't shown while the dis
   })
 }
 
+test "until a pause's end has been saved, the page doesn't say that nobody wrote" with test_tabs {
+  play(() => {
+    (ann, bo) = (invited("Ann"), invited("Bo"))
+    id = paused_thread(ann)
+    _ = ann.send(writing(id, "I'm tired."))
+    wait(24h - 2s)
+    set_disk_fault(:slow(10s))
+    wait(3s)
+    tab = bo.open_tab("/threads/{id}")
+    expect tab.texts(css(".pause.past > p")) == ["Any statements will appear in a moment."]
+    set_disk_fault(:ok)
+    expect becomes_true(1m, () => tab.texts(css(".statement .prose")) == ["I'm tired."])
+  })
+}
+
 test "if the clock is set back, nobody who has read the statements can still write their own" {
   play(() => {
     (ann, bo) = (invited("Ann"), invited("Bo"))

@@ -58,8 +58,12 @@ export mutation end_early(user: User, edit db: State, edit tx: Tx, thread_id: In
   news.tell(db, edit tx, thread_id, :resumed)
 }
 
-// A job calls this when a pause's day is up. Saving something is what refreshes the open screens.
+// A job calls this when a pause's day is up, and that's what makes its statements appear.
 pub fn run_out(edit db: State, edit tx: Tx, key: state.InThread) {
+  claim if (old db).time_outs.row(key) is some(row) and old tx.now >= row.ends_at {
+    succeeds and db.time_outs.row(key) is some(ended) and ended.stage is not :running
+  }
+
   time_out = db.time_outs.get(key) else return
   if time_out.stage is :running and tx.now >= time_out.ends_at {
     db.time_outs.put(key, TimeOut { ..time_out, stage: :ran_out })

@@ -45,7 +45,9 @@ pub view StatementForm(pause: Pause) {
 }
 
 pub view Statements(pause: Pause) {
-  if pause.statements.is_empty() {
+  if pause.is_sealed {
+    <p class="muted">"Any statements will appear in a moment."</p>
+  } else if pause.statements.is_empty() {
     <p class="muted">"Nobody wrote a statement."</p>
   } else {
     <div class="statements">
