@@ -64,6 +64,27 @@ test "a tie decides nothing, and a thread closes even if the server was down at 
   })
 }
 
+test "those who count are the siblings at the deadline, even if the closing is saved late" {
+  play(() => {
+    (ann, bo, _, _) = (invited("Ann"), invited("Bo"), invited("Cy"), invited("Di"))
+    (rose, bo_id, di_id) = (moderator(), id_of("Bo"), id_of("Di"))
+    rose.send(Server.people.set_removed(di_id, true))
+    id = thread_with_proposals(ann, 1)
+    for sibling in [copy ann, bo] { sibling.send(Server.proposals.back(id, 1)) }
+    change = each(
+      Server.people.set_removed(bo_id, true),
+      Server.people.set_role(bo_id, :moderator),
+      Server.people.set_removed(di_id, false),
+      Server.people.invite("Ed", "ed@example.com", :sibling),
+    )
+
+    move_clock(15h)  // The job takes up to two seconds to notice.
+    _ = rose.post_call(change)
+    wait(5s)
+    expect verdicts(ann) == [:decided("Split it evenly.", 2, 3)]
+  })
+}
+
 test "a decision stands as it was made, whoever comes or goes afterward" {
   play(() => {
     (ann, bo) = (invited("Ann"), invited("Bo"))
