@@ -48,6 +48,15 @@ pub fn State.is_open(self, thread_id: Int, now: Moment) -> Bool {
     and not @is_paused(thread_id, now)
 }
 
+// Whether any thread has reached its deadline, and its closing hasn't been saved yet.
+pub fn State.awaits_closing(self, now: Moment) -> Bool {
+  claim result == any _, row in @threads.contents() { row.closing is none and now >= row.deadline }
+
+  @threads.all().keys().any(id => {
+    @threads.get(id) is some(thread) and thread.closing is none and now >= thread.deadline
+  })
+}
+
 pub fn State.is_paused(self, thread_id: Int, now: Moment) -> Bool {
   claim result
     == any key, row in @time_outs.contents() { key.0 == thread_id and row.is_running(now) }

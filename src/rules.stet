@@ -133,6 +133,12 @@ pub State is saved_state.Stored {
       closings_are_fair(before, after, tx),
     )
     proved require kept_outcomes
+
+    kept_voters = tx.keeps_rule(
+      "those who count in a thread are the siblings at its deadline",
+      voters_wait_for_closings(before, after, tx),
+    )
+    proved require kept_voters
   }
 }
 
@@ -320,6 +326,14 @@ fn closings_are_fair(before: State, after: State, tx: Tx) -> Bool {
         not is_due and was.starter_id == tx.user_id and before.is_only_by(id, tx.user_id)
       :settled(_, _) => false
     }
+  })
+}
+
+// A closing counts whoever is a sibling when it's saved, which may be after the deadline.
+fn voters_wait_for_closings(before: State, after: State, tx: Tx) -> Bool {
+  after.people.all_changes(before.people, (id, _, _) => {
+    (before.role_of(id) is some(:sibling)) == (after.role_of(id) is some(:sibling))
+      or not before.awaits_closing(tx.now)
   })
 }
 

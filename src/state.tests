@@ -341,6 +341,16 @@ test "a decision needs everyone before the deadline, and more than half at it" {
   ) == (now == deadline and outcome is :decided(_))
 }
 
+test "those who count in a thread are the siblings at its deadline" {
+  now = each(deadline - 1ms, deadline)
+  expect is_allowed("rose", now, db => db.people.remove("bo")) == (now < deadline)
+  expect is_allowed("bo", now, db => rename(edit db, "bo", "Bob"))
+
+  var closed = sample()
+  close(edit closed, :undecided, at: deadline)
+  expect is_allowed("rose", deadline, closed, db => db.people.remove("bo"))
+}
+
 test "a decision stands" {
   var decided = backed_by(["ann", "bo"])
   close(edit decided, :decided(1))
