@@ -66,5 +66,6 @@ Roles:
 - A sibling backs one proposal at a time, and can change their mind until the thread closes.
 - A thread closes early once every sibling backs the same proposal. Otherwise, at the deadline, a proposal that more than half of them back is the decision. If there is none, the moderator can write down, once, how the family settled it.
 - A sibling who has been invited counts from then on, even before they accept. One who has been removed, or made a moderator, no longer counts in open threads, and what they wrote stays. Only a vote closes a thread early, so removing the last sibling who disagreed doesn't.
+- Those who count at a deadline are the siblings at that moment. So until its votes have been counted, which normally takes a moment, the moderator can't change who is in the family.
 - Whoever started a thread can withdraw it, as after a wrong date, until someone else has taken part or a time-out has been called.
 - Everyone else is emailed when a thread starts, is paused, reopens, has two days left or closes. A mail has the thread's question and nothing that was said. It doesn't go to someone who has turned it off, been removed or not yet accepted.

@@ -22,7 +22,7 @@ These are proved for every mutation and job, and are also checked on each save:
 - Only its author changes a statement, and only during its pause.
 - Threads, replies, proposals and votes are saved under the caller's own account, and only for someone who is in the family. What was said is never changed or backdated.
 - Nobody takes a name that looks like one that someone else has, or has given up. Judging which names look alike is only tested, and knows only the disguises that NOTES.md lists. Names that were saved or given up before this rule aren't looked at again.
-- A proposal becomes the decision only if every sibling backs it, or more than half do at the deadline, with each counted once, and then it stands. Only a moderator can write down how an undecided thread was settled.
+- A proposal becomes the decision only if every sibling backs it, or more than half do at the deadline, with each counted once, and then it stands. Nobody starts or stops counting as a sibling between a deadline and the count. Only a moderator can write down how an undecided thread was settled.
 - Only an account with a moderator's rank changes the settings, adds or removes people, or gives out roles. For a moderator whom ADMIN_EMAIL adds, that rank is checked as they're added.
 
 These are proved of sealed statements:

@@ -79,8 +79,9 @@ test "those who count are the siblings at the deadline, even if the closing is s
     )
 
     move_clock(15h)  // The job takes up to two seconds to notice.
-    _ = rose.post_call(change)
+    expect rose.send(change) fails e and e.message.contains("Try again in a moment.")
     wait(5s)
+    rose.send(change)
     expect verdicts(ann) == [:decided("Split it evenly.", 2, 3)]
   })
 }

@@ -79,6 +79,7 @@ data Invitation { name: UserName, email: Text, role: Role }
 
 Invitation is backend.Change {
   fn save(self, staff: Staff, edit db: State, edit tx: Tx) {
+    check_votes_are_counted(db, tx.now)
     member = password_reset.invite(edit tx, @email, members.as_staff(staff), database)
     if member.id == tx.user_id { panic("someone who is signed in can't be invited") }
     account.check_name(db, member.id, @name)
@@ -89,11 +90,13 @@ Invitation is backend.Change {
 
 // Takes back an invitation that hasn't been accepted, which ends its link and frees its address.
 export mutation withdraw(staff: Staff, edit db: State, edit tx: Tx, id: Text) {
+  check_votes_are_counted(db, tx.now)
   members.withdraw_invitation(edit tx, id, members.as_staff(staff), database)
   db.people.remove(id)
 }
 
 export mutation set_role(staff: Staff, edit db: State, edit tx: Tx, id: Text, role: Role) {
+  check_votes_are_counted(db, tx.now)
   person = db.people.get(id) else fail calls.not_found()
   members.set_role(edit tx, id, role.rank, members.as_staff(staff), database)
   db.people.put(id, Person { ..person, role })
@@ -101,6 +104,7 @@ export mutation set_role(staff: Staff, edit db: State, edit tx: Tx, id: Text, ro
 
 // Someone who is removed is signed out and can't sign in. What they wrote stays.
 export mutation set_removed(staff: Staff, edit db: State, edit tx: Tx, id: Text, is_removed: Bool) {
+  check_votes_are_counted(db, tx.now)
   person = db.people.get(id) else fail calls.not_found()
   if is_removed {
     members.disable(edit tx, id, members.as_staff(staff), database)
@@ -109,4 +113,11 @@ export mutation set_removed(staff: Staff, edit db: State, edit tx: Tx, id: Text,
   }
 
   db.people.put(id, Person { ..person, is_removed })
+}
+
+// Between a deadline and the job that counts its votes, a change to the family would alter them.
+fn check_votes_are_counted(db: State, now: Moment) {
+  if db.awaits_closing(now) {
+    fail calls.invalid("A thread's votes are just being counted. Try again in a moment.")
+  }
 }
