@@ -140,3 +140,22 @@ pub fn State.is_only_by(self, thread_id: Int, person_id: Str) -> Bool {
     and @proposals.all().under(thread_id).values().all(it => it.author_id == person_id)
     and @votes.all().under(thread_id).to_list().all((((_, voter_id), _)) => voter_id == person_id)
 }
+
+pub fn State.threads_in_last_day(self, starter_id: Str, now: Moment) -> Int {
+  @threads.all().keys().count(id => {
+    @threads.get(id) is some(it) and it.starter_id == starter_id and now - it.started_at < 24h
+  })
+}
+
+// How many characters there are in each of someone's replies to a thread.
+pub fn State.reply_lengths(self, thread_id: Int, author_id: Str) -> List<Int> {
+  @replies.all()
+    .under(thread_id)
+    .values()
+    .filter(it => it.author_id == author_id)
+    .map(it => Int(it.text.char_count()))
+}
+
+pub fn State.proposals_by(self, thread_id: Int, author_id: Str) -> Int {
+  @proposals.all().under(thread_id).values().count(it => it.author_id == author_id)
+}

@@ -8,7 +8,8 @@ pub State is saved_state.Stored {
   staff_role = Role.moderator.rank
 
   fn rules(before: State, after: State, edit tx: Tx) {
-    // A new table won't compile until it's listed here, and then it needs a rule.
+    // A new table won't compile until it's listed here, and then it needs a rule. If people can
+    // add rows to it at will, it needs a share too.
     State {
       settings: _,
       people: _,
@@ -139,6 +140,12 @@ pub State is saved_state.Stored {
       voters_wait_for_closings(before, after, tx),
     )
     proved require kept_voters
+
+    kept_shares = tx.keeps_rule(
+      "nobody adds more than their share to what everyone has to load",
+      shares_are_kept(before, after, tx),
+    )
+    proved require kept_shares
   }
 }
 
@@ -344,4 +351,34 @@ fn is_settled_by_moderator(before: State, tx: Tx, earlier: Closing, closing: Clo
     and before.role_of(tx.user_id) is some(:moderator)
     and closing.sibling_ids == earlier.sibling_ids
     and closing.at == earlier.at
+}
+
+// ## Shares
+// A thread is sent whole, and nothing is ever deleted. Each limit is one person's, so that nobody
+// can use up another's. Taking the next number keeps one change from adding two rows.
+
+fn shares_are_kept(before: State, after: State, tx: Tx) -> Bool {
+  has_few_threads = after.threads.all_changes(before.threads, (id, previous, _) => {
+    previous is not none
+      or (id == before.threads.size() + 1 and before.threads_in_last_day(tx.user_id, tx.now) < 50)
+  })
+
+  has_few_replies = after.replies.all_changes(before.replies, ((thread_id, number), _, reply) => {
+    lengths = before.reply_lengths(thread_id, tx.user_id)
+    number == before.replies.count_under(thread_id) + 1
+      and lengths.size < 1_000
+      and reply is some(added)
+      and lengths.sum() <= 250_000 - added.text.char_count()
+  })
+
+  has_few_proposals = after.proposals.all_changes(before.proposals, ((thread_id, number), _, _) => {
+    number == before.proposals.count_under(thread_id) + 1
+      and before.proposals_by(thread_id, tx.user_id) < 50
+  })
+
+  has_few_names = after.former_names.all_changes(before.former_names, ((id, _), previous, _) => {
+    previous is not none or before.former_names.count_under(id) < 50
+  })
+
+  has_few_threads and has_few_replies and has_few_proposals and has_few_names
 }

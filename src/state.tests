@@ -376,3 +376,64 @@ test "only its starter withdraws a thread, before anyone else takes part" {
   expect not is_allowed("bo", db => close(edit db, :withdrawn))
   expect not is_allowed("ann", noon, backed_by(["bo"]), db => close(edit db, :withdrawn))
 }
+
+test "each person starts up to 50 threads in a day" {
+  var db = sample()
+  (count, age) = (each(49, 50), each(23h, 24h))
+  for id in 2..count + 2 {
+    db.threads.insert(id, Thread { ..thread_by("bo"), started_at: noon - age })
+  }
+
+  expect is_allowed("bo", noon, db, after => after.threads.put(count + 2, thread_by("bo")))
+    == (count == 49 or age == 24h)
+  expect is_allowed("ann", noon, db, after => after.threads.put(count + 2, thread_by("ann")))
+}
+
+test "each person has 1,000 replies in a thread, and 250,000 characters" {
+  var db = sample()
+  (count, length, has_room) =
+    each((999, 1, true), (1_000, 1, false), (35, 7_142, true), (25, 10_000, false))
+  text = Message.of("é".repeat(length)) else never
+  for number in 2..count + 2 {
+    db.replies.insert((1, number), Post { ..post_by("bo"), text })
+  }
+
+  db.threads.insert(2, thread_by("ann"))
+  next = (1, count + 2)
+  expect is_allowed("bo", noon, db, after => after.replies.put(next, post_by("bo"))) == has_room
+  expect is_allowed("ann", noon, db, after => after.replies.put(next, post_by("ann")))
+  expect is_allowed("bo", noon, db, after => after.replies.put((2, 1), post_by("bo")))
+}
+
+test "each sibling has 50 proposals in a thread" {
+  var db = sample()
+  count = each(49, 50)
+  for number in 2..count + 2 { db.proposals.insert((1, number), proposal_by("bo")) }
+  db.threads.insert(2, thread_by("ann"))
+  next = (1, count + 2)
+  expect is_allowed("bo", noon, db, after => after.proposals.put(next, proposal_by("bo")))
+    == (count == 49)
+  expect is_allowed("ann", noon, db, after => after.proposals.put(next, proposal_by("ann")))
+  expect is_allowed("bo", noon, db, after => after.proposals.put((2, 1), proposal_by("bo")))
+}
+
+test "each person gives up 50 names at most" {
+  var db = sample()
+  count = each(49, 50)
+  for number in 0..count { db.former_names.insert(("bo", "Bo {number}"), noon) }
+  expect is_allowed("bo", noon, db, after => rename(edit after, "bo", "Bob")) == (count == 49)
+  expect is_allowed("ann", noon, db, after => rename(edit after, "ann", "Annie"))
+}
+
+test "one change can't get past a share by adding many rows" {
+  table_number = each(0..3)
+  expect not is_allowed("bo", db => {
+    for number in [2, 3] {
+      match table_number {
+        0 => db.threads.put(number, thread_by("bo"))
+        1 => db.replies.put((1, number), post_by("bo"))
+        else => db.proposals.put((1, number), proposal_by("bo"))
+      }
+    }
+  })
+}
