@@ -43,10 +43,11 @@ Deadlines and the record:
 11. A thread's deadline never moves, and at the deadline the thread closes.
 12. Nobody speaks or votes in someone else's name, or goes by a name that looks like one that someone else has or had. What has been said is never changed or removed.
 13. A decision needs more than half of the siblings behind it, and once it is made it stands.
+14. Nobody can write so much that the others can't open a thread and vote.
 
 Roles:
 
-14. What someone's account lets them do always matches the role that the family sees.
+15. What someone's account lets them do always matches the role that the family sees.
 
 ## Other rules
 - One server is for one family, and people get in only by the moderator's invitation.
@@ -67,5 +68,6 @@ Roles:
 - A thread closes early once every sibling backs the same proposal. Otherwise, at the deadline, a proposal that more than half of them back is the decision. If there is none, the moderator can write down, once, how the family settled it.
 - A sibling who has been invited counts from then on, even before they accept. One who has been removed, or made a moderator, no longer counts in open threads, and what they wrote stays. Only a vote closes a thread early, so removing the last sibling who disagreed doesn't.
 - Those who count at a deadline are the siblings at that moment. So until its votes have been counted, which normally takes a moment, the moderator can't change who is in the family.
+- Each person can start 50 threads in 24 hours, and give up 50 names in all. In each thread, they can make 50 proposals and send 1,000 replies, of 250,000 characters in all.
 - Whoever started a thread can withdraw it, as after a wrong date, until someone else has taken part or a time-out has been called.
 - Everyone else is emailed when a thread starts, is paused, reopens, has two days left or closes. A mail has the thread's question and nothing that was said. It doesn't go to someone who has turned it off, been removed or not yet accepted.

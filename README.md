@@ -23,6 +23,7 @@ These are proved for every mutation and job, and are also checked on each save:
 - Threads, replies, proposals and votes are saved under the caller's own account, and only for someone who is in the family. What was said is never changed or backdated.
 - Nobody takes a name that looks like one that someone else has, or has given up. Judging which names look alike is only tested, and knows only the disguises that NOTES.md lists. Names that were saved or given up before this rule aren't looked at again.
 - A proposal becomes the decision only if every sibling backs it, or more than half do at the deadline, with each counted once, and then it stands. Nobody starts or stops counting as a sibling between a deadline and the count. Only a moderator can write down how an undecided thread was settled.
+- Nobody goes over the limits in NOTES.md on threads, replies, proposals and changes of name. Counting what someone has already added is only tested.
 - Only an account with a moderator's rank changes the settings, adds or removes people, or gives out roles. For a moderator whom ADMIN_EMAIL adds, that rank is checked as they're added.
 
 These are proved of sealed statements:
@@ -33,7 +34,7 @@ These are proved of sealed statements:
 
 These are proved to be accepted and saved, so that a server which refused everything wouldn't pass:
 - A time-out, just when the brief allows it. One that's refused changes nothing.
-- A reply, a proposal or a vote in an open thread, and a moderator's ending of a pause, from anyone who may send it.
+- A reply, a proposal or a vote in an open thread, and a moderator's ending of a pause, from anyone who may send it and is within their limits.
 - A sibling's statement during the pause, unless they've revised it on another device meanwhile.
 - A pause's end and a thread's closing, when the job for each runs at or after its time.
 
@@ -53,6 +54,7 @@ Where the proofs stop:
 - The jobs run on time, and the mail goes out.
 - Replies, proposals and decisions are shown with the right names and counts, and statements in the order of their authors' names.
 - The whole server agrees with a plain model of time-outs, statements and votes, through a month's end and restarts.
+- With eight siblings at every limit, the built server still lets another read and vote.
 - Races, lost replies, crashes and restarts, and everything that the page shows.
 
 ## Whom you have to trust

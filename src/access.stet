@@ -46,8 +46,9 @@ pub fn siblings(db: State, viewer: Viewer, thread_id: Int) -> List<(Text, Person
 
 // ## Threads
 
-// Everyone in the family may read every thread.
-pub fn threads(db: State, _viewer: Viewer) -> List<(Int, Thread)> { db.threads.all().to_list() }
+// Everyone in the family may read every thread. Fetch them one at a time, since a copy of all their
+// openings might not fit in a request's memory.
+pub fn thread_ids(db: State, _viewer: Viewer) -> List<Int> { db.threads.all().keys() }
 
 pub fn thread(db: State, _viewer: Viewer, id: Int) -> Thread {
   db.threads.get(id) else fail calls.not_found("There's no such thread.")

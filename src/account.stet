@@ -4,6 +4,7 @@ import server/backend { Password, Session, Tx, User }
 import ./access
 import ./names
 import ./roles { Role }
+import ./shares
 import ./state { database, State }
 
 pub type UserName = state.UserName
@@ -32,7 +33,11 @@ export mutation rename(user: User, edit db: State, edit tx: Tx, name: Edit<UserN
   was = db.person(viewer.id)
   new_name = name.over(was.name)
   check_name(db, viewer.id, new_name)
-  if new_name != was.name { db.former_names.put((viewer.id, was.name), tx.now) }
+  if new_name != was.name {
+    shares.check_former_name(db, viewer.id, was.name)
+    db.former_names.put((viewer.id, was.name), tx.now)
+  }
+
   db.people.put(viewer.id, state.Person { ..was, name: new_name })
   new_name
 }

@@ -89,7 +89,9 @@ pub data Record { key id: Int, title: Text, topic: Topic, ending: Ending }
 
 // The threads that have closed, with the latest first.
 export query records(user: User, db: State) -> List<Record> {
-  closed = access.threads(db, access.viewer(db, user)).filter_map(((id, thread)) => {
+  viewer = access.viewer(db, user)
+  closed = access.thread_ids(db, viewer).filter_map(id => {
+    thread = access.thread(db, viewer, id)
     Record { id, title: thread.title, topic: thread.topic, ending: try ending(db, id, thread) }
   })
 

@@ -28,9 +28,10 @@ fn mixes_alphabets(word: Str) -> Bool {
 // Capitals and shapes are compared separately. Together, they'd make Lisa and Ilsa one name.
 pub fn look_alike(first: Str, second: Str) -> Bool {
   (a, b) = (letters(first), letters(second))
+  (latin_a, latin_b) = (as_latin(a), as_latin(b))
   unicode.name_key(a) == unicode.name_key(b)
-    or unicode.name_key(as_latin(a)) == unicode.name_key(as_latin(b))
-    or shape(as_latin(a)) == shape(as_latin(b))
+    or unicode.name_key(latin_a) == unicode.name_key(latin_b)
+    or shape(latin_a) == shape(latin_b)
 }
 
 // The letters, accents and digits that show, each in its ordinary form.
@@ -47,16 +48,17 @@ fn letters(name: Str) -> Text {
 const foreign_twins = "ΑΒΕΖΗΙΚΜΝΟΡΤΥΧαικνορυАВЕКМНОРСТУХЅІЈӀԚԜаеорсухѕіјһӏԁԛԝ"
 const latin_twins = "ABEZHIKMNOPTYXaikvopuABEKMHOPCTYXSIJIQWaeopcyxsijhldqw"
 
+const twins = pair_up_twins()
+
+fn pair_up_twins() -> Map<Char, Char> {
+  var pairs = Map<Char, Char>()
+  for c in foreign_twins.chars { pairs[c] = Char(latin_twins[pairs.size]) }
+  pairs
+}
+
 fn as_latin(name: Str) -> Text {
   var latin = ""
-  for c in name.chars {
-    if foreign_twins.cut_text("{c}") is (earlier, some(_)) {
-      latin.push(latin_twins[earlier.char_count()])
-    } else {
-      latin.push_char(c)
-    }
-  }
-
+  for c in name.chars { latin.push_char(twins.get(c) else c) }
   latin
 }
 

@@ -3,6 +3,7 @@ import calls
 import server/backend { Tx, User }
 import ./access
 import ./closing
+import ./shares
 import ./state { Proposal, State }
 
 pub type Terms = state.Terms
@@ -11,11 +12,13 @@ pub type Terms = state.Terms
 export mutation add(user: User, edit db: State, edit tx: Tx, thread_id: Int, terms: Terms) -> Int {
   spec was = old db
   spec now = old tx.now
-  claim succeeds == (was.role_of(user.id) is some(:sibling) and was.is_open(thread_id, now))
+  spec has_room = was.proposals_by(thread_id, user.id) < 50
+  claim succeeds == (was.role_of(user.id) is some(:sibling) and was.is_open(thread_id, now) and has_room)
   claim if succeeds { db.proposals.row((thread_id, result))?.terms == terms }
 
   sibling = access.viewer_as(db, user, :sibling)
   access.check_open(db, sibling, thread_id, tx.now)
+  shares.check_proposal(db, thread_id, sibling.id)
   number = db.proposals.count_under(thread_id) + 1
   db.proposals.insert((thread_id, number), Proposal { author_id: sibling.id, terms, at: tx.now })
   number

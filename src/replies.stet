@@ -1,6 +1,7 @@
 // Ordinary replies.
 import server/backend { Tx, User }
 import ./access
+import ./shares
 import ./state { Post, State }
 
 pub type Message = state.Message
@@ -8,7 +9,8 @@ pub type Message = state.Message
 export mutation add(user: User, edit db: State, edit tx: Tx, thread_id: Int, text: Message) {
   spec was = old db
   spec now = old tx.now
-  claim succeeds == (was.role_of(user.id) is not none and was.is_open(thread_id, now))
+  spec has_room = shares.has_room_for_reply(was, thread_id, user.id, text)
+  claim succeeds == (was.role_of(user.id) is not none and was.is_open(thread_id, now) and has_room)
   claim if succeeds {
     any key, row in db.replies.contents() {
       key.0 == thread_id
@@ -19,6 +21,7 @@ export mutation add(user: User, edit db: State, edit tx: Tx, thread_id: Int, tex
 
   viewer = access.viewer(db, user)
   access.check_open(db, viewer, thread_id, tx.now)
+  shares.check_reply(db, thread_id, viewer.id, text)
   number = db.replies.count_under(thread_id) + 1
   db.replies.insert((thread_id, number), Post { author_id: viewer.id, text, at: tx.now })
 }

@@ -4,7 +4,10 @@ import ./account { moderator }
 import ./conversation
 import ./main { play }
 import ./people { invited }
+import ./proposals { thread_with_proposals }
+import ./statements { writing }
 import ./threads { start_thread }
+import ./time_outs
 
 with scenarios
 
@@ -60,5 +63,27 @@ test "a thread that doesn't exist can't be read or replied to" with test_tabs {
     ann = invited("Ann")
     expect ann.open_tab("/threads/7").is_visible("There's no such thread.")
     expect ann.send(Server.replies.add(7, "Hello?")) fails e and e.kind is :not_found
+  })
+}
+
+test "someone who has written their share keeps their typing, and still has their say"
+    with test_tabs {
+  play(() => {
+    (ann, bo) = (invited("Ann"), invited("Bo"))
+    id = thread_with_proposals(ann)
+    longest = Message.of("a".repeat(10_000)) else never
+    for _ in 0..25 { ann.send(Server.replies.add(id, longest)) }
+    tab = ann.open_tab("/threads/{id}")
+    tab.type("Your reply", "And another thing.")
+    tab.click("Send reply")
+    expect tab.is_visible(
+      "You've written as much as one person can in a thread, so that wasn't sent."
+    )
+    expect tab.value("Your reply") == "And another thing."
+
+    bo.send(Server.replies.add(id, "That's a lot."))
+    ann.send(Server.proposals.back(id, 1))
+    _ = ann.send(Server.time_outs.call(id))
+    _ = ann.send(writing(id, "I'm sorry."))
   })
 }

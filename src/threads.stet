@@ -7,6 +7,7 @@ import ./access { Viewer }
 import ./calendar
 import ./news
 import ./reading
+import ./shares
 import ./state { State, Thread }
 
 pub type Title = state.Title
@@ -32,10 +33,12 @@ pub data Summary {
 // The threads that are still to be decided, with the most urgent first.
 export query open(user: User, db: State, now: Now) -> List<Summary> {
   viewer = access.viewer(db, user)
-  access.threads(db, viewer)
-    .filter(((_, thread)) => not thread.is_closed(now))
-    .map(((id, thread)) => summary(db, viewer, id, thread, now))
-    .sorted_by(it => it.deadline)
+  summaries = access.thread_ids(db, viewer).filter_map(id => {
+    thread = access.thread(db, viewer, id)
+    if thread.is_closed(now) { none } else { some(summary(db, viewer, id, thread, now)) }
+  })
+
+  summaries.sorted_by(it => it.deadline)
 }
 
 fn summary(db: State, viewer: Viewer, id: Int, thread: Thread, now: Moment) -> Summary {
@@ -65,6 +68,7 @@ export mutation start(user: User, edit db: State, edit tx: Tx, new: NewThread) -
   viewer = access.viewer(db, user)
   NewThread { title, topic, opening, decide_by } = new
   check_date(decide_by, today: calendar.date_at(db.settings.time_zone, tx.now))
+  shares.check_thread(db, viewer.id, tx.now)
   id = db.threads.size() + 1
   deadline = calendar.end_of(db.settings.time_zone, decide_by)
   db.threads.insert(id, Thread {

@@ -73,12 +73,13 @@ const newThread = { new: { title: bulk(120), topic: "costs", opening: "𠮷".rep
 const thread_id = await bo.send("threads/start", newThread);
 const choice = await bo.send("proposals/add", { thread_id, terms: "Split it evenly." });
 
-// Each sibling stops when they're refused, or after `most` calls.
-async function flood(name, most, body) {
-  await Promise.all(flooders.map(async (sibling, who) => {
+// Each sibling stops when they're refused, or after `most` calls. `shares` has how many should be
+// accepted from the first two, so that a limit which is too low fails as well.
+async function flood(name, most, shares, body) {
+  const accepted = await Promise.all(flooders.map(async (sibling, who) => {
     for (let count = 0; count < most; count++) {
       const { status, text } = await sibling.post(name, body(who, count));
-      if (status === 400 && count > 0) return;
+      if (status === 400) return count;
       assert.equal(status, 200, `${name} got ${status}: ${text}`);
     }
   }));
@@ -89,15 +90,16 @@ async function flood(name, most, body) {
   await bo.send("replies/add", { thread_id, text: "Please stop." });
   await bo.send("proposals/back", { thread_id, choice });
   await rose.send("people/invite", { name: "Kit", email: "kit@example.com", role: "sibling" });
+  assert.deepEqual(accepted.slice(0, 2), shares, name);
 }
 
-await flood("replies/add", 1_200, who => ({ thread_id, text: bulk(who % 2 ? 10_000 : 250) }));
-await flood("proposals/add", 5_000, () => ({ thread_id, terms: bulk(600) }));
-await flood("threads/start", 600, () => newThread);
+await flood("replies/add", 1_200, [1_000, 25], who => ({ thread_id, text: bulk(who % 2 ? 10_000 : 250) }));
+await flood("proposals/add", 5_000, [50, 50], () => ({ thread_id, terms: bulk(600) }));
+await flood("threads/start", 600, [50, 50], () => newThread);
 
 // This character stands for 18 letters, so these are the slowest names to compare.
 const names = await Promise.all(flooders.map(async it => (await it.send("account/me")).name));
-await flood("account/rename", 5_000, (who, count) => {
+await flood("account/rename", 5_000, [50, 50], (who, count) => {
   const was = names[who];
   names[who] = `${"\ufdfa".repeat(90)} ${who}-${count}`;
   return { name: { was, now: names[who] } };

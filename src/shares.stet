@@ -1,0 +1,43 @@
+// How much one person may add. Each limit is far more than anyone would type, and keeps a sibling
+// with a script from making a thread too large for the others to open. Votes, time-outs and
+// statements don't count, so someone who has used up their share still has those.
+import calls
+import ./state { State }
+
+const daily_threads = 50
+const thread_replies = 1_000
+const thread_characters = 250_000
+const thread_proposals = 50
+const former_names = 50
+
+pub fn check_thread(db: State, starter_id: Str, now: Moment) {
+  if db.threads_in_last_day(starter_id, now) >= daily_threads {
+    fail calls.invalid("You can start up to {daily_threads} threads in a day.")
+  }
+}
+
+pub spec fn has_room_for_reply(db: State, thread_id: Int, author_id: Str, text: Str) -> Bool {
+  lengths = db.reply_lengths(thread_id, author_id)
+  lengths.size < 1_000 and lengths.sum() + text.char_count() <= 250_000
+}
+
+pub fn check_reply(db: State, thread_id: Int, author_id: Str, text: Str) {
+  lengths = db.reply_lengths(thread_id, author_id)
+  if lengths.size >= thread_replies or lengths.sum() > thread_characters - text.char_count() {
+    fail calls.invalid("You've written as much as one person can in a thread, so that wasn't sent.")
+  }
+}
+
+pub fn check_proposal(db: State, thread_id: Int, author_id: Str) {
+  if db.proposals_by(thread_id, author_id) >= thread_proposals {
+    fail calls.invalid("You can make up to {thread_proposals} proposals in a thread.")
+  }
+}
+
+// Call this before someone gives up the name that they have.
+pub fn check_former_name(db: State, person_id: Str, name: Str) {
+  if db.former_names.has((person_id, name)) { return }
+  if db.former_names.count_under(person_id) >= former_names {
+    fail calls.invalid("You've changed your name too many times.", field: "name")
+  }
+}
