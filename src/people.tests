@@ -121,6 +121,14 @@ test "nobody can take a name that only looks like someone else's" {
   })
 }
 
+test "nobody can pass for Bill or Meg with a bar, a second dot or a phonetic letter" {
+  play(() => {
+    (ann, _, _) = (invited("Ann"), invited("Bill"), invited("Meg"))
+    disguise = UserName.of(each("Bi||", "Bi\u{307}ll", "bi11", "Me\u{261}")) else never
+    expect ann.send(renaming("Ann", disguise)) fails e and e.kind is :invalid
+  })
+}
+
 fn renaming(was: UserName, name: UserName) -> calls.ExportCall<UserName> {
   Server.account.rename(Edit.of(was, name))
 }
