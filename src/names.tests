@@ -46,3 +46,51 @@ test "nothing that's hidden inside a name makes it a new one" {
 test "it doesn't matter who had a name first" (first: Text, second: Text) {
   expect look_alike(first, first) and look_alike(first, second) == look_alike(second, first)
 }
+
+// What a reader could take for each letter. This is by eye, and isn't taken from names.stet.
+const stand_ins: List<(Text, List<Text>)> = [
+  ("A", ["Α", "А", "Ꭺ", "ꓮ", "𝐀"]),
+  ("B", ["Ꞵ", "Β", "Ᏼ", "ꓐ", "Ⲃ"]),
+  ("I", ["l", "1", "|", "Ɩ", "ǀ", "Ӏ", "Ⅰ", "ꞁ", "∣"]),
+  ("J", ["Ʝ", "Ϳ", "Ꭻ"]),
+  ("M", ["Ϻ", "Ꮇ", "Ⅿ"]),
+  ("T", ["⊤", "⟙", "Ꭲ"]),
+  ("a", ["ɑ", "а", "α", "⍺"]),
+  ("e", ["ꬲ", "е", "ҽ", "℮"]),
+  ("g", ["ɡ", "ƍ", "ᶃ", "ց"]),
+  ("i", ["i\u{307}", "ı\u{307}", "ɩ", "ɪ", "і", "⍳"]),
+  ("j", ["j\u{307}", "ȷ\u{307}", "ϳ"]),
+  ("l", ["I", "1", "|", "ǀ", "∣", "│", "⏽", "ו", "ا"]),
+  ("m", ["rn", "ⅿ"]),
+  ("n", ["ո", "ռ"]),
+  ("o", ["0", "ᴏ", "ꬽ", "օ", "ס", "०", "○", "∘"]),
+  ("s", ["ꜱ", "ƽ", "ѕ"]),
+  ("u", ["ᴜ", "ʋ", "ꞟ", "ս"]),
+  ("v", ["ᴠ", "ν", "∨"]),
+  ("y", ["ʏ", "ỿ", "у"]),
+]
+
+test "no name can be taken again with one letter swapped for its double" {
+  name: Text = each("Amy", "Bill", "Ian", "Jo", "Meg", "Raj", "Tomas", "Sue-Eva")
+  gap: Text = each("", "\u{200a}", "\u{202f}")  // spaces too thin to notice
+  var let_through = List<Text>()
+  for (letter, doubles) in stand_ins {
+    for disguise in doubles.map(double => name.replace(letter, "{gap}{double}{gap}")) {
+      if is_plain(disguise) and not look_alike(name, disguise) { let_through.push(disguise) }
+    }
+  }
+
+  expect let_through == []
+}
+
+test "people's real names are accepted, and told apart" {
+  real: List<Text> = [
+    "Søren", "Þóra Guðrún", "Łukasz", "Đorđe", "Işık", "İpek", "Məmməd", "Groß", "Chloë", "Lætitia",
+    "Ħamsa", "Ọláọ́lú", "Kwabena Ɔpɔku", "Ɗanjuma", "Eŋo", "Kaʻiulani", "Gal·la", "Mª José",
+    "Ștefan", "D'Arcy", "Ann (Mom's sister)", "Robert “Bob” Jr.", "Jo 🌻", "Son #2", "Νίκος", "Անի",
+    "שרה", "فاطمة", "प्रिया", "민준", "美咲",
+  ]
+
+  expect real.filter(name => not is_plain(name)) == []
+  expect real.filter(name => real.count(other => look_alike(name, other)) != 1) == []
+}
