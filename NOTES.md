@@ -51,10 +51,10 @@ Roles:
 
 ## Other rules
 - One server is for one family, and people get in only by the moderator's invitation.
-- No two people go by names that look alike. Capitals, spaces and punctuation make no difference, and nor do the common Greek and Cyrillic letters that look Latin, or I for l, 0 for O and rn for m. Accents do.
+- No two people go by names that look alike. Capitals, spaces and punctuation make no difference, and nor do the common Greek and Cyrillic letters that look Latin, or 0 for O and 1 for l. If the capitals are otherwise the same, nor does I for l or rn for m. Accents do.
 - Someone can go back to a name that they gave up. One who has been removed keeps theirs. An invitation that's taken back frees its name.
 - A moderator whom the server adds is called "Moderator", or "Moderator 2" and so on if that's taken, until they choose a name.
-- A name needs a letter or a digit. It can't have a hidden character, or mix Latin letters with another alphabet's in one word.
+- A name needs a letter or a digit. It can't have a hidden character or a thin space. A word with Latin letters can have only common ones, with accents, digits and ordinary punctuation other than |. So an emoji or another alphabet needs a word of its own.
 - A day is 24 hours, and two days are 48, even when the clocks change. So the last moment to call a time-out is 72 hours before the deadline.
 - A deadline is the midnight that ends the chosen date in the family's time zone. The date can be from today to a year ahead. Changing the time zone later doesn't move it.
 - A time-out counts toward the month that it was in the family's time zone when it was called. Changing the time zone later doesn't move it.

@@ -6,23 +6,39 @@ import server/account
 // Whether a name can be judged by its letters. A hidden character can turn "oB" around to show as
 // "Bo", and many alphabets have a letter that would pass in the middle of a Latin word.
 pub fn is_plain(name: Str) -> Bool {
-  words = unicode.words(name)
+  // A thinner space than these could hide the join between two alphabets.
+  words = unicode
+    .split_where(unicode.trim(name), c => c is ' ' | '\u{a0}' | '\u{3000}')
+    .filter(word => not word.is_empty())
   account.is_visible_name(words.join(" "))
     and not letters(name).is_empty()
-    and not words.any(word => mixes_alphabets(word))
+    and words.all(word => is_plain_word(unicode.nfkd(word)))
 }
 
-fn mixes_alphabets(word: Str) -> Bool {
-  var has_latin = false, has_other = false
-  for c in letters(word).chars {
-    match unicode.script(c) {
-      :latin => has_latin = true
-      :common | :inherited => continue
-      else => has_other = true
+// Too many letters and symbols look Latin to list them, so this lists what a Latin word may have,
+// besides ASCII and accents.
+const extra_letters = "ÆæØøẞßÐðÞþĐđŁłĦħıŒœŊŋŦŧƏəƐɛƆɔƁɓƊɗƉɖƘƙƳƴƝɲƔɣƗɨɄʉƷʒǤǥʻʼ"
+const extra_punctuation = "‘’“”‐–—·"
+
+fn is_plain_word(word: Str) -> Bool {
+  var has_latin = false, has_other = false, letter = ' ', previous = ' '
+  for c in word.chars {
+    if unicode.script(c) is :latin { has_latin = true }
+    if c is '\u{300}'..='\u{36f}' {
+      // An accent can't be seen on top of the same one, and nor can a dot on an i's own.
+      if c == previous or (c is '\u{307}' and letter is 'i' | 'ı' | 'j') { has_other = true }
+    } else {
+      letter = c
+      is_ordinary = (c is ' '..='~' and c is not '|')
+        or extra_letters.contains("{c}")
+        or extra_punctuation.contains("{c}")
+      if not is_ordinary { has_other = true }
     }
+
+    previous = c
   }
 
-  has_latin and has_other
+  not (has_latin and has_other)
 }
 
 // Capitals and shapes are compared separately. Together, they'd make Lisa and Ilsa one name.
@@ -44,9 +60,9 @@ fn letters(name: Str) -> Text {
   kept
 }
 
-// Greek and Cyrillic letters, and below each, the Latin one that it looks like.
-const foreign_twins = "ΑΒΕΖΗΙΚΜΝΟΡΤΥΧαικνορυАВЕКМНОРСТУХЅІЈӀԚԜаеорсухѕіјһӏԁԛԝ"
-const latin_twins = "ABEZHIKMNOPTYXaikvopuABEKMHOPCTYXSIJIQWaeopcyxsijhldqw"
+// Digits, and Greek and Cyrillic letters, and below each, the Latin one that it looks like.
+const foreign_twins = "01ΑΒΕΖΗΙΚΜΝΟΡΤΥΧαικνορυАВЕКМНОРСТУХЅІЈӀԚԜаеорсухѕіјһӏԁԛԝ"
+const latin_twins = "OlABEZHIKMNOPTYXaikvopuABEKMHOPCTYXSIJIQWaeopcyxsijhldqw"
 
 const twins = pair_up_twins()
 
@@ -63,5 +79,5 @@ fn as_latin(name: Str) -> Text {
 }
 
 fn shape(name: Str) -> Text {
-  name.replace("I", "l").replace("1", "l").replace("0", "O").replace("rn", "m")
+  name.replace("I", "l").replace("Ð", "Đ").replace("Ɖ", "Đ").replace("rn", "m")
 }

@@ -12,6 +12,8 @@ test look_alike {
   "Zo\u{eb}", "Zoe\u{308}"   => true
   "Вера", "вера"             => true
   "Bill", "BiI1"             => true
+  "Bo", "B0"                 => true
+  "Ðan", "Đan"               => true
   "Amy", "Arny"              => true
   "Bo", "Bob"                => false
   "Lisa", "Ilsa"             => false
@@ -22,16 +24,17 @@ test look_alike {
 }
 
 test is_plain {
-  " Mary-Jo O’Neil " => true
-  "Nguyễn Thị Ánh"   => true
-  "Вера (Vera)"      => true
-  "山田\u{3000}はな" => true
-  "علی\u{200c}رضا"   => true  // Persian needs this joiner.
-  "B\u{200b}o"       => false
-  "\u{202e}oB"       => false
-  "B\u{585}"         => false  // with an Armenian o
-  "\u{2800}"         => false
-  "..."              => false
+  " Mary-Jo O’Neil "   => true
+  "Nguyễn Thị Ánh"     => true
+  "Вера (Vera)"        => true
+  "山田\u{3000}はな"   => true
+  "علی\u{200c}رضا"     => true  // Persian needs this joiner.
+  "B\u{200b}o"         => false
+  "\u{202e}oB"         => false
+  "B\u{585}"           => false  // with an Armenian o
+  "\u{2800}"           => false
+  "Rene\u{301}\u{301}" => false
+  "..."                => false
 }
 
 test "nothing that's hidden inside a name makes it a new one" {
