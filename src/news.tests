@@ -1,5 +1,5 @@
 import test_tabs
-import server/scenarios { Checkpoint, checkpoint, last_as_reply, set_peer, wait }
+import server/scenarios { Checkpoint, checkpoint, kill, last_as_reply, set_peer, start, wait }
 import ./account { moderator }
 import ./family { move_family_to }
 import ./main { play }
@@ -85,5 +85,18 @@ test "a time-out works while the mail relay is down, and its news goes out later
     set_peer("smtp", :ok)
     wait(11m)
     expect subjects("admin", since) == ["Time-out: Who pays?"]
+  })
+}
+
+test "nobody is told that replies are open again in a thread that closed during an outage" {
+  play(() => {
+    ann = invited("Ann")
+    _ = ann.send(Server.time_outs.call(start_thread(ann, 4)))
+    wait(1m)
+    kill()
+    wait(5 * 24h)
+    since = checkpoint()
+    start([])
+    expect subjects("ann", since) == ["Closed: Who pays?"]
   })
 }
