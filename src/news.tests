@@ -1,6 +1,9 @@
 import test_tabs
-import server/scenarios { Checkpoint, checkpoint, kill, last_as_reply, set_peer, start, wait }
+import server/scenarios {
+  Checkpoint, checkpoint, kill, last_as_reply, move_clock, set_peer, start, wait,
+}
 import ./account { moderator }
+import ./conversation
 import ./family { move_family_to }
 import ./main { play }
 import ./people { id_of, invited }
@@ -98,5 +101,30 @@ test "nobody is told that replies are open again in a thread that closed during 
     since = checkpoint()
     start([])
     expect subjects("ann", since) == ["Closed: Who pays?"]
+  })
+}
+
+// The pause ends after one day, the last two days begin after 7.6, and the deadline is after 9.6.
+test "however late the jobs run, each mail says what's true of the thread by then" {
+  play(() => {
+    (ann, rose) = (invited("Ann"), moderator())
+    id = start_thread(ann)
+    _ = ann.send(Server.time_outs.call(id))
+    wait(1m)
+    since = checkpoint()
+    move_clock(each(0..=11) * 24h)
+    if each(false, true) { _ = ann.post_call(Server.time_outs.call(id)) }
+    (sent, thread) = (subjects("admin", since), rose.send(Server.conversation.read(id)))
+    for subject in sent {
+      expect match subject.cut(':').0 {
+        "Time-out" => thread.is_paused
+        "The pause is over" => not thread.is_paused and not thread.is_closed
+        "Two days left" => not thread.is_closed
+        "Closed" => thread.is_closed
+        else => false
+      }
+    }
+
+    expect thread.is_paused or not sent.is_empty()
   })
 }
