@@ -67,6 +67,8 @@ pub fn run_out(edit db: State, edit tx: Tx, key: state.InThread) {
   time_out = db.time_outs.get(key) else return
   if time_out.stage is :running and tx.now >= time_out.ends_at {
     db.time_outs.put(key, TimeOut { ..time_out, stage: :ran_out })
-    news.tell(db, edit tx, key.0, :resumed)
+
+    // If this job is late, the thread may have been paused again, or have closed.
+    if db.is_open(key.0, tx.now) { news.tell(db, edit tx, key.0, :resumed) }
   }
 }
