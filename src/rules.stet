@@ -93,6 +93,10 @@ pub State is saved_state.Stored {
       tx.keeps_rule("a time-out never overlaps another", time_outs_are_apart(before, after, tx))
     proved require kept_apart
 
+    kept_silence =
+      tx.keeps_rule("a time-out comes with no last word", time_outs_come_alone(before, after))
+    proved require kept_silence
+
     kept_final_days = tx.keeps_rule(
       "a time-out leaves the last two days free",
       time_outs_leave_two_days(before, after),
@@ -261,6 +265,15 @@ fn time_outs_are_apart(before: State, after: State, tx: Tx) -> Bool {
   all_new_time_outs(before, after, ((thread_id, number), _) => {
     before.is_open(thread_id, tx.now) and number == before.time_outs.count_under(thread_id) + 1
   })
+}
+
+// The other rules ask whether a thread was open before the change, so they'd let all of these by.
+fn time_outs_come_alone(before: State, after: State) -> Bool {
+  all_new_time_outs(before, after, (_, _) => false)
+    or (after.replies.all_changes(before.replies, (_, _, _) => false)
+      and after.proposals.all_changes(before.proposals, (_, _, _) => false)
+      and after.votes.all_changes(before.votes, (_, _, _) => false)
+      and after.threads.all_changes(before.threads, (_, _, _) => false))
 }
 
 fn time_outs_leave_two_days(before: State, after: State) -> Bool {

@@ -194,6 +194,19 @@ test "nobody replies during a pause" {
     == (now == noon + 24h)
 }
 
+test "whoever calls a time-out can't slip in a last word with it" {
+  last_word = each(0..4)
+  expect not is_allowed("ann", db => {
+    db.time_outs.put((1, 1), time_out_by("ann"))
+    match last_word {
+      0 => db.replies.put((1, 2), post_by("ann"))
+      1 => db.proposals.put((1, 2), proposal_by("ann"))
+      2 => db.votes.put((1, "ann"), 1)
+      else => close(edit db, :withdrawn)
+    }
+  })
+}
+
 test "a sibling spends one of their two time-outs for the month" {
   expect is_allowed("bo", db => db.time_outs.put((1, 1), time_out_by("bo")))
   expect not is_allowed("bo", db => db.time_outs.put((1, 1), time_out_by("ann")))
