@@ -88,6 +88,22 @@ test "one moderator can hand over to another, but can't leave the family without
   })
 }
 
+test "of two moderators who turn each other out at once, one stays" {
+  play(() => {
+    (rose, first) = (invited("Rose", :moderator), moderator())
+    (rose_id, first_id) = (id_of("Rose"), id_of("Moderator"))
+    simulate(only: [], () => {
+      _ = tasks.map_index(2, i => match i {
+        0 => rose.post_call(Server.people.set_role(first_id, :sibling))
+        else => first.post_call(Server.people.set_removed(rose_id, true))
+      })
+
+      expect [copy rose, copy first].count(it => it.post_call(Server.people.list()).status() == 200)
+        == 1
+    })
+  })
+}
+
 const taken = "Someone in the family goes by that name, or used to."
 
 test "nobody can go by someone else's name" with test_tabs {
