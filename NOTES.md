@@ -3,12 +3,23 @@
 ## Open questions
 The brief leaves these open. Each line says what the app does until the owner says otherwise.
 
+Answer these two before a family relies on it, since each lets a decision be made unfairly:
+
+- **May the moderator change who counts in a thread that's under way?** Yes, and that can decide it. If they remove two of three siblings, the third votes, and they let the two back in, the record says "Agreed by everyone". Inviting made-up siblings blocks a majority, and the moderator then writes the outcome. Nobody is told of either. The alternative is to fix a thread's siblings when it starts, but then one who has died or left still counts.
+- **How soon may a deadline be?** The same day. So two of three siblings can start a thread at 23:58 and have it decided at midnight, before the third hears of it, and no time-out fits. The alternative is at least four days, which leaves no way to decide something urgent.
+
+The rest:
+
 - **May two different threads be paused at once?** Yes. "A time-out can't overlap another" is read as being about one thread.
 - **Are the two time-outs each sibling's, or the family's?** Each sibling's, across all threads. They go by the calendar month in the family's time zone, and don't carry over.
 - **How does a thread get decided?** The brief only says that it has a date. Siblings back proposals, as the rules below say. A care decision is a serious thing, so it takes more than half of all the siblings, and not just of those who answered.
 - **Can the moderator be one of the siblings?** No. The moderator takes no side, so has no time-outs, statements, proposals or vote.
 - **Should a pause stop a sibling from starting a new thread about the same thing?** It doesn't. That is left to the family.
 - **Can a name pass from one person to another?** Never, since readers see only names and remember them. A newcomer whose name someone once used has to add to it, as in "Bo K."
+- **Should the moderator approve a change of name?** They don't. So a name that's written wholly in a rare alphabet, such as Lisu's "ꓐꓳ", can still pass for someone else's.
+- **What becomes of a statement whose author is removed, or made a moderator, during the pause?** It appears as last saved, and they can no longer take it back. The alternative is to drop it, which would let a moderator silence someone.
+- **May the moderator run the server?** Nothing stops them, but they could then read sealed statements in its files, and see in its log who has written one. Only someone outside the family can run it without that risk.
+- **Are the limits on how much one person writes high enough?** The brief has none. They're under "Other rules", and keep one sibling from making a thread too large to open.
 
 ## Rules that must always hold
 Who may do what:
@@ -62,6 +73,7 @@ Roles:
 - Whoever calls a time-out gives no reason, since that would be having the last word.
 - Statements appear once the pause's end has been saved, which normally takes a moment. Replies open by the clock.
 - Statements appear in the order of their authors' names, and don't say when they were written.
+- A thread is shown in the order of the server's clock. If that's set back by over a minute, a new reply can come above an earlier one.
 - Only what was saved appears. Unsaved typing is kept on its writer's device until they sign out.
 - During a pause a sibling may say that they're ready to talk again. Everyone sees that, and it only informs the moderator.
 - A sibling backs one proposal at a time, and can change their mind until the thread closes.
@@ -69,5 +81,5 @@ Roles:
 - A sibling who has been invited counts from then on, even before they accept. One who has been removed, or made a moderator, no longer counts in open threads, and what they wrote stays. Only a vote closes a thread early, so removing the last sibling who disagreed doesn't.
 - Those who count at a deadline are the siblings at that moment. So until its votes have been counted, which normally takes a moment, the moderator can't change who is in the family.
 - Each person can start 50 threads in 24 hours, and give up 50 names in all. In each thread, they can make 50 proposals and send 1,000 replies, of 250,000 characters in all.
-- Whoever started a thread can withdraw it, as after a wrong date, until someone else has taken part or a time-out has been called.
-- Everyone else is emailed when a thread starts, is paused, reopens, has two days left or closes. A mail has the thread's question and nothing that was said. It doesn't go to someone who has turned it off, been removed or not yet accepted.
+- Whoever started a thread can withdraw it, as after a wrong date, unless someone else has replied, made a proposal or is backing one, or a time-out has been called.
+- Everyone else is emailed when a thread starts, is paused, reopens, has two days left or closes. A mail has the thread's question and nothing that was said. A pause's end isn't announced if the thread has been paused again or has closed by then. A mail doesn't go to someone who has turned it off, been removed or not yet accepted.

@@ -9,7 +9,7 @@ A place for brothers and sisters to settle the costs and duties of a parent's ca
 Open http://127.0.0.1:8081, and sign in with those as the moderator. Under Family, choose the time zone and invite the siblings. `stet run` prints the mail, so open each invitation's link in another browser. The server also starts with no settings, but then nobody can sign in. `--watch` and the tests need Node 22.15 or later.
 
     stet prove             # proves the claims
-    stet test --scripts    # runs the tests, and opens the built page in Chromium
+    stet test --scripts    # runs the tests, floods the built server, and opens its page in Chromium
     stet accept            # records the saved types, after they change
 
 Start reading at src/state.stet (the data), src/rules.stet (how it may change) and src/access.stet (who may see and do what). The page is in site/src/.
@@ -18,12 +18,12 @@ Start reading at src/state.stet (the data), src/rules.stet (how it may change) a
 These are proved for every mutation and job, and are also checked on each save:
 - No sibling calls more than two time-outs in a month, by the family's time zone when each was called.
 - A time-out lasts 24 hours, never overlaps another on its thread, and ends at least 48 hours before the deadline. Only a moderator can shorten it, and nobody can extend it.
-- No reply, proposal or vote is saved while its thread is paused, or once it has closed or reached its deadline. The deadline is the midnight that ends the chosen date, and never moves.
+- No reply, proposal or vote is saved while its thread is paused, together with the time-out that pauses it, or once it has closed or reached its deadline. The deadline is the midnight that ends the chosen date, and never moves.
 - Only its author changes a statement, and only during its pause.
 - Threads, replies, proposals and votes are saved under the caller's own account, and only for someone who is in the family. What was said is never changed or backdated.
 - Nobody takes a name that looks like one that someone else has, or has given up. Judging which names look alike is only tested, and knows only the disguises that NOTES.md lists. Names that were saved or given up before this rule aren't looked at again.
 - A proposal becomes the decision only if every sibling backs it, or more than half do at the deadline, with each counted once, and then it stands. Nobody starts or stops counting as a sibling between a deadline and the count. Only a moderator can write down how an undecided thread was settled.
-- Nobody goes over the limits in NOTES.md on threads, replies, proposals and changes of name. Counting what someone has already added is only tested.
+- Nobody goes over the limits in NOTES.md on threads, replies, proposals and names given up. Counting what someone has already added is only tested.
 - Only an account with a moderator's rank changes the settings, adds or removes people, or gives out roles. For a moderator whom ADMIN_EMAIL adds, that rank is checked as they're added.
 
 These are proved of sealed statements:
@@ -39,7 +39,8 @@ These are proved to be accepted and saved, so that a server which refused everyt
 - A pause's end and a thread's closing, when the job for each runs at or after its time.
 
 Where the proofs stop:
-- They say nothing of a call that panics, or of how long a reply takes.
+- They say nothing of a call that panics or runs out of memory, or of how long a reply takes.
+- "Every sibling" means whoever the moderator has in the family at that moment.
 - They take Stet's word for what the store's tables do, who is signed in, what time it is, and the date in a time zone.
 - The rules are about changes, so they don't cover rows that another release saved.
 
@@ -55,10 +56,11 @@ Where the proofs stop:
 - Replies, proposals and decisions are shown with the right names and counts, and statements in the order of their authors' names.
 - The whole server agrees with a plain model of time-outs, statements and votes, through a month's end and restarts.
 - With eight siblings at every limit, the built server still lets another read and vote.
+- There's always a moderator, even if two turn each other out at once.
 - Races, lost replies, crashes and restarts, and everything that the page shows.
 
 ## Whom you have to trust
-Whoever runs the server can read its files, which hold sealed statements unencrypted, so that shouldn't be one of the siblings. Its log shows who saved one, and when. A moderator can't read a sealed statement, but chooses who counts as a sibling, and can demote or remove another moderator.
+Whoever runs the server can read its files, which hold sealed statements unencrypted, so that shouldn't be one of the siblings. Its log shows who saved one, and when. A moderator can't read a sealed statement, but chooses who counts as a sibling, which can decide a vote. They can also demote or remove another moderator.
 
 ## Stet's parts
 The page uses the starter's look, with its dialogs, menus, toasts, combobox, avatars, icons, relative times and drafts. It leaves out extra/data_table, since the threads and decisions are cards of prose in one order, and the family is a few names with no columns to compare.
@@ -70,5 +72,5 @@ For a hosting service, run `stet release --verify --target x86_64-linux-gnu` and
 - HOST=0.0.0.0 serves other machines, and PORT is 8080 by default. HOSTS lists the names that people call it by, separated by commas, such as care.example.com or a router's nas.lan or nas.fritz.box. The server refuses any other, apart from an address or a local name such as localhost.
 - STET_BEHIND_PROXY=https says that a proxy in front of it handles TLS. With no proxy, as on a local network, set it to `none`. Passwords and cookies then travel unencrypted.
 - DATA is the folder that it saves in, which has to be on a disk that lasts. After the first start, set DATA_THERE=1, so that it won't start empty if that disk is missing. Back it up with `out/backup --from FOLDER --to NEW_FOLDER`, and never with cp.
-- ADMIN_EMAIL and ADMIN_PASSWORD add the moderator. Use an address that's theirs, since its mail can reset the password. If no moderator can sign in, a new address adds another.
+- ADMIN_EMAIL and ADMIN_PASSWORD add the moderator. Use an address that's theirs, since its mail can reset the password. Starting with a new address always adds another, which is the cure if no moderator can sign in.
 - SMTP is the mail relay's HOST:PORT, and SMTP_LOGIN is user:password@HOST if it needs a login. MAIL_FROM is the sender's address, and SITE_URL is where a mail's links lead. Without mail, nobody can be invited.

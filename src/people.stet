@@ -12,8 +12,8 @@ import ./account_mail
 import ./roles { Role }
 import ./state { database, Person, State }
 
-// If the role went to whoever came first, a stranger could take over a new server. If no moderator
-// can sign in, a new ADMIN_EMAIL adds another.
+// If the role went to whoever came first, a stranger could take over a new server. A new
+// ADMIN_EMAIL adds another, for when no moderator can sign in.
 pub fn add_first_moderator() {
   members.add_admin_from_env_with(
     "ADMIN_EMAIL",
