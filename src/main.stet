@@ -25,7 +25,8 @@ import ./statements
 claim never uses state.State.stored_statement except [access.statement]
 claim never uses private_rows.read_as except [access.statement]
 
-// Only the thread's query is given other people's statements, and secrecy.stet covers that.
+// Only the thread's query is given other people's statements, and secrecy.stet covers that. No
+// other code can call that query, as it might for someone other than its own caller.
 claim never uses access.statement except [access.statements, statements.save]
 claim never uses access.statements except [conversation.read]
 claim never uses conversation.read except [conversation.add_routes]

@@ -21,24 +21,24 @@ const extra_letters = "ÆæØøẞßÐðÞþĐđŁłĦħıŒœŊŋŦŧƏəƐɛƆ
 const extra_punctuation = "‘’“”‐–—·"
 
 fn is_plain_word(word: Str) -> Bool {
-  var has_latin = false, has_other = false, letter = ' ', previous = ' '
+  var has_latin = false, has_oddity = false, letter = ' ', previous = ' '
   for c in word.chars {
     if unicode.script(c) is :latin { has_latin = true }
     if c is '\u{300}'..='\u{36f}' {
       // An accent can't be seen on top of the same one, and nor can a dot on an i's own.
-      if c == previous or (c is '\u{307}' and letter is 'i' | 'ı' | 'j') { has_other = true }
+      if c == previous or (c is '\u{307}' and letter is 'i' | 'ı' | 'j') { has_oddity = true }
     } else {
       letter = c
       is_ordinary = (c is ' '..='~' and c is not '|')
         or extra_letters.contains("{c}")
         or extra_punctuation.contains("{c}")
-      if not is_ordinary { has_other = true }
+      if not is_ordinary { has_oddity = true }
     }
 
     previous = c
   }
 
-  not (has_latin and has_other)
+  not (has_latin and has_oddity)
 }
 
 // Capitals and shapes are compared separately. Together, they'd make Lisa and Ilsa one name.

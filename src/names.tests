@@ -1,4 +1,4 @@
-expect foreign_twins.char_count() == latin_twins.size
+expect foreign_twins.char_count() == twins.size == latin_twins.size
 
 test look_alike {
   "Bo", " BO"                => true

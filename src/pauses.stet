@@ -28,8 +28,9 @@ pub fn TimeOut.is_running(self, now: Moment) -> Bool {
   now < @ends_at and @stage is :running
 }
 
-// This doesn't go by the clock. A revision that was made in time may still be on its way to the disk
-// when the day is up, and the clock may be set back. Only a saved ending comes after all of those.
+// This doesn't go by the clock. A revision that was made in time may still be on its way to the
+// disk when the day is up, and the clock may be set back. Only a saved ending comes after all of
+// those.
 pub fn TimeOut.is_sealed(self) -> Bool { @stage is :running }
 
 pub table Refusal | message: Str {

@@ -13,7 +13,8 @@ export mutation add(user: User, edit db: State, edit tx: Tx, thread_id: Int, ter
   spec was = old db
   spec now = old tx.now
   spec has_room = was.proposals_by(thread_id, user.id) < 50
-  claim succeeds == (was.role_of(user.id) is some(:sibling) and was.is_open(thread_id, now) and has_room)
+  claim succeeds
+    == (was.role_of(user.id) is some(:sibling) and was.is_open(thread_id, now) and has_room)
   claim if succeeds { db.proposals.row((thread_id, result))?.terms == terms }
 
   sibling = access.viewer_as(db, user, :sibling)
