@@ -207,3 +207,22 @@ test "an invitee who counted at the deadline still does once their invitation is
     expect ann.send(Server.conversation.read(id)).sibling_count == 3
   })
 }
+
+test "the moderator can't decide a vote by removing those who haven't agreed" with test_tabs {
+  play(() => {
+    (ann, _, _) = (invited("Ann"), invited("Bo"), invited("Cy"))
+    id = start_thread(ann, 9)
+    backing = Server.proposals.back(id, ann.send(Server.proposals.add(id, "Bo pays.")))
+    ann.send(backing)
+    for name in ["Bo", "Cy"] {
+      moderator().send(Server.people.set_removed(id_of(name), true))
+    }
+
+    ann.send(backing)
+    expect verdicts(ann).is_empty()
+    tab = ann.open_tab("/threads/{id}")
+    expect tab.texts(css(".backers")) == ["1 of 3: Ann"]
+    move_clock(8 * 24h + 15h)
+    expect becomes_true(15s, () => tab.is_visible("Closed without a decision"))
+  })
+}
