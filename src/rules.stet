@@ -145,6 +145,12 @@ pub State is saved_state.Stored {
     )
     proved require kept_voters
 
+    kept_counts = tx.keeps_rule(
+      "only a sibling starts to count in a thread, and only an invitee ever stops",
+      voters_stay(before, after),
+    )
+    proved require kept_counts
+
     kept_shares = tx.keeps_rule(
       "nobody adds more than their share to what everyone has to load",
       shares_are_kept(before, after, tx),
@@ -354,6 +360,24 @@ fn voters_wait_for_closings(before: State, after: State, tx: Tx) -> Bool {
   after.people.all_changes(before.people, (id, _, _) => {
     (before.role_of(id) is some(:sibling)) == (after.role_of(id) is some(:sibling))
       or not before.awaits_closing(tx.now)
+  })
+}
+
+// Only an invitation that's taken back removes a row. This reads every thread, so it skips a change
+// to just a name or a choice about mail.
+fn voters_stay(before: State, after: State) -> Bool {
+  after.people.all_changes(before.people, (id, previous, person) => {
+    saved = person else return true
+    if previous is some(was)
+        and saved == Person { ..was, name: saved.name, wants_mail: saved.wants_mail } {
+      return true
+    }
+
+    before.threads.all().keys().all(thread_id => {
+      counted = before.voters_in(thread_id).has(id)
+      counts = after.voters_in(thread_id).has(id)
+      counts == counted or (counts and after.role_of(id) is some(:sibling))
+    })
   })
 }
 
