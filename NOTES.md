@@ -3,9 +3,8 @@
 ## Open questions
 The brief leaves these open. Each line says what the app does until the owner says otherwise.
 
-Answer these two before a family relies on it, since each lets a decision be made unfairly:
+Answer this before a family relies on it, since it lets a decision be made unfairly:
 
-- **May the moderator change who counts in a thread that's under way?** Yes, and that can decide it. If they remove two of three siblings, the third votes, and they let the two back in, the record says "Agreed by everyone". Inviting made-up siblings blocks a majority, and the moderator then writes the outcome. Nobody is told of either. The alternative is to fix a thread's siblings when it starts, but then one who has died or left still counts.
 - **How soon may a deadline be?** The same day. So two of three siblings can start a thread at 23:58 and have it decided at midnight, before the third hears of it, and no time-out fits. The alternative is at least four days, which leaves no way to decide something urgent.
 
 The rest:
@@ -53,12 +52,13 @@ Deadlines and the record:
 
 11. A thread's deadline never moves, and at the deadline the thread closes.
 12. Nobody speaks or votes in someone else's name, or goes by a name that looks like one that someone else has or had. What has been said is never changed or removed.
-13. A decision needs more than half of the siblings behind it, and once it is made it stands.
-14. Nobody can write so much that the others can't open a thread and vote.
+13. A decision needs more than half of those who count in its thread, and once it is made it stands.
+14. Removing a sibling, or making them a moderator, never changes the count in a thread that has already started.
+15. Nobody can write so much that the others can't open a thread and vote.
 
 Roles:
 
-15. What someone's account lets them do always matches the role that the family sees.
+16. What someone's account lets them do always matches the role that the family sees.
 
 ## Other rules
 - One server is for one family, and people get in only by the moderator's invitation.
@@ -77,9 +77,11 @@ Roles:
 - Only what was saved appears. Unsaved typing is kept on its writer's device until they sign out.
 - During a pause a sibling may say that they're ready to talk again. Everyone sees that, and it only informs the moderator.
 - A sibling backs one proposal at a time, and can change their mind until the thread closes.
-- A thread closes early once every sibling backs the same proposal. Otherwise, at the deadline, a proposal that more than half of them back is the decision. If there is none, the moderator can write down, once, how the family settled it.
-- A sibling who has been invited counts from then on, even before they accept. One who has been removed, or made a moderator, no longer counts in open threads, and what they wrote stays. Only a vote closes a thread early, so removing the last sibling who disagreed doesn't.
-- Those who count at a deadline are the siblings at that moment. So until its votes have been counted, which normally takes a moment, the moderator can't change who is in the family.
+- A thread closes early once everyone who counts backs the same proposal. Otherwise, at the deadline, a proposal that more than half of them back is the decision. If there is none, the moderator can write down, once, how the family settled it.
+- Everyone who has been a sibling at any time while a thread was open counts in it. One who is removed, or made a moderator, still counts there with their vote as they left it, and the open thread names them. They can change it only if they're a sibling again while it's open. They don't count in a thread that starts while they're out, and what they wrote stays.
+- The moderator can invite someone in the middle of a thread. A newcomer counts from their invitation, even before they accept, and stops counting only if it's taken back. Only a vote closes a thread early, so taking one back doesn't.
+- In a thread that an earlier release left open, counting starts from those who were siblings at the upgrade.
+- Who counts is fixed at the deadline. So until its votes have been counted, which normally takes a moment, the moderator can't change who is in the family.
 - Each person can start 50 threads in 24 hours, and give up 50 names in all. In each thread, they can make 50 proposals and send 1,000 replies, of 250,000 characters in all.
 - Whoever started a thread can withdraw it, as after a wrong date, unless someone else has replied, made a proposal or is backing one, or a time-out has been called.
 - Everyone else is emailed when a thread starts, is paused, reopens, has two days left or closes. A mail has the thread's question and nothing that was said. A pause's end isn't announced if the thread has been paused again or has closed by then. A mail doesn't go to someone who has turned it off, been removed or not yet accepted.

@@ -38,7 +38,7 @@ pub fn people(db: State, _viewer: Viewer) -> List<(Text, Person)> {
   db.people.all().to_list().sorted_by(((_, person)) => text_search.fold(person.name))
 }
 
-// The siblings who count in a thread, in the order of their names.
+// Those who count in a thread, in the order of their names. Some may no longer be siblings.
 pub fn siblings(db: State, viewer: Viewer, thread_id: Int) -> List<(Text, Person)> {
   ids = db.voters_in(thread_id)
   people(db, viewer).filter(((id, _)) => ids.has(id))

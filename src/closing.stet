@@ -10,7 +10,7 @@ import ./tally
 
 // Call this after a vote.
 pub fn close_if_agreed(edit db: State, edit tx: Tx, thread_id: Int) {
-  winner = tally.unanimous(db.ballots(thread_id, db.sibling_ids())) else return
+  winner = tally.unanimous(db.ballots(thread_id, db.voters_in(thread_id))) else return
   close(edit db, edit tx, thread_id, :decided(winner), tx.now)
 }
 
@@ -23,7 +23,7 @@ pub fn close_at_deadline(edit db: State, edit tx: Tx, thread_id: Int) {
 
   thread = db.threads.get(thread_id) else return
   if thread.closing is not none or tx.now < thread.deadline { return }
-  outcome: Outcome = match tally.majority(db.ballots(thread_id, db.sibling_ids())) {
+  outcome: Outcome = match tally.majority(db.ballots(thread_id, db.voters_in(thread_id))) {
     some(winner) => :decided(winner)
     none => :undecided
   }
@@ -51,7 +51,7 @@ export mutation settle(user: User, edit db: State, thread_id: Int, terms: Terms)
 
 fn close(edit db: State, edit tx: Tx, thread_id: Int, take outcome: Outcome, at: Moment) {
   thread = db.threads.get(thread_id) else panic("the caller has just found it")
-  closing = Closing { outcome, at, sibling_ids: db.sibling_ids() }
+  closing = Closing { outcome, at, sibling_ids: db.voters_in(thread_id) }
   db.threads.put(thread_id, Thread { ..thread, closing })
   news.tell(db, edit tx, thread_id, :closed)
 }

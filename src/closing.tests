@@ -5,7 +5,7 @@ import ./account { moderator }
 import ./conversation
 import ./main { play }
 import ./people { id_of, invited }
-import ./proposals { thread_with_proposals }
+import ./proposals { support, thread_with_proposals }
 import ./replies
 import ./threads { start_thread }
 import ./time_outs
@@ -222,7 +222,46 @@ test "the moderator can't decide a vote by removing those who haven't agreed" wi
     expect verdicts(ann).is_empty()
     tab = ann.open_tab("/threads/{id}")
     expect tab.texts(css(".backers")) == ["1 of 3: Ann"]
+    expect tab.is_visible("Still counted, but can no longer vote: Bo and Cy.")
     move_clock(8 * 24h + 15h)
     expect becomes_true(15s, () => tab.is_visible("Closed without a decision"))
+    expect tab.count(css(".unable-to-vote")) == 0
+  })
+}
+
+test "someone who is let back in counts from then on, even if they're removed again" {
+  play(() => {
+    (ann, bo, _) = (invited("Ann"), invited("Bo"), invited("Cy"))
+    (rose, cy_id) = (moderator(), id_of("Cy"))
+    rose.send(Server.people.set_removed(cy_id, true))
+    id = thread_with_proposals(ann, 9)
+    ann.send(Server.proposals.back(id, 1))
+    expect support(ann, id) == "1 of 2"
+    for is_removed in [false, true] {
+      rose.send(Server.people.set_removed(cy_id, is_removed))
+      expect support(ann, id) == "1 of 3"
+    }
+
+    bo.send(Server.proposals.back(id, 1))
+    expect verdicts(ann).is_empty()
+    wait(9 * 24h)
+    expect verdicts(ann) == [:decided("Split it evenly.", 2, 3)]
+  })
+}
+
+test "if the last vote races the removal of the sibling who disagrees, nothing is decided" {
+  play(() => {
+    (ann, bo, _) = (invited("Ann"), invited("Bo"), invited("Cy"))
+    (rose, cy_id, id) = (moderator(), id_of("Cy"), thread_with_proposals(ann))
+    simulate(only: [], () => {
+      statuses = tasks.map_index(3, i => match i {
+        0 => ann.post_call(Server.proposals.back(id, 1)).status()
+        1 => bo.post_call(Server.proposals.back(id, 1)).status()
+        else => rose.post_call(Server.people.set_removed(cy_id, true)).status()
+      })
+
+      expect statuses == [200, 200, 200]
+      expect support(ann, id) == "2 of 3" and verdicts(ann).is_empty()
+    })
   })
 }

@@ -49,6 +49,8 @@ fn Entry.at(self) -> Moment {
   }
 }
 
+// `sibling_count` is how many count in the thread, and `unable_to_vote` names those of them who are
+// no longer siblings.
 pub data Conversation {
   id: Int,
   title: Text,
@@ -64,6 +66,7 @@ pub data Conversation {
   is_paused: Bool,
   my_role: Role,
   sibling_count: Int,
+  unable_to_vote: List<Text>,
   may_withdraw: Bool,
   time_outs_left: Int,
   time_out_refusal: Text?,
@@ -127,6 +130,9 @@ fn conversation(
     is_paused: db.is_paused(id, now),
     my_role: viewer.role,
     sibling_count: db.voters_in(id).size,
+    unable_to_vote: access.siblings(db, viewer, id)
+      .filter(((_, person)) => not person.is_sibling())
+      .map(((_, person)) => person.name),
     may_withdraw: access.withdrawal_refusal(db, viewer, id, now) is none,
     time_outs_left: db.time_outs_left(viewer.id, now),
     time_out_refusal: access.time_out_refusal(db, viewer, id, now)?.message,

@@ -98,19 +98,32 @@ pub fn State.time_outs_left(self, sibling_id: Str, now: Moment) -> Int {
   monthly_time_outs - @time_outs_used(sibling_id, @month_at(now))
 }
 
-pub fn State.sibling_ids(self) -> List<Text> {
-  claim every id: Text { result.has(id) == (@role_of(id) is some(:sibling)) }
-  claim result.all_distinct(id => id)  // so that nobody's vote counts twice
+pub fn State.newest_thread_id(self) -> Int? {
+  claim every id, _ in @threads.contents() { result is some(newest) and id <= newest }
 
-  @people.all()
-    .to_list()
-    .filter(((_, person)) => person.role is :sibling and not person.is_removed)
-    .map(((id, _)) => id)
+  @threads.all().keys().max()
 }
 
-// The siblings who count in a thread. Once it has closed, that's those who counted then.
+// Those who count in a thread. Once it has closed, that's those who counted then.
 pub fn State.voters_in(self, thread_id: Int) -> List<Text> {
-  @threads.get(thread_id)?.closing?.sibling_ids else @sibling_ids()
+  claim if @threads.row(thread_id)?.closing is some(closing) {
+    result == closing.sibling_ids
+  } else {
+    result.all_distinct(id => id)  // so that nobody's vote counts twice
+      and every id: Text {
+        result.has(id) == (@people.row(id) is some(person) and person.counts_in(thread_id))
+      }
+  }
+
+  // No sibling is left out of a thread that's still to be decided.
+  claim every id: Text {
+    if @threads.row(thread_id)?.closing is none and @role_of(id) is some(:sibling) {
+      result.has(id)
+    }
+  }
+
+  if @threads.get(thread_id)?.closing is some(closing) { return closing.sibling_ids }
+  @people.all().to_list().filter(((_, person)) => person.counts_in(thread_id)).map(((id, _)) => id)
 }
 
 // What each of these siblings backs in a thread.

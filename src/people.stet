@@ -84,7 +84,8 @@ Invitation is backend.Change {
     if member.id == tx.user_id { panic("someone who is signed in can't be invited") }
     account.check_name(db, member.id, @name)
     members.set_role(edit tx, member.id, @role.rank, members.as_staff(staff), database)
-    db.people.put(member.id, Person { name: @name, role: @role })
+    counts_through = db.people.get(member.id)?.counts_through
+    save_person(edit db, member.id, Person { name: @name, role: @role, counts_through })
   }
 }
 
@@ -99,7 +100,7 @@ export mutation set_role(staff: Staff, edit db: State, edit tx: Tx, id: Text, ro
   check_votes_are_counted(db, tx.now)
   person = db.people.get(id) else fail calls.not_found()
   members.set_role(edit tx, id, role.rank, members.as_staff(staff), database)
-  db.people.put(id, Person { ..person, role })
+  save_person(edit db, id, Person { ..person, role })
 }
 
 // Someone who is removed is signed out and can't sign in. What they wrote stays.
@@ -112,7 +113,16 @@ export mutation set_removed(staff: Staff, edit db: State, edit tx: Tx, id: Text,
     members.enable(edit tx, id, members.as_staff(staff), database)
   }
 
-  db.people.put(id, Person { ..person, is_removed })
+  save_person(edit db, id, Person { ..person, is_removed })
+}
+
+// Someone who stops being a sibling goes on counting in the threads that have started.
+fn save_person(edit db: State, id: Str, take person: Person) {
+  if db.role_of(id) is some(:sibling) and not person.is_sibling() {
+    person.counts_through = db.newest_thread_id()
+  }
+
+  db.people.put(id, person)
 }
 
 // Between a deadline and the job that counts its votes, a change to the family would alter them.

@@ -1,8 +1,10 @@
 import test_tabs { css }
 import server/scenarios { TestClient, becomes_true, wait }
 import ./account { moderator }
+import ./conversation
 import ./main { play }
 import ./people { id_of, invited }
+import ./roles { Role }
 import ./threads { start_thread }
 import ./time_outs
 
@@ -40,15 +42,43 @@ test "a sibling proposes, backs one proposal at a time, and changes their mind" 
   })
 }
 
-test "someone who is no longer a sibling no longer counts" with test_tabs {
+test "someone who is no longer a sibling still counts, with their vote as they left it"
+    with test_tabs {
   play(() => {
     (ann, bo, _) = (invited("Ann"), invited("Bo"), invited("Cy"))
     id = thread_with_proposals(ann)
-    for sibling in [copy ann, bo] { sibling.send(Server.proposals.back(id, 1)) }
+    for sibling in [copy ann, copy bo] { sibling.send(Server.proposals.back(id, 1)) }
     bo_id = id_of("Bo")
     moderator()
       .send(each(Server.people.set_removed(bo_id, true), Server.people.set_role(bo_id, :moderator)))
-    expect ann.open_tab("/threads/{id}").texts(css(".backers")) == ["1 of 2: Ann", "No backers"]
+    expect bo.send(Server.proposals.back(id, none)) fails e and e.kind is :signed_out | :forbidden
+    tab = ann.open_tab("/threads/{id}")
+    expect tab.texts(css(".backers")) == ["2 of 3: Ann and Bo", "No backers"]
+    expect tab.has_text(css("#proposals"), "At the deadline, 2 of 3 is enough.")
+    expect tab.is_visible("Still counted, but can no longer vote: Bo.")
+    tab.click("All threads")
+    expect tab.texts(css(".progress")) == ["2 proposals, the leading one with 2 of 3 behind it"]
+  })
+}
+
+// How many back a thread's first proposal, as in "1 of 3".
+pub fn support(reader: TestClient, id: Int) -> Text {
+  thread = reader.send(Server.conversation.read(id))
+  "{thread.proposals[0].backers.size} of {thread.sibling_count}"
+}
+
+test "an invitee who is made a moderator counts until their invitation is taken back" {
+  play(() => {
+    (ann, rose) = (invited("Ann"), moderator())
+    id = thread_with_proposals(ann)
+    for role in [Role.sibling, :moderator, :moderator] {
+      rose.send(Server.people.invite("Di", "di@example.com", role))
+      expect support(ann, id) == "0 of 2"
+    }
+
+    expect support(ann, thread_with_proposals(ann)) == "0 of 1"
+    rose.send(Server.people.withdraw(id_of("Di")))
+    expect support(ann, id) == "0 of 1"
   })
 }
 

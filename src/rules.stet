@@ -140,7 +140,7 @@ pub State is saved_state.Stored {
     proved require kept_outcomes
 
     kept_voters = tx.keeps_rule(
-      "those who count in a thread are the siblings at its deadline",
+      "nobody starts or stops being a sibling between a deadline and its count",
       voters_wait_for_closings(before, after, tx),
     )
     proved require kept_voters
@@ -166,6 +166,7 @@ fn only_renames_self(before: State, after: State, tx: Tx) -> Bool {
     id == tx.user_id
       and previous?.role == person?.role
       and previous?.is_removed == person?.is_removed
+      and previous?.counts_through == person?.counts_through
   })
 }
 
@@ -338,7 +339,7 @@ fn closings_are_fair(before: State, after: State, tx: Tx) -> Bool {
     was = previous else return true
     closing = thread?.closing else return false
     if was.closing is some(earlier) { return is_settled_by_moderator(before, tx, earlier, closing) }
-    if closing.sibling_ids != before.sibling_ids() { return false }
+    if closing.sibling_ids != before.voters_in(id) { return false }
     if closing.at != min(tx.now, was.deadline) { return false }
     ballots = after.ballots(id, closing.sibling_ids)
     is_due = tx.now >= was.deadline
@@ -355,7 +356,7 @@ fn closings_are_fair(before: State, after: State, tx: Tx) -> Bool {
   })
 }
 
-// A closing counts whoever is a sibling when it's saved, which may be after the deadline.
+// A closing has those who count when it's saved, which may be after the deadline.
 fn voters_wait_for_closings(before: State, after: State, tx: Tx) -> Bool {
   after.people.all_changes(before.people, (id, _, _) => {
     (before.role_of(id) is some(:sibling)) == (after.role_of(id) is some(:sibling))

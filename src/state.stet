@@ -30,7 +30,23 @@ pub type Terms = Text
 
 pub data Settings { name: UserName = "A Family Time-Out", time_zone: Text = "UTC" }
 
-pub data Person { name: UserName, role: Role, is_removed: Bool = false, wants_mail: Bool = true }
+pub data Person {
+  name: UserName,
+  role: Role,
+  is_removed: Bool = false,
+  wants_mail: Bool = true,
+
+  // The id of the newest thread when they last stopped being a sibling.
+  counts_through: Int? = none,
+}
+
+pub fn Person.is_sibling(self) -> Bool { @role is :sibling and not @is_removed }
+
+// Whether they've been a sibling at any time since this thread started. Threads are numbered as
+// they start, so this doesn't depend on the clock.
+pub fn Person.counts_in(self, thread_id: Int) -> Bool {
+  @is_sibling() or (@counts_through is some(newest) and thread_id <= newest)
+}
 
 pub table Topic | label: Str {
   costs         | "Costs"

@@ -77,12 +77,14 @@ test "only a moderator adds or removes people, and gives out roles" {
   expect not is_allowed("bo", db => rename(edit db, "ann", "Annie"))
   expect not is_allowed("cy", db => db.people.put("cy", Person { name: "Cy", role: :sibling }))
 
-  changed = each(Person { ..cy, role: :moderator }, Person { ..cy, is_removed: true })
+  changed = each(promoted_cy, removed_cy)
   expect may_change_cy(:moderator, row: changed, account: changed)
   expect not may_change_cy(:sibling, row: changed, account: changed)
 }
 
 const cy = Person { name: "Cy", role: :sibling }
+const promoted_cy = Person { ..cy, role: :moderator, counts_through: 1 }
+const removed_cy = Person { ..cy, is_removed: true, counts_through: 1 }
 
 // Returns whether Cy's row and account may be changed to these, by a moderator or by Cy.
 fn may_change_cy(caller: Role, row: Person?, account: Person?) -> Bool {
@@ -109,7 +111,7 @@ fn may_change_cy(caller: Role, row: Person?, account: Person?) -> Bool {
 }
 
 test "a role is changed in the row and the account together, and so is a removal" {
-  changed = each(some(Person { ..cy, role: :moderator }), Person { ..cy, is_removed: true }, none)
+  changed = each(some(promoted_cy), removed_cy, none)
   expect may_change_cy(:moderator, row: changed, account: changed)
   expect not may_change_cy(:moderator, row: changed, account: cy)
 }
@@ -354,7 +356,7 @@ test "a decision needs everyone before the deadline, and more than half at it" {
   ) == (now == deadline and outcome is :decided(_))
 }
 
-test "those who count in a thread are the siblings at its deadline" {
+test "nobody starts or stops being a sibling between a deadline and its count" {
   now = each(deadline - 1ms, deadline)
   expect is_allowed("rose", now, db => db.people.remove("bo")) == (now < deadline)
   expect is_allowed("bo", now, db => rename(edit db, "bo", "Bob"))
@@ -362,6 +364,25 @@ test "those who count in a thread are the siblings at its deadline" {
   var closed = sample()
   close(edit closed, :undecided, at: deadline)
   expect is_allowed("rose", deadline, closed, db => db.people.remove("bo"))
+}
+
+test "only a sibling starts to count in a thread, and only an invitee ever stops" {
+  uncounted = Person { ..each(promoted_cy, removed_cy), counts_through: each(none, some(0)) }
+  expect not may_change_cy(:moderator, row: uncounted, account: uncounted)
+
+  var db = sample()
+  db.people.insert("cy", uncounted)
+  counted = Person { ..uncounted, counts_through: 1 }
+  expect not is_allowed("rose", noon, db, after => after.people.put("cy", counted))
+}
+
+test "a closing counts someone who was a sibling while the thread was open" {
+  var db = backed_by(["ann", "bo"])
+  db.people.insert("cy", each(promoted_cy, removed_cy))
+  expect not is_allowed("bo", noon, db, after => close(edit after, :decided(1)))
+  expect is_allowed("", deadline, db, after => {
+    close(edit after, :decided(1), ["ann", "bo", "cy"], at: deadline)
+  })
 }
 
 test "a decision stands" {

@@ -43,7 +43,7 @@ export query open(user: User, db: State, now: Now) -> List<Summary> {
 
 fn summary(db: State, viewer: Viewer, id: Int, thread: Thread, now: Moment) -> Summary {
   numbers = access.proposals(db, viewer, id).map((((_, number), _)) => number)
-  ballots = db.ballots(id, db.sibling_ids())
+  ballots = db.ballots(id, db.voters_in(id))
   may_vote = viewer.role is :sibling and not numbers.is_empty() and db.is_open(id, now)
   Summary {
     id,

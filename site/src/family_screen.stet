@@ -55,9 +55,11 @@ view AccountRow(account: Account) {
   </li>
 }
 
+const still_counts = "A sibling still counts in the threads that have started, with their vote as they left it."
+
 view AccountMenu(account: Account) {
   fn make_moderator() {
-    detail = "A moderator can end pauses and change anyone's role, including yours. They have no time-outs and no vote."
+    detail = "A moderator can end pauses and change anyone's role, including yours. They have no time-outs and can't vote. {still_counts}"
     if await dialog.confirm("Make {account.name} a moderator?", detail, accept: "Make moderator") {
       await Server.people.set_role(account.id, :moderator)
     }
@@ -69,7 +71,7 @@ view AccountMenu(account: Account) {
   }
 
   fn remove() {
-    detail = "They'll be signed out, and their vote will no longer count. What they wrote stays."
+    detail = "They'll be signed out, and what they wrote stays. {still_counts}"
     if await dialog.confirm(
       "Remove {account.name}?",
       detail,

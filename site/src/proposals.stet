@@ -20,6 +20,11 @@ pub view ProposalsCard(thread: Conversation) {
         </p>
       }
     </hgroup>
+    if not thread.is_closed and not thread.unable_to_vote.is_empty() {
+      <p class="unable-to-vote muted">
+        "Still counted, but can no longer vote: {locale.list(thread.unable_to_vote)}."
+      </p>
+    }
     if thread.proposals.is_empty() { <p class="muted">"Nothing has been proposed."</p> }
     for proposal in thread.proposals {
       <ProposalView proposal={proposal} thread={thread} may_vote={@may_vote}/>
