@@ -80,6 +80,7 @@ Roles:
 - A thread closes early once everyone who counts backs the same proposal. Otherwise, at the deadline, a proposal that more than half of them back is the decision. If there is none, the moderator can write down, once, how the family settled it.
 - Everyone who has been a sibling at any time while a thread was open counts in it. One who is removed, or made a moderator, still counts there with their vote as they left it, and the open thread names them. They can change it only if they're a sibling again while it's open. They don't count in a thread that starts while they're out, and what they wrote stays.
 - The moderator can invite someone in the middle of a thread. A newcomer counts from their invitation, even before they accept, and stops counting only if it's taken back. Only a vote closes a thread early, so taking one back doesn't.
+- A decision, in its thread and in the record, names those who backed it and then any others who counted, each in the order of the names that they have now. An invitee who counted is marked if their invitation has since been taken back. If an earlier release took it back, their name wasn't kept, so they come last as "someone whose invitation was taken back".
 - In a thread that an earlier release left open, counting starts from those who were siblings at the upgrade.
 - Who counts is fixed at the deadline. So until its votes have been counted, which normally takes a moment, the moderator can't change who is in the family.
 - Each person can start 50 threads in 24 hours, and give up 50 names in all. In each thread, they can make 50 proposals and send 1,000 replies, of 250,000 characters in all.

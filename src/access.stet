@@ -38,6 +38,16 @@ pub fn people(db: State, _viewer: Viewer) -> List<(Text, Person)> {
   db.people.all().to_list().sorted_by(((_, person)) => text_search.fold(person.name))
 }
 
+// What a decision calls each person, by id, in the order of their names. A former invitee's name
+// is marked, since someone else may have it now.
+pub fn names_on_record(db: State, _viewer: Viewer) -> List<(Text, Text)> {
+  current = db.people.all().to_list().map(((id, person)) => (id, Text(person.name)))
+  former = db.former_invitees.all()
+    .to_list()
+    .map(((id, name)) => (id, "{name} (invitation taken back)"))
+  (current + former).sorted_by(((_, name)) => text_search.fold(name))
+}
+
 // Those who count in a thread, in the order of their names. Some may no longer be siblings.
 pub fn siblings(db: State, viewer: Viewer, thread_id: Int) -> List<(Text, Person)> {
   ids = db.voters_in(thread_id)

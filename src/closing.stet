@@ -56,9 +56,9 @@ fn close(edit db: State, edit tx: Tx, thread_id: Int, take outcome: Outcome, at:
   news.tell(db, edit tx, thread_id, :closed)
 }
 
-// An outcome as the page shows it.
+// An outcome as the page shows it. `others` are those who counted, and didn't back the decision.
 pub type Verdict =
-  | decided(terms: Text, backer_count: Int, sibling_count: Int)
+  | decided(terms: Text, backers: List<Text>, others: List<Text>)
   | undecided
   | settled(terms: Text, moderator: Text)
   | withdrawn
@@ -66,14 +66,15 @@ pub type Verdict =
 // `day` is the day that it closed, in the family's time zone.
 pub data Ending { verdict: Verdict, at: Moment, day: time.Date }
 
-// Returns none until the thread's closing has been saved.
-pub fn ending(db: State, thread_id: Int, thread: Thread) -> Ending? {
+// Returns none until the thread's closing has been saved. `names` is access.names_on_record.
+pub fn ending(db: State, names: [(Text, Text)], thread_id: Int, thread: Thread) -> Ending? {
   closing = try thread.closing
   verdict: Verdict = match closing.outcome {
     :decided(winner) => {
       proposal = db.proposals.get((thread_id, winner)) else panic("a vote is for a proposal")
-      ballots = db.ballots(thread_id, closing.sibling_ids)
-      :decided(proposal.terms, ballots.count(it => it == winner), ballots.size)
+      backer_ids = closing.sibling_ids.filter(id => db.votes.get((thread_id, id)) == winner)
+      other_ids = closing.sibling_ids.filter(id => not backer_ids.has(id))
+      :decided(proposal.terms, named(backer_ids, names), named(other_ids, names))
     }
     :undecided => :undecided
     :settled(moderator_id, terms) => :settled(terms, db.person(moderator_id).name)
@@ -85,14 +86,27 @@ pub fn ending(db: State, thread_id: Int, thread: Thread) -> Ending? {
   Ending { verdict, at: closing.at, day }
 }
 
+// Gives a name for each id. An earlier release kept none when an invitation was taken back.
+fn named(ids: [Text], names: [(Text, Text)]) -> List<Text> {
+  var found = names.filter(((id, _)) => ids.has(id)).map(((_, name)) => name)
+  while found.size < ids.size { found.push("someone whose invitation was taken back") }
+  found
+}
+
 pub data Record { key id: Int, title: Text, topic: Topic, ending: Ending }
 
 // The threads that have closed, with the latest first.
 export query records(user: User, db: State) -> List<Record> {
   viewer = access.viewer(db, user)
+  names = access.names_on_record(db, viewer)
   closed = access.thread_ids(db, viewer).filter_map(id => {
     thread = access.thread(db, viewer, id)
-    Record { id, title: thread.title, topic: thread.topic, ending: try ending(db, id, thread) }
+    Record {
+      id,
+      title: thread.title,
+      topic: thread.topic,
+      ending: try ending(db, names, id, thread),
+    }
   })
 
   closed.sorted_by(record => record.ending.at).reversed()

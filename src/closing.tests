@@ -26,7 +26,8 @@ test "a thread is decided as soon as every sibling backs the same proposal" with
     expect verdicts(ann).is_empty()
     tab.click("Back proposal 2")
     tab.click("Agree and close")
-    expect tab.texts(css(".verdict p")) == ["Agreed by everyone", "Split it by income."]
+    expect tab.texts(css(".verdict p"))
+      == ["Agreed by everyone", "Split it by income.", "Backed by Ann and Bo."]
     expect ann.send(Server.threads.open()).is_empty()
 
     for call in [Server.proposals.back(id, 1), Server.replies.add(id, "Wait!")] {
@@ -82,7 +83,7 @@ test "those who count are the siblings at the deadline, even if the closing is s
     expect rose.send(change) fails e and e.message.contains("Try again in a moment.")
     wait(5s)
     rose.send(change)
-    expect verdicts(ann) == [:decided("Split it evenly.", 2, 3)]
+    expect verdicts(ann) == [:decided("Split it evenly.", ["Ann", "Bo"], ["Cy"])]
   })
 }
 
@@ -93,7 +94,7 @@ test "a decision stands as it was made, whoever comes or goes afterward" {
     for sibling in [copy ann, bo] { sibling.send(Server.proposals.back(id, 1)) }
     moderator().send(Server.people.set_removed(id_of("Bo"), true))
     (_, _) = (invited("Cy"), invited("Di"))
-    expect verdicts(ann) == [:decided("Split it evenly.", 2, 2)]
+    expect verdicts(ann) == [:decided("Split it evenly.", ["Ann", "Bo"], [])]
     thread = ann.send(Server.conversation.read(id))
     expect thread.sibling_count == 2 and thread.proposals[0].backers == ["Ann", "Bo"]
   })
@@ -203,7 +204,9 @@ test "an invitee who counted at the deadline still does once their invitation is
     for sibling in [copy ann, bo] { sibling.send(Server.proposals.back(id, 1)) }
     wait(16h)
     moderator().send(Server.people.withdraw(id_of("Cy")))
-    expect verdicts(ann) == [:decided("Split it evenly.", 2, 3)]
+    _ = invited("Cy")  // Someone else may have the name now.
+    expect verdicts(ann)
+      == [:decided("Split it evenly.", ["Ann", "Bo"], ["Cy (invitation taken back)"])]
     expect ann.send(Server.conversation.read(id)).sibling_count == 3
   })
 }
@@ -245,7 +248,7 @@ test "someone who is let back in counts from then on, even if they're removed ag
     bo.send(Server.proposals.back(id, 1))
     expect verdicts(ann).is_empty()
     wait(9 * 24h)
-    expect verdicts(ann) == [:decided("Split it evenly.", 2, 3)]
+    expect verdicts(ann) == [:decided("Split it evenly.", ["Ann", "Bo"], ["Cy"])]
   })
 }
 
@@ -264,4 +267,39 @@ test "if the last vote races the removal of the sibling who disagrees, nothing i
       expect support(ann, id) == "2 of 3" and verdicts(ann).is_empty()
     })
   })
+}
+
+test "a decision names its backers and the others who counted, in its thread and in the record"
+    with test_tabs {
+  play(() => {
+    (_, bo, ann) = (invited("Cy"), invited("Bo"), invited("Ann"))
+    id = thread_with_proposals(ann, 9)
+    for sibling in [bo, copy ann] { sibling.send(Server.proposals.back(id, 1)) }
+    moderator().send(Server.people.set_role(id_of("Bo"), :moderator))
+    wait(9 * 24h)
+    for address in ["/threads/{id}", "/decisions"] {
+      expect ann.open_tab(address).texts(css(".verdict p")) == [
+        "Decided at the deadline, by 2 of 3",
+        "Split it evenly.",
+        "Backed by Ann and Bo. Also counted: Cy.",
+      ]
+    }
+  })
+}
+
+test "an old decision has its names in order, and counts an invitee whose name wasn't kept" {
+  var db = state.sample()
+  sibling_ids: List<Text> = ["gone", "rose", "ed", "bo", "di", "ann", "cy"]
+  for id in ["rose", "bo", "di", "ann"] { db.votes.insert((1, id), 1) }
+  db.votes.insert((1, "cy"), 2)
+  db.votes.insert((1, "uncounted"), 1)
+  closing = Closing { outcome: :decided(1), at: Moment.epoch(), sibling_ids }
+  thread = Thread { ..(db.threads.get(1) else never), closing }
+  names =
+    ["ann", "bo", "cy", "di", "ed", "rose", "uncounted"].map(id => (Text(id), id.upper_ascii()))
+  expect ending(db, names, 1, thread)?.verdict == :decided(
+    "Split it.",
+    ["ANN", "BO", "DI", "ROSE"],
+    ["CY", "ED", "someone whose invitation was taken back"],
+  )
 }

@@ -125,7 +125,7 @@ fn conversation(
     entries: entries(db, viewer, id, readable, now),
     event_count: reading.event_count(db, id, now),
     proposals: proposals(db, viewer, id),
-    ending: closing.ending(db, id, thread),
+    ending: closing.ending(db, access.names_on_record(db, viewer), id, thread),
     is_closed: thread.is_closed(now),
     is_paused: db.is_paused(id, now),
     my_role: viewer.role,

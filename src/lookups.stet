@@ -126,6 +126,12 @@ pub fn State.voters_in(self, thread_id: Int) -> List<Text> {
   @people.all().to_list().filter(((_, person)) => person.counts_in(thread_id)).map(((id, _)) => id)
 }
 
+pub fn State.counted_in_a_closing(self, person_id: Str) -> Bool {
+  @threads.all().keys().any(id => {
+    @threads.get(id)?.closing is some(closing) and closing.sibling_ids.has(person_id)
+  })
+}
+
 // What each of these siblings backs in a thread.
 pub fn State.ballots(self, thread_id: Int, sibling_ids: [Text]) -> List<Int?> {
   claim result.size == sibling_ids.size

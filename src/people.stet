@@ -93,6 +93,7 @@ Invitation is backend.Change {
 export mutation withdraw(staff: Staff, edit db: State, edit tx: Tx, id: Text) {
   check_votes_are_counted(db, tx.now)
   members.withdraw_invitation(edit tx, id, members.as_staff(staff), database)
+  if db.counted_in_a_closing(id) { db.former_invitees.insert(id, db.person(id).name) }
   db.people.remove(id)
 }
 

@@ -14,6 +14,7 @@ pub State is saved_state.Stored {
       settings: _,
       people: _,
       former_names: _,
+      former_invitees: _,
       threads: _,
       replies: _,
       time_outs: _,
@@ -64,6 +65,12 @@ pub State is saved_state.Stored {
       former_names_are_kept(before, after, tx),
     )
     proved require kept_former_names
+
+    kept_invitees = tx.keeps_rule(
+      "a former invitee is remembered by the name that they had",
+      former_invitees_are_fixed(before, after),
+    )
+    proved require kept_invitees
 
     kept_threads = tx.keeps_rule(
       "a thread is in its starter's name, and its words and deadline never change",
@@ -216,6 +223,12 @@ fn former_names_are_kept(before: State, after: State, tx: Tx) -> Bool {
 
   is_recorded and after.former_names.all_changes(before.former_names, ((id, name), _, given_up) => {
     given_up is not none and before.people.get(id)?.name == name
+  })
+}
+
+fn former_invitees_are_fixed(before: State, after: State) -> Bool {
+  after.former_invitees.all_changes(before.former_invitees, (id, previous, name) => {
+    previous is none and name == before.people.get(id)?.name and not after.people.has(id)
   })
 }
 

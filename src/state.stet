@@ -125,6 +125,9 @@ pub type State {
   // When someone gave up a name, by person and name. It stays theirs, since readers remember it.
   pub former_names: store.Table<(Text, Text), Moment> = store.Table(),
 
+  // The names of those who counted in a closed thread, and whose invitation was then taken back.
+  pub former_invitees: store.Table<Text, UserName> = store.Table(),
+
   // The number of the proposal that a sibling backs, by thread and sibling.
   pub votes: store.Table<(Int, Text), Int> = store.Table(),
 

@@ -72,6 +72,20 @@ test "a name that someone gives up stays theirs" {
   )
 }
 
+test "a former invitee is remembered by the name that they had" {
+  name: UserName = each("Bo", "Ann")
+  expect not is_allowed("rose", db => db.former_invitees.put("bo", name))
+  expect is_allowed("rose", db => {
+    db.people.remove("bo")
+    db.former_invitees.put("bo", name)
+  }) == (name == "Bo")
+
+  var remembered = sample()
+  remembered.former_invitees.insert("cy", "Cy")
+  expect not is_allowed("rose", noon, remembered, db => db.former_invitees.put("cy", name))
+  expect not is_allowed("rose", noon, remembered, db => db.former_invitees.remove("cy"))
+}
+
 test "only a moderator adds or removes people, and gives out roles" {
   expect is_allowed("ann", db => rename(edit db, "ann", "Annie"))
   expect not is_allowed("bo", db => rename(edit db, "ann", "Annie"))

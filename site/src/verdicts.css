@@ -3,4 +3,5 @@
 .undecided { background: var(--warning-soft); --tone: var(--warning) }
 .how { display: flex; gap: .4rem; align-items: center; font-size: .9rem; font-weight: 600; color: var(--tone) }
 .prose { font: 1.15rem / 1.45 var(--font-heading) }
+.names { font-size: .9rem; overflow-wrap: anywhere }
 .settle { max-width: none }

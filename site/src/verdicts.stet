@@ -1,21 +1,26 @@
 // How a thread ended, and the ways to end one that aren't a vote.
 import icons { Icon }
+import locale
 import widgets/dialog
 import ../../src/closing { Ending }
 
 pub view VerdictView(ending: Ending) {
   match ending.verdict {
-    :decided(terms, backer_count, sibling_count) => {
+    :decided(terms, backers, others) => {
       <div class="verdict decided">
         <p class="how">
           <Icon name={icons.circle_check}/>
-          if backer_count == sibling_count {
+          if others.is_empty() {
             "Agreed by everyone"
           } else {
-            "Decided at the deadline, by {backer_count} of {sibling_count}"
+            "Decided at the deadline, by {backers.size} of {backers.size + others.size}"
           }
         </p>
         <p class="prose">{terms}</p>
+        <p class="names">
+          "Backed by {locale.list(backers)}."
+          if not others.is_empty() { " Also counted: {locale.list(others)}." }
+        </p>
       </div>
     }
     :undecided => {
