@@ -1,6 +1,7 @@
+import calls { Edit }
 import test_tabs
 import server/scenarios {
-  Checkpoint, checkpoint, kill, last_as_reply, move_clock, set_peer, start, wait,
+  Checkpoint, TestClient, checkpoint, kill, last_as_reply, move_clock, set_peer, start, wait,
 }
 import ./account { moderator }
 import ./conversation
@@ -15,7 +16,7 @@ import ./time_outs
 with scenarios
 
 // The subjects of the mail that has gone to someone, once the queue has had time to send it.
-fn subjects(name: Str, since: Checkpoint) -> List<Text> {
+pub fn subjects(name: Str, since: Checkpoint) -> List<Text> {
   wait(10s)
   since.outgoing_calls("MAIL {name}@example.com").map(call => {
     line = call.text.lines().first_where(it => it.lower_ascii().starts_with("subject: ")) else never
@@ -126,5 +127,29 @@ test "however late the jobs run, each mail says what's true of the thread by the
     }
 
     expect thread.is_paused or not sent.is_empty()
+  })
+}
+
+// Gives the moderator a name, and waits until the mail so far has gone.
+pub fn named_rose() -> TestClient {
+  rose = moderator()
+  _ = rose.send(Server.account.rename(Edit.of("Moderator", "Rose")))
+  wait(20s)
+  rose
+}
+
+test "a removal is mailed once, to whoever was removed and the others who take mail" {
+  play(() => {
+    (ann, bo, _) = (invited("Ann"), invited("Bo"), invited("Cy"))
+    bo.send(Server.account.set_wants_mail(false))
+    (rose, since) = (named_rose(), checkpoint())
+    for _ in 0..2 {
+      rose.send(Server.people.set_removed(id_of("Cy"), true))
+      for name in ["ann", "cy"] { expect subjects(name, since) == ["Family: Rose removed Cy"] }
+      expect since.outgoing_calls("MAIL").size == 2
+    }
+
+    _ = start_thread(ann)
+    expect subjects("cy", since) == ["Family: Rose removed Cy"]
   })
 }
