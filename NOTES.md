@@ -59,6 +59,7 @@ Deadlines and the record:
 Roles:
 
 16. What someone's account lets them do always matches the role that the family sees.
+17. A sibling who takes mail hears of every change that a moderator makes to who's in the family.
 
 ## Other rules
 - One server is for one family, and people get in only by the moderator's invitation.
@@ -86,3 +87,5 @@ Roles:
 - Each person can start 50 threads in 24 hours, and give up 50 names in all. In each thread, they can make 50 proposals and send 1,000 replies, of 250,000 characters in all.
 - Whoever started a thread can withdraw it, as after a wrong date, unless someone else has replied, made a proposal or is backing one, or a time-out has been called.
 - Everyone else is emailed when a thread starts, is paused, reopens, has two days left or closes. A mail has the thread's question and nothing that was said. A pause's end isn't announced if the thread has been paused again or has closed by then. A mail doesn't go to someone who has turned it off, been removed or not yet accepted.
+- When a moderator invites someone new, takes back an invitation, removes someone, lets them back in or changes their role, everyone else in the family is emailed what changed, who changed it and when. Someone who is removed gets that mail too, and any such that was already on its way. None goes to someone who has turned mail off, or hadn't accepted when the change was made. It's tried until it goes, however long that takes.
+- No mail is sent for a request that changes nothing, for an invitation that's sent again with the same role, even under a corrected name, or for a moderator whom the server adds.

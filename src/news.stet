@@ -1,5 +1,6 @@
 // Tells the family by email when a thread needs them, since a pause only lasts a day. A mail has
-// the thread's question and a link, and never anything that was said in it.
+// the thread's question and a link, and never anything that was said in it. They're also told of
+// each change to who's in the family, since that changes who decides.
 import json { Json }
 import smtp
 import server/jobs
@@ -7,7 +8,7 @@ import server/mail
 import server/saved_state { Tx }
 import ./calendar
 import ./mail_settings { Mailer }
-import ./state { database, State, Thread }
+import ./state { database, Person, State, Thread }
 
 pub type Event = started | paused(until: Moment) | resumed | two_days_left | closed
 
@@ -25,7 +26,7 @@ Letters is jobs.Queue {
 pub fn tell(db: State, edit tx: Tx, thread_id: Int, event: Event) {
   thread = db.threads.get(thread_id) else panic("an event is in a thread")
   (headline, text) = wording(event, thread, db.settings.time_zone)
-  subject = "{headline}: {thread.title.words().list().join(" ")}"  // A subject is one line.
+  subject = "{headline}: {one_line(thread.title)}"
   for id in db.people.all().keys() {
     if id != tx.user_id {
       Letters {}.add(edit tx, id, Letter { recipient_id: id, thread_id, subject, text })
@@ -55,25 +56,90 @@ pub fn remind(edit db: State, edit tx: Tx, thread_id: Int) {
   }
 }
 
+// ## Changes to the family
+
+data Notice { recipient_id: Text, subject: Text, text: Text }
+Notice is Json { is_saved = true }
+
+data Notices {}
+
+Notices is jobs.Queue {
+  name = "family news"
+  Value = Notice
+}
+
+// Call this as a moderator changes someone's row, which is none while they have no invitation. The
+// readers are chosen now, so that removing one can't stop a notice that's on its way to them.
+pub fn tell_of_change(db: State, edit tx: Tx, person_id: Str, was: Person?, person: Person?) {
+  deed = deed_in_words(was, person) else return
+  sentence = "{db.person(tx.user_id).name} {deed}"
+  subject = "Family: {one_line(sentence)}"
+  text = "On {calendar.in_words(db.settings.time_zone, tx.now)}, {sentence}."
+  for (id, reader) in db.people.all().to_list() {
+    was_in_family = id == person_id and was?.is_removed == false
+    has_accepted = tx.members.get(id)?.invited == false
+    if id != tx.user_id and has_accepted and (was_in_family or not reader.is_removed) {
+      Notices {}.add(edit tx, id, Notice { recipient_id: id, subject, text })
+    }
+  }
+}
+
+// Returns none if their place in the family is as it was.
+fn deed_in_words(before: Person?, after: Person?) -> Text? {
+  claim (result is none)
+    == (before?.role == after?.role and before?.is_removed == after?.is_removed)
+
+  person = after else return "took back {(try before).name}'s invitation"
+  (name, role) = (person.name, person.role.name)
+  was = before else return "invited {name} as a {role}"
+  if person.is_removed != was.is_removed {
+    return if person.is_removed { "removed {name}" } else { "let {name} back in as a {role}" }
+  }
+
+  if person.role != was.role { "made {name} a {role}" } else { none }
+}
+
+// ## Sending
+
+// A subject can't have a line break.
+fn one_line(text: Str) -> Text { text.words().list().join(" ") }
+
 // Sends the letters until the server stops. account_mail logs what's wrong with the settings.
 pub fn send_letters() {
   (mailer, site_url) = (mail_settings.mailer(), mail_settings.site_url()) catch _ { return }
-  Letters {}.run_calls(database, :one_peer, job => send(mailer, site_url, job))
+  Letters {}.run_calls(database, :one_peer, job => {
+    Letter { recipient_id, thread_id, subject, text } = job.value
+    if database.state().role_of(recipient_id) is none { return }
+    link: Href = "{site_url}/threads/{thread_id}"
+    send(mailer, job.idempotency_key, recipient_id, subject, text, link)
+  })
 }
 
-// If this fails, it's called again later.
-fn send(mailer: Mailer, site_url: Href, job: jobs.Job<Letter>) {
-  letter = job.value
-  address = address_of(letter.recipient_id) else return
-  link: Href = "{site_url}/threads/{letter.thread_id}"
+// A notice has to arrive, so it's tried for as long as the relay is down.
+pub fn send_notices() {
+  (mailer, site_url) = (mail_settings.mailer(), mail_settings.site_url()) catch _ { return }
+  Notices {}.run_calls(
+    database,
+    :one_peer,
+    job => {
+      Notice { recipient_id, subject, text } = job.value
+      send(mailer, job.idempotency_key, recipient_id, subject, text, site_url)
+    },
+    options: jobs.Options { give_up: :not_ever },
+  )
+}
+
+// If this fails, it's called again later with the same key.
+fn send(mailer: Mailer, key: Str, recipient_id: Str, subject: Str, text: Str, link: Href) {
+  address = address_of(recipient_id) else return
   message = smtp.Mail {
     sender: smtp.Mailbox { name: "", address: mailer.sender },
     to: [smtp.Mailbox { name: "", address }],
-    subject: letter.subject,
-    text: "{letter.text}\n\n{link}\n\nYou can turn these emails off under Your account.\n",
+    subject,
+    text: "{text}\n\n{link}\n\nYou can turn these emails off under Your account.\n",
   }
 
-  jobs.require_sent(mail.try_send_smtp(mailer.relay, job.idempotency_key, message))
+  jobs.require_sent(mail.try_send_smtp(mailer.relay, key, message))
 }
 
 // Returns none if they shouldn't be written to. Until someone has accepted their invitation, their
@@ -81,6 +147,6 @@ fn send(mailer: Mailer, site_url: Href, job: jobs.Job<Letter>) {
 fn address_of(person_id: Str) -> smtp.Address? {
   person = try database.state().people.get(person_id)
   member = try database.members().get(person_id)
-  if member.invited or person.is_removed or not person.wants_mail { return none }
+  if member.invited or not person.wants_mail { return none }
   smtp.Address.parse_international(member.name)
 }

@@ -1,14 +1,16 @@
 import calls { Edit }
 import test_tabs
 import server/scenarios {
-  Checkpoint, TestClient, checkpoint, kill, last_as_reply, move_clock, set_peer, start, wait,
+  Checkpoint, TestClient, anonymous, checkpoint, kill, last_as_reply, move_clock, set_peer, start,
+  wait,
 }
-import ./account { moderator }
+import ./account { mailed_code, moderator }
 import ./conversation
 import ./family { move_family_to }
 import ./main { play }
 import ./people { id_of, invited }
-import ./proposals { thread_with_proposals }
+import ./proposals { support, thread_with_proposals }
+import ./reset
 import ./statements { writing }
 import ./threads { start_thread }
 import ./time_outs
@@ -151,5 +153,44 @@ test "a removal is mailed once, to whoever was removed and the others who take m
 
     _ = start_thread(ann)
     expect subjects("cy", since) == ["Family: Rose removed Cy"]
+  })
+}
+
+test "the siblings hear of an invitation that changes a count, and of its being taken back" {
+  play(() => {
+    (ann, bo, _) = (invited("Ann"), invited("Bo"), invited("Cy"))
+    id = thread_with_proposals(ann, 9)
+    for sibling in [copy ann, bo] { sibling.send(Server.proposals.back(id, 1)) }
+    (rose, since) = (named_rose(), checkpoint())
+    rose.send(Server.people.invite("Di", "di@example.com", :sibling))
+    expect support(ann, id) == "2 of 4"
+    wait(20s)
+    rose.send(Server.people.withdraw(id_of("Di")))
+    expect support(ann, id) == "2 of 3"
+    for name in ["ann", "bo", "cy"] {
+      expect subjects(name, since)
+        == ["Family: Rose invited Di as a sibling", "Family: Rose took back Di's invitation"]
+    }
+
+    expect subjects("di", since).size == 1 and subjects("admin", since).is_empty()
+    expect last_as_reply(since.outgoing_calls("MAIL cy@example.com"))
+      .contains("On Monday, March 1 at 9:00 AM UTC, Rose took back Di's invitation.")
+  })
+}
+
+test "a change is heard of after a long outage, but not by someone who accepted meanwhile" {
+  play(() => {
+    (_, _, before) = (invited("Ann"), invited("Bo"), checkpoint())
+    moderator().send(Server.people.invite("Di", "di@example.com", :sibling))
+    (code, rose) = (mailed_code("Di", before), named_rose())
+    set_peer("smtp", :down)
+    rose.send(Server.people.set_role(id_of("Bo"), :moderator))
+    anonymous().send(Server.reset.set_password(code, "a-password"))
+    wait(4 * 24h)
+    since = checkpoint()
+    set_peer("smtp", :ok)
+    wait(15m)
+    expect subjects("ann", since) == ["Family: Rose made Bo a moderator"]
+    expect subjects("di", since).is_empty()
   })
 }

@@ -1,5 +1,5 @@
 // The moderator invites people, gives out roles, and removes those who have left. Nobody can change
-// their own role, so there's always a moderator.
+// their own role, so there's always a moderator. Everyone else is told of each change.
 //
 // Nothing here sets a password or an address, since whoever could do that could sign in as a
 // sibling and read their statement. People choose their own passwords, by a link that's mailed.
@@ -9,6 +9,7 @@ import server/members
 import server/password_reset
 import ./account { UserName }
 import ./account_mail
+import ./news
 import ./roles { Role }
 import ./state { database, Person, State }
 
@@ -85,7 +86,7 @@ Invitation is backend.Change {
     account.check_name(db, member.id, @name)
     members.set_role(edit tx, member.id, @role.rank, members.as_staff(staff), database)
     counts_through = db.people.get(member.id)?.counts_through
-    save_person(edit db, member.id, Person { name: @name, role: @role, counts_through })
+    save_person(edit db, edit tx, member.id, Person { name: @name, role: @role, counts_through })
   }
 }
 
@@ -93,15 +94,17 @@ Invitation is backend.Change {
 export mutation withdraw(staff: Staff, edit db: State, edit tx: Tx, id: Text) {
   check_votes_are_counted(db, tx.now)
   members.withdraw_invitation(edit tx, id, members.as_staff(staff), database)
-  if db.counted_in_a_closing(id) { db.former_invitees.insert(id, db.person(id).name) }
+  was = db.people.get(id) else fail calls.not_found()
+  if db.counted_in_a_closing(id) { db.former_invitees.insert(id, was.name) }
   db.people.remove(id)
+  news.tell_of_change(db, edit tx, id, was, none)
 }
 
 export mutation set_role(staff: Staff, edit db: State, edit tx: Tx, id: Text, role: Role) {
   check_votes_are_counted(db, tx.now)
   person = db.people.get(id) else fail calls.not_found()
   members.set_role(edit tx, id, role.rank, members.as_staff(staff), database)
-  save_person(edit db, id, Person { ..person, role })
+  save_person(edit db, edit tx, id, Person { ..person, role })
 }
 
 // Someone who is removed is signed out and can't sign in. What they wrote stays.
@@ -114,16 +117,18 @@ export mutation set_removed(staff: Staff, edit db: State, edit tx: Tx, id: Text,
     members.enable(edit tx, id, members.as_staff(staff), database)
   }
 
-  save_person(edit db, id, Person { ..person, is_removed })
+  save_person(edit db, edit tx, id, Person { ..person, is_removed })
 }
 
 // Someone who stops being a sibling goes on counting in the threads that have started.
-fn save_person(edit db: State, id: Str, take person: Person) {
+fn save_person(edit db: State, edit tx: Tx, id: Str, take person: Person) {
   if db.role_of(id) is some(:sibling) and not person.is_sibling() {
     person.counts_through = db.newest_thread_id()
   }
 
+  was = db.people.get(id)
   db.people.put(id, person)
+  news.tell_of_change(db, edit tx, id, was, person)
 }
 
 // Between a deadline and the job that counts its votes, a change to the family would alter them.

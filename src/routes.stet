@@ -45,6 +45,7 @@ pub fn add(edit router: backend.Router) {
 fn add_jobs(edit router: backend.Router) {
   router.background(() => account_mail.send_links(database))
   router.background(() => news.send_letters())
+  router.background(() => news.send_notices())
   router.background(() => {
     jobs.when_due(database, db => db.reminders.times(it => it.due), news.remind)
   })

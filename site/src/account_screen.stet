@@ -47,7 +47,7 @@ view MailSwitch(wants_mail: Bool) {
       "Email me when a thread needs me"
     </label>
     <small class="muted">
-      "That's when one starts, is paused, reopens, has two days left or closes. Replies send no email."
+      "That's when one starts, is paused, reopens, has two days left or closes, and when the moderator changes who's in the family. Replies send no email."
     </small>
   </div>
 }
