@@ -303,3 +303,15 @@ test "an old decision has its names in order, and counts an invitee whose name w
     ["CY", "ED", "someone whose invitation was taken back"],
   )
 }
+
+test "two siblings can't rush a decision past the third" {
+  play(() => {
+    (ann, bo, _) = (invited("Ann"), invited("Bo"), invited("Cy"))
+    wait(14h + 58m)
+    id = start_thread(ann, 1)
+    backing = Server.proposals.back(id, ann.send(Server.proposals.add(id, "Cy pays.")))
+    for sibling in [copy ann, bo] { sibling.send(backing) }
+    wait(3m)
+    expect verdicts(ann) == [:undecided]
+  })
+}
