@@ -146,6 +146,12 @@ pub State is saved_state.Stored {
     )
     proved require kept_outcomes
 
+    kept_time = tx.keeps_rule(
+      "a thread is only decided against someone once it has been open for 96 hours",
+      nobody_is_rushed(before, after),
+    )
+    proved require kept_time
+
     kept_voters = tx.keeps_rule(
       "nobody starts or stops being a sibling between a deadline and its count",
       voters_wait_for_closings(before, after, tx),
@@ -366,6 +372,15 @@ fn closings_are_fair(before: State, after: State, tx: Tx) -> Bool {
         not is_due and was.starter_id == tx.user_id and before.is_only_by(id, tx.user_id)
       :settled(_, _) => false
     }
+  })
+}
+
+fn nobody_is_rushed(before: State, after: State) -> Bool {
+  after.threads.all_changes(before.threads, (id, previous, thread) => {
+    (some(was), some(closing)) = (previous, thread?.closing) else return true
+    :decided(winner) = closing.outcome else return true
+    closing.at - was.started_at >= 96h
+      or after.ballots(id, before.voters_in(id)).all(it => it == winner)
   })
 }
 
