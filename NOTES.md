@@ -3,12 +3,6 @@
 ## Open questions
 The brief leaves these open. Each line says what the app does until the owner says otherwise.
 
-Answer this before a family relies on it, since it lets a decision be made unfairly:
-
-- **How soon may a deadline be?** The same day. So two of three siblings can start a thread at 23:58 and have it decided at midnight, before the third hears of it, and no time-out fits. The alternative is at least four days, which leaves no way to decide something urgent.
-
-The rest:
-
 - **May two different threads be paused at once?** Yes. "A time-out can't overlap another" is read as being about one thread.
 - **Are the two time-outs each sibling's, or the family's?** Each sibling's, across all threads. They go by the calendar month in the family's time zone, and don't carry over.
 - **How does a thread get decided?** The brief only says that it has a date. Siblings back proposals, as the rules below say. A care decision is a serious thing, so it takes more than half of all the siblings, and not just of those who answered.
@@ -54,12 +48,13 @@ Deadlines and the record:
 12. Nobody speaks or votes in someone else's name, or goes by a name that looks like one that someone else has or had. What has been said is never changed or removed.
 13. A decision needs more than half of those who count in its thread, and once it is made it stands.
 14. Removing a sibling, or making them a moderator, never changes the count in a thread that has already started.
-15. Nobody can write so much that the others can't open a thread and vote.
+15. A majority never decides a thread against me unless it was open for at least 96 hours.
+16. Nobody can write so much that the others can't open a thread and vote.
 
 Roles:
 
-16. What someone's account lets them do always matches the role that the family sees.
-17. A sibling who takes mail hears of every change that a moderator makes to who's in the family.
+17. What someone's account lets them do always matches the role that the family sees.
+18. A sibling who takes mail hears of every change that a moderator makes to who's in the family.
 
 ## Other rules
 - One server is for one family, and people get in only by the moderator's invitation.
@@ -78,7 +73,8 @@ Roles:
 - Only what was saved appears. Unsaved typing is kept on its writer's device until they sign out.
 - During a pause a sibling may say that they're ready to talk again. Everyone sees that, and it only informs the moderator.
 - A sibling backs one proposal at a time, and can change their mind until the thread closes.
-- A thread closes early once everyone who counts backs the same proposal. Otherwise, at the deadline, a proposal that more than half of them back is the decision. If there is none, the moderator can write down, once, how the family settled it.
+- A thread closes early once everyone who counts backs the same proposal. Otherwise, at the deadline, a proposal that more than half of them back is the decision, unless the thread is urgent. If there is no decision, the moderator can write down, once, how the family settled it.
+- A thread is urgent if its deadline is less than 96 hours after it started. It's decided only if everyone who counts backs the same proposal, and otherwise closes at its deadline, saying that it needed everyone. Time-outs work in it as in any other. A thread that an earlier release closed keeps its outcome, and is never called urgent.
 - Everyone who has been a sibling at any time while a thread was open counts in it. One who is removed, or made a moderator, still counts there with their vote as they left it, and the open thread names them. They can change it only if they're a sibling again while it's open. They don't count in a thread that starts while they're out, and what they wrote stays.
 - The moderator can invite someone in the middle of a thread. A newcomer counts from their invitation, even before they accept, and stops counting only if it's taken back. Only a vote closes a thread early, so taking one back doesn't.
 - A decision, in its thread and in the record, names those who backed it and then any others who counted, each in the order of the names that they have now. An invitee who counted is marked if their invitation has since been taken back. If an earlier release took it back, their name wasn't kept, so they come last as "someone whose invitation was taken back".

@@ -1,4 +1,4 @@
-// The numbers behind time-outs, which the server enforces and the page explains.
+// The numbers behind time-outs and urgent threads, which the server enforces and the page explains.
 
 pub const monthly_time_outs = 2
 pub const pause_length = 24h
@@ -8,3 +8,10 @@ pub const final_stretch = 48h
 
 // The last moment at which a time-out can be called in a thread with this deadline.
 pub fn last_call(deadline: Moment) -> Moment { deadline - final_stretch - pause_length }
+
+// A thread with less time than this is urgent. Any other has at least a day to call a time-out in.
+pub const unhurried_hours = 96
+
+pub fn is_urgent(started_at: Moment, deadline: Moment) -> Bool {
+  deadline - started_at < unhurried_hours * 1h
+}

@@ -23,11 +23,9 @@ pub fn close_at_deadline(edit db: State, edit tx: Tx, thread_id: Int) {
 
   thread = db.threads.get(thread_id) else return
   if thread.closing is not none or tx.now < thread.deadline { return }
-  outcome: Outcome = match tally.majority(db.ballots(thread_id, db.voters_in(thread_id))) {
-    some(winner) => :decided(winner)
-    none => :undecided
-  }
-
+  ballots = db.ballots(thread_id, db.voters_in(thread_id))
+  winner = if thread.is_urgent() { tally.unanimous(ballots) } else { tally.majority(ballots) }
+  outcome: Outcome = if winner is some(number) { :decided(number) } else { :undecided }
   close(edit db, edit tx, thread_id, outcome, thread.deadline)
 }
 
@@ -51,7 +49,13 @@ export mutation settle(user: User, edit db: State, thread_id: Int, terms: Terms)
 
 fn close(edit db: State, edit tx: Tx, thread_id: Int, take outcome: Outcome, at: Moment) {
   thread = db.threads.get(thread_id) else panic("the caller has just found it")
-  closing = Closing { outcome, at, sibling_ids: db.voters_in(thread_id) }
+  closing = Closing {
+    outcome,
+    at,
+    sibling_ids: db.voters_in(thread_id),
+    was_urgent: thread.is_urgent(),
+  }
+
   db.threads.put(thread_id, Thread { ..thread, closing })
   news.tell(db, edit tx, thread_id, :closed)
 }
@@ -64,7 +68,7 @@ pub type Verdict =
   | withdrawn
 
 // `day` is the day that it closed, in the family's time zone.
-pub data Ending { verdict: Verdict, at: Moment, day: time.Date }
+pub data Ending { verdict: Verdict, at: Moment, day: time.Date, was_urgent: Bool }
 
 // Returns none until the thread's closing has been saved. `names` is access.names_on_record.
 pub fn ending(db: State, names: [(Text, Text)], thread_id: Int, thread: Thread) -> Ending? {
@@ -83,7 +87,7 @@ pub fn ending(db: State, names: [(Text, Text)], thread_id: Int, thread: Thread) 
 
   // A deadline is the first instant of the next day, which isn't the day that people have in mind.
   day = min(calendar.date_at(db.settings.time_zone, closing.at), thread.decide_by)
-  Ending { verdict, at: closing.at, day }
+  Ending { verdict, at: closing.at, day, was_urgent: closing.was_urgent }
 }
 
 // Gives a name for each id. An earlier release kept none when an invitation was taken back.

@@ -7,7 +7,7 @@ import ./main { play }
 import ./people { id_of, invited }
 import ./proposals { support, thread_with_proposals }
 import ./replies
-import ./threads { start_thread }
+import ./threads { march, start_thread }
 import ./time_outs
 
 with scenarios
@@ -41,11 +41,11 @@ test "a thread is decided as soon as every sibling backs the same proposal" with
 test "a sibling who stays silent can't stall a thread past its deadline" with test_tabs {
   play(() => {
     (ann, bo, _) = (invited("Ann"), invited("Bo"), invited("Cy"))
-    id = thread_with_proposals(ann, 1)
+    id = thread_with_proposals(ann, 5)
     for sibling in [copy ann, bo] { sibling.send(Server.proposals.back(id, 1)) }
     tab = ann.open_tab("/threads/{id}")
     expect tab.count(css(".verdict")) == 0
-    move_clock(15h)
+    move_clock(4 * 24h + 15h)
     expect becomes_true(15s, () => tab.is_visible("Decided at the deadline, by 2 of 3"))
     expect tab.texts(css(".verdict .prose")) == ["Split it evenly."]
   })
@@ -54,11 +54,11 @@ test "a sibling who stays silent can't stall a thread past its deadline" with te
 test "a tie decides nothing, and a thread closes even if the server was down at its deadline" {
   play(() => {
     (ann, bo) = (invited("Ann"), invited("Bo"))
-    id = thread_with_proposals(ann, 1)
+    id = thread_with_proposals(ann, 5)
     ann.send(Server.proposals.back(id, 1))
     bo.send(Server.proposals.back(id, 2))
     kill()
-    wait(48h)
+    wait(6 * 24h)
     start([])
     expect bo.send(Server.proposals.back(id, 1)) fails e and e.message == "This thread has closed."
     expect becomes_true(15s, () => verdicts(ann) == [:undecided])
@@ -70,7 +70,7 @@ test "those who count are the siblings at the deadline, even if the closing is s
     (ann, bo, _, _) = (invited("Ann"), invited("Bo"), invited("Cy"), invited("Di"))
     (rose, bo_id, di_id) = (moderator(), id_of("Bo"), id_of("Di"))
     rose.send(Server.people.set_removed(di_id, true))
-    id = thread_with_proposals(ann, 1)
+    id = thread_with_proposals(ann, 5)
     for sibling in [copy ann, bo] { sibling.send(Server.proposals.back(id, 1)) }
     change = each(
       Server.people.set_removed(bo_id, true),
@@ -79,7 +79,7 @@ test "those who count are the siblings at the deadline, even if the closing is s
       Server.people.invite("Ed", "ed@example.com", :sibling),
     )
 
-    move_clock(15h)  // The job takes up to two seconds to notice.
+    move_clock(4 * 24h + 15h)  // The job takes up to two seconds to notice.
     expect rose.send(change) fails e and e.message.contains("Try again in a moment.")
     wait(5s)
     rose.send(change)
@@ -200,9 +200,9 @@ test "an invitee who counted at the deadline still does once their invitation is
   play(() => {
     (ann, bo) = (invited("Ann"), invited("Bo"))
     moderator().send(Server.people.invite("Cy", "cy@example.com", :sibling))
-    id = thread_with_proposals(ann, 1)
+    id = thread_with_proposals(ann, 5)
     for sibling in [copy ann, bo] { sibling.send(Server.proposals.back(id, 1)) }
-    wait(16h)
+    wait(5 * 24h)
     moderator().send(Server.people.withdraw(id_of("Cy")))
     _ = invited("Cy")  // Someone else may have the name now.
     expect verdicts(ann)
@@ -304,7 +304,7 @@ test "an old decision has its names in order, and counts an invitee whose name w
   )
 }
 
-test "two siblings can't rush a decision past the third" {
+test "two siblings can't rush a decision past the third" with test_tabs {
   play(() => {
     (ann, bo, _) = (invited("Ann"), invited("Bo"), invited("Cy"))
     wait(14h + 58m)
@@ -313,5 +313,73 @@ test "two siblings can't rush a decision past the third" {
     for sibling in [copy ann, bo] { sibling.send(backing) }
     wait(3m)
     expect verdicts(ann) == [:undecided]
+    for address in ["/threads/{id}", "/decisions"] {
+      expect ann.open_tab(address).texts(css(".verdict p")) == [
+        "Closed without a decision",
+        "It was urgent, so it needed everyone to back the same proposal by the deadline.",
+      ]
+    }
+
+    moderator().send(Server.closing.settle(id, "We share it."))
+    expect verdicts(ann) == [:settled("We share it.", "Moderator")]
   })
+}
+
+test "an urgent thread is decided as soon as everyone agrees, and promises nothing less"
+    with test_tabs {
+  play(() => {
+    (ann, bo, cy) = (invited("Ann"), invited("Bo"), invited("Cy"))
+    wait(14h + 58m)
+    id = thread_with_proposals(ann, 1)
+    for sibling in [copy ann, bo] { sibling.send(Server.proposals.back(id, 1)) }
+    tab = ann.open_tab("/threads/{id}")
+    expect tab.has_text(css("#proposals"), "urgent, so it needs everyone: 3 of 3 behind the same")
+    expect not tab.screen().contains("is enough")
+    wait(1m)
+    cy.send(Server.proposals.back(id, 1))
+    expect verdicts(ann) == [:decided("Split it evenly.", ["Ann", "Bo", "Cy"], [])]
+  })
+}
+
+test "an urgent thread is decided at its deadline if by then everyone who counts agrees" {
+  play(() => {
+    (ann, bo) = (invited("Ann"), invited("Bo"))
+    moderator().send(Server.people.invite("Di", "di@example.com", :sibling))
+    id = thread_with_proposals(ann, 1)
+    for sibling in [copy ann, bo] { sibling.send(Server.proposals.back(id, 1)) }
+    moderator().send(Server.people.withdraw(id_of("Di")))
+    expect verdicts(ann).is_empty()
+    wait(16h)
+    expect verdicts(ann) == [:decided("Split it evenly.", ["Ann", "Bo"], [])]
+  })
+}
+
+test "a thread with exactly 96 hours isn't urgent, and one that starts a minute later is" {
+  play(() => {
+    (ann, bo, _) = (invited("Ann"), invited("Bo"), invited("Cy"))
+    midnight = march(2).start_of_day()
+    move_clock(midnight - Clock.now())
+    first = start_thread(ann, 5)
+    expect ann.send(Server.conversation.read(first)).opening.at == midnight
+    wait(1m)
+    second = start_thread(ann, 5)
+    for id in [first, second] {
+      backing = Server.proposals.back(id, ann.send(Server.proposals.add(id, "Cy pays.")))
+      for sibling in [copy ann, copy bo] { sibling.send(backing) }
+    }
+
+    wait(96h)
+    expect [first, second].map(id => ann.send(Server.conversation.read(id)).ending?.verdict)
+      == [some(:decided("Cy pays.", ["Ann", "Bo"], ["Cy"])), some(:undecided)]
+  })
+}
+
+test "a short thread that an earlier release closed isn't said to have needed everyone" {
+  db = state.sample()
+  open = db.threads.get(1) else never
+  short = Thread { ..open, deadline: open.started_at + 1h }
+  closing = Closing { outcome: :undecided, at: short.deadline, sibling_ids: ["ann", "bo"] }
+  closed = Thread { ..short, closing }
+  expect short.is_urgent() and not closed.is_urgent()
+  expect ending(db, [], 1, closed)?.was_urgent == false
 }

@@ -62,6 +62,7 @@ pub data Conversation {
   event_count: Int,
   proposals: List<Proposal>,
   ending: Ending?,
+  is_urgent: Bool,
   is_closed: Bool,
   is_paused: Bool,
   my_role: Role,
@@ -126,6 +127,7 @@ fn conversation(
     event_count: reading.event_count(db, id, now),
     proposals: proposals(db, viewer, id),
     ending: closing.ending(db, access.names_on_record(db, viewer), id, thread),
+    is_urgent: thread.is_urgent(),
     is_closed: thread.is_closed(now),
     is_paused: db.is_paused(id, now),
     my_role: viewer.role,

@@ -17,12 +17,15 @@ table Who | label: Str {
   rose    | "Moderator"
 }
 
-type Which = near | far
+type Which = urgent | near | far
 type Word = sorry | tired
 type Act = reply | time_out | end_early | write(Word) | take_back | back(Int)
 data Step { who: Who, which: Which, act: Act }
 
 const april = 63
+
+// The day in April by which each thread is to be decided.
+const due_days = [1, 4, 9]
 
 data ModelPause { caller: Who, from: Int, to: Int, statements: [Word?; 4] = [none; 4] }
 
@@ -40,7 +43,7 @@ fn ModelThread.is_paused(self, hour: Int) -> Bool { @pauses.any(pause => hour < 
 fn ModelThread.backers(self, choice: Int) -> Int { @votes.count(vote => vote == choice) }
 
 fn ModelThread.outcome(self, hour: Int) -> Text {
-  needed = if hour >= @deadline { 2 } else { 3 }
+  needed = if hour >= @deadline and @deadline >= 96 { 2 } else { 3 }
   for choice in 1..=2 {
     if @backers(choice) >= needed { return "Plan {choice}" }
   }
@@ -132,7 +135,7 @@ fn draw_step(edit rng: random.Rng) -> Step {
   ]
   Step {
     who: Who.all[rng.below(4)],
-    which: Which.all[rng.below(2)],
+    which: Which.all[rng.below(3)],
     act: copy acts[rng.below(acts.size)],
   }
 }
@@ -142,7 +145,7 @@ test "the server agrees with a plain model of time-outs, statements and votes" (
   play(() => {
     move_clock(28 * 24h)
     clients = [invited("Ann"), invited("Bo"), invited("Cy"), moderator()]
-    for days in [4, 9] {
+    for days in due_days {
       date = march(31).plus_days(days) else never
       id = clients[0].send(Server.threads.start(new_thread("Who pays?", date)))
       _ = clients[0].send(Server.proposals.add(id, "Plan 1"))
@@ -150,9 +153,9 @@ test "the server agrees with a plain model of time-outs, statements and votes" (
     }
 
     var rng = random.new(seed)
-    var model = Model { threads: [4, 9].map(days => ModelThread { deadline: april + 24 * days }) }
+    var model = Model { threads: due_days.map(days => ModelThread { deadline: april + 24 * days }) }
     while model.hour < april + 24 * 10 {
-      for _ in 0..rng.below(12) {
+      for _ in 0..rng.below(18) {
         step = draw_step(edit rng)
         is_accepted = perform(clients[Int(step.who)], step, model)
         expect is_accepted == model.apply(step)

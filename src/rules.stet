@@ -360,13 +360,16 @@ fn closings_are_fair(before: State, after: State, tx: Tx) -> Bool {
     if was.closing is some(earlier) { return is_settled_by_moderator(before, tx, earlier, closing) }
     if closing.sibling_ids != before.voters_in(id) { return false }
     if closing.at != min(tx.now, was.deadline) { return false }
+    if closing.was_urgent != (was.deadline - was.started_at < 96h) { return false }
     ballots = after.ballots(id, closing.sibling_ids)
     is_due = tx.now >= was.deadline
     match closing.outcome {
       :decided(winner) => {
         backers = ballots.count(it => it == winner)
-        backers > ballots.size / 2 and (is_due or backers == ballots.size)
+        backers > ballots.size / 2
+          and (backers == ballots.size or (is_due and not closing.was_urgent))
       }
+      :undecided if closing.was_urgent => is_due and tally.unanimous(ballots) is none
       :undecided => is_due and tally.majority(ballots) is none
       :withdrawn =>
         not is_due and was.starter_id == tx.user_id and before.is_only_by(id, tx.user_id)
@@ -415,8 +418,7 @@ fn is_settled_by_moderator(before: State, tx: Tx, earlier: Closing, closing: Clo
     and closing.outcome is :settled(moderator_id, _)
     and moderator_id == tx.user_id
     and before.role_of(tx.user_id) is some(:moderator)
-    and closing.sibling_ids == earlier.sibling_ids
-    and closing.at == earlier.at
+    and closing == Closing { ..earlier, outcome: closing.outcome }
 }
 
 // ## Shares

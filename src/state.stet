@@ -7,7 +7,7 @@ import server/members
 import server/private_rows { Private }
 import server/saved_state { Tx }
 import server/store
-import ../share/limits { monthly_time_outs }
+import ../share/limits { is_urgent, monthly_time_outs }
 import ./calendar
 import ./names
 import ./pauses { TimeOut }
@@ -62,7 +62,8 @@ pub type Outcome =
   | withdrawn
 
 // `sibling_ids` has those whose votes counted, so that later changes to the family don't alter it.
-pub data Closing { outcome: Outcome, at: Moment, sibling_ids: List<Text> }
+// `was_urgent` is false for a thread that an earlier release closed, however short it was.
+pub data Closing { outcome: Outcome, at: Moment, sibling_ids: List<Text>, was_urgent: Bool = false }
 
 // `deadline` is the midnight that ends the day `decide_by`, in the family's time zone.
 pub data Thread {
@@ -77,6 +78,11 @@ pub data Thread {
 }
 
 pub fn Thread.is_closed(self, now: Moment) -> Bool { @closing is not none or now >= @deadline }
+
+// An urgent thread is only decided if everyone who counts agrees.
+pub fn Thread.is_urgent(self) -> Bool {
+  @closing?.was_urgent else is_urgent(@started_at, @deadline)
+}
 
 pub data ThreadIndexes { closes: store.Due }
 

@@ -370,6 +370,20 @@ test "a decision needs everyone before the deadline, and more than half at it" {
   ) == (now == deadline and outcome is :decided(_))
 }
 
+test "a thread is only decided against someone once it has been open for 96 hours" {
+  var db = backed_by(["ann", "bo"])
+  db.people.insert("cy", cy)
+  (length, is_cy_a_backer) = (each(96h - 1ms, 96h), each(false, true))
+  if is_cy_a_backer { db.votes.insert((1, "cy"), 1) }
+  thread = Thread { ..thread_by("ann"), started_at: deadline - length }
+  db.threads.put(1, thread)
+  (outcome, was_urgent) = (each(Outcome.decided(1), Outcome.undecided), each(false, true))
+  closing = Closing { outcome, at: deadline, sibling_ids: ["ann", "bo", "cy"], was_urgent }
+  expect is_allowed("", deadline, db, after => after.threads.put(1, Thread { ..thread, closing }))
+    == (was_urgent == (length < 96h)
+      and (outcome is :decided(_)) == (length == 96h or is_cy_a_backer))
+}
+
 test "nobody starts or stops being a sibling between a deadline and its count" {
   now = each(deadline - 1ms, deadline)
   expect is_allowed("rose", now, db => db.people.remove("bo")) == (now < deadline)

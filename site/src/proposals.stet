@@ -14,6 +14,10 @@ pub view ProposalsCard(thread: Conversation) {
       <h2>"Proposals"</h2>
       if thread.is_paused {
         <p>"These wait until the pause is over."</p>
+      } else if not thread.is_closed and thread.is_urgent {
+        <p>
+          "This thread is urgent, so it needs everyone: {thread.sibling_count} of {thread.sibling_count} behind the same one. Otherwise it closes without a decision."
+        </p>
       } else if not thread.is_closed {
         <p>
           "It's decided as soon as every sibling backs the same one. At the deadline, {thread.sibling_count / 2 + 1} of {thread.sibling_count} is enough."

@@ -26,7 +26,11 @@ pub view VerdictView(ending: Ending) {
     :undecided => {
       <div class="verdict undecided">
         <p class="how"><Icon name={icons.circle_dashed}/>"Closed without a decision"</p>
-        <p>"No proposal had more than half of the siblings behind it at the deadline."</p>
+        if ending.was_urgent {
+          <p>"It was urgent, so it needed everyone to back the same proposal by the deadline."</p>
+        } else {
+          <p>"No proposal had more than half of the siblings behind it at the deadline."</p>
+        }
       </div>
     }
     :settled(terms, moderator) => {
