@@ -74,7 +74,7 @@ Roles:
 - During a pause a sibling may say that they're ready to talk again. Everyone sees that, and it only informs the moderator.
 - A sibling backs one proposal at a time, and can change their mind until the thread closes.
 - A thread closes early once everyone who counts backs the same proposal. Otherwise, at the deadline, a proposal that more than half of them back is the decision, unless the thread is urgent. If there is no decision, the moderator can write down, once, how the family settled it.
-- A thread is urgent if its deadline is less than 96 hours after it started. It's decided only if everyone who counts backs the same proposal, and otherwise closes at its deadline, saying that it needed everyone. Time-outs work in it as in any other. A thread that an earlier release closed keeps its outcome, and is never called urgent.
+- A thread is urgent if its deadline is less than 96 hours after it started. It's decided only if everyone who counts backs the same proposal, and otherwise closes at its deadline, saying that it needed everyone. The form for a new thread warns of an urgent date and gives the first that isn't, and the list, the thread and its first mail all say that it needs everyone. Time-outs work in it as in any other. A thread that an earlier release closed keeps its outcome, and is never called urgent.
 - Everyone who has been a sibling at any time while a thread was open counts in it. One who is removed, or made a moderator, still counts there with their vote as they left it, and the open thread names them. They can change it only if they're a sibling again while it's open. They don't count in a thread that starts while they're out, and what they wrote stays.
 - The moderator can invite someone in the middle of a thread. A newcomer counts from their invitation, even before they accept, and stops counting only if it's taken back. Only a vote closes a thread early, so taking one back doesn't.
 - A decision, in its thread and in the record, names those who backed it and then any others who counted, each in the order of the names that they have now. An invitee who counted is marked if their invitation has since been taken back. If an earlier release took it back, their name wasn't kept, so they come last as "someone whose invitation was taken back".

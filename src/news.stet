@@ -37,6 +37,10 @@ pub fn tell(db: State, edit tx: Tx, thread_id: Int, event: Event) {
 fn wording(event: Event, thread: Thread, time_zone: Str) -> (Text, Text) {
   deadline = calendar.in_words(time_zone, thread.deadline - 1m)
   match event {
+    :started if thread.is_urgent() => (
+      "To decide urgently",
+      "There's a new thread, which closes on {deadline}. It's urgent, so it needs everyone to back the same proposal.",
+    )
     :started => ("To decide", "There's a new thread, which closes on {deadline}.")
     :paused(until) => (
       "Time-out",

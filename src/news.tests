@@ -194,3 +194,16 @@ test "a change is heard of after a long outage, but not by someone who accepted 
     expect subjects("di", since).is_empty()
   })
 }
+
+test "the mail that announces a thread says if it's urgent" {
+  play(() => {
+    (ann, _) = (invited("Ann"), invited("Bo"))
+    wait(20s)
+    (since, day) = (checkpoint(), each(4, 5))
+    _ = start_thread(ann, day)
+    expect subjects("bo", since)
+      == [if day == 4 { "To decide urgently: Who pays?" } else { "To decide: Who pays?" }]
+    letter = last_as_reply(since.outgoing_calls("MAIL bo@example.com"))
+    expect letter.contains("It's urgent, so it needs everyone") == (day == 4)
+  })
+}

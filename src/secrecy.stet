@@ -59,6 +59,7 @@ pub fn other_queries_ignore_statements(
     outcome(() => closing.records(user, db)),
     outcome(() => family.roster(user, db, now)),
     outcome(() => family.settings(user, db)),
+    outcome(() => threads.dates(user, db, now)),
     outcome(() => threads.open(user, db, now)),
   )
   db.store_statement(change.key, change.row)
@@ -67,6 +68,7 @@ pub fn other_queries_ignore_statements(
     outcome(() => closing.records(user, db)),
     outcome(() => family.roster(user, db, now)),
     outcome(() => family.settings(user, db)),
+    outcome(() => threads.dates(user, db, now)),
     outcome(() => threads.open(user, db, now)),
   )
   proof_only(identical(before, after))

@@ -2,7 +2,7 @@
 import calls
 import time
 import server/backend { Now, Tx, User }
-import ../share/limits { final_stretch }
+import ../share/limits { final_stretch, is_urgent }
 import ./access { Viewer }
 import ./calendar
 import ./news
@@ -22,6 +22,7 @@ pub data Summary {
   starter: Text,
   decide_by: time.Date,
   deadline: Moment,
+  is_urgent: Bool,
   is_paused: Bool,
   new_count: Int,
   proposal_count: Int,
@@ -30,7 +31,7 @@ pub data Summary {
   needs_my_vote: Bool,
 }
 
-// The threads that are still to be decided, with the most urgent first.
+// The threads that are still to be decided, with the nearest deadline first.
 export query open(user: User, db: State, now: Now) -> List<Summary> {
   viewer = access.viewer(db, user)
   summaries = access.thread_ids(db, viewer).filter_map(id => {
@@ -52,6 +53,7 @@ fn summary(db: State, viewer: Viewer, id: Int, thread: Thread, now: Moment) -> S
     starter: db.person(thread.starter_id).name,
     decide_by: thread.decide_by,
     deadline: thread.deadline,
+    is_urgent: thread.is_urgent(),
     is_paused: db.is_paused(id, now),
     new_count: reading.event_count(db, id, now) - access.events_seen(db, viewer, id),
     proposal_count: numbers.size,
@@ -59,6 +61,22 @@ fn summary(db: State, viewer: Viewer, id: Int, thread: Thread, now: Moment) -> S
     sibling_count: ballots.size,
     needs_my_vote: may_vote and access.vote(db, viewer, id, viewer.id) is none,
   }
+}
+
+// A thread that starts now is urgent if it's due from `today` until the day before
+// `first_unhurried`.
+pub data Dates { today: time.Date, first_unhurried: time.Date }
+
+// The page can't work these out, since they go by the server's clock and the family's time zone.
+export query dates(user: User, db: State, now: Now) -> Dates {
+  time_zone = access.settings(db, access.viewer(db, user)).time_zone
+  today = calendar.date_at(time_zone, now)
+  var date = today
+  while is_urgent(now, calendar.end_of(time_zone, date)) {
+    date = date.plus_days(1) else panic("it's within a week of today")
+  }
+
+  Dates { today, first_unhurried: date }
 }
 
 pub data NewThread { title: Title, topic: Topic, opening: Message, decide_by: time.Date }

@@ -1,9 +1,11 @@
 import test_tabs { css }
-import server/scenarios { TestClient, anonymous, kill, wait }
+import server/scenarios { TestClient, anonymous, kill, move_clock, wait }
 import ./account { moderator }
+import ./family { move_family_to }
 import ./main { play }
 import ./people { invited }
 import ./proposals { thread_with_proposals }
+import ./time_outs
 
 with scenarios
 
@@ -40,7 +42,7 @@ test "a thread is started from the page, but not with a date that has passed" wi
   })
 }
 
-test "the most urgent thread is first, and one leaves the list at its deadline" with test_tabs {
+test "the nearest deadline is first, and one leaves the list at its deadline" with test_tabs {
   play(() => {
     ann = invited("Ann")
     for (day, title) in [(20, "Stairlift?"), (1, "Tonight?"), (9, "Carer?")] {
@@ -99,5 +101,77 @@ test "the list says how close each thread is to a decision, and what it's waitin
     expect tab.texts(css(".badge.warning")) == ["Last two days", "You haven't backed a proposal"]
     expect di.send(Server.threads.open()).map(it => it.needs_my_vote) == [false, true, true]
     expect not moderator().send(Server.threads.open()).any(it => it.needs_my_vote)
+  })
+}
+
+const urgent_warning = css(".alert.warning")
+
+test "the form says when a date is urgent, and which is the first that isn't" with test_tabs {
+  play(() => {
+    tab = invited("Ann").open_tab("/new")
+    expect tab.count(urgent_warning) == 0
+    tab.type("Decide by", "2027-03-04")
+    expect tab.has_text(urgent_warning, "this thread will be urgent and need everyone")
+    expect tab.has_text(urgent_warning, "wouldn't be urgent is Friday, March 5, 2027.")
+    for (date, count) in [("03-05", 0), ("02-28", 0), ("03-01", 1)] {
+      tab.type("Decide by", "2027-{date}")
+      expect tab.count(urgent_warning) == count
+    }
+
+    wait(5s)
+    tab.reload()
+    expect tab.value("Decide by") == "2027-03-01" and tab.count(urgent_warning) == 1
+  })
+}
+
+test "a form that's left open warns once its date has become urgent" with test_tabs {
+  play(() => {
+    ann = invited("Ann")
+    wait(14h + 58m)
+    tab = ann.open_tab("/new")
+    tab.type("Decide by", "2027-03-05")
+    expect tab.count(urgent_warning) == 0
+    wait(3m)
+    expect tab.has_text(urgent_warning, "wouldn't be urgent is Saturday, March 6, 2027.")
+  })
+}
+
+// New York's clocks go forward on March 14, so four of its days are then only 95 hours.
+test "the first date that isn't urgent goes by the family's midnight, even as clocks change" {
+  play(() => {
+    ann = invited("Ann")
+    (time_zone, moment, day) = each(
+      ("UTC", "2027-03-01T23:59:59Z", 5),
+      ("UTC", "2027-03-02T00:00:01Z", 6),
+      ("Asia/Tokyo", "2027-03-01T15:30:00Z", 6),
+      ("America/New_York", "2027-03-11T03:59:59Z", 14),
+      ("America/New_York", "2027-03-11T04:00:01Z", 15),
+    )
+
+    move_family_to(time_zone)
+    move_clock((time.parse(moment) else never) - Clock.now())
+    expect ann.send(Server.threads.dates()).first_unhurried == march(day)
+    (_, _) = (start_thread(ann, day), start_thread(ann, day - 1))
+    expect ann.send(Server.threads.open()).map(it => it.is_urgent) == [true, false]
+  })
+}
+
+test "an urgent thread is marked in the list and on its page, and can still be paused"
+    with test_tabs {
+  play(() => {
+    (ann, cy) = (invited("Ann"), invited("Cy"))
+    (id, _) = (start_thread(ann, 4, "Soon?"), start_thread(ann, 5, "Later?"))
+    tab = ann.open_tab("/")
+    expect tab.texts(css(".thread-card:has(.danger) :is(h2, .danger)"))
+      == ["Soon?", "Urgent: needs everyone"]
+    tab.click("Later?")
+    expect tab.texts(css(".heading .badge")) == ["Costs"]
+    tab.visit("/threads/{id}")
+    expect tab.texts(css(".heading .badge")) == ["Costs", "Urgent: needs everyone"]
+    tab.close()
+
+    late = each(0s, 1s)
+    move_clock(march(2).start_of_day() + late - Clock.now())
+    expect cy.post_call(Server.time_outs.call(id)).status() == if late == 0s { 200 } else { 400 }
   })
 }

@@ -18,7 +18,7 @@ view HomeScreen() at "/" in Shell {
     <header>
       <hgroup>
         <h1>"To decide together"</h1>
-        <p>"The most urgent comes first."</p>
+        <p>"The nearest deadline comes first."</p>
       </hgroup>
       <a class="button primary" href="/new"><Icon name={icons.plus}/>"Start a thread"</a>
     </header>
@@ -68,6 +68,7 @@ view ThreadCard(thread: Summary) {
         if thread.new_count > 0 {
           <span class="badge primary new">"{thread.new_count} new"</span>
         }
+        if thread.is_urgent { <span class="badge danger">"Urgent: needs everyone"</span> }
         if thread.is_paused {
           <span class="badge paused"><Icon name={icons.pause}/>"Paused"</span>
         }

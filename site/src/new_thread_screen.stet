@@ -1,9 +1,15 @@
 // The form that starts a thread.
+import locale
 import router
-import ../../src/threads { Topic }
+import time
+import ../../share/limits { unhurried_hours }
+import ../../src/threads { Dates, Topic }
 import ./layout { Field, Shell }
 
 view NewThreadScreen() at "/new" in Shell {
+  live dates = await Server.threads.dates()
+  var decide_by: time.Date? = none
+
   <title>"Start a thread"</title>
   <main class="flow narrow">
     <hgroup>
@@ -37,7 +43,10 @@ view NewThreadScreen() at "/new" in Shell {
       <div>
         <label>"What should everyone know?" <textarea name="opening" required></textarea></label>
       </div>
-      <Field label="Decide by" name="decide_by" type="date" required/>
+      <Field label="Decide by" name="decide_by" type="date" value={edit @decide_by} required/>
+      if @decide_by is some(date) and @dates.today <= date < @dates.first_unhurried {
+        <UrgentWarning dates={@dates}/>
+      }
       <p class="muted">
         "The thread closes at the end of that day, and nobody can move the date. Allow four days or more, to leave room for a time-out."
       </p>
@@ -47,4 +56,10 @@ view NewThreadScreen() at "/new" in Shell {
       </footer>
     </form>
   </main>
+}
+
+view UrgentWarning(dates: Dates) {
+  <p class="alert warning" role="alert">
+    "That leaves less than {unhurried_hours} hours, so this thread will be urgent and need everyone. Unless every sibling backs the same proposal, it closes without a decision. The first date that wouldn't be urgent is {locale.date(dates.first_unhurried, :full)}."
+  </p>
 }

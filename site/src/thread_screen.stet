@@ -62,6 +62,11 @@ view Heading(thread: Conversation) {
     <h1>{thread.title}</h1>
     <p class="muted">
       <span class="badge">{thread.topic.label}</span>
+      if thread.is_urgent {
+        <span class="badge danger">
+          if thread.is_closed { "Urgent: needed everyone" } else { "Urgent: needs everyone" }
+        </span>
+      }
       <span>
         "Decide by {locale.date(thread.decide_by, :full)}"
         if not thread.is_closed {
