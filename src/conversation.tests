@@ -114,6 +114,9 @@ test "siblings say that they're ready, and the moderator ends the pause early" w
     bos.click("I'm ready to talk again")
     expect becomes_true(15s, () => roses.is_visible("Ready to talk again: Ann (1 of 3)."))
     expect not bos.is_checked("I'm ready to talk again")
+    moderator().send(Server.people.set_removed(id_of("Cy"), true))
+    expect becomes_true(15s, () => roses.is_visible("Still counted, but can no longer vote: Cy."))
+    expect roses.is_visible("Ready to talk again: Ann (1 of 3).")
 
     roses.click("End the pause now")
     roses.click("End it for everyone")

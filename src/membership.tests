@@ -1,12 +1,16 @@
-// Compares the server with a plain model of who's in the family, and of who hears when that
-// changes. The model shares no code with it. Di is only ever invited, and never accepts.
+// Compares the server with a plain model of who's in the family, who hears when that changes, and
+// who counts in each thread. The model shares no code with it. Di never accepts her invitation.
 import random
 import server/scenarios { TestClient, checkpoint, kill, set_peer, start, wait }
-import ./account
+import ./account { signed_in }
+import ./closing { Verdict }
+import ./conversation
 import ./main { play }
 import ./news { named_rose, subjects }
 import ./people { invited }
+import ./proposals
 import ./roles { Role }
+import ./threads { start_thread }
 
 with scenarios
 
@@ -130,5 +134,96 @@ test "everyone hears once of each change made while they're in the family" (seed
     }
 
     expect subjects("admin", since).is_empty()
+  })
+}
+
+fn Model.is_sibling(self, who: Who) -> Bool {
+  relative = @relatives[Int(who)]
+  relative.is_listed and relative.role is :sibling and not relative.is_removed
+}
+
+// Everyone votes on its first proposal.
+data ModelThread {
+  is_urgent: Bool,
+  is_agreed: Bool = false,
+  counts: [Bool; 4] = [false; 4],
+  backs: [Bool; 4] = [false; 4],
+}
+
+fn ModelThread.follow(edit self, family: Model) {
+  if @is_agreed { return }
+  for i, who in Who.all {
+    @counts[i] = family.is_sibling(who) or (@counts[i] and family.relatives[i].is_listed)
+  }
+}
+
+fn ModelThread.names(self, is_backer: Bool) -> List<Text> {
+  Who.all.filter(it => @counts[Int(it)] and @backs[Int(it)] == is_backer).map(it => Text(it.label))
+}
+
+// Returns whether the server accepts this vote.
+fn vote(client: TestClient, id: Int, is_backing: Bool) -> Bool {
+  _ = client.post_call(Server.proposals.add(id, "Split it."))
+  client.post_call(Server.proposals.back(id, if is_backing { 1 } else { none })).status() == 200
+}
+
+fn compare(rose: TestClient, id: Int, thread: ModelThread, family: Model) {
+  shown = rose.send(Server.conversation.read(id))
+  expect shown.is_closed == thread.is_agreed
+  expect shown.sibling_count == thread.counts.count(it => it)
+  expect (shown.proposals.first()?.backers else []) == thread.names(true)
+  if thread.is_agreed { return }
+  expect shown.unable_to_vote
+    == Who.all
+      .filter(it => thread.counts[Int(it)] and not family.is_sibling(it))
+      .map(it => Text(it.label))
+}
+
+test "whoever has been a sibling while a thread was open counts in it" (seed: u32) {
+  set_time_limit(2m)
+  play(() => {
+    var rng = random.new(seed), family = first_family(), started = List<ModelThread>()
+    var clients = [invited("Ann"), invited("Bo"), invited("Cy")]
+    rose = named_rose()
+    for step in 0..48 {
+      if step % 12 == 0 {
+        is_urgent = rng.below(2) == 0
+        _ = start_thread(rose, if is_urgent { 4 } else { 5 })
+        started.push(ModelThread { is_urgent })
+      } else if rng.below(2) == 0 {
+        change = draw_change(edit rng)
+        expect perform(rose, change) == family.apply(change)
+        if change is :set_removed(who, false) and who is not :di {
+          clients[Int(who)] = signed_in(who.label)
+        }
+      } else {
+        (voter, at, is_backing) = (rng.below(3), rng.below(started.size), rng.below(5) > 0)
+        edit thread = started[at]
+        may_vote = family.is_sibling(Who.all[voter]) and not thread.is_agreed
+        expect vote(clients[voter], at + 1, is_backing) == may_vote
+        if may_vote {
+          thread.backs[voter] = is_backing
+          thread.is_agreed = thread.names(false).is_empty()
+        }
+      }
+
+      for i, edit thread in started {
+        thread.follow(family)
+        compare(rose, i + 1, thread, family)
+      }
+    }
+
+    wait(5 * 24h)
+    for i, thread in started {
+      (backers, others) = (thread.names(true), thread.names(false))
+      is_decided = backers.size > others.size and (others.is_empty() or not thread.is_urgent)
+      expected: Verdict = if is_decided {
+        :decided("Split it.", backers, others)
+      } else {
+        :undecided
+      }
+
+      expect rose.send(Server.conversation.read(i + 1)).ending?.verdict == expected
+    }
   })
 }

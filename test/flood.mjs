@@ -105,4 +105,25 @@ await flood("account/rename", 5_000, [50, 50], (who, count) => {
   return { name: { was, now: names[who] } };
 });
 
+// With all of that saved, the siblings decide every thread but the first, and the record names them.
+const kit = (await rose.send("people/list")).find(it => it.name === "Kit");
+await rose.send("people/withdraw", { id: kit.id });
+const rest = (await bo.send("threads/open")).map(it => it.id).filter(id => id !== thread_id);
+for (const id of rest) await bo.send("proposals/add", { thread_id: id, terms: bulk(600) });
+await Promise.all([bo, ...flooders].map(async sibling => {
+  for (const id of rest) await sibling.send("proposals/back", { thread_id: id, choice: 1 });
+}));
+
+const records = await bo.send("closing/records");
+assert.equal(records.filter(it => it.ending.verdict.decided[1].length === 9).length, 400);
+
+// Removing everyone else leaves Bo's count as it was.
+for (const { id, name, is_me } of await rose.send("people/list")) {
+  if (!is_me && name !== "Bo") await rose.send("people/set_removed", { id, is_removed: true });
+}
+
+await bo.send("proposals/back", { thread_id, choice });
+const thread = await bo.send("conversation/read", { id: thread_id });
+assert.deepEqual([thread.is_closed, thread.sibling_count, thread.unable_to_vote.length], [false, 9, 8]);
+
 server.kill();
