@@ -1,18 +1,7 @@
 # Notes
 
 ## Open questions
-The brief leaves these open. Each line says what the app does until the owner says otherwise.
-
-- **May two different threads be paused at once?** Yes. "A time-out can't overlap another" is read as being about one thread.
-- **Are the two time-outs each sibling's, or the family's?** Each sibling's, across all threads. They go by the calendar month in the family's time zone, and don't carry over.
-- **How does a thread get decided?** The brief only says that it has a date. Siblings back proposals, as the rules below say. A care decision is a serious thing, so it takes more than half of all the siblings, and not just of those who answered.
-- **Can the moderator be one of the siblings?** No. The moderator takes no side, so has no time-outs, statements, proposals or vote.
-- **Should a pause stop a sibling from starting a new thread about the same thing?** It doesn't. That is left to the family.
-- **Can a name pass from one person to another?** Never, since readers see only names and remember them. A newcomer whose name someone once used has to add to it, as in "Bo K."
-- **Should the moderator approve a change of name?** They don't. So a name that's written wholly in a rare alphabet, such as Lisu's "ꓐꓳ", can still pass for someone else's.
-- **What becomes of a statement whose author is removed, or made a moderator, during the pause?** It appears as last saved, and they can no longer take it back. The alternative is to drop it, which would let a moderator silence someone.
-- **May the moderator run the server?** Nothing stops them, but they could then read sealed statements in its files, and see in its log who has written one. Only someone outside the family can run it without that risk.
-- **Are the limits on how much one person writes high enough?** The brief has none. They're under "Other rules", and keep one sibling from making a thread too large to open.
+- **Should the family also be told when an invitee's name is corrected, or when ADMIN_EMAIL adds a moderator?** They aren't. Neither is among the changes that the owner listed, and neither alters a count.
 
 ## Rules that must always hold
 Who may do what:
@@ -58,22 +47,28 @@ Roles:
 
 ## Other rules
 - One server is for one family, and people get in only by the moderator's invitation.
+- The moderator isn't one of the siblings. They take no side, so have no time-outs, statements or proposals, and can't vote.
+- Nothing stops the moderator from running the server, but they could then read sealed statements in its files, and see in its log who has written one.
 - No two people go by names that look alike. Capitals, spaces and punctuation make no difference, and nor do the common Greek and Cyrillic letters that look Latin, or 0 for O and 1 for l. If the capitals are otherwise the same, nor does I for l or rn for m. Accents do.
-- Someone can go back to a name that they gave up. One who has been removed keeps theirs. An invitation that's taken back frees its name.
+- A name never passes from one person to another, so a newcomer whose name someone once used has to add to it, as in "Bo K." Someone can go back to a name that they gave up. One who has been removed keeps theirs. An invitation that's taken back frees its name.
+- Nobody approves a change of name. So one that's written wholly in a rare alphabet, such as Lisu's "ꓐꓳ", can pass for someone else's.
 - A moderator whom the server adds is called "Moderator", or "Moderator 2" and so on if that's taken, until they choose a name.
 - A name needs a letter or a digit. It can't have a hidden character or a thin space. A word with Latin letters can have only common ones, with accents, digits and ordinary punctuation other than |. So an emoji or another alphabet needs a word of its own.
 - A day is 24 hours, and two days are 48, even when the clocks change. So the last moment to call a time-out is 72 hours before the deadline.
 - A deadline is the midnight that ends the chosen date in the family's time zone. The date can be from today to a year ahead. Changing the time zone later doesn't move it.
+- Each sibling has their own two time-outs, across all threads, and they don't carry over.
+- Two different threads may be paused at once, and a pause doesn't stop anyone from starting a new thread about the same thing.
 - A time-out counts toward the month that it was in the family's time zone when it was called. Changing the time zone later doesn't move it.
 - A time-out that is ended early is still spent, and another may be called straight after it.
 - Whoever calls a time-out gives no reason, since that would be having the last word.
 - Statements appear once the pause's end has been saved, which normally takes a moment. Replies open by the clock.
 - Statements appear in the order of their authors' names, and don't say when they were written.
+- If a statement's author is removed, or made a moderator, during the pause, it appears as last saved, and they can no longer take it back.
 - A thread is shown in the order of the server's clock. If that's set back by over a minute, a new reply can come above an earlier one.
 - Only what was saved appears. Unsaved typing is kept on its writer's device until they sign out.
 - During a pause a sibling may say that they're ready to talk again. Everyone sees that, and it only informs the moderator.
 - A sibling backs one proposal at a time, and can change their mind until the thread closes.
-- A thread closes early once everyone who counts backs the same proposal. Otherwise, at the deadline, a proposal that more than half of them back is the decision, unless the thread is urgent. If there is no decision, the moderator can write down, once, how the family settled it.
+- A thread closes early once everyone who counts backs the same proposal. Otherwise, at the deadline, a proposal that more than half of them back, and not just of those who voted, is the decision, unless the thread is urgent. If there is no decision, the moderator can write down, once, how the family settled it.
 - A thread is urgent if its deadline is less than 96 hours after it started. It's decided only if everyone who counts backs the same proposal, and otherwise closes at its deadline, saying that it needed everyone. The form for a new thread warns of an urgent date and gives the first that isn't, and the list, the thread and its first mail all say that it needs everyone. Time-outs work in it as in any other. A thread that an earlier release closed keeps its outcome, and is never called urgent.
 - Everyone who has been a sibling at any time while a thread was open counts in it. One who is removed, or made a moderator, still counts there with their vote as they left it, and the open thread names them. They can change it only if they're a sibling again while it's open. They don't count in a thread that starts while they're out, and what they wrote stays.
 - The moderator can invite someone in the middle of a thread. A newcomer counts from their invitation, even before they accept, and stops counting only if it's taken back. Only a vote closes a thread early, so taking one back doesn't.
@@ -82,6 +77,6 @@ Roles:
 - Who counts is fixed at the deadline. So until its votes have been counted, which normally takes a moment, the moderator can't change who is in the family.
 - Each person can start 50 threads in 24 hours, and give up 50 names in all. In each thread, they can make 50 proposals and send 1,000 replies, of 250,000 characters in all.
 - Whoever started a thread can withdraw it, as after a wrong date, unless someone else has replied, made a proposal or is backing one, or a time-out has been called.
-- Everyone else is emailed when a thread starts, is paused, reopens, has two days left or closes. A mail has the thread's question and nothing that was said. A pause's end isn't announced if the thread has been paused again or has closed by then. A mail doesn't go to someone who has turned it off, been removed or not yet accepted.
+- Everyone else is emailed when a thread starts, is paused, reopens, has two days left or closes. A mail has the thread's question and nothing that was said. A pause's end isn't announced if the thread has been paused again or has closed by then. Such a mail doesn't go to someone who has turned it off, been removed or not yet accepted.
 - When a moderator invites someone new, takes back an invitation, removes someone, lets them back in or changes their role, everyone else in the family is emailed what changed, who changed it and when. Someone who is removed gets that mail too, and any such that was already on its way. None goes to someone who has turned mail off, or hadn't accepted when the change was made. It's tried until it goes, however long that takes.
-- No mail is sent for a request that changes nothing, for an invitation that's sent again with the same role, even under a corrected name, or for a moderator whom the server adds.
+- No such mail is sent for a request that changes nothing, or for an invitation that's sent again with the same role.

@@ -1,6 +1,6 @@
 # A Family Time-Out
 
-A place for brothers and sisters to settle the costs and duties of a parent's care. Each thread has a date to decide by. A sibling can spend one of two monthly time-outs to pause a heated thread for a day, in which each may write one private statement, and these all appear together when it ends. Siblings back proposals, and what they decide goes in a record. A trusted relative moderates. NOTES.md has the rules, and the questions that the brief left open.
+A place for brothers and sisters to settle the costs and duties of a parent's care. Each thread has a date to decide by. A sibling can spend one of two monthly time-outs to pause a heated thread for a day, in which each may write one private statement, and these all appear together when it ends. Siblings back proposals, and what they decide goes in a record. A thread with under 96 hours is urgent, and needs everyone. A trusted relative moderates. NOTES.md has the rules, and any open questions.
 
 ## Starting it
 
@@ -22,12 +22,14 @@ These are proved for every mutation and job, and are also checked on each save:
 - Only its author changes a statement, and only during its pause.
 - Threads, replies, proposals and votes are saved under the caller's own account, and only for someone who is in the family. What was said is never changed or backdated.
 - Nobody takes a name that looks like one that someone else has, or has given up. Judging which names look alike is only tested, and knows only the disguises that NOTES.md lists. Names that were saved or given up before this rule aren't looked at again.
-- A proposal becomes the decision only if every sibling backs it, or more than half do at the deadline, with each counted once, and then it stands. Nobody starts or stops counting as a sibling between a deadline and the count. Only a moderator can write down how an undecided thread was settled.
+- A proposal becomes the decision only if everyone who counts backs it, or more than half do at the deadline, with each counted once, and then it stands. Nobody starts or stops being a sibling between a deadline and the count. Only a moderator can write down how an undecided thread was settled.
+- A majority never decides a thread that was open for under 96 hours. A thread closes without a decision only if it lacks the backing that it needs, or is withdrawn.
+- Every sibling counts in every open thread, and nobody else starts to count in one that's under way. Removing a sibling, or making them a moderator, changes neither who counts in a thread that has started nor anyone's vote. Someone stops counting only if their row is deleted, as when an invitation is taken back. That they don't count in a thread which starts while they're out is only tested.
 - Nobody goes over the limits in NOTES.md on threads, replies, proposals and names given up. Counting what someone has already added is only tested.
 - Only an account with a moderator's rank changes the settings, adds or removes people, or gives out roles. For a moderator whom ADMIN_EMAIL adds, that rank is checked as they're added.
 
 These are proved of sealed statements:
-- Writing, revising or removing one makes no difference to what anyone else gets from the thread's query while the pause runs, whether that's a reply or a refusal. It never makes any to the list of threads, the record, the roster, the settings or their own account. src/secrecy.stet has the proof.
+- Writing, revising or removing one makes no difference to what anyone else gets from the thread's query while the pause runs, whether that's a reply or a refusal. It never makes any to the list of threads, the record, the roster, the settings, the dates for a new thread or their own account. src/secrecy.stet has the proof.
 - A statement that anyone else can read can no longer be changed, even if the disk is slow or the clock is set back.
 - Once a pause's end is saved, the thread's query gives everyone in the family each of its statements, as last saved and under its author's name. That rests on the author's still having a row, which is checked on each save.
 - The compiler checks that only that query, and an author who is saving their own, can find a statement. So no other mutation, job or mail can depend on one. It doesn't check this inside state.stet and its parts, where the rules read the table.
@@ -40,7 +42,7 @@ These are proved to be accepted and saved, so that a server which refused everyt
 
 Where the proofs stop:
 - They say nothing of a call that panics or runs out of memory, or of how long a reply takes.
-- "Every sibling" means whoever the moderator has in the family at that moment.
+- The siblings are whoever the moderator has invited as one, and hasn't removed.
 - They take Stet's word for what the store's tables do, who is signed in, what time it is, and the date in a time zone.
 - The rules are about changes, so they don't cover rows that another release saved.
 
@@ -52,15 +54,16 @@ Where the proofs stop:
 - No route tells anyone else that a statement was written, revised or removed, in a first pause or a later one. Nor does the mail, or what's pushed to an open tab.
 - Visitors, and people who were removed, can read nothing. That's proved only of the thread's query, for someone who is signed in.
 - Starting, withdrawing and settling a thread work, and so does managing people. A thread closes early when everyone agrees.
-- The jobs run on time, and the mail goes out.
+- The jobs run on time, and the mail goes out. Everyone who should hears of each change to the family, even after an outage, and nobody else does.
+- The form, the list, the thread and its mail say when it's urgent.
 - Replies, proposals and decisions are shown with the right names and counts, and statements in the order of their authors' names.
-- The whole server agrees with a plain model of time-outs, statements and votes, through a month's end and restarts.
+- The whole server agrees with a plain model of time-outs, statements and votes, through a month's end and restarts, and with another of who counts as people come and go.
 - With eight siblings at every limit, the built server still lets another read and vote.
 - There's always a moderator, even if two turn each other out at once.
 - Races, lost replies, crashes and restarts, and everything that the page shows.
 
 ## Whom you have to trust
-Whoever runs the server can read its files, which hold sealed statements unencrypted, so that shouldn't be one of the siblings. Its log shows who saved one, and when. A moderator can't read a sealed statement, but chooses who counts as a sibling, which can decide a vote. They can also demote or remove another moderator.
+Whoever runs the server can read its files, which hold sealed statements unencrypted, so that shouldn't be one of the siblings. Its log shows who saved one, and when. A moderator can't read a sealed statement, but chooses who is a sibling. They can't take a sibling who has accepted out of a thread's count. They can still invite someone into it, keep a sibling from voting, or remove one before a thread starts, and the family is emailed when they do. They can also demote or remove another moderator.
 
 ## Stet's parts
 The page uses the starter's look, with its dialogs, menus, toasts, combobox, avatars, icons, relative times and drafts. It leaves out extra/data_table, since the threads and decisions are cards of prose in one order, and the family is a few names with no columns to compare.
@@ -73,4 +76,4 @@ For a hosting service, run `stet release --verify --target x86_64-linux-gnu` and
 - STET_BEHIND_PROXY=https says that a proxy in front of it handles TLS. With no proxy, as on a local network, set it to `none`. Passwords and cookies then travel unencrypted.
 - DATA is the folder that it saves in, which has to be on a disk that lasts. After the first start, set DATA_THERE=1, so that it won't start empty if that disk is missing. Back it up with `out/backup --from FOLDER --to NEW_FOLDER`, and never with cp.
 - ADMIN_EMAIL and ADMIN_PASSWORD add the moderator. Use an address that's theirs, since its mail can reset the password. Starting with a new address always adds another, which is the cure if no moderator can sign in.
-- SMTP is the mail relay's HOST:PORT, and SMTP_LOGIN is user:password@HOST if it needs a login. MAIL_FROM is the sender's address, and SITE_URL is where a mail's links lead. Without mail, nobody can be invited.
+- SMTP is the mail relay's HOST:PORT, and SMTP_LOGIN is user:password@HOST if it needs a login. MAIL_FROM is the sender's address, and SITE_URL is where a mail's links lead. Without mail, nobody can be invited, or hears of a change to the family.
