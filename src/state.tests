@@ -404,6 +404,12 @@ test "only a sibling starts to count in a thread, and only an invitee ever stops
   expect not is_allowed("rose", noon, db, after => after.people.put("cy", counted))
 }
 
+test "a sibling can't arrange to count in threads that start after they've gone" {
+  expect not is_allowed("bo", db => {
+    db.people.put("bo", Person { ..db.person("bo"), counts_through: 99 })
+  })
+}
+
 test "a closing counts someone who was a sibling while the thread was open" {
   var db = backed_by(["ann", "bo"])
   db.people.insert("cy", each(promoted_cy, removed_cy))
