@@ -42,9 +42,8 @@ pub fn people(db: State, _viewer: Viewer) -> List<(Text, Person)> {
 // is marked, since someone else may have it now.
 pub fn names_on_record(db: State, _viewer: Viewer) -> List<(Text, Text)> {
   current = db.people.all().to_list().map(((id, person)) => (id, Text(person.name)))
-  former = db.former_invitees.all()
-    .to_list()
-    .map(((id, name)) => (id, "{name} (invitation taken back)"))
+  former =
+    db.former_invitees.all().to_list().map(((id, name)) => (id, "{name} (invitation taken back)"))
   (current + former).sorted_by(((_, name)) => text_search.fold(name))
 }
 

@@ -55,7 +55,8 @@ view AccountRow(account: Account) {
   </li>
 }
 
-const still_counts = "A sibling still counts in the threads that have started, with their vote as they left it."
+const still_counts =
+  "A sibling still counts in the threads that have started, with their vote as they left it."
 
 view AccountMenu(account: Account) {
   fn make_moderator() {
