@@ -1,17 +1,19 @@
 # Notes
 
 ## Open questions
-- **Should the family also be told when an invitee's name is corrected, or when ADMIN_EMAIL adds a moderator?** They aren't. Neither is among the changes that the owner listed, and neither alters a count.
+- **Should what someone has already paid count toward a decision that replaces it?** It doesn't. Only the decision in force is in the plan, so a revisit's one-off shares all start unpaid, and its proposal should be for what's left. The earlier paid marks still show in the record.
 
 ## Rules that must always hold
 Who may do what:
 
 | | Sibling | Moderator | Anyone else |
 |-|-|-|-|
-| Read the threads | yes | yes | no |
-| Start a thread, and reply | yes | yes | no |
+| Read the threads and the plan | yes | yes | no |
+| Start a thread, revisit a decision, and reply | yes | yes | no |
 | Call a time-out, and write a statement | yes | no | no |
 | Make a proposal, and back one | yes | no | no |
+| Accept or decline their own share or duty | yes | no | no |
+| Mark their own one-off share paid, or that of Parent's funds | yes | no | no |
 | End a pause early | no | yes | no |
 | Write down how an undecided thread was settled | no | yes | no |
 | Invite and remove people, and give out roles | no | yes | no |
@@ -44,6 +46,12 @@ Roles:
 
 17. What someone's account lets them do always matches the role that the family sees.
 18. A sibling who takes mail hears of every change that a moderator makes to who's in the family.
+
+The plan:
+
+19. Nothing counts as my share or my duty unless I backed it or accepted it myself.
+20. Every cent of a cost in force is in the plan exactly once: agreed, paid or not covered.
+21. A decision and its replacement are never both in force, and what was decided is never rewritten.
 
 ## Other rules
 - One server is for one family, and people get in only by the moderator's invitation.
@@ -79,4 +87,31 @@ Roles:
 - Whoever started a thread can withdraw it, as after a wrong date, unless someone else has replied, made a proposal or is backing one, or a time-out has been called.
 - Everyone else is emailed when a thread starts, is paused, reopens, has two days left or closes. A mail has the thread's question and nothing that was said. A pause's end isn't announced if the thread has been paused again or has closed by then. Such a mail doesn't go to someone who has turned it off, been removed or not yet accepted.
 - When a moderator invites someone new, takes back an invitation, removes someone, lets them back in or changes their role, everyone else in the family is emailed what changed, who changed it and when. Someone who is removed gets that mail too, and any such that was already on its way. None goes to someone who has turned mail off, or hadn't accepted when the change was made. It's tried until it goes, however long that takes.
-- No such mail is sent for a request that changes nothing, or for an invitation that's sent again with the same role.
+- No such mail is sent for a request that changes nothing, for an invitation that's sent again with the same role, when an invitee's name is corrected, or when ADMIN_EMAIL adds a moderator.
+
+Costs and duties:
+- Besides its words, a proposal may have one cost and up to ten duties. They show wherever its words do, and never change.
+- A cost is monthly or one-off, from $0.01 to $1,000,000.00. Each payer has one share, in whole cents and above zero. Shares that don't add up to the cost are refused, saying how much they're short or over.
+- An amount is typed as 2400, 2400.5 or $2,400.50, whatever the browser's language. A comma can only separate thousands.
+- A duty has up to 120 characters, and goes to one person.
+- A share or a duty can name only someone who is a sibling when it's proposed, and has accepted their invitation. A share can also come from Parent's funds.
+- "Split equally" fills in the shares of the chosen payers. Spare cents go one each in the order of their names, with Parent's funds last. It fills in nothing if there's less than a cent for each.
+
+Consent:
+- When a proposal is decided, its backers' shares and duties are agreed, as is a share from Parent's funds. Anyone else's are only asked of them, even if they made the proposal.
+- Their closing mail says that something is asked, without the details, unless the decision has already been replaced, or is about to be by a thread whose deadline has passed. Their home page says so until they've answered all of it, or the decision is replaced.
+- Only they can accept or decline each, while they're a sibling. They may accept after declining. What's agreed can't be declined.
+- A sibling can mark their own agreed one-off share paid, or unpaid again. Any sibling can do so for Parent's funds.
+
+Revisiting:
+- Only a decision that's in force can be revisited, however old it is. That starts an ordinary thread, and each links to the other. Several may be open at once, and one stays open if its decision is replaced meanwhile.
+- A decision, its revisits and their revisits form a line, with just one decision in force: the last to close, or on a tie the one whose thread started later. A thread that runs to its deadline closes then, even if the server is down. This goes by the server's clock, so if that's set back, a new decision can count as the earlier one.
+- Only the shares and duties of the decision in force are in the plan, even if it has none. The others stay in the record, marked as replaced, with a link to the one in force. Their answers and paid marks still show, no longer change, and don't carry over.
+- Between a revisit's deadline and its count, which normally takes a moment, nobody can answer, mark or revisit the decision that it may replace.
+- A revisit that's withdrawn or undecided replaces nothing. A moderator's settlement is only words: it never changes the plan, and can't be revisited.
+
+The plan:
+- What's asked or declined is listed first, as not covered, with the person's name, and monthly and one-off totals of its own.
+- Then, for each sibling by name and for Parent's funds, it shows the agreed monthly total, the agreed one-off total still to pay, and each agreed share and duty, linked to its decision.
+- Someone who's no longer a sibling keeps their shares and duties, and is marked as such. They're listed for as long as a decision in force names them.
+- It mentions every revisit that's open.
