@@ -1,4 +1,4 @@
-// The numbers behind time-outs and urgent threads, which the server enforces and the page explains.
+// The numbers that the server enforces and the page explains.
 
 pub const monthly_time_outs = 2
 pub const pause_length = 24h
@@ -15,3 +15,6 @@ pub const unhurried_hours = 96
 pub fn is_urgent(started_at: Moment, deadline: Moment) -> Bool {
   deadline - started_at < unhurried_hours * 1h
 }
+
+// How many duties a proposal can have.
+pub const most_duties = 10

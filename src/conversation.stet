@@ -3,6 +3,7 @@ import time
 import server/backend { Now, User }
 import ./access
 import ./access { Viewer }
+import ./arrangements { Arrangement }
 import ./closing { Ending }
 import ./pauses { TimeOut }
 import ./reading
@@ -34,6 +35,7 @@ pub data Proposal {
   key number: Int,
   author: Text,
   terms: Text,
+  arrangement: Arrangement,
   at: Moment,
   backers: List<Text>,
   is_backed_by_me: Bool,
@@ -62,6 +64,7 @@ pub data Conversation {
   event_count: Int,
   proposals: List<Proposal>,
   ending: Ending?,
+  decision: Arrangement?,
   is_urgent: Bool,
   is_closed: Bool,
   is_paused: Bool,
@@ -127,6 +130,7 @@ fn conversation(
     event_count: reading.event_count(db, id, now),
     proposals: proposals(db, viewer, id),
     ending: closing.ending(db, access.names_on_record(db, viewer), id, thread),
+    decision: arrangements.decided(db, id),
     is_urgent: thread.is_urgent(),
     is_closed: thread.is_closed(now),
     is_paused: db.is_paused(id, now),
@@ -243,6 +247,7 @@ fn proposals(db: State, viewer: Viewer, thread_id: Int) -> List<Proposal> {
       number,
       author: db.person(proposal.author_id).name,
       terms: proposal.terms,
+      arrangement: arrangements.proposed(db, proposal),
       at: proposal.at,
       backers: backers.map(((_, person)) => person.name),
       is_backed_by_me: backers.any(((id, _)) => id == viewer.id),

@@ -178,3 +178,14 @@ pub fn State.reply_lengths(self, thread_id: Int, author_id: Str) -> List<Int> {
 pub fn State.proposals_by(self, thread_id: Int, author_id: Str) -> Int {
   @proposals.all().under(thread_id).values().count(it => it.author_id == author_id)
 }
+
+// Whether a new share or duty can be given to this person.
+pub fn State.may_name(self, accounts: members.Members, id: Str) -> Bool {
+  @role_of(id) is some(:sibling) and accounts.get(id)?.invited != true
+}
+
+// The proposal that the siblings chose in a thread. A moderator's settlement isn't one.
+pub fn State.decision(self, thread_id: Int) -> Proposal? {
+  :decided(winner) = try @threads.get(thread_id)?.closing?.outcome else return none
+  @proposals.get((thread_id, winner)) else panic("a vote is for a proposal")
+}

@@ -1,28 +1,89 @@
 // Proposals, and which one each sibling backs.
 import calls
 import server/backend { Tx, User }
+import server/members { Members }
+import ../share/limits { most_duties }
+import ../share/money { amount_hint, dollars }
 import ./access
 import ./closing
+import ./commitments { Cost, Duty, Holder, Schedule, Share }
 import ./shares
 import ./state { Proposal, State }
 
 pub type Terms = state.Terms
 
+// Amounts come as they were typed, and money.read says what they mean.
+pub data NewShare { payer: Holder, amount: Text }
+pub data NewCost { amount: Text, schedule: Schedule, shares: List<NewShare> }
+
 // Returns the proposal's number in its thread.
-export mutation add(user: User, edit db: State, edit tx: Tx, thread_id: Int, terms: Terms) -> Int {
+export mutation add(
+  user: User,
+  edit db: State,
+  edit tx: Tx,
+  thread_id: Int,
+  terms: Terms,
+  cost: NewCost? = none,
+  duties: List<Duty> = [],
+) -> Int {
   spec was = old db
   spec now = old tx.now
   spec has_room = was.proposals_by(thread_id, user.id) < 50
-  claim succeeds
-    == (was.role_of(user.id) is some(:sibling) and was.is_open(thread_id, now) and has_room)
+  spec may_propose =
+    was.role_of(user.id) is some(:sibling) and was.is_open(thread_id, now) and has_room
+  claim if cost is none and duties.is_empty() { succeeds == may_propose }
   claim if succeeds { db.proposals.row((thread_id, result))?.terms == terms }
 
   sibling = access.viewer_as(db, user, :sibling)
   access.check_open(db, sibling, thread_id, tx.now)
   shares.check_proposal(db, thread_id, sibling.id)
+  checked = if cost is some(typed) { some(checked_cost(db, tx.members, typed)) } else { none }
+  check_duties(db, tx.members, duties)
   number = db.proposals.count_under(thread_id) + 1
-  db.proposals.insert((thread_id, number), Proposal { author_id: sibling.id, terms, at: tx.now })
+  proposal = Proposal { author_id: sibling.id, terms, at: tx.now, cost: checked, duties }
+  db.proposals.insert((thread_id, number), proposal)
   number
+}
+
+const only_siblings = "Choose a sibling who has accepted their invitation."
+
+fn checked_cost(db: State, accounts: Members, typed: NewCost) -> Cost {
+  amount = money.read(typed.amount) else fail calls.invalid(amount_hint, field: "cost.amount")
+  var parts = List<Share>()
+  for i, share in typed.shares {
+    field: Text = "cost.shares[{i}].amount"
+    if share.payer is :sibling(id) and not db.may_name(accounts, id) {
+      fail calls.invalid(only_siblings, field: field)
+    }
+
+    if parts.any(it => it.payer == share.payer) {
+      fail calls.invalid("Each payer can have only one share.", field: field)
+    }
+
+    cents = money.read(share.amount) else fail calls.invalid(amount_hint, field: field)
+    parts.push(Share { payer: share.payer, amount: cents })
+  }
+
+  total = parts.sum(it => it.amount)
+  if total < amount {
+    fail calls.invalid("The shares are {dollars(amount - total)} short.")
+  }
+
+  if total > amount {
+    fail calls.invalid("The shares are {dollars(total - amount)} over.")
+  }
+
+  Cost { amount, schedule: typed.schedule, shares: parts }
+}
+
+fn check_duties(db: State, accounts: Members, duties: [Duty]) {
+  if duties.size > most_duties {
+    fail calls.invalid("A proposal can have up to {most_duties} duties.")
+  }
+
+  if duties.find_where(it => not db.may_name(accounts, it.sibling_id)) is some(i) {
+    fail calls.invalid(only_siblings, field: "duties[{i}].sibling_id")
+  }
 }
 
 // Backs a proposal in place of any other, or with none takes the caller's backing away. A proposal

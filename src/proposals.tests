@@ -106,3 +106,109 @@ test "the moderator has no say, and nobody backs a proposal that isn't there" wi
     expect ann.send(Server.proposals.back(id, 3)) fails e and e.kind is :not_found
   })
 }
+
+// A cost with a share for each of these names. "funds" stands for Parent's funds.
+pub fn cost_of(amount: Str, schedule: Schedule, parts: [(Str, Str)]) -> NewCost {
+  typed = parts.map(((name, part)) => NewShare {
+    payer: if name == "funds" { :parents_funds } else { :sibling(id_of(name)) },
+    amount: part,
+  })
+
+  NewCost { amount, schedule, shares: typed }
+}
+
+pub fn aide() -> NewCost {
+  cost_of("$2,400", :monthly, [("Ann", "600"), ("Bo", "600"), ("Cy", "1,200")])
+}
+
+pub fn dialysis(name: Str = "Bo") -> Duty {
+  Duty { sibling_id: id_of(name), text: "Drive to dialysis on Fridays" }
+}
+
+test "a cost and its duties show wherever the proposal's words do" with test_tabs {
+  play(() => {
+    (ann, bo, cy) = (invited("Ann"), invited("Bo"), invited("Cy"))
+    id = start_thread(cy)
+    _ = cy.send(Server.proposals.add(id, "Hire the aide.", aide(), [dialysis()]))
+    for sibling in [bo, cy] { sibling.send(Server.proposals.back(id, 1)) }
+    items: List<Text> = [
+      "Ann $600.00 a month",
+      "Bo $600.00 a month",
+      "Cy $1,200.00 a month",
+      "Bo Drive to dialysis on Fridays",
+    ]
+
+    tab = ann.open_tab("/threads/{id}")
+    expect tab.texts(css(".proposal .cost")) == ["Cost: $2,400.00 a month"]
+    expect tab.texts(css(".proposal .what")) == items
+    tab.click("Back proposal 1")
+    expect tab.has_text(css("dialog"), "It costs $2,400.00 a month. Ann: $600.00 a month. Bo:")
+    expect tab.has_text(css("dialog"), "Bo: Drive to dialysis on Fridays.")
+    tab.click("Agree and close")
+    for address in ["/threads/{id}", "/decisions?search=dialysis"] {
+      tab.visit(address)
+      expect tab.texts(css(".verdict .cost")) == ["Cost: $2,400.00 a month"]
+      expect tab.texts(css(".verdict .what")) == items
+    }
+  })
+}
+
+test "a cost is refused unless its amounts are valid and its shares add up" {
+  play(() => {
+    (ann, _) = (invited("Ann"), invited("Bo"))
+    moderator().send(Server.people.invite("Di", "di@example.com", :sibling))
+    id = start_thread(ann)
+    refusals: List<(Str, List<(Str, Str)>, Str)> = [
+      ("100", [("Ann", "100"), ("Bo", "0")], amount_hint),
+      ("100", [("Ann", "105"), ("Bo", "-5")], amount_hint),
+      ("2.01", [("Ann", "1.005"), ("Bo", "1.005")], amount_hint),
+      ("1,000,000.01", [("Ann", "1,000,000"), ("Bo", "0.01")], amount_hint),
+      ("0", [], amount_hint),
+      ("100", [("Ann", "50"), ("Ann", "50")], "Each payer can have only one share."),
+      ("100", [("funds", "50"), ("funds", "50")], "Each payer can have only one share."),
+      ("100", [("Moderator", "100")], only_siblings),
+      ("100", [("Di", "100")], only_siblings),
+      ("100", [], "The shares are $100.00 short."),
+      ("100", [("Ann", "50"), ("funds", "49.99")], "The shares are $0.01 short."),
+      ("100", [("Ann", "50"), ("Bo", "1,050.01")], "The shares are $1,000.01 over."),
+    ]
+
+    for (amount, parts, message) in refusals {
+      cost = cost_of(amount, :one_off, parts)
+      expect ann.send(Server.proposals.add(id, "Pay.", cost)) fails e and e.message == message
+    }
+
+    largest = cost_of("1,000,000.00", :one_off, [("Ann", "0.01"), ("funds", "999,999.99")])
+    expect ann.send(Server.proposals.add(id, "Pay.", largest)) == 1
+  })
+}
+
+test "a proposal has up to ten duties, each for a sibling who has accepted" {
+  play(() => {
+    (ann, _, _, rose) = (invited("Ann"), invited("Bo"), invited("Cy"), moderator())
+    rose.send(Server.people.invite("Di", "di@example.com", :sibling))
+    rose.send(Server.people.set_removed(id_of("Cy"), true))
+    id = start_thread(ann)
+    for duty in [dialysis("Di"), dialysis("Cy"), dialysis("Moderator")] {
+      expect ann.send(Server.proposals.add(id, "Drive.", none, [duty])) fails e
+        and e.message == only_siblings
+    }
+
+    expect ann.send(Server.proposals.add(id, "Drive.", none, List.filled(11, dialysis()))) fails e
+      and e.message == "A proposal can have up to 10 duties."
+    expect ann.send(Server.proposals.add(id, "Drive.", none, List.filled(10, dialysis()))) == 1
+  })
+}
+
+expect commitments.DutyText.of("é".repeat(120)) is not none
+expect commitments.DutyText.of(each("é".repeat(121), " ")) is none
+
+test "a cost can't be proposed during a pause" {
+  play(() => {
+    (ann, _, _) = (invited("Ann"), invited("Bo"), invited("Cy"))
+    id = start_thread(ann, 9)
+    _ = ann.send(Server.time_outs.call(id))
+    expect ann.send(Server.proposals.add(id, "Hire the aide.", aide())) fails e
+      and e.message == "This thread is paused for a time-out, so that wasn't sent."
+  })
+}

@@ -134,6 +134,12 @@ pub State is saved_state.Stored {
     )
     proved require kept_proposals
 
+    kept_named = tx.keeps_rule(
+      "a share or a duty names a sibling who has accepted their invitation",
+      proposals_name_siblings(before, after, tx),
+    )
+    proved require kept_named
+
     kept_votes = tx.keeps_rule(
       "a sibling casts only their own vote, for a proposal in an open thread",
       votes_are_own(before, after, tx),
@@ -210,7 +216,9 @@ fn has_taken_part(db: State, id: Str) -> Bool {
     or db.replies.all().values().any(it => it.author_id == id)
     or db.time_outs.all().values().any(it => it.caller_id == id or it.stage == :ended_early(id))
     or db.statements.all().keys().any(((_, _, author_id)) => author_id == id)
-    or db.proposals.all().values().any(it => it.author_id == id)
+    or db.proposals.all().values().any(it => {
+      it.author_id == id or it.commitments().any(named => named.holder == :sibling(id))
+    })
     or db.votes.all().keys().any(((_, voter_id)) => voter_id == id)
 }
 
@@ -344,6 +352,16 @@ fn proposals_are_fixed(before: State, after: State, tx: Tx) -> Bool {
   })
 }
 
+fn proposals_name_siblings(before: State, after: State, tx: Tx) -> Bool {
+  after.proposals.all_changes(before.proposals, (_, _, proposal) => {
+    added = proposal else return true
+    added.commitments().all(it => {
+      :sibling(id) = it.holder else return true
+      before.may_name(tx.members, id)
+    })
+  })
+}
+
 fn votes_are_own(before: State, after: State, tx: Tx) -> Bool {
   after.votes.all_changes(before.votes, ((thread_id, sibling_id), _, vote) => {
     if vote is some(number) and not before.proposals.has((thread_id, number)) { return false }
@@ -439,10 +457,15 @@ fn shares_are_kept(before: State, after: State, tx: Tx) -> Bool {
       and lengths.sum() <= 250_000 - added.text.char_count()
   })
 
-  has_few_proposals = after.proposals.all_changes(before.proposals, ((thread_id, number), _, _) => {
-    number == before.proposals.count_under(thread_id) + 1
-      and before.proposals_by(thread_id, tx.user_id) < 50
-  })
+  has_few_proposals = after.proposals.all_changes(
+    before.proposals,
+    ((thread_id, number), _, proposal) => {
+      number == before.proposals.count_under(thread_id) + 1
+        and proposal is some(added)
+        and added.duties.size <= 10
+        and before.proposals_by(thread_id, tx.user_id) < 50
+    },
+  )
 
   has_few_names = after.former_names.all_changes(before.former_names, ((id, _), previous, _) => {
     previous is not none or before.former_names.count_under(id) < 50

@@ -9,6 +9,7 @@ import server/saved_state { Tx }
 import server/store
 import ../share/limits { is_urgent, monthly_time_outs }
 import ./calendar
+import ./commitments { Commitment, Cost, Duty }
 import ./names
 import ./pauses { TimeOut }
 import ./roles { Role }
@@ -94,7 +95,16 @@ pub ThreadIndexes is store.Indexes<Int, Thread> {
 
 pub data Post { author_id: Text, text: Message, at: Moment }
 
-pub data Proposal { author_id: Text, terms: Terms, at: Moment }
+pub data Proposal {
+  author_id: Text,
+  terms: Terms,
+  at: Moment,
+  cost: Cost? = none,
+  duties: List<Duty> = [],
+}
+
+pub fn Proposal.commitments(self) -> List<Commitment> { commitments.listed(@cost, @duties) }
+
 pub data Statement { text: Message }
 
 // A thread's id, and a row's number within that thread. Both count from 1.

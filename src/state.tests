@@ -1,6 +1,7 @@
 // These tests break each rule on purpose. The mutations never do, so nothing else would notice if a
 // rule were weakened or removed.
 import server/backend
+import ./commitments { Holder, Share }
 
 const noon: backend.Now = Moment.from_seconds(1_803_902_400)  // on 2027-03-01
 
@@ -139,7 +140,7 @@ test "whoever has taken part keeps their row, and only they change their name" {
   expect is_allowed("rose", db => rename(edit db, "bo", "Bob"))
 
   var db = paused()
-  match each(0..8) {
+  match each(0..9) {
     0 => db.threads.insert(2, thread_by("bo"))
     1 => db.replies.insert((1, 2), post_by("bo"))
     2 => db.time_outs.put((1, 1), time_out_by("bo"))
@@ -147,6 +148,7 @@ test "whoever has taken part keeps their row, and only they change their name" {
     4 => db.statements.insert((1, 1, "bo"), statement_by("bo"))
     5 => db.proposals.insert((1, 2), proposal_by("bo"))
     6 => db.votes.insert((1, "bo"), 1)
+    7 => db.proposals.insert((1, 2), Proposal { ..proposal_by("ann"), duties: [duty_for("bo")] })
     else => close(edit db, :settled("bo", "Ann pays."))
   }
 
@@ -321,6 +323,33 @@ test "a proposal is in a sibling's own name, goes in an open thread, and never c
   expect not is_allowed("rose", db => db.proposals.put((1, 2), proposal_by("rose")))
   expect not is_allowed("bo", noon, paused(), db => db.proposals.put((1, 2), proposal_by("bo")))
   expect not is_allowed("bo", db => db.proposals.put((1, 1), proposal_by("bo")))
+}
+
+fn duty_for(sibling_id: Str) -> Duty { Duty { sibling_id, text: "Drive" } }
+
+// Ann's proposal, with a one-off share and then a duty for whoever is named.
+fn proposal_naming(payer: Holder, doer_id: Str) -> Proposal {
+  cost = Cost { amount: 500, schedule: :one_off, shares: [Share { payer, amount: 500 }] }
+  Proposal { ..proposal_by("ann"), cost, duties: [duty_for(doer_id)] }
+}
+
+test "a share or a duty names a sibling who has accepted their invitation" {
+  var tx = saved_state.fake_tx("ann", noon, Role.sibling.rank), before = sample()
+  invitee_id = members.add_account(edit tx, "di", members.no_password(), database).id
+  before.people.insert(invitee_id, Person { name: "Di", role: :sibling })
+  before.people.insert("cy", removed_cy)
+  id = each(invitee_id, "bo", "cy", "rose", "stranger")
+  proposal = each(proposal_naming(:sibling(id), "ann"), proposal_naming(:parents_funds, id))
+  var after = copy before
+  after.proposals.insert((1, 2), proposal)
+  saved_state.run_rules(before, after, edit tx)
+  expect (tx.broken_rule is none) == (id == "bo")
+}
+
+test "a proposal has up to ten duties" {
+  count = each(10, 11)
+  proposal = Proposal { ..proposal_by("ann"), duties: List.filled(count, duty_for("bo")) }
+  expect is_allowed("ann", db => db.proposals.put((1, 2), proposal)) == (count == 10)
 }
 
 test "a sibling casts only their own vote, for a proposal in an open thread" {

@@ -2,6 +2,7 @@
 import locale
 import text_search
 import ../../src/closing { Record }
+import ./items { sentences }
 import ./layout { Shell }
 import ./verdicts { VerdictView }
 
@@ -38,7 +39,8 @@ fn words_of(record: Record) -> Text {
     else => ""
   }
 
-  "{record.title} {record.topic.label} {terms}"
+  details = record.decision.map(it => sentences(it).join(" ")) else ""
+  "{record.title} {record.topic.label} {terms} {details}"
 }
 
 view RecordCard(record: Record) {
@@ -47,6 +49,6 @@ view RecordCard(record: Record) {
       <h2><a href="/threads/{record.id}">{record.title}</a></h2>
       <p>"{record.topic.label} · {locale.date(record.ending.day)}"</p>
     </hgroup>
-    <VerdictView ending={record.ending}/>
+    <VerdictView ending={record.ending} decision={record.decision}/>
   </li>
 }

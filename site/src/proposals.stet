@@ -5,6 +5,7 @@ import locale
 import widgets/dialog
 import ../../src/conversation { Conversation, Proposal }
 import ../../src/proposals { Terms }
+import ./items { ArrangementView, sentences }
 
 pub view ProposalsCard(thread: Conversation) {
   live may_vote = thread.my_role is :sibling and not thread.is_closed and not thread.is_paused
@@ -41,7 +42,8 @@ view ProposalView(proposal: Proposal, thread: Conversation, may_vote: Bool) {
   fn back() {
     if proposal.backers.size + 1 == thread.sibling_count {
       question = "Yours is the last vote that it needs"
-      detail = "“{proposal.terms}” becomes the family's decision, and the thread closes."
+      outcome = "“{proposal.terms}” becomes the family's decision, and the thread closes."
+      detail = ([outcome] + sentences(proposal.arrangement)).join(" ")
       if not await dialog.confirm(question, detail, accept: "Agree and close") { return }
     }
 
@@ -50,6 +52,7 @@ view ProposalView(proposal: Proposal, thread: Conversation, may_vote: Bool) {
 
   <article class="proposal" class.backed={proposal.is_backed_by_me}>
     <p class="prose">{proposal.terms}</p>
+    <ArrangementView arrangement={proposal.arrangement}/>
     <small class="muted">"Proposal {proposal.number}, from {proposal.author}"</small>
     <div class="meter" aria-hidden="true">
       for i in 0..thread.sibling_count { <span class.filled={i < proposal.backers.size}></span> }

@@ -27,7 +27,7 @@ view ThreadScreen(id: Int) at "/threads/{id}" in Shell {
     <Heading thread={@thread}/>
     if @thread.is_paused { <PauseNotice/> }
     if @thread.ending is some(ending) {
-      <VerdictView ending={ending}/>
+      <VerdictView ending={ending} decision={@thread.decision}/>
       if ending.verdict is :undecided and @thread.my_role is :moderator {
         <SettleForm thread_id={id}/>
       }

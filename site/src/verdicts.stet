@@ -2,9 +2,11 @@
 import icons { Icon }
 import locale
 import widgets/dialog
+import ../../src/arrangements { Arrangement }
 import ../../src/closing { Ending }
+import ./items { ArrangementView }
 
-pub view VerdictView(ending: Ending) {
+pub view VerdictView(ending: Ending, decision: Arrangement?) {
   match ending.verdict {
     :decided(terms, backers, others) => {
       <div class="verdict decided">
@@ -17,6 +19,7 @@ pub view VerdictView(ending: Ending) {
           }
         </p>
         <p class="prose">{terms}</p>
+        if decision is some(arrangement) { <ArrangementView arrangement={arrangement}/> }
         <p class="names">
           "Backed by {locale.list(backers)}."
           if not others.is_empty() { " Also counted: {locale.list(others)}." }

@@ -1,0 +1,58 @@
+// A proposal's cost and duties, which show wherever its words do.
+import icons { Icon }
+import ../../share/money { dollars }
+import ../../src/arrangements { Arrangement, Item, Party }
+import ../../src/commitments { Burden, Schedule }
+
+// As in "$600.00 a month".
+fn price(amount: Int, schedule: Schedule) -> Text {
+  match schedule {
+    :monthly => "{dollars(amount)} a month"
+    :one_off => "{dollars(amount)} one-off"
+  }
+}
+
+fn burden_in_words(burden: Burden) -> Text {
+  match burden {
+    :share(amount, schedule) => price(amount, schedule)
+    :duty(text) => text
+  }
+}
+
+// A sentence for the cost and for each share and duty, for where there's no room for a list.
+pub fn sentences(arrangement: Arrangement) -> List<Text> {
+  items = arrangement.items.map(it => "{it.party.name}: {burden_in_words(it.burden)}.")
+  (amount, schedule) = arrangement.cost else return items
+  ["It costs {price(amount, schedule)}."] + items
+}
+
+pub view ArrangementView(arrangement: Arrangement) {
+  if arrangement.cost is some((amount, schedule)) {
+    <p class="cost">"Cost: {price(amount, schedule)}"</p>
+  }
+  if not arrangement.items.is_empty() {
+    <ul class="items">
+      for item in arrangement.items { <ItemRow item={item}/> }
+    </ul>
+  }
+}
+
+view ItemRow(item: Item) {
+  <li class="item">
+    <div class="what">
+      <strong><PartyName party={item.party}/></strong>
+      " "
+      <span>{burden_in_words(item.burden)}</span>
+    </div>
+  </li>
+}
+
+// The icon tells the funds from a sibling who has taken their name.
+pub view PartyName(party: Party) {
+  if party.holder is :parents_funds { <Icon name={icons.landmark} class="funds"/> }
+  {party.name}
+  if party.is_former {
+    " "
+    <span class="badge">"No longer a sibling"</span>
+  }
+}

@@ -1,0 +1,31 @@
+// A proposal's cost and duties. A commitment is one share of the cost, or one duty.
+import ../share/money { Cents }
+
+pub table Schedule | label: Str {
+  monthly          | "Monthly"
+  one_off          | "One-off"
+}
+
+pub type Holder = sibling(id: Text) | parents_funds
+
+pub data Share { payer: Holder, amount: Cents }
+
+pub data Cost { amount: Cents, schedule: Schedule, shares: List<Share> }
+  where shares.sum(it => it.amount) == amount
+    and shares.all(share => shares.count(it => it.payer == share.payer) == 1)
+
+pub type DutyText = Text
+  where not it.is_blank() and it.char_count() <= 120, "Enter a duty of up to 120 characters."
+
+pub data Duty { sibling_id: Text, text: DutyText }
+
+pub type Burden = share(amount: Cents, schedule: Schedule) | duty(text: DutyText)
+
+pub data Commitment { holder: Holder, burden: Burden }
+
+// Gives the shares and then the duties.
+pub fn listed(cost: Cost?, duties: [Duty]) -> List<Commitment> {
+  tasks = duties.map(it => Commitment { holder: :sibling(it.sibling_id), burden: :duty(it.text) })
+  Cost { schedule, shares, .. } = cost else return tasks
+  shares.map(it => Commitment { holder: it.payer, burden: :share(it.amount, schedule) }) + tasks
+}
