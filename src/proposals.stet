@@ -5,12 +5,22 @@ import server/members { Members }
 import ../share/limits { most_duties }
 import ../share/money { amount_hint, dollars }
 import ./access
+import ./arrangements { Party }
 import ./closing
 import ./commitments { Cost, Duty, Holder, Schedule, Share }
 import ./shares
-import ./state { Proposal, State }
+import ./state { database, Proposal, State }
 
 pub type Terms = state.Terms
+
+// Those whom a new proposal can name, in the order of their names, and then Parent's funds.
+export query parties(user: User) -> List<Party> {
+  (db, accounts) = (database.state(), database.members())
+  siblings = access.people(db, access.viewer(db, user))
+    .filter(((id, _)) => db.may_name(accounts, id))
+    .map(((id, _)) => Holder.sibling(id))
+  (siblings + [Holder.parents_funds]).map(holder => arrangements.party(db, holder))
+}
 
 // Amounts come as they were typed, and money.read says what they mean.
 pub data NewShare { payer: Holder, amount: Text }

@@ -1,4 +1,4 @@
-import test_tabs { css }
+import test_tabs { BrowserTab, css }
 import server/scenarios { TestClient, becomes_true, wait }
 import ./account { moderator }
 import ./conversation
@@ -210,5 +210,106 @@ test "a cost can't be proposed during a pause" {
     _ = ann.send(Server.time_outs.call(id))
     expect ann.send(Server.proposals.add(id, "Hire the aide.", aide())) fails e
       and e.message == "This thread is paused for a time-out, so that wasn't sent."
+  })
+}
+
+fn typed_shares(tab: BrowserTab, names: [Str]) -> List<Text> {
+  names.map(name => tab.value("Share for {name}"))
+}
+
+test "shares that fall short are refused, and the form keeps what was typed" with test_tabs {
+  play(() => {
+    (_, _, cy) = (invited("Ann"), invited("Bo"), invited("Cy"))
+    tab = cy.open_tab("/threads/{start_thread(cy, 9)}")
+    tab.type("Your proposal", "Hire the aide.")
+    tab.click("It has a cost")
+    tab.type("Cost in dollars", "$2,400")
+    tab.type("How often", "Monthly")
+    for (name, amount) in [("Cy", "1200"), ("Ann", "600"), ("Bo", "$500")] {
+      tab.click(name)
+      tab.type("Share for {name}", amount)
+    }
+
+    tab.click("Add a duty")
+    tab.type("Duty 1", "Drive to dialysis on Fridays")
+    tab.type("Who does duty 1", "Bo")
+    tab.click("Propose")
+    expect tab.is_visible("The shares are $100.00 short.") and tab.count(css(".proposal")) == 0
+    expect tab.value("Your proposal") == "Hire the aide."
+      and tab.value("Cost in dollars") == "$2,400"
+    expect typed_shares(tab, ["Ann", "Bo", "Cy"]) == ["600", "$500", "1200"]
+
+    tab.type("Share for Bo", "1.005")
+    tab.click("Propose")
+    expect tab.texts(css(".payer .field-error")) == [amount_hint]
+    tab.type("Share for Bo", "600")
+    tab.click("Propose")
+    expect tab.texts(css(".proposal .what")) == [
+      "Ann $600.00 a month",
+      "Bo $600.00 a month",
+      "Cy $1,200.00 a month",
+      "Bo Drive to dialysis on Fridays",
+    ]
+
+    expect not tab.is_checked("It has a cost") and not tab.is_visible("Duty 1")
+  })
+}
+
+test "splitting equally gives spare cents in the order of the names, with Parent's funds last"
+    with test_tabs {
+  play(() => {
+    (cy, _, _, _) = (invited("Cy"), invited("Bo"), invited("Ann"), invited("Zoe"))
+    moderator().send(Server.people.invite("Di", "di@example.com", :sibling))
+    tab = cy.open_tab("/threads/{start_thread(cy)}")
+    tab.click("It has a cost")
+    expect tab.texts(css(".payer")) == ["Ann", "Bo", "Cy", "Zoe", "Parent's funds"]
+    tab.click("Split equally")
+    expect tab.is_visible(amount_hint)
+    tab.type("Cost in dollars", "100")
+    tab.click("Split equally")
+    expect tab.is_visible("Tick who pays. Each needs a share of at least a cent.")
+    for name in ["Cy", "Bo", "Ann"] { tab.click(name) }
+    tab.click("Split equally")
+    expect typed_shares(tab, ["Ann", "Bo", "Cy"]) == ["$33.34", "$33.33", "$33.33"]
+
+    tab.click("Parent's funds")
+    tab.type("Cost in dollars", "$1,000.02")
+    tab.click("Split equally")
+    expect typed_shares(tab, ["Ann", "Bo", "Cy", "Parent's funds"])
+      == ["$250.01", "$250.01", "$250.00", "$250.00"]
+
+    // Ann is unticked, and Bo is removed while the form is open.
+    for name in ["Zoe", "Ann"] { tab.click(name) }
+    moderator().send(Server.people.set_removed(id_of("Bo"), true))
+    expect becomes_true(10s, () => not tab.is_visible("Share for Bo"))
+    tab.type("Cost in dollars", "0.05")
+    tab.click("Split equally")
+    tab.type("How often", "One-off")
+    tab.type("Your proposal", "Buy a stamp.")
+    tab.click("Propose")
+    expect tab.texts(css(".proposal .what"))
+      == ["Cy $0.02 one-off", "Zoe $0.02 one-off", "Parent's funds $0.01 one-off"]
+  })
+}
+
+test "the form offers ten duties, and leaves out a duty or a cost that's taken off" with test_tabs {
+  play(() => {
+    ann = invited("Ann")
+    tab = ann.open_tab("/threads/{start_thread(ann)}")
+    for number in 1..=10 {
+      tab.click("Add a duty")
+      tab.type("Duty {number}", "Job {number}")
+      tab.type("Who does duty {number}", "Ann")
+    }
+
+    expect not tab.is_visible("Add a duty")
+    for _ in 0..8 { tab.click("Remove duty 2") }
+    tab.click("It has a cost")
+    tab.type("Cost in dollars", "5")
+    tab.click("It has a cost")
+    tab.type("Your proposal", "Ann does it.")
+    tab.click("Propose")
+    expect tab.texts(css(".proposal .what")) == ["Ann Job 1", "Ann Job 10"]
+    expect tab.count(css(".cost")) == 0
   })
 }

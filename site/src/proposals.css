@@ -8,7 +8,4 @@
 .meter span { flex: 1; height: .4rem; border-radius: 1rem; background: var(--accent) }
 .meter .filled { background: var(--ring) }
 
-form { gap: .6rem }
-textarea { width: 100%; min-height: 4.2rem }
-
 .proposal-note { display: flex; gap: .5rem; align-items: center; padding-inline-start: 3.2rem; font-size: .9rem }

@@ -1,11 +1,11 @@
 // The proposals beside a conversation, with who backs each.
-import editing { Draft }
 import icons { Icon }
 import locale
 import widgets/dialog
 import ../../src/conversation { Conversation, Proposal }
-import ../../src/proposals { Terms }
+import ../../src/proposals
 import ./items { ArrangementView, sentences }
+import ./proposal_form { ProposalForm }
 
 pub view ProposalsCard(thread: Conversation) {
   live may_vote = thread.my_role is :sibling and not thread.is_closed and not thread.is_paused
@@ -81,30 +81,6 @@ view ProposalView(proposal: Proposal, thread: Conversation, may_vote: Bool) {
       }
     </footer>
   </article>
-}
-
-view ProposalForm(thread: Conversation) {
-  var draft = Draft<Terms>.blank()
-
-  <form
-    hidden={thread.is_paused and @draft.text().is_empty()}
-    edits={edit @draft}
-    key={thread.id}
-    on.submit={
-      _ = await Server.proposals.add(thread.id, form)
-      form.reset()
-    }
-  >
-    <div>
-      <textarea
-        aria-label="Your proposal"
-        placeholder="Who does what, and who pays how much?"
-        value={edit @draft}
-        required
-      ></textarea>
-    </div>
-    <button disabled={thread.is_paused}>"Propose"</button>
-  </form>
 }
 
 // Marks the point in the conversation at which a proposal was made.
