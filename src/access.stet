@@ -102,6 +102,24 @@ pub fn withdrawal_refusal(db: State, viewer: Viewer, thread_id: Int, now: Moment
   calls.invalid("This thread is under way, so it can no longer be withdrawn.")
 }
 
+// ## Decisions
+
+pub fn revisit_ids(db: State, _viewer: Viewer, thread_id: Int) -> List<Int> {
+  db.threads.all_with_key(it => it.revisit_of, thread_id).keys()
+}
+
+// Refuses unless this thread has a decision, and that's in force.
+pub fn check_in_force(db: State, viewer: Viewer, thread_id: Int, now: Moment) {
+  if thread(db, viewer, thread_id).winner() is none {
+    fail calls.invalid("The siblings haven't made a decision in that thread.")
+  }
+
+  if not db.is_in_force(thread_id) { fail calls.invalid("That decision has been replaced.") }
+  if not db.uncounted_revisits(thread_id, now).is_empty() {
+    fail calls.invalid("A revisit's votes are just being counted. Try again in a moment.")
+  }
+}
+
 // ## Time-outs and statements
 
 pub fn time_outs(db: State, _viewer: Viewer, thread_id: Int) -> List<(InThread, TimeOut)> {

@@ -1,5 +1,6 @@
-// A proposal's cost and duties, as the page shows them.
+// A proposal's cost and duties as the page shows them, and what has become of a decision.
 import ../share/money { Cents }
+import ./access { Viewer }
 import ./commitments { Burden, Commitment, Holder, Schedule }
 import ./state { Proposal, State }
 
@@ -26,7 +27,19 @@ pub fn proposed(db: State, proposal: Proposal) -> Arrangement {
   Arrangement { cost: proposal.cost.map(it => (it.amount, it.schedule)), items }
 }
 
+pub data Link { key id: Int, title: Text }
+
+pub fn link(db: State, viewer: Viewer, id: Int) -> Link {
+  Link { id, title: access.thread(db, viewer, id).title }
+}
+
+// `replaced_by` is the decision that's in force instead of this one.
+pub data Decision { thread_id: Int, arrangement: Arrangement, replaced_by: Link? }
+
 // Returns none unless the siblings have decided this thread.
-pub fn decided(db: State, thread_id: Int) -> Arrangement? {
-  proposed(db, try db.decision(thread_id))
+pub fn decided(db: State, viewer: Viewer, thread_id: Int) -> Decision? {
+  arrangement = proposed(db, try db.decision(thread_id))
+  in_force = db.in_force_for(thread_id) else panic("its line has at least this decision")
+  replaced_by = if in_force == thread_id { none } else { some(link(db, viewer, in_force)) }
+  Decision { thread_id, arrangement, replaced_by }
 }

@@ -3,7 +3,7 @@ import calls
 import time
 import server/backend { Tx, User }
 import ./access
-import ./arrangements { Arrangement }
+import ./arrangements { Decision }
 import ./calendar
 import ./news
 import ./state { Closing, Outcome, State, Terms, Thread, Topic }
@@ -98,7 +98,7 @@ fn named(ids: [Text], names: [(Text, Text)]) -> List<Text> {
   found
 }
 
-pub data Record { key id: Int, title: Text, topic: Topic, ending: Ending, decision: Arrangement? }
+pub data Record { key id: Int, title: Text, topic: Topic, ending: Ending, decision: Decision? }
 
 // The threads that have closed, with the latest first.
 export query records(user: User, db: State) -> List<Record> {
@@ -111,7 +111,7 @@ export query records(user: User, db: State) -> List<Record> {
       title: thread.title,
       topic: thread.topic,
       ending: try ending(db, names, id, thread),
-      decision: arrangements.decided(db, id),
+      decision: arrangements.decided(db, viewer, id),
     }
   })
 

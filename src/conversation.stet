@@ -3,7 +3,7 @@ import time
 import server/backend { Now, User }
 import ./access
 import ./access { Viewer }
-import ./arrangements { Arrangement }
+import ./arrangements { Arrangement, Decision, Link }
 import ./closing { Ending }
 import ./pauses { TimeOut }
 import ./reading
@@ -64,7 +64,9 @@ pub data Conversation {
   event_count: Int,
   proposals: List<Proposal>,
   ending: Ending?,
-  decision: Arrangement?,
+  decision: Decision?,
+  revisit_of: Link?,
+  revisits: List<Link>,
   is_urgent: Bool,
   is_closed: Bool,
   is_paused: Bool,
@@ -130,7 +132,9 @@ fn conversation(
     event_count: reading.event_count(db, id, now),
     proposals: proposals(db, viewer, id),
     ending: closing.ending(db, access.names_on_record(db, viewer), id, thread),
-    decision: arrangements.decided(db, id),
+    decision: arrangements.decided(db, viewer, id),
+    revisit_of: thread.revisit.map(it => arrangements.link(db, viewer, it.of)),
+    revisits: access.revisit_ids(db, viewer, id).map(it => arrangements.link(db, viewer, it)),
     is_urgent: thread.is_urgent(),
     is_closed: thread.is_closed(now),
     is_paused: db.is_paused(id, now),

@@ -184,8 +184,39 @@ pub fn State.may_name(self, accounts: members.Members, id: Str) -> Bool {
   @role_of(id) is some(:sibling) and accounts.get(id)?.invited != true
 }
 
-// The proposal that the siblings chose in a thread. A moderator's settlement isn't one.
+// ## Decisions
+
+pub fn State.winner(self, thread_id: Int) -> Int? {
+  try @threads.read(thread_id, thread => thread.winner())
+}
+
 pub fn State.decision(self, thread_id: Int) -> Proposal? {
-  :decided(winner) = try @threads.get(thread_id)?.closing?.outcome else return none
-  @proposals.get((thread_id, winner)) else panic("a vote is for a proposal")
+  @proposals.get((thread_id, try @winner(thread_id))) else panic("a vote is for a proposal")
+}
+
+pub fn State.line_of(self, thread_id: Int) -> Int? {
+  @threads.read(thread_id, thread => thread.line(thread_id))
+}
+
+// The decision that's in force in this thread's line. That's the last to close, or on a tie the one
+// that started later.
+pub fn State.in_force_for(self, thread_id: Int) -> Int? {
+  line = try @line_of(thread_id)
+  @threads.all_by(it => it.decided).under(line).reversed().limit(1).keys().first()
+}
+
+pub fn State.is_in_force(self, thread_id: Int) -> Bool { @in_force_for(thread_id) == thread_id }
+
+// The revisits in this thread's line that have reached their deadline, and aren't counted yet.
+pub fn State.uncounted_revisits(self, thread_id: Int, now: Moment) -> List<Int> {
+  line = @line_of(thread_id) else return []
+  @threads
+    .all_with_key(it => it.open_revisit_in, line)
+    .keys()
+    .filter(id => @threads.read(id, thread => now >= thread.deadline) == true)
+}
+
+// Whether a decision is in force, and no revisit that's still to be counted may have replaced it.
+pub fn State.is_current(self, thread_id: Int, now: Moment) -> Bool {
+  @is_in_force(thread_id) and @uncounted_revisits(thread_id, now).is_empty()
 }

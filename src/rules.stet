@@ -78,6 +78,12 @@ pub State is saved_state.Stored {
     )
     proved require kept_threads
 
+    kept_lines = tx.keeps_rule(
+      "a revisit is of a decision in force, and joins its line",
+      revisits_join_lines(before, after, tx),
+    )
+    proved require kept_lines
+
     kept_replies = tx.keeps_rule(
       "a reply is in its author's name, goes in an open thread, and never changes",
       replies_are_fixed(before, after, tx),
@@ -255,6 +261,13 @@ fn threads_are_fixed(before: State, after: State, tx: Tx) -> Bool {
       and saved.started_at == tx.now
       and saved.deadline == calendar.end_of(before.settings.time_zone, saved.decide_by)
       and saved.closing is none
+  })
+}
+
+fn revisits_join_lines(before: State, after: State, tx: Tx) -> Bool {
+  after.threads.all_changes(before.threads, (_, previous, thread) => {
+    (none, some(revisit)) = (previous, thread?.revisit) else return true
+    before.is_current(revisit.of, tx.now) and before.line_of(revisit.of) == revisit.line
   })
 }
 

@@ -51,6 +51,7 @@ pub fn other_queries_ignore_statements(
   change: Change,
   user: User,
   now: Now,
+  id: Int?,
 ) -> ProofOnly<Bool> fails nothing {
   claim result
 
@@ -61,6 +62,7 @@ pub fn other_queries_ignore_statements(
     outcome(() => family.settings(user, db)),
     outcome(() => threads.dates(user, db, now)),
     outcome(() => threads.open(user, db, now)),
+    outcome(() => threads.subject(user, db, id)),
   )
   db.store_statement(change.key, change.row)
   after = (
@@ -70,6 +72,7 @@ pub fn other_queries_ignore_statements(
     outcome(() => family.settings(user, db)),
     outcome(() => threads.dates(user, db, now)),
     outcome(() => threads.open(user, db, now)),
+    outcome(() => threads.subject(user, db, id)),
   )
   proof_only(identical(before, after))
 }

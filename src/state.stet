@@ -66,6 +66,9 @@ pub type Outcome =
 // `was_urgent` is false for a thread that an earlier release closed, however short it was.
 pub data Closing { outcome: Outcome, at: Moment, sibling_ids: List<Text>, was_urgent: Bool = false }
 
+// A decision, its revisits and their revisits form a line, which goes by the first one's id.
+pub data Revisit { of: Int, line: Int }
+
 // `deadline` is the midnight that ends the day `decide_by`, in the family's time zone.
 pub data Thread {
   title: Title,
@@ -76,6 +79,14 @@ pub data Thread {
   decide_by: time.Date,
   deadline: Moment,
   closing: Closing? = none,
+  revisit: Revisit? = none,
+}
+
+pub fn Thread.line(self, id: Int) -> Int { @revisit?.line else id }
+
+// The proposal that the siblings chose. A moderator's settlement isn't one.
+pub fn Thread.winner(self) -> Int? {
+  if @closing?.outcome is some(:decided(winner)) { winner } else { none }
 }
 
 pub fn Thread.is_closed(self, now: Moment) -> Bool { @closing is not none or now >= @deadline }
@@ -85,11 +96,24 @@ pub fn Thread.is_urgent(self) -> Bool {
   @closing?.was_urgent else is_urgent(@started_at, @deadline)
 }
 
-pub data ThreadIndexes { closes: store.Due }
+pub data ThreadIndexes {
+  closes: store.Due,
+  decided: store.Index<(Int, Moment, Int)>,  // its line, when it closed, and its id
+  revisit_of: store.Index<Int>,
+  open_revisit_in: store.Index<Int>,  // its line
+}
 
 pub ThreadIndexes is store.Indexes<Int, Thread> {
-  fn add_keys(edit self, _id: Int, thread: Thread) {
+  fn add_keys(edit self, id: Int, thread: Thread) {
     if thread.closing is none { @closes.add(thread.deadline) }
+    if thread.closing is some(closing) and closing.outcome is :decided(_) {
+      @decided.add((thread.line(id), closing.at, id))
+    }
+
+    if thread.revisit is some(revisit) {
+      @revisit_of.add(revisit.of)
+      if thread.closing is none { @open_revisit_in.add(revisit.line) }
+    }
   }
 }
 

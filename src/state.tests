@@ -456,6 +456,37 @@ test "a decision stands" {
   expect not is_allowed("bo", noon, decided, db => db.votes.remove((1, "bo")))
 }
 
+// Adds a revisit of thread 1, which everyone agreed at this time if there is one.
+fn add_revisit(edit db: State, id: Int, decided_at: Moment?) {
+  closing = decided_at.map(at => Closing { outcome: :decided(1), at, sibling_ids: ["ann", "bo"] })
+  db.threads.put(id, Thread { ..thread_by("bo"), revisit: Revisit { of: 1, line: 1 }, closing })
+}
+
+test "a revisit is of a decision in force, and joins its line" {
+  var db = backed_by(["ann", "bo"])
+  outcome = each(Outcome.decided(1), :undecided, :settled("rose", "Ann pays."), :withdrawn)
+  close(edit db, outcome)
+  expect is_allowed("bo", noon, db, after => add_revisit(edit after, 2, none))
+    == (outcome is :decided(_))
+
+  close(edit db, :decided(1))
+  add_revisit(edit db, 2, noon)
+  for (of, line) in [(1, 1), (2, 1), (2, 2), (7, 7)] {
+    revisit = Thread { ..thread_by("bo"), revisit: Revisit { of, line } }
+    expect is_allowed("bo", noon, db, after => after.threads.put(3, revisit))
+      == ((of, line) == (2, 1))
+  }
+}
+
+test "a thread never joins a line later, or leaves one" {
+  var db = backed_by(["ann", "bo"])
+  close(edit db, :decided(1))
+  db.threads.insert(2, thread_by("bo"))
+  add_revisit(edit db, 3, none)
+  expect not is_allowed("bo", noon, db, after => add_revisit(edit after, 2, none))
+  expect not is_allowed("bo", noon, db, after => after.threads.put(3, thread_by("bo")))
+}
+
 test "only the moderator settles a thread, and only one that was undecided" {
   var closed = backed_by(["ann", "bo"])
   (user_id, outcome) = (each("ann", "rose"), each(Outcome.undecided, Outcome.decided(1)))

@@ -8,7 +8,7 @@ import ./calendar
 import ./news
 import ./reading
 import ./shares
-import ./state { State, Thread }
+import ./state { Revisit, State, Thread }
 
 pub type Title = state.Title
 pub type Message = state.Message
@@ -79,12 +79,29 @@ export query dates(user: User, db: State, now: Now) -> Dates {
   Dates { today, first_unhurried: date }
 }
 
-pub data NewThread { title: Title, topic: Topic, opening: Message, decide_by: time.Date }
+pub data Subject { title: Text, topic: Topic }
+
+// What the form for a revisit starts from. It's none for any other new thread.
+export query subject(user: User, db: State, revisits: Int?) -> Subject? {
+  viewer = access.viewer(db, user)
+  thread = access.thread(db, viewer, try revisits)
+  Subject { title: thread.title, topic: thread.topic }
+}
+
+// `revisits` is the thread of a decision that this one may replace.
+pub data NewThread {
+  title: Title,
+  topic: Topic,
+  opening: Message,
+  decide_by: time.Date,
+  revisits: Int? = none,
+}
 
 // Returns the thread's id.
 export mutation start(user: User, edit db: State, edit tx: Tx, new: NewThread) -> Int {
   viewer = access.viewer(db, user)
-  NewThread { title, topic, opening, decide_by } = new
+  NewThread { title, topic, opening, decide_by, revisits } = new
+  revisit = if revisits is some(of) { some(revisit_of(db, viewer, of, tx.now)) } else { none }
   check_date(decide_by, today: calendar.date_at(db.settings.time_zone, tx.now))
   shares.check_thread(db, viewer.id, tx.now)
   id = db.threads.size() + 1
@@ -97,12 +114,18 @@ export mutation start(user: User, edit db: State, edit tx: Tx, new: NewThread) -
     started_at: tx.now,
     decide_by,
     deadline,
+    revisit,
   })
 
   reminder = deadline - final_stretch
   if reminder > tx.now { db.reminders.put(id, reminder) }
   news.tell(db, edit tx, id, :started)
   id
+}
+
+fn revisit_of(db: State, viewer: Viewer, of: Int, now: Moment) -> Revisit {
+  access.check_in_force(db, viewer, of, now)
+  Revisit { of, line: access.thread(db, viewer, of).line(of) }
 }
 
 // A deadline can't be moved, so a mistyped year mustn't get through.

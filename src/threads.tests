@@ -170,8 +170,9 @@ test "an urgent thread is marked in the list and on its page, and can still be p
     expect tab.texts(css(".heading .badge")) == ["Costs", "Urgent: needs everyone"]
     tab.close()
 
-    late = each(0s, 1s)
+    // A call takes up to a millisecond to arrive. state.tests has the last instant itself.
+    late = each(-1ms, 1ms)
     move_clock(march(2).start_of_day() + late - Clock.now())
-    expect cy.post_call(Server.time_outs.call(id)).status() == if late == 0s { 200 } else { 400 }
+    expect cy.post_call(Server.time_outs.call(id)).status() == if late < 0s { 200 } else { 400 }
   })
 }

@@ -39,7 +39,7 @@ fn words_of(record: Record) -> Text {
     else => ""
   }
 
-  details = record.decision.map(it => sentences(it).join(" ")) else ""
+  details = record.decision.map(it => sentences(it.arrangement).join(" ")) else ""
   "{record.title} {record.topic.label} {terms} {details}"
 }
 

@@ -6,27 +6,38 @@ import ../../share/limits { unhurried_hours }
 import ../../src/threads { Dates, Topic }
 import ./layout { Field, Shell }
 
-view NewThreadScreen() at "/new" in Shell {
+view NewThreadScreen(revisits: Int? = none) at "/new" in Shell {
   live dates = await Server.threads.dates()
+  live subject = await Server.threads.subject(revisits)
+  live heading = if revisits is none { "Start a thread" } else { "Revisit a decision" }
   var decide_by: time.Date? = none
 
-  <title>"Start a thread"</title>
+  <title>{@heading}</title>
   <main class="flow narrow">
     <hgroup>
-      <h1>"Start a thread"</h1>
-      <p>"One question, and a date by which to settle it."</p>
+      <h1>{@heading}</h1>
+      if @subject is some(subject) {
+        <p class="prose">
+          "This starts a new thread. If that's decided, it replaces all of the decision in “{subject.title}”, with its shares and duties."
+        </p>
+      } else {
+        <p>"One question, and a date by which to settle it."</p>
+      }
     </hgroup>
+    // allow(unchecked-edit): a revisit only suggests its decision's question and topic.
     <form
       class="card"
-      key={1}
+      key={revisits else 0}
       on.submit={
         id = await Server.threads.start(form)
         router.replace("/threads/{id}")
       }
     >
+      <input type="hidden" name="revisits" value={revisits}/>
       <Field
         label="What needs deciding?"
         name="title"
+        value={@subject?.title else ""}
         placeholder="How do we share the cost of the night carer?"
         required
         autofocus
@@ -35,7 +46,13 @@ view NewThreadScreen() at "/new" in Shell {
         <legend>"It's mostly about"</legend>
         for topic in Topic.all {
           <label>
-            <input type="radio" name="topic" value={topic.name} required/>
+            <input
+              type="radio"
+              name="topic"
+              value={topic.name}
+              checked={@subject?.topic == topic}
+              required
+            />
             {topic.label}
           </label>
         }

@@ -75,6 +75,14 @@ view Heading(thread: Conversation) {
         }
       </span>
     </p>
+    if thread.revisit_of is some(link) {
+      <p class="related">
+        "Revisits the decision in " <a href="/threads/{link.id}">{link.title}</a>
+      </p>
+    }
+    for link in thread.revisits {
+      <p class="related">"Revisited in " <a href="/threads/{link.id}">{link.title}</a></p>
+    }
     <a href="#proposals" class="narrow-only">"Proposals ({thread.proposals.size})"</a>
   </div>
 }

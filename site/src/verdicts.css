@@ -5,3 +5,5 @@
 .prose { font: 1.15rem / 1.45 var(--font-heading) }
 .names { font-size: .9rem; overflow-wrap: anywhere }
 .settle { max-width: none }
+.replaced { overflow-wrap: anywhere }
+.revisit { justify-self: start; margin-top: .3rem }

@@ -2,14 +2,21 @@
 import icons { Icon }
 import locale
 import widgets/dialog
-import ../../src/arrangements { Arrangement }
+import ../../src/arrangements { Decision }
 import ../../src/closing { Ending }
 import ./items { ArrangementView }
 
-pub view VerdictView(ending: Ending, decision: Arrangement?) {
+pub view VerdictView(ending: Ending, decision: Decision?) {
   match ending.verdict {
     :decided(terms, backers, others) => {
-      <div class="verdict decided">
+      <div class="verdict" class.decided={decision?.replaced_by is none}>
+        if decision?.replaced_by is some(link) {
+          <p class="replaced">
+            <span class="badge warning">"Replaced"</span>
+            " Now in force: "
+            <a href="/threads/{link.id}">{link.title}</a>
+          </p>
+        }
         <p class="how">
           <Icon name={icons.circle_check}/>
           if others.is_empty() {
@@ -19,11 +26,17 @@ pub view VerdictView(ending: Ending, decision: Arrangement?) {
           }
         </p>
         <p class="prose">{terms}</p>
-        if decision is some(arrangement) { <ArrangementView arrangement={arrangement}/> }
+        if decision is some(it) { <ArrangementView arrangement={it.arrangement}/> }
         <p class="names">
           "Backed by {locale.list(backers)}."
           if not others.is_empty() { " Also counted: {locale.list(others)}." }
         </p>
+        if decision is some(it) and it.replaced_by is none {
+          <a class="button small revisit" href="/new?revisits={it.thread_id}">
+            <Icon name={icons.rotate_ccw}/>
+            "Revisit this decision"
+          </a>
+        }
       </div>
     }
     :undecided => {

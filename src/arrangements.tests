@@ -1,0 +1,145 @@
+import test_tabs { css }
+import server/scenarios { TestClient, kill, move_clock, start, wait }
+import ./account { moderator }
+import ./closing
+import ./commitments { Duty }
+import ./conversation
+import ./main { play }
+import ./people { invited }
+import ./proposals { NewCost, aide, cost_of }
+import ./threads { NewThread, Title, march, new_thread, start_thread }
+
+with scenarios
+
+pub fn three_siblings() -> (TestClient, TestClient, TestClient) {
+  (invited("Ann"), invited("Bo"), invited("Cy"))
+}
+
+// The first of them proposes this, and then they all back it.
+pub fn back_new(backers: [TestClient], id: Int, cost: NewCost?, duties: List<Duty> = []) {
+  terms = state.Terms.of(if cost is none { "Stop the aide" } else { "Pay for it." }) else never
+  number = backers[0].send(Server.proposals.add(id, terms, cost, duties))
+  for backer in backers { backer.send(Server.proposals.back(id, number)) }
+}
+
+// Starts a thread that's due on March 9, in which they back the aide.
+pub fn back_aide(backers: [TestClient], duties: List<Duty> = []) -> Int {
+  id = start_thread(backers[0], 9, "The aide")
+  back_new(backers, id, aide(), duties)
+  id
+}
+
+pub fn dearer_aide() -> NewCost {
+  cost_of("2,700", :monthly, [("Ann", "900"), ("Bo", "900"), ("Cy", "900")])
+}
+
+pub fn revisit(starter: TestClient, of: Int, day: Int, title: Title = "The new rate") -> Int {
+  starter.send(Server.threads.start(NewThread { ..new_thread(title, march(day)), revisits: of }))
+}
+
+// Lets the clock run until a minute after that day in March has ended.
+pub fn wait_past(day: Int) { wait(march(day + 1).start_of_day() + 1m - Clock.now()) }
+
+// The decision that's in force in each of these threads' lines, as their pages have it.
+pub fn in_force(reader: TestClient, ids: [Int]) -> List<Int> {
+  ids.map(id => {
+    decision = reader.send(Server.conversation.read(id)).decision else panic("it's undecided")
+    decision.replaced_by?.id else id
+  })
+}
+
+test "a revisit links to its decision, and replaces it once it's decided" with test_tabs {
+  play(() => {
+    (ann, bo, cy) = three_siblings()
+    first = back_aide([copy ann, bo, copy cy])
+    tab = ann.open_tab("/decisions")
+    tab.click("Revisit this decision")
+    expect tab.value("What needs deciding?") == "The aide" and tab.is_checked("Costs")
+    tab.type("What needs deciding?", "The new rate")
+    tab.type("What should everyone know?", "It has gone up.")
+    tab.type("Decide by", "2027-03-20")
+    tab.click("Start the thread")
+    expect tab.texts(css(".related")) == ["Revisits the decision in The aide"]
+    tab.click("The aide")
+    expect tab.texts(css(".related")) == ["Revisited in The new rate"]
+    tab.click("The new rate")
+    expect tab.address() == "/threads/2"
+    tab.close()
+
+    back_new([copy ann, cy], 2, dearer_aide())
+    wait_past(19)
+    expect in_force(ann, [first]) == [first]
+    wait_past(20)
+    record = ann.open_tab("/decisions")
+    expect record.texts(css(".cost")) == ["Cost: $2,700.00 a month", "Cost: $2,400.00 a month"]
+    expect record.texts(css(".record:last-child .replaced"))
+      == ["Replaced Now in force: The new rate"]
+    expect record.attribute(css(".replaced a"), "href") == "/threads/2"
+    expect record.attribute("Revisit this decision", "href") == "/new?revisits=2"
+    expect revisit(ann, first, 30) fails e and e.message == "That decision has been replaced."
+  })
+}
+
+test "the last revisit to close is in force, or on a tie the one that started later" {
+  play(() => {
+    (ann, bo, cy) = three_siblings()
+    first = back_aide([copy ann, copy bo, copy cy])
+    anns_day = each(20, 21)
+    (anns, bos) = (revisit(ann, first, anns_day), revisit(bo, first, 20))
+    back_new([copy ann, copy cy], anns, dearer_aide())
+    back_new([bo, cy], bos, none)
+    wait_past(18)
+    kill()
+    wait_past(21)
+    start([])
+    wait(10s)
+    expected = if anns_day == 20 { bos } else { anns }
+    expect in_force(ann, [first, anns, bos]) == [expected, expected, expected]
+  })
+}
+
+test "a revisit stays in its line when its decision is replaced, and other lines are left alone" {
+  play(() => {
+    (ann, bo, cy) = three_siblings()
+    all = [copy ann, bo, cy]
+    (first, other) = (back_aide(all), back_aide(all))
+    (slow, quick) = (revisit(ann, first, 20), revisit(moderator(), first, 20))
+    back_new(all, quick, dearer_aide())
+    third = revisit(ann, quick, 20)
+    back_new(all, third, none)
+    expect in_force(ann, [first, quick, third, other]) == [third, third, third, other]
+    wait(1m)
+    back_new(all, slow, aide())
+    expect in_force(ann, [first, quick, third, slow, other]) == [slow, slow, slow, slow, other]
+  })
+}
+
+test "a revisit that's open, withdrawn, undecided or settled replaces nothing, and isn't revisited" {
+  play(() => {
+    (ann, bo, cy) = three_siblings()
+    first = back_aide([copy ann, bo, copy cy])
+    (open, withdrawn) = (revisit(ann, first, 20), revisit(ann, first, 20))
+    (undecided, settled) = (revisit(ann, first, 3), revisit(ann, first, 3))
+    ann.send(Server.closing.withdraw(withdrawn))
+    back_new([copy ann, cy], settled, dearer_aide())
+    wait_past(3)
+    moderator().send(Server.closing.settle(settled, "We pay the new rate."))
+    expect in_force(ann, [first]) == [first]
+    for id in [open, withdrawn, undecided, settled] {
+      expect revisit(ann, id, 20) fails e
+        and e.message == "The siblings haven't made a decision in that thread."
+    }
+
+    expect revisit(ann, 99, 20) fails e and e.kind is :not_found
+  })
+}
+
+test "a decision can't be revisited between another revisit's deadline and its count" {
+  play(() => {
+    (ann, bo, cy) = three_siblings()
+    first = back_aide([copy ann, bo, copy cy])
+    back_new([copy ann, cy], revisit(ann, first, 5), dearer_aide())
+    move_clock(4 * 24h + 15h)  // The job takes up to two seconds to notice.
+    expect revisit(ann, first, 20) fails e and e.message.contains("Try again in a moment.")
+  })
+}
