@@ -4,6 +4,7 @@ import calls { CallError }
 import text_search
 import server/backend { Now, User }
 import server/private_rows
+import ./commitments { Commitment, Holder }
 import ./pauses { TimeOut }
 import ./roles { Role }
 import ./state { InPause, InThread, Message, Person, Post, Proposal, Settings, State, Thread }
@@ -118,6 +119,22 @@ pub fn check_in_force(db: State, viewer: Viewer, thread_id: Int, now: Moment) {
   if not db.uncounted_revisits(thread_id, now).is_empty() {
     fail calls.invalid("A revisit's votes are just being counted. Try again in a moment.")
   }
+}
+
+// Gives a share or a duty of a decision that's in force.
+pub fn commitment(
+  db: State,
+  viewer: Viewer,
+  thread_id: Int,
+  position: Int,
+  now: Moment,
+) -> Commitment {
+  check_in_force(db, viewer, thread_id, now)
+  db.commitment(thread_id, position) else fail calls.not_found("There's no such share or duty.")
+}
+
+pub fn may_answer(viewer: Viewer, holder: Holder) -> Bool {
+  viewer.role is :sibling and holder == :sibling(viewer.id)
 }
 
 // ## Time-outs and statements

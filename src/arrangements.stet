@@ -1,14 +1,21 @@
 // A proposal's cost and duties as the page shows them, and what has become of a decision.
 import ../share/money { Cents }
 import ./access { Viewer }
-import ./commitments { Burden, Commitment, Holder, Schedule }
+import ./commitments { Burden, Commitment, Holder, Schedule, Standing }
 import ./state { Proposal, State }
 
 // `is_former` is true of someone who is no longer a sibling.
 pub data Party { holder: Holder, name: Text, is_former: Bool }
 
-// One share or duty. `position` is its place in its proposal.
-pub data Item { key position: Int, party: Party, burden: Burden }
+// One share or duty. `position` is its place in its proposal, and it only has a `standing` as part
+// of a decision.
+pub data Item {
+  key position: Int,
+  party: Party,
+  burden: Burden,
+  standing: Standing? = none,
+  may_answer: Bool = false,
+}
 
 pub data Arrangement { cost: (Cents, Schedule)?, items: List<Item> }
 
@@ -38,8 +45,19 @@ pub data Decision { thread_id: Int, arrangement: Arrangement, replaced_by: Link?
 
 // Returns none unless the siblings have decided this thread.
 pub fn decided(db: State, viewer: Viewer, thread_id: Int) -> Decision? {
-  arrangement = proposed(db, try db.decision(thread_id))
+  Arrangement { cost, items } = proposed(db, try db.decision(thread_id))
   in_force = db.in_force_for(thread_id) else panic("its line has at least this decision")
-  replaced_by = if in_force == thread_id { none } else { some(link(db, viewer, in_force)) }
-  Decision { thread_id, arrangement, replaced_by }
+  is_in_force = in_force == thread_id
+  standings = items.map(item => {
+    holder = item.party.holder
+    standing = db.standing(thread_id, item.position, holder)
+    Item {
+      ..item,
+      standing,
+      may_answer: is_in_force and not standing.is_covered and access.may_answer(viewer, holder),
+    }
+  })
+
+  replaced_by = if is_in_force { none } else { some(link(db, viewer, in_force)) }
+  Decision { thread_id, arrangement: Arrangement { cost, items: standings }, replaced_by }
 }

@@ -29,3 +29,13 @@ pub fn listed(cost: Cost?, duties: [Duty]) -> List<Commitment> {
   Cost { schedule, shares, .. } = cost else return tasks
   shares.map(it => Commitment { holder: it.payer, burden: :share(it.amount, schedule) }) + tasks
 }
+
+// What someone says to a commitment that they didn't back.
+pub type Answer = accepted | declined
+
+// Where a commitment stands, once its proposal is decided.
+pub table Standing | label: Str | is_covered: Bool {
+  asked            | "Asked"    | false
+  declined         | "Declined" | false
+  agreed           | "Agreed"   | true
+}

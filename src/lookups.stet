@@ -220,3 +220,18 @@ pub fn State.uncounted_revisits(self, thread_id: Int, now: Moment) -> List<Int> 
 pub fn State.is_current(self, thread_id: Int, now: Moment) -> Bool {
   @is_in_force(thread_id) and @uncounted_revisits(thread_id, now).is_empty()
 }
+
+pub fn State.commitment(self, thread_id: Int, position: Int) -> Commitment? {
+  (try @decision(thread_id)).commitments().get(position)
+}
+
+// Where the commitment at this position in a decision stands.
+pub fn State.standing(self, thread_id: Int, position: Int, holder: Holder) -> Standing {
+  :sibling(id) = holder else return :agreed
+  if @votes.get((thread_id, id)) is some(vote) and vote == @winner(thread_id) { return :agreed }
+  match @answers.get((thread_id, position, id)) {
+    none => :asked
+    some(:declined) => :declined
+    some(:accepted) => :agreed
+  }
+}

@@ -5,6 +5,7 @@ import server/jobs
 import ./account
 import ./account_mail
 import ./closing
+import ./consent
 import ./conversation
 import ./family
 import ./news
@@ -28,6 +29,7 @@ pub fn config() -> http.Config {
 pub fn add(edit router: backend.Router) {
   account.add_routes(edit router)
   closing.add_routes(edit router)
+  consent.add_routes(edit router)
   conversation.add_routes(edit router)
   family.add_routes(edit router)
   people.add_routes(edit router)

@@ -22,6 +22,7 @@ pub State is saved_state.Stored {
       ready: _,
       proposals: _,
       votes: _,
+      answers: _,
       events_seen: _,  // Nothing depends on these but a count of what's new.
       reminders: _,    // These only send mail.
     } = after
@@ -163,6 +164,12 @@ pub State is saved_state.Stored {
       nobody_is_rushed(before, after),
     )
     proved require kept_time
+
+    kept_answers = tx.keeps_rule(
+      "a sibling answers only for themselves, in a decision in force, and what's agreed stays so",
+      answers_are_own(before, after, tx),
+    )
+    proved require kept_answers
 
     kept_voters = tx.keeps_rule(
       "nobody starts or stops being a sibling between a deadline and its count",
@@ -450,6 +457,20 @@ fn is_settled_by_moderator(before: State, tx: Tx, earlier: Closing, closing: Clo
     and moderator_id == tx.user_id
     and before.role_of(tx.user_id) is some(:moderator)
     and closing == Closing { ..earlier, outcome: closing.outcome }
+}
+
+// ## The plan
+
+fn answers_are_own(before: State, after: State, tx: Tx) -> Bool {
+  after.answers.all_changes(before.answers, ((thread_id, position, id), previous, answer) => {
+    id == tx.user_id
+      and before.role_of(id) is some(:sibling)
+      and before.is_current(thread_id, tx.now)
+      and before.commitment(thread_id, position)?.holder == Holder.sibling(id)
+      and before.votes.get((thread_id, id)) != before.winner(thread_id)
+      and previous is not some(:accepted)
+      and answer is not none
+  })
 }
 
 // ## Shares

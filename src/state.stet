@@ -9,7 +9,7 @@ import server/saved_state { Tx }
 import server/store
 import ../share/limits { is_urgent, monthly_time_outs }
 import ./calendar
-import ./commitments { Commitment, Cost, Duty }
+import ./commitments { Answer, Commitment, Cost, Duty, Holder, Standing }
 import ./names
 import ./pauses { TimeOut }
 import ./roles { Role }
@@ -170,6 +170,9 @@ pub type State {
 
   // The number of the proposal that a sibling backs, by thread and sibling.
   pub votes: store.Table<(Int, Text), Int> = store.Table(),
+
+  // By a decision's thread, the position of a commitment in it, and the sibling who was asked.
+  pub answers: store.Table<(Int, Int, Text), Answer> = store.Table(),
 
   // How far someone has read, by thread and person.
   pub events_seen: store.Table<(Int, Text), Int> = store.Table(),

@@ -487,6 +487,41 @@ test "a thread never joins a line later, or leaves one" {
   expect not is_allowed("bo", noon, db, after => after.threads.put(3, thread_by("bo")))
 }
 
+// Thread 1 has decided on a share and a duty for Bo, and only these siblings backed it.
+fn decided_for_bo(backer_ids: [Str] = ["ann"]) -> State {
+  var db = backed_by(backer_ids)
+  db.proposals.put((1, 1), proposal_naming(:sibling("bo"), "bo"))
+  close(edit db, :decided(1))
+  db
+}
+
+test "a sibling answers only for themselves, and only what's asked of them" {
+  (user_id, id, position) = (each("ann", "bo", "rose"), each("ann", "bo"), each(-1..3))
+  expect is_allowed(
+    user_id,
+    noon,
+    decided_for_bo(),
+    db => db.answers.put((1, position, id), :accepted),
+  ) == (user_id == "bo" and id == "bo" and position is 0 | 1)
+}
+
+test "an answer is given by a sibling, in a decision in force, and what's agreed stays so" {
+  var db = decided_for_bo()
+  db.answers.insert((1, 0, "bo"), :declined)
+  expect is_allowed("bo", noon, db, after => after.answers.put((1, 0, "bo"), :accepted))
+  expect not is_allowed("bo", noon, db, after => after.answers.remove((1, 0, "bo")))
+  match each(0..6) {
+    0 => db.people.put("bo", Person { name: "Bo", role: :moderator })
+    1 => db.threads.put(1, thread_by("ann"))
+    2 => add_revisit(edit db, 2, noon)
+    3 => add_revisit(edit db, 2, none)
+    4 => db.votes.insert((1, "bo"), 1)
+    else => db.answers.put((1, 1, "bo"), :accepted)
+  }
+
+  expect not is_allowed("bo", deadline, db, after => after.answers.put((1, 1, "bo"), :declined))
+}
+
 test "only the moderator settles a thread, and only one that was undecided" {
   var closed = backed_by(["ann", "bo"])
   (user_id, outcome) = (each("ann", "rose"), each(Outcome.undecided, Outcome.decided(1)))

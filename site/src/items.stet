@@ -1,8 +1,10 @@
 // A proposal's cost and duties, which show wherever its words do.
 import icons { Icon }
+import widgets/dialog
 import ../../share/money { dollars }
 import ../../src/arrangements { Arrangement, Item, Party }
 import ../../src/commitments { Burden, Schedule }
+import ../../src/consent
 
 // As in "$600.00 a month".
 fn price(amount: Int, schedule: Schedule) -> Text {
@@ -26,24 +28,56 @@ pub fn sentences(arrangement: Arrangement) -> List<Text> {
   ["It costs {price(amount, schedule)}."] + items
 }
 
-pub view ArrangementView(arrangement: Arrangement) {
+pub view ArrangementView(thread_id: Int, arrangement: Arrangement) {
   if arrangement.cost is some((amount, schedule)) {
     <p class="cost">"Cost: {price(amount, schedule)}"</p>
   }
   if not arrangement.items.is_empty() {
     <ul class="items">
-      for item in arrangement.items { <ItemRow item={item}/> }
+      for item in arrangement.items { <ItemRow thread_id={thread_id} item={item}/> }
     </ul>
   }
 }
 
-view ItemRow(item: Item) {
+view ItemRow(thread_id: Int, item: Item) {
+  live words = burden_in_words(item.burden)
+
+  fn accept() {
+    detail = "It becomes yours in the plan, and you can't decline it afterward."
+    if await dialog.confirm("Accept “{@words}”?", detail, accept: "Accept it") {
+      await Server.consent.answer(thread_id, item.position, :accepted)
+    }
+  }
+
   <li class="item">
     <div class="what">
       <strong><PartyName party={item.party}/></strong>
       " "
-      <span>{burden_in_words(item.burden)}</span>
+      <span>{@words}</span>
     </div>
+    if item.standing is some(standing) {
+      <span
+        class="badge standing"
+        class.warning={standing is :asked}
+        class.danger={standing is :declined}
+      >
+        {standing.label}
+      </span>
+    }
+    if item.may_answer {
+      <button class="small primary" aria-label="Accept {@words}" on.click={await accept()}>
+        "Accept"
+      </button>
+    }
+    if item.may_answer and item.standing is some(:asked) {
+      <button
+        class="small"
+        aria-label="Decline {@words}"
+        on.click={await Server.consent.answer(thread_id, item.position, :declined)}
+      >
+        "Decline"
+      </button>
+    }
   </li>
 }
 

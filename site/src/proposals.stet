@@ -52,7 +52,7 @@ view ProposalView(proposal: Proposal, thread: Conversation, may_vote: Bool) {
 
   <article class="proposal" class.backed={proposal.is_backed_by_me}>
     <p class="prose">{proposal.terms}</p>
-    <ArrangementView arrangement={proposal.arrangement}/>
+    <ArrangementView thread_id={thread.id} arrangement={proposal.arrangement}/>
     <small class="muted">"Proposal {proposal.number}, from {proposal.author}"</small>
     <div class="meter" aria-hidden="true">
       for i in 0..thread.sibling_count { <span class.filled={i < proposal.backers.size}></span> }

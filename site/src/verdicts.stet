@@ -26,7 +26,9 @@ pub view VerdictView(ending: Ending, decision: Decision?) {
           }
         </p>
         <p class="prose">{terms}</p>
-        if decision is some(it) { <ArrangementView arrangement={it.arrangement}/> }
+        if decision is some(it) {
+          <ArrangementView thread_id={it.thread_id} arrangement={it.arrangement}/>
+        }
         <p class="names">
           "Backed by {locale.list(backers)}."
           if not others.is_empty() { " Also counted: {locale.list(others)}." }

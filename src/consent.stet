@@ -1,0 +1,28 @@
+// What each sibling says of their own shares and duties. A decision never changes, so its thread
+// and a position in it say all that they're agreeing to.
+import calls
+import server/backend { Tx, User }
+import ./access
+import ./commitments { Answer }
+import ./state { State }
+
+export mutation answer(
+  user: User,
+  edit db: State,
+  edit tx: Tx,
+  thread_id: Int,
+  position: Int,
+  given: Answer,
+) {
+  sibling = access.viewer_as(db, user, :sibling)
+  commitment = access.commitment(db, sibling, thread_id, position, tx.now)
+  if not access.may_answer(sibling, commitment.holder) {
+    fail calls.forbidden("Only the person who is asked can answer.")
+  }
+
+  if not db.standing(thread_id, position, commitment.holder).is_covered {
+    db.answers.put((thread_id, position, sibling.id), given)
+  } else if given is :declined {
+    fail calls.invalid("That's agreed, so it can't be declined.")
+  }
+}

@@ -1,0 +1,141 @@
+import tasks
+import test_tabs { css }
+import server/scenarios { TestClient, move_clock, wait }
+import ./account { moderator }
+import ./arrangements { back_aide, back_new, dearer_aide, revisit, three_siblings, wait_past }
+import ./commitments { Answer, Standing }
+import ./conversation
+import ./main { play }
+import ./people { id_of }
+import ./proposals { aide, cost_of, dialysis }
+import ./threads { start_thread }
+
+with scenarios
+
+pub fn standings(reader: TestClient, id: Int) -> List<Standing> {
+  decision = reader.send(Server.conversation.read(id)).decision else panic("it's undecided")
+  decision.arrangement.items.map(item => item.standing else panic("it's decided"))
+}
+
+// Returns a thread in which Bo was outvoted. His share is at position 1, and his duty at 3.
+pub fn outvote_bo(ann: TestClient, cy: TestClient) -> Int {
+  id = back_aide([copy ann, copy cy], [dialysis()])
+  wait_past(9)
+  id
+}
+
+test "someone who is outvoted is only asked, and can accept after declining" with test_tabs {
+  play(() => {
+    (ann, bo, cy) = three_siblings()
+    id = outvote_bo(ann, cy)
+    tab = bo.open_tab("/threads/{id}")
+    expect tab.texts(css(".standing")) == ["Agreed", "Asked", "Agreed", "Asked"]
+    tab.click("Accept Drive to dialysis on Fridays")
+    tab.click("Accept it")
+    tab.click("Decline $600.00 a month")
+    expect tab.texts(css(".standing")) == ["Agreed", "Declined", "Agreed", "Agreed"]
+    expect tab.texts(css(".item button")) == ["Accept"]
+    tab.click("Accept $600.00 a month")
+    tab.click("Accept it")
+    expect standings(ann, id) == [:agreed, :agreed, :agreed, :agreed]
+    expect tab.count(css(".item button")) == 0
+
+    bo.send(Server.consent.answer(id, 1, :accepted))
+    for (sibling, position) in [(bo, 1), (ann, 0)] {
+      expect sibling.send(Server.consent.answer(id, position, :declined)) fails e
+        and e.message == "That's agreed, so it can't be declined."
+    }
+  })
+}
+
+test "nobody answers for someone else, or before the thread is decided" with test_tabs {
+  play(() => {
+    (ann, bo, cy) = three_siblings()
+    (id, open) = (outvote_bo(ann, cy), start_thread(ann, 20))
+    back_new([copy ann], open, aide())
+    for other in [copy ann, moderator()] {
+      for given in Answer.all {
+        expect other.send(Server.consent.answer(id, 1, given)) fails e and e.kind is :forbidden
+      }
+
+      expect other.open_tab("/threads/{id}").count(css(".item button")) == 0
+    }
+
+    expect bo.send(Server.consent.answer(open, 1, :accepted)) fails e and e.kind is :invalid
+    for position in [-1, 4] {
+      expect bo.send(Server.consent.answer(id, position, :accepted)) fails e
+        and e.kind is :not_found
+    }
+
+    expect standings(ann, id) == [:agreed, :asked, :agreed, :asked]
+  })
+}
+
+test "making a proposal, or backing another, isn't agreeing to it, and Parent's funds always agree" {
+  play(() => {
+    (ann, bo, cy) = three_siblings()
+    id = start_thread(ann, 9)
+    cost = cost_of("10", :monthly, [("Bo", "4"), ("funds", "6")])
+    _ = bo.send(Server.proposals.add(id, "We share it.", cost))
+    bo.send(Server.proposals.back(id, 1))
+    back_new([bo], id, none)
+    for sibling in [copy ann, cy] { sibling.send(Server.proposals.back(id, 1)) }
+    wait_past(9)
+    expect standings(ann, id) == [:asked, :agreed]
+  })
+}
+
+test "someone who was made a moderator answers only once they're a sibling again" with test_tabs {
+  play(() => {
+    (ann, bo, cy) = three_siblings()
+    id = outvote_bo(ann, cy)
+    moderator().send(Server.people.set_role(id_of("Bo"), :moderator))
+    expect bo.send(Server.consent.answer(id, 1, :accepted)) fails e and e.kind is :forbidden
+    expect bo.open_tab("/threads/{id}").count(css(".item button")) == 0
+    moderator().send(Server.people.set_role(id_of("Bo"), :sibling))
+    bo.send(Server.consent.answer(id, 1, :accepted))
+  })
+}
+
+test "a replaced decision's answers still show, and stop changing at the revisit's deadline"
+    with test_tabs {
+  play(() => {
+    (ann, bo, cy) = three_siblings()
+    id = outvote_bo(ann, cy)
+    bo.send(Server.consent.answer(id, 1, :declined))
+    back_new([copy ann, cy], revisit(ann, id, 20), dearer_aide())
+    move_clock(11 * 24h)  // The job takes up to two seconds to notice.
+    accepting = Server.consent.answer(id, each(1, 3), :accepted)
+    expect bo.send(accepting) fails e and e.message.contains("Try again in a moment.")
+    wait(5s)
+    expect bo.send(accepting) fails e and e.message == "That decision has been replaced."
+    tab = bo.open_tab("/threads/{id}")
+    expect tab.texts(css(".standing")) == ["Agreed", "Declined", "Agreed", "Asked"]
+    expect tab.count(css(".item button")) == 0
+  })
+}
+
+test "if accepting races declining and a replacement, what was accepted stays agreed" {
+  play(() => {
+    (ann, bo, cy) = three_siblings()
+    id = outvote_bo(ann, cy)
+    next = revisit(ann, id, 20)
+    back_new([copy ann, copy bo], next, none)
+    simulate(only: [], () => {
+      statuses = tasks.map_index(3, i => match i {
+        0 => bo.post_call(Server.consent.answer(id, 1, :accepted)).status()
+        1 => bo.post_call(Server.consent.answer(id, 1, :declined)).status()
+        else => cy.post_call(Server.proposals.back(next, 1)).status()
+      })
+
+      expected: Standing = match statuses {
+        [200, 200 | 400, 200] => :agreed
+        [400, 200, 200] => :declined
+        [400, 400, 200] => :asked
+        else => panic("{statuses}")
+      }
+
+      expect standings(ann, id)[1] == expected
+    })
+  })
+}
