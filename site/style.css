@@ -20,6 +20,7 @@ main.narrow { max-width: 40rem; margin-inline: auto }
 main.narrow > * { max-width: none }
 form > footer { align-items: center; padding-top: 0; border-top: 0 }
 .cards { display: grid; gap: .75rem; margin: 0; padding: 0; list-style: none }
+.items { display: grid; margin: 0; padding: 0; list-style: none }
 .badge.paused { background: var(--pause-soft); color: var(--pause) }
 .prose { white-space: pre-wrap; overflow-wrap: anywhere; line-height: 1.55 }
 textarea { min-height: 6.5rem }

@@ -105,6 +105,15 @@ pub fn withdrawal_refusal(db: State, viewer: Viewer, thread_id: Int, now: Moment
 
 // ## Decisions
 
+pub fn ids_in_force(db: State, viewer: Viewer) -> List<Int> {
+  thread_ids(db, viewer).filter(id => db.is_in_force(id))
+}
+
+pub fn open_revisit_ids(db: State, viewer: Viewer, now: Moment) -> List<Int> {
+  ids = db.threads.all_by(it => it.open_revisit_in).keys()
+  ids.filter(id => not thread(db, viewer, id).is_closed(now))
+}
+
 pub fn revisit_ids(db: State, _viewer: Viewer, thread_id: Int) -> List<Int> {
   db.threads.all_with_key(it => it.revisit_of, thread_id).keys()
 }

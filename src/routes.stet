@@ -10,6 +10,7 @@ import ./conversation
 import ./family
 import ./news
 import ./people
+import ./plan
 import ./proposals
 import ./reading
 import ./replies
@@ -33,6 +34,7 @@ pub fn add(edit router: backend.Router) {
   conversation.add_routes(edit router)
   family.add_routes(edit router)
   people.add_routes(edit router)
+  plan.add_routes(edit router)
   proposals.add_routes(edit router)
   reading.add_routes(edit router)
   replies.add_routes(edit router)

@@ -7,6 +7,7 @@ import ./account
 import ./closing
 import ./conversation
 import ./family
+import ./plan
 import ./state { InPause, State, Statement }
 import ./threads
 
@@ -60,6 +61,7 @@ pub fn other_queries_ignore_statements(
     outcome(() => closing.records(user, db)),
     outcome(() => family.roster(user, db, now)),
     outcome(() => family.settings(user, db)),
+    outcome(() => plan.read(user, db, now)),
     outcome(() => threads.dates(user, db, now)),
     outcome(() => threads.open(user, db, now)),
     outcome(() => threads.subject(user, db, id)),
@@ -70,6 +72,7 @@ pub fn other_queries_ignore_statements(
     outcome(() => closing.records(user, db)),
     outcome(() => family.roster(user, db, now)),
     outcome(() => family.settings(user, db)),
+    outcome(() => plan.read(user, db, now)),
     outcome(() => threads.dates(user, db, now)),
     outcome(() => threads.open(user, db, now)),
     outcome(() => threads.subject(user, db, id)),

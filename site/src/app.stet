@@ -7,6 +7,7 @@ import ./family_screen
 import ./home_screen
 import ./layout { Layout }
 import ./new_thread_screen
+import ./plan_screen
 import ./reset_screens
 import ./sign_in { Welcome }
 import ./thread_screen

@@ -39,7 +39,8 @@ pub view ArrangementView(thread_id: Int, arrangement: Arrangement) {
   }
 }
 
-view ItemRow(thread_id: Int, item: Item) {
+// With a `title`, it links to its decision.
+pub view ItemRow(thread_id: Int, item: Item, has_name: Bool = true, title: Text? = none) {
   live words = burden_in_words(item.burden)
 
   fn accept() {
@@ -51,9 +52,15 @@ view ItemRow(thread_id: Int, item: Item) {
 
   <li class="item">
     <div class="what">
-      <strong><PartyName party={item.party}/></strong>
-      " "
+      if has_name {
+        <strong><PartyName party={item.party}/></strong>
+        " "
+      }
       <span>{@words}</span>
+      if title is some(text) {
+        " "
+        <small><a href="/threads/{thread_id}">{text}</a></small>
+      }
     </div>
     if item.standing is some(standing) {
       <span

@@ -53,6 +53,10 @@ pub view Shell(children: view()) in Layout {
           <Icon name={icons.book_check}/>
           "Decisions"
         </a>
+        <a href="/plan" aria-current={if router.segments() == ["plan"] { "page" }}>
+          <Icon name={icons.clipboard_list}/>
+          "Plan"
+        </a>
         if @me.role is :moderator {
           <a href="/family" aria-current={if router.segments() == ["family"] { "page" }}>
             <Icon name={icons.users}/>

@@ -1,0 +1,156 @@
+import test_tabs { css }
+import server/scenarios { TestClient, anonymous, kill, start, wait }
+import ./account { moderator, signed_in }
+import ./arrangements { back_aide, back_new, dearer_aide, revisit, three_siblings, wait_past }
+import ./closing
+import ./consent { outvote_bo }
+import ./main { play }
+import ./people { id_of, invited }
+import ./proposals { aide }
+import ./threads { start_thread }
+
+with scenarios
+
+// Each heading on the plan's page, with its monthly and one-off totals.
+pub fn totals(reader: TestClient) -> List<Text> {
+  tab = reader.open_tab("/plan")
+  lines = tab.texts(css(".card :is(h2, dd)")).chunks(3).map(it => it.join(" "))
+  tab.close()
+  lines
+}
+
+const all_agreed: List<Text> = [
+  "Ann $600.00 $0.00",
+  "Bo $600.00 $0.00",
+  "Cy $1,200.00 $0.00",
+  "Parent's funds $0.00 $0.00",
+]
+
+test "everyone in the family sees the same plan, and a visitor sees none" with test_tabs {
+  play(() => {
+    expect totals(moderator()) == ["Parent's funds $0.00 $0.00"]
+    (cy, bo, ann) = (invited("Cy"), invited("Bo"), invited("Ann"))
+    id = back_aide([cy, bo, copy ann])
+    expect totals(ann) == all_agreed and totals(moderator()) == all_agreed
+    expect anonymous().send(Server.plan.read()) fails e and e.kind is :signed_out
+
+    tab = ann.open_tab("/")
+    tab.click("Plan")
+    expect tab.is_visible("Nothing is asked or declined, so everything here is covered.")
+    expect tab.texts(css(".pledge .what"))
+      == ["$600.00 a month The aide", "$600.00 a month The aide", "$1,200.00 a month The aide"]
+    tab.click(css(".pledge:first-child a"))
+    expect tab.address() == "/threads/{id}"
+  })
+}
+
+test "what's asked or declined comes first, as not covered, until it's accepted" with test_tabs {
+  play(() => {
+    (ann, bo, cy) = three_siblings()
+    _ = outvote_bo(ann, cy)
+    without_bo: List<Text> = [
+      "Not covered $600.00 $0.00",
+      "Ann $600.00 $0.00",
+      "Bo $0.00 $0.00",
+      "Cy $1,200.00 $0.00",
+      "Parent's funds $0.00 $0.00",
+    ]
+
+    expect totals(ann) == without_bo
+    tab = bo.open_tab("/plan")
+    expect tab.texts(css(".not-covered .what"))
+      == ["Bo $600.00 a month The aide", "Bo Drive to dialysis on Fridays The aide"]
+    tab.click("Accept Drive to dialysis on Fridays")
+    tab.click("Accept it")
+    tab.click("Decline $600.00 a month")
+    expect tab.texts(css(".not-covered .standing")) == ["Declined"] and totals(ann) == without_bo
+    expect tab.texts(css(".pledge:nth-child(2) .what")) == ["Drive to dialysis on Fridays The aide"]
+    tab.click("Accept $600.00 a month")
+    tab.click("Accept it")
+    expect totals(ann) == all_agreed
+  })
+}
+
+test "the plan mentions an open revisit, and only changes once that's decided" with test_tabs {
+  play(() => {
+    (ann, bo, cy) = three_siblings()
+    first = back_aide([copy ann, bo, copy cy])
+    back_new([copy ann, cy], revisit(ann, first, 20), dearer_aide())
+    _ = start_thread(ann, 20)
+    wait_past(19)
+    tab = ann.open_tab("/plan")
+    expect totals(ann) == all_agreed
+    expect tab.texts(css(".open-revisit"))
+      == ["A revisit is open, and may change this plan: The new rate"]
+    tab.close()
+
+    wait_past(20)
+    expect totals(ann) == [
+      "Not covered $900.00 $0.00",
+      "Ann $900.00 $0.00",
+      "Bo $0.00 $0.00",
+      "Cy $900.00 $0.00",
+      "Parent's funds $0.00 $0.00",
+    ]
+
+    expect ann.send(Server.plan.read()).open_revisits.is_empty()
+  })
+}
+
+test "an urgent revisit that the moderator settles leaves the plan as it was" with test_tabs {
+  play(() => {
+    (ann, bo, cy) = three_siblings()
+    id = revisit(ann, back_aide([copy ann, bo, copy cy]), 3)
+    back_new([copy ann, cy], id, dearer_aide())
+    wait_past(3)
+    moderator().send(Server.closing.settle(id, "We pay $2,700."))
+    expect totals(ann) == all_agreed
+  })
+}
+
+test "a replacement with only words empties the plan, even after an outage" with test_tabs {
+  play(() => {
+    (ann, bo, cy) = three_siblings()
+    first = back_aide([copy ann, copy bo, copy cy])
+    back_new([copy ann, copy cy], revisit(ann, first, 20), dearer_aide())
+    back_new([copy bo, cy], revisit(bo, first, 20), none)
+    wait_past(18)
+    kill()
+    wait_past(21)
+    start([])
+    wait(10s)
+    expect totals(ann)
+      == ["Ann $0.00 $0.00", "Bo $0.00 $0.00", "Cy $0.00 $0.00", "Parent's funds $0.00 $0.00"]
+    expect bo.open_tab("/plan").count(css(".item")) == 0
+  })
+}
+
+test "a backer who is removed keeps their share, and is marked" with test_tabs {
+  play(() => {
+    (ann, bo, cy) = three_siblings()
+    id = back_aide([bo])
+    moderator().send(Server.people.set_removed(id_of("Bo"), true))
+    for sibling in [copy ann, copy cy] { sibling.send(Server.proposals.back(id, 1)) }
+    expect ann.open_tab("/threads/{id}").is_visible("Agreed by everyone")
+    expect totals(ann)[..3]
+      == ["Ann $600.00 $0.00", "Bo No longer a sibling $600.00 $0.00", "Cy $1,200.00 $0.00"]
+
+    back_new([copy ann, cy], revisit(ann, id, 20), none)
+    expect totals(ann) == ["Ann $0.00 $0.00", "Cy $0.00 $0.00", "Parent's funds $0.00 $0.00"]
+  })
+}
+
+test "a removed sibling's share isn't covered until they're let back in and accept" with test_tabs {
+  play(() => {
+    (ann, _, cy) = three_siblings()
+    id = back_aide([copy ann, cy])
+    moderator().send(Server.people.set_removed(id_of("Bo"), true))
+    wait_past(9)
+    expect ann.open_tab("/plan").texts(css(".not-covered .what"))
+      == ["Bo No longer a sibling $600.00 a month The aide"]
+    moderator().send(Server.people.set_removed(id_of("Bo"), false))
+    expect totals(ann)[..3] == ["Not covered $600.00 $0.00", "Ann $600.00 $0.00", "Bo $0.00 $0.00"]
+    signed_in("Bo").send(Server.consent.answer(id, 1, :accepted))
+    expect totals(ann) == all_agreed
+  })
+}
