@@ -146,6 +146,10 @@ pub fn may_answer(viewer: Viewer, holder: Holder) -> Bool {
   viewer.role is :sibling and holder == :sibling(viewer.id)
 }
 
+pub fn may_mark(viewer: Viewer, holder: Holder) -> Bool {
+  viewer.role is :sibling and (holder is :parents_funds or holder == :sibling(viewer.id))
+}
+
 // ## Time-outs and statements
 
 pub fn time_outs(db: State, _viewer: Viewer, thread_id: Int) -> List<(InThread, TimeOut)> {

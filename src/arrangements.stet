@@ -1,7 +1,7 @@
 // A proposal's cost and duties as the page shows them, and what has become of a decision.
 import ../share/money { Cents }
 import ./access { Viewer }
-import ./commitments { Burden, Commitment, Holder, Schedule, Standing }
+import ./commitments { Burden, Commitment, Holder, Schedule, Standing, is_payable }
 import ./state { Proposal, State }
 
 // `is_former` is true of someone who is no longer a sibling.
@@ -15,6 +15,7 @@ pub data Item {
   burden: Burden,
   standing: Standing? = none,
   may_answer: Bool = false,
+  may_mark: Bool = false,
 }
 
 pub data Arrangement { cost: (Cents, Schedule)?, items: List<Item> }
@@ -55,6 +56,9 @@ pub fn decided(db: State, viewer: Viewer, thread_id: Int) -> Decision? {
       ..item,
       standing,
       may_answer: is_in_force and not standing.is_covered and access.may_answer(viewer, holder),
+      may_mark: is_in_force
+        and is_payable(item.burden, standing)
+        and access.may_mark(viewer, holder),
     }
   })
 

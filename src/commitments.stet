@@ -38,4 +38,9 @@ pub table Standing | label: Str | is_covered: Bool {
   asked            | "Asked"    | false
   declined         | "Declined" | false
   agreed           | "Agreed"   | true
+  paid             | "Paid"     | true
+}
+
+pub fn is_payable(burden: Burden, standing: Standing) -> Bool {
+  burden is :share(_, :one_off) and standing.is_covered
 }

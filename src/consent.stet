@@ -3,7 +3,7 @@
 import calls
 import server/backend { Tx, User }
 import ./access
-import ./commitments { Answer }
+import ./commitments { Answer, is_payable }
 import ./state { State }
 
 export mutation answer(
@@ -25,4 +25,26 @@ export mutation answer(
   } else if given is :declined {
     fail calls.invalid("That's agreed, so it can't be declined.")
   }
+}
+
+// This only keeps a note. No money moves.
+export mutation set_paid(
+  user: User,
+  edit db: State,
+  edit tx: Tx,
+  thread_id: Int,
+  position: Int,
+  is_paid: Bool,
+) {
+  sibling = access.viewer_as(db, user, :sibling)
+  commitment = access.commitment(db, sibling, thread_id, position, tx.now)
+  if not access.may_mark(sibling, commitment.holder) {
+    fail calls.forbidden("You can only mark your own share, or one from Parent's funds.")
+  }
+
+  if not is_payable(commitment.burden, db.standing(thread_id, position, commitment.holder)) {
+    fail calls.invalid("Only a one-off share that's agreed can be marked paid.")
+  }
+
+  db.paid.put((thread_id, position), is_paid)
 }

@@ -227,11 +227,14 @@ pub fn State.commitment(self, thread_id: Int, position: Int) -> Commitment? {
 
 // Where the commitment at this position in a decision stands.
 pub fn State.standing(self, thread_id: Int, position: Int, holder: Holder) -> Standing {
-  :sibling(id) = holder else return :agreed
-  if @votes.get((thread_id, id)) is some(vote) and vote == @winner(thread_id) { return :agreed }
-  match @answers.get((thread_id, position, id)) {
-    none => :asked
-    some(:declined) => :declined
-    some(:accepted) => :agreed
+  if holder is :sibling(id) and not @backed_winner(thread_id, id) {
+    answer = @answers.get((thread_id, position, id)) else return :asked
+    if answer is :declined { return :declined }
   }
+
+  if @paid.get((thread_id, position)) == true { :paid } else { :agreed }
+}
+
+fn State.backed_winner(self, thread_id: Int, sibling_id: Str) -> Bool {
+  @votes.get((thread_id, sibling_id)) is some(vote) and vote == @winner(thread_id)
 }

@@ -8,7 +8,7 @@ import ./state { State }
 
 pub data Entry { decision: Link, item: Item }
 
-// The totals are in cents.
+// The totals are in cents, and `one_off` leaves out what's been paid.
 pub data Part { monthly: Int, one_off: Int, entries: List<Entry> }
 
 pub data Pledge { party: Party, part: Part }
@@ -50,7 +50,11 @@ fn Entry.cents(self, schedule: Schedule) -> Int {
 fn part(take entries: List<Entry>) -> Part {
   Part {
     monthly: entries.sum(it => it.cents(:monthly)),
-    one_off: entries.sum(it => it.cents(:one_off)),
+    one_off: entries.sum(it => if it.item.standing is some(:paid) {
+      0
+    } else {
+      it.cents(:one_off)
+    }),
     entries,
   }
 }

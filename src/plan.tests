@@ -3,10 +3,10 @@ import server/scenarios { TestClient, anonymous, kill, start, wait }
 import ./account { moderator, signed_in }
 import ./arrangements { back_aide, back_new, dearer_aide, revisit, three_siblings, wait_past }
 import ./closing
-import ./consent { outvote_bo }
+import ./consent { outvote_bo, standings }
 import ./main { play }
 import ./people { id_of, invited }
-import ./proposals { aide }
+import ./proposals { NewCost, aide, cost_of }
 import ./threads { start_thread }
 
 with scenarios
@@ -152,5 +152,58 @@ test "a removed sibling's share isn't covered until they're let back in and acce
     expect totals(ann)[..3] == ["Not covered $600.00 $0.00", "Ann $600.00 $0.00", "Bo $0.00 $0.00"]
     signed_in("Bo").send(Server.consent.answer(id, 1, :accepted))
     expect totals(ann) == all_agreed
+  })
+}
+
+pub fn ramp() -> NewCost {
+  cost_of("900", :one_off, [("Ann", "300"), ("Bo", "300"), ("funds", "300")])
+}
+
+test "a sibling marks their own one-off share paid, or that of Parent's funds" with test_tabs {
+  play(() => {
+    (ann, bo, cy) = three_siblings()
+    all = [copy ann, copy bo, copy cy]
+    (monthly, id) = (back_aide(all), start_thread(ann, 9, "A ramp"))
+    back_new(all, id, ramp())
+    tab = bo.open_tab("/plan")
+    expect tab.count(css(".item button")) == 2
+    tab.click("Mark paid: Bo, $300.00 one-off")
+    expect totals(ann) == [
+      "Ann $600.00 $300.00",
+      "Bo $600.00 $0.00",
+      "Cy $1,200.00 $0.00",
+      "Parent's funds $0.00 $300.00",
+    ]
+
+    expect ann.send(Server.consent.set_paid(id, 1, false)) fails e and e.kind is :forbidden
+    expect bo.send(Server.consent.set_paid(monthly, 1, true)) fails e and e.kind is :invalid
+    expect bo.send(Server.consent.answer(id, 1, :declined)) fails e and e.kind is :invalid
+    expect moderator().send(Server.consent.set_paid(id, 2, true)) fails e and e.kind is :forbidden
+    expect moderator().open_tab("/plan").count(css(".item button")) == 0
+    cy.send(Server.consent.set_paid(id, 2, true))
+    tab.click("Mark unpaid: Bo, $300.00 one-off")
+    expect totals(ann)[1..]
+      == ["Bo $600.00 $300.00", "Cy $1,200.00 $0.00", "Parent's funds $0.00 $0.00"]
+    expect tab.texts(css(".pledge:last-child .standing")) == ["Paid"]
+  })
+}
+
+test "a share that's only asked can't be marked paid, and a replaced mark stays behind"
+    with test_tabs {
+  play(() => {
+    (ann, bo, cy) = three_siblings()
+    id = start_thread(ann, 9, "A ramp")
+    back_new([copy ann, copy cy], id, ramp())
+    wait_past(9)
+    expect bo.send(Server.consent.set_paid(id, 1, true)) fails e and e.kind is :invalid
+    ann.send(Server.consent.set_paid(id, 0, true))
+    expect totals(ann)[..3] == ["Not covered $0.00 $300.00", "Ann $0.00 $0.00", "Bo $0.00 $0.00"]
+
+    back_new([copy ann, bo, cy], revisit(ann, id, 20), ramp())
+    expect ann.send(Server.consent.set_paid(id, 0, false)) fails e
+      and e.message == "That decision has been replaced."
+    expect standings(ann, id) == [:paid, :asked, :agreed]
+    expect ann.open_tab("/threads/{id}").count(css(".item button")) == 0
+    expect totals(ann)[0] == "Ann $0.00 $300.00"
   })
 }

@@ -23,6 +23,7 @@ pub State is saved_state.Stored {
       proposals: _,
       votes: _,
       answers: _,
+      paid: _,
       events_seen: _,  // Nothing depends on these but a count of what's new.
       reminders: _,    // These only send mail.
     } = after
@@ -170,6 +171,12 @@ pub State is saved_state.Stored {
       answers_are_own(before, after, tx),
     )
     proved require kept_answers
+
+    kept_marks = tx.keeps_rule(
+      "a sibling marks only an agreed one-off share in force, of their own or of Parent's funds",
+      paid_marks_are_own(before, after, tx),
+    )
+    proved require kept_marks
 
     kept_voters = tx.keeps_rule(
       "nobody starts or stops being a sibling between a deadline and its count",
@@ -470,6 +477,17 @@ fn answers_are_own(before: State, after: State, tx: Tx) -> Bool {
       and before.votes.get((thread_id, id)) != before.winner(thread_id)
       and previous is not some(:accepted)
       and answer is not none
+  })
+}
+
+fn paid_marks_are_own(before: State, after: State, tx: Tx) -> Bool {
+  after.paid.all_changes(before.paid, ((thread_id, position), _, _) => {
+    Commitment { holder, burden } = before.commitment(thread_id, position) else return false
+    burden is :share(_, :one_off)
+      and (holder is :parents_funds or holder == :sibling(tx.user_id))
+      and before.role_of(tx.user_id) is some(:sibling)
+      and before.is_current(thread_id, tx.now)
+      and before.standing(thread_id, position, holder) is :agreed | :paid
   })
 }
 

@@ -174,6 +174,9 @@ pub type State {
   // By a decision's thread, the position of a commitment in it, and the sibling who was asked.
   pub answers: store.Table<(Int, Int, Text), Answer> = store.Table(),
 
+  // Whether a one-off share is marked paid, by its decision's thread and its position there.
+  pub paid: store.Table<(Int, Int), Bool> = store.Table(),
+
   // How far someone has read, by thread and person.
   pub events_seen: store.Table<(Int, Text), Int> = store.Table(),
 

@@ -522,6 +522,33 @@ test "an answer is given by a sibling, in a decision in force, and what's agreed
   expect not is_allowed("bo", deadline, db, after => after.answers.put((1, 1, "bo"), :declined))
 }
 
+test "a sibling marks only an agreed one-off share in force, of their own or of Parent's funds" {
+  (user_id, position) = (each("ann", "bo", "rose"), each(0..3))
+  var db = decided_for_bo(["ann", "bo"])
+  expect is_allowed(user_id, noon, db, after => after.paid.put((1, position), true))
+    == (user_id == "bo" and position == 0)
+  db.proposals.put((1, 1), proposal_naming(:parents_funds, "bo"))
+  expect is_allowed(user_id, noon, db, after => after.paid.put((1, position), true))
+    == (user_id != "rose" and position == 0)
+}
+
+test "a share that's only asked, monthly or replaced isn't marked paid or unpaid" {
+  var db = decided_for_bo(["ann", "bo"])
+  cost = Cost {
+    amount: 5,
+    schedule: :monthly,
+    shares: [Share { payer: :sibling("bo"), amount: 5 }],
+  }
+
+  match each(0..3) {
+    0 => db.votes.remove((1, "bo"))
+    1 => db.proposals.put((1, 1), Proposal { ..proposal_by("ann"), cost })
+    else => add_revisit(edit db, 2, noon)
+  }
+
+  expect not is_allowed("bo", noon, db, after => after.paid.put((1, 0), each(true, false)))
+}
+
 test "only the moderator settles a thread, and only one that was undecided" {
   var closed = backed_by(["ann", "bo"])
   (user_id, outcome) = (each("ann", "rose"), each(Outcome.undecided, Outcome.decided(1)))

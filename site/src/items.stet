@@ -66,6 +66,7 @@ pub view ItemRow(thread_id: Int, item: Item, has_name: Bool = true, title: Text?
       <span
         class="badge standing"
         class.warning={standing is :asked}
+        class.success={standing is :paid}
         class.danger={standing is :declined}
       >
         {standing.label}
@@ -83,6 +84,17 @@ pub view ItemRow(thread_id: Int, item: Item, has_name: Bool = true, title: Text?
         on.click={await Server.consent.answer(thread_id, item.position, :declined)}
       >
         "Decline"
+      </button>
+    }
+    if item.may_mark {
+      is_paid = item.standing is some(:paid)
+      label = if is_paid { "Mark unpaid" } else { "Mark paid" }
+      <button
+        class="small"
+        aria-label="{label}: {item.party.name}, {@words}"
+        on.click={await Server.consent.set_paid(thread_id, item.position, not is_paid)}
+      >
+        {label}
       </button>
     }
   </li>
