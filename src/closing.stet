@@ -24,10 +24,14 @@ pub fn close_at_deadline(edit db: State, edit tx: Tx, thread_id: Int) {
 
   thread = db.threads.get(thread_id) else return
   if thread.closing is not none or tx.now < thread.deadline { return }
-  ballots = db.ballots(thread_id, db.voters_in(thread_id))
-  winner = if thread.is_urgent() { tally.unanimous(ballots) } else { tally.majority(ballots) }
+  winner = winner_at_deadline(db, thread_id, thread)
   outcome: Outcome = if winner is some(number) { :decided(number) } else { :undecided }
   close(edit db, edit tx, thread_id, outcome, thread.deadline)
+}
+
+fn winner_at_deadline(db: State, thread_id: Int, thread: Thread) -> Int? {
+  ballots = db.ballots(thread_id, db.voters_in(thread_id))
+  if thread.is_urgent() { tally.unanimous(ballots) } else { tally.majority(ballots) }
 }
 
 // This is the cure for a wrong date, since a deadline can't be moved.
@@ -58,7 +62,18 @@ fn close(edit db: State, edit tx: Tx, thread_id: Int, take outcome: Outcome, at:
   }
 
   db.threads.put(thread_id, Thread { ..thread, closing })
-  news.tell(db, edit tx, thread_id, :closed)
+  is_in_force = db.is_in_force(thread_id) and not is_overtaken(db, thread_id, at, tx.now)
+  news.tell(db, edit tx, thread_id, :closed(is_in_force))
+}
+
+// Whether a revisit will replace this decision as soon as it's counted. Threads that are due
+// together are closed one at a time, and nobody should be asked for what's already replaced.
+fn is_overtaken(db: State, thread_id: Int, closed_at: Moment, now: Moment) -> Bool {
+  db.uncounted_revisits(thread_id, now).any(id => {
+    db.threads.get(id) is some(rival)
+      and (rival.deadline, id) > (closed_at, thread_id)
+      and winner_at_deadline(db, id, rival) is not none
+  })
 }
 
 // An outcome as the page shows it. `others` are those who counted, and didn't back the decision.

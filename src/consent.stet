@@ -3,8 +3,16 @@
 import calls
 import server/backend { Tx, User }
 import ./access
+import ./arrangements { Link }
 import ./commitments { Answer, is_payable }
 import ./state { State }
+
+// The decisions in force that are waiting for the caller's answer.
+export query asked_of_me(user: User, db: State) -> List<Link> {
+  viewer = access.viewer(db, user)
+  ids = access.ids_in_force(db, viewer).filter(id => db.asks(id, viewer.id))
+  ids.map(id => arrangements.link(db, viewer, id))
+}
 
 export mutation answer(
   user: User,

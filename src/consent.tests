@@ -1,6 +1,6 @@
 import tasks
 import test_tabs { css }
-import server/scenarios { TestClient, move_clock, wait }
+import server/scenarios { Checkpoint, TestClient, checkpoint, kill, move_clock, start, wait }
 import ./account { moderator }
 import ./arrangements { back_aide, back_new, dearer_aide, revisit, three_siblings, wait_past }
 import ./commitments { Answer, Standing }
@@ -137,5 +137,59 @@ test "if accepting races declining and a replacement, what was accepted stays ag
 
       expect standings(ann, id)[1] == expected
     })
+  })
+}
+
+// The first line of each closing mail that has gone to someone.
+fn closing_mail(name: Str, since: Checkpoint) -> List<Text> {
+  lines = since.outgoing_calls("MAIL {name}@example.com").map(it => copy it.body.lines()[0])
+  lines.filter(it => it.starts_with("This thread has closed."))
+}
+
+const plain_mail = "This thread has closed. You can see how it came out."
+const asking_mail = "{plain_mail} Something is asked of you, which only you can accept or decline."
+
+test "the closing mail and the home page say that something is asked, until it's all answered"
+    with test_tabs {
+  play(() => {
+    (ann, bo, cy) = three_siblings()
+    since = checkpoint()
+    id = outvote_bo(ann, cy)
+    expect closing_mail("bo", since) == [asking_mail]
+    for name in ["ann", "cy", "admin"] { expect closing_mail(name, since) == [plain_mail] }
+    expect not since.outgoing_calls("MAIL").any(it => it.text.contains("dialysis"))
+    expect ann.open_tab("/").count(css(".asked")) == 0
+
+    bo.send(Server.consent.answer(id, 3, :accepted))
+    tab = bo.open_tab("/")
+    expect tab.texts(css(".asked")) == ["Something is asked of you in The aide"]
+    tab.click("The aide")
+    tab.click("Decline $600.00 a month")
+    tab.click("All threads")
+    expect tab.count(css(".asked")) == 0
+  })
+}
+
+test "after an outage, nobody is asked for something that's already replaced" {
+  play(() => {
+    (ann, bo, cy) = three_siblings()
+    first = back_aide([copy ann, copy bo, copy cy])
+    (anns_day, bos_day, is_bos_backed) = (each(20, 21), each(20, 21), each(true, false))
+    (anns, bos) = (revisit(ann, first, anns_day), revisit(bo, first, bos_day))
+    back_new([copy ann, copy cy], anns, dearer_aide())
+    if is_bos_backed { back_new([copy bo, cy], bos, none) }
+    wait_past(18)
+    since = checkpoint()
+    kill()
+    wait_past(21)
+    start([])
+    wait(1m)
+    if is_bos_backed and bos_day >= anns_day {
+      expect closing_mail("bo", since) == [plain_mail, plain_mail]
+      expect bo.send(Server.consent.asked_of_me()).is_empty()
+    } else {
+      expect closing_mail("bo", since).sorted() == [plain_mail, asking_mail]
+      expect bo.send(Server.consent.asked_of_me()).map(it => it.id) == [anns]
+    }
   })
 }

@@ -238,3 +238,15 @@ pub fn State.standing(self, thread_id: Int, position: Int, holder: Holder) -> St
 fn State.backed_winner(self, thread_id: Int, sibling_id: Str) -> Bool {
   @votes.get((thread_id, sibling_id)) is some(vote) and vote == @winner(thread_id)
 }
+
+// Whether this decision has a share or a duty for someone, which they haven't backed or answered.
+pub fn State.asks(self, thread_id: Int, person_id: Str) -> Bool {
+  listed = @decision(thread_id)?.commitments() else return false
+  for position, it in listed {
+    if it.holder == :sibling(person_id) and @standing(thread_id, position, it.holder) is :asked {
+      return true
+    }
+  }
+
+  false
+}

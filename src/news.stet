@@ -10,7 +10,12 @@ import ./calendar
 import ./mail_settings { Mailer }
 import ./state { database, Person, State, Thread }
 
-pub type Event = started | paused(until: Moment) | resumed | two_days_left | closed
+pub type Event =
+  | started
+  | paused(until: Moment)
+  | resumed
+  | two_days_left
+  | closed(is_in_force: Bool)
 
 data Letter { recipient_id: Text, thread_id: Int, subject: Text, text: Text }
 Letter is Json { is_saved = true }
@@ -22,6 +27,8 @@ Letters is jobs.Queue {
   Value = Letter
 }
 
+const something_is_asked = "Something is asked of you, which only you can accept or decline."
+
 // Call this in the change that causes the event. It writes to everyone but whoever made that.
 pub fn tell(db: State, edit tx: Tx, thread_id: Int, event: Event) {
   thread = db.threads.get(thread_id) else panic("an event is in a thread")
@@ -29,7 +36,9 @@ pub fn tell(db: State, edit tx: Tx, thread_id: Int, event: Event) {
   subject = "{headline}: {one_line(thread.title)}"
   for id in db.people.all().keys() {
     if id != tx.user_id {
-      Letters {}.add(edit tx, id, Letter { recipient_id: id, thread_id, subject, text })
+      is_asked = event is :closed(true) and db.asks(thread_id, id)
+      body = if is_asked { "{text} {something_is_asked}" } else { copy text }
+      Letters {}.add(edit tx, id, Letter { recipient_id: id, thread_id, subject, text: body })
     }
   }
 }
@@ -48,7 +57,7 @@ fn wording(event: Event, thread: Thread, time_zone: Str) -> (Text, Text) {
     )
     :resumed => ("The pause is over", "Any statements have appeared, and replies are open again.")
     :two_days_left => ("Two days left", "This thread closes on {deadline}.")
-    :closed => ("Closed", "This thread has closed. You can see how it came out.")
+    :closed(_) => ("Closed", "This thread has closed. You can see how it came out.")
   }
 }
 

@@ -5,6 +5,7 @@ import server/private_rows { Private }
 import ./access
 import ./account
 import ./closing
+import ./consent
 import ./conversation
 import ./family
 import ./plan
@@ -59,6 +60,7 @@ pub fn other_queries_ignore_statements(
   before = (
     outcome(() => account.me(user, db)),
     outcome(() => closing.records(user, db)),
+    outcome(() => consent.asked_of_me(user, db)),
     outcome(() => family.roster(user, db, now)),
     outcome(() => family.settings(user, db)),
     outcome(() => plan.read(user, db, now)),
@@ -70,6 +72,7 @@ pub fn other_queries_ignore_statements(
   after = (
     outcome(() => account.me(user, db)),
     outcome(() => closing.records(user, db)),
+    outcome(() => consent.asked_of_me(user, db)),
     outcome(() => family.roster(user, db, now)),
     outcome(() => family.settings(user, db)),
     outcome(() => plan.read(user, db, now)),

@@ -4,6 +4,7 @@ import locale
 import time
 import widgets/relative_time { RelativeTime }
 import ../../share/limits { final_stretch }
+import ../../src/consent
 import ../../src/family
 import ../../src/threads { Summary }
 import ./layout { Shell }
@@ -13,6 +14,7 @@ import ./roster { RosterCard }
 view HomeScreen() at "/" in Shell {
   live open = await Server.threads.open()
   live roster = await Server.family.roster()
+  live asked = await Server.consent.asked_of_me()
 
   <main class="flow">
     <header>
@@ -23,6 +25,11 @@ view HomeScreen() at "/" in Shell {
       <a class="button primary" href="/new"><Icon name={icons.plus}/>"Start a thread"</a>
     </header>
     if not @roster.relatives.any(it => it.role is :sibling) { <FirstSteps/> }
+    for link in @asked {
+      <p class="alert warning asked">
+        <span>"Something is asked of you in " <a href="/threads/{link.id}">{link.title}</a></span>
+      </p>
+    }
     <div class="with-aside">
       if @open.is_empty() {
         <div class="card empty">
