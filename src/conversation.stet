@@ -41,7 +41,10 @@ pub data Proposal {
   is_backed_by_me: Bool,
 }
 
-pub type Entry = reply(Said) | proposal(Proposal) | time_out(Pause)
+// Marks where a proposal was made, without sending all of it a second time.
+pub data Mention { number: Int, author: Text, at: Moment }
+
+pub type Entry = reply(Said) | proposal(Mention) | time_out(Pause)
 
 fn Entry.at(self) -> Moment {
   match self {
@@ -172,7 +175,10 @@ fn entries(
   replies = access.replies(db, viewer, thread_id).map(post => Entry.reply(said(db, viewer, post)))
   time_outs = access.time_outs(db, viewer, thread_id)
     .map(((key, time_out)) => Entry.time_out(pause(db, viewer, key, time_out, readable, now)))
-  made = proposals(db, viewer, thread_id).map(proposal => Entry.proposal(proposal))
+  made = access.proposals(db, viewer, thread_id).map((((_, number), it)) => {
+    Entry.proposal(Mention { number, author: db.person(it.author_id).name, at: it.at })
+  })
+
   (replies + made + time_outs).sorted_by(entry => entry.at())
 }
 

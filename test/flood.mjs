@@ -85,6 +85,7 @@ async function flood(name, most, shares, body) {
   }));
 
   await bo.send("threads/open");
+  await bo.send("consent/asked_of_me");
   await bo.send("closing/records");
   await bo.send("conversation/read", { id: thread_id });
   await bo.send("replies/add", { thread_id, text: "Please stop." });
@@ -94,7 +95,16 @@ async function flood(name, most, shares, body) {
 }
 
 await flood("replies/add", 1_200, [1_000, 25], who => ({ thread_id, text: bulk(who % 2 ? 10_000 : 250) }));
-await flood("proposals/add", 5_000, [50, 50], () => ({ thread_id, terms: bulk(600) }));
+
+// The largest proposal has the largest cost, a share for everyone, and ten duties.
+const payers = (await bo.send("proposals/parties")).map(it => it.holder);
+const largest = {
+  terms: bulk(600),
+  cost: { amount: "1,000,000", schedule: "one_off", shares: payers.map(payer => ({ payer, amount: "100,000" })) },
+  duties: Array(10).fill({ sibling_id: payers[0].sibling, text: bulk(120) }),
+};
+
+await flood("proposals/add", 5_000, [50, 50], () => ({ thread_id, ...largest }));
 await flood("threads/start", 600, [50, 50], () => newThread);
 
 // This character stands for 18 letters, so these are the slowest names to compare.
@@ -109,13 +119,28 @@ await flood("account/rename", 5_000, [50, 50], (who, count) => {
 const kit = (await rose.send("people/list")).find(it => it.name === "Kit");
 await rose.send("people/withdraw", { id: kit.id });
 const rest = (await bo.send("threads/open")).map(it => it.id).filter(id => id !== thread_id);
-for (const id of rest) await bo.send("proposals/add", { thread_id: id, terms: bulk(600) });
+for (const id of rest) await bo.send("proposals/add", { thread_id: id, ...largest });
 await Promise.all([bo, ...flooders].map(async sibling => {
   for (const id of rest) await sibling.send("proposals/back", { thread_id: id, choice: 1 });
 }));
 
 const records = await bo.send("closing/records");
 assert.equal(records.filter(it => it.ending.verdict.decided[1].length === 9).length, 400);
+
+// The plan has all of them. Then Bo replaces one 40 times over, each time with only words.
+const toPay = async () => (await bo.send("plan/read")).pledges.map(it => it.part.one_off);
+assert.deepEqual(await toPay(), Array(10).fill(400 * 100_000_00));
+let revisits = rest[0];
+for (let count = 0; count < 40; count++) {
+  revisits = await bo.send("threads/start", { new: { ...newThread.new, revisits } });
+  await bo.send("proposals/add", { thread_id: revisits, terms: "Stop." });
+  await Promise.all([bo, ...flooders].map(it => it.send("proposals/back", { thread_id: revisits, choice: 1 })));
+}
+
+await bo.send("consent/set_paid", { thread_id: rest[1], position: 9, is_paid: true });
+assert.deepEqual(await toPay(), [...Array(9).fill(399 * 100_000_00), 398 * 100_000_00]);
+assert.deepEqual(await bo.send("consent/asked_of_me"), []);
+assert.equal((await bo.send("closing/records")).filter(it => it.decision.replaced_by?.id === revisits).length, 40);
 
 // Removing everyone else leaves Bo's count as it was.
 for (const { id, name, is_me } of await rose.send("people/list")) {

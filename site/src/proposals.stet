@@ -2,7 +2,7 @@
 import icons { Icon }
 import locale
 import widgets/dialog
-import ../../src/conversation { Conversation, Proposal }
+import ../../src/conversation { Conversation, Mention, Proposal }
 import ../../src/proposals
 import ./items { ArrangementView, sentences }
 import ./proposal_form { ProposalForm }
@@ -84,7 +84,7 @@ view ProposalView(proposal: Proposal, thread: Conversation, may_vote: Bool) {
 }
 
 // Marks the point in the conversation at which a proposal was made.
-pub view ProposalNote(proposal: Proposal) {
+pub view ProposalNote(proposal: Mention) {
   <p class="proposal-note muted">
     <Icon name={icons.lightbulb}/>
     <span>"{proposal.author} made " <a href="#proposals">"proposal {proposal.number}"</a></span>
