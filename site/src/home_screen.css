@@ -16,4 +16,4 @@
 .how-it-works h2 { color: var(--foreground) }
 .how-it-works ol { display: grid; gap: .35rem; margin: 0; padding-inline-start: 1.2rem }
 .first-steps { --gap: .5rem; margin-bottom: 1.5rem; background: var(--selected) }
-.asked { overflow-wrap: anywhere }
+.asked { max-width: none; overflow-wrap: anywhere }

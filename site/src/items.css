@@ -4,3 +4,5 @@
 .what strong { margin-inline-end: .3rem; font-weight: 600 }
 .what small { display: block }
 .funds { margin-inline-end: .3rem }
+.standing { font-size: .9rem }
+.answers { display: flex; gap: .5rem }

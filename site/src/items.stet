@@ -64,27 +64,29 @@ pub view ItemRow(thread_id: Int, item: Item, has_name: Bool = true, title: Text?
     </div>
     if item.standing is some(standing) {
       <span
-        class="badge standing"
+        class="status standing"
         class.warning={standing is :asked}
-        class.success={standing is :paid}
+        class.success={standing.is_covered}
         class.danger={standing is :declined}
       >
         {standing.label}
       </span>
     }
     if item.may_answer {
-      <button class="small primary" aria-label="Accept {@words}" on.click={await accept()}>
-        "Accept"
-      </button>
-    }
-    if item.may_answer and item.standing is some(:asked) {
-      <button
-        class="small"
-        aria-label="Decline {@words}"
-        on.click={await Server.consent.answer(thread_id, item.position, :declined)}
-      >
-        "Decline"
-      </button>
+      <div class="answers">
+        <button class="small primary" aria-label="Accept {@words}" on.click={await accept()}>
+          "Accept"
+        </button>
+        if item.standing is some(:asked) {
+          <button
+            class="small"
+            aria-label="Decline {@words}"
+            on.click={await Server.consent.answer(thread_id, item.position, :declined)}
+          >
+            "Decline"
+          </button>
+        }
+      </div>
     }
     if item.may_mark {
       is_paid = item.standing is some(:paid)

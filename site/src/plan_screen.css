@@ -1,7 +1,7 @@
 .card { --gap: .7rem; align-content: start }
 .card h2 { font-size: 1.2rem; overflow-wrap: anywhere }
 .not-covered { background: var(--warning-soft) }
-.open-revisit { overflow-wrap: anywhere }
+.open-revisit { max-width: none; overflow-wrap: anywhere }
 .pledges { display: grid; grid-template-columns: repeat(auto-fill, minmax(min(22rem, 100%), 1fr)); gap: 1rem }
 
 .totals { display: flex; flex-wrap: wrap; gap: .4rem 2rem; margin: 0 }
