@@ -1,12 +1,15 @@
 import server/access_test { Customer }
 import server/request_search
-import server/scenarios { anonymous }
+import server/scenarios { anonymous, move_clock, wait }
 import server/two_worlds
-import ./account { moderator }
+import ./account { moderator, signed_in }
+import ./arrangements { back_new, revisit }
+import ./consent
 import ./main { play }
 import ./people { id_of, invited }
-import ./proposals { thread_with_proposals }
+import ./proposals { cost_of, dialysis, thread_with_proposals }
 import ./statements { writing }
+import ./threads { start_thread }
 import ./time_outs
 import ./closing
 
@@ -16,14 +19,16 @@ with scenarios
 // if one serves a visitor or someone who has been removed, or lets a sibling manage accounts.
 test "each route refuses those whom it isn't for" {
   set_time_limit(5m)
-  access_test.run(play, set_up_people, [:shared("/*")])
+  access_test.run(play_after_a_decision, set_up_people, [:shared("/*")])
 }
 
 // This sends generated requests, moves the clock and restarts the server. Setting a password takes
 // a mailed code, so reset.tests has that.
 test "no request breaks a rule or panics" (seed: request_search.Seed) {
   set_time_limit(10m)
-  request_search.run(play, seed, set_up_people, except: ["POST /_calls/reset/set_password"])
+  request_search.run(play_after_a_decision, seed, set_up_people, except: [
+    "POST /_calls/reset/set_password",
+  ])
 }
 
 // This plays a scene twice, changing only a secret, and fails if any route then sends an outsider
@@ -59,14 +64,36 @@ fn set_up_people(name: Str) -> Customer {
   moderator().send(Server.people.set_removed(id_of("left-{name}"), true))
   moderator().send(Server.people.invite("typo-{name}", "typo-{name}@example.com", :sibling))
   moderator().send(Server.people.withdraw(id_of("typo-{name}")))
-  sibling.send(Server.proposals.back(thread_with_proposals(sibling), 1))
-  paused_id = thread_with_proposals(sibling)
+  sibling.send(Server.proposals.back(thread_with_proposals(sibling, 15), 1))
+  ray = signed_in("Ray")
+  ray.send(Server.consent.answer(1, 1, :declined))
+  sibling.send(Server.consent.set_paid(1, 0, true))
+  (cost, duty) = (cost_of("3", :one_off, [(name, "1"), ("funds", "2")]), dialysis(name))
+  _ = sibling.send(Server.proposals.add(revisit(sibling, 1, 20), "Share it.", cost, [
+    copy duty,
+    duty,
+  ]))
+  paused_id = thread_with_proposals(sibling, 15)
+  moderator()
+    .send(Server.time_outs.end_early(paused_id, ray.send(Server.time_outs.call(paused_id))))
   _ = sibling.send(Server.time_outs.call(paused_id))
-  _ = sibling.send(writing(paused_id, "I'm tired."))
+  _ = sibling.send(writing(paused_id, "I'm tired.", number: 2))
   Customer {
-    people: [sibling],
+    people: [sibling, ray],
     staff: [moderator()],
     staff_only: ["/_calls/people/*", "/_calls/family/change_settings", "/_calls/family/time_zones"],
     refused: [(signed_out, all_but_signing_in), (removed, all_but_signing_in)],
   }
+}
+
+// Pat and Quin first outvote Ray in thread 1, so that there's a decision to answer and revisit.
+fn play_after_a_decision(scene: fn()) {
+  play(() => {
+    (pat, quin, _) = (invited("Pat"), invited("Quin"), invited("Ray"))
+    cost = cost_of("2", :one_off, [("funds", "1"), ("Ray", "1")])
+    back_new([copy pat, quin], start_thread(pat, 5), cost)
+    move_clock(5 * 24h)
+    wait(5s)
+    scene()
+  })
 }
