@@ -64,6 +64,10 @@ pub fn thread(db: State, _viewer: Viewer, id: Int) -> Thread {
   db.threads.get(id) else fail calls.not_found("There's no such thread.")
 }
 
+pub fn title(db: State, _viewer: Viewer, id: Int) -> Text? {
+  db.threads.read(id, thread => Text(thread.title))
+}
+
 pub fn replies(db: State, _viewer: Viewer, thread_id: Int) -> List<Post> {
   db.replies.all().under(thread_id).values()
 }

@@ -27,10 +27,10 @@ pub fn party(db: State, holder: Holder) -> Party {
 }
 
 pub fn proposed(db: State, proposal: Proposal) -> Arrangement {
-  listed = proposal.commitments()
-  items = List.filled_by(listed.size, position => {
-    Item { position, party: party(db, listed[position].holder), burden: listed[position].burden }
-  })
+  var items = List<Item>()
+  for position, it in proposal.commitments() {
+    items.push(Item { position, party: party(db, it.holder), burden: it.burden })
+  }
 
   Arrangement { cost: proposal.cost.map(it => (it.amount, it.schedule)), items }
 }
@@ -38,7 +38,7 @@ pub fn proposed(db: State, proposal: Proposal) -> Arrangement {
 pub data Link { key id: Int, title: Text }
 
 pub fn link(db: State, viewer: Viewer, id: Int) -> Link {
-  Link { id, title: access.thread(db, viewer, id).title }
+  Link { id, title: access.title(db, viewer, id) else panic("a thread is never removed") }
 }
 
 // `replaced_by` is the decision that's in force instead of this one.

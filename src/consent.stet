@@ -4,7 +4,7 @@ import calls
 import server/backend { Tx, User }
 import ./access
 import ./arrangements { Link }
-import ./commitments { Answer, is_payable }
+import ./commitments { Answer, Holder, is_payable }
 import ./state { State }
 
 // The decisions in force that are waiting for the caller's answer.
@@ -22,6 +22,18 @@ export mutation answer(
   position: Int,
   given: Answer,
 ) {
+  spec was = old db
+  spec is_own = was.commitment(thread_id, position)?.holder == Holder.sibling(user.id)
+  spec is_agreed = was.has_consent(thread_id, position, :sibling(user.id))
+  claim succeeds
+    == (was.role_of(user.id) is some(:sibling)
+      and was.is_current(thread_id, old tx.now)
+      and is_own
+      and (given is :accepted or not is_agreed))
+  claim if succeeds {
+    db.has_consent(thread_id, position, :sibling(user.id)) == (given is :accepted)
+  }
+
   sibling = access.viewer_as(db, user, :sibling)
   commitment = access.commitment(db, sibling, thread_id, position, tx.now)
   if not access.may_answer(sibling, commitment.holder) {

@@ -187,6 +187,8 @@ pub fn State.may_name(self, accounts: members.Members, id: Str) -> Bool {
 // ## Decisions
 
 pub fn State.winner(self, thread_id: Int) -> Int? {
+  claim result == @threads.row(thread_id)?.winner()
+
   try @threads.read(thread_id, thread => thread.winner())
 }
 
@@ -195,20 +197,64 @@ pub fn State.decision(self, thread_id: Int) -> Proposal? {
 }
 
 pub fn State.line_of(self, thread_id: Int) -> Int? {
+  claim result == @threads.row(thread_id)?.line(thread_id)
+
   @threads.read(thread_id, thread => thread.line(thread_id))
 }
 
 // The decision that's in force in this thread's line. That's the last to close, or on a tie the one
 // that started later.
-pub fn State.in_force_for(self, thread_id: Int) -> Int? {
-  line = try @line_of(thread_id)
-  @threads.all_by(it => it.decided).under(line).reversed().limit(1).keys().first()
+pub fn State.in_force_for(self, thread_id: Int) -> Int? { @last_decided(try @line_of(thread_id)) }
+
+fn State.last_decided(self, line: Int) -> Int? {
+  claim if result is some(id) {
+    @threads.row(id) is some(row) and row.line(id) == line and row.winner() is not none
+  }
+
+  claim if result is some(id) { @is_last_in_line(id) }
+  claim if result is none {
+    every id, row in @threads.contents() { row.line(id) != line or row.winner() is none }
+  }
+
+  @threads.all_by(it => it.decided).under(line).keys().last()
 }
 
-pub fn State.is_in_force(self, thread_id: Int) -> Bool { @in_force_for(thread_id) == thread_id }
+pub fn State.is_in_force(self, thread_id: Int) -> Bool {
+  claim result == @is_last_in_line(thread_id)
+
+  @in_force_for(thread_id) == thread_id
+}
+
+pub spec fn State.is_last_in_line(self, id: Int) -> Bool {
+  row = @threads.row(id) else return false
+  closing = row.closing else return false
+  closing.outcome is :decided(_) and every rival_id, rival in @threads.contents() {
+    if rival.line(rival_id) == row.line(id)
+        and rival.closing is some(it)
+        and it.outcome is :decided(_) {
+      it.at < closing.at or (it.at == closing.at and rival_id <= id)
+    }
+  }
+}
+
+// The rules put a revisit in its decision's line, for good.
+pub proof fn one_is_in_force(db: State, id: Int, other_id: Int) {
+  claim if db.line_of(id) == db.line_of(other_id) and id != other_id {
+    not (db.is_last_in_line(id) and db.is_last_in_line(other_id))
+  }
+}
 
 // The revisits in this thread's line that have reached their deadline, and aren't counted yet.
 pub fn State.uncounted_revisits(self, thread_id: Int, now: Moment) -> List<Int> {
+  claim every id: Int {
+    result.has(id)
+      == (@threads.row(id) is some(row)
+        and row.closing is none
+        and now >= row.deadline
+        and row.revisit is some(revisit)
+        and revisit.line == @line_of(thread_id))
+  }
+
   line = @line_of(thread_id) else return []
   @threads
     .all_with_key(it => it.open_revisit_in, line)
@@ -227,12 +273,24 @@ pub fn State.commitment(self, thread_id: Int, position: Int) -> Commitment? {
 
 // Where the commitment at this position in a decision stands.
 pub fn State.standing(self, thread_id: Int, position: Int, holder: Holder) -> Standing {
+  claim result.is_covered == @has_consent(thread_id, position, holder)
+  claim (result is :paid) == (result.is_covered and @paid.row((thread_id, position)) == true)
+
   if holder is :sibling(id) and not @backed_winner(thread_id, id) {
     answer = @answers.get((thread_id, position, id)) else return :asked
     if answer is :declined { return :declined }
   }
 
   if @paid.get((thread_id, position)) == true { :paid } else { :agreed }
+}
+
+// Whether its holder backed the decision or accepted this part of it. The rules let nobody else
+// save that vote or that answer.
+pub spec fn State.has_consent(self, thread_id: Int, position: Int, holder: Holder) -> Bool {
+  :sibling(id) = holder else return true
+  @answers.row((thread_id, position, id)) is some(:accepted)
+    or (@threads.row(thread_id)?.closing?.outcome is some(:decided(winner))
+      and @votes.row((thread_id, id)) == winner)
 }
 
 fn State.backed_winner(self, thread_id: Int, sibling_id: Str) -> Bool {

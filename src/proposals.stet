@@ -41,8 +41,14 @@ export mutation add(
   spec has_room = was.proposals_by(thread_id, user.id) < 50
   spec may_propose =
     was.role_of(user.id) is some(:sibling) and was.is_open(thread_id, now) and has_room
+  claim if succeeds { may_propose }
   claim if cost is none and duties.is_empty() { succeeds == may_propose }
-  claim if succeeds { db.proposals.row((thread_id, result))?.terms == terms }
+  claim if succeeds {
+    db.proposals.row((thread_id, result)) is some(saved)
+      and saved.terms == terms
+      and saved.duties == duties
+      and (saved.cost is none) == (cost is none)
+  }
 
   sibling = access.viewer_as(db, user, :sibling)
   access.check_open(db, sibling, thread_id, tx.now)
