@@ -1,7 +1,7 @@
 // A proposal's cost and duties as the page shows them, and what has become of a decision.
 import ../share/money { Cents }
 import ./access { Viewer }
-import ./commitments { Burden, Commitment, Holder, Schedule, Standing, is_payable }
+import ./commitments { Burden, Commitment, Commitment, Holder, Schedule, Standing, is_payable }
 import ./state { Proposal, State }
 
 // `is_former` is true of someone who is no longer a sibling.
@@ -18,15 +18,32 @@ pub data Item {
   may_mark: Bool = false,
 }
 
+// Whether this is part of that thread's decision, and is shown as covered just if it's agreed.
+pub spec fn Item.is_faithful(self, db: State, thread_id: Int) -> Bool {
+  db.commitment(thread_id, @position) == Commitment { holder: @party.holder, burden: @burden }
+    and @standing?.is_covered == db.has_consent(thread_id, @position, @party.holder)
+    and if @party.holder is :sibling(id) { db.people.row(id) is not none }
+}
+
 pub data Arrangement { cost: (Cents, Schedule)?, items: List<Item> }
 
 pub fn party(db: State, holder: Holder) -> Party {
+  claim result.holder == holder
+  claim if holder is :sibling(id) { db.people.row(id) is not none }
+
   :sibling(id) = holder else return Party { holder, name: "Parent's funds", is_former: false }
   person = db.person(id)
   Party { holder, name: person.name, is_former: not person.is_sibling() }
 }
 
 pub fn proposed(db: State, proposal: Proposal) -> Arrangement {
+  spec listed = proposal.commitments()
+  claim result.items.sum(it => it.burden.cents()) == (proposal.cost?.amount else 0)
+  claim every it in result.items {
+    listed.get(it.position) == Commitment { holder: it.party.holder, burden: it.burden }
+      and if it.party.holder is :sibling(id) { db.people.row(id) is not none }
+  }
+
   var items = List<Item>()
   for position, it in proposal.commitments() {
     items.push(Item { position, party: party(db, it.holder), burden: it.burden })
@@ -38,6 +55,8 @@ pub fn proposed(db: State, proposal: Proposal) -> Arrangement {
 pub data Link { key id: Int, title: Text }
 
 pub fn link(db: State, viewer: Viewer, id: Int) -> Link {
+  claim result.id == id
+
   Link { id, title: access.title(db, viewer, id) else panic("a thread is never removed") }
 }
 
@@ -46,6 +65,15 @@ pub data Decision { thread_id: Int, arrangement: Arrangement, replaced_by: Link?
 
 // Returns none unless the siblings have decided this thread.
 pub fn decided(db: State, viewer: Viewer, thread_id: Int) -> Decision? {
+  claim if result is some(decision) {
+    decision.arrangement.items.sum(it => it.burden.cents()) == db.cost_of(thread_id)
+      and every item in decision.arrangement.items { item.is_faithful(db, thread_id) }
+  }
+
+  claim if result is some(decision) {
+    (decision.replaced_by is none) == db.is_last_in_line(thread_id)
+  }
+
   Arrangement { cost, items } = proposed(db, try db.decision(thread_id))
   in_force = db.in_force_for(thread_id) else panic("its line has at least this decision")
   is_in_force = in_force == thread_id

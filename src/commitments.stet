@@ -23,8 +23,14 @@ pub type Burden = share(amount: Cents, schedule: Schedule) | duty(text: DutyText
 
 pub data Commitment { holder: Holder, burden: Burden }
 
+pub spec fn Burden.cents(self) -> Int {
+  if self is :share(amount, _) { amount } else { 0 }
+}
+
 // Gives the shares and then the duties.
 pub fn listed(cost: Cost?, duties: [Duty]) -> List<Commitment> {
+  claim result.sum(it => it.burden.cents()) == (cost?.amount else 0)
+
   tasks = duties.map(it => Commitment { holder: :sibling(it.sibling_id), burden: :duty(it.text) })
   Cost { schedule, shares, .. } = cost else return tasks
   shares.map(it => Commitment { holder: it.payer, burden: :share(it.amount, schedule) }) + tasks

@@ -196,6 +196,8 @@ pub fn State.decision(self, thread_id: Int) -> Proposal? {
   @proposals.get((thread_id, try @winner(thread_id))) else panic("a vote is for a proposal")
 }
 
+pub spec fn State.cost_of(self, thread_id: Int) -> Int { @decision(thread_id)?.cost?.amount else 0 }
+
 pub fn State.line_of(self, thread_id: Int) -> Int? {
   claim result == @threads.row(thread_id)?.line(thread_id)
 
