@@ -56,6 +56,17 @@ export mutation set_paid(
   position: Int,
   is_paid: Bool,
 ) {
+  spec was = old db
+  spec is_markable = was.commitment(thread_id, position) is some(it)
+    and it.burden is :share(_, :one_off)
+    and (it.holder is :parents_funds or it.holder == :sibling(user.id))
+    and was.has_consent(thread_id, position, it.holder)
+  claim succeeds
+    == (was.role_of(user.id) is some(:sibling)
+      and was.is_current(thread_id, old tx.now)
+      and is_markable)
+  claim if succeeds { db.paid.row((thread_id, position)) == is_paid }
+
   sibling = access.viewer_as(db, user, :sibling)
   commitment = access.commitment(db, sibling, thread_id, position, tx.now)
   if not access.may_mark(sibling, commitment.holder) {

@@ -26,6 +26,29 @@ export query parties(user: User) -> List<Party> {
 pub data NewShare { payer: Holder, amount: Text }
 pub data NewCost { amount: Text, schedule: Schedule, shares: List<NewShare> }
 
+spec fn NewShare.is_valid(self, db: State, accounts: Members) -> Bool {
+  money.read(@amount) is not none and if @payer is :sibling(id) { db.may_name(accounts, id) }
+}
+
+spec fn NewCost.is_valid(self, db: State, accounts: Members) -> Bool {
+  money.read(@amount) is some(total)
+    and @shares.sum(it => money.read(it.amount) else 0) == total
+    and @shares.all_distinct(it => it.payer)
+    and every it in @shares { it.is_valid(db, accounts) }
+}
+
+spec fn NewCost.reads_as(self, cost: Cost) -> Bool {
+  cost.amount == money.read(@amount)
+    and cost.schedule == @schedule
+    and read_as(@shares, cost.shares)
+}
+
+spec fn read_as(typed: [NewShare], parts: [Share]) -> Bool {
+  parts.size == typed.size and every i, it in typed {
+    parts[i].payer == it.payer and parts[i].amount == money.read(it.amount)
+  }
+}
+
 // Returns the proposal's number in its thread.
 export mutation add(
   user: User,
@@ -39,15 +62,24 @@ export mutation add(
   spec was = old db
   spec now = old tx.now
   spec has_room = was.proposals_by(thread_id, user.id) < 50
-  spec may_propose =
-    was.role_of(user.id) is some(:sibling) and was.is_open(thread_id, now) and has_room
-  claim if succeeds { may_propose }
-  claim if cost is none and duties.is_empty() { succeeds == may_propose }
+  spec accounts = old tx.members
+  spec is_valid = duties.size <= 10
+    and (every duty in duties { was.may_name(accounts, duty.sibling_id) })
+    and if cost is some(typed) { typed.is_valid(was, accounts) }
+  claim succeeds
+    == (was.role_of(user.id) is some(:sibling)
+      and was.is_open(thread_id, now)
+      and has_room
+      and is_valid)
   claim if succeeds {
     db.proposals.row((thread_id, result)) is some(saved)
       and saved.terms == terms
       and saved.duties == duties
-      and (saved.cost is none) == (cost is none)
+      and if cost is some(typed) {
+        saved.cost is some(it) and typed.reads_as(it)
+      } else {
+        saved.cost is none
+      }
   }
 
   sibling = access.viewer_as(db, user, :sibling)
@@ -64,9 +96,22 @@ export mutation add(
 const only_siblings = "Choose a sibling who has accepted their invitation."
 
 fn checked_cost(db: State, accounts: Members, typed: NewCost) -> Cost {
+  claim succeeds == typed.is_valid(db, accounts)
+  claim if succeeds { typed.reads_as(result) }
+  claim if succeeds {
+    every it in result.shares {
+      if it.payer is :sibling(id) { db.may_name(accounts, id) }
+    }
+  }
+
   amount = money.read(typed.amount) else fail calls.invalid(amount_hint, field: "cost.amount")
   var parts = List<Share>()
   for i, share in typed.shares {
+    invariant read_as(typed.shares[..i], parts) and typed.shares[..i].all_distinct(it => it.payer)
+    invariant every it in typed.shares[..i] { it.is_valid(db, accounts) }
+    invariant parts.sum(it => it.amount)
+      == typed.shares[..i].sum(it => money.read(it.amount) else 0)
+
     field: Text = "cost.shares[{i}].amount"
     if share.payer is :sibling(id) and not db.may_name(accounts, id) {
       fail calls.invalid(only_siblings, field: field)
