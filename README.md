@@ -1,6 +1,10 @@
 # A Family Time-Out
 
-A place for brothers and sisters to settle the costs and duties of a parent's care. Each thread has a date to decide by. A sibling can spend one of two monthly time-outs to pause a heated thread for a day, in which each may write one private statement, and these all appear together when it ends. Siblings back proposals, and what they decide goes in a record. A thread with under 96 hours is urgent, and needs everyone. A trusted relative moderates. NOTES.md has the rules, and any open questions.
+A place for brothers and sisters to settle the costs and duties of a parent's care. Each thread has a date to decide by. A sibling can spend one of two monthly time-outs to pause a heated thread for a day, in which each may write one private statement, and these all appear together when it ends. Siblings back proposals, and what they decide goes in a record. A thread with under 96 hours is urgent, and needs everyone. A trusted relative moderates.
+
+A proposal can have a cost, split into shares, and duties. The Plan page shows who pays and who does what, by the decisions in force. Someone who was outvoted is only asked, and accepts or declines for themselves. When things change, revisiting a decision can replace it. Amounts are in dollars, and the program moves no money: marking a share paid only keeps a note.
+
+NOTES.md has the rules, and any open questions.
 
 ## Starting it
 
@@ -25,18 +29,27 @@ These are proved for every mutation and job, and are also checked on each save:
 - A proposal becomes the decision only if everyone who counts backs it, or more than half do at the deadline, with each counted once, and then it stands. Nobody starts or stops being a sibling between a deadline and the count. Only a moderator can write down how an undecided thread was settled.
 - A majority never decides a thread that was open for under 96 hours. A thread closes without a decision only if it lacks the backing that it needs, or is withdrawn.
 - Every sibling counts in every open thread, and nobody else starts to count in one that's under way. Removing a sibling, or making them a moderator, changes neither who counts in a thread that has started nor anyone's vote. Someone stops counting only if their row is deleted, as when an invitation is taken back. That they don't count in a thread which starts while they're out is only tested.
+- A proposal's shares add up to its cost, with one for each payer, and it has at most ten duties. Each names someone who is then a sibling and has accepted their invitation, unless it's a share from Parent's funds. None of that ever changes.
+- Only the sibling who is asked answers a share or a duty, and what's agreed is never declined. A sibling marks only an agreed one-off share as paid or unpaid, and only their own or that of Parent's funds. Neither changes once the decision is replaced.
+- A revisit starts from a decision that's in force, and stays in its line.
 - Nobody goes over the limits in NOTES.md on threads, replies, proposals and names given up. Counting what someone has already added is only tested.
 - Only an account with a moderator's rank changes the settings, adds or removes people, or gives out roles. For a moderator whom ADMIN_EMAIL adds, that rank is checked as they're added.
 
+These are proved of the plan, as the server sends it:
+- Each line that has a decision has just one in force: the last to close, or on a tie the one that started later. The plan has nothing from any other.
+- Nothing is listed as someone's share or duty unless they backed that decision, or accepted it themselves. Nothing that they did is listed as not covered.
+- The shares that it lists, whether agreed, paid or not covered, add up to the costs in force, to the cent. Each has the amount and the payer that were decided. Its monthly and one-off totals are only tested, and so is that it leaves out no duty.
+
 These are proved of sealed statements:
-- Writing, revising or removing one makes no difference to what anyone else gets from the thread's query while the pause runs, whether that's a reply or a refusal. It never makes any to the list of threads, the record, the roster, the settings, the dates for a new thread or their own account. src/secrecy.stet has the proof.
+- Writing, revising or removing one makes no difference to what anyone else gets from the thread's query while the pause runs, whether that's a reply or a refusal. It never makes any to the list of threads, the record, the plan, what's asked of them, the roster, the settings, the dates or subject for a new thread, or their own account. src/secrecy.stet has the proof.
 - A statement that anyone else can read can no longer be changed, even if the disk is slow or the clock is set back.
 - Once a pause's end is saved, the thread's query gives everyone in the family each of its statements, as last saved and under its author's name. That rests on the author's still having a row, which is checked on each save.
 - The compiler checks that only that query, and an author who is saving their own, can find a statement. So no other mutation, job or mail can depend on one. It doesn't check this inside state.stet and its parts, where the rules read the table.
 
 These are proved to be accepted and saved, so that a server which refused everything wouldn't pass:
 - A time-out, just when the brief allows it. One that's refused changes nothing.
-- A reply, a proposal or a vote in an open thread, and a moderator's ending of a pause, from anyone who may send it and is within their limits.
+- A reply, a proposal or a vote in an open thread, and a moderator's ending of a pause, from anyone who may send it and is within their limits. A proposal's cost and duties also have to be valid, and are saved as given. Reading a typed amount is only tested.
+- An answer or a paid mark, from whoever may give it, unless a revisit's votes are just being counted.
 - A sibling's statement during the pause, unless they've revised it on another device meanwhile.
 - A pause's end and a thread's closing, when the job for each runs at or after its time.
 
@@ -48,25 +61,27 @@ Where the proofs stop:
 
 ## What's checked on each save, but not proved
 - A person's role, and whether they've been removed, are the same in their row and their account. The compiler checks that only src/people.stet disables, enables or withdraws an account, and that no code sets someone's password or address for them.
-- Whoever has taken part keeps their row, and only they change their name.
+- Whoever has taken part, or is named in a proposal, keeps their row, and only they change their name.
 
 ## What's only tested
 - No route tells anyone else that a statement was written, revised or removed, in a first pause or a later one. Nor does the mail, or what's pushed to an open tab.
 - Visitors, and people who were removed, can read nothing. That's proved only of the thread's query, for someone who is signed in.
-- Starting, withdrawing and settling a thread work, and so does managing people. A thread closes early when everyone agrees.
+- Starting, revisiting, withdrawing and settling a thread work, and so does managing people. A thread closes early when everyone agrees.
 - The jobs run on time, and the mail goes out. Everyone who should hears of each change to the family, even after an outage, and nobody else does.
 - The form, the list, the thread and its mail say when it's urgent.
+- The closing mail and the home page say when something is asked of someone, and the plan mentions open revisits.
+- "Split equally" gives spare cents in the order of the names. That its shares add up, and are within a cent of each other, is proved.
 - Replies, proposals and decisions are shown with the right names and counts, and statements in the order of their authors' names.
-- The whole server agrees with a plain model of time-outs, statements and votes, through a month's end and restarts, and with another of who counts as people come and go.
-- With eight siblings at every limit, the built server still lets another read and vote.
+- The whole server agrees with a plain model of time-outs, statements and votes, through a month's end and restarts, with another of who counts as people come and go, and with a third of the plan, through answers, payments, revisits and outages.
+- With eight siblings at every limit, the built server still lets another read and vote, and shows a plan of 400 of the largest decisions.
 - There's always a moderator, even if two turn each other out at once.
 - Races, lost replies, crashes and restarts, and everything that the page shows.
 
 ## Whom you have to trust
-Whoever runs the server can read its files, which hold sealed statements unencrypted, so that shouldn't be one of the siblings. Its log shows who saved one, and when. A moderator can't read a sealed statement, but chooses who is a sibling. They can't take a sibling who has accepted out of a thread's count. They can still invite someone into it, keep a sibling from voting, or remove one before a thread starts, and the family is emailed when they do. They can also demote or remove another moderator.
+Whoever runs the server can read its files, which hold sealed statements unencrypted, so that shouldn't be one of the siblings. Its log shows who saved one, and when. A moderator can't read a sealed statement, but chooses who is a sibling. They can't take a sibling who has accepted out of a thread's count. They can still invite someone into it, keep a sibling from voting, or remove one before a thread starts, and the family is emailed when they do. A backer whom they remove can't take that vote back, so their share is agreed if the proposal wins. They can also demote or remove another moderator.
 
 ## Stet's parts
-The page uses the starter's look, with its dialogs, menus, toasts, combobox, avatars, icons, relative times and drafts. It leaves out extra/data_table, since the threads and decisions are cards of prose in one order, and the family is a few names with no columns to compare.
+The page uses the starter's look, with its dialogs, menus, toasts, combobox, avatars, icons, relative times and drafts. It leaves out extra/data_table, since the threads and decisions are cards of prose in one order, the family is a few names with no columns to compare, and the plan is a card for each person, with nothing to sort or filter. A cost's payers are plain checkboxes and not a MultiSelect, since there are few and each has its amount beside it.
 
 ## Putting it online
 Stet's pages are experimental, and `stet doc KNOWN.pages` lists their known bugs.
