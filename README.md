@@ -37,7 +37,7 @@ These are proved for every mutation and job, and are also checked on each save:
 
 These are proved of the plan, as the server sends it:
 - Each line that has a decision has just one in force: the last to close, or on a tie the one that started later. The plan has nothing from any other.
-- Nothing is listed as someone's share or duty unless they backed that decision, or accepted it themselves. Nothing that they did is listed as not covered.
+- Nothing is listed as someone's share or duty unless they backed that decision, or accepted it themselves. Nothing that they agreed to is listed as not covered.
 - The shares that it lists, whether agreed, paid or not covered, add up to the costs in force, to the cent. Each has the amount and the payer that were decided. Its monthly and one-off totals are only tested, and so is that it leaves out no duty.
 
 These are proved of sealed statements:

@@ -1,7 +1,7 @@
 // A proposal's cost and duties as the page shows them, and what has become of a decision.
 import ../share/money { Cents }
 import ./access { Viewer }
-import ./commitments { Burden, Commitment, Commitment, Holder, Schedule, Standing, is_payable }
+import ./commitments { Burden, Commitment, Holder, Schedule, Standing, is_payable }
 import ./state { Proposal, State }
 
 // `is_former` is true of someone who is no longer a sibling.

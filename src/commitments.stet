@@ -30,6 +30,18 @@ pub spec fn Burden.cents(self) -> Int {
 // Gives the shares and then the duties.
 pub fn listed(cost: Cost?, duties: [Duty]) -> List<Commitment> {
   claim result.sum(it => it.burden.cents()) == (cost?.amount else 0)
+  spec share_count = cost?.shares.size else 0
+  claim result.size == share_count + duties.size
+  claim if cost is some(whole) {
+    every i, it in whole.shares {
+      result[i].holder == it.payer and result[i].burden == :share(it.amount, whole.schedule)
+    }
+  }
+
+  claim every i, it in duties {
+    result[share_count + i]
+      == Commitment { holder: :sibling(it.sibling_id), burden: :duty(it.text) }
+  }
 
   tasks = duties.map(it => Commitment { holder: :sibling(it.sibling_id), burden: :duty(it.text) })
   Cost { schedule, shares, .. } = cost else return tasks

@@ -128,18 +128,14 @@ fn pledges_of(db: State, holders: [Holder], entries: [Entry]) -> List<Pledge> {
 
 fn Entry.is_covered(self) -> Bool { @item.standing?.is_covered == true }
 
+fn Entry.is_paid(self) -> Bool { @item.standing is some(:paid) }
+
 fn Entry.cents(self, schedule: Schedule) -> Int {
   if @item.burden is :share(amount, own) and own == schedule { amount } else { 0 }
 }
 
 fn part(take entries: List<Entry>) -> Part {
-  Part {
-    monthly: entries.sum(it => it.cents(:monthly)),
-    one_off: entries.sum(it => if it.item.standing is some(:paid) {
-      0
-    } else {
-      it.cents(:one_off)
-    }),
-    entries,
-  }
+  monthly = entries.sum(it => it.cents(:monthly))
+  one_off = entries.sum(it => if it.is_paid() { 0 } else { it.cents(:one_off) })
+  Part { monthly, one_off, entries }
 }
