@@ -1,7 +1,7 @@
 # Notes
 
 ## Open questions
-- **Should what someone has already paid count toward a decision that replaces it?** It doesn't. Only the decision in force is in the plan, so a revisit's one-off shares all start unpaid, and its proposal should be for what's left. The earlier paid marks still show in the record.
+- **What should a correction do to the backing that a proposal already has?** The ticket doesn't say. It takes all of it away, since otherwise Cy could raise Bo's share after Bo had backed it, and the plan would call that agreed (rule 19). The price is that an author who corrects just before the deadline can leave a thread undecided, and no mail warns the backers. The other safe answer is to refuse a correction while anyone else is backing the proposal.
 
 ## Rules that must always hold
 Who may do what:
@@ -12,6 +12,7 @@ Who may do what:
 | Start a thread, revisit a decision, and reply | yes | yes | no |
 | Call a time-out, and write a statement | yes | no | no |
 | Make a proposal, and back one | yes | no | no |
+| Correct their own proposal | yes | no | no |
 | Accept or decline their own share or duty | yes | no | no |
 | Mark their own one-off share paid, or that of Parent's funds | yes | no | no |
 | End a pause early | no | yes | no |
@@ -25,7 +26,7 @@ Time-outs:
 4. A time-out never reaches into the last two days before the deadline.
 5. A time-out that is refused costs nothing.
 6. Only the moderator ends a pause early.
-7. While a thread is paused, nobody adds a reply, a proposal or a vote to it.
+7. While a thread is paused, nobody adds a reply, a proposal, a correction or a vote to it.
 
 Statements:
 
@@ -36,7 +37,7 @@ Statements:
 Deadlines and the record:
 
 11. A thread's deadline never moves, and at the deadline the thread closes.
-12. Nobody speaks or votes in someone else's name, or goes by a name that looks like one that someone else has or had. What has been said is never changed or removed.
+12. Nobody speaks or votes in someone else's name, or goes by a name that looks like one that someone else has or had. What has been said is never changed or removed, except that a proposal can be corrected (rules 22 to 24).
 13. A decision needs more than half of those who count in its thread, and once it is made it stands.
 14. Removing a sibling, or making them a moderator, never changes the count in a thread that has already started.
 15. A majority never decides a thread against me unless it was open for at least 96 hours.
@@ -52,6 +53,12 @@ The plan:
 19. Nothing counts as my share or my duty unless I backed it or accepted it myself.
 20. Every cent of a cost in force is in the plan exactly once: agreed, paid or not covered.
 21. A decision and its replacement are never both in force, and what was decided is never rewritten.
+
+Corrections:
+
+22. Nobody but me corrects my proposal.
+23. Every earlier version can still be read, just as it was written.
+24. My backing only ever counts for the version that I backed.
 
 ## Other rules
 - One server is for one family, and people get in only by the moderator's invitation.
@@ -78,24 +85,32 @@ The plan:
 - A sibling backs one proposal at a time, and can change their mind until the thread closes.
 - A thread closes early once everyone who counts backs the same proposal. Otherwise, at the deadline, a proposal that more than half of them back, and not just of those who voted, is the decision, unless the thread is urgent. If there is no decision, the moderator can write down, once, how the family settled it.
 - A thread is urgent if its deadline is less than 96 hours after it started. It's decided only if everyone who counts backs the same proposal, and otherwise closes at its deadline, saying that it needed everyone. The form for a new thread warns of an urgent date and gives the first that isn't, and the list, the thread and its first mail all say that it needs everyone. Time-outs work in it as in any other. A thread that an earlier release closed keeps its outcome, and is never called urgent.
-- Everyone who has been a sibling at any time while a thread was open counts in it. One who is removed, or made a moderator, still counts there with their vote as they left it, and the open thread names them. They can change it only if they're a sibling again while it's open. They don't count in a thread that starts while they're out, and what they wrote stays.
+- Everyone who has been a sibling at any time while a thread was open counts in it. One who is removed, or made a moderator, still counts there with their vote as they left it, unless that proposal is then corrected, and the open thread names them. They can change it only if they're a sibling again while it's open. They don't count in a thread that starts while they're out, and what they wrote stays.
 - The moderator can invite someone in the middle of a thread. A newcomer counts from their invitation, even before they accept, and stops counting only if it's taken back. Only a vote closes a thread early, so taking one back doesn't.
 - A decision, in its thread and in the record, names those who backed it and then any others who counted, each in the order of the names that they have now. An invitee who counted is marked if their invitation has since been taken back. If an earlier release took it back, their name wasn't kept, so they come last as "someone whose invitation was taken back".
 - In a thread that an earlier release left open, counting starts from those who were siblings at the upgrade.
 - Who counts is fixed at the deadline. So until its votes have been counted, which normally takes a moment, the moderator can't change who is in the family.
-- Each person can start 50 threads in 24 hours, and give up 50 names in all. In each thread, they can make 50 proposals and send 1,000 replies, of 250,000 characters in all.
+- Each person can start 50 threads in 24 hours, and give up 50 names in all. In each thread, they can make 50 proposals, with each correction counting as one, and send 1,000 replies, of 250,000 characters in all.
 - Whoever started a thread can withdraw it, as after a wrong date, unless someone else has replied, made a proposal or is backing one, or a time-out has been called.
 - Everyone else is emailed when a thread starts, is paused, reopens, has two days left or closes. A mail has the thread's question and nothing that was said. A pause's end isn't announced if the thread has been paused again or has closed by then. Such a mail doesn't go to someone who has turned it off, been removed or not yet accepted.
 - When a moderator invites someone new, takes back an invitation, removes someone, lets them back in or changes their role, everyone else in the family is emailed what changed, who changed it and when. Someone who is removed gets that mail too, and any such that was already on its way. None goes to someone who has turned mail off, or hadn't accepted when the change was made. It's tried until it goes, however long that takes.
 - No such mail is sent for a request that changes nothing, for an invitation that's sent again with the same role, when an invitee's name is corrected, or when ADMIN_EMAIL adds a moderator.
 
 Costs and duties:
-- Besides its words, a proposal may have one cost and up to ten duties. They show wherever its words do, and never change.
+- Besides its words, a proposal may have one cost and up to ten duties. They show wherever its words do, and only a correction changes them.
 - A cost is monthly or one-off, from $0.01 to $1,000,000.00. Each payer has one share, in whole cents and above zero. Shares that don't add up to the cost are refused, saying how much they're short or over.
 - An amount is typed as 2400, 2400.5 or $2,400.50, whatever the browser's language. A comma can only separate thousands.
 - A duty has up to 120 characters, and goes to one person.
-- A share or a duty can name only someone who is a sibling when it's proposed, and has accepted their invitation. A share can also come from Parent's funds.
+- A share or a duty can name only someone who is a sibling when it's proposed or corrected, and has accepted their invitation. A share can also come from Parent's funds.
 - "Split equally" fills in the shares of the chosen payers. Spare cents go one each in the order of their names, with Parent's funds last. It fills in nothing if there's less than a cent for each.
+
+Correcting a proposal:
+- Its author can change, add or take out its words, cost, shares and duties, while they're a sibling and the thread is neither paused nor closed. The result is checked as a new proposal is, so a share or a duty of someone who's no longer a sibling has to go to someone else.
+- One that changes nothing is refused. Typing an amount another way, or having the same shares in another order, is no change.
+- The proposal keeps its number and its place, and is marked as corrected. Everyone in the family can open its earlier versions, oldest first, each with when it was written. A decision has it as last corrected.
+- Every correction takes away all of that proposal's backing, even its author's and that of someone who can no longer vote. The form warns of this, and the proposal says so afterward.
+- Backing is refused if the proposal has been corrected since it was shown. If that happened while the page was open, the first press only says so.
+- The conversation notes each correction, which counts as new. No mail is sent.
 
 Consent:
 - When a proposal is decided, its backers' shares and duties are agreed, as is a share from Parent's funds. Anyone else's are only asked of them, even if they made the proposal.
@@ -107,6 +122,7 @@ Revisiting:
 - Only a decision that's in force can be revisited, however old it is. That starts an ordinary thread, and each links to the other. Several may be open at once, and one stays open if its decision is replaced meanwhile.
 - A decision, its revisits and their revisits form a line, with just one decision in force: the last to close, or on a tie the one whose thread started later. A thread that runs to its deadline closes then, even if the server is down. This goes by the server's clock, so if that's set back, a new decision can count as the earlier one.
 - Only the shares and duties of the decision in force are in the plan, even if it has none. The others stay in the record, marked as replaced, with a link to the one in force. Their answers and paid marks still show, no longer change, and don't carry over.
+- What someone paid under a replaced decision doesn't count toward its replacement, whose one-off shares all start unpaid. So a revisit's proposal should be for what's left.
 - Between a revisit's deadline and its count, which normally takes a moment, nobody can answer, mark or revisit the decision that it may replace.
 - A revisit that's withdrawn or undecided replaces nothing. A moderator's settlement is only words: it never changes the plan, and can't be revisited.
 
