@@ -175,9 +175,14 @@ pub fn State.reply_lengths(self, thread_id: Int, author_id: Str) -> List<Int> {
     .map(it => Int(it.text.char_count()))
 }
 
+// Each correction counts as one more.
 pub fn State.proposals_by(self, thread_id: Int, author_id: Str) -> Int {
   @proposals.all().under(thread_id).values().count(it => it.author_id == author_id)
+    + @earlier_versions.all().under(thread_id).values().count(it => it.author_id == author_id)
 }
+
+// The version that a proposal is at, which is 1 until it's corrected.
+pub fn State.version_of(self, key: InThread) -> Int { @earlier_versions.count_under(key) + 1 }
 
 // Whether a new share or duty can be given to this person.
 pub fn State.may_name(self, accounts: members.Members, id: Str) -> Bool {

@@ -21,6 +21,7 @@ pub State is saved_state.Stored {
       statements: _,
       ready: _,
       proposals: _,
+      earlier_versions: _,
       votes: _,
       answers: _,
       paid: _,
@@ -137,10 +138,22 @@ pub State is saved_state.Stored {
     proved require kept_ready
 
     kept_proposals = tx.keeps_rule(
-      "a proposal is in a sibling's own name, goes in an open thread, and never changes",
-      proposals_are_fixed(before, after, tx),
+      "a sibling makes or corrects only their own proposal, and only in an open thread",
+      proposals_are_own(before, after, tx),
     )
     proved require kept_proposals
+
+    kept_versions = tx.keeps_rule(
+      "a correction keeps the version that it replaces, which never changes",
+      earlier_versions_are_kept(before, after),
+    )
+    proved require kept_versions
+
+    kept_backing = tx.keeps_rule(
+      "nobody is left backing a proposal that has changed under them",
+      corrections_clear_backing(before, after),
+    )
+    proved require kept_backing
 
     kept_named = tx.keeps_rule(
       "a share or a duty names a sibling who has accepted their invitation",
@@ -149,7 +162,7 @@ pub State is saved_state.Stored {
     proved require kept_named
 
     kept_votes = tx.keeps_rule(
-      "a sibling casts only their own vote, for a proposal in an open thread",
+      "a sibling casts only their own vote, in an open thread, and only a correction takes it away",
       votes_are_own(before, after, tx),
     )
     proved require kept_votes
@@ -236,10 +249,13 @@ fn has_taken_part(db: State, id: Str) -> Bool {
     or db.replies.all().values().any(it => it.author_id == id)
     or db.time_outs.all().values().any(it => it.caller_id == id or it.stage == :ended_early(id))
     or db.statements.all().keys().any(((_, _, author_id)) => author_id == id)
-    or db.proposals.all().values().any(it => {
-      it.author_id == id or it.commitments().any(named => named.holder == :sibling(id))
-    })
+    or db.proposals.all().values().any(it => it.involves(id))
+    or db.earlier_versions.all().values().any(it => it.involves(id))
     or db.votes.all().keys().any(((_, voter_id)) => voter_id == id)
+}
+
+fn Proposal.involves(self, id: Str) -> Bool {
+  @author_id == id or @commitments().any(it => it.holder == :sibling(id))
 }
 
 fn new_names_are_free(before: State, after: State) -> Bool {
@@ -369,13 +385,40 @@ fn is_own_in_pause(before: State, tx: Tx, key: InPause) -> Bool {
 
 // ## Deciding
 
-fn proposals_are_fixed(before: State, after: State, tx: Tx) -> Bool {
+fn proposals_are_own(before: State, after: State, tx: Tx) -> Bool {
   after.proposals.all_changes(before.proposals, ((thread_id, _), previous, proposal) => {
-    previous is none
+    (previous is none or previous?.author_id == tx.user_id)
       and proposal?.author_id == tx.user_id
       and proposal?.at == tx.now
       and before.role_of(tx.user_id) is some(:sibling)
       and before.is_open(thread_id, tx.now)
+  })
+}
+
+fn is_corrected(before: State, after: State, key: InThread) -> Bool {
+  before.proposals.get(key) is some(was) and after.proposals.get(key) != was
+}
+
+fn earlier_versions_are_kept(before: State, after: State) -> Bool {
+  is_recorded = after.proposals.all_changes(before.proposals, (key, previous, _) => {
+    previous is none
+      or after.earlier_versions.get((key.0, key.1, before.version_of(key))) == previous
+  })
+
+  is_recorded
+    and after.earlier_versions.all_changes(
+      before.earlier_versions,
+      ((thread_id, number, version), previous, _) => {
+        previous is none
+          and version == before.version_of((thread_id, number))
+          and is_corrected(before, after, (thread_id, number))
+      },
+    )
+}
+
+fn corrections_clear_backing(before: State, after: State) -> Bool {
+  after.proposals.all_changes(before.proposals, ((thread_id, number), previous, _) => {
+    previous is none or after.votes.all().under(thread_id).values().all(it => it != number)
   })
 }
 
@@ -390,7 +433,12 @@ fn proposals_name_siblings(before: State, after: State, tx: Tx) -> Bool {
 }
 
 fn votes_are_own(before: State, after: State, tx: Tx) -> Bool {
-  after.votes.all_changes(before.votes, ((thread_id, sibling_id), _, vote) => {
+  after.votes.all_changes(before.votes, ((thread_id, sibling_id), previous, vote) => {
+    if (previous, vote) is (some(backed), none)
+        and is_corrected(before, after, (thread_id, backed)) {
+      return true
+    }
+
     if vote is some(number) and not before.proposals.has((thread_id, number)) { return false }
     sibling_id == tx.user_id
       and before.role_of(sibling_id) is some(:sibling)
@@ -493,7 +541,8 @@ fn paid_marks_are_own(before: State, after: State, tx: Tx) -> Bool {
 
 // ## Shares
 // A thread is sent whole, and nothing is ever deleted. Each limit is one person's, so that nobody
-// can use up another's. Taking the next number keeps one change from adding two rows.
+// can use up another's. Taking the next number keeps one change from adding two rows. A
+// correction takes no number, so a change may touch only one proposal.
 
 fn shares_are_kept(before: State, after: State, tx: Tx) -> Bool {
   has_few_threads = after.threads.all_changes(before.threads, (id, previous, _) => {
@@ -511,8 +560,9 @@ fn shares_are_kept(before: State, after: State, tx: Tx) -> Bool {
 
   has_few_proposals = after.proposals.all_changes(
     before.proposals,
-    ((thread_id, number), _, proposal) => {
-      number == before.proposals.count_under(thread_id) + 1
+    ((thread_id, number), previous, proposal) => {
+      (previous is not none or number == before.proposals.count_under(thread_id) + 1)
+        and after.proposals.all_changes(before.proposals, (key, _, _) => key == (thread_id, number))
         and proposal is some(added)
         and added.duties.size <= 10
         and before.proposals_by(thread_id, tx.user_id) < 50

@@ -119,6 +119,7 @@ pub ThreadIndexes is store.Indexes<Int, Thread> {
 
 pub data Post { author_id: Text, text: Message, at: Moment }
 
+// One version of a proposal. `at` is when that version was written.
 pub data Proposal {
   author_id: Text,
   terms: Terms,
@@ -136,6 +137,9 @@ pub type InThread = (Int, Int)
 
 // A thread's id, the number of one of its time-outs, and a sibling's id.
 pub type InPause = (Int, Int, Text)
+
+// A thread's id, the number of one of its proposals, and a version of that, which counts from 1.
+pub type InProposal = (Int, Int, Int)
 
 pub data TimeOutIndexes { charged_to: store.Index<(Text, time.Date)>, ends: store.Due }
 
@@ -160,7 +164,8 @@ pub type State {
   pub time_outs: store.Table<InThread, TimeOut, store.InMemory, TimeOutIndexes> = store.Table(),
   statements: store.Table<InPause, Private<Statement>> = store.Table(),
   pub ready: store.Table<InPause, Bool> = store.Table(),  // whether they're ready to talk again
-  pub proposals: store.Table<InThread, Proposal> = store.Table(),
+  pub proposals: store.Table<InThread, Proposal> = store.Table(),  // as last corrected
+  pub earlier_versions: store.Table<InProposal, Proposal> = store.Table(),
 
   // When someone gave up a name, by person and name. It stays theirs, since readers remember it.
   pub former_names: store.Table<(Text, Text), Moment> = store.Table(),

@@ -140,7 +140,7 @@ test "whoever has taken part keeps their row, and only they change their name" {
   expect is_allowed("rose", db => rename(edit db, "bo", "Bob"))
 
   var db = paused()
-  match each(0..9) {
+  match each(0..10) {
     0 => db.threads.insert(2, thread_by("bo"))
     1 => db.replies.insert((1, 2), post_by("bo"))
     2 => db.time_outs.put((1, 1), time_out_by("bo"))
@@ -149,6 +149,7 @@ test "whoever has taken part keeps their row, and only they change their name" {
     5 => db.proposals.insert((1, 2), proposal_by("bo"))
     6 => db.votes.insert((1, "bo"), 1)
     7 => db.proposals.insert((1, 2), Proposal { ..proposal_by("ann"), duties: [duty_for("bo")] })
+    8 => db.earlier_versions.insert((1, 1, 1), proposal_naming(:sibling("bo"), "ann"))
     else => close(edit db, :settled("bo", "Ann pays."))
   }
 
@@ -213,13 +214,14 @@ test "nobody replies during a pause" {
 }
 
 test "whoever calls a time-out can't slip in a last word with it" {
-  last_word = each(0..4)
+  last_word = each(0..5)
   expect not is_allowed("ann", db => {
     db.time_outs.put((1, 1), time_out_by("ann"))
     match last_word {
       0 => db.replies.put((1, 2), post_by("ann"))
       1 => db.proposals.put((1, 2), proposal_by("ann"))
       2 => db.votes.put((1, "ann"), 1)
+      3 => correct(edit db)
       else => close(edit db, :withdrawn)
     }
   })
@@ -317,12 +319,81 @@ test "only its author changes a statement, and only during its pause" {
 
 fn proposal_by(author_id: Str) -> Proposal { Proposal { author_id, terms: "Split it.", at: noon } }
 
-test "a proposal is in a sibling's own name, goes in an open thread, and never changes" {
+test "a proposal is in a sibling's own name, and goes in an open thread" {
   expect is_allowed("bo", db => db.proposals.put((1, 2), proposal_by("bo")))
   expect not is_allowed("bo", db => db.proposals.put((1, 2), proposal_by("ann")))
   expect not is_allowed("rose", db => db.proposals.put((1, 2), proposal_by("rose")))
   expect not is_allowed("bo", noon, paused(), db => db.proposals.put((1, 2), proposal_by("bo")))
   expect not is_allowed("bo", db => db.proposals.put((1, 1), proposal_by("bo")))
+}
+
+fn correction_by(author_id: Str, at: Moment = noon) -> Proposal {
+  Proposal { author_id, terms: "Share it.", at }
+}
+
+// Replaces a proposal in thread 1, and keeps the version that it had.
+fn correct(edit db: State, take proposal: Proposal = correction_by("ann"), number: Int = 1) {
+  was = db.proposals.get((1, number)) else panic("there's no such proposal")
+  db.earlier_versions.put((1, number, db.version_of((1, number))), was)
+  db.proposals.put((1, number), proposal)
+}
+
+test "only its author corrects a proposal, and it stays theirs" {
+  (user_id, author_id) = (each("ann", "bo", "rose"), each("ann", "bo", "rose"))
+  expect is_allowed(user_id, db => correct(edit db, correction_by(author_id)))
+    == (user_id == "ann" and author_id == "ann")
+}
+
+test "a correction is made by a sibling, in an open thread, and isn't backdated" {
+  var db = sample(), now: Moment = noon
+  match each(0..4) {
+    0 => db.people.put("ann", Person { name: "Ann", role: :moderator })
+    1 => db = paused()
+    2 => close(edit db, :withdrawn)
+    else => now = deadline
+  }
+
+  expect not is_allowed("ann", now, db, after => correct(edit after, correction_by("ann", now)))
+  expect not is_allowed("ann", noon + 1h, after => correct(edit after))
+}
+
+test "a correction keeps the version that it replaces, which never changes" {
+  var db = sample()
+  correct(edit db)
+  (next, forged) = (proposal_by("ann"), Proposal { ..proposal_by("ann"), terms: "Bo pays." })
+  slip = each(0..7)
+  expect is_allowed("ann", noon, db, after => {
+    correct(edit after, next)
+    match slip {
+      0 => after.earlier_versions.remove((1, 1, 2))
+      1 => after.earlier_versions.put((1, 1, 2), forged)
+      2 => after.earlier_versions.remove((1, 1, 1))
+      3 => after.earlier_versions.put((1, 1, 1), forged)
+      4 => after.earlier_versions.put((1, 1, 3), forged)
+      5 => after.proposals.remove((1, 1))
+      else => {}
+    }
+  }) == (slip == 6)
+
+  expect not is_allowed("ann", noon, db, after => after.earlier_versions.put((1, 1, 2), forged))
+}
+
+test "a correction takes away its proposal's backing, and no other" {
+  var db = backed_by(["ann"])
+  db.proposals.insert((1, 2), proposal_by("ann"))
+  (backed, left) = (each(1, 2), each(none, some(1), some(2)))
+  db.votes.insert((1, "bo"), backed)
+  expect is_allowed("ann", noon, db, after => {
+    correct(edit after)
+    after.votes.remove((1, "ann"))
+    if left is some(number) {
+      after.votes.put((1, "bo"), number)
+    } else {
+      after.votes.remove((1, "bo"))
+    }
+  }) == ((backed, left) is (1, none) | (2, some(2)))
+
+  expect not is_allowed("ann", noon, db, after => after.votes.remove((1, "bo")))
 }
 
 fn duty_for(sibling_id: Str) -> Duty { Duty { sibling_id, text: "Drive" } }
@@ -605,6 +676,20 @@ test "each sibling has 50 proposals in a thread" {
     == (count == 49)
   expect is_allowed("ann", noon, db, after => after.proposals.put(next, proposal_by("ann")))
   expect is_allowed("bo", noon, db, after => after.proposals.put((2, 1), proposal_by("bo")))
+}
+
+test "each correction counts as one of its author's 50 proposals" {
+  var db = sample()
+  count = each(48, 49)
+  for _ in 0..count { correct(edit db, proposal_by("ann")) }
+  expect is_allowed("ann", noon, db, after => correct(edit after)) == (count == 48)
+  expect is_allowed("ann", noon, db, after => after.proposals.put((1, 2), proposal_by("ann")))
+    == (count == 48)
+  expect is_allowed("bo", noon, db, after => after.proposals.put((1, 2), proposal_by("bo")))
+  expect not is_allowed("ann", noon, db, after => {
+    correct(edit after)
+    after.proposals.put((1, 2), proposal_by("ann"))
+  })
 }
 
 test "each person gives up 50 names at most" {
