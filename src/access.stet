@@ -76,6 +76,19 @@ pub fn proposals(db: State, _viewer: Viewer, thread_id: Int) -> List<(InThread, 
   db.proposals.all().under(thread_id).to_list()
 }
 
+pub fn proposal(db: State, _viewer: Viewer, key: InThread) -> Proposal {
+  db.proposals.get(key) else fail calls.not_found("There's no such proposal.")
+}
+
+// Gives them oldest first.
+pub fn earlier_versions(db: State, _viewer: Viewer, key: InThread) -> List<Proposal> {
+  db.earlier_versions.all().under(key).values()
+}
+
+pub fn may_correct(viewer: Viewer, found: Proposal) -> Bool {
+  viewer.role is :sibling and found.author_id == viewer.id
+}
+
 // Votes aren't secret.
 pub fn vote(db: State, _viewer: Viewer, thread_id: Int, sibling_id: Str) -> Int? {
   db.votes.get((thread_id, sibling_id))

@@ -5,6 +5,7 @@ import server/two_worlds
 import ./account { moderator, signed_in }
 import ./arrangements { back_new, revisit }
 import ./consent
+import ./corrections { correcting, in_words, offering }
 import ./main { play }
 import ./people { id_of, invited }
 import ./proposals { cost_of, dialysis, thread_with_proposals }
@@ -46,6 +47,7 @@ test "only a moderator can tell what someone's email address is" {
 
     // It can't work out the arguments for these by itself.
     id = thread_with_proposals(bo)
+    _ = bo.send(correcting(bo, id, in_words("Sell the car.")))
     number = bo.send(Server.time_outs.call(id))
     _ = bo.send(writing(id, "I'm sorry."))
     bo.send(Server.time_outs.set_ready(id, number, true))
@@ -69,10 +71,9 @@ fn set_up_people(name: Str) -> Customer {
   ray.send(Server.consent.answer(1, 1, :declined))
   sibling.send(Server.consent.set_paid(1, 0, true))
   (cost, duty) = (cost_of("3", :one_off, [(name, "1"), ("funds", "2")]), dialysis(name))
-  _ = sibling.send(Server.proposals.add(revisit(sibling, 1, 20), "Share it.", cost, [
-    copy duty,
-    duty,
-  ]))
+  (revisit_id, duties) = (revisit(sibling, 1, 20), List.filled(2, duty))
+  _ = sibling.send(Server.proposals.add(revisit_id, "Share it.", cost, duties))
+  _ = sibling.send(correcting(sibling, revisit_id, offering(cost, duties)))
   paused_id = thread_with_proposals(sibling, 15)
   moderator()
     .send(Server.time_outs.end_early(paused_id, ray.send(Server.time_outs.call(paused_id))))

@@ -4,7 +4,7 @@ import server/backend { Tx, User }
 import server/members { Members }
 import ../share/limits { most_duties }
 import ../share/money { amount_hint, dollars }
-import ./access
+import ./access { Viewer }
 import ./arrangements { Party }
 import ./closing
 import ./commitments { Cost, Duty, Holder, Schedule, Share }
@@ -49,6 +49,22 @@ spec fn read_as(typed: [NewShare], parts: [Share]) -> Bool {
   }
 }
 
+pub spec fn are_valid(db: State, accounts: Members, cost: NewCost?, duties: [Duty]) -> Bool {
+  duties.size <= 10
+    and (every duty in duties { db.may_name(accounts, duty.sibling_id) })
+    and if cost is some(typed) { typed.is_valid(db, accounts) }
+}
+
+pub spec fn is_as_given(saved: Proposal, terms: Str, cost: NewCost?, duties: [Duty]) -> Bool {
+  saved.terms == terms
+    and saved.duties == duties
+    and if cost is some(typed) {
+      saved.cost is some(it) and typed.reads_as(it)
+    } else {
+      saved.cost is none
+    }
+}
+
 // Returns the proposal's number in its thread.
 export mutation add(
   user: User,
@@ -62,35 +78,38 @@ export mutation add(
   spec was = old db
   spec now = old tx.now
   spec has_room = was.proposals_by(thread_id, user.id) < 50
-  spec accounts = old tx.members
-  spec is_valid = duties.size <= 10
-    and (every duty in duties { was.may_name(accounts, duty.sibling_id) })
-    and if cost is some(typed) { typed.is_valid(was, accounts) }
+  spec is_valid = are_valid(was, old tx.members, cost, duties)
   claim succeeds
     == (was.role_of(user.id) is some(:sibling)
       and was.is_open(thread_id, now)
       and has_room
       and is_valid)
   claim if succeeds {
-    db.proposals.row((thread_id, result)) is some(saved)
-      and saved.terms == terms
-      and saved.duties == duties
-      and if cost is some(typed) {
-        saved.cost is some(it) and typed.reads_as(it)
-      } else {
-        saved.cost is none
-      }
+    db.proposals.row((thread_id, result)) is some(saved) and is_as_given(saved, terms, cost, duties)
   }
 
   sibling = access.viewer_as(db, user, :sibling)
-  access.check_open(db, sibling, thread_id, tx.now)
-  shares.check_proposal(db, thread_id, sibling.id)
-  checked = if cost is some(typed) { some(checked_cost(db, tx.members, typed)) } else { none }
-  check_duties(db, tx.members, duties)
+  proposal = checked(db, tx, sibling, thread_id, terms, cost, duties)
   number = db.proposals.count_under(thread_id) + 1
-  proposal = Proposal { author_id: sibling.id, terms, at: tx.now, cost: checked, duties }
   db.proposals.insert((thread_id, number), proposal)
   number
+}
+
+// Gives the row to save, for a new proposal or a correction, or else refuses it.
+pub fn checked(
+  db: State,
+  tx: Tx,
+  author: Viewer,
+  thread_id: Int,
+  terms: Terms,
+  typed: NewCost?,
+  duties: List<Duty>,
+) -> Proposal {
+  access.check_open(db, author, thread_id, tx.now)
+  shares.check_proposal(db, thread_id, author.id)
+  cost = if typed is some(it) { some(checked_cost(db, tx.members, it)) } else { none }
+  check_duties(db, tx.members, duties)
+  Proposal { author_id: author.id, terms, at: tx.now, cost, duties }
 }
 
 const only_siblings = "Choose a sibling who has accepted their invitation."

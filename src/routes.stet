@@ -7,6 +7,7 @@ import ./account_mail
 import ./closing
 import ./consent
 import ./conversation
+import ./corrections
 import ./family
 import ./news
 import ./people
@@ -32,6 +33,7 @@ pub fn add(edit router: backend.Router) {
   closing.add_routes(edit router)
   consent.add_routes(edit router)
   conversation.add_routes(edit router)
+  corrections.add_routes(edit router)
   family.add_routes(edit router)
   people.add_routes(edit router)
   plan.add_routes(edit router)

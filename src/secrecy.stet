@@ -7,9 +7,10 @@ import ./account
 import ./closing
 import ./consent
 import ./conversation
+import ./corrections
 import ./family
 import ./plan
-import ./state { InPause, State, Statement }
+import ./state { InPause, InThread, State, Statement }
 import ./threads
 
 // Writing a statement, revising it, or with no row, removing it.
@@ -54,6 +55,7 @@ pub fn other_queries_ignore_statements(
   user: User,
   now: Now,
   id: Int?,
+  key: InThread,
 ) -> ProofOnly<Bool> fails nothing {
   claim result
 
@@ -61,6 +63,7 @@ pub fn other_queries_ignore_statements(
     outcome(() => account.me(user, db)),
     outcome(() => closing.records(user, db)),
     outcome(() => consent.asked_of_me(user, db)),
+    outcome(() => corrections.offer(user, db, key.0, key.1)),
     outcome(() => family.roster(user, db, now)),
     outcome(() => family.settings(user, db)),
     outcome(() => plan.read(user, db, now)),
@@ -73,6 +76,7 @@ pub fn other_queries_ignore_statements(
     outcome(() => account.me(user, db)),
     outcome(() => closing.records(user, db)),
     outcome(() => consent.asked_of_me(user, db)),
+    outcome(() => corrections.offer(user, db, key.0, key.1)),
     outcome(() => family.roster(user, db, now)),
     outcome(() => family.settings(user, db)),
     outcome(() => plan.read(user, db, now)),

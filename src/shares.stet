@@ -30,7 +30,9 @@ pub fn check_reply(db: State, thread_id: Int, author_id: Str, text: Str) {
 
 pub fn check_proposal(db: State, thread_id: Int, author_id: Str) {
   if db.proposals_by(thread_id, author_id) >= thread_proposals {
-    fail calls.invalid("You can make up to {thread_proposals} proposals in a thread.")
+    fail calls.invalid(
+      "You can make up to {thread_proposals} proposals in a thread, counting each correction."
+    )
   }
 }
 

@@ -1,0 +1,159 @@
+import test_tabs { css }
+import server/scenarios { TestClient }
+import ./account { moderator }
+import ./arrangements { three_siblings, wait_past }
+import ./consent { standings }
+import ./conversation
+import ./main { play }
+import ./people { id_of }
+import ./proposals { aide, cost_of, dialysis, support }
+import ./threads { start_thread }
+
+with scenarios
+
+pub fn in_words(terms: Terms) -> Offer { Offer { terms, cost: none, duties: [] } }
+
+pub fn offering(cost: NewCost?, duties: [Duty] = [], terms: Terms = "Hire the aide.") -> Offer {
+  rows = duties.map(it => DutyRow { id: 0, sibling_id: it.sibling_id, text: it.text })
+  Offer { terms, cost, duties: rows }
+}
+
+// The call that a form would make, if it were opened now and changed to this.
+pub fn correcting(
+  reader: TestClient,
+  thread_id: Int,
+  typed: Offer,
+  number: Int = 1,
+) -> calls.ExportCall<Offer> {
+  shown = reader.send(Server.corrections.offer(thread_id, number))
+  Server.corrections.save(thread_id, number, Edit.of(shown, typed))
+}
+
+// Starts a thread that's due on March 9, in which proposal 1 is the aide.
+fn propose_aide(author: TestClient, cost: NewCost? = none, duties: List<Duty> = []) -> Int {
+  id = start_thread(author, 9)
+  _ = author.send(Server.proposals.add(id, "Hire the aide.", cost else aide(), duties))
+  id
+}
+
+// The aide, with Bo's and Cy's shares the other way round.
+fn swapped() -> NewCost {
+  cost_of("2,400", :monthly, [("Ann", "600"), ("Bo", "1,200"), ("Cy", "600")])
+}
+
+const unchanged = "You haven't changed anything, so there's nothing to correct."
+
+test "a proposal that's decided is in the record and the plan as last corrected" with test_tabs {
+  play(() => {
+    (ann, bo, cy) = three_siblings()
+    id = propose_aide(cy)
+    _ = cy.send(correcting(cy, id, in_words("Ask the neighbor instead")))
+    for sibling in [copy ann, bo, cy] { sibling.send(Server.proposals.back(id, 1)) }
+    tab = ann.open_tab("/decisions")
+    expect tab.texts(css(".verdict .prose")) == ["Ask the neighbor instead"]
+    expect tab.count(css(".cost, .item")) == 0
+    tab.click("Plan")
+    expect tab.count(css(".pledge")) == 4 and tab.count(css(".item")) == 0
+  })
+}
+
+test "a correction takes away its backing, so nobody agrees to a share that they didn't back" {
+  play(() => {
+    (ann, bo, cy) = three_siblings()
+    id = propose_aide(cy)
+    _ = ann.send(Server.proposals.add(id, "Wait until May"))
+    for (sibling, number) in [(copy ann, 2), (bo, 1), (copy cy, 1)] {
+      sibling.send(Server.proposals.back(id, number))
+    }
+
+    other = start_thread(ann)
+    ann.send(Server.proposals.back(other, ann.send(Server.proposals.add(other, "Sell the car."))))
+    _ = cy.send(correcting(cy, id, offering(swapped())))
+    expect ann.send(Server.conversation.read(id)).proposals.map(it => it.backers.join(""))
+      == ["", "Ann"]
+    expect ann.send(Server.conversation.read(other)).proposals[0].backers == ["Ann"]
+
+    for sibling in [copy ann, cy] { sibling.send(Server.proposals.back(id, 1)) }
+    wait_past(9)
+    expect standings(ann, id) == [:agreed, :asked, :agreed]
+  })
+}
+
+test "someone who has been removed can't be named in a correction, and loses their backing too" {
+  play(() => {
+    (ann, bo, cy) = three_siblings()
+    id = propose_aide(cy)
+    bo.send(Server.proposals.back(id, 1))
+    moderator().send(Server.people.set_removed(id_of("Bo"), true))
+    expect cy.send(correcting(cy, id, offering(swapped()))) fails e
+      and e.field == "cost.shares[1].amount"
+    expect support(ann, id) == "1 of 3"
+    _ = cy.send(correcting(cy, id, in_words("Sell the car.")))
+    expect support(ann, id) == "0 of 3"
+  })
+}
+
+test "a correction is checked as a new proposal is, and one that's refused keeps the backing" {
+  play(() => {
+    (ann, _, cy) = three_siblings()
+    id = propose_aide(cy, aide(), [dialysis()])
+    ann.send(Server.proposals.back(id, 1))
+    reordered = cost_of("2400.0", :monthly, [("Cy", "$1200"), ("Bo", "600"), ("Ann", "600.00")])
+    only_siblings = "Choose a sibling who has accepted their invitation."
+    refusals: List<(Offer, Str)> = [
+      (offering(NewCost { ..aide(), amount: "2,300" }), "The shares are $100.00 over."),
+      (offering(cost_of("1", :one_off, [("Moderator", "1")])), only_siblings),
+      (offering(none, [dialysis("Moderator")]), only_siblings),
+      (offering(none, List.filled(11, dialysis())), "A proposal can have up to 10 duties."),
+      (offering(aide(), [dialysis()]), unchanged),
+      (offering(reordered, [dialysis()]), unchanged),
+    ]
+
+    was = ann.send(Server.conversation.read(id))
+    for (typed, message) in refusals {
+      expect cy.send(correcting(cy, id, typed)) fails e and e.message == message
+    }
+
+    expect cy.send(Server.corrections.save(id, 2, Edit.of(in_words("A"), in_words("B")))) fails e
+      and e.kind is :not_found
+    expect ann.send(Server.conversation.read(id)) == was
+  })
+}
+
+test "changing any one part is a correction" {
+  play(() => {
+    (_, _, cy) = three_siblings()
+    id = propose_aide(cy, aide(), [dialysis()])
+    with_funds =
+      cost_of("2,401", :monthly, [("Ann", "600"), ("Bo", "600"), ("Cy", "1,200"), ("funds", "1")])
+    for typed in [
+      offering(aide(), [dialysis()], "Hire the aide!"),
+      offering(NewCost { ..aide(), schedule: :one_off }, [dialysis()]),
+      offering(swapped(), [dialysis()]),
+      offering(with_funds, [dialysis()]),
+      offering(none, [dialysis()]),
+      offering(aide(), [dialysis("Ann")]),
+      offering(aide(), [Duty { ..dialysis(), text: "Drive on Mondays" }]),
+      offering(aide()),
+    ] {
+      _ = cy.send(correcting(cy, id, typed))
+      _ = cy.send(correcting(cy, id, offering(aide(), [dialysis()])))
+    }
+  })
+}
+
+test "each correction counts as one of its author's 50 proposals" {
+  play(() => {
+    (ann, _, cy) = three_siblings()
+    id = propose_aide(cy)
+    for count in 1..=49 {
+      _ = cy.send(correcting(cy, id, in_words(Terms.of("Plan {count}") else never)))
+    }
+
+    limit = "You can make up to 50 proposals in a thread, counting each correction."
+    expect cy.send(correcting(cy, id, in_words("Plan 50"))) fails e and e.message == limit
+    expect cy.send(Server.proposals.add(id, "Another.")) fails e and e.message == limit
+    expect ann.send(Server.proposals.add(id, "Mine.")) == 2
+    _ = cy.send(correcting(cy, propose_aide(cy), in_words("Elsewhere.")))
+  })
+}
