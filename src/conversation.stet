@@ -31,18 +31,22 @@ pub data Pause {
   am_ready: Bool,
 }
 
+pub data Version { terms: Text, arrangement: Arrangement, at: Moment }
+
+// `earlier` has the versions that were corrected, oldest first.
 pub data Proposal {
   key number: Int,
   author: Text,
   terms: Text,
   arrangement: Arrangement,
   at: Moment,
+  earlier: List<Version>,
   backers: List<Text>,
   is_backed_by_me: Bool,
 }
 
-// Marks where a proposal was made, without sending all of it a second time.
-pub data Mention { number: Int, author: Text, at: Moment }
+// Marks where a proposal was made or corrected, without sending all of it a second time.
+pub data Mention { number: Int, author: Text, is_correction: Bool, at: Moment }
 
 pub type Entry = reply(Said) | proposal(Mention) | time_out(Pause)
 
@@ -175,11 +179,19 @@ fn entries(
   replies = access.replies(db, viewer, thread_id).map(post => Entry.reply(said(db, viewer, post)))
   time_outs = access.time_outs(db, viewer, thread_id)
     .map(((key, time_out)) => Entry.time_out(pause(db, viewer, key, time_out, readable, now)))
-  made = access.proposals(db, viewer, thread_id).map((((_, number), it)) => {
-    Entry.proposal(Mention { number, author: db.person(it.author_id).name, at: it.at })
-  })
-
+  made = mentions(db, viewer, thread_id).map(it => Entry.proposal(it))
   (replies + made + time_outs).sorted_by(entry => entry.at())
+}
+
+fn mentions(db: State, viewer: Viewer, thread_id: Int) -> List<Mention> {
+  var found = List<Mention>()
+  for (key, latest) in access.proposals(db, viewer, thread_id) {
+    author = db.person(latest.author_id).name
+    times = access.earlier_versions(db, viewer, key).map(it => it.at) + [latest.at]
+    for i, at in times { found.push(Mention { number: key.1, author, is_correction: i > 0, at }) }
+  }
+
+  found
 }
 
 fn pause(
@@ -259,6 +271,9 @@ fn proposals(db: State, viewer: Viewer, thread_id: Int) -> List<Proposal> {
       terms: proposal.terms,
       arrangement: arrangements.proposed(db, proposal),
       at: proposal.at,
+      earlier: access.earlier_versions(db, viewer, (thread_id, number)).map(it => {
+        Version { terms: it.terms, arrangement: arrangements.proposed(db, it), at: it.at }
+      }),
       backers: backers.map(((_, person)) => person.name),
       is_backed_by_me: backers.any(((id, _)) => id == viewer.id),
     }

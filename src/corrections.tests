@@ -1,10 +1,11 @@
 import test_tabs { css }
-import server/scenarios { TestClient }
+import server/scenarios { TestClient, checkpoint, kill, start, wait }
 import ./account { moderator }
 import ./arrangements { three_siblings, wait_past }
 import ./consent { standings }
 import ./conversation
 import ./main { play }
+import ./news { subjects }
 import ./people { id_of }
 import ./proposals { aide, cost_of, dialysis, support }
 import ./threads { start_thread }
@@ -155,5 +156,57 @@ test "each correction counts as one of its author's 50 proposals" {
     expect cy.send(Server.proposals.add(id, "Another.")) fails e and e.message == limit
     expect ann.send(Server.proposals.add(id, "Mine.")) == 2
     _ = cy.send(correcting(cy, propose_aide(cy), in_words("Elsewhere.")))
+  })
+}
+
+test "each correction is noted and counts as new, and its earlier versions can be read"
+    with test_tabs {
+  play(() => {
+    (ann, bo, _) = three_siblings()
+    id = start_thread(ann, 9)
+    _ = ann.send(Server.proposals.add(id, "Get a ramp"))
+    _ = bo.send(Server.proposals.add(id, "Wait until May"))
+    wait(30m)
+    bo.open_tab("/threads/{id}").close()
+    since = checkpoint()
+    cost = cost_of("900", :one_off, [("Ann", "300"), ("Bo", "300"), ("Cy", "300")])
+    for (delay, name) in [(30m, "Bo"), (1h, "Cy")] {
+      wait(delay)
+      duty = Duty { sibling_id: id_of(name), text: "Get two quotes" }
+      _ = ann.send(correcting(ann, id, offering(cost, [duty], "Get a ramp")))
+    }
+
+    if each(false, true) {
+      kill()
+      start([])
+    }
+
+    expect subjects("bo", since).is_empty() and since.outgoing_calls("MAIL").is_empty()
+    tab = bo.open_tab("/")
+    expect tab.texts(css(".badge.new")) == ["2 new"]
+    tab.click("Who pays?")
+    expect tab.texts(css(".proposal > .prose")) == ["Get a ramp", "Wait until May"]
+    expect tab.texts(css(".proposal > .items .what")).last() == "Cy Get two quotes"
+    expect tab.texts(css(".corrected"))
+      == ["Corrected Mon, Mar 1 at 11:00 AM. Only backing since then counts."]
+    expect tab.texts(css(".proposal-note")) == [
+      "Ann made proposal 1",
+      "Bo made proposal 2",
+      "Ann corrected proposal 1",
+      "Ann corrected proposal 1",
+    ]
+
+    tab.click("2 earlier versions")
+    expect tab.texts(css(".version :is(small, p, .what)")) == [
+      "Written Mon, Mar 1 at 9:00 AM",
+      "Get a ramp",
+      "Written Mon, Mar 1 at 10:00 AM",
+      "Get a ramp",
+      "Cost: $900.00 one-off",
+      "Ann $300.00 one-off",
+      "Bo $300.00 one-off",
+      "Cy $300.00 one-off",
+      "Bo Get two quotes",
+    ]
   })
 }

@@ -7,7 +7,8 @@ import ./state { State }
 // again as it ends. Statements don't count, or the number would give them away.
 pub fn event_count(db: State, thread_id: Int, now: Moment) -> Int {
   pauses = db.time_outs_in(thread_id).sum(time_out => if time_out.is_running(now) { 1 } else { 2 })
-  1 + db.replies.count_under(thread_id) + db.proposals.count_under(thread_id) + pauses
+  versions = db.proposals.count_under(thread_id) + db.earlier_versions.count_under(thread_id)
+  1 + db.replies.count_under(thread_id) + versions + pauses
 }
 
 // `seen` is the count that the page has shown, so that whatever came since still counts as new.

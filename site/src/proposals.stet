@@ -5,6 +5,7 @@ import widgets/dialog
 import ../../src/conversation { Conversation, Mention, Proposal }
 import ../../src/proposals
 import ./items { ArrangementView, sentences }
+import ./moments
 import ./proposal_form { ProposalForm }
 
 pub view ProposalsCard(thread: Conversation) {
@@ -54,6 +55,7 @@ view ProposalView(proposal: Proposal, thread: Conversation, may_vote: Bool) {
     <p class="prose">{proposal.terms}</p>
     <ArrangementView thread_id={thread.id} arrangement={proposal.arrangement}/>
     <small class="muted">"Proposal {proposal.number}, from {proposal.author}"</small>
+    if not proposal.earlier.is_empty() { <EarlierVersions proposal={proposal} thread_id={thread.id}/> }
     <div class="meter" aria-hidden="true">
       for i in 0..thread.sibling_count { <span class.filled={i < proposal.backers.size}></span> }
     </div>
@@ -83,10 +85,29 @@ view ProposalView(proposal: Proposal, thread: Conversation, may_vote: Bool) {
   </article>
 }
 
-// Marks the point in the conversation at which a proposal was made.
+view EarlierVersions(proposal: Proposal, thread_id: Int) {
+  <p class="corrected">
+    <span class="badge warning">"Corrected"</span>
+    " "
+    <small class="muted">"{moments.day_and_time(proposal.at)}. Only backing since then counts."</small>
+  </p>
+  <details class="earlier">
+    <summary>{proposal.earlier.size.with_noun("earlier version", "earlier versions")}</summary>
+    for i, version in proposal.earlier key i {
+      <div class="version">
+        <small class="muted">"Written {moments.day_and_time(version.at)}"</small>
+        <p class="prose">{version.terms}</p>
+        <ArrangementView thread_id={thread_id} arrangement={version.arrangement}/>
+      </div>
+    }
+  </details>
+}
+
+// Marks the point in the conversation at which a proposal was made or corrected.
 pub view ProposalNote(proposal: Mention) {
   <p class="proposal-note muted">
-    <Icon name={icons.lightbulb}/>
-    <span>"{proposal.author} made " <a href="#proposals">"proposal {proposal.number}"</a></span>
+    <Icon name={if proposal.is_correction { icons.pencil } else { icons.lightbulb }}/>
+    verb = if proposal.is_correction { "corrected" } else { "made" }
+    <span>"{proposal.author} {verb} " <a href="#proposals">"proposal {proposal.number}"</a></span>
   </p>
 }
