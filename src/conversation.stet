@@ -188,7 +188,9 @@ fn mentions(db: State, viewer: Viewer, thread_id: Int) -> List<Mention> {
   for (key, latest) in access.proposals(db, viewer, thread_id) {
     author = db.person(latest.author_id).name
     times = access.earlier_versions(db, viewer, key).map(it => it.at) + [latest.at]
-    for i, at in times { found.push(Mention { number: key.1, author, is_correction: i > 0, at }) }
+    for i, at in times {
+      found.push(Mention { number: key.1, author, is_correction: i > 0, at })
+    }
   }
 
   found

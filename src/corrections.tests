@@ -1,5 +1,7 @@
+import calls { Seen }
+import tasks
 import test_tabs { css }
-import server/scenarios { TestClient, checkpoint, kill, start, wait }
+import server/scenarios { TestClient, becomes_true, checkpoint, kill, start, wait }
 import ./account { moderator }
 import ./arrangements { three_siblings, wait_past }
 import ./consent { standings }
@@ -49,7 +51,7 @@ test "a proposal that's decided is in the record and the plan as last corrected"
     (ann, bo, cy) = three_siblings()
     id = propose_aide(cy)
     _ = cy.send(correcting(cy, id, in_words("Ask the neighbor instead")))
-    for sibling in [copy ann, bo, cy] { sibling.send(Server.proposals.back(id, 1)) }
+    for sibling in [copy ann, bo, cy] { sibling.send(Server.proposals.back(id, 1, Seen.of(2))) }
     tab = ann.open_tab("/decisions")
     expect tab.texts(css(".verdict .prose")) == ["Ask the neighbor instead"]
     expect tab.count(css(".cost, .item")) == 0
@@ -74,7 +76,7 @@ test "a correction takes away its backing, so nobody agrees to a share that they
       == ["", "Ann"]
     expect ann.send(Server.conversation.read(other)).proposals[0].backers == ["Ann"]
 
-    for sibling in [copy ann, cy] { sibling.send(Server.proposals.back(id, 1)) }
+    for sibling in [copy ann, cy] { sibling.send(Server.proposals.back(id, 1, Seen.of(2))) }
     wait_past(9)
     expect standings(ann, id) == [:agreed, :asked, :agreed]
   })
@@ -208,5 +210,67 @@ test "each correction is noted and counts as new, and its earlier versions can b
       "Cy $300.00 one-off",
       "Bo Get two quotes",
     ]
+  })
+}
+
+test "backing is refused unless it's for the latest version" {
+  play(() => {
+    (ann, _, cy) = three_siblings()
+    id = propose_aide(cy)
+    for cost in [swapped(), aide()] { _ = cy.send(correcting(cy, id, offering(cost))) }
+    for version in [1, 2, 4] {
+      expect ann.send(Server.proposals.back(id, 1, Seen.of(version))) fails e
+        and e.message == "That proposal has just been corrected. Read it again before you back it."
+    }
+
+    expect support(ann, id) == "0 of 3"
+    ann.send(Server.proposals.back(id, 1, Seen.of(3)))
+    expect support(ann, id) == "1 of 3"
+  })
+}
+
+test "a press that a correction has overtaken backs nothing, and the next one does" with test_tabs {
+  play(() => {
+    (ann, bo, cy) = three_siblings()
+    id = propose_aide(cy)
+    is_asked_first = each(false, true)
+    if is_asked_first {
+      for sibling in [copy ann, copy cy] { sibling.send(Server.proposals.back(id, 1)) }
+    }
+
+    tab = bo.open_tab("/threads/{id}")
+    if is_asked_first { tab.click("Back proposal 1") }
+    _ = cy.send(correcting(cy, id, offering(swapped())))
+    expect becomes_true(10s, () => tab.count(css(".corrected")) == 1)
+    tab.click(if is_asked_first { "Agree and close" } else { "Back proposal 1" })
+    expect support(ann, id) == "0 of 3"
+    expect tab.has_text(css("#notices"), "this has changed since you opened it")
+    tab.click("Back proposal 1")
+    expect support(ann, id) == "1 of 3"
+  })
+}
+
+test "if the last vote races a correction, only what everyone backed is decided" {
+  play(() => {
+    (ann, bo, cy) = three_siblings()
+    id = propose_aide(cy)
+    for sibling in [copy ann, copy cy] { sibling.send(Server.proposals.back(id, 1)) }
+    rivals = [correcting(cy, id, in_words("Bo pays.")), correcting(cy, id, in_words("Ann pays."))]
+    simulate(only: [], () => {
+      are_saved = tasks.map_index(3, i => match i {
+        2 => bo.post_call(Server.proposals.back(id, 1)).status() == 200
+        else => cy.post_call(rivals[i]).status() == 200
+      })
+
+      thread = ann.send(Server.conversation.read(id))
+      shown = thread.proposals[0]
+      expect (thread.is_closed, shown.terms, shown.earlier.size, shown.backers.size)
+        == match are_saved {
+          [true, false, false] => (false, "Bo pays.", 1, 0)
+          [false, true, false] => (false, "Ann pays.", 1, 0)
+          [false, false, true] => (true, "Hire the aide.", 0, 3)
+          else => panic("{are_saved}")
+        }
+    })
   })
 }

@@ -1,5 +1,5 @@
 // Proposals, and which one each sibling backs.
-import calls
+import calls { Seen }
 import server/backend { Tx, User }
 import server/members { Members }
 import ../share/limits { most_duties }
@@ -166,12 +166,23 @@ fn check_duties(db: State, accounts: Members, duties: [Duty]) {
   }
 }
 
-// Backs a proposal in place of any other, or with none takes the caller's backing away. A proposal
-// never changes, so its number says all that they're agreeing to.
-export mutation back(user: User, edit db: State, edit tx: Tx, thread_id: Int, choice: Int?) {
+// Backs a proposal in place of any other, or with none takes the caller's backing away. A version
+// never changes, so the proposal's number and its version say all that they're agreeing to.
+export mutation back(
+  user: User,
+  edit db: State,
+  edit tx: Tx,
+  thread_id: Int,
+  choice: Int?,
+  version: Seen<Int> = Seen.of(1),
+) {
   spec was = old db
   spec now = old tx.now
-  spec is_on_offer = if choice is some(it) { was.proposals.row((thread_id, it)) is not none }
+  spec is_on_offer = if choice is some(it) {
+    was.proposals.row((thread_id, it)) is not none
+      and version.value == was.version_of((thread_id, it))
+  }
+
   claim succeeds
     == (was.role_of(user.id) is some(:sibling) and was.is_open(thread_id, now) and is_on_offer)
   claim if succeeds { db.votes.row((thread_id, user.id)) == choice }
@@ -179,7 +190,11 @@ export mutation back(user: User, edit db: State, edit tx: Tx, thread_id: Int, ch
   sibling = access.viewer_as(db, user, :sibling)
   access.check_open(db, sibling, thread_id, tx.now)
   number = choice else return db.votes.remove((thread_id, sibling.id))
-  if not db.proposals.has((thread_id, number)) { fail calls.not_found("There's no such proposal.") }
+  _ = access.proposal(db, sibling, (thread_id, number))
+  version.check_unchanged(
+    db.version_of((thread_id, number)),
+    message: "That proposal has just been corrected. Read it again before you back it.",
+  )
   db.votes.put((thread_id, sibling.id), number)
   closing.close_if_agreed(edit db, edit tx, thread_id)
 }

@@ -1,4 +1,5 @@
 // The proposals beside a conversation, with who backs each.
+import calls
 import icons { Icon }
 import locale
 import widgets/dialog
@@ -40,7 +41,10 @@ pub view ProposalsCard(thread: Conversation) {
 }
 
 view ProposalView(proposal: Proposal, thread: Conversation, may_vote: Bool) {
+  live decision = calls.deciding_on(proposal.earlier.size + 1)
+
   fn back() {
+    version = @decision.seen  // The question keeps its words, even if they're corrected meanwhile.
     if proposal.backers.size + 1 == thread.sibling_count {
       question = "Yours is the last vote that it needs"
       outcome = "“{proposal.terms}” becomes the family's decision, and the thread closes."
@@ -48,14 +52,16 @@ view ProposalView(proposal: Proposal, thread: Conversation, may_vote: Bool) {
       if not await dialog.confirm(question, detail, accept: "Agree and close") { return }
     }
 
-    await Server.proposals.back(thread.id, proposal.number)
+    await Server.proposals.back(thread.id, proposal.number, version)
   }
 
   <article class="proposal" class.backed={proposal.is_backed_by_me}>
     <p class="prose">{proposal.terms}</p>
     <ArrangementView thread_id={thread.id} arrangement={proposal.arrangement}/>
     <small class="muted">"Proposal {proposal.number}, from {proposal.author}"</small>
-    if not proposal.earlier.is_empty() { <EarlierVersions proposal={proposal} thread_id={thread.id}/> }
+    if not proposal.earlier.is_empty() {
+      <EarlierVersions proposal={proposal} thread_id={thread.id}/>
+    }
     <div class="meter" aria-hidden="true">
       for i in 0..thread.sibling_count { <span class.filled={i < proposal.backers.size}></span> }
     </div>
@@ -89,7 +95,9 @@ view EarlierVersions(proposal: Proposal, thread_id: Int) {
   <p class="corrected">
     <span class="badge warning">"Corrected"</span>
     " "
-    <small class="muted">"{moments.day_and_time(proposal.at)}. Only backing since then counts."</small>
+    <small class="muted">
+      "{moments.day_and_time(proposal.at)}. Only backing since then counts."
+    </small>
   </p>
   <details class="earlier">
     <summary>{proposal.earlier.size.with_noun("earlier version", "earlier versions")}</summary>
