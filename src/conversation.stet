@@ -43,6 +43,7 @@ pub data Proposal {
   earlier: List<Version>,
   backers: List<Text>,
   is_backed_by_me: Bool,
+  is_mine: Bool,
 }
 
 // Marks where a proposal was made or corrected, without sending all of it a second time.
@@ -278,6 +279,7 @@ fn proposals(db: State, viewer: Viewer, thread_id: Int) -> List<Proposal> {
       }),
       backers: backers.map(((_, person)) => person.name),
       is_backed_by_me: backers.any(((id, _)) => id == viewer.id),
+      is_mine: proposal.author_id == viewer.id,
     }
   })
 }

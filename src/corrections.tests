@@ -1,16 +1,18 @@
 import calls { Seen }
 import tasks
-import test_tabs { css }
-import server/scenarios { TestClient, becomes_true, checkpoint, kill, start, wait }
-import ./account { moderator }
+import test_tabs { BrowserTab, css }
+import server/scenarios { TestClient, becomes_true, checkpoint, kill, move_clock, start, wait }
+import ./account { moderator, signed_in }
 import ./arrangements { three_siblings, wait_past }
 import ./consent { standings }
 import ./conversation
 import ./main { play }
 import ./news { subjects }
 import ./people { id_of }
+import ./plan { totals }
 import ./proposals { aide, cost_of, dialysis, support }
 import ./threads { start_thread }
+import ./time_outs
 
 with scenarios
 
@@ -272,5 +274,233 @@ test "if the last vote races a correction, only what everyone backed is decided"
           else => panic("{are_saved}")
         }
     })
+  })
+}
+
+// Opens the thread, and the form that corrects its first proposal.
+fn open_form(author: TestClient, id: Int) -> BrowserTab {
+  tab = author.open_tab("/threads/{id}")
+  tab.click("Correct proposal 1")
+  tab
+}
+
+test "shares that were the wrong way round are swapped, and the plan has them right"
+    with test_tabs {
+  play(() => {
+    (ann, bo, cy) = three_siblings()
+    id = propose_aide(cy, swapped())
+    tab = open_form(cy, id)
+    expect tab.is_focused("Your corrected proposal") and not tab.is_visible("Your proposal")
+    fields = [
+      "Your corrected proposal",
+      "Cost in dollars",
+      "Share for Ann",
+      "Share for Bo",
+      "Share for Cy",
+    ]
+    expect fields.map(it => tab.value(it))
+      == ["Hire the aide.", "$2,400.00", "$600.00", "$1,200.00", "$600.00"]
+    tab.type("Share for Bo", "600")
+    tab.type("Share for Cy", "1,200")
+    tab.click("Save correction")
+    expect tab.count(css(".correction")) == 0 and tab.is_visible("Your proposal")
+    expect tab.texts(css(".byline small")) == ["Proposal 1, from Cy"]
+      and tab.is_visible("Corrected")
+
+    roses = moderator().open_tab("/threads/{id}")
+    expect not roses.is_visible(css(".version"))
+    roses.click("1 earlier version")
+    expect roses.texts(css(".version .what"))
+      == ["Ann $600.00 a month", "Bo $1,200.00 a month", "Cy $600.00 a month"]
+
+    tab.click("Back proposal 1")
+    ann.open_tab("/threads/{id}").click("Back proposal 1")
+    last = bo.open_tab("/threads/{id}")
+    last.click("Back proposal 1")
+    last.click("Agree and close")
+    expect totals(ann)[..3] == ["Ann $600.00 $0.00", "Bo $600.00 $0.00", "Cy $1,200.00 $0.00"]
+  })
+}
+
+test "a refused correction stays in its form, and cancelling leaves the proposal as it was"
+    with test_tabs {
+  play(() => {
+    (_, _, cy) = three_siblings()
+    tab = open_form(cy, propose_aide(cy))
+    tab.type("Cost in dollars", "$2,500")
+    tab.click("Save correction")
+    expect tab.is_visible("The shares are $100.00 short.")
+      and tab.value("Cost in dollars") == "$2,500"
+    tab.type("Share for Bo", "1.005")
+    tab.click("Save correction")
+    expect tab.texts(css(".payer .field-error")) == [money.amount_hint]
+    tab.click("Cancel")
+    expect tab.texts(css(".cost")) == ["Cost: $2,400.00 a month"]
+    expect tab.count(css(".corrected, .correction")) == 0
+
+    tab.click("Correct proposal 1")
+    expect tab.value("Cost in dollars") == "$2,400.00"
+    tab.click("Save correction")
+    expect tab.is_visible(unchanged) and tab.count(css(".corrected")) == 0
+  })
+}
+
+test "the form adds, changes and takes out a cost and duties, and warns of lost backing"
+    with test_tabs {
+  play(() => {
+    (ann, bo, _) = three_siblings()
+    id = start_thread(ann, 9)
+    bo.send(Server.proposals.back(id, ann.send(Server.proposals.add(id, "Get a ramp"))))
+    tab = open_form(ann, id)
+    expect tab.is_visible("Saving takes away its backing, so Bo would have to back it again.")
+    tab.click("It has a cost")
+    tab.type("Cost in dollars", "900")
+    tab.type("How often", "One-off")
+    for name in ["Ann", "Bo", "Cy"] { tab.click(css(".payer label", text: name)) }
+    tab.click("Split equally")
+    for (number, text) in [(1, "Measure the step"), (2, "Get two quotes")] {
+      tab.click("Add a duty")
+      tab.type("Duty {number}", text)
+      tab.type("Who does duty {number}", "Bo")
+    }
+
+    tab.click("Save correction")
+    expect tab.texts(css(".proposal > .items .what")) == [
+      "Ann $300.00 one-off",
+      "Bo $300.00 one-off",
+      "Cy $300.00 one-off",
+      "Bo Measure the step",
+      "Bo Get two quotes",
+    ]
+
+    tab.click("Correct proposal 1")
+    expect tab.count(css(".correction .alert")) == 0
+    tab.click("Remove duty 1")
+    tab.type("Who does duty 1", "Cy")
+    tab.click("It has a cost")
+    tab.type("Your corrected proposal", "Price a ramp")
+    tab.click("Save correction")
+    expect tab.texts(css(".proposal > :is(.prose, .cost), .proposal > .items .what"))
+      == ["Price a ramp", "Cy Get two quotes"]
+  })
+}
+
+test "only its author corrects a proposal, and not during a pause or after the deadline"
+    with test_tabs {
+  play(() => {
+    (ann, bo, cy) = three_siblings()
+    id = propose_aide(cy)
+    for other in [ann, moderator()] {
+      theirs = other.open_tab("/threads/{id}")
+      expect theirs.count(css(".byline")) == 1 and theirs.count(css(".byline button")) == 0
+      expect other.send(correcting(other, id, in_words("Cy pays."))) fails e
+        and e.kind is :forbidden
+      theirs.close()
+    }
+
+    tab = open_form(cy, id)
+    tab.type("Your corrected proposal", "Hire her for a month.")
+    pause = bo.send(Server.time_outs.call(id))
+    tab.click("Save correction")
+    expect tab.is_visible("This thread is paused for a time-out, so that wasn't sent.")
+    expect cy.open_tab("/threads/{id}").count(css(".byline button")) == 0
+    moderator().send(Server.time_outs.end_early(id, pause))
+    tab.click("Save correction")
+    expect tab.texts(css(".proposal > .prose")) == ["Hire her for a month."]
+
+    tab.click("Correct proposal 1")
+    tab.type("Your corrected proposal", "Hire her for a year.")
+    move_clock(9 * 24h)
+    wait(5s)
+    tab.click("Save correction")
+    expect tab.is_visible("This thread has closed.")
+    expect tab.value("Your corrected proposal") == "Hire her for a year."
+    tab.click("Cancel")
+    tab.click("1 earlier version")
+    expect tab.texts(css(".version .prose")) == ["Hire the aide."]
+    expect tab.count(css(".byline button")) == 0
+  })
+}
+
+test "an author who is no longer a sibling can't correct their proposal" with test_tabs {
+  play(() => {
+    (_, _, cy) = three_siblings()
+    id = propose_aide(cy)
+    moderator().send(Server.people.set_role(id_of("Cy"), :moderator))
+    now_moderator = signed_in("Cy")
+    expect now_moderator.send(correcting(now_moderator, id, in_words("Ann pays."))) fails e
+      and e.message == "Only a sibling can do that."
+    expect now_moderator.open_tab("/threads/{id}").count(css(".byline button")) == 0
+  })
+}
+
+test "a former sibling's share and duty have to be given to someone else" with test_tabs {
+  play(() => {
+    (_, _, cy) = three_siblings()
+    id = propose_aide(cy, aide(), [dialysis()])
+    moderator().send(Server.people.set_removed(id_of("Bo"), true))
+    tab = open_form(cy, id)
+    tab.click("Save correction")
+    expect tab.texts(css(".payer:has(.field-error) label")) == ["Bo No longer a sibling"]
+    tab.click("Bo No longer a sibling")
+    tab.click("Save correction")
+    expect tab.is_visible("The shares are $600.00 short.")
+    tab.click("Split equally")
+    tab.click("Save correction")
+    expect tab.count(css(".duty-fields .field-error")) == 1
+    tab.type("Who does duty 1", "Ann")
+    tab.click("Save correction")
+    expect tab.texts(css(".proposal > .items .what"))
+      == ["Ann $1,200.00 a month", "Cy $1,200.00 a month", "Ann Drive to dialysis on Fridays"]
+  })
+}
+
+test "a change of name is no correction, and spare cents go by the names as they are now"
+    with test_tabs {
+  play(() => {
+    (ann, _, cy) = three_siblings()
+    id = propose_aide(cy)
+    _ = ann.send(Server.account.rename(Edit.of("Ann", "Zoe")))
+    tab = open_form(cy, id)
+    tab.click("Save correction")
+    expect tab.is_visible(unchanged)
+    tab.type("Cost in dollars", "100")
+    tab.click("Split equally")
+    expect ["Bo", "Cy", "Zoe"].map(it => tab.value("Share for {it}"))
+      == ["$33.34", "$33.33", "$33.33"]
+  })
+}
+
+test "a form that was left open doesn't undo a correction from another device" with test_tabs {
+  play(() => {
+    (_, _, cy) = three_siblings()
+    id = propose_aide(cy, swapped(), [dialysis()])
+    tab = open_form(cy, id)
+    tab.type("Your corrected proposal", "Hire her for a month.")
+    _ = cy.send(correcting(cy, id, offering(aide(), [dialysis("Ann")])))
+    expect becomes_true(10s, () => tab.value("Share for Bo") == "$600.00")
+    tab.click("Save correction")
+    expect tab.is_visible("1 earlier version")
+    tab.click("Save correction")
+    expect tab.is_visible("2 earlier versions")
+    expect tab.texts(css(".proposal > .prose, .proposal > .items .what")) == [
+      "Hire her for a month.",
+      "Ann $600.00 a month",
+      "Bo $600.00 a month",
+      "Cy $1,200.00 a month",
+      "Ann Drive to dialysis on Fridays",
+    ]
+  })
+}
+
+test "a correction whose reply is lost is saved once" with test_tabs {
+  play(() => {
+    (_, _, cy) = three_siblings()
+    tab = open_form(cy, propose_aide(cy))
+    tab.type("Your corrected proposal", "Hire her for a month.")
+    tab.set_network(:lost_reply(1))
+    tab.click("Save correction")
+    expect becomes_true(1m, () => tab.count(css(".correction")) == 0)
+    expect tab.is_visible("1 earlier version")
   })
 }

@@ -174,6 +174,7 @@ export mutation back(
   edit tx: Tx,
   thread_id: Int,
   choice: Int?,
+  // allow(unchecked-edit): a page from before corrections sends none, and is refused after one.
   version: Seen<Int> = Seen.of(1),
 ) {
   spec was = old db

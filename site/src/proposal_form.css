@@ -10,3 +10,5 @@ fieldset { gap: .3rem; margin: 0 }
 .payer :global(.field-error), .words { grid-column: 1 / -1 }
 .duty-fields { grid-template-columns: minmax(0, 1fr) auto }
 input:not([type=checkbox]), select { width: 100%; min-width: 0 }
+
+.correction { padding-top: .7rem; border-top: 1px solid var(--border) }

@@ -1,20 +1,18 @@
-// The form for a new proposal, with its cost and duties.
+// The forms for a new proposal and for a correction, with their cost and duties.
 import editing { Draft }
 import icons { Icon }
+import locale
 import ../../share/limits { most_duties }
 import ../../share/money { amount_hint, dollars }
 import ../../src/arrangements { Party }
-import ../../src/commitments { Duty, DutyText, Holder, Schedule }
-import ../../src/conversation { Conversation }
-import ../../src/proposals { NewCost, NewShare, Terms }
+import ../../src/commitments { Duty, Holder, Schedule }
+import ../../src/conversation { Conversation, Proposal }
+import ../../src/corrections { DutyRow, Offer }
+import ../../src/proposals { NewCost, NewShare }
 import ./items { PartyName }
 
-data DutyRow { key id: Int, sibling_id: Text, text: DutyText }
-data Offer { terms: Terms, cost: NewCost?, duties: List<DutyRow> }
-
-pub view ProposalForm(thread: Conversation) {
+pub view ProposalForm(thread: Conversation, is_hidden: Bool) {
   var draft = Draft<Offer>.blank()
-  live parties = Server.proposals.parties()
   live is_blank =
     @draft.terms.text().is_empty() and not @draft.cost.is_on() and @draft.duties.is_empty()
 
@@ -24,7 +22,7 @@ pub view ProposalForm(thread: Conversation) {
   }
 
   <form
-    hidden={thread.is_paused and @is_blank}
+    hidden={is_hidden or (thread.is_paused and @is_blank)}
     edits={edit @draft}
     key={thread.id}
     on.submit={
@@ -32,21 +30,87 @@ pub view ProposalForm(thread: Conversation) {
       form.reset()
     }
   >
-    <div>
-      <textarea
-        aria-label="Your proposal"
-        placeholder="Who does what, and who pays how much?"
-        value={edit @draft.terms}
-        required
-      ></textarea>
-    </div>
-    if @parties is some(parties) {
-      <label><input type="checkbox" checked={edit @draft.cost}/>"It has a cost"</label>
-      if @draft.cost.is_on() { <CostFields cost={edit @draft.cost} parties={parties}/> }
-      <DutyFields duties={edit @draft.duties} parties={parties}/>
-    }
+    <OfferFields draft={edit @draft} label="Your proposal"/>
     <button disabled={thread.is_paused}>"Propose"</button>
   </form>
+}
+
+// This stays open if the thread is paused or closes, so that a refusal loses nothing that was
+// typed.
+pub view CorrectionForm(thread_id: Int, proposal: Proposal, saved: Offer, on.close) {
+  var draft = Draft.of(saved)
+
+  <form
+    class="correction"
+    aria-label="Correction of proposal {proposal.number}"
+    edits={edit @draft}
+    key={proposal.number}
+    on.submit={
+      await Server.corrections.save(thread_id, proposal.number, form)
+      await on.close()
+    }
+  >
+    <OfferFields
+      draft={edit @draft}
+      label="Your corrected proposal"
+      named={proposal.arrangement.items.map(it => it.party)}
+      has_focus={true}
+    />
+    if not proposal.backers.is_empty() {
+      <small class="alert warning">
+        "Saving takes away its backing, so {locale.list(proposal.backers)} would have to back it again."
+      </small>
+    }
+    <footer>
+      <button class="primary">"Save correction"</button>
+      <button
+        type="button"
+        class="ghost"
+        on.click={
+          form.reset()
+          on.close()
+        }
+      >
+        "Cancel"
+      </button>
+    </footer>
+  </form>
+}
+
+// `named` has those whom the saved proposal names. One who is no longer a sibling is still listed,
+// so that their part can be seen, and given to someone else.
+view OfferFields(
+  edit draft: Draft<Offer>,
+  label: Str,
+  named: List<Party> = [],
+  has_focus: Bool = false,
+) {
+  live current = Server.proposals.parties()
+
+  <div>
+    <textarea
+      aria-label={label}
+      placeholder="Who does what, and who pays how much?"
+      value={edit @draft.terms}
+      autofocus={has_focus}
+      required
+    ></textarea>
+  </div>
+  if @current is some(current) {
+    parties = with_former(current, named)
+    <label><input type="checkbox" checked={edit @draft.cost}/>"It has a cost"</label>
+    if @draft.cost.is_on() { <CostFields cost={edit @draft.cost} parties={parties}/> }
+    <DutyFields duties={edit @draft.duties} parties={parties}/>
+  }
+}
+
+fn with_former(current: [Party], named: [Party]) -> List<Party> {
+  var parties = List<Party>()
+  for party in current + named {
+    if not parties.any(it => it.holder == party.holder) { parties.push(party) }
+  }
+
+  parties
 }
 
 // There's a share for each payer who is ticked, in the order of `parties`.
@@ -66,6 +130,8 @@ view CostFields(edit cost: Draft<NewCost?>, parties: List<Party>) {
   task follow_parties {
     restart on parties
 
+    // A form that has just appeared starts its draft afresh, which would undo this.
+    await next_draw()
     line_up()
   }
 

@@ -4,13 +4,15 @@ import icons { Icon }
 import locale
 import widgets/dialog
 import ../../src/conversation { Conversation, Mention, Proposal }
+import ../../src/corrections
 import ../../src/proposals
 import ./items { ArrangementView, sentences }
 import ./moments
-import ./proposal_form { ProposalForm }
+import ./proposal_form { CorrectionForm, ProposalForm }
 
 pub view ProposalsCard(thread: Conversation) {
   live may_vote = thread.my_role is :sibling and not thread.is_closed and not thread.is_paused
+  var correcting: Int? = none  // The forms have the same fields, so only one shows at a time.
 
   <section id="proposals" class="card stack" aria-label="Proposals">
     <hgroup>
@@ -34,13 +36,20 @@ pub view ProposalsCard(thread: Conversation) {
     }
     if thread.proposals.is_empty() { <p class="muted">"Nothing has been proposed."</p> }
     for proposal in thread.proposals {
-      <ProposalView proposal={proposal} thread={thread} may_vote={@may_vote}/>
+      <ProposalView
+        proposal={proposal}
+        thread={thread}
+        may_vote={@may_vote}
+        correcting={edit @correcting}
+      />
     }
-    if thread.my_role is :sibling and not thread.is_closed { <ProposalForm thread={thread}/> }
+    if thread.my_role is :sibling and not thread.is_closed {
+      <ProposalForm thread={thread} is_hidden={@correcting is not none}/>
+    }
   </section>
 }
 
-view ProposalView(proposal: Proposal, thread: Conversation, may_vote: Bool) {
+view ProposalView(proposal: Proposal, thread: Conversation, may_vote: Bool, edit correcting: Int?) {
   live decision = calls.deciding_on(proposal.earlier.size + 1)
 
   fn back() {
@@ -55,12 +64,30 @@ view ProposalView(proposal: Proposal, thread: Conversation, may_vote: Bool) {
     await Server.proposals.back(thread.id, proposal.number, version)
   }
 
-  <article class="proposal" class.backed={proposal.is_backed_by_me}>
+  <article tabindex="-1" class="proposal" class.backed={proposal.is_backed_by_me}>
     <p class="prose">{proposal.terms}</p>
     <ArrangementView thread_id={thread.id} arrangement={proposal.arrangement}/>
-    <small class="muted">"Proposal {proposal.number}, from {proposal.author}"</small>
+    <div class="byline">
+      <small class="muted">"Proposal {proposal.number}, from {proposal.author}"</small>
+      if may_vote and proposal.is_mine and @correcting is none {
+        <button
+          class="small ghost"
+          aria-label="Correct proposal {proposal.number}"
+          on.click={@correcting = proposal.number}
+        >
+          <Icon name={icons.pencil}/>
+          "Correct"
+        </button>
+      }
+    </div>
     if not proposal.earlier.is_empty() {
-      <EarlierVersions proposal={proposal} thread_id={thread.id}/>
+      <p class="corrected">
+        <span class="badge warning">"Corrected"</span>
+        " "
+        <small class="muted">
+          "{moments.day_and_time(proposal.at)}. Only backing since then counts."
+        </small>
+      </p>
     }
     <div class="meter" aria-hidden="true">
       for i in 0..thread.sibling_count { <span class.filled={i < proposal.backers.size}></span> }
@@ -88,17 +115,24 @@ view ProposalView(proposal: Proposal, thread: Conversation, may_vote: Bool) {
         </button>
       }
     </footer>
+    if @correcting == proposal.number {
+      <Correction thread_id={thread.id} proposal={proposal} on.close={@correcting = none}/>
+    }
+    if not proposal.earlier.is_empty() {
+      <EarlierVersions proposal={proposal} thread_id={thread.id}/>
+    }
   </article>
 }
 
+view Correction(thread_id: Int, proposal: Proposal, on.close) {
+  live saved = Server.corrections.offer(thread_id, proposal.number)
+
+  if @saved is some(saved) {
+    <CorrectionForm thread_id={thread_id} proposal={proposal} saved={saved} on.close={on.close()}/>
+  }
+}
+
 view EarlierVersions(proposal: Proposal, thread_id: Int) {
-  <p class="corrected">
-    <span class="badge warning">"Corrected"</span>
-    " "
-    <small class="muted">
-      "{moments.day_and_time(proposal.at)}. Only backing since then counts."
-    </small>
-  </p>
   <details class="earlier">
     <summary>{proposal.earlier.size.with_noun("earlier version", "earlier versions")}</summary>
     for i, version in proposal.earlier key i {
