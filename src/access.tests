@@ -66,7 +66,9 @@ fn set_up_people(name: Str) -> Customer {
   moderator().send(Server.people.set_removed(id_of("left-{name}"), true))
   moderator().send(Server.people.invite("typo-{name}", "typo-{name}@example.com", :sibling))
   moderator().send(Server.people.withdraw(id_of("typo-{name}")))
-  sibling.send(Server.proposals.back(thread_with_proposals(sibling, 15), 1))
+  open_id = thread_with_proposals(sibling, 15)
+  sibling.send(Server.proposals.back(open_id, 1))
+  _ = sibling.send(correcting(sibling, open_id, in_words("Sell the car."), number: 2))
   ray = signed_in("Ray")
   ray.send(Server.consent.answer(1, 1, :declined))
   sibling.send(Server.consent.set_paid(1, 0, true))

@@ -1,17 +1,20 @@
 // Compares the server with a plain model of the plan, written from the rules in NOTES.md. The model
 // shares no code with it. It keeps one decision in force for each line, and swaps it as threads
 // close.
+import calls { Seen }
 import random
 import server/scenarios { TestClient, kill, move_clock, start, wait }
 import ./account { moderator }
 import ./arrangements { three_siblings }
 import ./commitments { Duty }
 import ./consent
+import ./corrections { correcting, offering }
 import ./main { play }
 import ./people { id_of }
 import ./plan { Part }
 import ./proposals { NewCost, NewShare }
 import ./threads { NewThread, march, new_thread }
+import ./state
 
 with scenarios
 
@@ -29,6 +32,7 @@ data ModelThread {
   is_urgent: Bool,
   is_monthly: Bool,
   jobs: List<Job>,
+  version: Int = 1,
   backs: [Bool; 3] = [false; 3],
   is_open: Bool = true,
   is_in_force: Bool = false,
@@ -82,6 +86,38 @@ fn start_one(edit rng: random.Rng, edit model: Model, ann: TestClient, ids: [Tex
   expect ann.post_call(Server.threads.start(new)).status() == if may_start { 200 } else { 400 }
   if not may_start { return }
 
+  (jobs, is_monthly, cost, duties) = draw_proposal(edit rng, ids)
+  id = model.threads.size + 1
+  _ = ann.send(Server.proposals.add(id, "Do it.", cost, duties))
+  line = of.map(it => model.threads[it].line) else id
+  model.threads.push(ModelThread {
+    line,
+    last_day: model.day + days,
+    is_urgent: days < 4,
+    is_monthly,
+    jobs,
+  })
+}
+
+// Ann changes all of her proposal, so nobody has backed what it now says.
+fn correct(edit rng: random.Rng, edit model: Model, ann: TestClient, ids: [Text]) {
+  at = model.threads.size - 1 - rng.below(min(model.threads.size, 3))
+  edit thread = model.threads[at]
+  if not thread.is_open { return }
+  (jobs, is_monthly, cost, duties) = draw_proposal(edit rng, ids)
+  terms = state.Terms.of("Try {thread.version}.") else never
+  _ = ann.send(correcting(ann, at + 1, offering(cost, duties, terms)))
+  thread = ModelThread {
+    ..thread,
+    jobs,
+    is_monthly,
+    version: thread.version + 1,
+    backs: [false; 3],
+  }
+}
+
+// Gives a proposal's jobs and whether it's monthly, and then the same as it's sent.
+fn draw_proposal(edit rng: random.Rng, ids: [Text]) -> (List<Job>, Bool, NewCost?, List<Duty>) {
   var jobs = List<Job>(), shares = List<NewShare>(), duties = List<Duty>()
   for who in 0..4 {
     if rng.below(3) == 0 { continue }
@@ -97,24 +133,14 @@ fn start_one(edit rng: random.Rng, edit model: Model, ann: TestClient, ids: [Tex
     duties.push(Duty { sibling_id: ids[who], text: "Drive" })
   }
 
-  (is_monthly, total, id) = (rng.below(3) == 0, jobs.sum(it => it.cents), model.threads.size + 1)
+  (is_monthly, total) = (rng.below(3) == 0, jobs.sum(it => it.cents))
   cost = NewCost {
     amount: typed(total),
     schedule: if is_monthly { :monthly } else { :one_off },
     shares,
   }
 
-  _ = ann.send(
-    Server.proposals.add(id, "Do it.", if total > 0 { some(cost) } else { none }, duties)
-  )
-  line = of.map(it => model.threads[it].line) else id
-  model.threads.push(ModelThread {
-    line,
-    last_day: model.day + days,
-    is_urgent: days < 4,
-    is_monthly,
-    jobs,
-  })
+  (jobs, is_monthly, if total > 0 { some(cost) } else { none }, duties)
 }
 
 fn typed(cents: Int) -> Text { "{cents / 100}.{(cents % 100).zero_pad(2)}" }
@@ -131,7 +157,7 @@ fn pick(edit rng: random.Rng, model: Model) -> Int {
 
 fn back(edit model: Model, client: TestClient, who: Int, at: Int) {
   if not model.is_sibling(who) or not model.threads[at].is_open { return }
-  client.send(Server.proposals.back(at + 1, 1))
+  client.send(Server.proposals.back(at + 1, 1, Seen.of(model.threads[at].version)))
   model.threads[at].backs[who] = true
   if model.threads[at].backs.all(it => it) { model.decide(at) }
 }
@@ -217,7 +243,9 @@ fn compare(model: Model, reader: TestClient, who: Int) {
   expect reader.send(Server.consent.asked_of_me()).map(it => it.id) == asked
 }
 
-test "the plan agrees with a plain model of consent, payments and revisits" (seed: u32) {
+test "the plan agrees with a plain model of corrections, consent, payments and revisits" (
+  seed: u32,
+) {
   set_time_limit(3m)
   play(() => {
     (ann, bo, cy) = three_siblings()
@@ -225,14 +253,15 @@ test "the plan agrees with a plain model of consent, payments and revisits" (see
     var rng = random.new(seed), model = Model {}
     start_one(edit rng, edit model, clients[0], ids)
     while model.day < 20 {
-      for _ in 0..16 {
+      for _ in 0..18 {
         who = rng.below(3)
-        match rng.below(8) {
+        match rng.below(9) {
           0 | 1 if model.is_bo_a_sibling => start_one(edit rng, edit model, clients[0], ids)
           2..=5 => {
             at = model.threads.size - 1 - rng.below(min(model.threads.size, 3))
             back(edit model, clients[who], who, at)
           }
+          6 if model.is_bo_a_sibling => correct(edit rng, edit model, clients[0], ids)
           else => respond(edit rng, edit model, clients)
         }
       }

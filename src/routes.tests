@@ -1,9 +1,10 @@
 // Compares the whole server, with its jobs, against a plain model of the rules in NOTES.md. The
 // model shares no code with it, and counts whole hours from March 29 at 09:00.
-import calls { Edit }
+import calls { Edit, Seen }
 import random
 import server/scenarios { TestClient, kill, move_clock, start, wait }
 import ./account { moderator }
+import ./corrections { correcting, in_words }
 import ./main { play }
 import ./people { invited }
 import ./threads { march, new_thread }
@@ -19,7 +20,17 @@ table Who | label: Str {
 
 type Which = urgent | near | far
 type Word = sorry | tired
-type Act = reply | time_out | end_early | write(Word) | take_back | back(Int)
+
+type Act =
+  | reply
+  | time_out
+  | end_early
+  | write(Word)
+  | take_back
+  | back(Int)
+  | back_stale(Int)
+  | correct(Int, Word)
+
 data Step { who: Who, which: Which, act: Act }
 
 const april = 63
@@ -34,6 +45,9 @@ data ModelThread {
   replies: Int = 0,
   pauses: List<ModelPause> = [],
   votes: [Int; 3] = [0; 3],
+
+  // The words of each version of the two proposals, which are Ann's and Bo's.
+  plans: List<List<Text>> = [["Plan 1"], ["Plan 2"]],
 }
 
 data Model { hour: Int = 0, threads: List<ModelThread> }
@@ -42,10 +56,12 @@ fn ModelThread.is_paused(self, hour: Int) -> Bool { @pauses.any(pause => hour < 
 
 fn ModelThread.backers(self, choice: Int) -> Int { @votes.count(vote => vote == choice) }
 
+fn ModelThread.words(self, choice: Int) -> Text { copy @plans[choice - 1].last() else never }
+
 fn ModelThread.outcome(self, hour: Int) -> Text {
   needed = if hour >= @deadline and @deadline >= 96 { 2 } else { 3 }
   for choice in 1..=2 {
-    if @backers(choice) >= needed { return "Plan {choice}" }
+    if @backers(choice) >= needed { return @words(choice) }
   }
 
   if hour >= @deadline { "undecided" } else { "open" }
@@ -67,6 +83,13 @@ fn Model.apply(edit self, step: Step) -> Bool {
   match step.act {
     :reply if is_open => thread.replies += 1
     :back(choice) if is_open and is_sibling => thread.votes[Int(who)] = choice
+    :correct(choice, word)
+        if is_open and Int(who) == choice - 1 and thread.words(choice) != word.name => {
+      thread.plans[choice - 1].push(word.name)
+      for edit vote in thread.votes {
+        if vote == choice { vote = 0 }
+      }
+    }
 
     // A scene is a few seconds past the hour, so a pause that would just fit doesn't.
     :time_out if is_open and is_sibling and left > 0 and hour + 24 + 48 < thread.deadline =>
@@ -83,10 +106,17 @@ fn Model.apply(edit self, step: Step) -> Bool {
 // Takes the step on the server, as the model stood before it, and returns whether it's accepted.
 fn perform(client: TestClient, step: Step, model: Model) -> Bool {
   (id, pauses) = (Int(step.which) + 1, model.threads[Int(step.which)].pauses)
+  plans = model.threads[Int(step.which)].plans
   saved = message(pauses.last()?.statements[Int(step.who)])
   reply = match step.act {
     :reply => client.post_call(Server.replies.add(id, "Well?"))
-    :back(choice) => client.post_call(Server.proposals.back(id, choice))
+    :back(choice) =>
+      client.post_call(Server.proposals.back(id, choice, Seen.of(plans[choice - 1].size)))
+    :back_stale(choice) =>
+      client.post_call(Server.proposals.back(id, choice, Seen.of(plans[choice - 1].size - 1)))
+    :correct(choice, word) => client.post_call(
+      correcting(client, id, in_words(state.Terms.of(word.name) else never), choice)
+    )
     :time_out => client.post_call(Server.time_outs.call(id))
     :end_early => client.post_call(Server.time_outs.end_early(id, pauses.size))
     :write(word) =>
@@ -94,7 +124,7 @@ fn perform(client: TestClient, step: Step, model: Model) -> Bool {
     :take_back => client.post_call(Server.statements.save(id, pauses.size, Edit.of(saved, none)))
   }
 
-  expect reply.status() is 200 | 400 | 403
+  expect reply.status() is 200 | 400 | 403 or (step.act is :back_stale(_) and reply.status() == 409)
   reply.status() == 200
 }
 
@@ -107,6 +137,8 @@ fn compare(client: TestClient, reader: Who, which: Which, model: Model) {
   expect shown.time_outs_left == model.time_outs_left(reader)
   expect shown.entries.count(entry => entry is :reply(_)) == thread.replies
   expect shown.proposals.map(it => it.backers.size) == [thread.backers(1), thread.backers(2)]
+  expect shown.proposals.map(it => it.earlier.map(was => was.terms) + [copy it.terms])
+    == thread.plans
   outcome: Text = match shown.ending?.verdict {
     none => "open"
     some(:decided(terms, _, _)) => copy terms
@@ -130,8 +162,17 @@ fn compare(client: TestClient, reader: Who, which: Which, model: Model) {
 // Time-outs and statements come up more often, since most of the rules are about those.
 fn draw_step(edit rng: random.Rng) -> Step {
   acts: List<Act> = [
-    :reply, :time_out, :time_out, :end_early, :write(:sorry), :write(:tired), :take_back, :back(1),
+    :reply,
+    :time_out,
+    :time_out,
+    :end_early,
+    :write(:sorry),
+    :write(:tired),
+    :take_back,
+    :back(1),
     :back(2),
+    :back_stale(1),
+    :correct(1 + rng.below(2), Word.all[rng.below(2)]),
   ]
   Step {
     who: Who.all[rng.below(4)],
@@ -140,7 +181,9 @@ fn draw_step(edit rng: random.Rng) -> Step {
   }
 }
 
-test "the server agrees with a plain model of time-outs, statements and votes" (seed: u32) {
+test "the server agrees with a plain model of time-outs, statements, corrections and votes" (
+  seed: u32,
+) {
   set_time_limit(2m)
   play(() => {
     move_clock(28 * 24h)
@@ -149,13 +192,13 @@ test "the server agrees with a plain model of time-outs, statements and votes" (
       date = march(31).plus_days(days) else never
       id = clients[0].send(Server.threads.start(new_thread("Who pays?", date)))
       _ = clients[0].send(Server.proposals.add(id, "Plan 1"))
-      _ = clients[0].send(Server.proposals.add(id, "Plan 2"))
+      _ = clients[1].send(Server.proposals.add(id, "Plan 2"))
     }
 
     var rng = random.new(seed)
     var model = Model { threads: due_days.map(days => ModelThread { deadline: april + 24 * days }) }
     while model.hour < april + 24 * 10 {
-      for _ in 0..rng.below(18) {
+      for _ in 0..rng.below(22) {
         step = draw_step(edit rng)
         is_accepted = perform(clients[Int(step.who)], step, model)
         expect is_accepted == model.apply(step)
