@@ -105,6 +105,24 @@ const largest = {
 };
 
 await flood("proposals/add", 5_000, [50, 50], () => ({ thread_id, ...largest }));
+
+// In a thread of its own, each sibling corrects their largest proposal for as long as they may.
+const corrected_id = await rose.send("threads/start", newThread);
+for (const sibling of flooders) await sibling.send("proposals/add", { thread_id: corrected_id, ...largest });
+const offer = await bo.send("corrections/offer", { thread_id: corrected_id, number: 1 });
+const nth = count => ({
+  ...offer,
+  terms: count ? bulk(598) + String(count).padStart(2) : offer.terms,
+  duties: offer.duties.map(it => ({ ...it, id: it.id + 10 * count })),
+});
+
+await flood("corrections/save", 5_000, [49, 49], (who, count) => {
+  return { thread_id: corrected_id, number: who + 1, change: { was: nth(count), now: nth(count + 1) } };
+});
+
+const versions = (await bo.send("conversation/read", { id: corrected_id })).proposals.map(it => it.earlier.length);
+assert.deepEqual(versions, Array(8).fill(49));
+await bo.send("proposals/back", { thread_id: corrected_id, choice: 1, version: 50 });
 await flood("threads/start", 600, [50, 50], () => newThread);
 
 // This character stands for 18 letters, so these are the slowest names to compare.
@@ -115,10 +133,10 @@ await flood("account/rename", 5_000, [50, 50], (who, count) => {
   return { name: { was, now: names[who] } };
 });
 
-// With all of that saved, the siblings decide every thread but the first, and the record names them.
+// With all of that saved, the siblings decide every thread but those two, and the record names them.
 const kit = (await rose.send("people/list")).find(it => it.name === "Kit");
 await rose.send("people/withdraw", { id: kit.id });
-const rest = (await bo.send("threads/open")).map(it => it.id).filter(id => id !== thread_id);
+const rest = (await bo.send("threads/open")).map(it => it.id).filter(id => id !== thread_id && id !== corrected_id);
 for (const id of rest) await bo.send("proposals/add", { thread_id: id, ...largest });
 await Promise.all([bo, ...flooders].map(async sibling => {
   for (const id of rest) await sibling.send("proposals/back", { thread_id: id, choice: 1 });
