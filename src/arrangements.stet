@@ -27,6 +27,16 @@ pub spec fn Item.is_faithful(self, db: State, thread_id: Int) -> Bool {
 
 pub data Arrangement { cost: (Cents, Schedule)?, items: List<Item> }
 
+// Whether this has just that proposal's cost, and each of its shares and duties in order.
+pub spec fn Arrangement.shows(self, proposal: Proposal) -> Bool {
+  listed = proposal.commitments()
+  @cost == proposal.cost.map(it => (it.amount, it.schedule))
+    and @items.size == listed.size
+    and every i, it in @items {
+      it.party.holder == listed[i].holder and it.burden == listed[i].burden
+    }
+}
+
 pub fn party(db: State, holder: Holder) -> Party {
   claim result.holder == holder
   claim if holder is :sibling(id) { db.people.row(id) is not none }
@@ -38,6 +48,7 @@ pub fn party(db: State, holder: Holder) -> Party {
 
 pub fn proposed(db: State, proposal: Proposal) -> Arrangement {
   spec listed = proposal.commitments()
+  claim result.shows(proposal)
   claim result.items.sum(it => it.burden.cents()) == (proposal.cost?.amount else 0)
   claim every it in result.items {
     listed.get(it.position) == Commitment { holder: it.party.holder, burden: it.burden }

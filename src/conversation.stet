@@ -8,7 +8,7 @@ import ./closing { Ending }
 import ./pauses { TimeOut }
 import ./reading
 import ./roles { Role }
-import ./state { InPause, InThread, Message, Post, State, Topic }
+import ./state { InPause, InThread, Message, Person, Post, State, Topic }
 
 pub data Said { author: Text, is_mine: Bool, text: Text, at: Moment }
 
@@ -101,6 +101,28 @@ spec fn Pause.is_faithful(self, db: State, reader_id: Str) -> Bool {
   is_true and is_complete
 }
 
+spec fn Version.shows(self, saved: state.Proposal) -> Bool {
+  @terms == saved.terms and @at == saved.at and @arrangement.shows(saved)
+}
+
+// Whether each of a thread's proposals is listed as it's saved, and with all its earlier versions.
+spec fn have_every_version(listed: [Proposal], db: State, thread_id: Int) -> Bool {
+  is_complete = every key, _ in db.proposals.contents() {
+    key.0 != thread_id or any it in listed { it.number == key.1 }
+  }
+
+  is_complete and every it in listed { it.is_faithful(db, thread_id) }
+}
+
+spec fn Proposal.is_faithful(self, db: State, thread_id: Int) -> Bool {
+  latest = db.proposals.row((thread_id, @number)) else return false
+  saved = db.earlier_versions.all().under((thread_id, @number)).values()
+  @terms == latest.terms
+    and @arrangement.shows(latest)
+    and @earlier.size == saved.size
+    and every i, it in @earlier { it.shows(saved[i]) }
+}
+
 export query read(user: User, db: State, now: Now, id: Int) -> Conversation {
   claim succeeds == (db.role_of(user.id) is not none and db.threads.row(id) is not none)
   claim if succeeds {
@@ -114,6 +136,8 @@ export query read(user: User, db: State, now: Now, id: Int) -> Conversation {
       key.0 != id or any entry in result.entries { entry is :time_out(it) and it.number == key.1 }
     }
   }
+
+  claim if succeeds { have_every_version(result.proposals, db, id) }
 
   viewer = access.viewer(db, user)
   conversation(db, viewer, id, access.statements(db, viewer, id), now)
@@ -265,23 +289,48 @@ fn statements(
 }
 
 fn proposals(db: State, viewer: Viewer, thread_id: Int) -> List<Proposal> {
+  claim have_every_version(result, db, thread_id)
+
   siblings = access.siblings(db, viewer, thread_id)
-  access.proposals(db, viewer, thread_id).map((((_, number), proposal)) => {
-    backers = siblings.filter(((id, _)) => access.vote(db, viewer, thread_id, id) == number)
-    Proposal {
-      number,
-      author: db.person(proposal.author_id).name,
-      terms: proposal.terms,
-      arrangement: arrangements.proposed(db, proposal),
-      at: proposal.at,
-      earlier: access.earlier_versions(db, viewer, (thread_id, number)).map(it => {
-        Version { terms: it.terms, arrangement: arrangements.proposed(db, it), at: it.at }
-      }),
-      backers: backers.map(((_, person)) => person.name),
-      is_backed_by_me: backers.any(((id, _)) => id == viewer.id),
-      is_mine: proposal.author_id == viewer.id,
-    }
-  })
+  var listed = List<Proposal>()
+  for (key, saved) in access.proposals(db, viewer, thread_id) {
+    invariant every it in listed { it.is_faithful(db, thread_id) }
+
+    listed.push(proposal(db, viewer, key, saved, siblings))
+  }
+
+  listed
+}
+
+fn proposal(
+  db: State,
+  viewer: Viewer,
+  key: InThread,
+  saved: state.Proposal,
+  siblings: [(Text, Person)],
+) -> Proposal {
+  claim result.number == key.1
+  claim if db.proposals.row(key) == saved { result.is_faithful(db, key.0) }
+
+  (thread_id, number) = key
+  backers = siblings.filter(((id, _)) => access.vote(db, viewer, thread_id, id) == number)
+  Proposal {
+    number,
+    author: db.person(saved.author_id).name,
+    terms: saved.terms,
+    arrangement: arrangements.proposed(db, saved),
+    at: saved.at,
+    earlier: access.earlier_versions(db, viewer, key).map(it => version(db, it)),
+    backers: backers.map(((_, person)) => person.name),
+    is_backed_by_me: backers.any(((id, _)) => id == viewer.id),
+    is_mine: saved.author_id == viewer.id,
+  }
+}
+
+fn version(db: State, saved: state.Proposal) -> Version {
+  claim result.shows(saved)
+
+  Version { terms: saved.terms, arrangement: arrangements.proposed(db, saved), at: saved.at }
 }
 
 fn said(db: State, viewer: Viewer, post: Post) -> Said {

@@ -1,6 +1,8 @@
 // Correcting a proposal. The version that's replaced is kept, and conversation.stet shows it.
 import calls { Edit }
 import server/backend { Tx, User }
+import server/members { Members }
+import server/store
 import ../share/limits { most_duties }
 import ../share/money { dollars }
 import ./access
@@ -14,6 +16,23 @@ pub data Offer { terms: Terms, cost: NewCost?, duties: List<DutyRow> }
 
 fn Offer.plain_duties(self) -> List<Duty> {
   @duties.map(row => Duty { sibling_id: row.sibling_id, text: row.text })
+}
+
+spec fn Offer.is_valid(self, db: State, accounts: Members) -> Bool {
+  proposals.are_valid(db, accounts, @cost, @plain_duties())
+}
+
+spec fn Offer.repeats(self, saved: Proposal) -> Bool {
+  @terms == saved.terms and @plain_duties() == saved.duties and match (@cost, saved.cost) {
+    (some(typed), some(cost)) => money.read(typed.amount) == cost.amount
+      and typed.schedule == cost.schedule
+      and every share in cost.shares {
+        any it in typed.shares {
+          it.payer == share.payer and money.read(it.amount) == share.amount
+        }
+      }
+    (typed, cost) => typed is none and cost is none
+  }
 }
 
 // What the form for a correction starts from.
@@ -30,14 +49,10 @@ fn offer_of(proposal: Proposal, version: Int) -> Offer {
     shares: it.shares.map(share => NewShare { payer: share.payer, amount: dollars(share.amount) }),
   })
 
-  var duties = List<DutyRow>()
-  for i, duty in proposal.duties {
-    duties.push(DutyRow {
-      id: version * most_duties + i,
-      sibling_id: duty.sibling_id,
-      text: duty.text,
-    })
-  }
+  duties = List.filled_by(proposal.duties.size, i => {
+    Duty { sibling_id, text } = proposal.duties[i]
+    DutyRow { id: version * most_duties + i, sibling_id, text }
+  })
 
   Offer { terms: proposal.terms, cost, duties }
 }
@@ -51,6 +66,25 @@ export mutation save(
   number: Int,
   change: Edit<Offer>,
 ) -> Offer {
+  spec was = old db
+  spec own = (thread_id, number)
+  spec may_correct = was.role_of(user.id) is some(:sibling)
+    and was.proposals.row(own)?.author_id == user.id
+    and was.is_open(thread_id, old tx.now)
+    and was.proposals_by(thread_id, user.id) < 50
+  claim may_correct or fails
+
+  // So a vote that was on its way, for the version before, is refused.
+  claim if succeeds { db.version_of(own) == was.version_of(own) + 1 }
+  claim if was.proposals.row(own) is some(before)
+      and change.over(offer_of(before, was.version_of(own))) returns given {
+    succeeds == (may_correct and given.is_valid(was, old tx.members) and not given.repeats(before))
+      and if succeeds {
+        db.proposals.row(own) is some(saved)
+          and proposals.is_as_given(saved, given.terms, given.cost, given.plain_duties())
+      }
+  }
+
   sibling = access.viewer_as(db, user, :sibling)
   key = (thread_id, number)
   earlier = access.proposal(db, sibling, key)
@@ -68,13 +102,27 @@ export mutation save(
 
   db.earlier_versions.insert((thread_id, number, version), earlier)
   db.proposals.put(key, corrected)
+  clear_backing(edit db.votes, thread_id, number)
+  offer_of(corrected, version + 1)
+}
 
-  // Backing a proposal is agreeing to one's part in it, so it can't carry over to another version.
-  for (vote_key, backed) in db.votes.all().under(thread_id).to_list() {
-    if backed == number { db.votes.remove(vote_key) }
+// Backing a proposal is agreeing to one's part in it, so it can't carry over to another version.
+fn clear_backing(edit votes: store.Table<(Int, Text), Int>, thread_id: Int, number: Int) {
+  spec was = old votes
+  claim every key: (Int, Text) {
+    votes.row(key)
+      == if key.0 == thread_id and was.row(key) == number { none } else { was.row(key) }
   }
 
-  offer_of(corrected, version + 1)
+  keys = votes.all().under(thread_id).keys()
+  for done, key in keys {
+    invariant every it: (Int, Text) {
+      votes.row(it)
+        == if keys[..done].has(it) and was.row(it) == number { none } else { was.row(it) }
+    }
+
+    if votes.get(key) == number { votes.remove(key) }
+  }
 }
 
 fn says_the_same(a: Proposal, b: Proposal) -> Bool {
