@@ -4,6 +4,8 @@ A place for brothers and sisters to settle the costs and duties of a parent's ca
 
 A proposal can have a cost, split into shares, and duties. The Plan page shows who pays and who does what, by the decisions in force. Someone who was outvoted is only asked, and accepts or declines for themselves. When things change, revisiting a decision can replace it. Amounts are in dollars, and the program moves no money: marking a share paid only keeps a note.
 
+Its author can correct a proposal while the thread is open. The earlier versions stay there for everyone to read, and its backing starts again from nobody.
+
 NOTES.md has the rules, and any open questions.
 
 ## Starting it
@@ -22,17 +24,19 @@ Start reading at src/state.stet (the data), src/rules.stet (how it may change) a
 These are proved for every mutation and job, and are also checked on each save:
 - No sibling calls more than two time-outs in a month, by the family's time zone when each was called.
 - A time-out lasts 24 hours, never overlaps another on its thread, and ends at least 48 hours before the deadline. Only a moderator can shorten it, and nobody can extend it.
-- No reply, proposal or vote is saved while its thread is paused, together with the time-out that pauses it, or once it has closed or reached its deadline. The deadline is the midnight that ends the chosen date, and never moves.
+- No reply, proposal, correction or vote is saved while its thread is paused, together with the time-out that pauses it, or once it has closed or reached its deadline. The deadline is the midnight that ends the chosen date, and never moves.
 - Only its author changes a statement, and only during its pause.
-- Threads, replies, proposals and votes are saved under the caller's own account, and only for someone who is in the family. What was said is never changed or backdated.
+- Threads, replies, proposals and votes are saved under the caller's own account, and only for someone who is in the family. Nothing is backdated, and no thread's words or reply is ever changed.
+- Only its author corrects a proposal, and only while they're a sibling. The version that it replaces is kept exactly, and is never changed or removed.
+- Nobody is left backing a proposal once it's corrected. That's the only way in which someone's vote is changed by anyone else.
 - Nobody takes a name that looks like one that someone else has, or has given up. Judging which names look alike is only tested, and knows only the disguises that NOTES.md lists. Names that were saved or given up before this rule aren't looked at again.
 - A proposal becomes the decision only if everyone who counts backs it, or more than half do at the deadline, with each counted once, and then it stands. Nobody starts or stops being a sibling between a deadline and the count. Only a moderator can write down how an undecided thread was settled.
 - A majority never decides a thread that was open for under 96 hours. A thread closes without a decision only if it lacks the backing that it needs, or is withdrawn.
 - Every sibling counts in every open thread, and nobody else starts to count in one that's under way. Removing a sibling, or making them a moderator, changes neither who counts in a thread that has started nor anyone's vote. Someone stops counting only if their row is deleted, as when an invitation is taken back. That they don't count in a thread which starts while they're out is only tested.
-- A proposal's shares add up to its cost, with one for each payer, and it has at most ten duties. Each names someone who is then a sibling and has accepted their invitation, unless it's a share from Parent's funds. None of that ever changes.
+- A proposal's shares add up to its cost, with one for each payer, and it has at most ten duties. Each names someone who is then a sibling and has accepted their invitation, unless it's a share from Parent's funds. A correction has to meet all of that too.
 - Only the sibling who is asked answers a share or a duty, and what's agreed is never declined. A sibling marks only an agreed one-off share as paid or unpaid, and only their own or that of Parent's funds. Neither changes once the decision is replaced.
 - A revisit starts from a decision that's in force, and stays in its line.
-- Nobody goes over the limits in NOTES.md on threads, replies, proposals and names given up. Counting what someone has already added is only tested.
+- Nobody goes over the limits in NOTES.md on threads, replies, proposals, corrections and names given up. Counting what someone has already added is only tested.
 - Only an account with a moderator's rank changes the settings, adds or removes people, or gives out roles. For a moderator whom ADMIN_EMAIL adds, that rank is checked as they're added.
 
 These are proved of the plan, as the server sends it:
@@ -40,8 +44,12 @@ These are proved of the plan, as the server sends it:
 - Nothing is listed as someone's share or duty unless they backed that decision, or accepted it themselves. Nothing that they agreed to is listed as not covered.
 - The shares that it lists, whether agreed, paid or not covered, add up to the costs in force, to the cent. Each has the amount and the payer that were decided. Its monthly and one-off totals are only tested, and so is that it leaves out no duty.
 
+These are proved of proposals, as the server sends them:
+- Everyone in the family gets each of a thread's proposals as last corrected, with all its earlier versions, oldest first. Each of those has the words, cost, shares, duties and time that were saved.
+- Backing is refused unless it names the proposal's latest version. That the page names the one that was read is only tested.
+
 These are proved of sealed statements:
-- Writing, revising or removing one makes no difference to what anyone else gets from the thread's query while the pause runs, whether that's a reply or a refusal. It never makes any to the list of threads, the record, the plan, what's asked of them, the roster, the settings, the dates or subject for a new thread, or their own account. src/secrecy.stet has the proof.
+- Writing, revising or removing one makes no difference to what anyone else gets from the thread's query while the pause runs, whether that's a reply or a refusal. It never makes any to the list of threads, the record, the plan, what's asked of them, the roster, the settings, the dates or subject for a new thread, what a correction's form starts from, or their own account. src/secrecy.stet has the proof.
 - A statement that anyone else can read can no longer be changed, even if the disk is slow or the clock is set back.
 - Once a pause's end is saved, the thread's query gives everyone in the family each of its statements, as last saved and under its author's name. That rests on the author's still having a row, which is checked on each save.
 - The compiler checks that only that query, and an author who is saving their own, can find a statement. So no other mutation, job or mail can depend on one. It doesn't check this inside state.stet and its parts, where the rules read the table.
@@ -49,6 +57,7 @@ These are proved of sealed statements:
 These are proved to be accepted and saved, so that a server which refused everything wouldn't pass:
 - A time-out, just when the brief allows it. One that's refused changes nothing.
 - A reply, a proposal or a vote in an open thread, and a moderator's ending of a pause, from anyone who may send it and is within their limits. A proposal's cost and duties also have to be valid, and are saved as given. Reading a typed amount is only tested.
+- A correction from its author on the same terms, just if it changes something, unless they've corrected it on another device meanwhile.
 - An answer or a paid mark, from whoever may give it, unless a revisit's votes are just being counted.
 - A sibling's statement during the pause, unless they've revised it on another device meanwhile.
 - A pause's end and a thread's closing, when the job for each runs at or after its time.
@@ -61,7 +70,7 @@ Where the proofs stop:
 
 ## What's checked on each save, but not proved
 - A person's role, and whether they've been removed, are the same in their row and their account. The compiler checks that only src/people.stet disables, enables or withdraws an account, and that no code sets someone's password or address for them.
-- Whoever has taken part, or is named in a proposal, keeps their row, and only they change their name.
+- Whoever has taken part, or is named in any version of a proposal, keeps their row, and only they change their name.
 
 ## What's only tested
 - No route tells anyone else that a statement was written, revised or removed, in a first pause or a later one. Nor does the mail, or what's pushed to an open tab.
@@ -71,8 +80,9 @@ Where the proofs stop:
 - The form, the list, the thread and its mail say when it's urgent.
 - The closing mail and the home page say when something is asked of someone, and the plan mentions open revisits.
 - "Split equally" gives spare cents in the order of the names. That its shares add up, and are within a cent of each other, is proved.
+- A correction's form is filled in with the proposal. The conversation notes each correction, it counts as new, and no mail is sent.
 - Replies, proposals and decisions are shown with the right names and counts, and statements in the order of their authors' names.
-- The whole server agrees with a plain model of time-outs, statements and votes, through a month's end and restarts, with another of who counts as people come and go, and with a third of the plan, through answers, payments, revisits and outages.
+- The whole server agrees with a plain model of time-outs, statements, corrections and votes, through a month's end and restarts, with another of who counts as people come and go, and with a third of the plan, through corrections, answers, payments, revisits and outages.
 - With eight siblings at every limit, the built server still lets another read and vote, and shows a plan of 400 of the largest decisions.
 - There's always a moderator, even if two turn each other out at once.
 - Races, lost replies, crashes and restarts, and everything that the page shows.
@@ -80,8 +90,10 @@ Where the proofs stop:
 ## Whom you have to trust
 Whoever runs the server can read its files, which hold sealed statements unencrypted, so that shouldn't be one of the siblings. Its log shows who saved one, and when. A moderator can't read a sealed statement, but chooses who is a sibling. They can't take a sibling who has accepted out of a thread's count. They can still invite someone into it, keep a sibling from voting, or remove one before a thread starts, and the family is emailed when they do. A backer whom they remove can't take that vote back, so their share is agreed if the proposal wins. They can also demote or remove another moderator.
 
+A proposal's author can take its backing away by correcting it, right up to the deadline, which may leave the thread undecided. Anyone can guard against that by making the same proposal themselves.
+
 ## Stet's parts
-The page uses the starter's look, with its dialogs, menus, toasts, combobox, avatars, icons, relative times and drafts. It leaves out extra/data_table, since the threads and decisions are cards of prose in one order, the family is a few names with no columns to compare, and the plan is a card for each person, with nothing to sort or filter. A cost's payers are plain checkboxes and not a MultiSelect, since there are few and each has its amount beside it.
+The page uses the starter's look, with its dialogs, menus, toasts, combobox, avatars, icons, relative times and drafts. It leaves out extra/data_table, since the threads and decisions are cards of prose in one order, the family is a few names with no columns to compare, and the plan is a card for each person, with nothing to sort or filter. A cost's payers are plain checkboxes and not a MultiSelect, since there are few and each has its amount beside it. Earlier versions are shown whole and not by extra/diff_view, since each has to read as it was written, and a slip is often in a share and not in the words. A correction's form is in its proposal's card and not in a dialog, so that the conversation can still be read, and a stray tap can't close it.
 
 ## Putting it online
 Stet's pages are experimental, and `stet doc KNOWN.pages` lists their known bugs.
