@@ -45,7 +45,7 @@ These are proved of the plan, as the server sends it:
 - The shares that it lists, whether agreed, paid or not covered, add up to the costs in force, to the cent. Each has the amount and the payer that were decided. Its monthly and one-off totals are only tested, and so is that it leaves out no duty.
 
 These are proved of proposals, as the server sends them:
-- Everyone in the family gets each of a thread's proposals as last corrected, with all its earlier versions, oldest first. Each of those has the words, cost, shares, duties and time that were saved.
+- Everyone in the family gets each of a thread's proposals as last corrected, with all its earlier versions, oldest first. Each earlier version has the words, cost, shares, duties and time that were saved.
 - Backing is refused unless it names the proposal's latest version. That the page names the one that was read is only tested.
 
 These are proved of sealed statements:
@@ -90,7 +90,7 @@ Where the proofs stop:
 ## Whom you have to trust
 Whoever runs the server can read its files, which hold sealed statements unencrypted, so that shouldn't be one of the siblings. Its log shows who saved one, and when. A moderator can't read a sealed statement, but chooses who is a sibling. They can't take a sibling who has accepted out of a thread's count. They can still invite someone into it, keep a sibling from voting, or remove one before a thread starts, and the family is emailed when they do. A backer whom they remove can't take that vote back, so their share is agreed if the proposal wins. They can also demote or remove another moderator.
 
-A proposal's author can take its backing away by correcting it, right up to the deadline, which may leave the thread undecided. Anyone can guard against that by making the same proposal themselves.
+A proposal's author can take its backing away by correcting it, right up to the deadline, which may leave the thread undecided. Another sibling can guard against that by making the same proposal themselves.
 
 ## Stet's parts
 The page uses the starter's look, with its dialogs, menus, toasts, combobox, avatars, icons, relative times and drafts. It leaves out extra/data_table, since the threads and decisions are cards of prose in one order, the family is a few names with no columns to compare, and the plan is a card for each person, with nothing to sort or filter. A cost's payers are plain checkboxes and not a MultiSelect, since there are few and each has its amount beside it. Earlier versions are shown whole and not by extra/diff_view, since each has to read as it was written, and a slip is often in a share and not in the words. A correction's form is in its proposal's card and not in a dialog, so that the conversation can still be read, and a stray tap can't close it.

@@ -124,7 +124,7 @@ fn perform(client: TestClient, step: Step, model: Model) -> Bool {
     :take_back => client.post_call(Server.statements.save(id, pauses.size, Edit.of(saved, none)))
   }
 
-  expect reply.status() is 200 | 400 | 403 or (step.act is :back_stale(_) and reply.status() == 409)
+  expect reply.status() is 200 | 400 | 403
   reply.status() == 200
 }
 
