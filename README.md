@@ -6,7 +6,7 @@ A proposal can have a cost, split into shares, and duties. The Plan page shows w
 
 Its author can correct a proposal while the thread is open. The earlier versions stay there for everyone to read, and its backing starts again from nobody.
 
-NOTES.md has the rules, and any open questions.
+NOTES.md has the rules, and any open questions. REVIEWS.md has what reviewers have found.
 
 ## Starting it
 
@@ -21,48 +21,51 @@ Open http://127.0.0.1:8081, and sign in with those as the moderator. Under Famil
 Start reading at src/state.stet (the data), src/rules.stet (how it may change) and src/access.stet (who may see and do what). The page is in site/src/.
 
 ## What's proved
-These are proved for every mutation and job, and are also checked on each save:
+These are proved of every change that the server saves, and are also checked on each save:
 - No sibling calls more than two time-outs in a month, by the family's time zone when each was called.
 - A time-out lasts 24 hours, never overlaps another on its thread, and ends at least 48 hours before the deadline. Only a moderator can shorten it, and nobody can extend it.
-- No reply, proposal, correction or vote is saved while its thread is paused, together with the time-out that pauses it, or once it has closed or reached its deadline. The deadline is the midnight that ends the chosen date, and never moves.
+- No reply, proposal, correction or vote is saved while its thread is paused, or once it has closed or reached its deadline. Nor can one be slipped in with a time-out. The deadline is the midnight that ends the chosen date, and never moves.
 - Only its author changes a statement, and only during its pause.
 - Threads, replies, proposals and votes are saved under the caller's own account, and only for someone who is in the family. Nothing is backdated, and no thread's words or reply is ever changed.
 - Only its author corrects a proposal, and only while they're a sibling. The version that it replaces is kept exactly, and is never changed or removed.
 - Nobody is left backing a proposal once it's corrected. That's the only way in which someone's vote is changed by anyone else.
-- Nobody takes a name that looks like one that someone else has, or has given up. Judging which names look alike is only tested, and knows only the disguises that NOTES.md lists. Names that were saved or given up before this rule aren't looked at again.
+- Nobody takes a name that looks like one that someone else has, or has given up. Judging which names look alike is only tested, and misses some (see REVIEWS.md). Names that were saved or given up before this rule aren't looked at again.
 - A proposal becomes the decision only if everyone who counts backs it, or more than half do at the deadline, with each counted once, and then it stands. Nobody starts or stops being a sibling between a deadline and the count. Only a moderator can write down how an undecided thread was settled.
-- A majority never decides a thread that was open for under 96 hours. A thread closes without a decision only if it lacks the backing that it needs, or is withdrawn.
-- Every sibling counts in every open thread, and nobody else starts to count in one that's under way. Removing a sibling, or making them a moderator, changes neither who counts in a thread that has started nor anyone's vote. Someone stops counting only if their row is deleted, as when an invitation is taken back. That they don't count in a thread which starts while they're out is only tested.
+- A thread that has run for under 96 hours, counting its pauses, is decided only if everyone who counts agrees. That doesn't stop a majority from choosing a proposal that was made at the last minute.
+- A thread closes without a decision only if it lacks the backing that it needs, or is withdrawn.
+- Every sibling counts in every open thread, and nobody else starts to count in one that's under way. Removing a sibling, or making them a moderator, changes neither who counts in a thread that has started nor anyone's vote. Someone stops counting only if they're deleted altogether, as when an invitation is taken back. That a former sibling doesn't count in a later thread is only tested.
 - A proposal's shares add up to its cost, with one for each payer, and it has at most ten duties. Each names someone who is then a sibling and has accepted their invitation, unless it's a share from Parent's funds. A correction has to meet all of that too.
 - Only the sibling who is asked answers a share or a duty, and what's agreed is never declined. A sibling marks only an agreed one-off share as paid or unpaid, and only their own or that of Parent's funds. Neither changes once the decision is replaced.
-- A revisit starts from a decision that's in force, and stays in its line.
+- Only a decision that's in force can be revisited, and a revisit stays tied to that decision.
 - Nobody goes over the limits in NOTES.md on threads, replies, proposals, corrections and names given up. Counting what someone has already added is only tested.
 - Only an account with a moderator's rank changes the settings, adds or removes people, or gives out roles. For a moderator whom ADMIN_EMAIL adds, that rank is checked as they're added.
 
 These are proved of the plan, as the server sends it:
-- Each line that has a decision has just one in force: the last to close, or on a tie the one that started later. The plan has nothing from any other.
+- Of a decision, its revisits and their revisits, just one is in force: the last to be decided, or on a tie the one that started later. The plan has nothing from the others.
 - Nothing is listed as someone's share or duty unless they backed that decision, or accepted it themselves. Nothing that they agreed to is listed as not covered.
-- The shares that it lists, whether agreed, paid or not covered, add up to the costs in force, to the cent. Each has the amount and the payer that were decided. Its monthly and one-off totals are only tested, and so is that it leaves out no duty.
+- The shares that it lists, whether agreed, paid or not covered, add up to the costs in force, to the cent. Each has the amount and the payer that were decided. Its monthly and one-off totals are only tested, and so is that each share and duty is listed exactly once.
 
 These are proved of proposals, as the server sends them:
 - Everyone in the family gets each of a thread's proposals as last corrected, with all its earlier versions, oldest first. Each earlier version has the words, cost, shares, duties and time that were saved.
-- Backing is refused unless it names the proposal's latest version. That the page names the one that was read is only tested.
+- Backing is refused unless it's for the proposal's latest version. That doesn't mean that the backer has noticed a correction: the page's warning is only tested, and misses some (see REVIEWS.md).
 
 These are proved of sealed statements:
-- Writing, revising or removing one makes no difference to what anyone else gets from the thread's query while the pause runs, whether that's a reply or a refusal. It never makes any to the list of threads, the record, the plan, what's asked of them, the roster, the settings, the dates or subject for a new thread, what a correction's form starts from, or their own account. src/secrecy.stet has the proof.
+- While the pause runs, anyone else who opens the thread is sent just the same, whether or not a statement has been written, revised or removed. A statement never affects the list of threads, the record, the plan, what's asked of anyone, the roster, the settings, what the form for a thread or a correction starts from, or anyone's account. src/secrecy.stet has the proof.
 - A statement that anyone else can read can no longer be changed, even if the disk is slow or the clock is set back.
-- Once a pause's end is saved, the thread's query gives everyone in the family each of its statements, as last saved and under its author's name. That rests on the author's still having a row, which is checked on each save.
-- The compiler checks that only that query, and an author who is saving their own, can find a statement. So no other mutation, job or mail can depend on one. It doesn't check this inside state.stet and its parts, where the rules read the table.
+- Once a pause's end is saved, everyone in the family who opens the thread gets each of its statements, as last saved and under its author's name. That rests on an author's never being deleted, which is checked on each save.
+- The compiler checks that a statement is only looked up to show its thread, or as its author saves it. So no other request, job or mail can depend on one. It doesn't check this inside state.stet and its parts, where the rules read the table.
 
 These are proved to be accepted and saved, so that a server which refused everything wouldn't pass:
-- A time-out, just when the brief allows it. One that's refused changes nothing.
+- A time-out, whenever SPEC.md allows it and at no other time. One that's refused changes nothing.
 - A reply, a proposal or a vote in an open thread, and a moderator's ending of a pause, from anyone who may send it and is within their limits. A proposal's cost and duties also have to be valid, and are saved as given. Reading a typed amount is only tested.
-- A correction from its author on the same terms, just if it changes something, unless they've corrected it on another device meanwhile.
+- A correction from its author on the same terms, unless it changes nothing or they've corrected it on another device meanwhile. Even an added space is a change.
 - An answer or a paid mark, from whoever may give it, unless a revisit's votes are just being counted.
 - A sibling's statement during the pause, unless they've revised it on another device meanwhile.
 - A pause's end and a thread's closing, when the job for each runs at or after its time.
 
 Where the proofs stop:
+- They don't show that a decision's cost, shares and duties are taken from the proposal that won. That's only tested where the winner is its thread's first proposal.
+- They trust three other short lookups, which are only tested: listing a proposal's shares and duties, finding which decisions a revisit can replace, and judging who may be given a share or a duty.
 - They say nothing of a call that panics or runs out of memory, or of how long a reply takes.
 - The siblings are whoever the moderator has invited as one, and hasn't removed.
 - They take Stet's word for what the store's tables do, who is signed in, what time it is, and the date in a time zone.
@@ -74,14 +77,14 @@ Where the proofs stop:
 
 ## What's only tested
 - No route tells anyone else that a statement was written, revised or removed, in a first pause or a later one. Nor does the mail, or what's pushed to an open tab.
-- Visitors, and people who were removed, can read nothing. That's proved only of the thread's query, for someone who is signed in.
+- Visitors, and people who were removed, can read nothing. That's proved only of opening a thread, for someone who is signed in.
 - Starting, revisiting, withdrawing and settling a thread work, and so does managing people. A thread closes early when everyone agrees.
 - The jobs run on time, and the mail goes out. Everyone who should hears of each change to the family, even after an outage, and nobody else does.
 - The form, the list, the thread and its mail say when it's urgent.
 - The closing mail and the home page say when something is asked of someone, and the plan mentions open revisits.
 - "Split equally" gives spare cents in the order of the names. That its shares add up, and are within a cent of each other, is proved.
 - A correction's form is filled in with the proposal. The conversation notes each correction, it counts as new, and no mail is sent.
-- Replies, proposals and decisions are shown with the right names and counts, and statements in the order of their authors' names.
+- Replies, proposals, decisions and the plan are shown with the right names and counts, and statements in the order of their authors' names.
 - The whole server agrees with a plain model of time-outs, statements, corrections and votes, through a month's end and restarts, with another of who counts as people come and go, and with a third of the plan, through corrections, answers, payments, revisits and outages.
 - With eight siblings at every limit, the built server still lets another read and vote, and shows a plan of 400 of the largest decisions.
 - There's always a moderator, even if two turn each other out at once.
