@@ -38,3 +38,8 @@ I saw each of these. README.md or NOTES.md allows them, but they could hurt some
 - **A sibling who is made a moderator is asked, and can't answer.** If Bo is made one and the aide wins without him, his home page says "Something is asked of you", and the thread has no Accept or Decline.
 - **A majority can replace what everyone has just agreed.** Two revisits are open. Ann and Cy back a proposal in the first, and then all three decide the second. At its deadline the first replaces that, on the older votes.
 - **Other alphabets can pass for a name.** Besides the Lisu "ꓐꓳ" that NOTES.md mentions, Ann can be "Сү" (`\u{421}\u{4af}`) or "Ϲу" (`\u{3f9}\u{443}`) beside Cy.
+
+### A gap in the checks
+Nothing checks that a decision's shares and duties are those of the proposal that won. In a scratch copy I made `State.decision` always give proposal 1, and `stet prove` and all 237 tests of `stet test` passed. The committed program is right: when proposal 2 won, the plan and the record had its shares.
+
+Slips in `Proposal.commitments`, `State.may_name` and `Thread.line` also passed `stet prove`, but each failed a test. README.md now says all of this.
