@@ -43,3 +43,52 @@ I saw each of these. README.md or NOTES.md allows them, but they could hurt some
 Nothing checks that a decision's shares and duties are those of the proposal that won. In a scratch copy I made `State.decision` always give proposal 1, and `stet prove` and all 237 tests of `stet test` passed. The committed program is right: when proposal 2 won, the plan and the record had its shares.
 
 Slips in `Proposal.commitments`, `State.may_name` and `Thread.line` also passed `stet prove`, but each failed a test. README.md now says all of this.
+
+## 9 January 2027, again, at 597ded1
+Four more bugs, in the same code. None exposes a sealed statement or loses saved data. The people and the aide are as above.
+
+### What I tried
+- **Upgrades** from three earlier releases (aa15a51, 07ac1fc and 09bae74), each with a sealed statement, a removed voter, an invitee and an old tab left open. Everything carried over, and no old tab could back a correction.
+- **A real mail relay** that was down, hung, or refused one person's mail, and unusual addresses. One person's trouble held up nobody else's mail.
+- **One sibling's flood,** on a server with `STET_MEMORY` set, and then in Chromium, with 20 kinds of awkward text.
+- **The page in Chromium:** a background tab, Back and a second tab after signing out, dark mode on a phone, and a half-filled proposal while people join, leave and change their names.
+- **The page in scenes:** typing during a send, votes that overtake each other, a proposal whose reply is lost, and leaving with a form filled in or a dialog open.
+- **Not tried:** backups, since `stet deploy docker` needs a tool that this machine lacks.
+
+### Bugs, worst first
+**1. One sibling with a script can stop everyone else from voting.**
+- Input: start the built server with `STET_MEMORY=1G`. Ann starts a thread and makes a proposal. Then Cy does this, which took under three minutes:
+  1. He starts 50 threads, each opening with 10,000 of "𠮷", and calls a time-out in one.
+  2. He saves a statement of 10,000 of `\u{1}` 10,000 times, and then one of 1,900 letters until he gets 507, about 82,000 times. Each request has a new `idempotency-key` header.
+  3. Without that header, he fills his threads with the largest replies and proposals until he gets 507, and then keeps sending replies of 10,000, 1,000 and 50 characters.
+- Right answer: Bo can still back Ann's proposal. Rule 16 says that nobody can write so much that the others can't open a thread and vote, and Cy is within every limit in NOTES.md.
+- What it did: Bo's vote, reply and proposal each got 507, "This site has no room to save that", for as long as Cy kept sending. Reading worked, and writing did again once he stopped. With 512 MB it took 21 seconds, with about half as many saves, and Ann's statement was refused too.
+- Even without step 2, a day's share of threads, replies and proposals took about 70 MB, and he gets another each day. I only ran one day.
+
+**2. After the mail relay is briefly down, the last mail says the opposite of what's true.**
+- Input: Ann's time-out is running. The relay goes down, and Rose ends the pause early. Twenty seconds later the relay is back, and Cy calls a new time-out.
+- Right answer: Bo's last mail says that the thread is paused. NOTES.md says that a pause's end isn't announced if the thread has been paused again by then.
+- What it did: he got "Time-out", and 11 seconds later, with a later date, "The pause is over: … replies are open again." The thread was paused for another day, and that was his only chance to write a statement in it.
+- It goes the other way too. If Ann's time-out is called in the outage, and ended just after it, his last mail says that an open thread "is paused until" tomorrow.
+
+**3. One sibling's replies can freeze a thread's page for everyone.**
+- Input: Cy sends 25 replies, each of 10,000 of the Arabic letter "ص" with no spaces. That's within his limit, and needs only pasting. Bo opens the thread in Chromium.
+- Right answer: it opens in about a second, so that he can vote (rule 16). As many characters of ordinary words took 0.2 seconds, or 1.3 in Arabic.
+- What it did: the tab hung for 28 seconds at 390 pixels wide, and 23 at 1,200. With Chromium's CPU throttling at 4, as for a phone, it hung for 186 seconds. He could vote after that. Nobody can remove a reply, and the page has no other place to vote. "AV" repeated took 6 seconds, so it isn't only Arabic. The times may depend on the fonts.
+
+**4. A tab in the background marks replies and corrections as read.**
+- Input: Bo opens the aide's thread on his laptop, switches to another tab, and never goes back. Ann replies, and Cy corrects the aide. Bo looks at the list of threads on another device, after the next quarter of an hour has struck.
+- Right answer: "2 new", since he has seen neither. The ticket and NOTES.md say that a correction counts as new, and no mail tells him of it or of a reply.
+- What it did: he had 2 new at first, and none after the quarter-hour, with the tab hidden throughout. I saw it in Chromium, and in a scene with `tab.hide()` and `wait(20m)`.
+
+### For the owner to decide
+I saw each of these. README.md or NOTES.md allows them, but they could hurt someone.
+- **Voting to change nothing empties the plan.** In a revisit of the aide, all three back "Keep everything as it is.", with only words. Every share and duty leaves the plan, which then says "everything here is covered". Only the form that starts the revisit warns of this. Those who propose and vote aren't warned, even at the last vote.
+- **A majority can walk away from what it agreed to pay.** All three agree on $300 each, and Ann pays hers. Bo and Cy then outvote her in a revisit with only words, and the plan has them owing nothing.
+- **The moderator can get round the 96 hours.** Rose removes Bo. Ann starts a thread, she and Cy back $50,000 from Parent's funds, and Rose lets Bo back in a minute later. The record says "Agreed by everyone". Bo's two mails say only that he was removed and let back in.
+- **One slip in a menu changes every open thread for good.** "Make a sibling" doesn't ask first. Rose presses it on a second moderator, and makes him a moderator again at once. He still counts, so Ann and Cy's majority becomes 2 of 4, and the thread closes undecided.
+- **Whoever calls a time-out can still have the last word.** Ann changes her name, and the paused thread says "Ann, who is sick of Bo lying about the money, called a time-out". She can also start the thread "Why is Bo lying?", which is mailed to everyone.
+- **The page can promise a decision that doesn't come.** All three back the aide, and Rose then takes back Di's invitation. It shows "3 of 3" under "It's decided as soon as every sibling backs the same one", and stays open.
+
+The notes don't cover this one:
+- **A full mailbox loses a thread's mail for good.** The relay answered 552 once for Bo, and his "To decide" was given up, which only the server's log says.
