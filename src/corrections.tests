@@ -11,7 +11,7 @@ import ./news { subjects }
 import ./people { id_of }
 import ./plan { totals }
 import ./proposals { aide, cost_of, dialysis, support }
-import ./threads { start_thread }
+import ./threads { march, start_thread }
 import ./time_outs
 
 with scenarios
@@ -282,6 +282,30 @@ fn open_form(author: TestClient, id: Int) -> BrowserTab {
   tab = author.open_tab("/threads/{id}")
   tab.click("Correct proposal 1")
   tab
+}
+
+const is_backed =
+  "Someone else is backing this proposal, so it can't be corrected. You can make a new one instead."
+
+test "a correction a minute before the deadline doesn't undo a majority" with test_tabs {
+  play(() => {
+    (ann, bo, cy) = three_siblings()
+    id = propose_aide(cy, aide(), [dialysis()])
+    tab = open_form(cy, id)
+    for sibling in [copy ann, bo] { sibling.send(Server.proposals.back(id, 1)) }
+    move_clock(8 * 24h + 14h + 58m)
+    wait(march(10).start_of_day() - 1m - Clock.now())
+    tab.type("Your corrected proposal", "Hire the aide")
+    tab.click("Save correction")
+    expect support(ann, id) == "2 of 3"
+    expect tab.is_visible(is_backed) and tab.value("Your corrected proposal") == "Hire the aide"
+    expect tab.count(css(".corrected")) == 0
+
+    wait_past(9)
+    expect ann.send(Server.conversation.read(id)).ending?.verdict
+      == some(:decided("Hire the aide.", ["Ann", "Bo"], ["Cy"]))
+    expect standings(ann, id) == [:agreed, :agreed, :asked, :agreed]
+  })
 }
 
 test "shares that were the wrong way round are swapped, and the plan has them right"
