@@ -162,7 +162,7 @@ pub State is saved_state.Stored {
     proved require kept_named
 
     kept_votes = tx.keeps_rule(
-      "a sibling casts only their own vote, in an open thread, and only a correction takes it away",
+      "a sibling casts or takes back only their own vote, and only in an open thread",
       votes_are_own(before, after, tx),
     )
     proved require kept_votes
@@ -433,12 +433,7 @@ fn proposals_name_siblings(before: State, after: State, tx: Tx) -> Bool {
 }
 
 fn votes_are_own(before: State, after: State, tx: Tx) -> Bool {
-  after.votes.all_changes(before.votes, ((thread_id, sibling_id), previous, vote) => {
-    if (previous, vote) is (some(backed), none)
-        and is_corrected(before, after, (thread_id, backed)) {
-      return true
-    }
-
+  after.votes.all_changes(before.votes, ((thread_id, sibling_id), _, vote) => {
     if vote is some(number) and not before.proposals.has((thread_id, number)) { return false }
     sibling_id == tx.user_id
       and before.role_of(sibling_id) is some(:sibling)

@@ -378,7 +378,7 @@ test "a correction keeps the version that it replaces, which never changes" {
   expect not is_allowed("ann", noon, db, after => after.earlier_versions.put((1, 1, 2), forged))
 }
 
-test "a correction takes away its proposal's backing, and no other" {
+test "a correction takes away its author's backing, and nobody else's" {
   var db = backed_by(["ann"])
   db.proposals.insert((1, 2), proposal_by("ann"))
   (backed, left) = (each(1, 2), each(none, some(1), some(2)))
@@ -391,7 +391,7 @@ test "a correction takes away its proposal's backing, and no other" {
     } else {
       after.votes.remove((1, "bo"))
     }
-  }) == ((backed, left) is (1, none) | (2, some(2)))
+  }) == ((backed, left) is (2, some(2)))
 
   expect not is_allowed("ann", noon, db, after => after.votes.remove((1, "bo")))
 }
