@@ -1,7 +1,7 @@
 # Notes
 
 ## Open questions
-- **What should a correction do to the backing that a proposal already has?** The ticket doesn't say. It takes all of it away, since otherwise Cy could raise Bo's share after Bo had backed it, and the plan would call that agreed (rule 19). The price is that an author who corrects just before the deadline can leave a thread undecided, and no mail warns the backers. The other safe answer is to refuse a correction while anyone else is backing the proposal.
+None.
 
 ## Rules that must always hold
 Who may do what:
@@ -59,6 +59,7 @@ Corrections:
 22. Nobody but me corrects my proposal.
 23. Every earlier version can still be read, just as it was written.
 24. My backing only ever counts for the version that I backed.
+25. Nobody but me changes my vote.
 
 ## Other rules
 - One server is for one family, and people get in only by the moderator's invitation.
@@ -85,7 +86,7 @@ Corrections:
 - A sibling backs one proposal at a time, and can change their mind until the thread closes.
 - A thread closes early once everyone who counts backs the same proposal. Otherwise, at the deadline, a proposal that more than half of them back, and not just of those who voted, is the decision, unless the thread is urgent. If there is no decision, the moderator can write down, once, how the family settled it.
 - A thread is urgent if its deadline is less than 96 hours after it started. It's decided only if everyone who counts backs the same proposal, and otherwise closes at its deadline, saying that it needed everyone. The form for a new thread warns of an urgent date and gives the first that isn't, and the list, the thread and its first mail all say that it needs everyone. Time-outs work in it as in any other. A thread that an earlier release closed keeps its outcome, and is never called urgent.
-- Everyone who has been a sibling at any time while a thread was open counts in it. One who is removed, or made a moderator, still counts there with their vote as they left it, unless that proposal is then corrected, and the open thread names them. They can change it only if they're a sibling again while it's open. They don't count in a thread that starts while they're out, and what they wrote stays.
+- Everyone who has been a sibling at any time while a thread was open counts in it. One who is removed, or made a moderator, still counts there with their vote as they left it, and the open thread names them. They can change it only if they're a sibling again while it's open. They don't count in a thread that starts while they're out, and what they wrote stays.
 - The moderator can invite someone in the middle of a thread. A newcomer counts from their invitation, even before they accept, and stops counting only if it's taken back. Only a vote closes a thread early, so taking one back doesn't.
 - A decision, in its thread and in the record, names those who backed it and then any others who counted, each in the order of the names that they have now. An invitee who counted is marked if their invitation has since been taken back. If an earlier release took it back, their name wasn't kept, so they come last as "someone whose invitation was taken back".
 - In a thread that an earlier release left open, counting starts from those who were siblings at the upgrade.
@@ -108,7 +109,8 @@ Correcting a proposal:
 - Its author can change, add or take out its words, cost, shares and duties, while they're a sibling and the thread is neither paused nor closed. The result is checked as a new proposal is, so a share or a duty of someone who's no longer a sibling has to go to someone else.
 - One that changes nothing is refused. Typing an amount another way, or having the same shares in another order, is no change.
 - The proposal keeps its number and its place, and is marked as corrected. Everyone in the family can open its earlier versions, oldest first, each with when it was written. A decision has it as last corrected.
-- Every correction takes away all of that proposal's backing, even its author's and that of someone who can no longer vote. The form warns of this, and the proposal says so afterward.
+- It's refused while anyone but its author is backing the proposal, even someone who can no longer vote. The proposal and the refusal tell its author why, and that they can make a new one. A refusal keeps what was typed, and uses none of their 50.
+- A correction takes away its author's own backing. The form warns of this, and the proposal says so afterward.
 - Backing is refused if the proposal has been corrected since it was shown. If that happened while the page was open, the first press only says so.
 - The conversation notes each correction, which counts as new. No mail is sent.
 

@@ -4,7 +4,7 @@ A place for brothers and sisters to settle the costs and duties of a parent's ca
 
 A proposal can have a cost, split into shares, and duties. The Plan page shows who pays and who does what, by the decisions in force. Someone who was outvoted is only asked, and accepts or declines for themselves. When things change, revisiting a decision can replace it. Amounts are in dollars, and the program moves no money: marking a share paid only keeps a note.
 
-Its author can correct a proposal while the thread is open. The earlier versions stay there for everyone to read, and its backing starts again from nobody.
+Its author can correct a proposal while the thread is open, as long as nobody else is backing it. The earlier versions stay there for everyone to read.
 
 NOTES.md has the rules, and any open questions. REVIEWS.md has what reviewers have found.
 
@@ -28,7 +28,7 @@ These are proved of every change that the server saves, and are also checked on 
 - Only its author changes a statement, and only during its pause.
 - Threads, replies, proposals and votes are saved under the caller's own account, and only for someone who is in the family. Nothing is backdated, and no thread's words or reply is ever changed.
 - Only its author corrects a proposal, and only while they're a sibling. The version that it replaces is kept exactly, and is never changed or removed.
-- Nobody is left backing a proposal once it's corrected. That's the only way in which someone's vote is changed by anyone else.
+- Nobody but me changes my vote, and nobody is left backing a proposal once it's corrected. So it's never corrected while someone else is backing it.
 - Nobody takes a name that looks like one that someone else has, or has given up. Judging which names look alike is only tested, and misses some (see REVIEWS.md). Names that were saved or given up before this rule aren't looked at again.
 - A proposal becomes the decision only if everyone who counts backs it, or more than half do at the deadline, with each counted once, and then it stands. Nobody starts or stops being a sibling between a deadline and the count. Only a moderator can write down how an undecided thread was settled.
 - A thread that has run for under 96 hours, counting its pauses, is decided only if everyone who counts agrees. That doesn't stop a majority from choosing a proposal that was made at the last minute.
@@ -58,7 +58,7 @@ These are proved of sealed statements:
 These are proved to be accepted and saved, so that a server which refused everything wouldn't pass:
 - A time-out, whenever SPEC.md allows it and at no other time. One that's refused changes nothing.
 - A reply, a proposal or a vote in an open thread, and a moderator's ending of a pause, from anyone who may send it and is within their limits. A proposal's cost and duties also have to be valid, and are saved as given. Reading a typed amount is only tested.
-- A correction from its author on the same terms, unless it changes nothing or they've corrected it on another device meanwhile. Even an added space is a change.
+- A correction from its author on the same terms, unless someone else is backing the proposal, it changes nothing, or they've corrected it on another device meanwhile. Even an added space is a change.
 - An answer or a paid mark, from whoever may give it, unless a revisit's votes are just being counted.
 - A sibling's statement during the pause, unless they've revised it on another device meanwhile.
 - A pause's end and a thread's closing, when the job for each runs at or after its time.
@@ -92,8 +92,6 @@ Where the proofs stop:
 
 ## Whom you have to trust
 Whoever runs the server can read its files, which hold sealed statements unencrypted, so that shouldn't be one of the siblings. Its log shows who saved one, and when. A moderator can't read a sealed statement, but chooses who is a sibling. They can't take a sibling who has accepted out of a thread's count. They can still invite someone into it, keep a sibling from voting, or remove one before a thread starts, and the family is emailed when they do. A backer whom they remove can't take that vote back, so their share is agreed if the proposal wins. They can also demote or remove another moderator.
-
-A proposal's author can take its backing away by correcting it, right up to the deadline, which may leave the thread undecided. Another sibling can guard against that by making the same proposal themselves.
 
 ## Stet's parts
 The page uses the starter's look, with its dialogs, menus, toasts, combobox, avatars, icons, relative times and drafts. It leaves out extra/data_table, since the threads and decisions are cards of prose in one order, the family is a few names with no columns to compare, and the plan is a card for each person, with nothing to sort or filter. A cost's payers are plain checkboxes and not a MultiSelect, since there are few and each has its amount beside it. Earlier versions are shown whole and not by extra/diff_view, since each has to read as it was written, and a slip is often in a share and not in the words. A correction's form is in its proposal's card and not in a dialog, so that the conversation can still be read, and a stray tap can't close it.

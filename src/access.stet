@@ -85,8 +85,18 @@ pub fn earlier_versions(db: State, _viewer: Viewer, key: InThread) -> List<Propo
   db.earlier_versions.all().under(key).values()
 }
 
-pub fn may_correct(viewer: Viewer, found: Proposal) -> Bool {
-  viewer.role is :sibling and found.author_id == viewer.id
+// Refuses unless the viewer can correct this proposal now.
+pub fn check_may_correct(db: State, viewer: Viewer, key: InThread, now: Moment) {
+  if viewer.role is not :sibling or proposal(db, viewer, key).author_id != viewer.id {
+    fail calls.forbidden("Only its author can correct a proposal.")
+  }
+
+  check_open(db, viewer, key.0, now)
+  if db.is_backed_by_others(key, viewer.id) {
+    fail calls.invalid(
+      "Someone else is backing this proposal, so it can't be corrected. You can make a new one instead."
+    )
+  }
 }
 
 // Votes aren't secret.

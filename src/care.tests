@@ -99,14 +99,17 @@ fn start_one(edit rng: random.Rng, edit model: Model, ann: TestClient, ids: [Tex
   })
 }
 
-// Ann changes all of her proposal, so nobody has backed what it now says.
+// Ann changes all of her proposal, unless Bo or Cy is backing it, and loses her own backing.
 fn correct(edit rng: random.Rng, edit model: Model, ann: TestClient, ids: [Text]) {
   at = model.threads.size - 1 - rng.below(min(model.threads.size, 3))
   edit thread = model.threads[at]
   if not thread.is_open { return }
   (jobs, is_monthly, cost, duties) = draw_proposal(edit rng, ids)
   terms = state.Terms.of("Try {thread.version}.") else never
-  _ = ann.send(correcting(ann, at + 1, offering(cost, duties, terms)))
+  is_backed = thread.backs[1] or thread.backs[2]
+  reply = ann.post_call(correcting(ann, at + 1, offering(cost, duties, terms)))
+  expect reply.status() == if is_backed { 400 } else { 200 }
+  if is_backed { return }
   thread = ModelThread {
     ..thread,
     jobs,

@@ -43,6 +43,7 @@ pub data Proposal {
   earlier: List<Version>,
   backers: List<Text>,
   is_backed_by_me: Bool,
+  is_backed_by_others: Bool,
   is_mine: Bool,
 }
 
@@ -323,6 +324,7 @@ fn proposal(
     earlier: access.earlier_versions(db, viewer, key).map(it => version(db, it)),
     backers: backers.map(((_, person)) => person.name),
     is_backed_by_me: backers.any(((id, _)) => id == viewer.id),
+    is_backed_by_others: db.is_backed_by_others(key, viewer.id),
     is_mine: saved.author_id == viewer.id,
   }
 }

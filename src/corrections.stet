@@ -2,7 +2,6 @@
 import calls { Edit }
 import server/backend { Tx, User }
 import server/members { Members }
-import server/store
 import ../share/limits { most_duties }
 import ../share/money { dollars }
 import ./access
@@ -71,6 +70,7 @@ export mutation save(
   spec may_correct = was.role_of(user.id) is some(:sibling)
     and was.proposals.row(own)?.author_id == user.id
     and was.is_open(thread_id, old tx.now)
+    and not was.is_backed_by_others(own, user.id)
     and was.proposals_by(thread_id, user.id) < 50
   claim may_correct or fails
 
@@ -88,10 +88,7 @@ export mutation save(
   sibling = access.viewer_as(db, user, :sibling)
   key = (thread_id, number)
   earlier = access.proposal(db, sibling, key)
-  if not access.may_correct(sibling, earlier) {
-    fail calls.forbidden("Only its author can correct a proposal.")
-  }
-
+  access.check_may_correct(db, sibling, key, tx.now)
   version = db.version_of(key)
   typed = change.over(offer_of(earlier, version))
   corrected =
@@ -102,27 +99,10 @@ export mutation save(
 
   db.earlier_versions.insert((thread_id, number, version), earlier)
   db.proposals.put(key, corrected)
-  clear_backing(edit db.votes, thread_id, number)
+
+  // Backing a proposal is agreeing to one's part in it, so it can't carry over to another version.
+  if db.votes.get((thread_id, sibling.id)) == number { db.votes.remove((thread_id, sibling.id)) }
   offer_of(corrected, version + 1)
-}
-
-// Backing a proposal is agreeing to one's part in it, so it can't carry over to another version.
-fn clear_backing(edit votes: store.Table<(Int, Text), Int>, thread_id: Int, number: Int) {
-  spec was = old votes
-  claim every key: (Int, Text) {
-    votes.row(key)
-      == if key.0 == thread_id and was.row(key) == number { none } else { was.row(key) }
-  }
-
-  keys = votes.all().under(thread_id).keys()
-  for done, key in keys {
-    invariant every it: (Int, Text) {
-      votes.row(it)
-        == if keys[..done].has(it) and was.row(it) == number { none } else { was.row(it) }
-    }
-
-    if votes.get(key) == number { votes.remove(key) }
-  }
 }
 
 fn says_the_same(a: Proposal, b: Proposal) -> Bool {

@@ -3,12 +3,12 @@ import tasks
 import test_tabs { BrowserTab, css }
 import server/scenarios { TestClient, becomes_true, checkpoint, kill, move_clock, start, wait }
 import ./account { moderator, signed_in }
-import ./arrangements { three_siblings, wait_past }
+import ./arrangements { dearer_aide, three_siblings, wait_past }
 import ./consent { standings }
 import ./conversation
 import ./main { play }
 import ./news { subjects }
-import ./people { id_of }
+import ./people { id_of, invited }
 import ./plan { totals }
 import ./proposals { aide, cost_of, dialysis, support }
 import ./threads { march, start_thread }
@@ -48,6 +48,9 @@ fn swapped() -> NewCost {
 
 const unchanged = "You haven't changed anything, so there's nothing to correct."
 
+const is_backed =
+  "Someone else is backing this proposal, so it can't be corrected. You can make a new one instead."
+
 test "a proposal that's decided is in the record and the plan as last corrected" with test_tabs {
   play(() => {
     (ann, bo, cy) = three_siblings()
@@ -62,21 +65,22 @@ test "a proposal that's decided is in the record and the plan as last corrected"
   })
 }
 
-test "a correction takes away its backing, so nobody agrees to a share that they didn't back" {
+test "a correction takes away its author's backing of that proposal, and no other vote" {
   play(() => {
     (ann, bo, cy) = three_siblings()
     id = propose_aide(cy)
     _ = ann.send(Server.proposals.add(id, "Wait until May"))
-    for (sibling, number) in [(copy ann, 2), (bo, 1), (copy cy, 1)] {
-      sibling.send(Server.proposals.back(id, number))
-    }
-
+    cys_choice = each(1, 2)
+    ann.send(Server.proposals.back(id, 2))
+    cy.send(Server.proposals.back(id, cys_choice))
     other = start_thread(ann)
-    ann.send(Server.proposals.back(other, ann.send(Server.proposals.add(other, "Sell the car."))))
+    _ = ann.send(Server.proposals.add(other, "Sell the car."))
+    for sibling in [bo, copy cy] { sibling.send(Server.proposals.back(other, 1)) }
+
     _ = cy.send(correcting(cy, id, offering(swapped())))
-    expect ann.send(Server.conversation.read(id)).proposals.map(it => it.backers.join(""))
-      == ["", "Ann"]
-    expect ann.send(Server.conversation.read(other)).proposals[0].backers == ["Ann"]
+    expect ann.send(Server.conversation.read(id)).proposals.map(it => it.backers.join(" "))
+      == ["", if cys_choice == 1 { "Ann" } else { "Ann Cy" }]
+    expect ann.send(Server.conversation.read(other)).proposals[0].backers == ["Bo", "Cy"]
 
     for sibling in [copy ann, cy] { sibling.send(Server.proposals.back(id, 1, Seen.of(2))) }
     wait_past(9)
@@ -84,17 +88,67 @@ test "a correction takes away its backing, so nobody agrees to a share that they
   })
 }
 
-test "someone who has been removed can't be named in a correction, and loses their backing too" {
+test "someone who has been removed can't be named in a correction" {
   play(() => {
-    (ann, bo, cy) = three_siblings()
+    (_, _, cy) = three_siblings()
     id = propose_aide(cy)
-    bo.send(Server.proposals.back(id, 1))
     moderator().send(Server.people.set_removed(id_of("Bo"), true))
     expect cy.send(correcting(cy, id, offering(swapped()))) fails e
       and e.field == "cost.shares[1].amount"
-    expect support(ann, id) == "1 of 3"
     _ = cy.send(correcting(cy, id, in_words("Sell the car.")))
+  })
+}
+
+test "a backer who can no longer vote still stops a correction" {
+  play(() => {
+    (ann, bo, cy) = three_siblings()
+    (id, bo_id) = (propose_aide(cy, aide(), [dialysis()]), id_of("Bo"))
+    for sibling in [bo, copy cy] { sibling.send(Server.proposals.back(id, 1)) }
+    (out, back_in) = each(
+      (Server.people.set_removed(bo_id, true), Server.people.set_removed(bo_id, false)),
+      (Server.people.set_role(bo_id, :moderator), Server.people.set_role(bo_id, :sibling)),
+    )
+
+    moderator().send(out)
+    typed = offering(aide(), [dialysis()], "Hire the aide")
+    expect cy.send(correcting(cy, id, typed)) fails e and e.message == is_backed
+    expect support(ann, id) == "2 of 3"
+    moderator().send(back_in)
+    signed_in("Bo").send(Server.proposals.back(id, none))
+    _ = cy.send(correcting(cy, id, typed))
     expect support(ann, id) == "0 of 3"
+  })
+}
+
+test "an author who can't correct is told why, and a new proposal can win instead" with test_tabs {
+  play(() => {
+    (ann, bo, cy) = three_siblings()
+    id = propose_aide(cy, aide(), [dialysis()])
+    ann.send(Server.proposals.back(id, 1))
+    tab = cy.open_tab("/threads/{id}")
+    expect tab.count(css(".byline button")) == 0
+      and tab.texts(css(".uncorrectable")) == [
+        "You can't correct this while someone else is backing it, but you can make a new proposal.",
+      ]
+    expect bo.open_tab("/threads/{id}").count(css(".uncorrectable")) == 0
+
+    _ = cy.send(Server.proposals.add(id, "Pay the new rate.", dearer_aide(), [dialysis("Ann")]))
+    for sibling in [copy ann, bo, cy] { sibling.send(Server.proposals.back(id, 2)) }
+    tab.visit("/decisions")
+    expect tab.texts(css(".verdict :is(.prose, .cost, .what)")) == [
+      "Pay the new rate.",
+      "Cost: $2,700.00 a month",
+      "Ann $900.00 a month",
+      "Bo $900.00 a month",
+      "Cy $900.00 a month",
+      "Ann Drive to dialysis on Fridays",
+    ]
+
+    tab.click("Plan")
+    expect tab.texts(css(".pledge :is(h2, .what > span)")) == [
+      "Ann", "$900.00 a month", "Drive to dialysis on Fridays", "Bo", "$900.00 a month", "Cy",
+      "$900.00 a month", "Parent's funds",
+    ]
   })
 }
 
@@ -102,7 +156,7 @@ test "a correction is checked as a new proposal is, and one that's refused keeps
   play(() => {
     (ann, _, cy) = three_siblings()
     id = propose_aide(cy, aide(), [dialysis()])
-    ann.send(Server.proposals.back(id, 1))
+    cy.send(Server.proposals.back(id, 1))
     reordered = cost_of("2400.0", :monthly, [("Cy", "$1200"), ("Bo", "600"), ("Ann", "600.00")])
     only_siblings = "Choose a sibling who has accepted their invitation."
     refusals: List<(Offer, Str)> = [
@@ -147,10 +201,13 @@ test "changing any one part is a correction" {
   })
 }
 
-test "each correction counts as one of its author's 50 proposals" {
+test "each correction that's saved counts as one of its author's 50 proposals" {
   play(() => {
     (ann, _, cy) = three_siblings()
     id = propose_aide(cy)
+    ann.send(Server.proposals.back(id, 1))
+    expect cy.send(correcting(cy, id, in_words("Plan 0"))) fails e and e.message == is_backed
+    ann.send(Server.proposals.back(id, none))
     for count in 1..=49 {
       _ = cy.send(correcting(cy, id, in_words(Terms.of("Plan {count}") else never)))
     }
@@ -242,6 +299,7 @@ test "a press that a correction has overtaken backs nothing, and the next one do
 
     tab = bo.open_tab("/threads/{id}")
     if is_asked_first { tab.click("Back proposal 1") }
+    ann.send(Server.proposals.back(id, none))
     _ = cy.send(correcting(cy, id, offering(swapped())))
     expect becomes_true(10s, () => tab.count(css(".corrected")) == 1)
     tab.click(if is_asked_first { "Agree and close" } else { "Back proposal 1" })
@@ -252,11 +310,12 @@ test "a press that a correction has overtaken backs nothing, and the next one do
   })
 }
 
-test "if the last vote races a correction, only what everyone backed is decided" {
+test "if a vote races a correction, only one of them is saved, even if it's the last vote" {
   play(() => {
-    (ann, bo, cy) = three_siblings()
-    id = propose_aide(cy)
-    for sibling in [copy ann, copy cy] { sibling.send(Server.proposals.back(id, 1)) }
+    (bo, cy, is_last) = (invited("Bo"), invited("Cy"), each(true, false))
+    if not is_last { _ = invited("Ann") }
+    id = propose_aide(cy, cost_of("600", :monthly, [("Bo", "600")]))
+    cy.send(Server.proposals.back(id, 1))
     rivals = [correcting(cy, id, in_words("Bo pays.")), correcting(cy, id, in_words("Ann pays."))]
     simulate(only: [], () => {
       are_saved = tasks.map_index(3, i => match i {
@@ -264,13 +323,13 @@ test "if the last vote races a correction, only what everyone backed is decided"
         else => cy.post_call(rivals[i]).status() == 200
       })
 
-      thread = ann.send(Server.conversation.read(id))
+      thread = bo.send(Server.conversation.read(id))
       shown = thread.proposals[0]
       expect (thread.is_closed, shown.terms, shown.earlier.size, shown.backers.size)
         == match are_saved {
           [true, false, false] => (false, "Bo pays.", 1, 0)
           [false, true, false] => (false, "Ann pays.", 1, 0)
-          [false, false, true] => (true, "Hire the aide.", 0, 3)
+          [false, false, true] => (is_last, "Hire the aide.", 0, 2)
           else => panic("{are_saved}")
         }
     })
@@ -283,9 +342,6 @@ fn open_form(author: TestClient, id: Int) -> BrowserTab {
   tab.click("Correct proposal 1")
   tab
 }
-
-const is_backed =
-  "Someone else is backing this proposal, so it can't be corrected. You can make a new one instead."
 
 test "a correction a minute before the deadline doesn't undo a majority" with test_tabs {
   play(() => {
@@ -372,11 +428,11 @@ test "a refused correction stays in its form, and cancelling leaves the proposal
 test "the form adds, changes and takes out a cost and duties, and warns of lost backing"
     with test_tabs {
   play(() => {
-    (ann, bo, _) = three_siblings()
+    (ann, _, _) = three_siblings()
     id = start_thread(ann, 9)
-    bo.send(Server.proposals.back(id, ann.send(Server.proposals.add(id, "Get a ramp"))))
+    ann.send(Server.proposals.back(id, ann.send(Server.proposals.add(id, "Get a ramp"))))
     tab = open_form(ann, id)
-    expect tab.is_visible("Saving takes away its backing, so Bo would have to back it again.")
+    expect tab.is_visible("Saving takes away your backing, so you would have to back it again.")
     tab.click("It has a cost")
     tab.type("Cost in dollars", "900")
     tab.type("How often", "One-off")

@@ -140,6 +140,16 @@ pub fn State.ballots(self, thread_id: Int, sibling_ids: [Text]) -> List<Int?> {
   sibling_ids.map(id => @votes.get((thread_id, id)))
 }
 
+// Whether anyone but this person is backing a proposal, even someone who can no longer vote.
+pub fn State.is_backed_by_others(self, proposal: InThread, person_id: Str) -> Bool {
+  claim result == any key: (Int, Text) {
+    key.0 == proposal.0 and key.1 != person_id and @votes.row(key) == proposal.1
+  }
+
+  votes = @votes.all().under(proposal.0).to_list()
+  votes.any((((_, voter_id), backed)) => backed == proposal.1 and voter_id != person_id)
+}
+
 // Whether no time-out has been called in this thread, and nobody but this person has taken part.
 pub fn State.is_only_by(self, thread_id: Int, person_id: Str) -> Bool {
   spec has_time_out = any key, _ in @time_outs.contents() { key.0 == thread_id }

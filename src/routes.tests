@@ -58,6 +58,10 @@ fn ModelThread.backers(self, choice: Int) -> Int { @votes.count(vote => vote == 
 
 fn ModelThread.words(self, choice: Int) -> Text { copy @plans[choice - 1].last() else never }
 
+fn ModelThread.may_correct(self, who: Who, choice: Int) -> Bool {
+  Int(who) == choice - 1 and @backers(choice) == if @votes[Int(who)] == choice { 1 } else { 0 }
+}
+
 fn ModelThread.outcome(self, hour: Int) -> Text {
   needed = if hour >= @deadline and @deadline >= 96 { 2 } else { 3 }
   for choice in 1..=2 {
@@ -84,11 +88,9 @@ fn Model.apply(edit self, step: Step) -> Bool {
     :reply if is_open => thread.replies += 1
     :back(choice) if is_open and is_sibling => thread.votes[Int(who)] = choice
     :correct(choice, word)
-        if is_open and Int(who) == choice - 1 and thread.words(choice) != word.name => {
+        if is_open and thread.may_correct(who, choice) and thread.words(choice) != word.name => {
       thread.plans[choice - 1].push(word.name)
-      for edit vote in thread.votes {
-        if vote == choice { vote = 0 }
-      }
+      if thread.votes[Int(who)] == choice { thread.votes[Int(who)] = 0 }
     }
 
     // A scene is a few seconds past the hour, so a pause that would just fit doesn't.

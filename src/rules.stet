@@ -151,7 +151,7 @@ pub State is saved_state.Stored {
 
     kept_backing = tx.keeps_rule(
       "nobody is left backing a proposal that has changed under them",
-      corrections_clear_backing(before, after),
+      corrections_have_no_backing(before, after, tx),
     )
     proved require kept_backing
 
@@ -416,9 +416,11 @@ fn earlier_versions_are_kept(before: State, after: State) -> Bool {
     )
 }
 
-fn corrections_clear_backing(before: State, after: State) -> Bool {
-  after.proposals.all_changes(before.proposals, ((thread_id, number), previous, _) => {
-    previous is none or after.votes.all().under(thread_id).values().all(it => it != number)
+fn corrections_have_no_backing(before: State, after: State, tx: Tx) -> Bool {
+  after.proposals.all_changes(before.proposals, (key, previous, _) => {
+    previous is none
+      or (after.votes.get((key.0, tx.user_id)) != key.1
+        and not after.is_backed_by_others(key, tx.user_id))
   })
 }
 

@@ -394,6 +394,7 @@ test "a correction takes away its author's backing, and nobody else's" {
   }) == ((backed, left) is (2, some(2)))
 
   expect not is_allowed("ann", noon, db, after => after.votes.remove((1, "bo")))
+  expect not is_allowed("ann", noon, backed_by(["ann"]), after => correct(edit after))
 }
 
 fn duty_for(sibling_id: Str) -> Duty { Duty { sibling_id, text: "Drive" } }

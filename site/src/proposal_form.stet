@@ -1,7 +1,6 @@
 // The forms for a new proposal and for a correction, with their cost and duties.
 import editing { Draft }
 import icons { Icon }
-import locale
 import ../../share/limits { most_duties }
 import ../../share/money { amount_hint, dollars }
 import ../../src/arrangements { Party }
@@ -35,8 +34,8 @@ pub view ProposalForm(thread: Conversation, is_hidden: Bool) {
   </form>
 }
 
-// This stays open if the thread is paused or closes, so that a refusal loses nothing that was
-// typed.
+// This stays open if the thread is paused or closes, or someone backs the proposal, so that a
+// refusal loses nothing that was typed.
 pub view CorrectionForm(thread_id: Int, proposal: Proposal, saved: Offer, on.close) {
   var draft = Draft.of(saved)
 
@@ -56,9 +55,9 @@ pub view CorrectionForm(thread_id: Int, proposal: Proposal, saved: Offer, on.clo
       named={proposal.arrangement.items.map(it => it.party)}
       has_focus={true}
     />
-    if not proposal.backers.is_empty() {
+    if proposal.is_backed_by_me and not proposal.is_backed_by_others {
       <small class="alert warning">
-        "Saving takes away its backing, so {locale.list(proposal.backers)} would have to back it again."
+        "Saving takes away your backing, so you would have to back it again."
       </small>
     }
     <footer>

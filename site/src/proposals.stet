@@ -69,7 +69,10 @@ view ProposalView(proposal: Proposal, thread: Conversation, may_vote: Bool, edit
     <ArrangementView thread_id={thread.id} arrangement={proposal.arrangement}/>
     <div class="byline">
       <small class="muted">"Proposal {proposal.number}, from {proposal.author}"</small>
-      if may_vote and proposal.is_mine and @correcting is none {
+      if may_vote
+          and proposal.is_mine
+          and not proposal.is_backed_by_others
+          and @correcting is none {
         <button
           class="small ghost"
           aria-label="Correct proposal {proposal.number}"
@@ -115,6 +118,11 @@ view ProposalView(proposal: Proposal, thread: Conversation, may_vote: Bool, edit
         </button>
       }
     </footer>
+    if may_vote and proposal.is_mine and proposal.is_backed_by_others {
+      <small class="uncorrectable muted">
+        "You can't correct this while someone else is backing it, but you can make a new proposal."
+      </small>
+    }
     if @correcting == proposal.number {
       <Correction thread_id={thread.id} proposal={proposal} on.close={@correcting = none}/>
     }
