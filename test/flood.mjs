@@ -2,74 +2,12 @@
 // Eight siblings send the built server as much as it will take of each thing that it keeps. After
 // each flood, Bo must still be able to read and vote, and the moderator to invite someone.
 import assert from "node:assert/strict";
-import { spawn } from "node:child_process";
-import { setTimeout as sleep } from "node:timers/promises";
+import { bulk, invited, newThread, rose, server } from "./family.mjs";
 
-const { PROGRAM, URL } = process.env;
-const password = "a-long-password";
-const settings = {
-  ADMIN_EMAIL: "rose@example.com",
-  ADMIN_PASSWORD: password,
-  SMTP: "log",
-  MAIL_FROM: "app@example.com",
-  SITE_URL: URL,
-};
-
-const server = spawn(PROGRAM, { env: { ...process.env, ...settings }, stdio: ["ignore", "ignore", "pipe"] });
-process.on("exit", () => server.kill());
-let log = "";
-server.stderr.on("data", chunk => (log = (log + chunk).slice(-100_000)));
-
-function client() {
-  let cookie = "";
-  async function post(name, body = {}) {
-    const headers = { "content-type": "application/json", origin: URL, cookie };
-    const reply = await fetch(`${URL}/_calls/${name}`, { method: "POST", headers, body: JSON.stringify(body) });
-    cookie = reply.headers.getSetCookie().map(it => it.split(";")[0]).join("; ") || cookie;
-    return { status: reply.status, text: await reply.text() };
-  }
-
-  async function send(name, body) {
-    const { status, text } = await post(name, body);
-    assert.equal(status, 200, `${name} got ${status}: ${text.slice(0, 200)}`);
-    return JSON.parse(text);
-  }
-
-  return { post, send };
-}
-
-async function waitFor(what, find) {
-  for (let tries = 0; tries < 600; tries++) {
-    const found = await find();
-    if (found) return found;
-    await sleep(50);
-  }
-
-  assert.fail(`${what} didn't come:\n${log}`);
-}
-
-const rose = client();
-
-async function invited(name) {
-  const [person, email] = [client(), `${name.toLowerCase()}@example.com`];
-  log = "";
-  await rose.send("people/invite", { name, email, role: "sibling" });
-  const [, code] = await waitFor("the invitation", () => log.match(/reset#(\w+)"/));
-  await person.send("reset/set_password", { code, password });
-  await person.send("account/sign_in", { email, password });
-  return person;
-}
-
-await waitFor("the server", () => fetch(`${URL}/healthz`).then(it => it.ok, () => false));
-await rose.send("account/sign_in", { email: settings.ADMIN_EMAIL, password });
 const bo = await invited("Bo");
 const flooders = [];
 for (const name of ["Ann", "Cy", "Di", "Ed", "Flo", "Gus", "Hal", "Jo"]) flooders.push(await invited(name));
 
-// JSON takes six bytes for each of these, which is the most for any character.
-const bulk = size => "\x01".repeat(size);
-const decide_by = new Date(Date.now() + 9 * 86_400_000).toISOString().slice(0, 10);
-const newThread = { new: { title: bulk(120), topic: "costs", opening: "𠮷".repeat(10_000), decide_by } };
 const thread_id = await bo.send("threads/start", newThread);
 const choice = await bo.send("proposals/add", { thread_id, terms: "Split it evenly." });
 
