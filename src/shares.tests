@@ -1,0 +1,113 @@
+import random
+import server/scenarios { TestClient, kill, move_clock, start }
+import ./account { moderator }
+import ./arrangements { three_siblings }
+import ./commitments { Duty, DutyText }
+import ./corrections { correcting, offering }
+import ./main { play }
+import ./people { id_of }
+import ./replies
+import ./state { Message, Terms }
+import ./statements { writing }
+import ./threads { NewThread, march, new_thread }
+import ./time_outs
+import ./proposals
+
+with scenarios
+
+// Each character takes four bytes.
+fn message(length: Int) -> Message { Message.of("\u{20bb7}".repeat(length)) else never }
+
+fn long_thread(length: Int) -> NewThread {
+  NewThread { ..new_thread("Who pays?", march(31)), opening: message(length) }
+}
+
+// Cy sends every kind of thing that's kept, in a mix that's drawn, until five in a row are refused.
+// Returns how many bytes of his words were accepted.
+fn send_all_day(edit rng: random.Rng, cy: TestClient, thread_ids: [Int]) -> Int {
+  text = DutyText.of("\u{20bb7}".repeat(120)) else never
+  duties = List.filled(10, Duty { sibling_id: id_of("Cy"), text })
+  var bytes = 0, refusals = 0, turn = 0, proposed = List<(Int, Int)>()
+  while refusals < 5 and bytes <= 5_000_000 {
+    turn += 1
+    (id, length) = (thread_ids[turn % thread_ids.size], 5_000 + rng.below(5_001))
+    terms = Terms.of("{turn} {rng.below(1 << 30)}") else never
+    bytes += match rng.below(8) {
+      0 => {
+        _ = cy.send(Server.threads.start(long_thread(length)))
+        4 * length
+      }
+      1 => {
+        proposed.push((id, cy.send(Server.proposals.add(id, terms, none, duties))))
+        4_800
+      }
+      2 if proposed.last() is some((thread_id, number)) => {
+        _ = cy.send(correcting(cy, thread_id, offering(none, duties, terms), number))
+        4_800
+      }
+      else => {
+        cy.send(Server.replies.add(id, message(length)))
+        4 * length
+      }
+    } catch e {
+      expect e.message.starts_with("You've added as much as one person can")
+      refusals += 1
+      continue
+    }
+
+    refusals = 0
+  }
+
+  bytes
+}
+
+test "whatever someone sends, they add at most 5 MB in a day, and nobody else is refused" (
+  seed: u32,
+) {
+  set_time_limit(2m)
+  play(() => {
+    (ann, bo, cy) = three_siblings()
+    ids = List.filled_by(20, _ => ann.send(Server.threads.start(long_thread(1))))
+    var rng = random.new(seed)
+    expect 4_000_000 < send_all_day(edit rng, cy, ids) <= 5_000_000
+    kill()
+    start([])
+    expect send_all_day(edit rng, cy, ids) < 50_000
+    bo.send(Server.replies.add(ids[0], message(10_000)))
+    number = bo.send(Server.proposals.add(ids[0], "Ignore Cy."))
+    for sibling in [bo, copy cy] { sibling.send(Server.proposals.back(ids[0], number)) }
+    _ = cy.send(Server.time_outs.call(ids[0]))
+    _ = cy.send(writing(ids[0], message(10_000)))
+    move_clock(24h)
+    cy.send(Server.replies.add(ids[1], message(10_000)))
+  })
+}
+
+test "however many days someone keeps sending, they add at most 50 MB" {
+  set_time_limit(2m)
+  play(() => {
+    (ann, bo, cy) = three_siblings()
+    var rng = random.new(1), bytes = 0
+    for _ in 0..12 {
+      ids = List.filled_by(10, _ => ann.send(Server.threads.start(long_thread(1))))
+      bytes += send_all_day(edit rng, cy, ids)
+      bo.send(Server.proposals.back(ids[0], bo.send(Server.proposals.add(ids[0], "Ignore Cy."))))
+      move_clock(24h)
+    }
+
+    expect 40_000_000 < bytes <= 50_000_000
+  })
+}
+
+test "a moderator can't pile up mail without end either" {
+  set_time_limit(2m)
+  play(() => {
+    (_, _, _) = three_siblings()
+    (rose, id) = (moderator(), id_of("Bo"))
+    statuses = List.filled_by(501, i => {
+      rose.post_call(Server.people.set_removed(id, i % 2 == 0)).status()
+    })
+
+    expect statuses[400] == 200 and statuses[500] == 400
+  })
+}
