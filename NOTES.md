@@ -41,7 +41,7 @@ Deadlines and the record:
 13. A decision needs more than half of those who count in its thread, and once it is made it stands.
 14. Removing a sibling, or making them a moderator, never changes the count in a thread that has already started.
 15. A majority never decides a thread against me unless it was open for at least 96 hours.
-16. Nobody can write so much that the others can't open a thread and vote.
+16. Nobody can send so much that the others can't open a thread and vote.
 
 Roles:
 
@@ -92,6 +92,9 @@ Corrections:
 - In a thread that an earlier release left open, counting starts from those who were siblings at the upgrade.
 - Who counts is fixed at the deadline. So until its votes have been counted, which normally takes a moment, the moderator can't change who is in the family.
 - Each person can start 50 threads in 24 hours, and give up 50 names in all. In each thread, they can make 50 proposals, with each correction counting as one, and send 1,000 replies, of 250,000 characters in all.
+- Each person can add 5 MB in a day and 50 MB in all. Each thing counts the bytes of its words, and besides those 10,000 for a thread, 100 for a reply, and 200 for a proposal or a correction, with 100 for each share and 500 for each duty. A moderator's change to who's in the family counts 10,000. What an earlier release saved doesn't count. Someone who has used theirs up can still vote, answer, call a time-out and write a statement.
+- A sibling can save a statement 300 times in a day, and can always take it back. For this limit and the one above, a day ends at midnight in UTC.
+- Each person can have 32 requests under way at once, of up to 250 KB each, and make 20,000 saves from the page in 24 hours.
 - Whoever started a thread can withdraw it, as after a wrong date, unless someone else has replied, made a proposal or is backing one, or a time-out has been called.
 - Everyone else is emailed when a thread starts, is paused, reopens, has two days left or closes. A mail has the thread's question and nothing that was said. A pause's end isn't announced if the thread has been paused again or has closed by then. Such a mail doesn't go to someone who has turned it off, been removed or not yet accepted.
 - When a moderator invites someone new, takes back an invitation, removes someone, lets them back in or changes their role, everyone else in the family is emailed what changed, who changed it and when. Someone who is removed gets that mail too, and any such that was already on its way. None goes to someone who has turned mail off, or hadn't accepted when the change was made. It's tried until it goes, however long that takes.

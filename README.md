@@ -37,7 +37,7 @@ These are proved of every change that the server saves, and are also checked on 
 - A proposal's shares add up to its cost, with one for each payer, and it has at most ten duties. Each names someone who is then a sibling and has accepted their invitation, unless it's a share from Parent's funds. A correction has to meet all of that too.
 - Only the sibling who is asked answers a share or a duty, and what's agreed is never declined. A sibling marks only an agreed one-off share as paid or unpaid, and only their own or that of Parent's funds. Neither changes once the decision is replaced.
 - Only a decision that's in force can be revisited, and a revisit stays tied to that decision.
-- Nobody goes over the limits in NOTES.md on threads, replies, proposals, corrections and names given up. Counting what someone has already added is only tested.
+- Nobody goes over the limits in NOTES.md on threads, replies, proposals, corrections, names given up and saves of a statement. Every thread, reply, proposal and correction counts toward its author's 5 MB a day and 50 MB in all, and nobody uses up someone else's. Adding up what someone has already sent, and how much each thing counts for, are only tested.
 - Only an account with a moderator's rank changes the settings, adds or removes people, or gives out roles. For a moderator whom ADMIN_EMAIL adds, that rank is checked as they're added.
 
 These are proved of the plan, as the server sends it:
@@ -53,14 +53,14 @@ These are proved of sealed statements:
 - While the pause runs, anyone else who opens the thread is sent just the same, whether or not a statement has been written, revised or removed. A statement never affects the list of threads, the record, the plan, what's asked of anyone, the roster, the settings, what the form for a thread or a correction starts from, or anyone's account. src/secrecy.stet has the proof.
 - A statement that anyone else can read can no longer be changed, even if the disk is slow or the clock is set back.
 - Once a pause's end is saved, everyone in the family who opens the thread gets each of its statements, as last saved and under its author's name. That rests on an author's never being deleted, which is checked on each save.
-- The compiler checks that a statement is only looked up to show its thread, or as its author saves it. So no other request, job or mail can depend on one. It doesn't check this inside state.stet and its parts, where the rules read the table.
+- The compiler checks that a statement is only looked up to show its thread, or as its author saves it. So no other request, job or mail can depend on one. How often someone has saved one is only looked up as they save another. It doesn't check either inside state.stet and its parts, where the rules read the tables.
 
 These are proved to be accepted and saved, so that a server which refused everything wouldn't pass:
 - A time-out, whenever SPEC.md allows it and at no other time. One that's refused changes nothing.
 - A reply, a proposal or a vote in an open thread, and a moderator's ending of a pause, from anyone who may send it and is within their limits. A proposal's cost and duties also have to be valid, and are saved as given. Reading a typed amount is only tested.
 - A correction from its author on the same terms, unless someone else is backing the proposal, it changes nothing, or they've corrected it on another device meanwhile. Even an added space is a change.
 - An answer or a paid mark, from whoever may give it, unless a revisit's votes are just being counted.
-- A sibling's statement during the pause, unless they've revised it on another device meanwhile.
+- A sibling's statement during the pause, unless they've revised it on another device meanwhile, or have used up the day's saves.
 - A pause's end and a thread's closing, when the job for each runs at or after its time.
 
 Where the proofs stop:
@@ -86,12 +86,12 @@ Where the proofs stop:
 - A correction's form is filled in with the proposal. The conversation notes each correction, it counts as new, and no mail is sent.
 - Replies, proposals, decisions and the plan are shown with the right names and counts, and statements in the order of their authors' names.
 - The whole server agrees with a plain model of time-outs, statements, corrections and votes, through a month's end and restarts, with another of who counts as people come and go, and with a third of the plan, through corrections, answers, payments, revisits and outages.
-- With eight siblings at every limit, the built server still lets another read and vote, and shows a plan of 400 of the largest decisions.
+- On the built server with 512 MB, a sibling can still read, reply, propose and vote while another keeps repeating any one request. With eight siblings at the limits for a thread and 50 threads each, it also shows a plan of 400 of the largest decisions.
 - There's always a moderator, even if two turn each other out at once.
 - Races, lost replies, crashes and restarts, and everything that the page shows.
 
 ## Whom you have to trust
-Whoever runs the server can read its files, which hold sealed statements unencrypted, so that shouldn't be one of the siblings. Its log shows who saved one, and when. A moderator can't read a sealed statement, but chooses who is a sibling. They can't take a sibling who has accepted out of a thread's count. They can still invite someone into it, keep a sibling from voting, or remove one before a thread starts, and the family is emailed when they do. A backer whom they remove can't take that vote back, so their share is agreed if the proposal wins. They can also demote or remove another moderator.
+Whoever runs the server can read its files, which hold sealed statements unencrypted, so that shouldn't be one of the siblings. Its log shows who saved one, and when. A moderator can't read a sealed statement, but chooses who is a sibling. They can't take a sibling who has accepted out of a thread's count. They can still invite someone into it, keep a sibling from voting, or remove one before a thread starts, and the family is emailed when they do. A backer whom they remove can't take that vote back, so their share is agreed if the proposal wins. They can also demote or remove another moderator. The limits on what can be added are for each person, so a moderator who invites many accounts of their own could fill the server.
 
 ## Stet's parts
 The page uses the starter's look, with its dialogs, menus, toasts, combobox, avatars, icons, relative times and drafts. It leaves out extra/data_table, since the threads and decisions are cards of prose in one order, the family is a few names with no columns to compare, and the plan is a card for each person, with nothing to sort or filter. A cost's payers are plain checkboxes and not a MultiSelect, since there are few and each has its amount beside it. Earlier versions are shown whole and not by extra/diff_view, since each has to read as it was written, and a slip is often in a share and not in the words. A correction's form is in its proposal's card and not in a dialog, so that the conversation can still be read, and a stray tap can't close it.
@@ -103,5 +103,6 @@ For a hosting service, run `stet release --verify --target x86_64-linux-gnu` and
 - HOST=0.0.0.0 serves other machines, and PORT is 8080 by default. HOSTS lists the names that people call it by, separated by commas, such as care.example.com or a router's nas.lan or nas.fritz.box. The server refuses any other, apart from an address or a local name such as localhost.
 - STET_BEHIND_PROXY=https says that a proxy in front of it handles TLS. With no proxy, as on a local network, set it to `none`. Passwords and cookies then travel unencrypted.
 - DATA is the folder that it saves in, which has to be on a disk that lasts. After the first start, set DATA_THERE=1, so that it won't start empty if that disk is missing. Back it up with `out/backup --from FOLDER --to NEW_FOLDER`, and never with cp.
+- STET_MEMORY is how much memory it may use, and is all of the machine's or the container's by default. It needs 512 MB, as in STET_MEMORY=512M. One person can add 5 MB in a day and 50 MB in all, and their script can make it keep up to about 50 MB of answers for a day. With one person at every limit, it uses about 120 MB at rest, and the rest is for busy moments. Add 100 MB for each other person who might do that.
 - ADMIN_EMAIL and ADMIN_PASSWORD add the moderator. Use an address that's theirs, since its mail can reset the password. Starting with a new address always adds another, which is the cure if no moderator can sign in.
 - SMTP is the mail relay's HOST:PORT, and SMTP_LOGIN is user:password@HOST if it needs a login. MAIL_FROM is the sender's address, and SITE_URL is where a mail's links lead. Without mail, nobody can be invited, or hears of a change to the family.

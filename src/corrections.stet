@@ -7,6 +7,7 @@ import ../share/money { dollars }
 import ./access
 import ./commitments { Cost, Duty, DutyText }
 import ./proposals { NewCost, NewShare, Terms }
+import ./shares
 import ./state { Proposal, State }
 
 // A proposal as its form holds it. A row's `id` only tells it from the form's other rows.
@@ -20,6 +21,8 @@ fn Offer.plain_duties(self) -> List<Duty> {
 spec fn Offer.is_valid(self, db: State, accounts: Members) -> Bool {
   proposals.are_valid(db, accounts, @cost, @plain_duties())
 }
+
+spec fn Offer.weight(self) -> Int { proposals.weight(@terms, @cost, @plain_duties()) }
 
 spec fn Offer.repeats(self, saved: Proposal) -> Bool {
   @terms == saved.terms and @plain_duties() == saved.duties and match (@cost, saved.cost) {
@@ -78,7 +81,11 @@ export mutation save(
   claim if succeeds { db.version_of(own) == was.version_of(own) + 1 }
   claim if was.proposals.row(own) is some(before)
       and change.over(offer_of(before, was.version_of(own))) returns given {
-    succeeds == (may_correct and given.is_valid(was, old tx.members) and not given.repeats(before))
+    succeeds
+        == (may_correct
+          and given.is_valid(was, old tx.members)
+          and not given.repeats(before)
+          and shares.has_room(was, user.id, old tx.now, given.weight()))
       and if succeeds {
         db.proposals.row(own) is some(saved)
           and proposals.is_as_given(saved, given.terms, given.cost, given.plain_duties())
@@ -97,6 +104,7 @@ export mutation save(
     fail calls.invalid("You haven't changed anything, so there's nothing to correct.")
   }
 
+  shares.spend(edit db, sibling.id, tx.now, corrected.weight())
   db.earlier_versions.insert((thread_id, number, version), earlier)
   db.proposals.put(key, corrected)
 

@@ -191,6 +191,12 @@ pub fn State.proposals_by(self, thread_id: Int, author_id: Str) -> Int {
     + @earlier_versions.all().under(thread_id).values().count(it => it.author_id == author_id)
 }
 
+pub fn State.added_on(self, key: OnDay) -> Int { @added.get(key) else 0 }
+
+pub fn State.added_in_all(self, person_id: Str) -> Int {
+  @added.all().under(person_id).values().sum()
+}
+
 // The version that a proposal is at, which is 1 until it's corrected.
 pub fn State.version_of(self, key: InThread) -> Int { @earlier_versions.count_under(key) + 1 }
 

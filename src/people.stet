@@ -11,6 +11,7 @@ import ./account { UserName }
 import ./account_mail
 import ./news
 import ./roles { Role }
+import ./shares
 import ./state { database, Person, State }
 
 // If the role went to whoever came first, a stranger could take over a new server. A new
@@ -122,6 +123,9 @@ export mutation set_removed(staff: Staff, edit db: State, edit tx: Tx, id: Text,
 
 // Someone who stops being a sibling goes on counting in the threads that have started.
 fn save_person(edit db: State, edit tx: Tx, id: Str, take person: Person) {
+  // A change can add an account, and mail that waits for as long as the relay is down.
+  shares.spend(edit db, tx.user_id, tx.now, 10_000)
+
   if db.role_of(id) is some(:sibling) and not person.is_sibling() {
     person.counts_through = db.newest_thread_id()
   }

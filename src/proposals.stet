@@ -65,6 +65,10 @@ pub spec fn is_as_given(saved: Proposal, terms: Str, cost: NewCost?, duties: [Du
     }
 }
 
+pub spec fn weight(terms: Str, cost: NewCost?, duties: [Duty]) -> Int {
+  200 + terms.size + 100 * (cost?.shares.size else 0) + 500 * duties.size
+}
+
 // Returns the proposal's number in its thread.
 export mutation add(
   user: User,
@@ -78,6 +82,7 @@ export mutation add(
   spec was = old db
   spec now = old tx.now
   spec has_room = was.proposals_by(thread_id, user.id) < 50
+    and shares.has_room(was, user.id, now, weight(terms, cost, duties))
   spec is_valid = are_valid(was, old tx.members, cost, duties)
   claim succeeds
     == (was.role_of(user.id) is some(:sibling)
@@ -90,6 +95,7 @@ export mutation add(
 
   sibling = access.viewer_as(db, user, :sibling)
   proposal = checked(db, tx, sibling, thread_id, terms, cost, duties)
+  shares.spend(edit db, sibling.id, tx.now, proposal.weight())
   number = db.proposals.count_under(thread_id) + 1
   db.proposals.insert((thread_id, number), proposal)
   number

@@ -10,6 +10,7 @@ export mutation add(user: User, edit db: State, edit tx: Tx, thread_id: Int, tex
   spec was = old db
   spec now = old tx.now
   spec has_room = shares.has_room_for_reply(was, thread_id, user.id, text)
+    and shares.has_room(was, user.id, now, 100 + text.size)
   claim succeeds == (was.role_of(user.id) is not none and was.is_open(thread_id, now) and has_room)
   claim if succeeds {
     any key, row in db.replies.contents() {
@@ -22,6 +23,8 @@ export mutation add(user: User, edit db: State, edit tx: Tx, thread_id: Int, tex
   viewer = access.viewer(db, user)
   access.check_open(db, viewer, thread_id, tx.now)
   shares.check_reply(db, thread_id, viewer.id, text)
+  reply = Post { author_id: viewer.id, text, at: tx.now }
+  shares.spend(edit db, viewer.id, tx.now, reply.weight())
   number = db.replies.count_under(thread_id) + 1
-  db.replies.insert((thread_id, number), Post { author_id: viewer.id, text, at: tx.now })
+  db.replies.insert((thread_id, number), reply)
 }

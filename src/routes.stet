@@ -24,6 +24,11 @@ import ./time_outs
 pub fn config() -> http.Config {
   http.Config {
     logged_params: ["id"],  // The log shows each mutation's id, so it mustn't be a secret.
+
+    // These keep one person's requests from taking all the memory at once. The largest request has
+    // a statement twice, at up to 12 bytes for each character.
+    max_body: 250_000,
+    calls_per_tenant: 32,
   }
 }
 

@@ -25,6 +25,8 @@ pub State is saved_state.Stored {
       votes: _,
       answers: _,
       paid: _,
+      added: _,
+      statement_saves: _,
       events_seen: _,  // Nothing depends on these but a count of what's new.
       reminders: _,    // These only send mail.
     } = after
@@ -208,6 +210,24 @@ pub State is saved_state.Stored {
       shares_are_kept(before, after, tx),
     )
     proved require kept_shares
+
+    kept_weights = tx.keeps_rule(
+      "what someone writes is counted toward their own share",
+      writing_is_counted(before, after, tx),
+    )
+    proved require kept_weights
+
+    kept_room = tx.keeps_rule(
+      "nobody adds more than 5 MB in a day, or 50 MB in all",
+      room_is_left(before, after, tx),
+    )
+    proved require kept_room
+
+    kept_saves = tx.keeps_rule(
+      "a sibling saves a statement up to 300 times in a day",
+      statements_are_counted(before, after, tx),
+    )
+    proved require kept_saves
   }
 }
 
@@ -571,4 +591,35 @@ fn shares_are_kept(before: State, after: State, tx: Tx) -> Bool {
   })
 
   has_few_threads and has_few_replies and has_few_proposals and has_few_names
+}
+
+fn writing_is_counted(before: State, after: State, tx: Tx) -> Bool {
+  written = after.threads.total_change(before.threads, it => it.weight())
+    + after.replies.total_change(before.replies, it => it.weight())
+    + after.proposals.total_change(before.proposals, it => it.weight())
+    + after.earlier_versions.total_change(before.earlier_versions, it => it.weight())
+  today = (Text(tx.user_id), time.date(tx.now))
+  written <= i128(after.added_on(today)) - before.added_on(today)
+}
+
+fn room_is_left(before: State, after: State, tx: Tx) -> Bool {
+  after.added.all_changes(before.added, (key, previous, added) => {
+    bytes = added else return false
+    growth = i128(bytes) - (previous else 0)
+    key == (tx.user_id, time.date(tx.now))
+      and bytes <= 5_000_000
+      and 0 <= growth <= 50_000_000 - i128(before.added_in_all(tx.user_id))
+  })
+}
+
+fn statements_are_counted(before: State, after: State, tx: Tx) -> Bool {
+  today = (Text(tx.user_id), time.date(tx.now))
+  saves = before.statement_saves.get(today) else 0
+  is_counted = after.statements.all_changes(before.statements, (_, _, statement) => {
+    statement is none or after.statement_saves.get(today) != before.statement_saves.get(today)
+  })
+
+  is_counted and after.statement_saves.all_changes(before.statement_saves, (key, _, count) => {
+    key == today and saves < 300 and count == saves + 1
+  })
 }

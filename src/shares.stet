@@ -1,14 +1,50 @@
 // How much one person may add. Each limit is far more than anyone would type, and keeps a sibling
-// with a script from making a thread too large for the others to open. Votes, time-outs and
-// statements don't count, so someone who has used up their share still has those.
+// with a script from filling the server, or making a thread too large for the others to open. Votes
+// and time-outs don't count, and statements have a limit of their own, so someone who has used up
+// their share still has those.
 import calls
+import time
 import ./state { State }
 
+const daily_bytes = 5_000_000
+const total_bytes = 50_000_000
+const daily_statements = 300
 const daily_threads = 50
 const thread_replies = 1_000
 const thread_characters = 250_000
 const thread_proposals = 50
 const former_names = 50
+
+pub spec fn has_room(db: State, person_id: Str, now: Moment, weight: Int) -> Bool {
+  db.added_on((person_id, time.date(now))) + weight <= 5_000_000
+    and db.added_in_all(person_id) + weight <= 50_000_000
+}
+
+// Call this for each thing that someone adds, with about how many bytes it takes.
+pub fn spend(edit db: State, person_id: Str, now: Moment, weight: Int) {
+  claim succeeds == has_room(old db, person_id, now, weight)
+
+  if db.added_in_all(person_id) > total_bytes - weight {
+    fail calls.invalid("You've added as much as one person can, so that wasn't saved.")
+  }
+
+  key = (Text(person_id), time.date(now))
+  if db.added_on(key) > daily_bytes - weight {
+    fail calls.invalid("You've added as much as one person can in a day, so that wasn't saved.")
+  }
+
+  db.added.put(key, db.added_on(key) + weight)
+}
+
+// A statement has just one row, but the answer to each save is a copy, which is kept for a day.
+pub fn spend_statement(edit db: State, author_id: Str, now: Moment) {
+  key = (Text(author_id), time.date(now))
+  if db.statements_saved(key) >= daily_statements {
+    fail calls.invalid("You can save a statement up to {daily_statements} times in a day.")
+  }
+
+  db.count_statement(key)
+}
 
 pub fn check_thread(db: State, starter_id: Str, now: Moment) {
   if db.threads_in_last_day(starter_id, now) >= daily_threads {

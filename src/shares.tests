@@ -111,3 +111,19 @@ test "a moderator can't pile up mail without end either" {
     expect statuses[400] == 200 and statuses[500] == 400
   })
 }
+
+test "a statement is saved up to 300 times in a day, and can still be taken back" {
+  play(() => {
+    (ann, bo, _) = three_siblings()
+    id = ann.send(Server.threads.start(long_thread(1)))
+    _ = ann.send(Server.time_outs.call(id))
+    _ = ann.send(writing(id, "No."))
+    for _ in 1..300 { _ = ann.send(writing(id, "No.", was: "No.")) }
+    expect ann.send(writing(id, "Yes.", was: "No.")) fails e
+      and e.message == "You can save a statement up to 300 times in a day."
+    _ = ann.send(writing(id, none, was: "No."))
+    _ = bo.send(writing(id, "I'm tired."))
+    move_clock(15h)
+    _ = ann.send(writing(id, "Yes."))
+  })
+}

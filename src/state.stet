@@ -96,6 +96,10 @@ pub fn Thread.is_urgent(self) -> Bool {
   @closing?.was_urgent else is_urgent(@started_at, @deadline)
 }
 
+// About how many bytes it adds, which count toward its starter's share. That's well over its words,
+// since it also brings votes and mail, and a place in everyone's list.
+pub fn Thread.weight(self) -> Int { 10_000 + @title.size + @opening.size }
+
 pub data ThreadIndexes {
   closes: store.Due,
   decided: store.Index<(Int, Moment, Int)>,  // its line, when it closed, and its id
@@ -119,6 +123,8 @@ pub ThreadIndexes is store.Indexes<Int, Thread> {
 
 pub data Post { author_id: Text, text: Message, at: Moment }
 
+pub fn Post.weight(self) -> Int { 100 + @text.size }
+
 // One version of a proposal. `at` is when that version was written.
 pub data Proposal {
   author_id: Text,
@@ -130,6 +136,10 @@ pub data Proposal {
 
 pub fn Proposal.commitments(self) -> List<Commitment> { commitments.listed(@cost, @duties) }
 
+pub fn Proposal.weight(self) -> Int {
+  200 + @terms.size + 100 * (@cost?.shares.size else 0) + 500 * @duties.size
+}
+
 pub data Statement { text: Message }
 
 // A thread's id, and a row's number within that thread. Both count from 1.
@@ -140,6 +150,9 @@ pub type InPause = (Int, Int, Text)
 
 // A thread's id, the number of one of its proposals, and a version of that, which counts from 1.
 pub type InProposal = (Int, Int, Int)
+
+// A person's id, and a date in UTC.
+pub type OnDay = (Text, time.Date)
 
 pub data TimeOutIndexes { charged_to: store.Index<(Text, time.Date)>, ends: store.Due }
 
@@ -185,6 +198,12 @@ pub type State {
   // How far someone has read, by thread and person.
   pub events_seen: store.Table<(Int, Text), Int> = store.Table(),
 
+  // About how many bytes someone added that day.
+  pub added: store.Table<OnDay, Int> = store.Table(),
+
+  // How often someone saved a statement that day, which is as secret as the statement.
+  statement_saves: store.Table<OnDay, Int> = store.Table(),
+
   // When to remind the family of a deadline, by thread.
   pub reminders: store.Table<Int, Moment, store.InMemory, ReminderIndexes> = store.Table(),
 }
@@ -203,6 +222,13 @@ pub fn State.store_statement(edit self, key: InPause, statement: Private<Stateme
   if statement is some(row) { @statements.put(key, row) } else { @statements.remove(key) }
 }
 
+// main.stet says who may call this, too.
+pub fn State.statements_saved(self, key: OnDay) -> Int { @statement_saves.get(key) else 0 }
+
+pub fn State.count_statement(edit self, key: OnDay) {
+  @statement_saves.put(key, @statements_saved(key) + 1)
+}
+
 pub const database = saved_state.Database<State>.new()
 
 // People sign in with an email address that they've shown is theirs. Their session is in a cookie.
@@ -212,4 +238,7 @@ pub const store_options: saved_state.Options = saved_state.Options {
     names: :confirmed_emails,
     top_role: Role.moderator.rank,  // so that one moderator can hand over to another
   },
+
+  // Each call's answer stays in memory for a day, in case the page has to send it again.
+  max_idempotency_keys_per_caller: 20_000,
 }

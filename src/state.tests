@@ -32,7 +32,8 @@ pub fn sample() -> State {
 
 fn post_by(author_id: Str, at: Moment = noon) -> Post { Post { author_id, text: "Well?", at } }
 
-// Returns whether the rules let `user_id` make this edit.
+// Returns whether the rules let `user_id` make this edit, once it's been counted toward their
+// share.
 fn is_allowed(
   user_id: Str,
   now: Moment = noon,
@@ -40,8 +41,19 @@ fn is_allowed(
   make_edit: fn(edit State),
 ) -> Bool {
   var after = copy before
-  var tx = saved_state.fake_tx(user_id, now, before.role_of(user_id)?.rank else 0)
   make_edit(edit after)
+  count_generously(edit after, user_id, now)
+  keeps_rules(user_id, before, after, now)
+}
+
+fn count_generously(edit db: State, user_id: Str, now: Moment = noon) {
+  today = (Text(user_id), time.date(now))
+  db.added.put(today, db.added_on(today) + 100_000)
+  db.count_statement(today)
+}
+
+fn keeps_rules(user_id: Str, before: State, after: State, now: Moment = noon) -> Bool {
+  var tx = saved_state.fake_tx(user_id, now, before.role_of(user_id)?.rank else 0)
   saved_state.run_rules(before, after, edit tx)
   tx.broken_rule is none
 }
@@ -414,6 +426,7 @@ test "a share or a duty names a sibling who has accepted their invitation" {
   proposal = each(proposal_naming(:sibling(id), "ann"), proposal_naming(:parents_funds, id))
   var after = copy before
   after.proposals.insert((1, 2), proposal)
+  count_generously(edit after, "ann")
   saved_state.run_rules(before, after, edit tx)
   expect (tx.broken_rule is none) == (id == "bo")
 }
@@ -712,4 +725,53 @@ test "one change can't get past a share by adding many rows" {
       }
     }
   })
+}
+
+test "what someone writes is counted toward their own share, for that day" {
+  var after = sample()
+  weight = match each(0..4) {
+    0 => {
+      after.threads.put(2, thread_by("ann"))
+      10_027
+    }
+    1 => {
+      after.replies.put((1, 2), post_by("ann"))
+      105
+    }
+    2 => {
+      after.proposals.put((1, 2), proposal_by("ann"))
+      209
+    }
+    else => {
+      correct(edit after)
+      209
+    }
+  }
+
+  (id, days_ago, short_by) = each(("ann", 0, 0), ("ann", 0, 1), ("ann", 1, 0), ("bo", 0, 0))
+  after.added.put((id, time.date(noon - days_ago * 24h)), weight - short_by)
+  expect keeps_rules("ann", sample(), after) == ((id, days_ago, short_by) == ("ann", 0, 0))
+}
+
+test "each person adds up to 5 MB in a day and 50 MB in all, and gets none of it back" {
+  var db = sample()
+  (days_ago, limit) = each((0, 5_000_000), (1, 50_000_000))
+  key = (Text("bo"), time.date(noon - days_ago * 24h))
+  over = each(0, 1)
+  db.added.insert(key, limit - 100_000 + over)
+  expect is_allowed("bo", noon, db, after => after.replies.put((1, 2), post_by("bo")))
+    == (over == 0)
+  expect is_allowed("ann", noon, db, after => after.replies.put((1, 2), post_by("ann")))
+  expect not is_allowed("bo", noon, db, after => after.added.remove(key))
+}
+
+test "a sibling saves a statement up to 300 times in a day" {
+  var db = paused()
+  key = (Text("bo"), time.date(noon))
+  (saves, counted) = (each(299, 300), each(-1, 0, 1))
+  db.statement_saves.insert(key, saves)
+  var after = copy db
+  after.statements.put((1, 1, "bo"), statement_by("bo"))
+  after.statement_saves.put(key, saves + counted)
+  expect keeps_rules("bo", db, after) == (saves == 299 and counted == 1)
 }

@@ -1,9 +1,11 @@
 // The one private statement that each sibling may write during a pause. conversation.stet shows
 // them, and access.stet says to whom.
 import calls { Edit }
+import time
 import server/backend { Tx, User }
 import server/private_rows { Private }
 import ./access
+import ./shares
 import ./state { State, Statement }
 
 pub type Message = state.Message
@@ -26,7 +28,7 @@ export mutation save(
   claim may_write or fails
   claim before access.statement(_, _, asked) { asked.2 == user.id }
   claim if change.over(access.statement_for(was, user.id, own)) returns written {
-    if may_write {
+    if may_write and (written is none or was.statements_saved((user.id, time.date(now))) < 300) {
       succeeds and access.statement_for(db, user.id, own) == written
     }
   }
@@ -35,6 +37,7 @@ export mutation save(
   _ = access.running_time_out(db, sibling, (thread_id, number), tx.now)
   key = (thread_id, number, sibling.id)
   revised = change.over(access.statement(db, sibling, key))
+  if revised is not none { shares.spend_statement(edit db, sibling.id, tx.now) }
   db.store_statement(key, revised.map(text => Private(sibling.id, Statement { text })))
   revised
 }

@@ -106,7 +106,7 @@ export mutation start(user: User, edit db: State, edit tx: Tx, new: NewThread) -
   shares.check_thread(db, viewer.id, tx.now)
   id = db.threads.size() + 1
   deadline = calendar.end_of(db.settings.time_zone, decide_by)
-  db.threads.insert(id, Thread {
+  thread = Thread {
     title,
     topic,
     opening,
@@ -115,8 +115,10 @@ export mutation start(user: User, edit db: State, edit tx: Tx, new: NewThread) -
     decide_by,
     deadline,
     revisit,
-  })
+  }
 
+  shares.spend(edit db, viewer.id, tx.now, thread.weight())
+  db.threads.insert(id, thread)
   reminder = deadline - final_stretch
   if reminder > tx.now { db.reminders.put(id, reminder) }
   news.tell(db, edit tx, id, :started)

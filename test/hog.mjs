@@ -8,10 +8,13 @@ const [ann, bo, cy] = [await invited("Ann"), await invited("Bo"), await invited(
 const thread_id = await ann.send("threads/start", newThread);
 const choice = await ann.send("proposals/add", { thread_id, terms: "Split it evenly." });
 
+let keysKept = 0;
+
 // Returns whether it was accepted. Any refusal has to be for something that Cy has done himself.
 async function cySends(name, body, headers) {
   const { status, text } = await cy.post(name, body, headers);
   assert([200, 400, 413, 429].includes(status), `Cy's ${name} got ${status}: ${text.slice(0, 200)}`);
+  if (status === 200 && headers) keysKept++;
   return status === 200;
 }
 
@@ -21,14 +24,12 @@ async function repeat(most, call) {
   await Promise.all(Array.from({ length: 8 }, async () => {
     while (count < most && (await call(count++)));
   }));
-
-  return count;
 }
 
-// Bo takes part while Cy keeps making this call, 200 at once, whatever answer he gets.
+// Bo takes part while Cy keeps making this call, 48 at once, whatever answer he gets.
 async function boTakesPart(call) {
   let isDone = false;
-  const senders = Array.from({ length: 200 }, async () => {
+  const senders = Array.from({ length: 48 }, async () => {
     for (let count = 0; !isDone; count++) await call(count);
   });
 
@@ -66,13 +67,13 @@ await boTakesPart(count => cySends("proposals/back", vote(count), newKey()));
 
 // The server keeps each answer for a day, so he uses up his keys on the longest that he can still get.
 const name = "𠮷".repeat(100);
-await cy.send("account/rename", { name: { was: "Cy", now: name } });
-const renames = await repeat(21_000, () => cySends("account/rename", { name: { was: name, now: name } }, newKey()));
-assert(15_000 < renames && renames < 21_000, `${renames} keys were kept`);
+assert(await cySends("account/rename", { name: { was: "Cy", now: name } }));
+await repeat(21_000, () => cySends("account/rename", { name: { was: name, now: name } }, newKey()));
+assert(19_900 < keysKept && keysKept <= 20_000, `${keysKept} keys were kept`);
 
 // With no key, he can go on for ever. These are the other requests that a sibling can make.
 const offer = await cy.send("corrections/offer", { thread_id, number });
-const duties = Array(8_000).fill({ sibling_id: "", text: "a" });
+const duties = Array(2_000).fill({ sibling_id: "", text: "a" });
 for (const [call, body] of Object.entries({
   "account/change_password": () => ({ old_password: "a-wrong-password", new_password: "another-password" }),
   "account/set_wants_mail": count => ({ wants_mail: count % 2 === 0 }),
