@@ -11,6 +11,7 @@ import ./news { subjects }
 import ./people { id_of, invited }
 import ./plan { totals }
 import ./proposals { aide, cost_of, dialysis, support }
+import ./replies
 import ./threads { march, start_thread }
 import ./time_outs
 
@@ -307,6 +308,45 @@ test "a press that a correction has overtaken backs nothing, and the next one do
     expect tab.has_text(css("#notices"), "this has changed since you opened it")
     tab.click("Back proposal 1")
     expect support(ann, id) == "1 of 3"
+  })
+}
+
+fn expect_a_warning_first(tab: BrowserTab) {
+  tab.click("Back proposal 1")
+  wait(10s)
+  expect tab.texts(css(".backers")).first() == "No backers"
+  expect tab.has_text(css("#notices"), "has changed since you opened it")
+  tab.click("Back proposal 1")
+  wait(10s)
+  expect tab.texts(css(".backers")).first() == "1 of 3: Bo"
+}
+
+test "on a slow connection, one press doesn't back a correction that followed a reply"
+    with test_tabs {
+  play(() => {
+    (ann, bo, cy) = three_siblings()
+    id = propose_aide(cy, aide(), [dialysis()])
+    tab = bo.open_tab("/threads/{id}")
+    tab.set_network(:late_request(2s))
+    ann.send(Server.replies.add(id, "That's fair."))
+    wait(1s)
+    _ = cy.send(correcting(cy, id, offering(swapped(), [dialysis()])))
+    wait(3s)
+    expect_a_warning_first(tab)
+  })
+}
+
+test "one press doesn't back a correction that came just after backing was stopped on a phone"
+    with test_tabs {
+  play(() => {
+    (_, bo, cy) = three_siblings()
+    id = propose_aide(cy, aide(), [dialysis()])
+    bo.send(Server.proposals.back(id, 1))
+    tab = bo.open_tab("/threads/{id}")
+    bo.send(Server.proposals.back(id, none))
+    _ = cy.send(correcting(cy, id, offering(swapped(), [dialysis()])))
+    wait(3s)
+    expect_a_warning_first(tab)
   })
 }
 
