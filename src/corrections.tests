@@ -1,4 +1,5 @@
 import calls { Seen }
+import random
 import tasks
 import test_tabs { BrowserTab, css }
 import server/scenarios { TestClient, becomes_true, checkpoint, kill, move_clock, start, wait }
@@ -347,6 +348,77 @@ test "one press doesn't back a correction that came just after backing was stopp
     _ = cy.send(correcting(cy, id, offering(swapped(), [dialysis()])))
     wait(3s)
     expect_a_warning_first(tab)
+  })
+}
+
+test "whatever else happens in an open page, a correction costs its reader exactly one press" (
+  seed: u32,
+) with test_tabs {
+  set_time_limit(2m)
+  play(() => {
+    (ann, bo, cy) = three_siblings()
+    id = propose_aide(cy)
+    var rng = random.new(seed), version = 1
+    for _ in 0..12 {
+      if rng.below(2) == 0 { bo.send(Server.proposals.back(id, 1, Seen.of(version))) }
+      tab = bo.open_tab("/threads/{id}")
+      bo.send(Server.proposals.back(id, none))
+      for _ in 0..1 + rng.below(2) {
+        for _ in 0..rng.below(3) { stir(edit rng, tab, ann, id) }
+        version += 1
+        _ = cy.send(correcting(cy, id, in_words(Terms.of("Plan {version}") else never)))
+      }
+
+      for _ in 0..rng.below(3) { stir(edit rng, tab, ann, id) }
+      tab.show()
+      expect becomes_true(1m, () => tab.is_visible("Back proposal 1"))
+      wait(1s)
+      expect_a_warning_first(tab)
+      tab.close()
+    }
+  })
+}
+
+fn stir(edit rng: random.Rng, tab: BrowserTab, ann: TestClient, id: Int) {
+  match rng.below(8) {
+    0 | 1 => ann.send(Server.replies.add(id, "That's fair."))
+    2 => tab.set_network(:late_request(2s), optional: true)
+    3 => tab.set_network(:late_reply(2s), optional: true)
+    4 => tab.hide()
+    5 => {
+      tab.show()
+      tab.type("Your reply", "Let me see.")
+      tab.click("Send reply")
+    }
+    6 => wait(11m)
+    else => wait(3s)
+  }
+}
+
+test "a correction is warned of even if the page never showed the version before" with test_tabs {
+  play(() => {
+    (_, bo, cy) = three_siblings()
+    id = start_thread(cy, 9)
+    tab = bo.open_tab("/threads/{id}")
+    tab.hide()
+    _ = cy.send(Server.proposals.add(id, "Hire the aide.", aide()))
+    _ = cy.send(correcting(cy, id, offering(swapped())))
+    tab.show()
+    wait(5s)
+    expect_a_warning_first(tab)
+  })
+}
+
+test "a double click is one press" with test_tabs {
+  play(() => {
+    (ann, bo, cy) = three_siblings()
+    id = propose_aide(cy)
+    tab = bo.open_tab("/threads/{id}")
+    _ = cy.send(correcting(cy, id, offering(swapped())))
+    wait(5s)
+    tab.double_click("Back proposal 1")
+    expect support(ann, id) == "0 of 3"
+    expect tab.has_text(css("#notices"), "has changed since you opened it")
   })
 }
 
