@@ -114,7 +114,7 @@ Correcting a proposal:
 - The proposal keeps its number and its place, and is marked as corrected. Everyone in the family can open its earlier versions, oldest first, each with when it was written. A decision has it as last corrected.
 - It's refused while anyone but its author is backing the proposal, even someone who can no longer vote. The proposal and the refusal tell its author why, and that they can make a new one. A refusal keeps what was typed, and uses none of their 50.
 - A correction takes away its author's own backing. The form warns of this, and the proposal says so afterward.
-- Backing is refused if the proposal has been corrected since it was shown. If that happened while the page was open, the first press only says so.
+- Backing is refused if the proposal has been corrected since it was shown. If that happened while the page was open, the first press backs nothing and says so, whatever else has happened there, and the next press backs it. A double click is one press. Its author isn't stopped by a correction that they saved on that page.
 - The conversation notes each correction, which counts as new. No mail is sent.
 
 Consent:

@@ -47,7 +47,7 @@ These are proved of the plan, as the server sends it:
 
 These are proved of proposals, as the server sends them:
 - Everyone in the family gets each of a thread's proposals as last corrected, with all its earlier versions, oldest first. Each earlier version has the words, cost, shares, duties and time that were saved.
-- Backing is refused unless it's for the proposal's latest version. That doesn't mean that the backer has noticed a correction: the page's warning is only tested, and misses some (see REVIEWS.md).
+- Backing is refused unless it's for the proposal's latest version. That doesn't mean that the backer has noticed a correction: the page's warning is only tested.
 
 These are proved of sealed statements:
 - While the pause runs, anyone else who opens the thread is sent just the same, whether or not a statement has been written, revised or removed. A statement never affects the list of threads, the record, the plan, what's asked of anyone, the roster, the settings, what the form for a thread or a correction starts from, or anyone's account. src/secrecy.stet has the proof.

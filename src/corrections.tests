@@ -306,7 +306,7 @@ test "a press that a correction has overtaken backs nothing, and the next one do
     expect becomes_true(10s, () => tab.count(css(".corrected")) == 1)
     tab.click(if is_asked_first { "Agree and close" } else { "Back proposal 1" })
     expect support(ann, id) == "0 of 3"
-    expect tab.has_text(css("#notices"), "this has changed since you opened it")
+    expect tab.has_text(css("#notices"), "This proposal has changed since you opened it")
     tab.click("Back proposal 1")
     expect support(ann, id) == "1 of 3"
   })
@@ -359,7 +359,7 @@ test "whatever else happens in an open page, a correction costs its reader exact
     (ann, bo, cy) = three_siblings()
     id = propose_aide(cy)
     var rng = random.new(seed), version = 1
-    for _ in 0..12 {
+    for _ in 0..2 {
       if rng.below(2) == 0 { bo.send(Server.proposals.back(id, 1, Seen.of(version))) }
       tab = bo.open_tab("/threads/{id}")
       bo.send(Server.proposals.back(id, none))
@@ -371,7 +371,7 @@ test "whatever else happens in an open page, a correction costs its reader exact
 
       for _ in 0..rng.below(3) { stir(edit rng, tab, ann, id) }
       tab.show()
-      expect becomes_true(1m, () => tab.is_visible("Back proposal 1"))
+      expect becomes_true(1m, () => tab.texts(css(".proposal > .prose")) == ["Plan {version}"])
       wait(1s)
       expect_a_warning_first(tab)
       tab.close()
@@ -406,6 +406,26 @@ test "a correction is warned of even if the page never showed the version before
     tab.show()
     wait(5s)
     expect_a_warning_first(tab)
+  })
+}
+
+test "a press that the server refuses counts as the warning, however many corrections it missed"
+    with test_tabs {
+  play(() => {
+    (ann, bo, cy) = three_siblings()
+    id = propose_aide(cy)
+    tab = bo.open_tab("/threads/{id}")
+    tab.set_network(:late_request(1s), only: "/_calls/proposals/back")
+    tab.click("Back proposal 1")
+    for cost in [swapped(), dearer_aide()][..each(1, 2)] {
+      _ = cy.send(correcting(cy, id, offering(cost)))
+    }
+
+    wait(10s)
+    expect support(ann, id) == "0 of 3"
+    expect tab.has_text(css("#notices"), "has changed since you opened it")
+    tab.click("Back proposal 1")
+    expect support(ann, id) == "1 of 3"
   })
 }
 

@@ -35,8 +35,8 @@ pub view ProposalForm(thread: Conversation, is_hidden: Bool) {
 }
 
 // This stays open if the thread is paused or closes, or someone backs the proposal, so that a
-// refusal loses nothing that was typed.
-pub view CorrectionForm(thread_id: Int, proposal: Proposal, saved: Offer, on.close) {
+// refusal loses nothing that was typed. `on.save` is given the version that it made.
+pub view CorrectionForm(thread_id: Int, proposal: Proposal, saved: Offer, on.save: Int, on.close) {
   var draft = Draft.of(saved)
 
   <form
@@ -45,7 +45,9 @@ pub view CorrectionForm(thread_id: Int, proposal: Proposal, saved: Offer, on.clo
     edits={edit @draft}
     key={proposal.number}
     on.submit={
+      next_version = proposal.earlier.size + 2
       await Server.corrections.save(thread_id, proposal.number, form)
+      await on.save(next_version)
       await on.close()
     }
   >

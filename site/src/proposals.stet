@@ -1,5 +1,5 @@
 // The proposals beside a conversation, with who backs each.
-import calls
+import calls { Seen }
 import icons { Icon }
 import locale
 import widgets/dialog
@@ -10,9 +10,12 @@ import ./items { ArrangementView, sentences }
 import ./moments
 import ./proposal_form { CorrectionForm, ProposalForm }
 
+fn version_of(proposal: Proposal) -> Int { proposal.earlier.size + 1 }
+
 pub view ProposalsCard(thread: Conversation) {
   live may_vote = thread.my_role is :sibling and not thread.is_closed and not thread.is_paused
   var correcting: Int? = none  // The forms have the same fields, so only one shows at a time.
+  var opening_versions = Map.of(thread.proposals, it => (it.number, version_of(it)))
 
   <section id="proposals" class="card stack" aria-label="Proposals">
     <hgroup>
@@ -40,6 +43,7 @@ pub view ProposalsCard(thread: Conversation) {
         proposal={proposal}
         thread={thread}
         may_vote={@may_vote}
+        opening_version={@opening_versions.get(proposal.number) else 1}
         correcting={edit @correcting}
       />
     }
@@ -49,11 +53,33 @@ pub view ProposalsCard(thread: Conversation) {
   </section>
 }
 
-view ProposalView(proposal: Proposal, thread: Conversation, may_vote: Bool, edit correcting: Int?) {
-  live decision = calls.deciding_on(proposal.earlier.size + 1)
+const has_changed = "This proposal has changed since you opened it, so nothing was backed. Read it again, and then back it if you agree."
 
-  fn back() {
-    version = @decision.seen  // The question keeps its words, even if they're corrected meanwhile.
+// `opening_version` is the version that it had when the page was opened, or 1 if it came later.
+view ProposalView(
+  proposal: Proposal,
+  thread: Conversation,
+  may_vote: Bool,
+  opening_version: Int,
+  edit correcting: Int?,
+) {
+  live version = version_of(proposal)
+
+  // The latest version that the reader started with, wrote here or has been told of.
+  // calls.deciding_on won't do, as it takes what comes with any save's answer for their own change.
+  var known = opening_version
+  var was_stopped = false
+
+  fn stop(version_told: Int) {
+    @known = version_told
+    @was_stopped = true
+    fail calls.invalid(has_changed)
+  }
+
+  fn back(is_double_click: Bool) {
+    shown = @version  // The question keeps its words, even if they're corrected meanwhile.
+    if shown > @known or (is_double_click and @was_stopped) { stop(shown) }
+    @was_stopped = false
     if proposal.backers.size + 1 == thread.sibling_count {
       question = "Yours is the last vote that it needs"
       outcome = "“{proposal.terms}” becomes the family's decision, and the thread closes."
@@ -61,7 +87,14 @@ view ProposalView(proposal: Proposal, thread: Conversation, may_vote: Bool, edit
       if not await dialog.confirm(question, detail, accept: "Agree and close") { return }
     }
 
-    await Server.proposals.back(thread.id, proposal.number, version)
+    // allow(unchecked-edit): `known` has stopped any version that came unannounced.
+    await Server.proposals.back(thread.id, proposal.number, Seen.of(shown)) catch e {
+      if e.code != "changed_elsewhere" { fail e }
+
+      // This is their warning too, and the page may not have the correction yet.
+      latest = await Server.conversation.read(thread.id)
+      stop(version_of(latest.proposals[proposal.number - 1]))
+    }
   }
 
   <article tabindex="-1" class="proposal" class.backed={proposal.is_backed_by_me}>
@@ -112,7 +145,11 @@ view ProposalView(proposal: Proposal, thread: Conversation, may_vote: Bool, edit
           "Stop backing"
         </button>
       } else if may_vote {
-        <button class="small" aria-label="Back proposal {proposal.number}" on.click={await back()}>
+        <button
+          class="small"
+          aria-label="Back proposal {proposal.number}"
+          on.click={await back(event.click_count > 1)}
+        >
           <Icon name={icons.check}/>
           "Back this"
         </button>
@@ -124,7 +161,12 @@ view ProposalView(proposal: Proposal, thread: Conversation, may_vote: Bool, edit
       </small>
     }
     if @correcting == proposal.number {
-      <Correction thread_id={thread.id} proposal={proposal} on.close={@correcting = none}/>
+      <Correction
+        thread_id={thread.id}
+        proposal={proposal}
+        on.save={@known = value}
+        on.close={@correcting = none}
+      />
     }
     if not proposal.earlier.is_empty() {
       <EarlierVersions proposal={proposal} thread_id={thread.id}/>
@@ -132,11 +174,17 @@ view ProposalView(proposal: Proposal, thread: Conversation, may_vote: Bool, edit
   </article>
 }
 
-view Correction(thread_id: Int, proposal: Proposal, on.close) {
+view Correction(thread_id: Int, proposal: Proposal, on.save: Int, on.close) {
   live saved = Server.corrections.offer(thread_id, proposal.number)
 
   if @saved is some(saved) {
-    <CorrectionForm thread_id={thread_id} proposal={proposal} saved={saved} on.close={on.close()}/>
+    <CorrectionForm
+      thread_id={thread_id}
+      proposal={proposal}
+      saved={saved}
+      on.save={on.save(value)}
+      on.close={on.close()}
+    />
   }
 }
 
