@@ -6,7 +6,8 @@ import ./commitments { Duty }
 import ./conversation
 import ./main { play }
 import ./people { invited }
-import ./proposals { NewCost, aide, cost_of }
+import ./plan
+import ./proposals { NewCost, aide, cost_of, dialysis }
 import ./threads { NewThread, Title, march, new_thread, start_thread }
 
 with scenarios
@@ -141,5 +142,36 @@ test "a decision can't be revisited between another revisit's deadline and its c
     back_new([copy ann, cy], revisit(ann, first, 5), dearer_aide())
     move_clock(4 * 24h + 15h)  // The job takes up to two seconds to notice.
     expect revisit(ann, first, 20) fails e and e.message.contains("Try again in a moment.")
+  })
+}
+
+const leaves_the_plan =
+  "If this revisit is decided, every share and duty of “Pay for it.” will leave the plan."
+
+const leaves_none = "This has no cost or duty, so it would leave none in the plan for this decision. If the revisit ends undecided, things stay as they are."
+
+test "those who propose and vote in a revisit are warned that it can empty the plan"
+    with test_tabs {
+  play(() => {
+    (ann, bo, cy) = three_siblings()
+    first = back_aide([copy cy, copy ann, copy bo], [dialysis()])
+    plan = ann.send(Server.plan.read())
+    id = revisit(ann, first, 9)
+    anns = ann.open_tab("/threads/{id}")
+    expect anns.texts(css("#proposals form .alert")) == [leaves_the_plan]
+    anns.type("Your proposal", "Keep everything as it is.")
+    anns.click("Propose")
+    anns.close()
+    for sibling in [copy ann, copy cy] { sibling.send(Server.proposals.back(id, 1)) }
+    (roses, bos) = (moderator().open_tab("/threads/{id}"), bo.open_tab("/threads/{id}"))
+    for tab in [roses, bos] { expect tab.texts(css(".proposal .alert")) == [leaves_none] }
+    bos.click("Back proposal 1")
+    expect bos.has_text(css("dialog"), leaves_the_plan) and bos.has_text(css("dialog"), leaves_none)
+    bos.click("Cancel")
+    for tab in [roses, bos] { tab.close() }
+
+    for sibling in [copy ann, cy] { sibling.send(Server.proposals.back(id, none)) }
+    wait_past(9)
+    expect ann.send(Server.plan.read()) == plan
   })
 }
