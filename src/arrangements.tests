@@ -175,3 +175,61 @@ test "those who propose and vote in a revisit are warned that it can empty the p
     expect ann.send(Server.plan.read()) == plan
   })
 }
+
+type Content = cost | duty | words
+
+fn propose(author: TestClient, id: Int, content: Content, terms: state.Terms) -> Int {
+  cost = if content is :cost { some(aide()) } else { none }
+  author.send(
+    Server.proposals.add(id, terms, cost, if content is :duty { [dialysis()] } else { [] })
+  )
+}
+
+fn ids_in_plan(reader: TestClient) -> List<Int> {
+  reader.send(Server.plan.read()).pledges
+    .flat_map(it => it.part.entries.map(entry => entry.decision.id))
+}
+
+// What's right comes from the plan itself, as it is before and after the last vote.
+test "voters are warned just when their vote takes something out of the plan" with test_tabs {
+  set_time_limit(2m)
+  play(() => {
+    (ann, bo, cy) = three_siblings()
+    (all, first) = ([copy ann, copy bo, copy cy], start_thread(ann))
+    _ = propose(ann, first, each(Content.all), "Pay for it.")
+    for sibling in all { sibling.send(Server.proposals.back(first, 1)) }
+    id = if each(true, false) { revisit(ann, first, 9) } else { start_thread(ann) }
+    content = each(Content.all)
+    _ = propose(bo, id, content, "Try this.")
+    tab = bo.open_tab("/threads/{id}")
+
+    // Another revisit may replace the decision while this one is open.
+    if each(none, some(Content.cost), some(Content.words)) is some(rival_content) {
+      rival = revisit(cy, first, 9)
+      _ = propose(cy, rival, rival_content, "Pay for it.")
+      for sibling in all { sibling.send(Server.proposals.back(rival, 1)) }
+    }
+
+    wait(5s)
+    tab.click("Correct proposal 1")
+    in_correction = tab.texts(css(".correction .alert"))
+    tab.click("Cancel")
+    for sibling in [copy ann, cy] { sibling.send(Server.proposals.back(id, 1)) }
+    wait(5s)
+    (in_form, on_proposal) =
+      (tab.texts(css("#proposals form .alert")), tab.texts(css(".proposal .alert")))
+    tab.click("Back proposal 1")
+    question = tab.texts(css("dialog")).join("")
+    before = ids_in_plan(ann)
+    tab.click("Agree and close")
+    after = ids_in_plan(ann)
+
+    is_loss = before.any(it => not after.has(it))
+    is_emptied = is_loss and not after.has(id)
+    expect in_form == in_correction == if is_loss { [leaves_the_plan] } else { [] }
+    expect on_proposal == if is_emptied { [leaves_none] } else { [] }
+    expect question.contains("leave the plan") == is_loss
+    expect question.contains(leaves_none) == is_emptied
+    expect tab.count(css("#proposals .alert")) == 0
+  })
+}
