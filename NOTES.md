@@ -127,6 +127,7 @@ Revisiting:
 - Only a decision that's in force can be revisited, however old it is. That starts an ordinary thread, and each links to the other. Several may be open at once, and one stays open if its decision is replaced meanwhile.
 - A decision, its revisits and their revisits form a line, with just one decision in force: the last to close, or on a tie the one whose thread started later. A thread that runs to its deadline closes then, even if the server is down. This goes by the server's clock, so if that's set back, a new decision can count as the earlier one.
 - Only the shares and duties of the decision in force are in the plan, even if it has none. The others stay in the record, marked as replaced, with a link to the one in force. Their answers and paid marks still show, no longer change, and don't carry over.
+- While the decision that an open revisit would replace has any share or duty, the forms for a proposal and a correction, and the last vote's question, say that those will leave the plan. Each proposal with no cost or duty says that it would leave none, and that an undecided revisit keeps things as they are. This goes by the decision that's in force now, which may not be the one that was revisited.
 - What someone paid under a replaced decision doesn't count toward its replacement, whose one-off shares all start unpaid. So a revisit's proposal should be for what's left.
 - Between a revisit's deadline and its count, which normally takes a moment, nobody can answer, mark or revisit the decision that it may replace.
 - A revisit that's withdrawn or undecided replaces nothing. A moderator's settlement is only words: it never changes the plan, and can't be revisited.

@@ -82,6 +82,7 @@ Where the proofs stop:
 - The jobs run on time, and the mail goes out. Everyone who should hears of each change to the family, even after an outage, and nobody else does.
 - The form, the list, the thread and its mail say when it's urgent.
 - The closing mail and the home page say when something is asked of someone, and the plan mentions open revisits.
+- Those who propose and vote in a revisit are warned when it would take shares or duties out of the plan.
 - "Split equally" gives spare cents in the order of the names. That its shares add up, and are within a cent of each other, is proved.
 - A correction's form is filled in with the proposal. The conversation notes each correction, it counts as new, and no mail is sent.
 - Replies, proposals, decisions and the plan are shown with the right names and counts, and statements in the order of their authors' names.

@@ -71,6 +71,14 @@ pub fn link(db: State, viewer: Viewer, id: Int) -> Link {
   Link { id, title: access.title(db, viewer, id) else panic("a thread is never removed") }
 }
 
+// The words of the decision that this thread would replace, if that has any share or duty. It's the
+// one in force now, which may not be the one that was revisited.
+pub fn at_stake(db: State, viewer: Viewer, thread_id: Int, now: Moment) -> Text? {
+  if access.thread(db, viewer, thread_id).is_closed(now) { return none }
+  decision = try db.decision(try db.in_force_for(thread_id))
+  if decision.commitments().is_empty() { none } else { Text(decision.terms) }
+}
+
 // `replaced_by` is the decision that's in force instead of this one.
 pub data Decision { thread_id: Int, arrangement: Arrangement, replaced_by: Link? }
 

@@ -148,7 +148,7 @@ test "a decision can't be revisited between another revisit's deadline and its c
 const leaves_the_plan =
   "If this revisit is decided, every share and duty of “Pay for it.” will leave the plan."
 
-const leaves_none = "This has no cost or duty, so it would leave none in the plan for this decision. If the revisit ends undecided, things stay as they are."
+const leaves_none = "This proposal has no cost or duty, so it would replace the current decision's shares and duties, and leave none. An undecided revisit keeps things as they are."
 
 test "those who propose and vote in a revisit are warned that it can empty the plan"
     with test_tabs {

@@ -61,7 +61,8 @@ fn Entry.at(self) -> Moment {
 }
 
 // `sibling_count` is how many count in the thread, and `unable_to_vote` names those of them who are
-// no longer siblings.
+// no longer siblings. `at_stake` has the words of a decision whose shares and duties will leave the
+// plan if this thread is decided.
 pub data Conversation {
   id: Int,
   title: Text,
@@ -76,6 +77,7 @@ pub data Conversation {
   decision: Decision?,
   revisit_of: Link?,
   revisits: List<Link>,
+  at_stake: Text?,
   is_urgent: Bool,
   is_closed: Bool,
   is_paused: Bool,
@@ -168,6 +170,7 @@ fn conversation(
     decision: arrangements.decided(db, viewer, id),
     revisit_of: thread.revisit.map(it => arrangements.link(db, viewer, it.of)),
     revisits: access.revisit_ids(db, viewer, id).map(it => arrangements.link(db, viewer, it)),
+    at_stake: arrangements.at_stake(db, viewer, id, now),
     is_urgent: thread.is_urgent(),
     is_closed: thread.is_closed(now),
     is_paused: db.is_paused(id, now),

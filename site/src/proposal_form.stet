@@ -9,6 +9,7 @@ import ../../src/conversation { Conversation, Proposal }
 import ../../src/corrections { DutyRow, Offer }
 import ../../src/proposals { NewCost, NewShare }
 import ./items { PartyName }
+import ./stakes { Warning, thread_warning }
 
 pub view ProposalForm(thread: Conversation, is_hidden: Bool) {
   var draft = Draft<Offer>.blank()
@@ -30,13 +31,20 @@ pub view ProposalForm(thread: Conversation, is_hidden: Bool) {
     }
   >
     <OfferFields draft={edit @draft} label="Your proposal"/>
+    <Warning text={thread_warning(thread)}/>
     <button disabled={thread.is_paused}>"Propose"</button>
   </form>
 }
 
 // This stays open if the thread is paused or closes, or someone backs the proposal, so that a
 // refusal loses nothing that was typed. `on.save` is given the version that it made.
-pub view CorrectionForm(thread_id: Int, proposal: Proposal, saved: Offer, on.save: Int, on.close) {
+pub view CorrectionForm(
+  thread: Conversation,
+  proposal: Proposal,
+  saved: Offer,
+  on.save: Int,
+  on.close,
+) {
   var draft = Draft.of(saved)
 
   <form
@@ -46,7 +54,7 @@ pub view CorrectionForm(thread_id: Int, proposal: Proposal, saved: Offer, on.sav
     key={proposal.number}
     on.submit={
       next_version = proposal.earlier.size + 2
-      await Server.corrections.save(thread_id, proposal.number, form)
+      await Server.corrections.save(thread.id, proposal.number, form)
       await on.save(next_version)
       await on.close()
     }
@@ -57,6 +65,7 @@ pub view CorrectionForm(thread_id: Int, proposal: Proposal, saved: Offer, on.sav
       named={proposal.arrangement.items.map(it => it.party)}
       has_focus={true}
     />
+    <Warning text={thread_warning(thread)}/>
     if proposal.is_backed_by_me and not proposal.is_backed_by_others {
       <small class="alert warning">
         "Saving takes away your backing, so you would have to back it again."

@@ -9,6 +9,7 @@ import ../../src/proposals
 import ./items { ArrangementView, sentences }
 import ./moments
 import ./proposal_form { CorrectionForm, ProposalForm }
+import ./stakes { Warning, proposal_warning, thread_warning }
 
 fn version_of(proposal: Proposal) -> Int { proposal.earlier.size + 1 }
 
@@ -83,7 +84,9 @@ view ProposalView(
     if proposal.backers.size + 1 == thread.sibling_count {
       question = "Yours is the last vote that it needs"
       outcome = "“{proposal.terms}” becomes the family's decision, and the thread closes."
-      detail = ([outcome] + sentences(proposal.arrangement)).join(" ")
+      warnings =
+        [thread_warning(thread), proposal_warning(thread, proposal)].filter_map(it => copy it)
+      detail = ([outcome] + sentences(proposal.arrangement) + warnings).join(" ")
       if not await dialog.confirm(question, detail, accept: "Agree and close") { return }
     }
 
@@ -100,6 +103,7 @@ view ProposalView(
   <article tabindex="-1" class="proposal" class.backed={proposal.is_backed_by_me}>
     <p class="prose">{proposal.terms}</p>
     <ArrangementView thread_id={thread.id} arrangement={proposal.arrangement}/>
+    <Warning text={proposal_warning(thread, proposal)}/>
     <div class="byline">
       <small class="muted">"Proposal {proposal.number}, from {proposal.author}"</small>
       if may_vote
@@ -162,7 +166,7 @@ view ProposalView(
     }
     if @correcting == proposal.number {
       <Correction
-        thread_id={thread.id}
+        thread={thread}
         proposal={proposal}
         on.save={@known = value}
         on.close={@correcting = none}
@@ -174,12 +178,12 @@ view ProposalView(
   </article>
 }
 
-view Correction(thread_id: Int, proposal: Proposal, on.save: Int, on.close) {
-  live saved = Server.corrections.offer(thread_id, proposal.number)
+view Correction(thread: Conversation, proposal: Proposal, on.save: Int, on.close) {
+  live saved = Server.corrections.offer(thread.id, proposal.number)
 
   if @saved is some(saved) {
     <CorrectionForm
-      thread_id={thread_id}
+      thread={thread}
       proposal={proposal}
       saved={saved}
       on.save={on.save(value)}

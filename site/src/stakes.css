@@ -1,0 +1,1 @@
+.stake { margin-block: 0; overflow-wrap: anywhere }
