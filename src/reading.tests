@@ -1,7 +1,10 @@
 import test_tabs { css }
 import server/scenarios { TestClient, wait }
+import ./arrangements { three_siblings }
+import ./corrections { correcting, in_words }
 import ./main { play }
 import ./people { invited }
+import ./proposals
 import ./replies
 import ./threads { start_thread }
 import ./time_outs
@@ -40,5 +43,23 @@ test "a mark that's late, or that's ahead of the thread, changes nothing" {
     for _ in 0..2 { ann.send(Server.replies.add(id, "Anyone?")) }
     for seen in [2, 1, 99] { ann.send(Server.reading.mark(id, seen)) }
     expect new_counts(ann) == [1]
+  })
+}
+
+test "what comes while a thread's tab is in the background stays new until it's looked at"
+    with test_tabs {
+  play(() => {
+    (ann, bo, cy) = three_siblings()
+    id = start_thread(cy, 9)
+    _ = cy.send(Server.proposals.add(id, "Hire the aide."))
+    tab = bo.open_tab("/threads/{id}")
+    tab.hide()
+    ann.send(Server.replies.add(id, "That's fair."))
+    _ = cy.send(correcting(cy, id, in_words("Hire the aide")))
+    wait(1h)
+    expect new_counts(bo) == [2]
+    tab.show()
+    wait(5s)
+    expect new_counts(bo) == [0]
   })
 }
