@@ -1,5 +1,6 @@
+import random
 import test_tabs { css }
-import server/scenarios { TestClient, wait }
+import server/scenarios { TestClient, kill, start, wait }
 import ./arrangements { three_siblings }
 import ./corrections { correcting, in_words }
 import ./main { play }
@@ -61,5 +62,37 @@ test "what comes while a thread's tab is in the background stays new until it's 
     tab.show()
     wait(5s)
     expect new_counts(bo) == [0]
+  })
+}
+
+test "what's new is just what has come since the thread was last on the screen" (seed: u32)
+    with test_tabs {
+  play(() => {
+    (ann, bo) = (invited("Ann"), invited("Bo"))
+    id = start_thread(ann)
+    tab = bo.open_tab("/threads/{id}")
+    var rng = random.new(seed), is_shown = true, unseen = 0
+    for _ in 0..12 {
+      match rng.below(7) {
+        0 | 1 => {
+          is_shown = not is_shown
+          if is_shown { tab.show() } else { tab.hide() }
+        }
+        2 | 3 => {
+          ann.send(Server.replies.add(id, "Anyone?"))
+          unseen += 1
+        }
+        4 => tab.reload()
+        5 if not is_shown => wait(16m)
+        else => {
+          kill()
+          start([])
+        }
+      }
+
+      wait(20s)
+      if is_shown { unseen = 0 }
+      expect new_counts(bo) == [unseen]
+    }
   })
 }
