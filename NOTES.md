@@ -81,6 +81,7 @@ Corrections:
 - Statements appear in the order of their authors' names, and don't say when they were written.
 - If a statement's author is removed, or made a moderator, during the pause, it appears as last saved, and they can no longer take it back.
 - A thread is shown in the order of the server's clock. If that's set back by over a minute, a new reply can come above an earlier one.
+- What has happened in a thread stays new until its page is on the screen. A tab in the background reads nothing.
 - Only what was saved appears. Unsaved typing is kept on its writer's device until they sign out.
 - During a pause a sibling may say that they're ready to talk again. Everyone sees that, and it only informs the moderator.
 - A sibling backs one proposal at a time, and can change their mind until the thread closes.

@@ -2,6 +2,7 @@
 import drafts
 import icons { Icon }
 import locale
+import tab
 import widgets/relative_time { RelativeTime }
 import ../../src/conversation { Conversation }
 import ../../src/reading
@@ -16,6 +17,7 @@ view ThreadScreen(id: Int) at "/threads/{id}" in Shell {
   live thread = await Server.conversation.read(id)
 
   task mark_as_read {
+    run while tab.visible
     restart on @thread.event_count
 
     // A mark that isn't saved only leaves the thread looking new, which isn't worth a notice.
