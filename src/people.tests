@@ -145,6 +145,28 @@ test "nobody can pass for Bill or Meg with a bar, a second dot or a phonetic let
   })
 }
 
+test "a name can have a heart as a phone types it, which doesn't make it another name" {
+  play(() => {
+    (ann, bo) = (invited("Ann"), invited("Bo"))
+    name: UserName = "Ann \u{2764}\u{fe0f}"
+    expect ann.send(renaming("Ann", name)) == name
+    expect bo.send(renaming("Bo", name)) fails e and e.message == taken
+    expect bo.send(renaming("Bo", "B\u{200b}o")) fails e and e.kind is :invalid
+  })
+}
+
+const like_funds = "That could be taken for Parent's funds, so choose another name."
+
+test "nobody can go by the name of Parent's funds" {
+  play(() => {
+    bo = invited("Bo")
+    name = UserName.of(each("Parent's funds", "PARENTS FUNDS", "Parent’s Funds")) else never
+    expect bo.send(renaming("Bo", name)) fails e and e.message == like_funds
+    expect moderator().send(Server.people.invite(name, "cy@example.com", :sibling)) fails e
+      and e.message == like_funds
+  })
+}
+
 fn renaming(was: UserName, name: UserName) -> calls.ExportCall<UserName> {
   Server.account.rename(Edit.of(was, name))
 }
