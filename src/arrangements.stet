@@ -1,7 +1,7 @@
 // A proposal's cost and duties as the page shows them, and what has become of a decision.
 import ../share/money { Cents }
 import ./access { Viewer }
-import ./commitments { Burden, Commitment, Holder, Schedule, Standing, is_payable }
+import ./commitments { Burden, Commitment, Holder, Schedule, Standing, funds_name, is_payable }
 import ./state { Proposal, State }
 
 // `is_former` is true of someone who is no longer a sibling.
@@ -41,7 +41,7 @@ pub fn party(db: State, holder: Holder) -> Party {
   claim result.holder == holder
   claim if holder is :sibling(id) { db.people.row(id) is not none }
 
-  :sibling(id) = holder else return Party { holder, name: "Parent's funds", is_former: false }
+  :sibling(id) = holder else return Party { holder, name: funds_name, is_former: false }
   person = db.person(id)
   Party { holder, name: person.name, is_former: not person.is_sibling() }
 }

@@ -8,6 +8,8 @@ pub table Schedule | label: Str {
 
 pub type Holder = sibling(id: Text) | parents_funds
 
+pub const funds_name = "Parent's funds"
+
 pub data Share { payer: Holder, amount: Cents }
 
 pub data Cost { amount: Cents, schedule: Schedule, shares: List<Share> }

@@ -1,26 +1,28 @@
 expect foreign_twins.char_count() == twins.size == latin_twins.size
 
 test look_alike {
-  "Bo", " BO"                => true
-  "Bo", "B\u{200b}o"         => true  // a space with no width
-  "Bo", "Bo\u{3164}"         => true  // a letter with no ink
-  "Bo", "Bo\u{1d159}"        => true  // a musical symbol with none
-  "Bo", "\u{ff22}\u{1d5c8}"  => true  // a wide B, and a mathematician's o
-  "Bo", "\u{412}\u{43e}"     => true  // Cyrillic
-  "Bo", "\u{392}\u{39f}"     => true  // Greek capitals
-  "Jo Ann", "Jo  Ann."       => true
-  "Zo\u{eb}", "Zoe\u{308}"   => true
-  "Вера", "вера"             => true
-  "Bill", "BiI1"             => true
-  "Bo", "B0"                 => true
-  "Ðan", "Đan"               => true
-  "Amy", "Arny"              => true
-  "Bo", "Bob"                => false
-  "Lisa", "Ilsa"             => false
-  "René", "Rene"             => false
-  "Вера", "Вика"             => false
-  "राम", "रमा"               => false
-  "Moderator", "Moderator 2" => false
+  "Bo", " BO"                              => true
+  "Bo", "B\u{200b}o"                       => true  // a space with no width
+  "Bo", "Bo\u{3164}"                       => true  // a letter with no ink
+  "Bo", "Bo\u{1d159}"                      => true  // a musical symbol with none
+  "Bo", "\u{ff22}\u{1d5c8}"                => true  // a wide B, and a mathematician's o
+  "Bo", "\u{412}\u{43e}"                   => true  // Cyrillic
+  "Bo", "\u{392}\u{39f}"                   => true  // Greek capitals
+  "Jo Ann", "Jo  Ann."                     => true
+  "Zo\u{eb}", "Zoe\u{308}"                 => true
+  "Вера", "вера"                           => true
+  "Bill", "BiI1"                           => true
+  "Bo", "B0"                               => true
+  "Ðan", "Đan"                             => true
+  "D’Arcy", "D\u{2bc}Arcy"                 => true  // Unicode calls these two apostrophes letters.
+  "Parent's funds", "Parent\u{2bb}s funds" => true
+  "Amy", "Arny"                            => true
+  "Bo", "Bob"                              => false
+  "Lisa", "Ilsa"                           => false
+  "René", "Rene"                           => false
+  "Вера", "Вика"                           => false
+  "राम", "रमा"                             => false
+  "Moderator", "Moderator 2"               => false
 }
 
 test is_plain {
@@ -96,4 +98,51 @@ test "people's real names are accepted, and told apart" {
 
   expect real.filter(name => not is_plain(name)) == []
   expect real.filter(name => real.count(other => look_alike(name, other)) != 1) == []
+}
+
+fn chars_with(property: Str) -> List<Char> {
+  var found = List<Char>()
+  for range in (unicode.property_ranges(property) else never).chunks(2) {
+    for code in range[0]..=range[1] { found.push(Char.of(code) else never) }
+  }
+
+  found
+}
+
+// These are the forms in Unicode's report on emoji (UTS 51).
+test "any emoji can have a word of its own, however it's put together" {
+  var emoji: List<Text> = ["#\u{fe0f}\u{20e3}", "*\u{fe0f}\u{20e3}", "\u{1f1ec}\u{1f1e7}"]
+  for digit in 0..10 { emoji.push("{digit}\u{fe0f}\u{20e3}") }
+  for country in ["gbeng", "gbsct", "gbwls"] {
+    tags = country.bytes.map(letter => "{Char.of(0xe0000 + Int(letter)) else never}").join("")
+    emoji.push("\u{1f3f4}{tags}\u{e007f}")
+  }
+
+  parts = chars_with("Emoji_Component")
+  for c in chars_with("Emoji") {
+    if parts.has(c) { continue }
+    emoji.extend(["{c}", "{c}\u{fe0f}", "{c}\u{fe0e}", "{c}\u{fe0f}{c}\u{fe0f}"])
+    emoji.extend(["{c}\u{fe0f}\u{200d}\u{1f525}", "\u{1f469}\u{1f3fd}\u{200d}{c}\u{fe0f}"])
+  }
+
+  expect emoji.filter(it => not is_plain("Ann {it}") or not is_plain("{it} 美咲")) == []
+}
+
+test "a hidden character is refused unless it's part of an emoji" {
+  var let_through = List<Text>()
+  for c in chars_with("Default_Ignorable_Code_Point") {
+    names = [
+      "B{c}o",
+      "Bo{c}",
+      "Bo {c}",
+      "B1{c}",
+      "Bo 1{c}",
+      "Bo {c}❤",
+      "Bo ❤\u{fe0f}{c}",
+      "Bo 🏴{c}\u{e007f}",
+    ]
+    let_through.extend(names.filter(name => is_plain("{name} K")))
+  }
+
+  expect let_through == []
 }

@@ -65,6 +65,12 @@ pub State is saved_state.Stored {
     )
     proved require kept_names
 
+    kept_funds = tx.keeps_rule(
+      "nobody takes a name that looks like Parent's funds",
+      funds_keep_their_name(before, after),
+    )
+    proved require kept_funds
+
     kept_former_names = tx.keeps_rule(
       "a name that someone gives up stays theirs",
       former_names_are_kept(before, after, tx),
@@ -283,6 +289,14 @@ fn new_names_are_free(before: State, after: State) -> Bool {
     name = person?.name else return true
     previous?.name == name or after.is_name_free(id, name)
   })
+}
+
+fn funds_keep_their_name(before: State, after: State) -> Bool {
+  after.people.all_new_values(
+    before.people,
+    person => person.name,
+    name => not names.look_alike(name, funds_name),
+  )
 }
 
 fn former_names_are_kept(before: State, after: State, tx: Tx) -> Bool {

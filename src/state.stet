@@ -9,7 +9,7 @@ import server/saved_state { Tx }
 import server/store
 import ../share/limits { is_urgent, monthly_time_outs }
 import ./calendar
-import ./commitments { Answer, Commitment, Cost, Duty, Holder, Standing }
+import ./commitments { Answer, Commitment, Cost, Duty, Holder, Standing, funds_name }
 import ./names
 import ./pauses { TimeOut }
 import ./roles { Role }

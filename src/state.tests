@@ -72,6 +72,15 @@ test "nobody takes a name that looks like one that someone else has or had" {
   expect is_allowed("bo", noon, renamed, db => rename(edit db, "bo", "Bo"))
 }
 
+test "nobody takes a name that looks like Parent's funds, but someone who has one keeps it" {
+  expect not is_allowed("bo", db => rename(edit db, "bo", "parents funds"))
+  var db = sample()
+  rename(edit db, "bo", "Parent's funds")
+  expect is_allowed("bo", noon, db, after => {
+    after.people.put("bo", Person { ..after.person("bo"), wants_mail: false })
+  })
+}
+
 test "a name that someone gives up stays theirs" {
   expect not is_allowed("bo", db => db.people.put("bo", Person { name: "Bob", role: :sibling }))
   expect not is_allowed("bo", db => db.former_names.put(("bo", "Ann"), noon))
