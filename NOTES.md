@@ -69,7 +69,8 @@ Corrections:
 - A name never passes from one person to another, so a newcomer whose name someone once used has to add to it, as in "Bo K." Someone can go back to a name that they gave up. One who has been removed keeps theirs. An invitation that's taken back frees its name.
 - Nobody approves a change of name. So one that's written wholly in a rare alphabet, such as Lisu's "ꓐꓳ", can pass for someone else's.
 - A moderator whom the server adds is called "Moderator", or "Moderator 2" and so on if that's taken, until they choose a name.
-- A name needs a letter or a digit. It can't have a hidden character or a thin space. A word with Latin letters can have only common ones, with accents, digits and ordinary punctuation other than |. So an emoji or another alphabet needs a word of its own.
+- A name needs a letter or a digit. It can't have a hidden character or a thin space. A word with Latin letters can have only common ones, with accents, digits and ordinary punctuation other than |. So an emoji or another alphabet needs a word of its own. The hidden characters that make up an emoji, as a phone types it, are allowed.
+- Nobody takes, or is invited by, a name that looks like "Parent's funds". Someone who already has one keeps it, but can't go back to it once they've given it up.
 - A day is 24 hours, and two days are 48, even when the clocks change. So the last moment to call a time-out is 72 hours before the deadline.
 - A deadline is the midnight that ends the chosen date in the family's time zone. The date can be from today to a year ahead. Changing the time zone later doesn't move it.
 - Each sibling has their own two time-outs, across all threads, and they don't carry over.

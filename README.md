@@ -29,7 +29,7 @@ These are proved of every change that the server saves, and are also checked on 
 - Threads, replies, proposals and votes are saved under the caller's own account, and only for someone who is in the family. Nothing is backdated, and no thread's words or reply is ever changed.
 - Only its author corrects a proposal, and only while they're a sibling. The version that it replaces is kept exactly, and is never changed or removed.
 - Nobody but me changes my vote, and nobody is left backing a proposal once it's corrected. So it's never corrected while someone else is backing it.
-- Nobody takes a name that looks like one that someone else has, or has given up. Judging which names look alike is only tested, and misses some (see REVIEWS.md). Names that were saved or given up before this rule aren't looked at again.
+- Nobody takes a name that looks like "Parent's funds", or like one that someone else has or has given up. Judging which names look alike is only tested, and misses some (see REVIEWS.md). Names that were saved or given up before this rule aren't looked at again.
 - A proposal becomes the decision only if everyone who counts backs it, or more than half do at the deadline, with each counted once, and then it stands. Nobody starts or stops being a sibling between a deadline and the count. Only a moderator can write down how an undecided thread was settled.
 - A thread that has run for under 96 hours, counting its pauses, is decided only if everyone who counts agrees. That doesn't stop a majority from choosing a proposal that was made at the last minute.
 - A thread closes without a decision only if it lacks the backing that it needs, or is withdrawn.

@@ -2,6 +2,7 @@
 import calls { Edit }
 import server/backend { Password, Session, Tx, User }
 import ./access
+import ./commitments { funds_name }
 import ./names
 import ./roles { Role }
 import ./shares
@@ -21,6 +22,11 @@ export query me(user: User, db: State) -> Me {
 pub fn check_name(db: State, person_id: Str, name: Str) {
   if not names.is_plain(name) {
     fail calls.invalid("Write it in plain letters, with one alphabet in each word.", field: "name")
+  }
+
+  // Someone who took such a name under an earlier release keeps it.
+  if names.look_alike(name, funds_name) and db.people.get(person_id)?.name != name {
+    fail calls.invalid("That could be taken for {funds_name}, so choose another name.", field: "name")
   }
 
   if not db.is_name_free(person_id, name) {

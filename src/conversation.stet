@@ -154,6 +154,9 @@ fn conversation(
   readable: [(InPause, Message?)],
   now: Now,
 ) -> Conversation {
+  claim if succeeds { identical(result.entries, entries(db, viewer, id, readable, now)) }
+  claim if succeeds { have_every_version(result.proposals, db, id) }
+
   thread = access.thread(db, viewer, id)
   opening = Post { author_id: thread.starter_id, text: thread.opening, at: thread.started_at }
   Conversation {

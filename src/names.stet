@@ -10,9 +10,47 @@ pub fn is_plain(name: Str) -> Bool {
   words = unicode
     .split_where(unicode.trim(name), c => c is ' ' | '\u{a0}' | '\u{3000}')
     .filter(word => not word.is_empty())
+    .map(word => without_emoji_marks(word))
   account.is_visible_name(words.join(" "))
     and not letters(name).is_empty()
     and words.all(word => is_plain_word(unicode.nfkd(word)))
+}
+
+// The flags of England, Scotland and Wales are a black flag, and then a code in hidden letters.
+const hidden_flag_codes = [
+  "\u{e0067}\u{e0062}\u{e0065}\u{e006e}\u{e0067}\u{e007f}",
+  "\u{e0067}\u{e0062}\u{e0073}\u{e0063}\u{e0074}\u{e007f}",
+  "\u{e0067}\u{e0062}\u{e0077}\u{e006c}\u{e0073}\u{e007f}",
+]
+
+// Takes out the hidden characters that are part of an emoji: those codes, the selector that says
+// how to draw one, and the joiner that makes two into one.
+fn without_emoji_marks(word: Str) -> Text {
+  var text = word.replace("\u{fe0f}\u{20e3}", "\u{20e3}")  // a key, as with a digit on it
+  for code in hidden_flag_codes { text = text.replace("🏴{code}", "🏴") }
+  chars = text.chars.list()
+  var kept = "", follows_emoji = false
+  for i, c in chars {
+    is_mark = match c {
+      '\u{fe0e}' | '\u{fe0f}' => i > 0 and is_emoji(chars[i - 1])
+      '\u{200d}' => follows_emoji and chars.get(i + 1) is some(next) and is_emoji(next)
+      else => false
+    }
+
+    if not is_mark {
+      kept.push_char(c)
+      follows_emoji = is_emoji(c)
+    }
+  }
+
+  kept
+}
+
+const emoji_ranges: List<Int> = unicode.property_ranges("Emoji") else panic("Unicode has that")
+
+// Unicode counts the digits, # and * too, since they can go on a key.
+fn is_emoji(c: Char) -> Bool {
+  c > '~' and emoji_ranges.chunks(2).any(range => range[0] <= Int(c) <= range[1])
 }
 
 // Too many letters and symbols look Latin to list them, so this lists what a Latin word may have,
@@ -54,6 +92,7 @@ pub fn look_alike(first: Str, second: Str) -> Bool {
 fn letters(name: Str) -> Text {
   var kept = ""
   for c in unicode.nfkd(name).chars {
+    if c is 'ʻ' | 'ʼ' { continue }  // Unicode calls these apostrophes letters.
     if unicode.is_word_char(c) and not unicode.is_default_ignorable(c) { kept.push_char(c) }
   }
 

@@ -122,6 +122,7 @@ test "any emoji can have a word of its own, however it's put together" {
   for c in chars_with("Emoji") {
     if parts.has(c) { continue }
     emoji.extend(["{c}", "{c}\u{fe0f}", "{c}\u{fe0e}", "{c}\u{fe0f}{c}\u{fe0f}"])
+    if c is '™' | 'ℹ' | 'Ⓜ' { continue }  // These are Latin letters, which no emoji joins.
     emoji.extend(["{c}\u{fe0f}\u{200d}\u{1f525}", "\u{1f469}\u{1f3fd}\u{200d}{c}\u{fe0f}"])
   }
 

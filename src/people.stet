@@ -9,6 +9,8 @@ import server/members
 import server/password_reset
 import ./account { UserName }
 import ./account_mail
+import ./commitments { funds_name }
+import ./names
 import ./news
 import ./roles { Role }
 import ./shares
@@ -33,10 +35,10 @@ pub fn add_first_moderator() {
 
 // The first of "Moderator", "Moderator 2" and so on that's free.
 fn placeholder_name(db: State, id: Str) -> UserName {
-  claim db.is_name_free(id, result)
+  claim db.is_name_free(id, result) and not names.look_alike(result, funds_name)
 
   var name: UserName = "Moderator", number = 1
-  while not db.is_name_free(id, name) {
+  while not db.is_name_free(id, name) or names.look_alike(name, funds_name) {
     number += 1
     name = UserName.of("Moderator {number}") else panic("a number has at most 19 digits")
   }

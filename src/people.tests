@@ -167,6 +167,13 @@ test "nobody can go by the name of Parent's funds" {
   })
 }
 
+test "someone who already goes by the name of Parent's funds keeps it" {
+  var db = state.sample()
+  db.people.put("bo", Person { name: "Parent's funds", role: :sibling })
+  account.check_name(db, "bo", "Parent's funds")
+  expect account.check_name(db, "bo", "PARENTS FUNDS") fails e and e.message == like_funds
+}
+
 fn renaming(was: UserName, name: UserName) -> calls.ExportCall<UserName> {
   Server.account.rename(Edit.of(was, name))
 }

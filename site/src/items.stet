@@ -102,7 +102,7 @@ pub view ItemRow(thread_id: Int, item: Item, has_name: Bool = true, title: Text?
   </li>
 }
 
-// The icon tells the funds from a sibling who has taken their name.
+// The icon tells the funds from a sibling who took their name under an earlier release.
 pub view PartyName(party: Party) {
   if party.holder is :parents_funds { <Icon name={icons.landmark} class="funds"/> }
   {party.name}
