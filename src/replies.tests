@@ -6,7 +6,7 @@ import ./main { play }
 import ./people { invited }
 import ./proposals { thread_with_proposals }
 import ./statements { writing }
-import ./threads { start_thread }
+import ./threads { NewThread, march, new_thread, start_thread }
 import ./time_outs
 
 with scenarios
@@ -85,5 +85,31 @@ test "someone who has written their share keeps their typing, and still has thei
     ann.send(Server.proposals.back(id, 1))
     _ = ann.send(Server.time_outs.call(id))
     _ = ann.send(writing(id, "I'm sorry."))
+  })
+}
+
+// A browser takes a second to wrap 10,000 letters that have no space, and the time grows with the
+// square of their number.
+test "no long text reaches the browser as one unbroken run, and each still reads the same"
+    with test_tabs {
+  play(() => {
+    ann = invited("Ann")
+    text = Message.of(each("ص".repeat(10_000), "AV".repeat(5_000))) else never
+    id = ann.send(Server.threads.start(NewThread {
+      ..new_thread("Who pays?", march(9)),
+      opening: text,
+    }))
+
+    for reply in [copy text, "Some ordinary words. ".repeat(400).trim()] {
+      ann.send(Server.replies.add(id, Message.of(reply) else never))
+    }
+
+    pause = ann.send(Server.time_outs.call(id))
+    _ = ann.send(writing(id, text))
+    moderator().send(Server.time_outs.end_early(id, pause))
+    tab = ann.open_tab("/threads/{id}")
+    expect tab.count(css(".prose:has(wbr)")) == 3
+      and tab.texts(css(".prose:has(wbr)")).all(it => it == text)
+    expect tab.count(css(".prose wbr")) >= 3 * 49
   })
 }
