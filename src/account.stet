@@ -26,7 +26,10 @@ pub fn check_name(db: State, person_id: Str, name: Str) {
 
   // Someone who took such a name under an earlier release keeps it.
   if names.look_alike(name, funds_name) and db.people.get(person_id)?.name != name {
-    fail calls.invalid("That could be taken for {funds_name}, so choose another name.", field: "name")
+    fail calls.invalid(
+      "That could be taken for {funds_name}, so choose another name.",
+      field: "name",
+    )
   }
 
   if not db.is_name_free(person_id, name) {

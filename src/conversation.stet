@@ -154,7 +154,10 @@ fn conversation(
   readable: [(InPause, Message?)],
   now: Now,
 ) -> Conversation {
-  claim if succeeds { identical(result.entries, entries(db, viewer, id, readable, now)) }
+  claim if succeeds {
+    identical(result.entries, entries(db, viewer, id, readable, now))
+  }
+
   claim if succeeds { have_every_version(result.proposals, db, id) }
 
   thread = access.thread(db, viewer, id)

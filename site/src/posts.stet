@@ -5,6 +5,7 @@ import editing { Draft }
 import widgets/relative_time { RelativeTime }
 import ../../src/conversation { Conversation, Said }
 import ../../src/replies
+import ./long_text { LongText }
 import ./pauses { TimeOutButton }
 
 pub view PostView(post: Said) {
@@ -15,7 +16,7 @@ pub view PostView(post: Said) {
         <strong>{post.author}</strong>
         <RelativeTime at={post.at} is_past={true} class="muted"/>
       </header>
-      <p class="prose">{post.text}</p>
+      <LongText text={post.text}/>
     </div>
   </article>
 }

@@ -5,6 +5,7 @@ import editing { Draft }
 import icons { Icon }
 import ../../src/conversation { Pause }
 import ../../src/statements { Message }
+import ./long_text { LongText }
 
 pub view StatementForm(pause: Pause) {
   live saved: Message? = pause.statements.first_where(it => it.is_mine)?.text
@@ -54,7 +55,7 @@ pub view Statements(pause: Pause) {
       for statement in pause.statements {
         <article class="statement">
           <header><Avatar name={statement.author}/><strong>{statement.author}</strong></header>
-          <p class="prose">{statement.text}</p>
+          <LongText text={statement.text}/>
         </article>
       }
     </div>
