@@ -87,12 +87,13 @@ Where the proofs stop:
 - A correction's form is filled in with the proposal. The conversation notes each correction, it counts as new, and no mail is sent.
 - Replies, proposals, decisions and the plan are shown with the right names and counts, and statements in the order of their authors' names.
 - The whole server agrees with a plain model of time-outs, statements, corrections and votes, through a month's end and restarts, with another of who counts as people come and go, and with a third of the plan, through corrections, answers, payments, revisits and outages.
-- On the built server with 512 MB, a sibling can still read, reply, propose and vote while another keeps repeating any one request. With eight siblings at the limits for a thread and 50 threads each, it also shows a plan of 400 of the largest decisions.
+- On the built server with 512 MB, a sibling can still read, reply, propose and vote while another keeps repeating any of the saves that he can make, or the largest reads. With eight siblings at the limits for a thread and 50 threads each, it also shows a plan of 400 of the largest decisions.
+- A tab in the background marks nothing as read, and a very long word is broken up so that it can't freeze the page.
 - There's always a moderator, even if two turn each other out at once.
 - Races, lost replies, crashes and restarts, and everything that the page shows.
 
 ## Whom you have to trust
-Whoever runs the server can read its files, which hold sealed statements unencrypted, so that shouldn't be one of the siblings. Its log shows who saved one, and when. A moderator can't read a sealed statement, but chooses who is a sibling. They can't take a sibling who has accepted out of a thread's count. They can still invite someone into it, keep a sibling from voting, or remove one before a thread starts, and the family is emailed when they do. A backer whom they remove can't take that vote back, so their share is agreed if the proposal wins. They can also demote or remove another moderator. The limits on what can be added are for each person, so a moderator who invites many accounts of their own could fill the server.
+Whoever runs the server can read its files, which hold sealed statements unencrypted, so that shouldn't be one of the siblings. Its log shows who saved one, and when. A moderator can't read a sealed statement, but chooses who is a sibling. They can't take a sibling who has accepted out of a thread's count. They can still invite someone into it, keep a sibling from voting, or remove one before a thread starts, and the family is emailed when they do. A backer whom they remove can't take that vote back, so their share is agreed if the proposal wins. They can also demote or remove another moderator. The limits on what can be added are for each person, so a moderator who invites many accounts of their own could fill the server. Someone who floods the sign-in form can keep others at the same network address from signing in while they do, but anyone who is signed in can still vote.
 
 ## Stet's parts
 The page uses the starter's look, with its dialogs, menus, toasts, combobox, avatars, icons, relative times and drafts. It leaves out extra/data_table, since the threads and decisions are cards of prose in one order, the family is a few names with no columns to compare, and the plan is a card for each person, with nothing to sort or filter. A cost's payers are plain checkboxes and not a MultiSelect, since there are few and each has its amount beside it. Earlier versions are shown whole and not by extra/diff_view, since each has to read as it was written, and a slip is often in a share and not in the words. A correction's form is in its proposal's card and not in a dialog, so that the conversation can still be read, and a stray tap can't close it.

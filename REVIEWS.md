@@ -1,4 +1,5 @@
 # Reviews
+Three of the bugs below are still open: a dotless i with an accent can pass for a name's í, a correction from another device can double a duty in an open form, and the last mail can be out of date after the relay has been down. The others are fixed, and NOTES.md has today's rules for a correction and a revisit.
 
 ## 9 January 2027, at 0b777c0
 Three bugs. None exposes a sealed statement or loses saved data.
