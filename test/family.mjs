@@ -2,7 +2,12 @@
 // says it needs, and signs Rose in as the moderator.
 import assert from "node:assert/strict";
 import { spawn } from "node:child_process";
+import { setPriority } from "node:os";
 import { setTimeout as sleep } from "node:timers/promises";
+
+// test/play.sh runs beside these floods, and fails if Chromium is too slow to exit. The server
+// inherits this.
+setPriority(19);
 
 const { PROGRAM, URL } = process.env;
 export const password = "a-long-password";
