@@ -1,8 +1,5 @@
 # Notes
 
-## Open questions
-None.
-
 ## Rules that must always hold
 Who may do what:
 
@@ -62,80 +59,83 @@ Corrections:
 25. Nobody but me changes my vote.
 
 ## Other rules
-- One server is for one family, and people get in only by the moderator's invitation.
-- The moderator isn't one of the siblings. They take no side, so have no time-outs, statements or proposals, and can't vote.
-- Nothing stops the moderator from running the server, but they could then read sealed statements in its files, and see in its log who has written one.
-- No two people go by names that look alike. Capitals, spaces and punctuation make no difference, and nor do the common Greek and Cyrillic letters that look Latin, or 0 for O and 1 for l. If the capitals are otherwise the same, nor does I for l or rn for m. Accents do.
-- A name never passes from one person to another, so a newcomer whose name someone once used has to add to it, as in "Bo K." Someone can go back to a name that they gave up. One who has been removed keeps theirs. An invitation that's taken back frees its name.
-- Nobody approves a change of name. So one that's written wholly in a rare alphabet, such as Lisu's "ꓐꓳ", can pass for someone else's.
-- A moderator whom the server adds is called "Moderator", or "Moderator 2" and so on if that's taken, until they choose a name.
-- A name needs a letter or a digit. It can't have a hidden character or a thin space. A word with Latin letters can have only common ones, with accents, digits and ordinary punctuation other than |. So an emoji or another alphabet needs a word of its own. The hidden characters that make up an emoji, as a phone types it, are allowed.
-- Nobody takes, or is invited by, a name that looks like "Parent's funds". Someone who already has one keeps it, but can't go back to it once they've given it up.
-- A day is 24 hours, and two days are 48, even when the clocks change. So the last moment to call a time-out is 72 hours before the deadline.
-- A deadline is the midnight that ends the chosen date in the family's time zone. The date can be from today to a year ahead. Changing the time zone later doesn't move it.
-- Each sibling has their own two time-outs, across all threads, and they don't carry over.
-- Two different threads may be paused at once, and a pause doesn't stop anyone from starting a new thread about the same thing.
-- A time-out counts toward the month that it was in the family's time zone when it was called. Changing the time zone later doesn't move it.
-- A time-out that is ended early is still spent, and another may be called straight after it.
-- Whoever calls a time-out gives no reason, since that would be having the last word.
-- Statements appear once the pause's end has been saved, which normally takes a moment. Replies open by the clock.
-- Statements appear in the order of their authors' names, and don't say when they were written.
-- If a statement's author is removed, or made a moderator, during the pause, it appears as last saved, and they can no longer take it back.
+The family:
+- One server is for one family, and people get in only by the moderator's invitation. A moderator whom the server adds is called "Moderator", or "Moderator 2" and so on if that's taken, until they choose a name.
+- A name needs a letter or a digit, and can't have a thin space or a hidden character, apart from those that make up an emoji as a phone types it. A word with Latin letters can have only common ones, with accents, digits and ordinary punctuation other than |. So an emoji or another alphabet needs a word of its own.
+- Nobody takes, or is invited by, a name that looks like "Parent's funds", or like one that someone else has or had, even someone who was removed. So a newcomer may have to add to theirs, as in "Bo K." Capitals, spaces and punctuation make no difference, and nor do the common Greek and Cyrillic letters that look Latin, or 0 for O and 1 for l. If the capitals are otherwise the same, nor does I for l or rn for m. Accents do.
+- Nobody approves a change of name. Someone can go back to a name that they gave up, and an invitation that's taken back frees its name. Someone who already has a name like "Parent's funds" keeps it, but can't go back to it.
+
+Threads:
+- A deadline is the midnight that ends the chosen date in the family's time zone, and the date can be from today to a year ahead. Changing the time zone later moves neither a deadline nor the month that a time-out counted toward.
+- A thread is urgent if its deadline is less than 96 hours after it started. The form for a new thread warns of an urgent date and gives the first that isn't, and the list, the thread and its first mail all say that it needs everyone. One that was closed before there were urgent threads is never called urgent.
+- Whoever started an open thread can withdraw it, as after a wrong date, unless someone else has replied, made a proposal or is backing one, or a time-out has been called.
 - A thread is shown in the order of the server's clock. If that's set back by over a minute, a new reply can come above an earlier one.
 - What has happened in a thread stays new until its page is on the screen. A tab in the background reads nothing.
-- Only what was saved appears. Unsaved typing is kept on its writer's device until they sign out.
+- Unsaved typing is kept on its writer's device until they sign out, and nobody else sees it.
+
+Time-outs and statements:
+- A day is 24 hours, and two days are 48, even when the clocks change. So the last moment to call a time-out is 72 hours before the deadline.
+- Each sibling has their own two time-outs across all threads, for each month in the family's time zone, and they don't carry over. One that is ended early is still spent, and another may be called straight after it.
+- Two different threads may be paused at once, and a pause doesn't stop anyone from starting a new thread about the same thing.
+- Whoever calls a time-out gives no reason, since that would be having the last word.
 - During a pause a sibling may say that they're ready to talk again. Everyone sees that, and it only informs the moderator.
+- Replies open again by the clock. Statements appear once the pause's end has been saved, which normally takes a moment. They come in the order of their authors' names, and don't say when they were written.
+- If a statement's author is removed, or made a moderator, during the pause, it appears as last saved, and they can no longer take it back.
+
+Deciding:
 - A sibling backs one proposal at a time, and can change their mind until the thread closes.
-- A thread closes early once everyone who counts backs the same proposal. Otherwise, at the deadline, a proposal that more than half of them back, and not just of those who voted, is the decision, unless the thread is urgent. If there is no decision, the moderator can write down, once, how the family settled it.
-- A thread is urgent if its deadline is less than 96 hours after it started. It's decided only if everyone who counts backs the same proposal, and otherwise closes at its deadline, saying that it needed everyone. The form for a new thread warns of an urgent date and gives the first that isn't, and the list, the thread and its first mail all say that it needs everyone. Time-outs work in it as in any other. A thread that an earlier release closed keeps its outcome, and is never called urgent.
-- Everyone who has been a sibling at any time while a thread was open counts in it. One who is removed, or made a moderator, still counts there with their vote as they left it, and the open thread names them. They can change it only if they're a sibling again while it's open. They don't count in a thread that starts while they're out, and what they wrote stays.
-- The moderator can invite someone in the middle of a thread. A newcomer counts from their invitation, even before they accept, and stops counting only if it's taken back. Only a vote closes a thread early, so taking one back doesn't.
-- A decision, in its thread and in the record, names those who backed it and then any others who counted, each in the order of the names that they have now. An invitee who counted is marked if their invitation has since been taken back. If an earlier release took it back, their name wasn't kept, so they come last as "someone whose invitation was taken back".
-- In a thread that an earlier release left open, counting starts from those who were siblings at the upgrade.
-- Who counts is fixed at the deadline. So until its votes have been counted, which normally takes a moment, the moderator can't change who is in the family.
-- Each person can start 50 threads in 24 hours, and give up 50 names in all. In each thread, they can make 50 proposals, with each correction counting as one, and send 1,000 replies, of 250,000 characters in all.
-- Each person can add 5 MB in a day and 50 MB in all. Each thing counts the bytes of its words, and besides those 10,000 for a thread, 100 for a reply, and 200 for a proposal or a correction, with 100 for each share and 500 for each duty. A moderator's change to who's in the family counts 10,000. What an earlier release saved doesn't count. Someone who has used theirs up can still vote, answer, call a time-out and write a statement.
-- A sibling can save a statement 300 times in a day, and can always take it back. For this limit and the one above, a day ends at midnight in UTC.
-- Each person can have 32 requests under way at once, of up to 250 KB each, and make 20,000 saves from the page in 24 hours.
-- Whoever started a thread can withdraw it, as after a wrong date, unless someone else has replied, made a proposal or is backing one, or a time-out has been called.
-- Everyone else is emailed when a thread starts, is paused, reopens, has two days left or closes. A mail has the thread's question and nothing that was said. A pause's end isn't announced if the thread has been paused again or has closed by then. Such a mail doesn't go to someone who has turned it off, been removed or not yet accepted.
-- When a moderator invites someone new, takes back an invitation, removes someone, lets them back in or changes their role, everyone else in the family is emailed what changed, who changed it and when. Someone who is removed gets that mail too, and any such that was already on its way. None goes to someone who has turned mail off, or hadn't accepted when the change was made. It's tried until it goes, however long that takes.
-- No such mail is sent for a request that changes nothing, for an invitation that's sent again with the same role, when an invitee's name is corrected, or when ADMIN_EMAIL adds a moderator.
+- A thread closes early when a vote leaves everyone who counts behind the same proposal. Taking back an invitation doesn't close it. At the deadline, the decision is the proposal that more than half of those who count are backing, or in an urgent thread all of them. Otherwise the thread closes undecided, and an urgent one says that it needed everyone.
+- The moderator can write down, once, how the family settled an undecided thread. That's only words: it never changes the plan, and can't be revisited.
+- Everyone who has been a sibling at any time while a thread was open counts in it, whether or not they vote. A newcomer counts from their invitation, even before they accept, and stops only if it's taken back. One who is removed, or made a moderator, still counts with their vote as they left it, and the open thread names them. What they wrote stays, and they don't count in a thread that starts while they're out. In a thread that was open before this rule, counting starts from those who were siblings at the upgrade.
+- Counting the votes at a deadline normally takes a moment. Until it's done, the moderator can't change who is in the family, and nobody can answer, mark or revisit a decision that the thread may replace.
+- A decision, in its thread and in the record, names those who backed it and then any others who counted, each in the order of the names that they have now. An invitee who counted is marked if their invitation has since been taken back. If an earlier release didn't keep their name, they come last as "someone whose invitation was taken back".
 
 Costs and duties:
-- Besides its words, a proposal may have one cost and up to ten duties. They show wherever its words do, and only a correction changes them.
+- Besides its words, a proposal may have one cost and up to ten duties, which show wherever its words do. A duty has up to 120 characters, and goes to one person.
 - A cost is monthly or one-off, from $0.01 to $1,000,000.00. Each payer has one share, in whole cents and above zero. Shares that don't add up to the cost are refused, saying how much they're short or over.
 - An amount is typed as 2400, 2400.5 or $2,400.50, whatever the browser's language. A comma can only separate thousands.
-- A duty has up to 120 characters, and goes to one person.
 - A share or a duty can name only someone who is a sibling when it's proposed or corrected, and has accepted their invitation. A share can also come from Parent's funds.
 - "Split equally" fills in the shares of the chosen payers. Spare cents go one each in the order of their names, with Parent's funds last. It fills in nothing if there's less than a cent for each.
 
 Correcting a proposal:
-- Its author can change, add or take out its words, cost, shares and duties, while they're a sibling and the thread is neither paused nor closed. The result is checked as a new proposal is, so a share or a duty of someone who's no longer a sibling has to go to someone else.
-- One that changes nothing is refused. Typing an amount another way, or having the same shares in another order, is no change.
-- The proposal keeps its number and its place, and is marked as corrected. Everyone in the family can open its earlier versions, oldest first, each with when it was written. A decision has it as last corrected.
-- It's refused while anyone but its author is backing the proposal, even someone who can no longer vote. The proposal and the refusal tell its author why, and that they can make a new one. A refusal keeps what was typed, and uses none of their 50.
-- A correction takes away its author's own backing. The form warns of this, and the proposal says so afterward.
-- Backing is refused if the proposal has been corrected since it was shown. If that happened while the page was open, the first press backs nothing and says so, whatever else has happened there, and the next press backs it. A double click is one press. Its author isn't stopped by a correction that they saved on that page.
-- The conversation notes each correction, which counts as new. No mail is sent.
+- In an open thread, its author can change, add or take out its words, cost, shares and duties. The result is checked as a new proposal is. It's refused if it changes nothing, and typing an amount another way or reordering the shares is no change. It's also refused while anyone else is backing the proposal, even someone who can no longer vote, and both the proposal and the refusal then tell its author to make a new one. A refusal keeps what was typed, and costs nothing.
+- A corrected proposal keeps its number and its place, is marked as corrected, and is decided as last corrected. Its earlier versions are listed oldest first, each with when it was written. Its author loses their own backing, which the form warns of and the proposal then says. The conversation notes each correction, which counts as new.
+- Backing is refused if the proposal has been corrected since it was shown. If a correction came while the page was open, the first press backs nothing and says so, and the next press backs it. A double click is one press. Its author isn't stopped by a correction that they saved on that page.
 
 Consent:
-- When a proposal is decided, its backers' shares and duties are agreed, as is a share from Parent's funds. Anyone else's are only asked of them, even if they made the proposal.
-- Their closing mail says that something is asked, without the details, unless the decision has already been replaced, or is about to be by a thread whose deadline has passed. Their home page says so until they've answered all of it, or the decision is replaced.
-- Only they can accept or decline each, while they're a sibling. They may accept after declining. What's agreed can't be declined.
-- A sibling can mark their own agreed one-off share paid, or unpaid again. Any sibling can do so for Parent's funds.
+- When a proposal is decided, its backers' shares and duties are agreed, as is a share from Parent's funds. Anyone else's are only asked of them, even if they made the proposal. They may accept after declining, but what's agreed can't be declined.
+- Their home page says that something is asked until they've answered all of it, or the decision is replaced. So does their closing mail, without the details, unless the decision has already been replaced, or is about to be by a thread whose deadline has passed.
+- Only a one-off share that's agreed can be marked paid, or unpaid again.
 
 Revisiting:
-- Only a decision that's in force can be revisited, however old it is. That starts an ordinary thread, and each links to the other. Several may be open at once, and one stays open if its decision is replaced meanwhile.
+- Only a decision that's in force can be revisited, however old it is. That starts an ordinary thread, and each links to the other. Several may be open at once, and one stays open if its decision is replaced meanwhile. One that's withdrawn or undecided replaces nothing.
 - A decision, its revisits and their revisits form a line, with just one decision in force: the last to close, or on a tie the one whose thread started later. A thread that runs to its deadline closes then, even if the server is down. This goes by the server's clock, so if that's set back, a new decision can count as the earlier one.
-- Only the shares and duties of the decision in force are in the plan, even if it has none. The others stay in the record, marked as replaced, with a link to the one in force. Their answers and paid marks still show, no longer change, and don't carry over.
-- While the decision that an open revisit would replace has any share or duty, the forms for a proposal and a correction, and the last vote's question, say that those will leave the plan. Each proposal with no cost or duty says that it would leave none, and that an undecided revisit keeps things as they are. This goes by the decision that's in force now, which may not be the one that was revisited.
-- What someone paid under a replaced decision doesn't count toward its replacement, whose one-off shares all start unpaid. So a revisit's proposal should be for what's left.
-- Between a revisit's deadline and its count, which normally takes a moment, nobody can answer, mark or revisit the decision that it may replace.
-- A revisit that's withdrawn or undecided replaces nothing. A moderator's settlement is only words: it never changes the plan, and can't be revisited.
+- Only the shares and duties of the decision in force are in the plan, even if it has none. The others stay in the record, marked as replaced, with a link to the one in force. Their answers and paid marks still show, no longer change, and don't carry over. So a revisit's proposal should be for what's left to pay.
+- While the decision that's now in force in an open revisit's line has any share or duty, the forms for a proposal and a correction, and the last vote's question, say that those will leave the plan. Each proposal with no cost or duty says that it would leave none, and that an undecided revisit keeps things as they are.
 
 The plan:
-- What's asked or declined is listed first, as not covered, with the person's name, and monthly and one-off totals of its own.
+- What's asked or declined is listed first, as not covered, with the person's name, and monthly and one-off totals of its own. The plan also mentions every revisit that's open.
 - Then, for each sibling by name and for Parent's funds, it shows the agreed monthly total, the agreed one-off total still to pay, and each agreed share and duty, linked to its decision.
 - Someone who's no longer a sibling keeps their shares and duties, and is marked as such. They're listed for as long as a decision in force names them.
-- It mentions every revisit that's open.
+
+Mail:
+- Everyone else is emailed when a thread starts, is paused, reopens, reaches its last two days or closes, and not for a reply, a proposal or a correction. A mail has the thread's question and nothing that was said. A pause's end isn't announced if the thread has been paused again or has closed by the time that the end is saved. None of this goes to someone who has turned mail off, been removed or not yet accepted.
+- When a moderator invites someone new, takes back an invitation, removes someone, lets them back in or changes their role, everyone else in the family is emailed what changed, who changed it and when. Someone who is removed gets that mail too, and any such that was already on its way. It's tried until it goes, however long that takes. None goes to someone who has turned mail off, or hadn't accepted when the change was made. Nor is any sent for a request that leaves everyone's role and place as they were, or when ADMIN_EMAIL adds a moderator.
+
+Each person's quotas:
+
+| What | How much |
+|-|-|
+| Threads started | 50 in 24 hours |
+| Replies in a thread | 1,000, of 250,000 characters in all |
+| Proposals in a thread, with each correction counting as one | 50 |
+| Names given up | 50 in all |
+| Saves of a statement, which can always be taken back | 300 a day |
+| Bytes added | 5 MB a day, and 50 MB in all, which is never given back |
+| Requests under way | 32 at once, of up to 250 KB each |
+| Saves from the page | 20,000 in 24 hours |
+
+- For statements and bytes, a day ends at midnight in UTC, whatever the family's time zone.
+- Each thing adds the bytes of its words, and besides those 10,000 for a thread, 100 for a reply, and 200 for a proposal or a correction, with 100 for each share and 500 for each duty. What was saved before there was this quota doesn't count.
+- A moderator adds 10,000 each time that they send an invitation, set a role, remove someone or let them back in, even if that changes nothing. Taking back an invitation adds nothing.
+- Someone who has used up their bytes can still vote, answer, mark a share paid, call a time-out and write a statement. A moderator can still take back an invitation.
