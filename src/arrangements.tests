@@ -4,6 +4,7 @@ import ./account { moderator }
 import ./closing
 import ./commitments { Duty }
 import ./conversation
+import ./corrections { propose_aide }
 import ./main { play }
 import ./people { invited }
 import ./plan
@@ -231,5 +232,25 @@ test "voters are warned just when their vote takes something out of the plan" wi
     expect question.contains("leave the plan") == is_loss
     expect question.contains(leaves_none) == is_emptied
     expect tab.count(css("#proposals .alert")) == 0
+  })
+}
+
+test "an open revisit's warning follows the decision that's in force" with test_tabs {
+  play(() => {
+    (ann, bo, cy) = three_siblings()
+    (all, first) = ([copy ann, copy bo, copy cy], propose_aide(cy, aide(), [dialysis()]))
+    for sibling in all { sibling.send(Server.proposals.back(first, 1)) }
+    (anns, bos) = (revisit(ann, first, 9), revisit(bo, first, 9))
+    (tab, warning) = (ann.open_tab("/threads/{anns}"), css("#proposals form .alert"))
+    expect tab.texts(warning) == [
+      "If this revisit is decided, every share and duty of “Hire the aide.” will leave the plan.",
+    ]
+
+    _ = bo.send(Server.proposals.add(bos, "Pay the new rate.", dearer_aide()))
+    for sibling in all { sibling.send(Server.proposals.back(bos, 1)) }
+    wait(5s)
+    expect tab.texts(warning) == [
+      "If this revisit is decided, every share and duty of “Pay the new rate.” will leave the plan.",
+    ]
   })
 }

@@ -2,10 +2,12 @@ import tasks
 import test_tabs { css }
 import server/scenarios { TestClient, becomes_true, kill, move_clock, start, wait }
 import ./account { moderator }
+import ./arrangements { three_siblings, wait_past }
 import ./conversation
+import ./corrections { propose_aide }
 import ./main { play }
 import ./people { id_of, invited }
-import ./proposals { support, thread_with_proposals }
+import ./proposals { aide, dialysis, support, thread_with_proposals }
 import ./replies
 import ./threads { march, start_thread }
 import ./time_outs
@@ -382,4 +384,34 @@ test "a short thread that an earlier release closed isn't said to have needed ev
   closed = Thread { ..short, closing }
   expect short.is_urgent() and not closed.is_urgent()
   expect ending(db, [], 1, closed)?.was_urgent == false
+}
+
+test "a search of the record finds a decision by its duties and its amounts" with test_tabs {
+  play(() => {
+    (ann, bo, cy) = three_siblings()
+    id = propose_aide(cy, aide(), [dialysis()])
+    for sibling in [copy ann, bo, cy] { sibling.send(Server.proposals.back(id, 1)) }
+    tab = ann.open_tab("/decisions")
+    for (search, is_found) in [("dialysis", true), ("Mondays", false), ("1,200", true)] {
+      tab.type("Search", search)
+      expect tab.texts(css(".record .prose")) == if is_found { ["Hire the aide."] } else { [] }
+      expect tab.is_visible("Nothing matches that search.") == not is_found
+    }
+  })
+}
+
+test "taking back the invitation of the only one who hasn't agreed doesn't close a thread early"
+    with test_tabs {
+  play(() => {
+    (ann, bo, cy) = three_siblings()
+    id = propose_aide(cy, aide(), [dialysis()])
+    moderator().send(Server.people.invite("Di", "di@example.com", :sibling))
+    for sibling in [copy ann, bo, cy] { sibling.send(Server.proposals.back(id, 1)) }
+    expect support(ann, id) == "3 of 4"
+    moderator().send(Server.people.withdraw(id_of("Di")))
+    wait_past(8)
+    expect support(ann, id) == "3 of 3" and not ann.send(Server.conversation.read(id)).is_closed
+    wait_past(9)
+    expect ann.open_tab("/decisions").texts(css(".how")) == ["Agreed by everyone"]
+  })
 }

@@ -37,7 +37,7 @@ pub fn correcting(
 }
 
 // Starts a thread that's due on March 9, in which proposal 1 is the aide.
-fn propose_aide(author: TestClient, cost: NewCost? = none, duties: List<Duty> = []) -> Int {
+pub fn propose_aide(author: TestClient, cost: NewCost? = none, duties: List<Duty> = []) -> Int {
   id = start_thread(author, 9)
   _ = author.send(Server.proposals.add(id, "Hire the aide.", cost else aide(), duties))
   id
@@ -714,5 +714,23 @@ test "a correction whose reply is lost is saved once" with test_tabs {
     tab.click("Save correction")
     expect becomes_true(1m, () => tab.count(css(".correction")) == 0)
     expect tab.is_visible("1 earlier version")
+  })
+}
+
+test "an author is warned of their own correction, except on the page where they saved it"
+    with test_tabs {
+  play(() => {
+    (ann, _, cy) = three_siblings()
+    id = propose_aide(cy, aide(), [dialysis()])
+    (laptop, phone) = (open_form(cy, id), signed_in("Cy").open_tab("/threads/{id}"))
+    laptop.type("Your corrected proposal", "Hire the aide for a year.")
+    laptop.click("Save correction")
+    wait(5s)
+    phone.click("Back proposal 1")
+    expect support(ann, id) == "0 of 3"
+    expect phone.has_text(css("#notices"), "has changed since you opened it")
+    laptop.click("Back proposal 1")
+    expect support(ann, id) == "1 of 3"
+    expect not laptop.screen().contains("has changed since you opened it")
   })
 }

@@ -1,12 +1,14 @@
+import calls { Seen }
 import test_tabs { css }
 import server/scenarios { TestClient, anonymous, kill, start, wait }
 import ./account { moderator, signed_in }
 import ./arrangements { back_aide, back_new, dearer_aide, revisit, three_siblings, wait_past }
 import ./closing
 import ./consent { outvote_bo, standings }
+import ./corrections { correcting, offering, propose_aide }
 import ./main { play }
 import ./people { id_of, invited }
-import ./proposals { NewCost, aide, cost_of }
+import ./proposals { NewCost, aide, cost_of, dialysis }
 import ./threads { start_thread }
 
 with scenarios
@@ -205,5 +207,30 @@ test "a share that's only asked can't be marked paid, and a replaced mark stays 
     expect standings(ann, id) == [:paid, :asked, :agreed]
     expect ann.open_tab("/threads/{id}").count(css(".item button")) == 0
     expect totals(ann)[0] == "Ann $0.00 $300.00"
+  })
+}
+
+test "the plan has the proposal that won, as corrected, and nothing of the one that lost"
+    with test_tabs {
+  play(() => {
+    (ann, bo, cy) = three_siblings()
+    id = propose_aide(cy, aide(), [dialysis()])
+    number = ann.send(Server.proposals.add(id, "Get a ramp"))
+    _ = ann.send(correcting(ann, id, offering(ramp(), [], "Get a ramp"), number))
+    bo.send(Server.proposals.back(id, 1))
+    for sibling in [copy ann, cy] { sibling.send(Server.proposals.back(id, number, Seen.of(2))) }
+    wait_past(9)
+    expect ann.open_tab("/decisions").texts(css(".verdict :is(.prose, .cost)"))
+      == ["Get a ramp", "Cost: $900.00 one-off"]
+    expect totals(ann) == [
+      "Not covered $0.00 $300.00",
+      "Ann $0.00 $300.00",
+      "Bo $0.00 $0.00",
+      "Cy $0.00 $0.00",
+      "Parent's funds $0.00 $300.00",
+    ]
+
+    expect ann.open_tab("/plan").texts(css(".not-covered .what > :is(strong, span)"))
+      == ["Bo", "$300.00 one-off"]
   })
 }

@@ -1,17 +1,21 @@
 import random
+import test_tabs
 import server/scenarios { TestClient, kill, move_clock, start }
 import ./account { moderator }
-import ./arrangements { three_siblings }
+import ./arrangements { back_new, three_siblings, wait_past }
 import ./commitments { Duty, DutyText }
 import ./corrections { correcting, offering }
+import ./consent
+import ./family { move_family_to }
 import ./main { play }
 import ./people { id_of }
 import ./replies
 import ./state { Message, Terms }
 import ./statements { writing }
-import ./threads { NewThread, march, new_thread }
+import ./threads { NewThread, march, new_thread, start_thread }
 import ./time_outs
-import ./proposals
+import ./plan { totals }
+import ./proposals { cost_of }
 
 with scenarios
 
@@ -125,5 +129,66 @@ test "a statement is saved up to 300 times in a day, and can still be taken back
     _ = bo.send(writing(id, "I'm tired."))
     move_clock(15h)
     _ = ann.send(writing(id, "Yes."))
+  })
+}
+
+test "the day for saving a statement ends at midnight in UTC, wherever the family lives" {
+  play(() => {
+    (ann, _, _) = three_siblings()
+    id = start_thread(ann, 9)
+    move_family_to("America/New_York")
+    _ = ann.send(Server.time_outs.call(id))
+    _ = ann.send(writing(id, "No."))
+    for _ in 1..300 { _ = ann.send(writing(id, "No.", was: "No.")) }
+    move_clock(march(2).start_of_day() - 2m - Clock.now())
+    expect ann.send(writing(id, "Yes.", was: "No.")) fails e
+      and e.message == "You can save a statement up to 300 times in a day."
+    move_clock(2m + 1s)
+    expect ann.send(Server.threads.dates()).today == march(1)
+    expect ann.send(writing(id, "Yes.", was: "No.")) == "Yes."
+  })
+}
+
+const none_left_today = "You've added as much as one person can in a day, so that wasn't saved."
+
+test "a moderator who is refused for the day can still take back an invitation" {
+  set_time_limit(2m)
+  play(() => {
+    (_, _, _) = three_siblings()
+    (rose, bo_id, cy_id) = (moderator(), id_of("Bo"), id_of("Cy"))
+    rose.send(Server.people.invite("Di", "di@example.com", :sibling))
+
+    // With the four invitations, these make 500 changes of 10,000 bytes.
+    for i in 0..496 { rose.send(Server.people.set_removed(cy_id, i % 2 == 0)) }
+    expect rose.send(Server.people.set_removed(bo_id, true)) fails e
+      and e.message == none_left_today
+    rose.send(Server.people.withdraw(id_of("Di")))
+    expect rose.send(Server.people.list()).map(it => it.name).sorted()
+      == ["Ann", "Bo", "Cy", "Moderator"]
+  })
+}
+
+test "someone who has used up the day's 5 MB can still accept their share and mark it paid"
+    with test_tabs {
+  set_time_limit(2m)
+  play(() => {
+    (ann, bo, cy) = three_siblings()
+    id = start_thread(ann, 5)
+    back_new([copy ann, cy], id, cost_of("600", :one_off, [("Ann", "300"), ("Bo", "300")]))
+    wait_past(5)
+    open_ids = List.filled_by(6, _ => start_thread(ann, 9))
+    for length in [10_000, 1_000, 100, 10, 1] {
+      for open_id in open_ids {
+        while bo.post_call(Server.replies.add(open_id, message(length))).status() == 200 {}
+      }
+    }
+
+    last_id = start_thread(ann, 9)
+    _ = bo.post_call(Server.replies.add(last_id, "a"))  // This may just fit.
+    expect bo.send(Server.replies.add(last_id, "a")) fails e and e.message == none_left_today
+    bo.send(Server.consent.answer(id, 1, :accepted))
+    expect totals(ann)[..2] == ["Ann $0.00 $300.00", "Bo $0.00 $300.00"]
+    bo.send(Server.consent.set_paid(id, 1, true))
+    expect totals(ann)[..2] == ["Ann $0.00 $300.00", "Bo $0.00 $0.00"]
   })
 }
