@@ -5,7 +5,7 @@ import ./access
 import ./commitments { funds_name }
 import ./names
 import ./roles { Role }
-import ./shares
+import ./quotas
 import ./state { database, State }
 
 pub type UserName = state.UserName
@@ -43,7 +43,7 @@ export mutation rename(user: User, edit db: State, edit tx: Tx, name: Edit<UserN
   new_name = name.over(was.name)
   check_name(db, viewer.id, new_name)
   if new_name != was.name {
-    shares.check_former_name(db, viewer.id, was.name)
+    quotas.check_former_name(db, viewer.id, was.name)
     db.former_names.put((viewer.id, was.name), tx.now)
   }
 

@@ -7,7 +7,7 @@ import ../share/money { dollars }
 import ./access
 import ./commitments { Cost, Duty, DutyText }
 import ./proposals { NewCost, NewShare, Terms }
-import ./shares
+import ./quotas
 import ./state { Proposal, State }
 
 // A proposal as its form holds it. A row's `id` only tells it from the form's other rows.
@@ -85,7 +85,7 @@ export mutation save(
         == (may_correct
           and given.is_valid(was, old tx.members)
           and not given.repeats(before)
-          and shares.has_room(was, user.id, old tx.now, given.weight()))
+          and quotas.has_room(was, user.id, old tx.now, given.weight()))
       and if succeeds {
         db.proposals.row(own) is some(saved)
           and proposals.is_as_given(saved, given.terms, given.cost, given.plain_duties())
@@ -104,7 +104,7 @@ export mutation save(
     fail calls.invalid("You haven't changed anything, so there's nothing to correct.")
   }
 
-  shares.spend(edit db, sibling.id, tx.now, corrected.weight())
+  quotas.spend(edit db, sibling.id, tx.now, corrected.weight())
   db.earlier_versions.insert((thread_id, number, version), earlier)
   db.proposals.put(key, corrected)
 

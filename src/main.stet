@@ -18,7 +18,7 @@ import ./conversation
 import ./people
 import ./routes
 import ./secrecy
-import ./shares
+import ./quotas
 import ./state { database }
 import ./statements
 
@@ -33,8 +33,8 @@ claim never uses access.statements except [conversation.read]
 claim never uses conversation.read except [conversation.add_routes]
 
 // How often someone has saved a statement only decides whether they may save another.
-claim never uses state.State.statements_saved except [shares.spend_statement]
-claim never uses shares.spend_statement except [statements.save]
+claim never uses state.State.statements_saved except [quotas.spend_statement]
+claim never uses quotas.spend_statement except [statements.save]
 
 // The rules can't see these edits to an account, so each is made only where its row changes too.
 claim never uses members.disable except [people.set_removed]

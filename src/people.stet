@@ -13,8 +13,8 @@ import ./commitments { funds_name }
 import ./names
 import ./news
 import ./roles { Role }
-import ./shares
-import ./state { database, Person, State }
+import ./quotas
+import ./state { database, family_change_weight, Person, State }
 
 // If the role went to whoever came first, a stranger could take over a new server. A new
 // ADMIN_EMAIL adds another, for when no moderator can sign in.
@@ -125,8 +125,7 @@ export mutation set_removed(staff: Staff, edit db: State, edit tx: Tx, id: Text,
 
 // Someone who stops being a sibling goes on counting in the threads that have started.
 fn save_person(edit db: State, edit tx: Tx, id: Str, take person: Person) {
-  // A change can add an account, and mail that waits for as long as the relay is down.
-  shares.spend(edit db, tx.user_id, tx.now, 10_000)
+  quotas.spend(edit db, tx.user_id, tx.now, family_change_weight)
 
   if db.role_of(id) is some(:sibling) and not person.is_sibling() {
     person.counts_through = db.newest_thread_id()

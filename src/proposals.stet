@@ -8,7 +8,7 @@ import ./access { Viewer }
 import ./arrangements { Party }
 import ./closing
 import ./commitments { Cost, Duty, Holder, Schedule, Share }
-import ./shares
+import ./quotas
 import ./state { database, Proposal, State }
 
 pub type Terms = state.Terms
@@ -82,7 +82,7 @@ export mutation add(
   spec was = old db
   spec now = old tx.now
   spec has_room = was.proposals_by(thread_id, user.id) < 50
-    and shares.has_room(was, user.id, now, weight(terms, cost, duties))
+    and quotas.has_room(was, user.id, now, weight(terms, cost, duties))
   spec is_valid = are_valid(was, old tx.members, cost, duties)
   claim succeeds
     == (was.role_of(user.id) is some(:sibling)
@@ -95,7 +95,7 @@ export mutation add(
 
   sibling = access.viewer_as(db, user, :sibling)
   proposal = checked(db, tx, sibling, thread_id, terms, cost, duties)
-  shares.spend(edit db, sibling.id, tx.now, proposal.weight())
+  quotas.spend(edit db, sibling.id, tx.now, proposal.weight())
   number = db.proposals.count_under(thread_id) + 1
   db.proposals.insert((thread_id, number), proposal)
   number
@@ -112,7 +112,7 @@ pub fn checked(
   duties: List<Duty>,
 ) -> Proposal {
   access.check_open(db, author, thread_id, tx.now)
-  shares.check_proposal(db, thread_id, author.id)
+  quotas.check_proposal(db, thread_id, author.id)
   cost = if typed is some(it) { some(checked_cost(db, tx.members, it)) } else { none }
   check_duties(db, tx.members, duties)
   Proposal { author_id: author.id, terms, at: tx.now, cost, duties }

@@ -1,7 +1,7 @@
 // Ordinary replies.
 import server/backend { Tx, User }
 import ./access
-import ./shares
+import ./quotas
 import ./state { Post, State }
 
 pub type Message = state.Message
@@ -9,8 +9,8 @@ pub type Message = state.Message
 export mutation add(user: User, edit db: State, edit tx: Tx, thread_id: Int, text: Message) {
   spec was = old db
   spec now = old tx.now
-  spec has_room = shares.has_room_for_reply(was, thread_id, user.id, text)
-    and shares.has_room(was, user.id, now, 100 + text.size)
+  spec has_room = quotas.has_room_for_reply(was, thread_id, user.id, text)
+    and quotas.has_room(was, user.id, now, 100 + text.size)
   claim succeeds == (was.role_of(user.id) is not none and was.is_open(thread_id, now) and has_room)
   claim if succeeds {
     any key, row in db.replies.contents() {
@@ -22,9 +22,9 @@ export mutation add(user: User, edit db: State, edit tx: Tx, thread_id: Int, tex
 
   viewer = access.viewer(db, user)
   access.check_open(db, viewer, thread_id, tx.now)
-  shares.check_reply(db, thread_id, viewer.id, text)
+  quotas.check_reply(db, thread_id, viewer.id, text)
   reply = Post { author_id: viewer.id, text, at: tx.now }
-  shares.spend(edit db, viewer.id, tx.now, reply.weight())
+  quotas.spend(edit db, viewer.id, tx.now, reply.weight())
   number = db.replies.count_under(thread_id) + 1
   db.replies.insert((thread_id, number), reply)
 }

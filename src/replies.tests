@@ -66,7 +66,7 @@ test "a thread that doesn't exist can't be read or replied to" with test_tabs {
   })
 }
 
-test "someone who has written their share keeps their typing, and still has their say"
+test "someone who has used up their quota keeps their typing, and still has their say"
     with test_tabs {
   play(() => {
     (ann, bo) = (invited("Ann"), invited("Bo"))

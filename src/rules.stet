@@ -9,7 +9,7 @@ pub State is saved_state.Stored {
 
   fn rules(before: State, after: State, edit tx: Tx) {
     // A new table won't compile until it's listed here, and then it needs a rule. If people can
-    // add rows to it at will, it needs a share too.
+    // add rows to it at will, it needs a quota too.
     State {
       settings: _,
       people: _,
@@ -211,14 +211,14 @@ pub State is saved_state.Stored {
     )
     proved require kept_counts
 
-    kept_shares = tx.keeps_rule(
-      "nobody adds more than their share to what everyone has to load",
-      shares_are_kept(before, after, tx),
+    kept_quotas = tx.keeps_rule(
+      "nobody adds more than their quota to what everyone has to load",
+      counts_are_within_quotas(before, after, tx),
     )
-    proved require kept_shares
+    proved require kept_quotas
 
     kept_weights = tx.keeps_rule(
-      "what someone writes is counted toward their own share",
+      "what someone writes is counted toward their own quota",
       writing_is_counted(before, after, tx),
     )
     proved require kept_weights
@@ -570,12 +570,12 @@ fn paid_marks_are_own(before: State, after: State, tx: Tx) -> Bool {
   })
 }
 
-// ## Shares
-// A thread is sent whole, and nothing is ever deleted. Each limit is one person's, so that nobody
+// ## Quotas
+// A thread is sent whole, and nothing is ever deleted. Each quota is one person's, so that nobody
 // can use up another's. Taking the next number keeps one change from adding two rows. A
 // correction takes no number, so a change may touch only one proposal.
 
-fn shares_are_kept(before: State, after: State, tx: Tx) -> Bool {
+fn counts_are_within_quotas(before: State, after: State, tx: Tx) -> Bool {
   has_few_threads = after.threads.all_changes(before.threads, (id, previous, _) => {
     previous is not none
       or (id == before.threads.size() + 1 and before.threads_in_last_day(tx.user_id, tx.now) < 50)

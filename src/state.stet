@@ -49,6 +49,10 @@ pub fn Person.counts_in(self, thread_id: Int) -> Bool {
   @is_sibling() or (@counts_through is some(newest) and thread_id <= newest)
 }
 
+// About how many bytes a moderator adds by saving someone's row, which count toward their quota. It
+// can add an account, and mail that waits for as long as the relay is down.
+pub const family_change_weight = 10_000
+
 pub table Topic | label: Str {
   costs         | "Costs"
   duties        | "Duties"
@@ -96,7 +100,7 @@ pub fn Thread.is_urgent(self) -> Bool {
   @closing?.was_urgent else is_urgent(@started_at, @deadline)
 }
 
-// About how many bytes it adds, which count toward its starter's share. That's well over its words,
+// About how many bytes it adds, which count toward its starter's quota. That's well over its words,
 // since it also brings votes and mail, and a place in everyone's list.
 pub fn Thread.weight(self) -> Int { 10_000 + @title.size + @opening.size }
 

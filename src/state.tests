@@ -33,7 +33,7 @@ pub fn sample() -> State {
 fn post_by(author_id: Str, at: Moment = noon) -> Post { Post { author_id, text: "Well?", at } }
 
 // Returns whether the rules let `user_id` make this edit, once it's been counted toward their
-// share.
+// quota.
 fn is_allowed(
   user_id: Str,
   now: Moment = noon,
@@ -723,7 +723,7 @@ test "each person gives up 50 names at most" {
   expect is_allowed("ann", noon, db, after => rename(edit after, "ann", "Annie"))
 }
 
-test "one change can't get past a share by adding many rows" {
+test "one change can't get past a quota by adding many rows" {
   table_number = each(0..3)
   expect not is_allowed("bo", db => {
     for number in [2, 3] {
@@ -736,7 +736,7 @@ test "one change can't get past a share by adding many rows" {
   })
 }
 
-test "what someone writes is counted toward their own share, for that day" {
+test "what someone writes is counted toward their own quota, for that day" {
   var after = sample()
   weight = match each(0..4) {
     0 => {

@@ -5,7 +5,7 @@ import time
 import server/backend { Tx, User }
 import server/private_rows { Private }
 import ./access
-import ./shares
+import ./quotas
 import ./state { State, Statement }
 
 pub type Message = state.Message
@@ -37,7 +37,7 @@ export mutation save(
   _ = access.running_time_out(db, sibling, (thread_id, number), tx.now)
   key = (thread_id, number, sibling.id)
   revised = change.over(access.statement(db, sibling, key))
-  if revised is not none { shares.spend_statement(edit db, sibling.id, tx.now) }
+  if revised is not none { quotas.spend_statement(edit db, sibling.id, tx.now) }
   db.store_statement(key, revised.map(text => Private(sibling.id, Statement { text })))
   revised
 }

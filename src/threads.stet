@@ -7,7 +7,7 @@ import ./access { Viewer }
 import ./calendar
 import ./news
 import ./reading
-import ./shares
+import ./quotas
 import ./state { Revisit, State, Thread }
 
 pub type Title = state.Title
@@ -103,7 +103,7 @@ export mutation start(user: User, edit db: State, edit tx: Tx, new: NewThread) -
   NewThread { title, topic, opening, decide_by, revisits } = new
   revisit = if revisits is some(of) { some(revisit_of(db, viewer, of, tx.now)) } else { none }
   check_date(decide_by, today: calendar.date_at(db.settings.time_zone, tx.now))
-  shares.check_thread(db, viewer.id, tx.now)
+  quotas.check_thread(db, viewer.id, tx.now)
   id = db.threads.size() + 1
   deadline = calendar.end_of(db.settings.time_zone, decide_by)
   thread = Thread {
@@ -117,7 +117,7 @@ export mutation start(user: User, edit db: State, edit tx: Tx, new: NewThread) -
     revisit,
   }
 
-  shares.spend(edit db, viewer.id, tx.now, thread.weight())
+  quotas.spend(edit db, viewer.id, tx.now, thread.weight())
   db.threads.insert(id, thread)
   reminder = deadline - final_stretch
   if reminder > tx.now { db.reminders.put(id, reminder) }

@@ -11,9 +11,9 @@ for (const name of ["Ann", "Cy", "Di", "Ed", "Flo", "Gus", "Hal", "Jo"]) flooder
 const thread_id = await bo.send("threads/start", newThread);
 const choice = await bo.send("proposals/add", { thread_id, terms: "Split it evenly." });
 
-// Each sibling stops when they're refused, or after `most` calls. `shares` has how many should be
-// accepted from the first two, so that a limit which is too low fails as well.
-async function flood(name, most, shares, body) {
+// Each sibling stops when they're refused, or after `most` calls. `quotas` has how many should be
+// accepted from the first two, so that a quota which is too low fails as well.
+async function flood(name, most, quotas, body) {
   const accepted = await Promise.all(flooders.map(async (sibling, who) => {
     for (let count = 0; count < most; count++) {
       const { status, text } = await sibling.post(name, body(who, count));
@@ -29,7 +29,7 @@ async function flood(name, most, shares, body) {
   await bo.send("replies/add", { thread_id, text: "Please stop." });
   await bo.send("proposals/back", { thread_id, choice });
   await rose.send("people/invite", { name: "Kit", email: "kit@example.com", role: "sibling" });
-  assert.deepEqual(accepted.slice(0, 2), shares, name);
+  assert.deepEqual(accepted.slice(0, 2), quotas, name);
 }
 
 await flood("replies/add", 1_200, [1_000, 25], who => ({ thread_id, text: bulk(who % 2 ? 10_000 : 250) }));

@@ -1,7 +1,7 @@
-// How much one person may add. Each limit is far more than anyone would type, and keeps a sibling
+// How much one person may add. Each quota is far more than anyone would type, and keeps a sibling
 // with a script from filling the server, or making a thread too large for the others to open. Votes
-// and time-outs don't count, and statements have a limit of their own, so someone who has used up
-// their share still has those.
+// and time-outs don't count, and statements have a quota of their own, so someone who has used up
+// their bytes still has those.
 import calls
 import time
 import ./state { State }
@@ -20,7 +20,7 @@ pub spec fn has_room(db: State, person_id: Str, now: Moment, weight: Int) -> Boo
     and db.added_in_all(person_id) + weight <= 50_000_000
 }
 
-// Call this for each thing that someone adds, with about how many bytes it takes.
+// Call this for each thing that someone adds, with its weight from state.stet.
 pub fn spend(edit db: State, person_id: Str, now: Moment, weight: Int) {
   claim succeeds == has_room(old db, person_id, now, weight)
 
