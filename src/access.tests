@@ -2,17 +2,16 @@ import server/access_test { Customer }
 import server/request_search
 import server/scenarios { anonymous, move_clock, wait }
 import server/two_worlds
-import ./account { moderator, signed_in }
-import ./arrangements { back_new, revisit }
-import ./consent
-import ./corrections { correcting, in_words, offering }
-import ./main { play }
-import ./people { id_of, invited }
-import ./proposals { cost_of, dialysis, thread_with_proposals }
-import ./statements { writing }
-import ./threads { start_thread }
-import ./time_outs
 import ./closing
+import ./consent
+import ./helpers {
+  back_new, correcting, cost_of, dialysis, id_of, in_words, invited, moderator, offering, revisit,
+  signed_in, start_thread, thread_with_proposals, writing,
+}
+import ./main { play }
+import ./people
+import ./proposals
+import ./time_outs
 
 with scenarios
 

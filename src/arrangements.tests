@@ -1,49 +1,19 @@
 import test_tabs { css }
 import server/scenarios { TestClient, kill, move_clock, start, wait }
-import ./account { moderator }
 import ./closing
-import ./commitments { Duty }
 import ./conversation
-import ./corrections { propose_aide }
+import ./helpers {
+  aide, back_aide, back_new, dearer_aide, dialysis, moderator, propose_aide, revisit, start_thread,
+  three_siblings, wait_past,
+}
 import ./main { play }
-import ./people { invited }
 import ./plan
-import ./proposals { NewCost, aide, cost_of, dialysis }
-import ./threads { NewThread, Title, march, new_thread, start_thread }
+import ./proposals
 
 with scenarios
 
-pub fn three_siblings() -> (TestClient, TestClient, TestClient) {
-  (invited("Ann"), invited("Bo"), invited("Cy"))
-}
-
-// The first of them proposes this, and then they all back it.
-pub fn back_new(backers: [TestClient], id: Int, cost: NewCost?, duties: List<Duty> = []) {
-  terms = state.Terms.of(if cost is none { "Stop the aide" } else { "Pay for it." }) else never
-  number = backers[0].send(Server.proposals.add(id, terms, cost, duties))
-  for backer in backers { backer.send(Server.proposals.back(id, number)) }
-}
-
-// Starts a thread that's due on March 9, in which they back the aide.
-pub fn back_aide(backers: [TestClient], duties: List<Duty> = []) -> Int {
-  id = start_thread(backers[0], 9, "The aide")
-  back_new(backers, id, aide(), duties)
-  id
-}
-
-pub fn dearer_aide() -> NewCost {
-  cost_of("2,700", :monthly, [("Ann", "900"), ("Bo", "900"), ("Cy", "900")])
-}
-
-pub fn revisit(starter: TestClient, of: Int, day: Int, title: Title = "The new rate") -> Int {
-  starter.send(Server.threads.start(NewThread { ..new_thread(title, march(day)), revisits: of }))
-}
-
-// Lets the clock run until a minute after that day in March has ended.
-pub fn wait_past(day: Int) { wait(march(day + 1).start_of_day() + 1m - Clock.now()) }
-
 // The decision that's in force in each of these threads' lines, as their pages have it.
-pub fn in_force(reader: TestClient, ids: [Int]) -> List<Int> {
+fn in_force(reader: TestClient, ids: [Int]) -> List<Int> {
   ids.map(id => {
     decision = reader.send(Server.conversation.read(id)).decision else panic("it's undecided")
     decision.replaced_by?.id else id

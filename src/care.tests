@@ -4,17 +4,15 @@
 import calls { Seen }
 import random
 import server/scenarios { TestClient, kill, move_clock, start, wait }
-import ./account { moderator }
-import ./arrangements { three_siblings }
 import ./commitments { Duty }
 import ./consent
-import ./corrections { correcting, offering }
+import ./helpers { correcting, id_of, march, moderator, new_thread, offering, three_siblings }
 import ./main { play }
-import ./people { id_of }
+import ./people
 import ./plan { Part }
 import ./proposals { NewCost, NewShare }
-import ./threads { NewThread, march, new_thread }
 import ./state
+import ./threads { NewThread }
 
 with scenarios
 

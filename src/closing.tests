@@ -1,15 +1,16 @@
 import tasks
 import test_tabs { css }
 import server/scenarios { TestClient, becomes_true, kill, move_clock, start, wait }
-import ./account { moderator }
-import ./arrangements { three_siblings, wait_past }
 import ./conversation
-import ./corrections { propose_aide }
+import ./helpers {
+  aide, dialysis, id_of, invited, march, moderator, propose_aide, start_thread, support,
+  thread_with_proposals, three_siblings, wait_past,
+}
 import ./main { play }
-import ./people { id_of, invited }
-import ./proposals { aide, dialysis, support, thread_with_proposals }
+import ./people
+import ./proposals
 import ./replies
-import ./threads { march, start_thread }
+import ./threads
 import ./time_outs
 
 with scenarios

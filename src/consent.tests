@@ -1,28 +1,16 @@
 import tasks
 import test_tabs { css }
-import server/scenarios { Checkpoint, TestClient, checkpoint, kill, move_clock, start, wait }
-import ./account { moderator }
-import ./arrangements { back_aide, back_new, dearer_aide, revisit, three_siblings, wait_past }
+import server/scenarios { Checkpoint, checkpoint, kill, move_clock, start, wait }
 import ./commitments { Answer, Standing }
-import ./conversation
+import ./helpers {
+  aide, back_aide, back_new, cost_of, dearer_aide, id_of, moderator, outvote_bo, revisit, standings,
+  start_thread, three_siblings, wait_past,
+}
 import ./main { play }
-import ./people { id_of }
-import ./proposals { aide, cost_of, dialysis }
-import ./threads { start_thread }
+import ./people
+import ./proposals
 
 with scenarios
-
-pub fn standings(reader: TestClient, id: Int) -> List<Standing> {
-  decision = reader.send(Server.conversation.read(id)).decision else panic("it's undecided")
-  decision.arrangement.items.map(item => item.standing else panic("it's decided"))
-}
-
-// Returns a thread in which Bo was outvoted. His share is at position 1, and his duty at 3.
-pub fn outvote_bo(ann: TestClient, cy: TestClient) -> Int {
-  id = back_aide([copy ann, copy cy], [dialysis()])
-  wait_past(9)
-  id
-}
 
 test "someone who is outvoted is only asked, and can accept after declining" with test_tabs {
   play(() => {

@@ -2,11 +2,10 @@
 // they skip a day with `move_clock` while there is one.
 import test_tabs { BrowserTab, css }
 import server/scenarios { becomes_true, move_clock, wait }
-import ./account { moderator }
+import ./helpers { id_of, invited, moderator, start_thread }
 import ./main { play }
-import ./people { id_of, invited }
+import ./people
 import ./replies
-import ./threads { start_thread }
 import ./time_outs
 
 with scenarios

@@ -3,45 +3,20 @@ import random
 import tasks
 import test_tabs { BrowserTab, css }
 import server/scenarios { TestClient, becomes_true, checkpoint, kill, move_clock, start, wait }
-import ./account { moderator, signed_in }
-import ./arrangements { dearer_aide, three_siblings, wait_past }
-import ./consent { standings }
+import ./account
 import ./conversation
+import ./helpers {
+  aide, correcting, cost_of, dearer_aide, dialysis, id_of, in_words, invited, march, moderator,
+  offering, propose_aide, signed_in, standings, start_thread, subjects, support, three_siblings,
+  totals, wait_past,
+}
 import ./main { play }
-import ./news { subjects }
-import ./people { id_of, invited }
-import ./plan { totals }
-import ./proposals { aide, cost_of, dialysis, support }
+import ./people
+import ./proposals
 import ./replies
-import ./threads { march, start_thread }
 import ./time_outs
 
 with scenarios
-
-pub fn in_words(terms: Terms) -> Offer { Offer { terms, cost: none, duties: [] } }
-
-pub fn offering(cost: NewCost?, duties: [Duty] = [], terms: Terms = "Hire the aide.") -> Offer {
-  rows = duties.map(it => DutyRow { id: 0, sibling_id: it.sibling_id, text: it.text })
-  Offer { terms, cost, duties: rows }
-}
-
-// The call that a form would make, if it were opened now and changed to this.
-pub fn correcting(
-  reader: TestClient,
-  thread_id: Int,
-  typed: Offer,
-  number: Int = 1,
-) -> calls.ExportCall<Offer> {
-  shown = reader.send(Server.corrections.offer(thread_id, number))
-  Server.corrections.save(thread_id, number, Edit.of(shown, typed))
-}
-
-// Starts a thread that's due on March 9, in which proposal 1 is the aide.
-pub fn propose_aide(author: TestClient, cost: NewCost? = none, duties: List<Duty> = []) -> Int {
-  id = start_thread(author, 9)
-  _ = author.send(Server.proposals.add(id, "Hire the aide.", cost else aide(), duties))
-  id
-}
 
 // The aide, with Bo's and Cy's shares the other way round.
 fn swapped() -> NewCost {

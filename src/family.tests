@@ -1,16 +1,12 @@
 import test_tabs { css, open_blank_tab }
 import server/scenarios
-import ./account { moderator, sign_in_by_form }
+import ./helpers {
+  invited, march, moderator, move_family_to, new_thread, sign_in_by_form, start_thread,
+}
 import ./main { play }
-import ./people { invited }
-import ./threads { march, new_thread, start_thread }
+import ./threads
 
 with scenarios
-
-pub fn move_family_to(time_zone: Str) {
-  was = moderator().send(Server.family.settings())
-  _ = moderator().send(Server.family.change_settings(Edit.of(was, Settings { ..was, time_zone })))
-}
 
 test "the moderator names the space, and is offered their own time zone" with test_tabs {
   play(() => {

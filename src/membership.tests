@@ -2,15 +2,14 @@
 // who counts in each thread. The model shares no code with it. Di never accepts her invitation.
 import random
 import server/scenarios { TestClient, checkpoint, kill, set_peer, start, wait }
-import ./account { signed_in }
+import ./account
 import ./closing { Verdict }
 import ./conversation
+import ./helpers { invited, named_rose, signed_in, start_thread, subjects }
 import ./main { play }
-import ./news { named_rose, subjects }
-import ./people { invited }
+import ./people
 import ./proposals
 import ./roles { Role }
-import ./threads { start_thread }
 
 with scenarios
 

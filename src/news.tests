@@ -1,30 +1,21 @@
-import calls { Edit }
+import calls
 import test_tabs
 import server/scenarios {
-  Checkpoint, TestClient, anonymous, checkpoint, kill, last_as_reply, move_clock, set_peer, start,
-  wait,
+  anonymous, checkpoint, kill, last_as_reply, move_clock, set_peer, start, wait,
 }
-import ./account { mailed_code, moderator }
+import ./account
 import ./conversation
-import ./family { move_family_to }
+import ./helpers {
+  id_of, invited, mailed_code, moderator, move_family_to, named_rose, start_thread, subjects,
+  support, thread_with_proposals, writing,
+}
 import ./main { play }
-import ./people { id_of, invited }
-import ./proposals { support, thread_with_proposals }
+import ./people
+import ./proposals
 import ./reset
-import ./statements { writing }
-import ./threads { start_thread }
 import ./time_outs
 
 with scenarios
-
-// The subjects of the mail that has gone to someone, once the queue has had time to send it.
-pub fn subjects(name: Str, since: Checkpoint) -> List<Text> {
-  wait(10s)
-  since.outgoing_calls("MAIL {name}@example.com").map(call => {
-    line = call.text.lines().first_where(it => it.lower_ascii().starts_with("subject: ")) else never
-    Text(line[9..])
-  })
-}
 
 test "the family hears as a thread starts, pauses, resumes, runs short of time and closes" {
   play(() => {
@@ -130,14 +121,6 @@ test "however late the jobs run, each mail says what's true of the thread by the
 
     expect thread.is_paused or not sent.is_empty()
   })
-}
-
-// Gives the moderator a name, and waits until the mail so far has gone.
-pub fn named_rose() -> TestClient {
-  rose = moderator()
-  _ = rose.send(Server.account.rename(Edit.of("Moderator", "Rose")))
-  wait(20s)
-  rose
 }
 
 test "a removal is mailed once, to whoever was removed and the others who take mail" {

@@ -1,25 +1,13 @@
 import calls { Edit }
 import tasks
 import test_tabs { css }
-import server/scenarios { TestClient, anonymous, checkpoint, kill, start }
-import ./account { mailed_code, moderator, signed_in }
+import server/scenarios { anonymous, checkpoint, kill, start }
+import ./account
+import ./helpers { id_of, invited, mailed_code, moderator, signed_in }
 import ./main { play }
 import ./reset
 
 with scenarios
-
-// Returns someone whom the moderator has invited, and who has accepted.
-pub fn invited(name: Str, role: Role = :sibling) -> TestClient {
-  since = checkpoint()
-  moderator().send(Server.people.invite(name, "{name.lower_ascii()}@example.com", role))
-  anonymous().send(Server.reset.set_password(mailed_code(name, since), "a-password"))
-  signed_in(name)
-}
-
-pub fn id_of(name: Str) -> Text {
-  everyone = moderator().send(Server.people.list())
-  copy (everyone.first_where(it => it.name == name) else panic("not listed")).id
-}
 
 test "the moderator invites a sibling, changes their role, and removes them" with test_tabs {
   play(() => {

@@ -1,25 +1,18 @@
 import calls { Seen }
 import test_tabs { css }
-import server/scenarios { TestClient, anonymous, kill, start, wait }
-import ./account { moderator, signed_in }
-import ./arrangements { back_aide, back_new, dearer_aide, revisit, three_siblings, wait_past }
+import server/scenarios { anonymous, kill, start, wait }
 import ./closing
-import ./consent { outvote_bo, standings }
-import ./corrections { correcting, offering, propose_aide }
+import ./consent
+import ./helpers {
+  aide, back_aide, back_new, correcting, cost_of, dearer_aide, dialysis, id_of, invited, moderator,
+  offering, outvote_bo, propose_aide, revisit, signed_in, standings, start_thread, three_siblings,
+  totals, wait_past,
+}
 import ./main { play }
-import ./people { id_of, invited }
-import ./proposals { NewCost, aide, cost_of, dialysis }
-import ./threads { start_thread }
+import ./people
+import ./proposals { NewCost }
 
 with scenarios
-
-// Each heading on the plan's page, with its monthly and one-off totals.
-pub fn totals(reader: TestClient) -> List<Text> {
-  tab = reader.open_tab("/plan")
-  lines = tab.texts(css(".card :is(h2, dd)")).chunks(3).map(it => it.join(" "))
-  tab.close()
-  lines
-}
 
 const all_agreed: List<Text> = [
   "Ann $600.00 $0.00",
@@ -157,7 +150,7 @@ test "a removed sibling's share isn't covered until they're let back in and acce
   })
 }
 
-pub fn ramp() -> NewCost {
+fn ramp() -> NewCost {
   cost_of("900", :one_off, [("Ann", "300"), ("Bo", "300"), ("funds", "300")])
 }
 

@@ -1,22 +1,14 @@
 import test_tabs { BrowserTab, css }
-import server/scenarios { TestClient, becomes_true, wait }
-import ./account { moderator }
-import ./conversation
+import server/scenarios { becomes_true, wait }
+import ./helpers {
+  aide, cost_of, dialysis, id_of, invited, moderator, start_thread, support, thread_with_proposals,
+}
 import ./main { play }
-import ./people { id_of, invited }
+import ./people
 import ./roles { Role }
-import ./threads { start_thread }
 import ./time_outs
 
 with scenarios
-
-// Starts a thread in which proposal 1 is "Split it evenly." and proposal 2 is "Split it by income."
-pub fn thread_with_proposals(sibling: TestClient, day: Int = 10) -> Int {
-  id = start_thread(sibling, day)
-  _ = sibling.send(Server.proposals.add(id, "Split it evenly."))
-  _ = sibling.send(Server.proposals.add(id, "Split it by income."))
-  id
-}
 
 test "a sibling proposes, backs one proposal at a time, and changes their mind" with test_tabs {
   play(() => {
@@ -61,12 +53,6 @@ test "someone who is no longer a sibling still counts, with their vote as they l
   })
 }
 
-// How many back a thread's first proposal, as in "1 of 3".
-pub fn support(reader: TestClient, id: Int) -> Text {
-  thread = reader.send(Server.conversation.read(id))
-  "{thread.proposals[0].backers.size} of {thread.sibling_count}"
-}
-
 test "an invitee who is made a moderator counts until their invitation is taken back" {
   play(() => {
     (ann, rose) = (invited("Ann"), moderator())
@@ -105,24 +91,6 @@ test "the moderator has no say, and nobody backs a proposal that isn't there" wi
     expect rose.open_tab("/threads/{id}").count(css("#proposals button")) == 0
     expect ann.send(Server.proposals.back(id, 3)) fails e and e.kind is :not_found
   })
-}
-
-// A cost with a share for each of these names. "funds" stands for Parent's funds.
-pub fn cost_of(amount: Str, schedule: Schedule, parts: [(Str, Str)]) -> NewCost {
-  typed = parts.map(((name, part)) => NewShare {
-    payer: if name == "funds" { :parents_funds } else { :sibling(id_of(name)) },
-    amount: part,
-  })
-
-  NewCost { amount, schedule, shares: typed }
-}
-
-pub fn aide() -> NewCost {
-  cost_of("$2,400", :monthly, [("Ann", "600"), ("Bo", "600"), ("Cy", "1,200")])
-}
-
-pub fn dialysis(name: Str = "Bo") -> Duty {
-  Duty { sibling_id: id_of(name), text: "Drive to dialysis on Fridays" }
 }
 
 test "a cost and its duties show wherever the proposal's words do" with test_tabs {

@@ -1,21 +1,19 @@
 import random
 import test_tabs
 import server/scenarios { TestClient, kill, move_clock, start }
-import ./account { moderator }
-import ./arrangements { back_new, three_siblings, wait_past }
 import ./commitments { Duty, DutyText }
-import ./corrections { correcting, offering }
 import ./consent
-import ./family { move_family_to }
+import ./helpers {
+  back_new, correcting, cost_of, id_of, march, moderator, move_family_to, new_thread, offering,
+  start_thread, three_siblings, totals, wait_past, writing,
+}
 import ./main { play }
-import ./people { id_of }
+import ./people
+import ./proposals
 import ./replies
 import ./state { Message, Terms }
-import ./statements { writing }
-import ./threads { NewThread, march, new_thread, start_thread }
+import ./threads { NewThread }
 import ./time_outs
-import ./plan { totals }
-import ./proposals { cost_of }
 
 with scenarios
 

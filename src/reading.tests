@@ -1,13 +1,11 @@
 import random
 import test_tabs { css }
 import server/scenarios { TestClient, kill, start, wait }
-import ./arrangements { three_siblings }
-import ./corrections { correcting, in_words }
+import ./helpers { correcting, in_words, invited, start_thread, three_siblings }
 import ./main { play }
-import ./people { invited }
 import ./proposals
 import ./replies
-import ./threads { start_thread }
+import ./threads
 import ./time_outs
 
 with scenarios

@@ -1,12 +1,12 @@
 import test_tabs { css }
 import server/scenarios { becomes_true, wait }
-import ./account { moderator }
 import ./conversation
+import ./helpers {
+  invited, march, moderator, new_thread, start_thread, thread_with_proposals, writing,
+}
 import ./main { play }
-import ./people { invited }
-import ./proposals { thread_with_proposals }
-import ./statements { writing }
-import ./threads { NewThread, march, new_thread, start_thread }
+import ./proposals
+import ./threads { NewThread }
 import ./time_outs
 
 with scenarios

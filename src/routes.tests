@@ -3,11 +3,9 @@
 import calls { Edit, Seen }
 import random
 import server/scenarios { TestClient, kill, move_clock, start, wait }
-import ./account { moderator }
-import ./corrections { correcting, in_words }
+import ./helpers { correcting, in_words, invited, march, moderator, new_thread }
 import ./main { play }
-import ./people { invited }
-import ./threads { march, new_thread }
+import ./threads
 
 with scenarios
 

@@ -1,15 +1,13 @@
 import tasks
 import test_tabs { css }
 import server/scenarios {
-  Reply, TestClient, anonymous, becomes_true, checkpoint, kill, move_clock, set_disk_fault, start,
-  wait,
+  TestClient, anonymous, becomes_true, checkpoint, kill, move_clock, set_disk_fault, start, wait,
 }
 import server/two_worlds
-import ./account { moderator, sign_in_by_form }
 import ./conversation
+import ./helpers { id_of, invited, moderator, sign_in_by_form, start_thread, writing }
 import ./main { play }
-import ./people { id_of, invited }
-import ./threads { start_thread }
+import ./people
 import ./time_outs
 
 with scenarios
@@ -19,15 +17,6 @@ fn paused_thread(sibling: TestClient) -> Int {
   id = start_thread(sibling)
   _ = sibling.send(Server.time_outs.call(id))
   id
-}
-
-pub fn writing(
-  thread_id: Int,
-  text: Message?,
-  was: Message? = none,
-  number: Int = 1,
-) -> calls.ExportCall<Message?> {
-  Server.statements.save(thread_id, number, Edit.of(was, text))
 }
 
 // The statements that someone is sent, by time-out.

@@ -1,25 +1,13 @@
 import test_tabs { css }
-import server/scenarios { TestClient, anonymous, kill, move_clock, wait }
-import ./account { moderator }
-import ./family { move_family_to }
+import server/scenarios { anonymous, kill, move_clock, wait }
+import ./helpers {
+  invited, march, moderator, move_family_to, new_thread, start_thread, thread_with_proposals,
+}
 import ./main { play }
-import ./people { invited }
-import ./proposals { thread_with_proposals }
+import ./proposals
 import ./time_outs
 
 with scenarios
-
-// A scene starts on Monday 2027-03-01, just after 09:00 UTC.
-pub fn march(day: Int) -> time.Date { time.Date.of(2027, 3, day) else panic("no such day") }
-
-pub fn new_thread(title: Title, decide_by: time.Date) -> NewThread {
-  NewThread { title, topic: :costs, opening: "The bill has come.", decide_by }
-}
-
-// Starts a thread that's to be decided by that day in March, and returns its id.
-pub fn start_thread(starter: TestClient, day: Int = 10, title: Title = "Who pays?") -> Int {
-  starter.send(Server.threads.start(new_thread(title, march(day))))
-}
 
 test "a thread is started from the page, but not with a date that has passed" with test_tabs {
   play(() => {

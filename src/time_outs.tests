@@ -1,11 +1,9 @@
 import tasks
 import server/scenarios { TestClient, kill, start, wait }
-import ./account { moderator, signed_in }
-import ./family { move_family_to }
+import ./helpers { invited, march, moderator, move_family_to, new_thread, signed_in, start_thread }
 import ./main { play }
-import ./people { invited }
 import ./replies
-import ./threads { march, new_thread, start_thread }
+import ./threads
 
 with scenarios
 
