@@ -5,7 +5,7 @@ import server/two_worlds
 import ./closing
 import ./consent
 import ./helpers {
-  back_new, correcting, cost_of, dialysis, id_of, in_words, invited, moderator, offering, revisit,
+  correcting, cost_of, dialysis, id_of, in_words, invited, moderator, offering, propose, revisit,
   signed_in, start_thread, thread_with_proposals, writing,
 }
 import ./main { play }
@@ -93,7 +93,7 @@ fn play_after_a_decision(scene: fn()) {
   play(() => {
     (pat, quin, _) = (invited("Pat"), invited("Quin"), invited("Ray"))
     cost = cost_of("2", :one_off, [("funds", "1"), ("Ray", "1")])
-    back_new([copy pat, quin], start_thread(pat, 5), cost)
+    _ = propose(pat, start_thread(pat, 5), offering(cost), backers: [copy pat, quin])
     move_clock(5 * 24h)
     wait(5s)
     scene()

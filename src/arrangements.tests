@@ -2,9 +2,10 @@ import test_tabs { css }
 import server/scenarios { TestClient, kill, move_clock, start, wait }
 import ./closing
 import ./conversation
+import ./corrections { Offer }
 import ./helpers {
-  aide, back_aide, back_new, dearer_aide, dialysis, moderator, propose_aide, revisit, start_thread,
-  three_siblings, wait_past,
+  aide, aide_thread, all_back, dialysis, in_words, moderator, new_rate, offering, propose, revisit,
+  start_thread, three_siblings, wait_past,
 }
 import ./main { play }
 import ./plan
@@ -23,7 +24,7 @@ fn in_force(reader: TestClient, ids: [Int]) -> List<Int> {
 test "a revisit links to its decision, and replaces it once it's decided" with test_tabs {
   play(() => {
     (ann, bo, cy) = three_siblings()
-    first = back_aide([copy ann, bo, copy cy])
+    first = aide_thread(ann, backers: [copy ann, bo, copy cy])
     tab = ann.open_tab("/decisions")
     tab.click("Revisit this decision")
     expect tab.value("What needs deciding?") == "The aide" and tab.is_checked("Costs")
@@ -38,7 +39,7 @@ test "a revisit links to its decision, and replaces it once it's decided" with t
     expect tab.address() == "/threads/2"
     tab.close()
 
-    back_new([copy ann, cy], 2, dearer_aide())
+    _ = propose(ann, 2, new_rate(), backers: [copy ann, cy])
     wait_past(19)
     expect in_force(ann, [first]) == [first]
     wait_past(20)
@@ -55,11 +56,11 @@ test "a revisit links to its decision, and replaces it once it's decided" with t
 test "the last revisit to close is in force, or on a tie the one that started later" {
   play(() => {
     (ann, bo, cy) = three_siblings()
-    first = back_aide([copy ann, copy bo, copy cy])
+    first = aide_thread(ann, backers: [copy ann, copy bo, copy cy])
     anns_day = each(20, 21)
     (anns, bos) = (revisit(ann, first, anns_day), revisit(bo, first, 20))
-    back_new([copy ann, copy cy], anns, dearer_aide())
-    back_new([bo, cy], bos, none)
+    _ = propose(ann, anns, new_rate(), backers: [copy ann, copy cy])
+    _ = propose(bo, bos, in_words("Stop the aide"), backers: [copy bo, cy])
     wait_past(18)
     kill()
     wait_past(21)
@@ -74,14 +75,14 @@ test "a revisit stays in its line when its decision is replaced, and other lines
   play(() => {
     (ann, bo, cy) = three_siblings()
     all = [copy ann, bo, cy]
-    (first, other) = (back_aide(all), back_aide(all))
+    (first, other) = (aide_thread(ann, backers: all), aide_thread(ann, backers: all))
     (slow, quick) = (revisit(ann, first, 20), revisit(moderator(), first, 20))
-    back_new(all, quick, dearer_aide())
+    _ = propose(ann, quick, new_rate(), backers: all)
     third = revisit(ann, quick, 20)
-    back_new(all, third, none)
+    _ = propose(ann, third, in_words("Stop the aide"), backers: all)
     expect in_force(ann, [first, quick, third, other]) == [third, third, third, other]
     wait(1m)
-    back_new(all, slow, aide())
+    _ = propose(ann, slow, offering(aide()), backers: all)
     expect in_force(ann, [first, quick, third, slow, other]) == [slow, slow, slow, slow, other]
   })
 }
@@ -89,11 +90,11 @@ test "a revisit stays in its line when its decision is replaced, and other lines
 test "a revisit that's open, withdrawn, undecided or settled replaces nothing, and isn't revisited" {
   play(() => {
     (ann, bo, cy) = three_siblings()
-    first = back_aide([copy ann, bo, copy cy])
+    first = aide_thread(ann, backers: [copy ann, bo, copy cy])
     (open, withdrawn) = (revisit(ann, first, 20), revisit(ann, first, 20))
     (undecided, settled) = (revisit(ann, first, 3), revisit(ann, first, 3))
     ann.send(Server.closing.withdraw(withdrawn))
-    back_new([copy ann, cy], settled, dearer_aide())
+    _ = propose(ann, settled, new_rate(), backers: [copy ann, cy])
     wait_past(3)
     moderator().send(Server.closing.settle(settled, "We pay the new rate."))
     expect in_force(ann, [first]) == [first]
@@ -109,15 +110,16 @@ test "a revisit that's open, withdrawn, undecided or settled replaces nothing, a
 test "a decision can't be revisited between another revisit's deadline and its count" {
   play(() => {
     (ann, bo, cy) = three_siblings()
-    first = back_aide([copy ann, bo, copy cy])
-    back_new([copy ann, cy], revisit(ann, first, 5), dearer_aide())
+    first = aide_thread(ann, backers: [copy ann, bo, copy cy])
+    _ = propose(ann, revisit(ann, first, 5), new_rate(), backers: [copy ann, cy])
     move_clock(4 * 24h + 15h)  // The job takes up to two seconds to notice.
     expect revisit(ann, first, 20) fails e and e.message.contains("Try again in a moment.")
   })
 }
 
-const leaves_the_plan =
-  "If this revisit is decided, every share and duty of “Pay for it.” will leave the plan."
+fn leaves_the_plan(terms: Str = "Hire the aide.") -> Text {
+  "If this revisit is decided, every share and duty of “{terms}” will leave the plan."
+}
 
 const leaves_none = "This proposal has no cost or duty, so it would replace the current decision's shares and duties, and leave none. An undecided revisit keeps things as they are."
 
@@ -125,19 +127,20 @@ test "those who propose and vote in a revisit are warned that it can empty the p
     with test_tabs {
   play(() => {
     (ann, bo, cy) = three_siblings()
-    first = back_aide([copy cy, copy ann, copy bo], [dialysis()])
+    first = aide_thread(cy, [dialysis()], backers: [copy cy, copy ann, copy bo])
     plan = ann.send(Server.plan.read())
     id = revisit(ann, first, 9)
     anns = ann.open_tab("/threads/{id}")
-    expect anns.texts(css("#proposals form .alert")) == [leaves_the_plan]
+    expect anns.texts(css("#proposals form .alert")) == [leaves_the_plan()]
     anns.type("Your proposal", "Keep everything as it is.")
     anns.click("Propose")
     anns.close()
-    for sibling in [copy ann, copy cy] { sibling.send(Server.proposals.back(id, 1)) }
+    all_back([copy ann, copy cy], id)
     (roses, bos) = (moderator().open_tab("/threads/{id}"), bo.open_tab("/threads/{id}"))
     for tab in [roses, bos] { expect tab.texts(css(".proposal .alert")) == [leaves_none] }
     bos.click("Back proposal 1")
-    expect bos.has_text(css("dialog"), leaves_the_plan) and bos.has_text(css("dialog"), leaves_none)
+    expect bos.has_text(css("dialog"), leaves_the_plan())
+      and bos.has_text(css("dialog"), leaves_none)
     bos.click("Cancel")
     for tab in [roses, bos] { tab.close() }
 
@@ -149,11 +152,12 @@ test "those who propose and vote in a revisit are warned that it can empty the p
 
 type Content = cost | duty | words
 
-fn propose(author: TestClient, id: Int, content: Content, terms: state.Terms) -> Int {
-  cost = if content is :cost { some(aide()) } else { none }
-  author.send(
-    Server.proposals.add(id, terms, cost, if content is :duty { [dialysis()] } else { [] })
-  )
+fn offer_with(content: Content, terms: state.Terms = "Hire the aide.") -> Offer {
+  match content {
+    :cost => offering(aide(), [], terms)
+    :duty => offering(none, [dialysis()], terms)
+    :words => in_words(terms)
+  }
 }
 
 fn ids_in_plan(reader: TestClient) -> List<Int> {
@@ -167,25 +171,21 @@ test "voters are warned just when their vote takes something out of the plan" wi
   play(() => {
     (ann, bo, cy) = three_siblings()
     (all, first) = ([copy ann, copy bo, copy cy], start_thread(ann))
-    _ = propose(ann, first, each(Content.all), "Pay for it.")
-    for sibling in all { sibling.send(Server.proposals.back(first, 1)) }
+    _ = propose(ann, first, offer_with(each(Content.all)), backers: all)
     id = if each(true, false) { revisit(ann, first, 9) } else { start_thread(ann) }
-    content = each(Content.all)
-    _ = propose(bo, id, content, "Try this.")
+    _ = propose(bo, id, offer_with(each(Content.all), "Try this."))
     tab = bo.open_tab("/threads/{id}")
 
     // Another revisit may replace the decision while this one is open.
     if each(none, some(Content.cost), some(Content.words)) is some(rival_content) {
-      rival = revisit(cy, first, 9)
-      _ = propose(cy, rival, rival_content, "Pay for it.")
-      for sibling in all { sibling.send(Server.proposals.back(rival, 1)) }
+      _ = propose(cy, revisit(cy, first, 9), offer_with(rival_content), backers: all)
     }
 
     wait(5s)
     tab.click("Correct proposal 1")
     in_correction = tab.texts(css(".correction .alert"))
     tab.click("Cancel")
-    for sibling in [copy ann, cy] { sibling.send(Server.proposals.back(id, 1)) }
+    all_back([copy ann, cy], id)
     wait(5s)
     (in_form, on_proposal) =
       (tab.texts(css("#proposals form .alert")), tab.texts(css(".proposal .alert")))
@@ -197,7 +197,7 @@ test "voters are warned just when their vote takes something out of the plan" wi
 
     is_loss = before.any(it => not after.has(it))
     is_emptied = is_loss and not after.has(id)
-    expect in_form == in_correction == if is_loss { [leaves_the_plan] } else { [] }
+    expect in_form == in_correction == if is_loss { [leaves_the_plan()] } else { [] }
     expect on_proposal == if is_emptied { [leaves_none] } else { [] }
     expect question.contains("leave the plan") == is_loss
     expect question.contains(leaves_none) == is_emptied
@@ -208,19 +208,13 @@ test "voters are warned just when their vote takes something out of the plan" wi
 test "an open revisit's warning follows the decision that's in force" with test_tabs {
   play(() => {
     (ann, bo, cy) = three_siblings()
-    (all, first) = ([copy ann, copy bo, copy cy], propose_aide(cy, aide(), [dialysis()]))
-    for sibling in all { sibling.send(Server.proposals.back(first, 1)) }
+    all = [copy ann, copy bo, copy cy]
+    first = aide_thread(cy, [dialysis()], backers: all)
     (anns, bos) = (revisit(ann, first, 9), revisit(bo, first, 9))
     (tab, warning) = (ann.open_tab("/threads/{anns}"), css("#proposals form .alert"))
-    expect tab.texts(warning) == [
-      "If this revisit is decided, every share and duty of “Hire the aide.” will leave the plan.",
-    ]
-
-    _ = bo.send(Server.proposals.add(bos, "Pay the new rate.", dearer_aide()))
-    for sibling in all { sibling.send(Server.proposals.back(bos, 1)) }
+    expect tab.texts(warning) == [leaves_the_plan("Hire the aide.")]
+    _ = propose(bo, bos, new_rate(), backers: all)
     wait(5s)
-    expect tab.texts(warning) == [
-      "If this revisit is decided, every share and duty of “Pay the new rate.” will leave the plan.",
-    ]
+    expect tab.texts(warning) == [leaves_the_plan("Pay the new rate.")]
   })
 }

@@ -3,7 +3,7 @@ import test_tabs { css }
 import server/scenarios { TestClient, becomes_true, kill, move_clock, start, wait }
 import ./conversation
 import ./helpers {
-  aide, dialysis, id_of, invited, march, moderator, propose_aide, start_thread, support,
+  aide_thread, all_back, dialysis, id_of, invited, march, moderator, start_thread, support,
   thread_with_proposals, three_siblings, wait_past,
 }
 import ./main { play }
@@ -45,7 +45,7 @@ test "a sibling who stays silent can't stall a thread past its deadline" with te
   play(() => {
     (ann, bo, _) = (invited("Ann"), invited("Bo"), invited("Cy"))
     id = thread_with_proposals(ann, 5)
-    for sibling in [copy ann, bo] { sibling.send(Server.proposals.back(id, 1)) }
+    all_back([copy ann, bo], id)
     tab = ann.open_tab("/threads/{id}")
     expect tab.count(css(".verdict")) == 0
     move_clock(4 * 24h + 15h)
@@ -74,7 +74,7 @@ test "those who count are the siblings at the deadline, even if the closing is s
     (rose, bo_id, di_id) = (moderator(), id_of("Bo"), id_of("Di"))
     rose.send(Server.people.set_removed(di_id, true))
     id = thread_with_proposals(ann, 5)
-    for sibling in [copy ann, bo] { sibling.send(Server.proposals.back(id, 1)) }
+    all_back([copy ann, bo], id)
     change = each(
       Server.people.set_removed(bo_id, true),
       Server.people.set_role(bo_id, :moderator),
@@ -94,7 +94,7 @@ test "a decision stands as it was made, whoever comes or goes afterward" {
   play(() => {
     (ann, bo) = (invited("Ann"), invited("Bo"))
     id = thread_with_proposals(ann)
-    for sibling in [copy ann, bo] { sibling.send(Server.proposals.back(id, 1)) }
+    all_back([copy ann, bo], id)
     moderator().send(Server.people.set_removed(id_of("Bo"), true))
     (_, _) = (invited("Cy"), invited("Di"))
     expect verdicts(ann) == [:decided("Split it evenly.", ["Ann", "Bo"], [])]
@@ -204,7 +204,7 @@ test "an invitee who counted at the deadline still does once their invitation is
     (ann, bo) = (invited("Ann"), invited("Bo"))
     moderator().send(Server.people.invite("Cy", "cy@example.com", :sibling))
     id = thread_with_proposals(ann, 5)
-    for sibling in [copy ann, bo] { sibling.send(Server.proposals.back(id, 1)) }
+    all_back([copy ann, bo], id)
     wait(5 * 24h)
     moderator().send(Server.people.withdraw(id_of("Cy")))
     _ = invited("Cy")  // Someone else may have the name now.
@@ -277,7 +277,7 @@ test "a decision names its backers and the others who counted, in its thread and
   play(() => {
     (_, bo, ann) = (invited("Cy"), invited("Bo"), invited("Ann"))
     id = thread_with_proposals(ann, 9)
-    for sibling in [bo, copy ann] { sibling.send(Server.proposals.back(id, 1)) }
+    all_back([bo, copy ann], id)
     moderator().send(Server.people.set_role(id_of("Bo"), :moderator))
     wait(9 * 24h)
     for address in ["/threads/{id}", "/decisions"] {
@@ -334,7 +334,7 @@ test "an urgent thread is decided as soon as everyone agrees, and promises nothi
     (ann, bo, cy) = (invited("Ann"), invited("Bo"), invited("Cy"))
     wait(14h + 58m)
     id = thread_with_proposals(ann, 1)
-    for sibling in [copy ann, bo] { sibling.send(Server.proposals.back(id, 1)) }
+    all_back([copy ann, bo], id)
     tab = ann.open_tab("/threads/{id}")
     expect tab.has_text(css("#proposals"), "urgent, so it needs everyone: 3 of 3 behind the same")
     expect not tab.screen().contains("is enough")
@@ -349,7 +349,7 @@ test "an urgent thread is decided at its deadline if by then everyone who counts
     (ann, bo) = (invited("Ann"), invited("Bo"))
     moderator().send(Server.people.invite("Di", "di@example.com", :sibling))
     id = thread_with_proposals(ann, 1)
-    for sibling in [copy ann, bo] { sibling.send(Server.proposals.back(id, 1)) }
+    all_back([copy ann, bo], id)
     moderator().send(Server.people.withdraw(id_of("Di")))
     expect verdicts(ann).is_empty()
     wait(16h)
@@ -390,8 +390,8 @@ test "a short thread that an earlier release closed isn't said to have needed ev
 test "a search of the record finds a decision by its duties and its amounts" with test_tabs {
   play(() => {
     (ann, bo, cy) = three_siblings()
-    id = propose_aide(cy, aide(), [dialysis()])
-    for sibling in [copy ann, bo, cy] { sibling.send(Server.proposals.back(id, 1)) }
+    id = aide_thread(cy, [dialysis()])
+    all_back([copy ann, bo, cy], id)
     tab = ann.open_tab("/decisions")
     for (search, is_found) in [("dialysis", true), ("Mondays", false), ("1,200", true)] {
       tab.type("Search", search)
@@ -405,9 +405,9 @@ test "taking back the invitation of the only one who hasn't agreed doesn't close
     with test_tabs {
   play(() => {
     (ann, bo, cy) = three_siblings()
-    id = propose_aide(cy, aide(), [dialysis()])
+    id = aide_thread(cy, [dialysis()])
     moderator().send(Server.people.invite("Di", "di@example.com", :sibling))
-    for sibling in [copy ann, bo, cy] { sibling.send(Server.proposals.back(id, 1)) }
+    all_back([copy ann, bo, cy], id)
     expect support(ann, id) == "3 of 4"
     moderator().send(Server.people.withdraw(id_of("Di")))
     wait_past(8)

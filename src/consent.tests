@@ -3,8 +3,8 @@ import test_tabs { css }
 import server/scenarios { Checkpoint, checkpoint, kill, move_clock, start, wait }
 import ./commitments { Answer, Standing }
 import ./helpers {
-  aide, back_aide, back_new, cost_of, dearer_aide, id_of, moderator, outvote_bo, revisit, standings,
-  start_thread, three_siblings, wait_past,
+  aide, aide_thread, all_back, cost_of, id_of, in_words, moderator, new_rate, offering, outvote_bo,
+  propose, revisit, standings, start_thread, three_siblings, wait_past,
 }
 import ./main { play }
 import ./people
@@ -40,7 +40,7 @@ test "nobody answers for someone else, or before the thread is decided" with tes
   play(() => {
     (ann, bo, cy) = three_siblings()
     (id, open) = (outvote_bo(ann, cy), start_thread(ann, 20))
-    back_new([copy ann], open, aide())
+    _ = propose(ann, open, offering(aide()), backers: [copy ann])
     for other in [copy ann, moderator()] {
       for given in Answer.all {
         expect other.send(Server.consent.answer(id, 1, given)) fails e and e.kind is :forbidden
@@ -66,8 +66,8 @@ test "making a proposal, or backing another, isn't agreeing to it, and Parent's 
     cost = cost_of("10", :monthly, [("Bo", "4"), ("funds", "6")])
     _ = bo.send(Server.proposals.add(id, "We share it.", cost))
     bo.send(Server.proposals.back(id, 1))
-    back_new([bo], id, none)
-    for sibling in [copy ann, cy] { sibling.send(Server.proposals.back(id, 1)) }
+    _ = propose(bo, id, in_words("Stop the aide"), backers: [copy bo])
+    all_back([copy ann, cy], id)
     wait_past(9)
     expect standings(ann, id) == [:asked, :agreed]
   })
@@ -91,7 +91,7 @@ test "a replaced decision's answers still show, and stop changing at the revisit
     (ann, bo, cy) = three_siblings()
     id = outvote_bo(ann, cy)
     bo.send(Server.consent.answer(id, 1, :declined))
-    back_new([copy ann, cy], revisit(ann, id, 20), dearer_aide())
+    _ = propose(ann, revisit(ann, id, 20), new_rate(), backers: [copy ann, cy])
     move_clock(11 * 24h)  // The job takes up to two seconds to notice.
     accepting = Server.consent.answer(id, each(1, 3), :accepted)
     expect bo.send(accepting) fails e and e.message.contains("Try again in a moment.")
@@ -108,7 +108,7 @@ test "if accepting races declining and a replacement, what was accepted stays ag
     (ann, bo, cy) = three_siblings()
     id = outvote_bo(ann, cy)
     next = revisit(ann, id, 20)
-    back_new([copy ann, copy bo], next, none)
+    _ = propose(ann, next, in_words("Stop the aide"), backers: [copy ann, copy bo])
     simulate(only: [], () => {
       statuses = tasks.map_index(3, i => match i {
         0 => bo.post_call(Server.consent.answer(id, 1, :accepted)).status()
@@ -161,11 +161,14 @@ test "the closing mail and the home page say that something is asked, until it's
 test "after an outage, nobody is asked for something that's already replaced" {
   play(() => {
     (ann, bo, cy) = three_siblings()
-    first = back_aide([copy ann, copy bo, copy cy])
+    first = aide_thread(ann, backers: [copy ann, copy bo, copy cy])
     (anns_day, bos_day, is_bos_backed) = (each(20, 21), each(20, 21), each(true, false))
     (anns, bos) = (revisit(ann, first, anns_day), revisit(bo, first, bos_day))
-    back_new([copy ann, copy cy], anns, dearer_aide())
-    if is_bos_backed { back_new([copy bo, cy], bos, none) }
+    _ = propose(ann, anns, new_rate(), backers: [copy ann, copy cy])
+    if is_bos_backed {
+      _ = propose(bo, bos, in_words("Stop the aide"), backers: [copy bo, cy])
+    }
+
     wait_past(18)
     since = checkpoint()
     kill()

@@ -6,9 +6,9 @@ import server/scenarios { TestClient, becomes_true, checkpoint, kill, move_clock
 import ./account
 import ./conversation
 import ./helpers {
-  aide, correcting, cost_of, dearer_aide, dialysis, id_of, in_words, invited, march, moderator,
-  offering, propose_aide, signed_in, standings, start_thread, subjects, support, three_siblings,
-  totals, wait_past,
+  aide, aide_thread, all_back, correcting, cost_of, dearer_aide, dialysis, id_of, in_words, invited,
+  march, moderator, offering, propose, signed_in, standings, start_thread, subjects, support,
+  three_siblings, totals, wait_past,
 }
 import ./main { play }
 import ./people
@@ -31,9 +31,9 @@ const is_backed =
 test "a proposal that's decided is in the record and the plan as last corrected" with test_tabs {
   play(() => {
     (ann, bo, cy) = three_siblings()
-    id = propose_aide(cy)
+    id = aide_thread(cy)
     _ = cy.send(correcting(cy, id, in_words("Ask the neighbor instead")))
-    for sibling in [copy ann, bo, cy] { sibling.send(Server.proposals.back(id, 1, Seen.of(2))) }
+    all_back([copy ann, bo, cy], id, version: 2)
     tab = ann.open_tab("/decisions")
     expect tab.texts(css(".verdict .prose")) == ["Ask the neighbor instead"]
     expect tab.count(css(".cost, .item")) == 0
@@ -45,21 +45,21 @@ test "a proposal that's decided is in the record and the plan as last corrected"
 test "a correction takes away its author's backing of that proposal, and no other vote" {
   play(() => {
     (ann, bo, cy) = three_siblings()
-    id = propose_aide(cy)
+    id = aide_thread(cy)
     _ = ann.send(Server.proposals.add(id, "Wait until May"))
     cys_choice = each(1, 2)
     ann.send(Server.proposals.back(id, 2))
     cy.send(Server.proposals.back(id, cys_choice))
     other = start_thread(ann)
     _ = ann.send(Server.proposals.add(other, "Sell the car."))
-    for sibling in [bo, copy cy] { sibling.send(Server.proposals.back(other, 1)) }
+    all_back([bo, copy cy], other)
 
     _ = cy.send(correcting(cy, id, offering(swapped())))
     expect ann.send(Server.conversation.read(id)).proposals.map(it => it.backers.join(" "))
       == ["", if cys_choice == 1 { "Ann" } else { "Ann Cy" }]
     expect ann.send(Server.conversation.read(other)).proposals[0].backers == ["Bo", "Cy"]
 
-    for sibling in [copy ann, cy] { sibling.send(Server.proposals.back(id, 1, Seen.of(2))) }
+    all_back([copy ann, cy], id, version: 2)
     wait_past(9)
     expect standings(ann, id) == [:agreed, :asked, :agreed]
   })
@@ -68,7 +68,7 @@ test "a correction takes away its author's backing of that proposal, and no othe
 test "someone who has been removed can't be named in a correction" {
   play(() => {
     (_, _, cy) = three_siblings()
-    id = propose_aide(cy)
+    id = aide_thread(cy)
     moderator().send(Server.people.set_removed(id_of("Bo"), true))
     expect cy.send(correcting(cy, id, offering(swapped()))) fails e
       and e.field == "cost.shares[1].amount"
@@ -79,8 +79,8 @@ test "someone who has been removed can't be named in a correction" {
 test "a backer who can no longer vote still stops a correction" {
   play(() => {
     (ann, bo, cy) = three_siblings()
-    (id, bo_id) = (propose_aide(cy, aide(), [dialysis()]), id_of("Bo"))
-    for sibling in [bo, copy cy] { sibling.send(Server.proposals.back(id, 1)) }
+    (id, bo_id) = (aide_thread(cy, [dialysis()]), id_of("Bo"))
+    all_back([bo, copy cy], id)
     (out, back_in) = each(
       (Server.people.set_removed(bo_id, true), Server.people.set_removed(bo_id, false)),
       (Server.people.set_role(bo_id, :moderator), Server.people.set_role(bo_id, :sibling)),
@@ -100,7 +100,7 @@ test "a backer who can no longer vote still stops a correction" {
 test "an author who can't correct is told why, and a new proposal can win instead" with test_tabs {
   play(() => {
     (ann, bo, cy) = three_siblings()
-    id = propose_aide(cy, aide(), [dialysis()])
+    id = aide_thread(cy, [dialysis()])
     ann.send(Server.proposals.back(id, 1))
     tab = cy.open_tab("/threads/{id}")
     expect tab.count(css(".byline button")) == 0
@@ -110,7 +110,7 @@ test "an author who can't correct is told why, and a new proposal can win instea
     expect bo.open_tab("/threads/{id}").count(css(".uncorrectable")) == 0
 
     _ = cy.send(Server.proposals.add(id, "Pay the new rate.", dearer_aide(), [dialysis("Ann")]))
-    for sibling in [copy ann, bo, cy] { sibling.send(Server.proposals.back(id, 2)) }
+    all_back([copy ann, bo, cy], id, 2)
     tab.visit("/decisions")
     expect tab.texts(css(".verdict :is(.prose, .cost, .what)")) == [
       "Pay the new rate.",
@@ -132,7 +132,7 @@ test "an author who can't correct is told why, and a new proposal can win instea
 test "a correction is checked as a new proposal is, and one that's refused keeps the backing" {
   play(() => {
     (ann, _, cy) = three_siblings()
-    id = propose_aide(cy, aide(), [dialysis()])
+    id = aide_thread(cy, [dialysis()])
     cy.send(Server.proposals.back(id, 1))
     reordered = cost_of("2400.0", :monthly, [("Cy", "$1200"), ("Bo", "600"), ("Ann", "600.00")])
     only_siblings = "Choose a sibling who has accepted their invitation."
@@ -159,7 +159,7 @@ test "a correction is checked as a new proposal is, and one that's refused keeps
 test "changing any one part is a correction" {
   play(() => {
     (_, _, cy) = three_siblings()
-    id = propose_aide(cy, aide(), [dialysis()])
+    id = aide_thread(cy, [dialysis()])
     with_funds =
       cost_of("2,401", :monthly, [("Ann", "600"), ("Bo", "600"), ("Cy", "1,200"), ("funds", "1")])
     for typed in [
@@ -181,7 +181,7 @@ test "changing any one part is a correction" {
 test "each correction that's saved counts as one of its author's 50 proposals" {
   play(() => {
     (ann, _, cy) = three_siblings()
-    id = propose_aide(cy)
+    id = aide_thread(cy)
     ann.send(Server.proposals.back(id, 1))
     expect cy.send(correcting(cy, id, in_words("Plan 0"))) fails e and e.message == is_backed
     ann.send(Server.proposals.back(id, none))
@@ -193,7 +193,7 @@ test "each correction that's saved counts as one of its author's 50 proposals" {
     expect cy.send(correcting(cy, id, in_words("Plan 50"))) fails e and e.message == limit
     expect cy.send(Server.proposals.add(id, "Another.")) fails e and e.message == limit
     expect ann.send(Server.proposals.add(id, "Mine.")) == 2
-    _ = cy.send(correcting(cy, propose_aide(cy), in_words("Elsewhere.")))
+    _ = cy.send(correcting(cy, aide_thread(cy), in_words("Elsewhere.")))
   })
 }
 
@@ -252,7 +252,7 @@ test "each correction is noted and counts as new, and its earlier versions can b
 test "backing is refused unless it's for the latest version" {
   play(() => {
     (ann, _, cy) = three_siblings()
-    id = propose_aide(cy)
+    id = aide_thread(cy)
     for cost in [swapped(), aide()] { _ = cy.send(correcting(cy, id, offering(cost))) }
     for version in [1, 2, 4] {
       expect ann.send(Server.proposals.back(id, 1, Seen.of(version))) fails e
@@ -268,11 +268,9 @@ test "backing is refused unless it's for the latest version" {
 test "a press that a correction has overtaken backs nothing, and the next one does" with test_tabs {
   play(() => {
     (ann, bo, cy) = three_siblings()
-    id = propose_aide(cy)
+    id = aide_thread(cy)
     is_asked_first = each(false, true)
-    if is_asked_first {
-      for sibling in [copy ann, copy cy] { sibling.send(Server.proposals.back(id, 1)) }
-    }
+    if is_asked_first { all_back([copy ann, copy cy], id) }
 
     tab = bo.open_tab("/threads/{id}")
     if is_asked_first { tab.click("Back proposal 1") }
@@ -301,7 +299,7 @@ test "on a slow connection, one press doesn't back a correction that followed a 
     with test_tabs {
   play(() => {
     (ann, bo, cy) = three_siblings()
-    id = propose_aide(cy, aide(), [dialysis()])
+    id = aide_thread(cy, [dialysis()])
     tab = bo.open_tab("/threads/{id}")
     tab.set_network(:late_request(2s))
     ann.send(Server.replies.add(id, "That's fair."))
@@ -316,7 +314,7 @@ test "one press doesn't back a correction that came just after backing was stopp
     with test_tabs {
   play(() => {
     (_, bo, cy) = three_siblings()
-    id = propose_aide(cy, aide(), [dialysis()])
+    id = aide_thread(cy, [dialysis()])
     bo.send(Server.proposals.back(id, 1))
     tab = bo.open_tab("/threads/{id}")
     bo.send(Server.proposals.back(id, none))
@@ -332,7 +330,7 @@ test "whatever else happens in an open page, a correction costs its reader exact
   set_time_limit(2m)
   play(() => {
     (ann, bo, cy) = three_siblings()
-    id = propose_aide(cy)
+    id = aide_thread(cy)
     var rng = random.new(seed), version = 1
     for _ in 0..2 {
       if rng.below(2) == 0 { bo.send(Server.proposals.back(id, 1, Seen.of(version))) }
@@ -388,7 +386,7 @@ test "a press that the server refuses counts as the warning, however many correc
     with test_tabs {
   play(() => {
     (ann, bo, cy) = three_siblings()
-    id = propose_aide(cy)
+    id = aide_thread(cy)
     tab = bo.open_tab("/threads/{id}")
     tab.set_network(:late_request(1s), only: "/_calls/proposals/back")
     tab.click("Back proposal 1")
@@ -407,7 +405,7 @@ test "a press that the server refuses counts as the warning, however many correc
 test "a double click is one press" with test_tabs {
   play(() => {
     (ann, bo, cy) = three_siblings()
-    id = propose_aide(cy)
+    id = aide_thread(cy)
     tab = bo.open_tab("/threads/{id}")
     _ = cy.send(correcting(cy, id, offering(swapped())))
     wait(5s)
@@ -421,7 +419,8 @@ test "if a vote races a correction, only one of them is saved, even if it's the 
   play(() => {
     (bo, cy, is_last) = (invited("Bo"), invited("Cy"), each(true, false))
     if not is_last { _ = invited("Ann") }
-    id = propose_aide(cy, cost_of("600", :monthly, [("Bo", "600")]))
+    id = start_thread(cy, 9)
+    _ = propose(cy, id, offering(cost_of("600", :monthly, [("Bo", "600")])))
     cy.send(Server.proposals.back(id, 1))
     rivals = [correcting(cy, id, in_words("Bo pays.")), correcting(cy, id, in_words("Ann pays."))]
     simulate(only: [], () => {
@@ -453,9 +452,9 @@ fn open_form(author: TestClient, id: Int) -> BrowserTab {
 test "a correction a minute before the deadline doesn't undo a majority" with test_tabs {
   play(() => {
     (ann, bo, cy) = three_siblings()
-    id = propose_aide(cy, aide(), [dialysis()])
+    id = aide_thread(cy, [dialysis()])
     tab = open_form(cy, id)
-    for sibling in [copy ann, bo] { sibling.send(Server.proposals.back(id, 1)) }
+    all_back([copy ann, bo], id)
     move_clock(8 * 24h + 14h + 58m)
     wait(march(10).start_of_day() - 1m - Clock.now())
     tab.type("Your corrected proposal", "Hire the aide")
@@ -475,7 +474,8 @@ test "shares that were the wrong way round are swapped, and the plan has them ri
     with test_tabs {
   play(() => {
     (ann, bo, cy) = three_siblings()
-    id = propose_aide(cy, swapped())
+    id = start_thread(cy, 9)
+    _ = propose(cy, id, offering(swapped()))
     tab = open_form(cy, id)
     expect tab.is_focused("Your corrected proposal") and not tab.is_visible("Your proposal")
     fields = [
@@ -513,7 +513,7 @@ test "a refused correction stays in its form, and cancelling leaves the proposal
     with test_tabs {
   play(() => {
     (_, _, cy) = three_siblings()
-    tab = open_form(cy, propose_aide(cy))
+    tab = open_form(cy, aide_thread(cy))
     tab.type("Cost in dollars", "$2,500")
     tab.click("Save correction")
     expect tab.is_visible("The shares are $100.00 short.")
@@ -576,7 +576,7 @@ test "only its author corrects a proposal, and not during a pause or after the d
     with test_tabs {
   play(() => {
     (ann, bo, cy) = three_siblings()
-    id = propose_aide(cy)
+    id = aide_thread(cy)
     for other in [ann, moderator()] {
       theirs = other.open_tab("/threads/{id}")
       expect theirs.count(css(".byline")) == 1 and theirs.count(css(".byline button")) == 0
@@ -612,7 +612,7 @@ test "only its author corrects a proposal, and not during a pause or after the d
 test "an author who is no longer a sibling can't correct their proposal" with test_tabs {
   play(() => {
     (_, _, cy) = three_siblings()
-    id = propose_aide(cy)
+    id = aide_thread(cy)
     moderator().send(Server.people.set_role(id_of("Cy"), :moderator))
     now_moderator = signed_in("Cy")
     expect now_moderator.send(correcting(now_moderator, id, in_words("Ann pays."))) fails e
@@ -624,7 +624,7 @@ test "an author who is no longer a sibling can't correct their proposal" with te
 test "a former sibling's share and duty have to be given to someone else" with test_tabs {
   play(() => {
     (_, _, cy) = three_siblings()
-    id = propose_aide(cy, aide(), [dialysis()])
+    id = aide_thread(cy, [dialysis()])
     moderator().send(Server.people.set_removed(id_of("Bo"), true))
     tab = open_form(cy, id)
     tab.click("Save correction")
@@ -646,7 +646,7 @@ test "a change of name is no correction, and spare cents go by the names as they
     with test_tabs {
   play(() => {
     (ann, _, cy) = three_siblings()
-    id = propose_aide(cy)
+    id = aide_thread(cy)
     _ = ann.send(Server.account.rename(Edit.of("Ann", "Zoe")))
     tab = open_form(cy, id)
     tab.click("Save correction")
@@ -661,7 +661,8 @@ test "a change of name is no correction, and spare cents go by the names as they
 test "a form that was left open doesn't undo a correction from another device" with test_tabs {
   play(() => {
     (_, _, cy) = three_siblings()
-    id = propose_aide(cy, swapped(), [dialysis()])
+    id = start_thread(cy, 9)
+    _ = propose(cy, id, offering(swapped(), [dialysis()]))
     tab = open_form(cy, id)
     tab.type("Your corrected proposal", "Hire her for a month.")
     _ = cy.send(correcting(cy, id, offering(aide(), [dialysis("Ann")])))
@@ -683,7 +684,7 @@ test "a form that was left open doesn't undo a correction from another device" w
 test "a correction whose reply is lost is saved once" with test_tabs {
   play(() => {
     (_, _, cy) = three_siblings()
-    tab = open_form(cy, propose_aide(cy))
+    tab = open_form(cy, aide_thread(cy))
     tab.type("Your corrected proposal", "Hire her for a month.")
     tab.set_network(:lost_reply(1))
     tab.click("Save correction")
@@ -696,7 +697,7 @@ test "an author is warned of their own correction, except on the page where they
     with test_tabs {
   play(() => {
     (ann, _, cy) = three_siblings()
-    id = propose_aide(cy, aide(), [dialysis()])
+    id = aide_thread(cy, [dialysis()])
     (laptop, phone) = (open_form(cy, id), signed_in("Cy").open_tab("/threads/{id}"))
     laptop.type("Your corrected proposal", "Hire the aide for a year.")
     laptop.click("Save correction")

@@ -1,7 +1,7 @@
 // What the scenes share. A test file takes its helpers from here, and never from another feature's
 // tests. Only `play` in main.tests and `sample` in state.tests can't be here, since each needs its
 // module's private names.
-import calls { Edit }
+import calls { Edit, Seen }
 import test_tabs { BrowserTab, css }
 import time
 import server/scenarios {
@@ -150,6 +150,8 @@ pub fn offering(cost: NewCost?, duties: [Duty] = [], terms: Terms = "Hire the ai
   Offer { terms, cost, duties: rows }
 }
 
+pub fn new_rate() -> Offer { offering(dearer_aide(), [], "Pay the new rate.") }
+
 // The call that a form would make, if it were opened now and changed to this.
 pub fn correcting(
   reader: TestClient,
@@ -161,10 +163,30 @@ pub fn correcting(
   Server.corrections.save(thread_id, number, Edit.of(shown, typed))
 }
 
-// Starts a thread that's due on March 9, in which proposal 1 is the aide.
-pub fn propose_aide(author: TestClient, cost: NewCost? = none, duties: List<Duty> = []) -> Int {
-  id = start_thread(author, 9)
-  _ = author.send(Server.proposals.add(id, "Hire the aide.", cost else aide(), duties))
+// Each of them backs that version of a proposal, in turn.
+pub fn all_back(backers: [TestClient], thread_id: Int, number: Int = 1, version: Int = 1) {
+  for backer in backers {
+    backer.send(Server.proposals.back(thread_id, number, Seen.of(version)))
+  }
+}
+
+// Makes a proposal, which any `backers` then back. Returns its number.
+pub fn propose(
+  author: TestClient,
+  thread_id: Int,
+  offer: Offer,
+  backers: [TestClient] = [],
+) -> Int {
+  duties = offer.duties.map(row => Duty { sibling_id: row.sibling_id, text: row.text })
+  number = author.send(Server.proposals.add(thread_id, offer.terms, offer.cost, duties))
+  all_back(backers, thread_id, number)
+  number
+}
+
+// Starts "The aide", which is due on March 9 and has "Hire the aide." as proposal 1.
+pub fn aide_thread(author: TestClient, duties: [Duty] = [], backers: [TestClient] = []) -> Int {
+  id = start_thread(author, 9, "The aide")
+  _ = propose(author, id, offering(aide(), duties), backers)
   id
 }
 
@@ -176,23 +198,9 @@ pub fn thread_with_proposals(sibling: TestClient, day: Int = 10) -> Int {
   id
 }
 
-// The first of them proposes this, and then they all back it.
-pub fn back_new(backers: [TestClient], id: Int, cost: NewCost?, duties: List<Duty> = []) {
-  terms = Terms.of(if cost is none { "Stop the aide" } else { "Pay for it." }) else never
-  number = backers[0].send(Server.proposals.add(id, terms, cost, duties))
-  for backer in backers { backer.send(Server.proposals.back(id, number)) }
-}
-
-// Starts a thread that's due on March 9, in which they back the aide.
-pub fn back_aide(backers: [TestClient], duties: List<Duty> = []) -> Int {
-  id = start_thread(backers[0], 9, "The aide")
-  back_new(backers, id, aide(), duties)
-  id
-}
-
 // Returns a thread in which Bo was outvoted. His share is at position 1, and his duty at 3.
 pub fn outvote_bo(ann: TestClient, cy: TestClient) -> Int {
-  id = back_aide([copy ann, copy cy], [dialysis()])
+  id = aide_thread(ann, [dialysis()], backers: [copy ann, copy cy])
   wait_past(9)
   id
 }

@@ -6,8 +6,8 @@ import server/scenarios {
 import ./account
 import ./conversation
 import ./helpers {
-  id_of, invited, mailed_code, moderator, move_family_to, named_rose, start_thread, subjects,
-  support, thread_with_proposals, writing,
+  all_back, id_of, invited, mailed_code, moderator, move_family_to, named_rose, start_thread,
+  subjects, support, thread_with_proposals, writing,
 }
 import ./main { play }
 import ./people
@@ -143,7 +143,7 @@ test "the siblings hear of an invitation that changes a count, and of its being 
   play(() => {
     (ann, bo, _) = (invited("Ann"), invited("Bo"), invited("Cy"))
     id = thread_with_proposals(ann, 9)
-    for sibling in [copy ann, bo] { sibling.send(Server.proposals.back(id, 1)) }
+    all_back([copy ann, bo], id)
     (rose, since) = (named_rose(), checkpoint())
     rose.send(Server.people.invite("Di", "di@example.com", :sibling))
     expect support(ann, id) == "2 of 4"

@@ -1,16 +1,16 @@
-import calls { Seen }
 import test_tabs { css }
 import server/scenarios { anonymous, kill, start, wait }
 import ./closing
 import ./consent
+import ./corrections { Offer }
 import ./helpers {
-  aide, back_aide, back_new, correcting, cost_of, dearer_aide, dialysis, id_of, invited, moderator,
-  offering, outvote_bo, propose_aide, revisit, signed_in, standings, start_thread, three_siblings,
-  totals, wait_past,
+  aide_thread, all_back, correcting, cost_of, dialysis, id_of, in_words, invited, moderator,
+  new_rate, offering, outvote_bo, propose, revisit, signed_in, standings, start_thread,
+  three_siblings, totals, wait_past,
 }
 import ./main { play }
 import ./people
-import ./proposals { NewCost }
+import ./proposals
 
 with scenarios
 
@@ -25,7 +25,7 @@ test "everyone in the family sees the same plan, and a visitor sees none" with t
   play(() => {
     expect totals(moderator()) == ["Parent's funds $0.00 $0.00"]
     (cy, bo, ann) = (invited("Cy"), invited("Bo"), invited("Ann"))
-    id = back_aide([cy, bo, copy ann])
+    id = aide_thread(cy, backers: [copy cy, bo, copy ann])
     expect totals(ann) == all_agreed and totals(moderator()) == all_agreed
     expect anonymous().send(Server.plan.read()) fails e and e.kind is :signed_out
 
@@ -69,8 +69,8 @@ test "what's asked or declined comes first, as not covered, until it's accepted"
 test "the plan mentions an open revisit, and only changes once that's decided" with test_tabs {
   play(() => {
     (ann, bo, cy) = three_siblings()
-    first = back_aide([copy ann, bo, copy cy])
-    back_new([copy ann, cy], revisit(ann, first, 20), dearer_aide())
+    first = aide_thread(ann, backers: [copy ann, bo, copy cy])
+    _ = propose(ann, revisit(ann, first, 20), new_rate(), backers: [copy ann, cy])
     _ = start_thread(ann, 20)
     wait_past(19)
     tab = ann.open_tab("/plan")
@@ -95,8 +95,8 @@ test "the plan mentions an open revisit, and only changes once that's decided" w
 test "an urgent revisit that the moderator settles leaves the plan as it was" with test_tabs {
   play(() => {
     (ann, bo, cy) = three_siblings()
-    id = revisit(ann, back_aide([copy ann, bo, copy cy]), 3)
-    back_new([copy ann, cy], id, dearer_aide())
+    id = revisit(ann, aide_thread(ann, backers: [copy ann, bo, copy cy]), 3)
+    _ = propose(ann, id, new_rate(), backers: [copy ann, cy])
     wait_past(3)
     moderator().send(Server.closing.settle(id, "We pay $2,700."))
     expect totals(ann) == all_agreed
@@ -106,9 +106,9 @@ test "an urgent revisit that the moderator settles leaves the plan as it was" wi
 test "a replacement with only words empties the plan, even after an outage" with test_tabs {
   play(() => {
     (ann, bo, cy) = three_siblings()
-    first = back_aide([copy ann, copy bo, copy cy])
-    back_new([copy ann, copy cy], revisit(ann, first, 20), dearer_aide())
-    back_new([copy bo, cy], revisit(bo, first, 20), none)
+    first = aide_thread(ann, backers: [copy ann, copy bo, copy cy])
+    _ = propose(ann, revisit(ann, first, 20), new_rate(), backers: [copy ann, copy cy])
+    _ = propose(bo, revisit(bo, first, 20), in_words("Stop the aide"), backers: [copy bo, cy])
     wait_past(18)
     kill()
     wait_past(21)
@@ -123,14 +123,14 @@ test "a replacement with only words empties the plan, even after an outage" with
 test "a backer who is removed keeps their share, and is marked" with test_tabs {
   play(() => {
     (ann, bo, cy) = three_siblings()
-    id = back_aide([bo])
+    id = aide_thread(bo, backers: [copy bo])
     moderator().send(Server.people.set_removed(id_of("Bo"), true))
-    for sibling in [copy ann, copy cy] { sibling.send(Server.proposals.back(id, 1)) }
+    all_back([copy ann, copy cy], id)
     expect ann.open_tab("/threads/{id}").is_visible("Agreed by everyone")
     expect totals(ann)[..3]
       == ["Ann $600.00 $0.00", "Bo No longer a sibling $600.00 $0.00", "Cy $1,200.00 $0.00"]
 
-    back_new([copy ann, cy], revisit(ann, id, 20), none)
+    _ = propose(ann, revisit(ann, id, 20), in_words("Stop the aide"), backers: [copy ann, cy])
     expect totals(ann) == ["Ann $0.00 $0.00", "Cy $0.00 $0.00", "Parent's funds $0.00 $0.00"]
   })
 }
@@ -138,7 +138,7 @@ test "a backer who is removed keeps their share, and is marked" with test_tabs {
 test "a removed sibling's share isn't covered until they're let back in and accept" with test_tabs {
   play(() => {
     (ann, _, cy) = three_siblings()
-    id = back_aide([copy ann, cy])
+    id = aide_thread(ann, backers: [copy ann, cy])
     moderator().send(Server.people.set_removed(id_of("Bo"), true))
     wait_past(9)
     expect ann.open_tab("/plan").texts(css(".not-covered .what"))
@@ -150,16 +150,17 @@ test "a removed sibling's share isn't covered until they're let back in and acce
   })
 }
 
-fn ramp() -> NewCost {
-  cost_of("900", :one_off, [("Ann", "300"), ("Bo", "300"), ("funds", "300")])
+fn ramp() -> Offer {
+  cost = cost_of("900", :one_off, [("Ann", "300"), ("Bo", "300"), ("funds", "300")])
+  offering(cost, [], "Get a ramp")
 }
 
 test "a sibling marks their own one-off share paid, or that of Parent's funds" with test_tabs {
   play(() => {
     (ann, bo, cy) = three_siblings()
     all = [copy ann, copy bo, copy cy]
-    (monthly, id) = (back_aide(all), start_thread(ann, 9, "A ramp"))
-    back_new(all, id, ramp())
+    (monthly, id) = (aide_thread(ann, backers: all), start_thread(ann, 9, "A ramp"))
+    _ = propose(ann, id, ramp(), backers: all)
     tab = bo.open_tab("/plan")
     expect tab.count(css(".item button")) == 2
     tab.click("Mark paid: Bo, $300.00 one-off")
@@ -188,13 +189,13 @@ test "a share that's only asked can't be marked paid, and a replaced mark stays 
   play(() => {
     (ann, bo, cy) = three_siblings()
     id = start_thread(ann, 9, "A ramp")
-    back_new([copy ann, copy cy], id, ramp())
+    _ = propose(ann, id, ramp(), backers: [copy ann, copy cy])
     wait_past(9)
     expect bo.send(Server.consent.set_paid(id, 1, true)) fails e and e.kind is :invalid
     ann.send(Server.consent.set_paid(id, 0, true))
     expect totals(ann)[..3] == ["Not covered $0.00 $300.00", "Ann $0.00 $0.00", "Bo $0.00 $0.00"]
 
-    back_new([copy ann, bo, cy], revisit(ann, id, 20), ramp())
+    _ = propose(ann, revisit(ann, id, 20), ramp(), backers: [copy ann, bo, cy])
     expect ann.send(Server.consent.set_paid(id, 0, false)) fails e
       and e.message == "That decision has been replaced."
     expect standings(ann, id) == [:paid, :asked, :agreed]
@@ -207,11 +208,11 @@ test "the plan has the proposal that won, as corrected, and nothing of the one t
     with test_tabs {
   play(() => {
     (ann, bo, cy) = three_siblings()
-    id = propose_aide(cy, aide(), [dialysis()])
+    id = aide_thread(cy, [dialysis()])
     number = ann.send(Server.proposals.add(id, "Get a ramp"))
-    _ = ann.send(correcting(ann, id, offering(ramp(), [], "Get a ramp"), number))
+    _ = ann.send(correcting(ann, id, ramp(), number))
     bo.send(Server.proposals.back(id, 1))
-    for sibling in [copy ann, cy] { sibling.send(Server.proposals.back(id, number, Seen.of(2))) }
+    all_back([copy ann, cy], id, number, version: 2)
     wait_past(9)
     expect ann.open_tab("/decisions").texts(css(".verdict :is(.prose, .cost)"))
       == ["Get a ramp", "Cost: $900.00 one-off"]

@@ -1,7 +1,8 @@
 import test_tabs { BrowserTab, css }
 import server/scenarios { becomes_true, wait }
 import ./helpers {
-  aide, cost_of, dialysis, id_of, invited, moderator, start_thread, support, thread_with_proposals,
+  aide, all_back, cost_of, dialysis, id_of, invited, moderator, start_thread, support,
+  thread_with_proposals,
 }
 import ./main { play }
 import ./people
@@ -39,7 +40,7 @@ test "someone who is no longer a sibling still counts, with their vote as they l
   play(() => {
     (ann, bo, _) = (invited("Ann"), invited("Bo"), invited("Cy"))
     id = thread_with_proposals(ann)
-    for sibling in [copy ann, copy bo] { sibling.send(Server.proposals.back(id, 1)) }
+    all_back([copy ann, copy bo], id)
     bo_id = id_of("Bo")
     moderator()
       .send(each(Server.people.set_removed(bo_id, true), Server.people.set_role(bo_id, :moderator)))
@@ -98,7 +99,7 @@ test "a cost and its duties show wherever the proposal's words do" with test_tab
     (ann, bo, cy) = (invited("Ann"), invited("Bo"), invited("Cy"))
     id = start_thread(cy)
     _ = cy.send(Server.proposals.add(id, "Hire the aide.", aide(), [dialysis()]))
-    for sibling in [bo, cy] { sibling.send(Server.proposals.back(id, 1)) }
+    all_back([bo, cy], id)
     items: List<Text> = [
       "Ann $600.00 a month",
       "Bo $600.00 a month",

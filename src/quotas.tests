@@ -4,8 +4,8 @@ import server/scenarios { TestClient, kill, move_clock, start }
 import ./commitments { Duty, DutyText }
 import ./consent
 import ./helpers {
-  back_new, correcting, cost_of, id_of, march, moderator, move_family_to, new_thread, offering,
-  start_thread, three_siblings, totals, wait_past, writing,
+  all_back, correcting, cost_of, id_of, march, moderator, move_family_to, new_thread, offering,
+  propose, start_thread, three_siblings, totals, wait_past, writing,
 }
 import ./main { play }
 import ./people
@@ -77,7 +77,7 @@ test "whatever someone sends, they add at most 5 MB in a day, and nobody else is
     expect send_all_day(edit rng, cy, ids) < 50_000
     bo.send(Server.replies.add(ids[0], message(10_000)))
     number = bo.send(Server.proposals.add(ids[0], "Ignore Cy."))
-    for sibling in [bo, copy cy] { sibling.send(Server.proposals.back(ids[0], number)) }
+    all_back([bo, copy cy], ids[0], number)
     _ = cy.send(Server.time_outs.call(ids[0]))
     _ = cy.send(writing(ids[0], message(10_000)))
     move_clock(24h)
@@ -172,7 +172,8 @@ test "someone who has used up the day's 5 MB can still accept their share and ma
   play(() => {
     (ann, bo, cy) = three_siblings()
     id = start_thread(ann, 5)
-    back_new([copy ann, cy], id, cost_of("600", :one_off, [("Ann", "300"), ("Bo", "300")]))
+    cost = cost_of("600", :one_off, [("Ann", "300"), ("Bo", "300")])
+    _ = propose(ann, id, offering(cost), backers: [copy ann, cy])
     wait_past(5)
     open_ids = List.filled_by(6, _ => start_thread(ann, 9))
     for length in [10_000, 1_000, 100, 10, 1] {
