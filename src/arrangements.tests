@@ -5,7 +5,7 @@ import ./conversation
 import ./corrections { Offer }
 import ./helpers {
   aide, aide_thread, all_back, dialysis, in_words, moderator, new_rate, offering, propose, revisit,
-  start_thread, three_siblings, wait_past,
+  start_thread, three_siblings, until_end_of, wait_past,
 }
 import ./main { play }
 import ./plan
@@ -112,7 +112,7 @@ test "a decision can't be revisited between another revisit's deadline and its c
     (ann, bo, cy) = three_siblings()
     first = aide_thread(ann, backers: [copy ann, bo, copy cy])
     _ = propose(ann, revisit(ann, first, 5), new_rate(), backers: [copy ann, cy])
-    move_clock(4 * 24h + 15h)  // The job takes up to two seconds to notice.
+    move_clock(until_end_of(5))  // The job takes up to two seconds to notice.
     expect revisit(ann, first, 20) fails e and e.message.contains("Try again in a moment.")
   })
 }

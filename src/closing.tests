@@ -4,7 +4,7 @@ import server/scenarios { TestClient, becomes_true, kill, move_clock, start, wai
 import ./conversation
 import ./helpers {
   aide_thread, all_back, dialysis, id_of, invited, march, moderator, start_thread, support,
-  thread_with_proposals, three_siblings, wait_past,
+  thread_with_proposals, three_siblings, until_end_of, wait_past,
 }
 import ./main { play }
 import ./people
@@ -43,12 +43,12 @@ test "a thread is decided as soon as every sibling backs the same proposal" with
 
 test "a sibling who stays silent can't stall a thread past its deadline" with test_tabs {
   play(() => {
-    (ann, bo, _) = (invited("Ann"), invited("Bo"), invited("Cy"))
+    (ann, bo, _) = three_siblings()
     id = thread_with_proposals(ann, 5)
     all_back([copy ann, bo], id)
     tab = ann.open_tab("/threads/{id}")
     expect tab.count(css(".verdict")) == 0
-    move_clock(4 * 24h + 15h)
+    move_clock(until_end_of(5))
     expect becomes_true(15s, () => tab.is_visible("Decided at the deadline, by 2 of 3"))
     expect tab.texts(css(".verdict .prose")) == ["Split it evenly."]
   })
@@ -61,7 +61,7 @@ test "a tie decides nothing, and a thread closes even if the server was down at 
     ann.send(Server.proposals.back(id, 1))
     bo.send(Server.proposals.back(id, 2))
     kill()
-    wait(6 * 24h)
+    wait_past(6)
     start([])
     expect bo.send(Server.proposals.back(id, 1)) fails e and e.message == "This thread has closed."
     expect becomes_true(15s, () => verdicts(ann) == [:undecided])
@@ -70,7 +70,8 @@ test "a tie decides nothing, and a thread closes even if the server was down at 
 
 test "those who count are the siblings at the deadline, even if the closing is saved late" {
   play(() => {
-    (ann, bo, _, _) = (invited("Ann"), invited("Bo"), invited("Cy"), invited("Di"))
+    (ann, bo, _) = three_siblings()
+    _ = invited("Di")
     (rose, bo_id, di_id) = (moderator(), id_of("Bo"), id_of("Di"))
     rose.send(Server.people.set_removed(di_id, true))
     id = thread_with_proposals(ann, 5)
@@ -82,7 +83,7 @@ test "those who count are the siblings at the deadline, even if the closing is s
       Server.people.invite("Ed", "ed@example.com", :sibling),
     )
 
-    move_clock(4 * 24h + 15h)  // The job takes up to two seconds to notice.
+    move_clock(until_end_of(5))  // The job takes up to two seconds to notice.
     expect rose.send(change) fails e and e.message.contains("Try again in a moment.")
     wait(5s)
     rose.send(change)
@@ -128,7 +129,7 @@ test "the record has the latest first, leaves out open threads, and can be searc
     expect ann.send(Server.closing.records()).is_empty()
     (_, _) = (start_thread(ann, 2, "Who drives?"), start_thread(ann, 20, "Still open?"))
     ann.send(Server.proposals.back(thread_with_proposals(ann), 2))
-    wait(48h)
+    wait_past(2)
     tab = ann.open_tab("/decisions")
     expect tab.texts(css(".record h2")) == ["Who drives?", "Who pays?"]
     expect tab.texts(css(".record hgroup p")) == ["Costs · Mar 2, 2027", "Costs · Mar 1, 2027"]
@@ -146,7 +147,7 @@ test "the moderator writes down, once, how an undecided thread was settled" with
     id = start_thread(ann, 1)
     settling = Server.closing.settle(id, "Do as I say.")
     expect rose.send(settling) fails e and e.message.contains("have until the deadline")
-    wait(16h)
+    wait_past(1)
     expect ann.send(settling) fails e and e.kind is :forbidden
     expect not ann.open_tab("/threads/{id}").is_visible("Write it down")
 
@@ -205,7 +206,7 @@ test "an invitee who counted at the deadline still does once their invitation is
     moderator().send(Server.people.invite("Cy", "cy@example.com", :sibling))
     id = thread_with_proposals(ann, 5)
     all_back([copy ann, bo], id)
-    wait(5 * 24h)
+    wait_past(5)
     moderator().send(Server.people.withdraw(id_of("Cy")))
     _ = invited("Cy")  // Someone else may have the name now.
     expect verdicts(ann)
@@ -216,7 +217,7 @@ test "an invitee who counted at the deadline still does once their invitation is
 
 test "the moderator can't decide a vote by removing those who haven't agreed" with test_tabs {
   play(() => {
-    (ann, _, _) = (invited("Ann"), invited("Bo"), invited("Cy"))
+    (ann, _, _) = three_siblings()
     id = start_thread(ann, 9)
     backing = Server.proposals.back(id, ann.send(Server.proposals.add(id, "Bo pays.")))
     ann.send(backing)
@@ -229,7 +230,7 @@ test "the moderator can't decide a vote by removing those who haven't agreed" wi
     tab = ann.open_tab("/threads/{id}")
     expect tab.texts(css(".backers")) == ["1 of 3: Ann"]
     expect tab.is_visible("Still counted, but can no longer vote: Bo and Cy.")
-    move_clock(8 * 24h + 15h)
+    move_clock(until_end_of(9))
     expect becomes_true(15s, () => tab.is_visible("Closed without a decision"))
     expect tab.count(css(".unable-to-vote")) == 0
   })
@@ -237,7 +238,7 @@ test "the moderator can't decide a vote by removing those who haven't agreed" wi
 
 test "someone who is let back in counts from then on, even if they're removed again" {
   play(() => {
-    (ann, bo, _) = (invited("Ann"), invited("Bo"), invited("Cy"))
+    (ann, bo, _) = three_siblings()
     (rose, cy_id) = (moderator(), id_of("Cy"))
     rose.send(Server.people.set_removed(cy_id, true))
     id = thread_with_proposals(ann, 9)
@@ -250,14 +251,14 @@ test "someone who is let back in counts from then on, even if they're removed ag
 
     bo.send(Server.proposals.back(id, 1))
     expect verdicts(ann).is_empty()
-    wait(9 * 24h)
+    wait_past(9)
     expect verdicts(ann) == [:decided("Split it evenly.", ["Ann", "Bo"], ["Cy"])]
   })
 }
 
 test "if the last vote races the removal of the sibling who disagrees, nothing is decided" {
   play(() => {
-    (ann, bo, _) = (invited("Ann"), invited("Bo"), invited("Cy"))
+    (ann, bo, _) = three_siblings()
     (rose, cy_id, id) = (moderator(), id_of("Cy"), thread_with_proposals(ann))
     simulate(only: [], () => {
       statuses = tasks.map_index(3, i => match i {
@@ -279,7 +280,7 @@ test "a decision names its backers and the others who counted, in its thread and
     id = thread_with_proposals(ann, 9)
     all_back([bo, copy ann], id)
     moderator().send(Server.people.set_role(id_of("Bo"), :moderator))
-    wait(9 * 24h)
+    wait_past(9)
     for address in ["/threads/{id}", "/decisions"] {
       expect ann.open_tab(address).texts(css(".verdict p")) == [
         "Decided at the deadline, by 2 of 3",
@@ -309,8 +310,8 @@ test "an old decision has its names in order, and counts an invitee whose name w
 
 test "two siblings can't rush a decision past the third" with test_tabs {
   play(() => {
-    (ann, bo, _) = (invited("Ann"), invited("Bo"), invited("Cy"))
-    wait(14h + 58m)
+    (ann, bo, _) = three_siblings()
+    wait(until_end_of(1) - 2m)
     id = start_thread(ann, 1)
     backing = Server.proposals.back(id, ann.send(Server.proposals.add(id, "Cy pays.")))
     for sibling in [copy ann, bo] { sibling.send(backing) }
@@ -331,8 +332,8 @@ test "two siblings can't rush a decision past the third" with test_tabs {
 test "an urgent thread is decided as soon as everyone agrees, and promises nothing less"
     with test_tabs {
   play(() => {
-    (ann, bo, cy) = (invited("Ann"), invited("Bo"), invited("Cy"))
-    wait(14h + 58m)
+    (ann, bo, cy) = three_siblings()
+    wait(until_end_of(1) - 2m)
     id = thread_with_proposals(ann, 1)
     all_back([copy ann, bo], id)
     tab = ann.open_tab("/threads/{id}")
@@ -352,14 +353,14 @@ test "an urgent thread is decided at its deadline if by then everyone who counts
     all_back([copy ann, bo], id)
     moderator().send(Server.people.withdraw(id_of("Di")))
     expect verdicts(ann).is_empty()
-    wait(16h)
+    wait_past(1)
     expect verdicts(ann) == [:decided("Split it evenly.", ["Ann", "Bo"], [])]
   })
 }
 
 test "a thread with exactly 96 hours isn't urgent, and one that starts a minute later is" {
   play(() => {
-    (ann, bo, _) = (invited("Ann"), invited("Bo"), invited("Cy"))
+    (ann, bo, _) = three_siblings()
     midnight = march(2).start_of_day()
     move_clock(midnight - Clock.now())
     first = start_thread(ann, 5)

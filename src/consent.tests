@@ -4,7 +4,7 @@ import server/scenarios { Checkpoint, checkpoint, kill, move_clock, start, wait 
 import ./commitments { Answer, Standing }
 import ./helpers {
   aide, aide_thread, all_back, cost_of, id_of, in_words, moderator, new_rate, offering, outvote_bo,
-  propose, revisit, standings, start_thread, three_siblings, wait_past,
+  propose, revisit, standings, start_thread, three_siblings, until_end_of, wait_past,
 }
 import ./main { play }
 import ./people
@@ -92,7 +92,7 @@ test "a replaced decision's answers still show, and stop changing at the revisit
     id = outvote_bo(ann, cy)
     bo.send(Server.consent.answer(id, 1, :declined))
     _ = propose(ann, revisit(ann, id, 20), new_rate(), backers: [copy ann, cy])
-    move_clock(11 * 24h)  // The job takes up to two seconds to notice.
+    move_clock(until_end_of(20))  // The job takes up to two seconds to notice.
     accepting = Server.consent.answer(id, each(1, 3), :accepted)
     expect bo.send(accepting) fails e and e.message.contains("Try again in a moment.")
     wait(5s)

@@ -2,7 +2,7 @@
 // they skip a day with `move_clock` while there is one.
 import test_tabs { BrowserTab, css }
 import server/scenarios { becomes_true, move_clock, wait }
-import ./helpers { id_of, invited, moderator, start_thread }
+import ./helpers { id_of, invited, moderator, start_thread, three_siblings, until_end_of }
 import ./main { play }
 import ./people
 import ./replies
@@ -68,7 +68,7 @@ test "the button goes off, and says why, once it's too late for a time-out" with
   play(() => {
     ann = invited("Ann")
     address = "/threads/{start_thread(ann, 4)}"
-    wait(14h + 58m)
+    wait(until_end_of(1) - 2m)
     tab = ann.open_tab(address)
     expect tab.is_enabled("Call a time-out")
     wait(4m)
@@ -102,7 +102,7 @@ test "the first screen shows what's paused, and each sibling's time-outs" with t
 
 test "siblings say that they're ready, and the moderator ends the pause early" with test_tabs {
   play(() => {
-    (ann, bo, _) = (invited("Ann"), invited("Bo"), invited("Cy"))
+    (ann, bo, _) = three_siblings()
     id = start_thread(ann)
     number = ann.send(Server.time_outs.call(id))
     (bos, roses) = (bo.open_tab("/threads/{id}"), moderator().open_tab("/threads/{id}"))
@@ -132,7 +132,7 @@ fn span(tab: BrowserTab, part: Str) -> List<Text> {
 test "the timeline shows the pause, the last two days and now, in proportion" with test_tabs {
   play(() => {
     ann = invited("Ann")
-    wait(15h)
+    wait(until_end_of(1))
     id = start_thread(ann, 11)  // so that it runs for ten days
     wait(72h)
     _ = ann.send(Server.time_outs.call(id))

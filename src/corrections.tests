@@ -7,8 +7,8 @@ import ./account
 import ./conversation
 import ./helpers {
   aide, aide_thread, all_back, correcting, cost_of, dearer_aide, dialysis, id_of, in_words, invited,
-  march, moderator, offering, propose, signed_in, standings, start_thread, subjects, support,
-  three_siblings, totals, wait_past,
+  moderator, offering, propose, signed_in, standings, start_thread, subjects, support,
+  three_siblings, totals, until_end_of, wait_past,
 }
 import ./main { play }
 import ./people
@@ -455,8 +455,8 @@ test "a correction a minute before the deadline doesn't undo a majority" with te
     id = aide_thread(cy, [dialysis()])
     tab = open_form(cy, id)
     all_back([copy ann, bo], id)
-    move_clock(8 * 24h + 14h + 58m)
-    wait(march(10).start_of_day() - 1m - Clock.now())
+    move_clock(until_end_of(9) - 2m)
+    wait(until_end_of(9) - 1m)
     tab.type("Your corrected proposal", "Hire the aide")
     tab.click("Save correction")
     expect support(ann, id) == "2 of 3"
@@ -597,7 +597,7 @@ test "only its author corrects a proposal, and not during a pause or after the d
 
     tab.click("Correct proposal 1")
     tab.type("Your corrected proposal", "Hire her for a year.")
-    move_clock(9 * 24h)
+    move_clock(until_end_of(9))
     wait(5s)
     tab.click("Save correction")
     expect tab.is_visible("This thread has closed.")

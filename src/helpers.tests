@@ -90,8 +90,11 @@ pub fn subjects(name: Str, since: Checkpoint) -> List<Text> {
 // A scene starts on Monday 2027-03-01, just after 09:00 UTC.
 pub fn march(day: Int) -> time.Date { time.Date.of(2027, 3, day) else panic("no such day") }
 
-// Lets the clock run until a minute after that day in March has ended.
-pub fn wait_past(day: Int) { wait(march(day + 1).start_of_day() + 1m - Clock.now()) }
+// How long it is until that day in March ends in UTC, which is the deadline of a thread due then.
+pub fn until_end_of(day: Int) -> Duration { march(day + 1).start_of_day() - Clock.now() }
+
+// Lets the clock run until a minute after that, by when such a thread's votes have been counted.
+pub fn wait_past(day: Int) { wait(until_end_of(day) + 1m) }
 
 // ## Threads
 

@@ -5,7 +5,7 @@ import server/scenarios { TestClient, checkpoint, kill, set_peer, start, wait }
 import ./account
 import ./closing { Verdict }
 import ./conversation
-import ./helpers { invited, named_rose, signed_in, start_thread, subjects }
+import ./helpers { named_rose, signed_in, start_thread, subjects, three_siblings, wait_past }
 import ./main { play }
 import ./people
 import ./proposals
@@ -107,7 +107,7 @@ test "everyone hears once of each change made while they're in the family" (seed
   set_time_limit(2m)
   play(() => {
     var rng = random.new(seed), model = first_family()
-    (_, bo, _) = (invited("Ann"), invited("Bo"), invited("Cy"))
+    (_, bo, _) = three_siblings()
     model.relatives[Int(Who.bo)].takes_mail = rng.below(2) == 0
     bo.send(Server.account.set_wants_mail(model.relatives[Int(Who.bo)].takes_mail))
     (rose, is_relay_down) = (named_rose(), each(false, true))
@@ -182,7 +182,8 @@ test "whoever has been a sibling while a thread was open counts in it" (seed: u3
   set_time_limit(2m)
   play(() => {
     var rng = random.new(seed), family = first_family(), started = List<ModelThread>()
-    var clients = [invited("Ann"), invited("Bo"), invited("Cy")]
+    (ann, bo, cy) = three_siblings()
+    var clients = [ann, bo, cy]
     rose = named_rose()
     for step in 0..48 {
       if step % 12 == 0 {
@@ -212,7 +213,7 @@ test "whoever has been a sibling while a thread was open counts in it" (seed: u3
       }
     }
 
-    wait(5 * 24h)
+    wait_past(5)
     for i, thread in started {
       (backers, others) = (thread.names(true), thread.names(false))
       is_decided = backers.size > others.size and (others.is_empty() or not thread.is_urgent)

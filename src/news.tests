@@ -1,4 +1,3 @@
-import calls
 import test_tabs
 import server/scenarios {
   anonymous, checkpoint, kill, last_as_reply, move_clock, set_peer, start, wait,
@@ -7,7 +6,7 @@ import ./account
 import ./conversation
 import ./helpers {
   all_back, id_of, invited, mailed_code, moderator, move_family_to, named_rose, start_thread,
-  subjects, support, thread_with_proposals, writing,
+  subjects, support, thread_with_proposals, three_siblings, until_end_of, wait_past, writing,
 }
 import ./main { play }
 import ./people
@@ -31,7 +30,7 @@ test "the family hears as a thread starts, pauses, resumes, runs short of time a
     expect letter.contains("until Tuesday, March 2 at 10:01 AM CET")
     expect letter.contains("https://app.example/threads/{id}")
 
-    wait(7 * 24h + 13h)  // The last two days begin in under an hour.
+    wait(until_end_of(8) - 90m)  // In Berlin, the last two days begin in half an hour.
     expect subjects("ann", since) == ["The pause is over: Who pays?"]
     wait(1h)
     expect subjects("ann", since)[1..] == ["Two days left: Who pays?"]
@@ -49,7 +48,7 @@ test "a pause that's ended early is announced once, and a decided thread needs n
     moderator().send(Server.time_outs.end_early(id, ann.send(Server.time_outs.call(id))))
     wait(1m)
     ann.send(Server.proposals.back(id, 1))
-    wait(11 * 24h)
+    wait_past(11)
     expect subjects("ann", since) == ["The pause is over: Who pays?"]
     expect subjects("admin", since).count(it => it == "Closed: Who pays?") == 1
   })
@@ -58,7 +57,7 @@ test "a pause that's ended early is announced once, and a decided thread needs n
 test "nothing goes to someone who has turned it off, been removed or not yet accepted"
     with test_tabs {
   play(() => {
-    (ann, bo, _) = (invited("Ann"), invited("Bo"), invited("Cy"))
+    (ann, bo, _) = three_siblings()
     bo.open_tab("/account").click("Email me when a thread needs me")
     moderator().send(Server.people.set_removed(id_of("Cy"), true))
     moderator().send(Server.people.invite("Di", "di@example.com", :sibling))
@@ -91,7 +90,7 @@ test "nobody is told that replies are open again in a thread that closed during 
     _ = ann.send(Server.time_outs.call(start_thread(ann, 4)))
     wait(1m)
     kill()
-    wait(5 * 24h)
+    wait_past(5)
     since = checkpoint()
     start([])
     expect subjects("ann", since) == ["Closed: Who pays?"]
@@ -125,7 +124,7 @@ test "however late the jobs run, each mail says what's true of the thread by the
 
 test "a removal is mailed once, to whoever was removed and the others who take mail" {
   play(() => {
-    (ann, bo, _) = (invited("Ann"), invited("Bo"), invited("Cy"))
+    (ann, bo, _) = three_siblings()
     bo.send(Server.account.set_wants_mail(false))
     (rose, since) = (named_rose(), checkpoint())
     for _ in 0..2 {
@@ -141,7 +140,7 @@ test "a removal is mailed once, to whoever was removed and the others who take m
 
 test "the siblings hear of an invitation that changes a count, and of its being taken back" {
   play(() => {
-    (ann, bo, _) = (invited("Ann"), invited("Bo"), invited("Cy"))
+    (ann, bo, _) = three_siblings()
     id = thread_with_proposals(ann, 9)
     all_back([copy ann, bo], id)
     (rose, since) = (named_rose(), checkpoint())

@@ -1,8 +1,8 @@
 import test_tabs { BrowserTab, css }
-import server/scenarios { becomes_true, wait }
+import server/scenarios { becomes_true }
 import ./helpers {
   aide, all_back, cost_of, dialysis, id_of, invited, moderator, start_thread, support,
-  thread_with_proposals,
+  thread_with_proposals, three_siblings, wait_past,
 }
 import ./main { play }
 import ./people
@@ -13,7 +13,8 @@ with scenarios
 
 test "a sibling proposes, backs one proposal at a time, and changes their mind" with test_tabs {
   play(() => {
-    (ann, bo, _, _) = (invited("Ann"), invited("Bo"), invited("Cy"), invited("Di"))
+    (ann, bo, _) = three_siblings()
+    _ = invited("Di")
     id = thread_with_proposals(bo)
     bo.send(Server.proposals.back(id, 2))
     tab = ann.open_tab("/threads/{id}")
@@ -38,7 +39,7 @@ test "a sibling proposes, backs one proposal at a time, and changes their mind" 
 test "someone who is no longer a sibling still counts, with their vote as they left it"
     with test_tabs {
   play(() => {
-    (ann, bo, _) = (invited("Ann"), invited("Bo"), invited("Cy"))
+    (ann, bo, _) = three_siblings()
     id = thread_with_proposals(ann)
     all_back([copy ann, copy bo], id)
     bo_id = id_of("Bo")
@@ -74,7 +75,7 @@ test "nobody proposes or votes during a pause, or after the deadline" with test_
     (ann, bo) = (invited("Ann"), invited("Bo"))
     id = thread_with_proposals(ann)
     bo.send(Server.proposals.back(id, 1))
-    if each(true, false) { _ = ann.send(Server.time_outs.call(id)) } else { wait(10 * 24h) }
+    if each(true, false) { _ = ann.send(Server.time_outs.call(id)) } else { wait_past(10) }
     expect bo.send(Server.proposals.add(id, "You never visit.")) fails e and e.kind is :invalid
     expect bo.send(Server.proposals.back(id, 2)) fails e and e.kind is :invalid
     expect bo.send(Server.proposals.back(id, none)) fails e and e.kind is :invalid
@@ -96,7 +97,7 @@ test "the moderator has no say, and nobody backs a proposal that isn't there" wi
 
 test "a cost and its duties show wherever the proposal's words do" with test_tabs {
   play(() => {
-    (ann, bo, cy) = (invited("Ann"), invited("Bo"), invited("Cy"))
+    (ann, bo, cy) = three_siblings()
     id = start_thread(cy)
     _ = cy.send(Server.proposals.add(id, "Hire the aide.", aide(), [dialysis()]))
     all_back([bo, cy], id)
@@ -154,7 +155,8 @@ test "a cost is refused unless its amounts are valid and its shares add up" {
 
 test "a proposal has up to ten duties, each for a sibling who has accepted" {
   play(() => {
-    (ann, _, _, rose) = (invited("Ann"), invited("Bo"), invited("Cy"), moderator())
+    (ann, _, _) = three_siblings()
+    rose = moderator()
     rose.send(Server.people.invite("Di", "di@example.com", :sibling))
     rose.send(Server.people.set_removed(id_of("Cy"), true))
     id = start_thread(ann)
@@ -174,7 +176,7 @@ expect commitments.DutyText.of(each("é".repeat(121), " ")) is none
 
 test "a cost can't be proposed during a pause" {
   play(() => {
-    (ann, _, _) = (invited("Ann"), invited("Bo"), invited("Cy"))
+    (ann, _, _) = three_siblings()
     id = start_thread(ann, 9)
     _ = ann.send(Server.time_outs.call(id))
     expect ann.send(Server.proposals.add(id, "Hire the aide.", aide())) fails e
@@ -188,7 +190,7 @@ fn typed_shares(tab: BrowserTab, names: [Str]) -> List<Text> {
 
 test "shares that fall short are refused, and the form keeps what was typed" with test_tabs {
   play(() => {
-    (_, _, cy) = (invited("Ann"), invited("Bo"), invited("Cy"))
+    (_, _, cy) = three_siblings()
     tab = cy.open_tab("/threads/{start_thread(cy, 9)}")
     tab.type("Your proposal", "Hire the aide.")
     tab.click("It has a cost")

@@ -5,7 +5,7 @@ import ./commitments { Duty, DutyText }
 import ./consent
 import ./helpers {
   all_back, correcting, cost_of, id_of, march, moderator, move_family_to, new_thread, offering,
-  propose, start_thread, three_siblings, totals, wait_past, writing,
+  propose, start_thread, three_siblings, totals, until_end_of, wait_past, writing,
 }
 import ./main { play }
 import ./people
@@ -125,7 +125,7 @@ test "a statement is saved up to 300 times in a day, and can still be taken back
       and e.message == "You can save a statement up to 300 times in a day."
     _ = ann.send(writing(id, none, was: "No."))
     _ = bo.send(writing(id, "I'm tired."))
-    move_clock(15h)
+    move_clock(until_end_of(1))
     _ = ann.send(writing(id, "Yes."))
   })
 }
@@ -138,7 +138,7 @@ test "the day for saving a statement ends at midnight in UTC, wherever the famil
     _ = ann.send(Server.time_outs.call(id))
     _ = ann.send(writing(id, "No."))
     for _ in 1..300 { _ = ann.send(writing(id, "No.", was: "No.")) }
-    move_clock(march(2).start_of_day() - 2m - Clock.now())
+    move_clock(until_end_of(1) - 2m)
     expect ann.send(writing(id, "Yes.", was: "No.")) fails e
       and e.message == "You can save a statement up to 300 times in a day."
     move_clock(2m + 1s)

@@ -2,7 +2,7 @@ import test_tabs { css }
 import server/scenarios { becomes_true, wait }
 import ./conversation
 import ./helpers {
-  invited, march, moderator, new_thread, start_thread, thread_with_proposals, writing,
+  invited, march, moderator, new_thread, start_thread, thread_with_proposals, until_end_of, writing,
 }
 import ./main { play }
 import ./proposals
@@ -49,7 +49,7 @@ test "a thread takes replies until its deadline, and none after" with test_tabs 
   play(() => {
     ann = invited("Ann")
     id = start_thread(ann, 1)
-    wait(14h + 59m)
+    wait(until_end_of(1) - 1m)
     ann.send(Server.replies.add(id, "Just in time."))
     wait(1m)
     expect ann.send(Server.replies.add(id, "Too late.")) fails e

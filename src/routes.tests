@@ -3,7 +3,7 @@
 import calls { Edit, Seen }
 import random
 import server/scenarios { TestClient, kill, move_clock, start, wait }
-import ./helpers { correcting, in_words, invited, march, moderator, new_thread }
+import ./helpers { correcting, in_words, march, moderator, new_thread, three_siblings }
 import ./main { play }
 import ./threads
 
@@ -187,7 +187,8 @@ test "the server agrees with a plain model of time-outs, statements, corrections
   set_time_limit(2m)
   play(() => {
     move_clock(28 * 24h)
-    clients = [invited("Ann"), invited("Bo"), invited("Cy"), moderator()]
+    (ann, bo, cy) = three_siblings()
+    clients = [ann, bo, cy, moderator()]
     for days in due_days {
       date = march(31).plus_days(days) else never
       id = clients[0].send(Server.threads.start(new_thread("Who pays?", date)))

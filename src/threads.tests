@@ -2,6 +2,7 @@ import test_tabs { css }
 import server/scenarios { anonymous, kill, move_clock, wait }
 import ./helpers {
   invited, march, moderator, move_family_to, new_thread, start_thread, thread_with_proposals,
+  three_siblings, until_end_of,
 }
 import ./main { play }
 import ./proposals
@@ -40,7 +41,7 @@ test "the nearest deadline is first, and one leaves the list at its deadline" wi
     tab = ann.open_tab("/")
     expect tab.texts(css(".thread-card h2")) == ["Tonight?", "Carer?", "Stairlift?"]
     expect tab.texts(css(".date-tile strong")) == ["1", "9", "20"]
-    wait(15h)
+    wait(until_end_of(1))
     tab.reload()
     expect tab.texts(css(".thread-card h2")) == ["Carer?", "Stairlift?"]
   })
@@ -73,7 +74,8 @@ test "a thread is started once, even if it's sent again after the server is kill
 test "the list says how close each thread is to a decision, and what it's waiting for"
     with test_tabs {
   play(() => {
-    (ann, bo, cy, di) = (invited("Ann"), invited("Bo"), invited("Cy"), invited("Di"))
+    (ann, bo, cy) = three_siblings()
+    di = invited("Di")
     _ = start_thread(ann, 2, "Urgent?")
     (split, _) = (thread_with_proposals(ann, 3), thread_with_proposals(ann, 12))
     for (sibling, number) in [(copy ann, 1), (bo, 2), (cy, 2)] {
@@ -115,7 +117,7 @@ test "the form says when a date is urgent, and which is the first that isn't" wi
 test "a form that's left open warns once its date has become urgent" with test_tabs {
   play(() => {
     ann = invited("Ann")
-    wait(14h + 58m)
+    wait(until_end_of(1) - 2m)
     tab = ann.open_tab("/new")
     tab.type("Decide by", "2027-03-05")
     expect tab.count(urgent_warning) == 0
@@ -160,7 +162,7 @@ test "an urgent thread is marked in the list and on its page, and can still be p
 
     // A call takes up to a millisecond to arrive. state.tests has the last instant itself.
     late = each(-1ms, 1ms)
-    move_clock(march(2).start_of_day() + late - Clock.now())
+    move_clock(until_end_of(1) + late)
     expect cy.post_call(Server.time_outs.call(id)).status() == if late < 0s { 200 } else { 400 }
   })
 }

@@ -1,6 +1,9 @@
 import tasks
 import server/scenarios { TestClient, kill, start, wait }
-import ./helpers { invited, march, moderator, move_family_to, new_thread, signed_in, start_thread }
+import ./helpers {
+  invited, march, moderator, move_family_to, new_thread, signed_in, start_thread, three_siblings,
+  until_end_of,
+}
 import ./main { play }
 import ./replies
 import ./threads
@@ -71,11 +74,11 @@ test "the last moment for a time-out is three days before the deadline" {
   play(() => {
     ann = invited("Ann")
     (id, other_id) = (start_thread(ann, 4), start_thread(ann, 4))
-    wait(14h + 59m)
+    wait(until_end_of(1) - 1m)
     expect try_time_out(ann, id) == ""
     wait(1m)
     expect try_time_out(ann, other_id) == too_late
-    wait(72h)
+    wait(until_end_of(4))
     expect try_time_out(ann, other_id) == "This thread has closed."
   })
 }
@@ -100,7 +103,8 @@ test "the moderator has no time-outs" {
 
 test "of three siblings who call a time-out at once, one gets it" {
   play(() => {
-    siblings = ["Ann", "Bo", "Cy"].map(name => invited(name))
+    (ann, bo, cy) = three_siblings()
+    siblings = [ann, bo, cy]
     id = start_thread(siblings[0])
     simulate(only: [], () => {
       expect tasks.map_index(3, i => try_time_out(siblings[i], id)).sorted()
