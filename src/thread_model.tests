@@ -1,11 +1,18 @@
-// Compares the whole server, with its jobs, against a plain model of the rules in NOTES.md. The
-// model shares no code with it, and counts whole hours from March 29 at 09:00.
+// Compares the whole server, with its jobs, against a plain model of NOTES.md's rules for a thread:
+// its time-outs, statements, corrections and votes. The model shares no code with it, and counts
+// whole hours from March 29 at 09:00.
 import calls { Edit, Seen }
 import random
 import server/scenarios { TestClient, kill, move_clock, start, wait }
+import ./conversation
 import ./helpers { correcting, in_words, march, moderator, new_thread, three_siblings }
 import ./main { play }
+import ./proposals
+import ./replies
+import ./state
+import ./statements
 import ./threads
+import ./time_outs
 
 with scenarios
 

@@ -1,6 +1,9 @@
 #!/usr/bin/env node
-// Eight siblings send the built server as much as it will take of each thing that it keeps. After
-// each flood, Bo must still be able to read and vote, and the moderator to invite someone.
+// Fills the built server with a large family's data, and then uses it.
+// 1. Eight siblings send each kind of thing until they reach its quota. After each flood, Bo
+//    must still be able to read and vote, and the moderator to invite someone.
+// 2. They decide 400 of those threads. The record and the plan must be right at that size, and
+//    after 40 revisits in one line. Removing the eight mustn't change who counts in Bo's thread.
 import assert from "node:assert/strict";
 import { bulk, invited, newThread, rose, server } from "./family.mjs";
 
