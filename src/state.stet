@@ -1,6 +1,13 @@
 // What the server saves. rules.stet has the rules that every change to it has to follow.
 part lookups
 part rules
+part rules/people
+part rules/threads
+part rules/time_outs
+part rules/proposals
+part rules/closings
+part rules/plan
+part rules/quotas
 
 import time
 import server/members
