@@ -2,14 +2,13 @@ import test_tabs { css }
 import server/scenarios { TestClient, kill, move_clock, start, wait }
 import ./closing
 import ./conversation
-import ./corrections { Offer }
 import ./helpers {
   aide, aide_thread, all_back, dialysis, in_words, moderator, new_rate, offering, propose, revisit,
   start_thread, three_siblings, until_end_of, wait_past,
 }
 import ./main { play }
 import ./plan
-import ./proposals
+import ./proposals { Offer }
 
 with scenarios
 

@@ -1,4 +1,5 @@
 // A proposal's cost and duties. A commitment is one share of the cost, or one duty.
+import ../share/duties { Duty, DutyText }
 import ../share/money { Cents }
 
 pub table Schedule | label: Str {
@@ -15,11 +16,6 @@ pub data Share { payer: Holder, amount: Cents }
 pub data Cost { amount: Cents, schedule: Schedule, shares: List<Share> }
   where shares.sum(it => it.amount) == amount
     and shares.all(share => shares.count(it => it.payer == share.payer) == 1)
-
-pub type DutyText = Text
-  where not it.is_blank() and it.char_count() <= 120, "Enter a duty of up to 120 characters."
-
-pub data Duty { sibling_id: Text, text: DutyText }
 
 pub type Burden = share(amount: Cents, schedule: Schedule) | duty(text: DutyText)
 

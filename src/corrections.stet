@@ -1,31 +1,17 @@
 // Correcting a proposal. The version that's replaced is kept, and conversation.stet shows it.
 import calls { Edit }
 import server/backend { Tx, User }
-import server/members { Members }
+import ../share/duties { Duty, DutyRow }
 import ../share/limits { most_duties }
 import ../share/money { dollars }
 import ./access
-import ./commitments { Cost, Duty, DutyText }
-import ./proposals { NewCost, NewShare, Terms }
+import ./commitments { Cost }
+import ./proposals { NewCost, NewProposal, NewShare, Offer }
 import ./quotas
 import ./state { Proposal, State }
 
-// A proposal as its form holds it. A row's `id` only tells it from the form's other rows.
-pub data DutyRow { key id: Int, sibling_id: Text, text: DutyText }
-pub data Offer { terms: Terms, cost: NewCost?, duties: List<DutyRow> }
-
-fn Offer.plain_duties(self) -> List<Duty> {
-  @duties.map(row => Duty { sibling_id: row.sibling_id, text: row.text })
-}
-
-spec fn Offer.is_valid(self, db: State, accounts: Members) -> Bool {
-  proposals.are_valid(db, accounts, @cost, @plain_duties())
-}
-
-spec fn Offer.weight(self) -> Int { proposals.weight(@terms, @cost, @plain_duties()) }
-
-spec fn Offer.repeats(self, saved: Proposal) -> Bool {
-  @terms == saved.terms and @plain_duties() == saved.duties and match (@cost, saved.cost) {
+spec fn repeats(new: NewProposal, saved: Proposal) -> Bool {
+  new.terms == saved.terms and new.duties == saved.duties and match (new.cost, saved.cost) {
     (some(typed), some(cost)) => money.read(typed.amount) == cost.amount
       and typed.schedule == cost.schedule
       and every share in cost.shares {
@@ -80,15 +66,15 @@ export mutation save(
   // So a vote that was on its way, for the version before, is refused.
   claim if succeeds { db.version_of(own) == was.version_of(own) + 1 }
   claim if was.proposals.row(own) is some(before)
-      and change.over(offer_of(before, was.version_of(own))) returns given {
+      and change.over(offer_of(before, was.version_of(own))) returns offered {
+    given = offered.proposed()
     succeeds
         == (may_correct
           and given.is_valid(was, old tx.members)
-          and not given.repeats(before)
+          and not repeats(given, before)
           and quotas.has_room(was, user.id, old tx.now, given.weight()))
       and if succeeds {
-        db.proposals.row(own) is some(saved)
-          and proposals.is_as_given(saved, given.terms, given.cost, given.plain_duties())
+        db.proposals.row(own) is some(saved) and given.is_saved_as(saved)
       }
   }
 
@@ -98,8 +84,7 @@ export mutation save(
   access.check_may_correct(db, sibling, key, tx.now)
   version = db.version_of(key)
   typed = change.over(offer_of(earlier, version))
-  corrected =
-    proposals.checked(db, tx, sibling, thread_id, typed.terms, typed.cost, typed.plain_duties())
+  corrected = proposals.checked(db, tx, sibling, thread_id, typed.proposed())
   if says_the_same(earlier, corrected) {
     fail calls.invalid("You haven't changed anything, so there's nothing to correct.")
   }

@@ -12,7 +12,7 @@ import ./helpers {
 }
 import ./main { play }
 import ./people
-import ./proposals
+import ./proposals { Terms }
 import ./replies
 import ./time_outs
 

@@ -7,13 +7,14 @@ import time
 import server/scenarios {
   Checkpoint, TestClient, anonymous, as_user, becomes_true, checkpoint, last_as_reply, wait,
 }
+import ../share/duties { Duty, DutyRow }
 import ./account
-import ./commitments { Duty, Schedule, Standing }
+import ./commitments { Schedule, Standing }
 import ./conversation
-import ./corrections { DutyRow, Offer }
+import ./corrections
 import ./family { Settings }
 import ./people
-import ./proposals { NewCost, NewShare }
+import ./proposals { NewCost, NewProposal, NewShare, Offer }
 import ./reset
 import ./roles { Role }
 import ./state { Message, Terms, Title }
@@ -180,8 +181,8 @@ pub fn propose(
   offer: Offer,
   backers: [TestClient] = [],
 ) -> Int {
-  duties = offer.duties.map(row => Duty { sibling_id: row.sibling_id, text: row.text })
-  number = author.send(Server.proposals.add(thread_id, offer.terms, offer.cost, duties))
+  NewProposal { terms, cost, duties } = offer.proposed()
+  number = author.send(Server.proposals.add(thread_id, terms, cost, duties))
   all_back(backers, thread_id, number)
   number
 }

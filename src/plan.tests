@@ -2,7 +2,6 @@ import test_tabs { css }
 import server/scenarios { anonymous, kill, start, wait }
 import ./closing
 import ./consent
-import ./corrections { Offer }
 import ./helpers {
   aide_thread, all_back, correcting, cost_of, dialysis, id_of, in_words, invited, moderator,
   new_rate, offering, outvote_bo, propose, revisit, signed_in, standings, start_thread,
@@ -10,7 +9,7 @@ import ./helpers {
 }
 import ./main { play }
 import ./people
-import ./proposals
+import ./proposals { Offer }
 
 with scenarios
 

@@ -4,7 +4,8 @@
 import calls { Seen }
 import random
 import server/scenarios { TestClient, kill, move_clock, start, wait }
-import ./commitments { Duty }
+import ../share/duties { Duty }
+import ./commitments
 import ./consent
 import ./helpers { correcting, id_of, march, moderator, new_thread, offering, three_siblings }
 import ./main { play }

@@ -2,12 +2,13 @@
 import calls { Seen }
 import server/backend { Tx, User }
 import server/members { Members }
+import ../share/duties { Duty, DutyRow, plain_duties }
 import ../share/limits { most_duties }
 import ../share/money { amount_hint, dollars }
 import ./access { Viewer }
 import ./arrangements { Party }
 import ./closing
-import ./commitments { Cost, Duty, Holder, Schedule, Share }
+import ./commitments { Cost, Holder, Schedule, Share }
 import ./quotas
 import ./state { database, Proposal, State }
 
@@ -25,6 +26,16 @@ export query parties(user: User) -> List<Party> {
 // Amounts come as they were typed, and money.read says what they mean.
 pub data NewShare { payer: Holder, amount: Text }
 pub data NewCost { amount: Text, schedule: Schedule, shares: List<NewShare> }
+
+// What a sibling proposes, at first or in a correction, before it has been checked.
+pub data NewProposal { terms: Terms, cost: NewCost?, duties: List<Duty> }
+
+// The same while a form holds it, where each duty needs an id.
+pub data Offer { terms: Terms, cost: NewCost?, duties: List<DutyRow> }
+
+pub fn Offer.proposed(self) -> NewProposal {
+  NewProposal { terms: @terms, cost: @cost, duties: plain_duties(@duties) }
+}
 
 spec fn NewShare.is_valid(self, db: State, accounts: Members) -> Bool {
   money.read(@amount) is not none and if @payer is :sibling(id) { db.may_name(accounts, id) }
@@ -49,27 +60,28 @@ spec fn read_as(typed: [NewShare], parts: [Share]) -> Bool {
   }
 }
 
-pub spec fn are_valid(db: State, accounts: Members, cost: NewCost?, duties: [Duty]) -> Bool {
-  duties.size <= 10
-    and (every duty in duties { db.may_name(accounts, duty.sibling_id) })
-    and if cost is some(typed) { typed.is_valid(db, accounts) }
+pub spec fn NewProposal.is_valid(self, db: State, accounts: Members) -> Bool {
+  @duties.size <= 10
+    and (every duty in @duties { db.may_name(accounts, duty.sibling_id) })
+    and if @cost is some(typed) { typed.is_valid(db, accounts) }
 }
 
-pub spec fn is_as_given(saved: Proposal, terms: Str, cost: NewCost?, duties: [Duty]) -> Bool {
-  saved.terms == terms
-    and saved.duties == duties
-    and if cost is some(typed) {
+pub spec fn NewProposal.is_saved_as(self, saved: Proposal) -> Bool {
+  saved.terms == @terms
+    and saved.duties == @duties
+    and if @cost is some(typed) {
       saved.cost is some(it) and typed.reads_as(it)
     } else {
       saved.cost is none
     }
 }
 
-pub spec fn weight(terms: Str, cost: NewCost?, duties: [Duty]) -> Int {
-  200 + terms.size + 100 * (cost?.shares.size else 0) + 500 * duties.size
+pub spec fn NewProposal.weight(self) -> Int {
+  200 + @terms.size + 100 * (@cost?.shares.size else 0) + 500 * @duties.size
 }
 
-// Returns the proposal's number in its thread.
+// Returns the proposal's number in its thread. The parts come separately, since a tab that's still
+// open from an earlier release sends them that way.
 export mutation add(
   user: User,
   edit db: State,
@@ -81,20 +93,21 @@ export mutation add(
 ) -> Int {
   spec was = old db
   spec now = old tx.now
-  spec has_room = was.proposals_by(thread_id, user.id) < 50
-    and quotas.has_room(was, user.id, now, weight(terms, cost, duties))
-  spec is_valid = are_valid(was, old tx.members, cost, duties)
+  spec given = NewProposal { terms, cost, duties }
+  spec has_room =
+    was.proposals_by(thread_id, user.id) < 50 and quotas.has_room(was, user.id, now, given.weight())
+  spec is_valid = given.is_valid(was, old tx.members)
   claim succeeds
     == (was.role_of(user.id) is some(:sibling)
       and was.is_open(thread_id, now)
       and has_room
       and is_valid)
   claim if succeeds {
-    db.proposals.row((thread_id, result)) is some(saved) and is_as_given(saved, terms, cost, duties)
+    db.proposals.row((thread_id, result)) is some(saved) and given.is_saved_as(saved)
   }
 
   sibling = access.viewer_as(db, user, :sibling)
-  proposal = checked(db, tx, sibling, thread_id, terms, cost, duties)
+  proposal = checked(db, tx, sibling, thread_id, NewProposal { terms, cost, duties })
   quotas.spend(edit db, sibling.id, tx.now, proposal.weight())
   number = db.proposals.count_under(thread_id) + 1
   db.proposals.insert((thread_id, number), proposal)
@@ -107,10 +120,9 @@ pub fn checked(
   tx: Tx,
   author: Viewer,
   thread_id: Int,
-  terms: Terms,
-  typed: NewCost?,
-  duties: List<Duty>,
+  take new: NewProposal,
 ) -> Proposal {
+  NewProposal { terms, cost: typed, duties } = take new
   access.check_open(db, author, thread_id, tx.now)
   quotas.check_proposal(db, thread_id, author.id)
   cost = if typed is some(it) { some(checked_cost(db, tx.members, it)) } else { none }

@@ -171,8 +171,8 @@ test "a proposal has up to ten duties, each for a sibling who has accepted" {
   })
 }
 
-expect commitments.DutyText.of("é".repeat(120)) is not none
-expect commitments.DutyText.of(each("é".repeat(121), " ")) is none
+expect duties.DutyText.of("é".repeat(120)) is not none
+expect duties.DutyText.of(each("é".repeat(121), " ")) is none
 
 test "a cost can't be proposed during a pause" {
   play(() => {

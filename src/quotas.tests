@@ -1,7 +1,7 @@
 import random
 import test_tabs
 import server/scenarios { TestClient, kill, move_clock, start }
-import ./commitments { Duty, DutyText }
+import ../share/duties { Duty, DutyText }
 import ./consent
 import ./helpers {
   all_back, correcting, cost_of, id_of, march, moderator, move_family_to, new_thread, offering,

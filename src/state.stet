@@ -14,9 +14,10 @@ import server/members
 import server/private_rows { Private }
 import server/saved_state { Tx }
 import server/store
+import ../share/duties { Duty }
 import ../share/limits { is_urgent, monthly_time_outs }
 import ./calendar
-import ./commitments { Answer, Commitment, Cost, Duty, Holder, Standing, funds_name }
+import ./commitments { Answer, Commitment, Cost, Holder, Standing, funds_name }
 import ./names
 import ./pauses { TimeOut }
 import ./roles { Role }

@@ -1,13 +1,14 @@
 // The forms for a new proposal and for a correction, with their cost and duties.
 import editing { Draft }
 import icons { Icon }
+import ../../share/duties { DutyRow, plain_duties }
 import ../../share/limits { most_duties }
 import ../../share/money { amount_hint, dollars }
 import ../../src/arrangements { Party }
-import ../../src/commitments { Duty, Holder, Schedule }
+import ../../src/commitments { Holder, Schedule }
 import ../../src/conversation { Conversation, Proposal }
-import ../../src/corrections { DutyRow, Offer }
-import ../../src/proposals { NewCost, NewShare }
+import ../../src/corrections
+import ../../src/proposals { NewCost, NewShare, Offer }
 import ./items { PartyName }
 import ./stakes { Warning, thread_warning }
 
@@ -17,8 +18,7 @@ pub view ProposalForm(thread: Conversation, is_hidden: Bool) {
     @draft.terms.text().is_empty() and not @draft.cost.is_on() and @draft.duties.is_empty()
 
   fn propose(offer: Offer) {
-    duties = offer.duties.map(row => Duty { sibling_id: row.sibling_id, text: row.text })
-    _ = await Server.proposals.add(thread.id, offer.terms, offer.cost, duties)
+    _ = await Server.proposals.add(thread.id, offer.terms, offer.cost, plain_duties(offer.duties))
   }
 
   <form
