@@ -91,7 +91,7 @@ pub fn ending(db: State, names: [(Text, Text)], thread_id: Int, thread: Thread) 
   closing = try thread.closing
   verdict: Verdict = match closing.outcome {
     :decided(winner) => {
-      proposal = db.proposals.get((thread_id, winner)) else panic("a vote is for a proposal")
+      proposal = db.decision(thread_id) else panic("`thread` is its saved row")
       backer_ids = closing.sibling_ids.filter(id => db.votes.get((thread_id, id)) == winner)
       other_ids = closing.sibling_ids.filter(id => not backer_ids.has(id))
       :decided(proposal.terms, named(backer_ids, names), named(other_ids, names))

@@ -299,6 +299,7 @@ test "an old decision has its names in order, and counts an invitee whose name w
   db.votes.insert((1, "uncounted"), 1)
   closing = Closing { outcome: :decided(1), at: Moment.epoch(), sibling_ids }
   thread = Thread { ..(db.threads.get(1) else never), closing }
+  db.threads.put(1, thread)
   names =
     ["ann", "bo", "cy", "di", "ed", "rose", "uncounted"].map(id => (Text(id), id.upper_ascii()))
   expect ending(db, names, 1, thread)?.verdict == :decided(

@@ -11,6 +11,7 @@ import ../../src/corrections
 import ../../src/proposals { NewCost, NewShare, Offer }
 import ./items { PartyName }
 import ./stakes { Warning, thread_warning }
+import ./versions { version_of }
 
 pub view ProposalForm(thread: Conversation, is_hidden: Bool) {
   var draft = Draft<Offer>.blank()
@@ -53,7 +54,7 @@ pub view CorrectionForm(
     edits={edit @draft}
     key={proposal.number}
     on.submit={
-      next_version = proposal.earlier.size + 2
+      next_version = version_of(proposal) + 1
       await Server.corrections.save(thread.id, proposal.number, form)
       await on.save(next_version)
       await on.close()

@@ -10,8 +10,7 @@ import ./items { ArrangementView, sentences }
 import ./moments
 import ./proposal_form { CorrectionForm, ProposalForm }
 import ./stakes { Warning, proposal_warning, thread_warning }
-
-fn version_of(proposal: Proposal) -> Int { proposal.earlier.size + 1 }
+import ./versions { version_of }
 
 pub view ProposalsCard(thread: Conversation) {
   live may_vote = thread.my_role is :sibling and not thread.is_closed and not thread.is_paused
