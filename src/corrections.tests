@@ -8,7 +8,7 @@ import ./conversation
 import ./helpers {
   aide, aide_thread, all_back, correcting, cost_of, dearer_aide, dialysis, id_of, in_words, invited,
   moderator, offering, propose, signed_in, standings, start_thread, subjects, support,
-  three_siblings, totals, until_end_of, wait_past,
+  thread_with_proposals, three_siblings, totals, until_end_of, wait_past,
 }
 import ./main { play }
 import ./people
@@ -708,5 +708,23 @@ test "an author is warned of their own correction, except on the page where they
     laptop.click("Back proposal 1")
     expect support(ann, id) == "1 of 3"
     expect not laptop.screen().contains("has changed since you opened it")
+  })
+}
+
+test "each proposal has a warning of its own" with test_tabs {
+  play(() => {
+    (_, bo, cy) = three_siblings()
+    id = thread_with_proposals(cy)
+    _ = cy.send(Server.proposals.add(id, "Wait until May"))
+    tab = bo.open_tab("/threads/{id}")
+    for number in [1, 2] {
+      _ = cy.send(correcting(cy, id, in_words("Bo pays."), number))
+    }
+
+    wait(5s)
+    for (pressed, backed) in [(3, 3), (1, 3), (2, 3), (1, 1), (2, 2)] {
+      tab.click("Back proposal {pressed}")
+      expect tab.texts(css(".backed .byline small")) == ["Proposal {backed}, from Cy"]
+    }
   })
 }

@@ -37,9 +37,24 @@ pub view ProposalForm(thread: Conversation, is_hidden: Bool) {
   </form>
 }
 
+// Fetches the proposal as a form holds it. `on.save` is given the version that the correction made.
+pub view Correction(thread: Conversation, proposal: Proposal, on.save: Int, on.close) {
+  live saved = Server.corrections.offer(thread.id, proposal.number)
+
+  if @saved is some(saved) {
+    <CorrectionForm
+      thread={thread}
+      proposal={proposal}
+      saved={saved}
+      on.save={on.save(value)}
+      on.close={on.close()}
+    />
+  }
+}
+
 // This stays open if the thread is paused or closes, or someone backs the proposal, so that a
-// refusal loses nothing that was typed. `on.save` is given the version that it made.
-pub view CorrectionForm(
+// refusal loses nothing that was typed.
+view CorrectionForm(
   thread: Conversation,
   proposal: Proposal,
   saved: Offer,

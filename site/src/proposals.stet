@@ -1,21 +1,17 @@
 // The proposals beside a conversation, with who backs each.
-import calls { Seen }
 import icons { Icon }
 import locale
-import widgets/dialog
 import ../../src/conversation { Conversation, Mention, Proposal }
-import ../../src/corrections
-import ../../src/proposals
-import ./items { ArrangementView, sentences }
-import ./moments
-import ./proposal_form { CorrectionForm, ProposalForm }
-import ./stakes { Warning, proposal_warning, thread_warning }
-import ./versions { version_of }
+import ./backing { Backers, careful_backing }
+import ./items { ArrangementView }
+import ./proposal_form { Correction, ProposalForm }
+import ./stakes { Warning, proposal_warning }
+import ./versions { CorrectedNote, EarlierVersions }
 
 pub view ProposalsCard(thread: Conversation) {
   live may_vote = thread.my_role is :sibling and not thread.is_closed and not thread.is_paused
   var correcting: Int? = none  // The forms have the same fields, so only one shows at a time.
-  var opening_versions = Map.of(thread.proposals, it => (it.number, version_of(it)))
+  live backing = careful_backing(thread.proposals)
 
   <section id="proposals" class="card stack" aria-label="Proposals">
     <hgroup>
@@ -43,7 +39,7 @@ pub view ProposalsCard(thread: Conversation) {
         proposal={proposal}
         thread={thread}
         may_vote={@may_vote}
-        opening_version={@opening_versions.get(proposal.number) else 1}
+        backing={@backing}
         correcting={edit @correcting}
       />
     }
@@ -53,52 +49,13 @@ pub view ProposalsCard(thread: Conversation) {
   </section>
 }
 
-const has_changed = "This proposal has changed since you opened it, so nothing was backed. Read it again, and then back it if you agree."
-
-// `opening_version` is the version that it had when the page was opened, or 1 if it came later.
 view ProposalView(
   proposal: Proposal,
   thread: Conversation,
   may_vote: Bool,
-  opening_version: Int,
+  backing: careful_backing,
   edit correcting: Int?,
 ) {
-  live version = version_of(proposal)
-
-  // The latest version that the reader started with, wrote here or has been told of.
-  // calls.deciding_on won't do, as it takes what comes with any save's answer for their own change.
-  var known = opening_version
-  var was_stopped = false
-
-  fn stop(version_told: Int) {
-    @known = version_told
-    @was_stopped = true
-    fail calls.invalid(has_changed)
-  }
-
-  fn back(is_double_click: Bool) {
-    shown = @version  // The question keeps its words, even if they're corrected meanwhile.
-    if shown > @known or (is_double_click and @was_stopped) { stop(shown) }
-    @was_stopped = false
-    if proposal.backers.size + 1 == thread.sibling_count {
-      question = "Yours is the last vote that it needs"
-      outcome = "“{proposal.terms}” becomes the family's decision, and the thread closes."
-      warnings =
-        [thread_warning(thread), proposal_warning(thread, proposal)].filter_map(it => copy it)
-      detail = ([outcome] + sentences(proposal.arrangement) + warnings).join(" ")
-      if not await dialog.confirm(question, detail, accept: "Agree and close") { return }
-    }
-
-    // allow(unchecked-edit): `known` has stopped any version that came unannounced.
-    await Server.proposals.back(thread.id, proposal.number, Seen.of(shown)) catch e {
-      if e.code != "changed_elsewhere" { fail e }
-
-      // This is their warning too, and the page may not have the correction yet.
-      latest = await Server.conversation.read(thread.id)
-      stop(version_of(latest.proposals[proposal.number - 1]))
-    }
-  }
-
   <article tabindex="-1" class="proposal" class.backed={proposal.is_backed_by_me}>
     <p class="prose">{proposal.terms}</p>
     <ArrangementView thread_id={thread.id} arrangement={proposal.arrangement}/>
@@ -120,44 +77,9 @@ view ProposalView(
       }
     </div>
     if not proposal.earlier.is_empty() {
-      <p class="corrected">
-        <span class="badge warning">"Corrected"</span>
-        " "
-        <small class="muted">
-          "{moments.day_and_time(proposal.at)}. Only backing since then counts."
-        </small>
-      </p>
+      <CorrectedNote proposal={proposal}/>
     }
-    <div class="meter" aria-hidden="true">
-      for i in 0..thread.sibling_count { <span class.filled={i < proposal.backers.size}></span> }
-    </div>
-    <footer>
-      <small class="backers">
-        if proposal.backers.is_empty() {
-          "No backers"
-        } else {
-          "{proposal.backers.size} of {thread.sibling_count}: {locale.list(proposal.backers)}"
-        }
-      </small>
-      if may_vote and proposal.is_backed_by_me {
-        <button
-          class="small ghost"
-          aria-label="Stop backing proposal {proposal.number}"
-          on.click={await Server.proposals.back(thread.id, none)}
-        >
-          "Stop backing"
-        </button>
-      } else if may_vote {
-        <button
-          class="small"
-          aria-label="Back proposal {proposal.number}"
-          on.click={await back(event.click_count > 1)}
-        >
-          <Icon name={icons.check}/>
-          "Back this"
-        </button>
-      }
-    </footer>
+    <Backers proposal={proposal} thread={thread} may_vote={may_vote} backing={backing}/>
     if may_vote and proposal.is_mine and proposal.is_backed_by_others {
       <small class="uncorrectable muted">
         "You can't correct this while someone else is backing it, but you can make a new proposal."
@@ -167,7 +89,7 @@ view ProposalView(
       <Correction
         thread={thread}
         proposal={proposal}
-        on.save={@known = value}
+        on.save={backing.note_own_correction(proposal.number, value)}
         on.close={@correcting = none}
       />
     }
@@ -175,33 +97,6 @@ view ProposalView(
       <EarlierVersions proposal={proposal} thread_id={thread.id}/>
     }
   </article>
-}
-
-view Correction(thread: Conversation, proposal: Proposal, on.save: Int, on.close) {
-  live saved = Server.corrections.offer(thread.id, proposal.number)
-
-  if @saved is some(saved) {
-    <CorrectionForm
-      thread={thread}
-      proposal={proposal}
-      saved={saved}
-      on.save={on.save(value)}
-      on.close={on.close()}
-    />
-  }
-}
-
-view EarlierVersions(proposal: Proposal, thread_id: Int) {
-  <details class="earlier">
-    <summary>{proposal.earlier.size.with_noun("earlier version", "earlier versions")}</summary>
-    for i, version in proposal.earlier key i {
-      <div class="version">
-        <small class="muted">"Written {moments.day_and_time(version.at)}"</small>
-        <p class="prose">{version.terms}</p>
-        <ArrangementView thread_id={thread_id} arrangement={version.arrangement}/>
-      </div>
-    }
-  </details>
 }
 
 // Marks the point in the conversation at which a proposal was made or corrected.
