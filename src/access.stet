@@ -145,8 +145,9 @@ pub fn revisit_ids(db: State, _viewer: Viewer, thread_id: Int) -> List<Int> {
   db.threads.all_with_key(it => it.revisit_of, thread_id).keys()
 }
 
-// Refuses unless this thread has a decision, and that's in force.
-pub fn check_in_force(db: State, viewer: Viewer, thread_id: Int, now: Moment) {
+// Refuses unless this thread has a decision that's current, as in State.is_current. One that's in
+// force is still refused while a revisit that may replace it awaits its count.
+pub fn check_current(db: State, viewer: Viewer, thread_id: Int, now: Moment) {
   if thread(db, viewer, thread_id).winner() is none {
     fail calls.invalid("The siblings haven't made a decision in that thread.")
   }
@@ -157,7 +158,7 @@ pub fn check_in_force(db: State, viewer: Viewer, thread_id: Int, now: Moment) {
   }
 }
 
-// Gives a share or a duty of a decision that's in force.
+// Gives a share or a duty of a decision that's current.
 pub fn commitment(
   db: State,
   viewer: Viewer,
@@ -165,7 +166,7 @@ pub fn commitment(
   position: Int,
   now: Moment,
 ) -> Commitment {
-  check_in_force(db, viewer, thread_id, now)
+  check_current(db, viewer, thread_id, now)
   db.commitment(thread_id, position) else fail calls.not_found("There's no such share or duty.")
 }
 

@@ -55,8 +55,8 @@ fn is_emoji(c: Char) -> Bool {
 
 // Too many letters and symbols look Latin to list them, so this lists what a Latin word may have,
 // besides ASCII and accents.
-const extra_letters = "ÆæØøẞßÐðÞþĐđŁłĦħıŒœŊŋŦŧƏəƐɛƆɔƁɓƊɗƉɖƘƙƳƴƝɲƔɣƗɨɄʉƷʒǤǥʻʼ"
-const extra_punctuation = "‘’“”‐–—·"
+const extra_letters = "ÆæØøẞßÐðÞþĐđŁłĦħıŒœŊŋŦŧƏəƐɛƆɔƁɓƊɗƉɖƘƙƳƴƝɲƔɣƗɨɄʉƷʒǤǥ"
+const extra_punctuation = "‘’ʻʼ“”‐–—·"
 
 fn is_plain_word(word: Str) -> Bool {
   var has_latin = false, has_oddity = false, letter = ' ', previous = ' '

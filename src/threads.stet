@@ -126,7 +126,7 @@ export mutation start(user: User, edit db: State, edit tx: Tx, new: NewThread) -
 }
 
 fn revisit_of(db: State, viewer: Viewer, of: Int, now: Moment) -> Revisit {
-  access.check_in_force(db, viewer, of, now)
+  access.check_current(db, viewer, of, now)
   Revisit { of, line: access.thread(db, viewer, of).line(of) }
 }
 
