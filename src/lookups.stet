@@ -1,6 +1,6 @@
 // What the saved rows say. The rules and the mutations both use these functions, so a slip in one
-// wouldn't break a rule. A function's claims would catch it, but many have none, such as `decision`,
-// `may_name` and the counts for the quotas. Those rely on the tests.
+// wouldn't break a rule. A function's claims would catch it, but many have none, such as
+// `decision`, `may_name` and the counts for the quotas. Those rely on the tests.
 part of state
 
 // Only someone who never accepted their invitation loses their row, so every author has one.
